@@ -1,0 +1,138 @@
+// A layout is a tree of fields, kept as a list in which each field names its parent.
+import ./formats { Format }
+
+// A field's identity. It stays the same through every move and rename.
+pub type Id = Int
+
+pub const root_id: Id = 0
+
+// Checking and converting call themselves once for each level.
+pub const max_levels = 30
+
+// A group holds any of its fields, and an either-or group holds exactly one of them.
+pub type Shape = value(Format) | group | either
+
+pub data Field {
+  key id: Id,
+  parent: Id?,
+  name: Text,
+  shape: Shape,
+  is_required: Bool = true,
+  repeats: Bool = false,
+  // Made-up invoices use these values. They're no part of what a customer has to send.
+  examples: List<Text> = [],
+}
+
+pub fn Field.holds_fields(self) -> Bool { @shape is not :value(_) }
+
+pub type Flaw =
+  | no_root
+  | repeated_id
+  | bad_name(Text)
+  | name_taken(Text)
+  | outside_a_group(Text)
+  | inside_itself(Text)
+  | too_deep
+
+// Siblings are shown in the list's order, but an invoice may send them in any order.
+pub type Layout { pub readonly fields: List<Field> }
+
+// This is the only way to make a layout, so every layout is a tree whose siblings differ in name.
+pub fn Layout.from_fields(take fields: List<Field>) -> Layout fails Flaw {
+  claim if succeeds { result.fields == old fields }
+
+  if find_flaw(fields) is some(flaw) { fail flaw }
+  Layout { fields }
+}
+
+fn find_flaw(fields: [Field]) -> Flaw? {
+  by_id = Map.of(fields, field => (field.id, field))
+  if by_id.size < fields.size { return :repeated_id }
+  root = by_id.get(root_id) else return :no_root
+  if root.parent is not none or not root.holds_fields() { return :no_root }
+  if root.repeats or not root.is_required { return :no_root }
+
+  var names = Set<(Id?, Text)>()
+  for field in fields {
+    if not is_name(field.name) { return :bad_name(field.name) }
+    if find_flaw_above(field, by_id) is some(flaw) { return flaw }
+    if not names.add((field.parent, field.name)) { return :name_taken(field.name) }
+  }
+
+  none
+}
+
+fn find_flaw_above(field: Field, by_id: Map<Id, Field>) -> Flaw? {
+  var id = field.id, parent_id = field.parent
+  for _ in 0..max_levels {
+    if id == root_id { return none }
+    id = parent_id else return :outside_a_group(field.name)
+    parent = by_id.get(id) else return :outside_a_group(field.name)
+    if not parent.holds_fields() { return :outside_a_group(field.name) }
+    if id == field.id { return :inside_itself(field.name) }
+    parent_id = parent.parent
+  }
+
+  :too_deep
+}
+
+pub const name_start = ascii_set_where(c => c is 'a'..='z' | 'A'..='Z' | '_')
+pub const name_rest = ascii_set_where(c => c is 'a'..='z' | 'A'..='Z' | '0'..='9' | '_' | '-' | '.')
+
+// A field's name is its tag in an invoice.
+fn is_name(name: Str) -> Bool {
+  name.size > 0 and name_start.has(name[0]) and name.bytes.all(byte => name_rest.has(byte))
+}
+
+pub fn Layout.get(self, id: Id) -> read Field? {
+  claim (result is none) == every field in @fields { field.id != id }
+  claim if result is some(field) { field.id == id and @fields.has(field) }
+
+  @fields.first_where(field => field.id == id)
+}
+
+pub fn Layout.has(self, id: Id) -> Bool { @get(id) is not none }
+
+// For an id that came from this layout.
+pub fn Layout.field(self, id: Id) -> read Field { @get(id) else panic("no such field") }
+
+pub fn Layout.root(self) -> read Field { @field(root_id) }
+
+pub fn Layout.children(self, parent: Id) -> List<Field> {
+  @fields.filter(field => field.parent == parent)
+}
+
+pub fn Layout.child_named(self, parent: Id?, name: Str) -> read Field? {
+  @fields.first_where(field => field.parent == parent and field.name == name)
+}
+
+// Returns the field, then its parent, and so on up to the root. It's empty for an unknown id.
+pub fn Layout.lineage(self, id: Id) -> List<Field> {
+  field = @get(id) else return []
+  parent = field.parent else return [field]
+  [field] + @lineage(parent)
+}
+
+// Returns the field and all that's inside it, as an outline would list them.
+pub fn Layout.branch(self, id: Id) -> List<Field> {
+  field = @get(id) else return []
+  [field] + @children(id).flat_map(child => @branch(child.id))
+}
+
+// The names from the root down, as in "invoice/item/price".
+pub fn Layout.path(self, id: Id) -> Text { @lineage(id).reversed().map(it => it.name).join("/") }
+
+pub fn Layout.at_path(self, path: Str) -> read Field? {
+  var id: Id? = none
+  for name in path.split('/') { id = (try @child_named(id, name)).id }
+  @get(try id)
+}
+
+// Whether the field is one of the options of an either-or group. The group then decides whether
+// it's there, and `is_required` says nothing.
+pub fn Layout.is_option(self, field: Field) -> Bool {
+  field.parent is some(parent) and @field(parent).shape is :either
+}
+
+// Whether the field has to be there whenever its parent is.
+pub fn Layout.demands(self, field: Field) -> Bool { field.is_required and not @is_option(field) }

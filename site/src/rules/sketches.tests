@@ -1,0 +1,52 @@
+// Short ways to write layouts in tests.
+import ./formats { Format }
+import ./layouts { Field, Id, Layout, Shape }
+
+// Reads a sketch such as "invoice { note? item* { price } pay | { pix card } }". After a name, "?"
+// means optional, "+" repeating and "*" both, and "|" makes an either-or group. Values are text.
+//
+// A field's identity is its name, or what follows "=" in it. So "b=a" is the field a, renamed.
+pub fn sketch(text: Str) -> Layout {
+  var fields = List<Field>(), parents = List<Id>()
+  for word in text.words() {
+    last = fields.size - 1
+    match word {
+      "|" => fields[last].shape = :either
+      "\{" => {
+        if fields[last].shape is :value(_) { fields[last].shape = :group }
+        parents.push(fields[last].id)
+      }
+      "}" => _ = parents.pop()
+      else => fields.push(sketched_field(word, parents.last()))
+    }
+  }
+
+  Layout.from_fields(fields) catch flaw { panic("the sketch isn't a layout") }
+}
+
+fn sketched_field(word: Str, parent: Id?) -> Field {
+  mark = word[word.size - 1]
+  (name, identity) = (if mark is '?' | '+' | '*' { word[..word.size - 1] } else { word }).cut('=')
+  Field {
+    id: if parent is none { layouts.root_id } else { id_of(identity else name) },
+    parent,
+    name,
+    shape: :value(:text(20)),
+    is_required: mark is not '?' | '*',
+    repeats: mark is '+' | '*',
+  }
+}
+
+pub fn id_of(identity: Str) -> Id {
+  var id = 0
+  for byte in identity.bytes { id = (id * 131 + byte) % 1_000_000_007 }
+  id
+}
+
+pub fn with_format(layout: Layout, identity: Str, format: Format) -> Layout {
+  fields = layout.fields.map(field => {
+    if field.id == id_of(identity) { Field { ..field, shape: :value(format) } } else { field }
+  })
+
+  Layout.from_fields(fields) catch flaw { panic("only a value has a format") }
+}
