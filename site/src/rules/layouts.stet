@@ -103,6 +103,11 @@ pub fn Layout.children(self, parent: Id) -> List<Field> {
 }
 
 pub fn Layout.child_named(self, parent: Id?, name: Str) -> read Field? {
+  claim (result is none) == every field in @fields { field.parent != parent or field.name != name }
+  claim if result is some(field) {
+    @fields.has(field) and field.parent == parent and field.name == name
+  }
+
   @fields.first_where(field => field.parent == parent and field.name == name)
 }
 

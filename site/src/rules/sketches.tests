@@ -1,4 +1,5 @@
-// Short ways to write layouts in tests.
+// Short ways to write layouts and invoices in tests.
+import ./documents { Element }
 import ./formats { Format }
 import ./layouts { Field, Id, Layout, Shape }
 
@@ -49,4 +50,25 @@ pub fn with_format(layout: Layout, identity: Str, format: Format) -> Layout {
   })
 
   Layout.from_fields(fields) catch flaw { panic("only a value has a format") }
+}
+
+// Reads an invoice such as "invoice { note:hello item { price:2 } }".
+pub fn document(text: Str) -> Element {
+  var open: List<Element> = [Element { name: "" }]
+  for word in text.words() {
+    last = open.size - 1
+    match word {
+      "\{" => open.push(open[last].children.pop() else panic("a name comes before a brace"))
+      "}" => {
+        closed = open.remove(last)
+        open[last - 1].children.push(closed)
+      }
+      else => {
+        (name, value) = word.cut(':')
+        open[last].children.push(Element { name, text: value else "" })
+      }
+    }
+  }
+
+  copy open[0].children[0]
 }
