@@ -43,3 +43,8 @@ pub fn place_text(place: [Step]) -> Text {
     .map(step => if step.has_namesakes { "{step.name}[{step.number}]" } else { copy step.name })
     .join("/")
 }
+
+// Whether a place is `outer`, or somewhere inside it.
+pub fn is_within(place: [Step], outer: [Step]) -> Bool {
+  place.size >= outer.size and place[..outer.size] == outer
+}

@@ -42,7 +42,7 @@ fn Writer.add(edit self, element: Element, place: [Step]) {
 
 fn Writer.unfolds(self, place: [Step]) -> Bool {
   focus = @focus else return true
-  place.size == 1 or focus.any(it => it.size >= place.size and it[..place.size] == place)
+  place.size == 1 or focus.any(it => documents.is_within(it, place))
 }
 
 fn one_line(element: Element) -> Text {

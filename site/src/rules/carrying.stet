@@ -1,0 +1,141 @@
+// Rebuilds an invoice in the shape of a new layout. This only proposes a result, which
+// conversion.stet then checks.
+import ./documents { Element, Place, Step }
+import ./layouts { Field, Id, Layout }
+import ./occurrences { Occurrence }
+
+// The positions in the sent invoice's occurrences that one new element came from.
+pub type Origins = List<Size>
+
+// `origins` has an entry for each element, at every depth, in the order that they're written.
+pub data Carried { elements: List<Element> = [], origins: List<Origins> = [] }
+
+// What one repeat of a group, such as the second item, has for a field.
+pub data Version { owner: Place, sent: List<Occurrence> }
+
+// The new layout has room for one version of the field, and these aren't all the same.
+pub data Conflict { field: Id, versions: List<Version> }
+
+// The positions in the sent invoice that the element being built belongs to, such as one item.
+type Context = [Size]
+
+type Carrier {
+  old_layout: read Layout,
+  new_layout: read Layout,
+  sent: [Occurrence],
+  positions: Map<Id?, List<Size>>,
+  conflicts: List<Conflict> = [],
+}
+
+pub fn carry(
+  old_layout: Layout,
+  new_layout: Layout,
+  sent: [Occurrence],
+) -> (Carried, List<Conflict>) {
+  var positions = Map<Id?, List<Size>>()
+  for position, occurrence in sent { positions.get_or_insert(occurrence.field, []).push(position) }
+
+  var carrier = Carrier { old_layout, new_layout, sent, positions }
+  carried = carrier.carry_field(new_layout.root(), [])
+  (carried, carrier.conflicts)
+}
+
+// A field that has left a repeating group is built once for each repeat, and those have to agree.
+fn Carrier.carry_field(edit self, field: Field, context: Context) -> Carried {
+  owners = if field.repeats { List<Size>() } else { @owners(field.id, context) }
+  if owners.size <= 1 { return @carry_each(field, context) }
+
+  var built = List<Carried>()
+  for owner in owners { built.push(@carry_each(field, context + [owner])) }
+  if merge(built) is some(merged) { return merged }
+
+  var versions = List<Version>()
+  for index, owner in owners {
+    sent = built[index].origins.flat_map(origins => origins.map(position => @sent[position]))
+    versions.push(Version { owner: @sent[owner].place, sent })
+  }
+
+  @conflicts.push(Conflict { field: field.id, versions })
+
+  // This lets the rest of the invoice be checked. With a conflict, no result is ever given out.
+  built.first_where(it => not it.elements.is_empty()) else panic("empty versions agree")
+}
+
+// Makes one version out of several, but only if they're all the same. To have nothing is a version
+// too: an item with no address doesn't get another item's.
+fn merge(versions: [Carried]) -> Carried? {
+  require not versions.is_empty()
+  claim (result is none) == any version in versions { version.elements != versions[0].elements }
+  claim if result is some(merged) {
+    every version in versions { version.elements == merged.elements }
+  }
+
+  first = versions[0]
+  if versions.any(version => version.elements != first.elements) { return none }
+  origins = List.filled_by(first.origins.size, at => {
+    Set.of(versions.flat_map(version => version.origins[at])).keys()
+  })
+
+  Carried { elements: first.elements, origins }
+}
+
+// The repeats of the nearest group that repeated around the field in the old layout.
+fn Carrier.owners(self, id: Id, context: Context) -> List<Size> {
+  group = @old_layout.lineage(id).first_where(it => it.id != id and it.repeats) else return []
+  @sources(group.id, context)
+}
+
+fn Carrier.sources(self, id: Id, context: Context) -> List<Size> {
+  positions = @positions.get(id) else return []
+  positions.filter(
+    position => context.all(it => go_together(@sent[it].place, @sent[position].place))
+  )
+}
+
+// Two places go together unless they're in different repeats of one group.
+fn go_together(first: [Step], second: [Step]) -> Bool {
+  for level in 0..min(first.size, second.size) {
+    if first[level].name != second[level].name { return true }
+    if first[level].number != second[level].number { return false }
+  }
+
+  true
+}
+
+// Builds an element for each one that was sent, even where the new layout allows only one. Two
+// payments of the same amount are still two payments, and checking the result reports them.
+fn Carrier.carry_each(edit self, field: Field, context: Context) -> Carried {
+  var carried = Carried {}
+  sources = @sources(field.id, context)
+  for position in sources {
+    inside = @carry_members(field, context + [position])
+    carried.add(wrap(field, @sent[position].text, [position], inside))
+  }
+
+  // A group that wasn't sent is made if it's required, or if something has moved into it.
+  if sources.is_empty() and field.holds_fields() {
+    inside = @carry_members(field, context)
+    if @new_layout.demands(field) or inside.origins.any(origins => not origins.is_empty()) {
+      carried.add(wrap(field, "", [], inside))
+    }
+  }
+
+  carried
+}
+
+fn Carrier.carry_members(edit self, group: Field, context: Context) -> Carried {
+  var carried = Carried {}
+  if not group.holds_fields() { return carried }
+  for member in @new_layout.children(group.id) { carried.add(@carry_field(member, context)) }
+  carried
+}
+
+fn wrap(field: Field, text: Str, origins: Origins, take inside: Carried) -> Carried {
+  element = Element { name: field.name, text, children: take inside.elements }
+  Carried { elements: [element], origins: [origins] + inside.origins }
+}
+
+fn Carried.add(edit self, take more: Carried) {
+  @elements.append(take more.elements)
+  @origins.append(take more.origins)
+}

@@ -1,0 +1,91 @@
+import ./documents { place_text }
+import ./sketches { document, id_of, sketch, with_format }
+
+fn outcome(old_sketch: Str, new_sketch: Str, invoice: Str) -> Outcome {
+  convert(sketch(old_sketch), sketch(new_sketch), document(invoice)).outcome
+}
+
+fn Outcome.gives(self, invoice: Str) -> Bool {
+  self is :converted(converted, _) and converted == document(invoice)
+}
+
+fn Outcome.troubles(self) -> List<Text> {
+  :stopped(troubles) = self else return []
+  troubles.map(trouble => match trouble {
+    :conflict(conflict) =>
+      conflict.versions.map(it => it.sent.map(v => v.text).join("")).join(" or ")
+    :no_place(value) => "no place for {value.text}"
+    :unmet(problem, _, _) => "unmet at {place_text(problem.place)}"
+  })
+}
+
+const per_item = `i { item+ { sku to? { street } } }`
+const lifted = `i { item+ { sku } to? { street } }`
+
+test "an address that all the items share is lifted out of them" {
+  result =
+    outcome(per_item, lifted, `i { item { sku:1 to { street:A } } item { sku:2 to { street:A } } }`)
+  expect result.gives(`i { item { sku:1 } item { sku:2 } to { street:A } }`)
+  expect result is :converted(_, ledger) and ledger.origins.last() == [4, 8]
+}
+
+test "addresses that differ stop the conversion, and so does an item that has none" {
+  two = `i { item { sku:1 to { street:A } } item { sku:2 to { street:B } } }`
+  expect outcome(per_item, lifted, two).troubles() == ["A or B"]
+  one = `i { item { sku:1 } item { sku:2 to { street:B } } }`
+  expect outcome(per_item, lifted, one).troubles() == [" or B"]
+}
+
+test "a lifted field that repeats takes every value" {
+  two = `i { item { sku:1 to { street:A } } item { sku:2 to { street:B } } }`
+  expect outcome(per_item, `i { item+ { sku } to* { street } }`, two)
+    .gives(`i { item { sku:1 } item { sku:2 } to { street:A } to { street:B } }`)
+}
+
+test "a field that moves into a repeating group is copied to each repeat" {
+  expect outcome(lifted, per_item, `i { item { sku:1 } item { sku:2 } to { street:A } }`)
+    .gives(`i { item { sku:1 to { street:A } } item { sku:2 to { street:A } } }`)
+}
+
+test "a value stays with its own repeat when it's renamed or wrapped" {
+  invoice = `i { item { n:1 } item { n:2 } }`
+  expect outcome(`i { item+ { n } }`, `nf { all { line=item+ { box { m=n } } } }`, invoice)
+    .gives(`nf { all { line { box { m:1 } } line { box { m:2 } } } }`)
+}
+
+test "fields that swap names keep their own values" {
+  expect outcome(`i { a b }`, `i { b=a a=b }`, `i { a:1 b:2 }`).gives(`i { b:1 a:2 }`)
+}
+
+test "two equal payments are never taken for one" {
+  invoice = `i { pay { sum:5 } pay { sum:5 } }`
+  expect outcome(`i { pay+ { sum } }`, `i { pay { sum } }`, invoice).troubles() == ["unmet at i"]
+}
+
+test "a removed field's value is reported, even if a new field has its name" {
+  expect outcome(`i { fax? }`, `i { }`, `i { fax:9 }`).troubles() == ["no place for 9"]
+  expect outcome(`i { fax? }`, `i { fax=other? }`, `i { fax:9 }`).troubles() == ["no place for 9"]
+  expect outcome(`i { fax? }`, `i { }`, `i { }`).gives(`i { }`)
+}
+
+test "an item that falls out when groups trade places is reported, even if it has a twin" {
+  invoice = `i { item { sku:1 lot { n:7 } } item { sku:1 } }`
+  expect outcome(`i { item+ { sku lot* { n } } }`, `i { lot* { n item { sku } } }`, invoice)
+      .troubles()
+    == ["no place for 1"]
+}
+
+test "a required group is made, but never a value" {
+  expect outcome(`i { }`, `i { extra { note? } more? { inner { } } }`, `i { }`)
+    .gives(`i { extra { } }`)
+  expect outcome(`i { }`, `i { tax { rate } }`, `i { }`).troubles() == ["unmet at i/tax"]
+}
+
+test "a value that no longer fits isn't cut short" {
+  shorter = with_format(sketch(`i { name }`), "name", :text(2))
+  expect convert(sketch(`i { name }`), shorter, document(`i { name:Ana }`)).outcome.troubles()
+    == ["unmet at i/name"]
+}
+
+expect outcome(`i { a b }`, `i | { a b }`, `i { a:1 b:2 }`).troubles() == ["unmet at i"]
+expect outcome(per_item, lifted, `i { }`) is :not_valid(_)

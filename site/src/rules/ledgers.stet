@@ -1,0 +1,66 @@
+// The account of a conversion: where each value that was sent has ended up.
+import ./carrying { Origins }
+import ./occurrences { Occurrence }
+
+// `origins` says, for each element that's kept, which of those that were sent it stands for.
+pub type Ledger {
+  pub readonly sent: List<Occurrence>,
+  pub readonly kept: List<Occurrence>,
+  pub readonly origins: List<Origins>,
+}
+  claim @origins.size == @kept.size
+  // No value is dropped.
+  claim every position in 0..@sent.size {
+    if @sent[position].is_value() {
+      any origins in @origins { origins.has(position) }
+    }
+  }
+  // A value stands only for values of its own field that equal it, so none wins over another.
+  claim every at in 0..@kept.size {
+    every position in @origins[at] {
+      position < @sent.size
+        and @sent[position].field == @kept[at].field
+        and @sent[position].text == @kept[at].text
+    }
+  }
+  // No value is made up.
+  claim every at in 0..@kept.size {
+    if @kept[at].is_value() { not @origins[at].is_empty() }
+  }
+
+// Returns none unless the account balances.
+pub fn Ledger.of(
+  sent: List<Occurrence>,
+  kept: List<Occurrence>,
+  origins: List<Origins>,
+) -> Ledger? {
+  claim if result is some(ledger) { ledger.sent == sent and ledger.kept == kept }
+
+  if origins.size != kept.size or not unaccounted(sent, origins).is_empty() { return none }
+  for at, element in kept {
+    if element.is_value() and origins[at].is_empty() { return none }
+    for position in origins[at] {
+      source = try sent.get(position)
+      if source.field != element.field or source.text != element.text { return none }
+    }
+  }
+
+  Ledger { sent, kept, origins }
+}
+
+// Returns the values that nothing stands for.
+pub fn unaccounted(sent: [Occurrence], origins: [Origins]) -> List<Occurrence> {
+  claim every position in 0..sent.size {
+    if sent[position].is_value() {
+      result.has(sent[position]) or any listed in origins { listed.has(position) }
+    }
+  }
+
+  used = Set.of(origins.flat_map(it => it))
+  var left = List<Occurrence>()
+  for position, occurrence in sent {
+    if occurrence.is_value() and not used.has(position) { left.push(occurrence) }
+  }
+
+  left
+}
