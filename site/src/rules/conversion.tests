@@ -1,4 +1,6 @@
 import ./documents { place_text }
+import ./made_up
+import ./random_layouts
 import ./sketches { document, id_of, sketch, with_format }
 
 fn outcome(old_sketch: Str, new_sketch: Str, invoice: Str) -> Outcome {
@@ -89,3 +91,29 @@ test "a value that no longer fits isn't cut short" {
 
 expect outcome(`i { a b }`, `i | { a b }`, `i { a:1 b:2 }`).troubles() == ["unmet at i"]
 expect outcome(per_item, lifted, `i { }`) is :not_valid(_)
+
+test "an invoice is left as it is by a layout that hasn't changed" (seed: u32) {
+  (layout, _) = random_layouts.revision(seed, 0)
+  invoice = made_up.invoice(layout, seed)
+  expect convert(layout, layout, invoice).outcome is :converted(same, _) and same == invoice
+}
+
+// This doesn't use the ledger's origins, so it would notice if those were wrong too.
+test "a field keeps its values in order, unless what repeats around it has changed" (seed: u32) {
+  (old_layout, new_layout) = random_layouts.revision(seed, 3)
+  invoice = made_up.invoice(old_layout, seed)
+  :converted(_, ledger) = convert(old_layout, new_layout, invoice).outcome else return
+  for field in old_layout.fields {
+    if repeats_around(old_layout, field.id) == repeats_around(new_layout, field.id) {
+      expect values_of(ledger.kept, field.id) == values_of(ledger.sent, field.id)
+    }
+  }
+}
+
+fn repeats_around(layout: Layout, id: Id) -> List<Id> {
+  layout.lineage(id).filter(it => it.repeats).map(it => it.id)
+}
+
+fn values_of(all: [Occurrence], id: Id) -> List<Text> {
+  all.filter(it => it.field == id and it.is_value()).map(it => it.text)
+}
