@@ -1,0 +1,58 @@
+// What a draft has done to each field.
+import ./layouts { Field, Id, Layout }
+import ./mappings { Mapping }
+
+pub table Edit | label: Str {
+  added        | "new"
+  removed      | "removed"
+  renamed      | "renamed"
+  moved        | "moved"
+  now_required | "now required"
+  now_optional | "now optional"
+  now_repeats  | "now repeats"
+  now_single   | "no longer repeats"
+  new_format   | "new format"
+  regrouped    | "new kind of group"
+}
+
+pub data Change { mapping: Mapping, edits: List<Edit> }
+
+pub fn Change.id(self) -> Id { @mapping.id }
+
+// A field that came or went along with its group is part of that group's change.
+pub fn between(old_layout: Layout, new_layout: Layout) -> List<Change> {
+  mappings.between(old_layout, new_layout).filter_map(mapping => {
+    if mapping.latest().field.parent is some(parent) {
+      if mapping.was is none and not old_layout.has(parent) { return none }
+      if mapping.now is none and not new_layout.has(parent) { return none }
+    }
+
+    edits = edits_of(old_layout, new_layout, mapping)
+    if edits.is_empty() { none } else { Change { mapping, edits } }
+  })
+}
+
+pub fn edits_of(old_layout: Layout, new_layout: Layout, mapping: Mapping) -> List<Edit> {
+  was = mapping.was?.field else return [:added]
+  now = mapping.now?.field else return [:removed]
+
+  var edits = List<Edit>()
+  if was.name != now.name { edits.push(:renamed) }
+  if was.parent != now.parent { edits.push(:moved) }
+  if not new_layout.is_option(now) {
+    // When a group stops being either-or, that's an edit of the group and not of its fields.
+    was_required = if was.parent == now.parent { was.is_required } else { old_layout.demands(was) }
+    if now.is_required and not was_required { edits.push(:now_required) }
+    if was_required and not now.is_required { edits.push(:now_optional) }
+  }
+
+  if was.repeats != now.repeats {
+    edits.push(if now.repeats { :now_repeats } else { :now_single })
+  }
+
+  if was.shape != now.shape {
+    edits.push(if now.holds_fields() { :regrouped } else { :new_format })
+  }
+
+  edits
+}
