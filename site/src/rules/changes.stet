@@ -19,17 +19,25 @@ pub data Change { mapping: Mapping, edits: List<Edit> }
 
 pub fn Change.id(self) -> Id { @mapping.id }
 
-// A field that came or went along with its group is part of that group's change.
 pub fn between(old_layout: Layout, new_layout: Layout) -> List<Change> {
-  mappings.between(old_layout, new_layout).filter_map(mapping => {
-    if mapping.latest().field.parent is some(parent) {
-      if mapping.was is none and not old_layout.has(parent) { return none }
-      if mapping.now is none and not new_layout.has(parent) { return none }
-    }
+  mappings.between(old_layout, new_layout)
+    .filter(mapping => told_under(old_layout, new_layout, mapping.id) == mapping.id)
+    .map(mapping => Change { mapping, edits: edits_of(old_layout, new_layout, mapping) })
+    .filter(change => not change.edits.is_empty())
+}
 
-    edits = edits_of(old_layout, new_layout, mapping)
-    if edits.is_empty() { none } else { Change { mapping, edits } }
-  })
+// A field that came or went along with its group is told as part of that group's change.
+pub fn told_under(old_layout: Layout, new_layout: Layout, id: Id) -> Id {
+  if not old_layout.has(id) {
+    return outermost_absent(new_layout.lineage(id), old_layout) else id
+  }
+
+  outermost_absent(old_layout.lineage(id), new_layout) else id
+}
+
+fn outermost_absent(lineage: [Field], other: Layout) -> Id? {
+  count = lineage.find_where(field => other.has(field.id)) else lineage.size
+  lineage[..count].last()?.id
 }
 
 pub fn edits_of(old_layout: Layout, new_layout: Layout, mapping: Mapping) -> List<Edit> {

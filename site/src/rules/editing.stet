@@ -91,9 +91,9 @@ fn is_cut_off(draft: Layout, published: Layout, field: Field, top: Id) -> Bool {
 fn put_back(edit fields: List<Field>, published: Layout, field: Field) {
   siblings = published.fields.filter(it => it.parent == field.parent)
   at = siblings.find_where(it => it.id == field.id) else panic("the field was published there")
-  next = siblings[at + 1..].first_where(sibling => {
-    fields.any(it => it.id == sibling.id and it.parent == field.parent)
-  })
+  next = siblings[at + 1..]
+    .map(it => it.id)
+    .first_where(id => { fields.any(it => it.id == id and it.parent == field.parent) })
 
-  fields = placed(fields, field, next?.id)
+  fields = placed(fields, field, next)
 }

@@ -1,0 +1,119 @@
+// Small invoices, valid under the old layout, that are built to run into a change.
+import ./changes { Change }
+import ./documents { Element }
+import ./layouts { Field, Id, Layout }
+import ./made_up
+
+// What an invoice should have beyond the least that its layout asks for. The fields in `twice` are
+// repeated with other values. If `is_uneven`, those second repeats have only what's required.
+data Wish {
+  present: List<Id> = [],
+  twice: List<Id> = [],
+  is_uneven: Bool = false,
+  value: (Id, Text)? = none,
+}
+
+pub fn for_changes(old_layout: Layout, new_layout: Layout, all: [Change]) -> List<Element> {
+  wishes = Set.of(all.flat_map(change => wishes_for(old_layout, new_layout, change)))
+  Set.of(wishes.keys().map(wish => build(old_layout, wish))).keys()
+}
+
+fn wishes_for(old_layout: Layout, new_layout: Layout, change: Change) -> List<Wish> {
+  id = change.id()
+  var wishes: List<Wish> = [Wish {}, Wish { present: [id] }]
+  is_name_reused = change.mapping.was is some(was) and new_layout.at_path(was.path) is not none
+  if change.edits == [:renamed] and not is_name_reused { return wishes }
+
+  inside = ids(old_layout.branch(id) + new_layout.branch(id))
+  hosts = hosts_of(old_layout, new_layout, id)
+  for subject in inside + hosts { wishes.append(with_repeats(old_layout, [subject])) }
+
+  // The field beside each of its new neighbors, and those neighbors without it.
+  for host in hosts {
+    for subject in [id] + rivals_of(old_layout, id) {
+      wishes.append(with_repeats(old_layout, [subject, host]))
+    }
+  }
+
+  members = ids(new_layout.children(id)).filter(it => old_layout.has(it))
+  for at in 1..members.size { wishes.push(Wish { present: [members[0], members[at]] }) }
+
+  if change.mapping.was?.field.shape is some(:value(old_format))
+      and change.mapping.now?.field.shape is some(:value(new_format))
+      and old_format.value_outside(new_format) is some(value) {
+    wishes.push(Wish { present: [id], value: (id, value) })
+  }
+
+  wishes
+}
+
+fn ids(fields: [Field]) -> List<Id> { fields.map(field => field.id) }
+
+// The fields whose presence calls for this one in the new layout, or competes with it there.
+fn hosts_of(old_layout: Layout, new_layout: Layout, id: Id) -> List<Id> {
+  groups = new_layout.lineage(id).filter(it => it.id != id)
+  moved_in = groups.filter(it => it.id != layouts.root_id).flat_map(group => {
+    new_layout.children(group.id).filter(it => old_layout.get(it.id)?.parent != it.parent)
+  })
+
+  (ids(groups + moved_in) + rivals_of(new_layout, id)).filter(it => it != id and old_layout.has(it))
+}
+
+// The options that can be chosen in place of the field, or of a group around it.
+fn rivals_of(layout: Layout, id: Id) -> List<Id> {
+  layout.lineage(id).filter(it => layout.is_option(it)).flat_map(option => {
+    ids(layout.fields.filter(it => it.parent == option.parent and it.id != option.id))
+  })
+}
+
+// Asks for these fields, and then for two of each thing that repeats around them.
+fn with_repeats(layout: Layout, present: List<Id>) -> List<Wish> {
+  var wishes: List<Wish> = [Wish { present }]
+  for id in present {
+    repeating = ids(layout.lineage(id).filter(it => it.repeats))
+    for at, group in repeating {
+      wishes.push(Wish { present, twice: [group] })
+      wishes.push(Wish { present, twice: [group], is_uneven: true })
+      if at > 0 {
+        wishes.push(Wish { present, twice: [repeating[0], group], is_uneven: true })
+      }
+    }
+  }
+
+  wishes
+}
+
+fn build(layout: Layout, wish: Wish) -> Element {
+  with_groups = Wish { ..wish, present: wish.present.flat_map(id => ids(layout.lineage(id))) }
+  element(layout, layout.root(), with_groups, 0)
+}
+
+fn element(layout: Layout, field: Field, wish: Wish, turn: Size) -> Element {
+  if field.shape is :value(format) {
+    if wish.value is some((id, text)) and id == field.id {
+      return Element { name: field.name, text }
+    }
+
+    return Element { name: field.name, text: made_up.value(field, format, turn) }
+  }
+
+  var children = List<Element>()
+  for member in members_to_send(layout, field, wish) {
+    children.push(element(layout, member, wish, turn))
+    if wish.twice.has(member.id) {
+      children.push(element(layout, member, if wish.is_uneven { Wish {} } else { wish }, turn + 1))
+    }
+  }
+
+  Element { name: field.name, children }
+}
+
+fn members_to_send(layout: Layout, group: Field, wish: Wish) -> List<Field> {
+  members = layout.children(group.id)
+  if group.shape is :group {
+    return members.filter(it => it.is_required or wish.present.has(it.id))
+  }
+
+  if members.is_empty() { return [] }
+  [members[members.find_where(it => wish.present.has(it.id)) else 0]]
+}
