@@ -47,11 +47,11 @@ pub fn edits_of(old_layout: Layout, new_layout: Layout, mapping: Mapping) -> Lis
   var edits = List<Edit>()
   if was.name != now.name { edits.push(:renamed) }
   if was.parent != now.parent { edits.push(:moved) }
-  if not new_layout.is_option(now) {
+  if old_layout.demands(was) {
+    if not now.is_required and not new_layout.is_option(now) { edits.push(:now_optional) }
+  } else if new_layout.demands(now) {
     // When a group stops being either-or, that's an edit of the group and not of its fields.
-    was_required = if was.parent == now.parent { was.is_required } else { old_layout.demands(was) }
-    if now.is_required and not was_required { edits.push(:now_required) }
-    if was_required and not now.is_required { edits.push(:now_optional) }
+    if was.parent != now.parent or not was.is_required { edits.push(:now_required) }
   }
 
   if was.repeats != now.repeats {

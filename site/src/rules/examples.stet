@@ -1,0 +1,45 @@
+// A breaking example: an invoice that passed under the old layout, and fails under the new one.
+import ./conversion { Trouble }
+import ./documents { Element, Place }
+import ./layouts { Layout }
+import ./validation { Problem, is_valid }
+import ./xml_reading
+import ./xml_writing
+
+// `rejection` is why the new layout refuses the invoice as it was sent. `trouble` is why it can't
+// be converted, if this change stops that too.
+pub data Reasons { rejection: Problem, trouble: Trouble? }
+
+pub type Example {
+  pub readonly xml: Text,
+  pub readonly marked: (Int, Int)?,
+  pub readonly reasons: Reasons,
+}
+
+// This is about the very text that's shown, and not about the invoice that it was written from.
+pub spec fn breaks(old_layout: Layout, new_layout: Layout, xml: Str) -> Bool {
+  try_read(xml) is some(document)
+    and is_valid(old_layout, document)
+    and not is_valid(new_layout, document)
+}
+
+pub fn try_read(xml: Str) -> Element? {
+  xml_reading.read(xml) catch _ { none }
+}
+
+// Returns none unless the invoice really breaks. `places` are the parts to draw attention to.
+pub fn Example.of(
+  old_layout: Layout,
+  new_layout: Layout,
+  document: Element,
+  reasons: Reasons,
+  places: List<Place>,
+) -> Example? {
+  claim if result is some(example) { breaks(old_layout, new_layout, example.xml) }
+
+  listing = xml_writing.write_around(document, places)
+  shown = try try_read(listing.text)
+  if not validation.problems(old_layout, shown).is_empty() { return none }
+  if validation.problems(new_layout, shown).is_empty() { return none }
+  Example { xml: listing.text, marked: listing.marked, reasons }
+}

@@ -1,0 +1,94 @@
+// Judges each change of a draft by what it would do to the invoices that customers already send.
+import ./changes { Change }
+import ./examples { Example, breaks }
+import ./layouts { Id, Layout }
+import ./search { Lead }
+
+// The worst comes first.
+pub table Verdict | label: Str {
+  stuck           | "Breaks, can't convert"
+  misread         | "Changes meaning"
+  converts        | "Breaks, converts"
+  safe            | "Safe"
+}
+
+// What's sent at `path` is now taken for another field. No check would notice.
+pub data Misreading { path: Text, meant: Id, taken_for: Id }
+
+pub data Finding { change: Change, examples: List<Example>, misreadings: List<Misreading> }
+
+pub fn Finding.verdict(self) -> Verdict {
+  if @examples.any(it => it.reasons.trouble is not none) { return :stuck }
+  if not @misreadings.is_empty() { return :misread }
+  if @examples.is_empty() { :safe } else { :converts }
+}
+
+pub fn findings(old_layout: Layout, new_layout: Layout) -> List<Finding> {
+  claim every finding in result {
+    every example in finding.examples { breaks(old_layout, new_layout, example.xml) }
+  }
+
+  all = changes.between(old_layout, new_layout)
+  leads = search.leads(old_layout, new_layout, all)
+  misread = misreadings(old_layout, new_layout)
+
+  var found = List<Finding>()
+  for change in all {
+    found.push(Finding {
+      change,
+      examples: confirm(old_layout, new_layout, leads_to_show(leads, change.id())),
+      misreadings: misread.filter(it => is_behind(change, it, old_layout, new_layout)),
+    })
+  }
+
+  found.sorted_by(finding => Int(finding.verdict()))
+}
+
+fn confirm(old_layout: Layout, new_layout: Layout, leads: [Lead]) -> List<Example> {
+  claim every example in result { breaks(old_layout, new_layout, example.xml) }
+
+  var confirmed = List<Example>()
+  for lead in leads {
+    if Example.of(old_layout, new_layout, lead.document, lead.reasons, lead.places)
+        is some(example) {
+      confirmed.push(example)
+    }
+  }
+
+  confirmed
+}
+
+// Each invoice is shown once. One that converts is left out if there's one that doesn't.
+fn leads_to_show(leads: [Lead], id: Id) -> List<Lead> {
+  var shown = List<Lead>()
+  for lead in leads {
+    if lead.change != id or shown.any(it => it.document == lead.document) { continue }
+    if shown.is_empty() or lead.reasons.trouble is not none { shown.push(lead) }
+  }
+
+  shown
+}
+
+pub fn misreadings(old_layout: Layout, new_layout: Layout) -> List<Misreading> {
+  old_layout.fields.filter_map(field => {
+    path = old_layout.path(field.id)
+    other = try new_layout.at_path(path)
+    if other.id == field.id or other.holds_fields() != field.holds_fields() { return none }
+    Misreading { path, meant: field.id, taken_for: other.id }
+  })
+}
+
+// Whether it's this change that took the field away from its path.
+fn is_behind(
+  change: Change,
+  misreading: Misreading,
+  old_layout: Layout,
+  new_layout: Layout,
+) -> Bool {
+  displaced = old_layout.lineage(misreading.meant).first_where(was => {
+    now = new_layout.get(was.id) else return true
+    now.name != was.name or now.parent != was.parent
+  }) else return false
+
+  changes.told_under(old_layout, new_layout, displaced.id) == change.id()
+}

@@ -1,0 +1,80 @@
+import ./conversion
+import ./made_up
+import ./random_layouts
+import ./search { Way }
+import ./sketches { sketch, with_format }
+import ./validation
+
+fn Finding.summary(self) -> Text {
+  ways = @examples.map(it => " {Way.of(it.reasons.trouble).name}").join("")
+  "{@change.mapping.latest().field.name}: {@verdict().name}{ways}"
+}
+
+fn judged(old_sketch: Str, new_sketch: Str) -> List<Text> {
+  findings(sketch(old_sketch), sketch(new_sketch)).map(it => it.summary())
+}
+
+test "an address that's lifted out of items breaks where they differ" {
+  [finding] = findings(sketch(`i { n item+ { to? } }`), sketch(`i { n item+ { } to? }`)) else {
+    panic("there's one change")
+  }
+
+  expect finding.summary() == "to: stuck differing uneven"
+  expect finding.examples[0].xml.lines().map(it => it.trim()).join("")
+    == "<i><n>Sample A</n><item><to>Sample A</to></item><item><to>Sample B</to></item></i>"
+  expect finding.examples[0].marked == (4, 7)
+}
+
+test "edits that only allow more are safe" {
+  expect judged(`i { a b p | { x } }`, `i { a? b+ c? g? { d } p | { x y } }`)
+    == ["a: safe", "b: safe", "c: safe", "g: safe", "y: safe"]
+  expect judged(`i { p | { x y } }`, `i { p { x? y? } }`) == ["p: safe"]
+}
+
+test "edits that only rearrange can be converted" {
+  expect judged(`i { a b item+ { } }`, `i { z=a item+ { b } extra { note? } }`)
+    == ["z: converts as_sent", "b: converts as_sent", "extra: converts as_sent"]
+}
+
+test "edits that ask for more, or allow less, need a person" {
+  expect judged(`i { a? b+ c? }`, `i { a b d }`)
+    == ["a: stuck missing", "b: stuck too_many", "d: stuck missing", "c: stuck no_place"]
+  expect judged(`i { p { x? y? } }`, `i { p | { x y } }`) == ["p: stuck several_options missing"]
+  narrower = with_format(sketch(`i { a? }`), "a", :digits(3))
+  expect findings(sketch(`i { a? }`), narrower).map(it => it.summary()) == ["a: stuck bad_value"]
+}
+
+test "a move into a group that may be empty is found out" {
+  expect judged(`i { note? item* { sku } }`, `i { item* { sku note? } }`) == ["note: stuck missing"]
+}
+
+test "an edit is judged by itself, even when another breaks every invoice" {
+  expect judged(`i { g { a b c? } }`, `i { h=g { a? z=b c } }`)
+    == ["c: stuck missing", "h: converts as_sent", "z: converts as_sent", "a: safe"]
+}
+
+test "swapped names break nothing, so there's a warning and no example" {
+  expect judged(`i { net gross }`, `i { gross=net net=gross }`)
+    == ["gross: misread", "net: misread"]
+  expect judged(`i { fax? }`, `i { fax=other? }`) == ["fax: misread", "fax: safe"]
+}
+
+test "a group whose name has gone to another isn't called safe" {
+  expect judged(`i { p | { a { } } }`, `i { p | { a=other { } } }`) == ["a: misread", "a: safe"]
+}
+
+// Tries the review against invoices that its own search knows nothing of.
+test "a draft is never called better than made-up invoices show it to be" (seed: u32) {
+  (old_layout, new_layout) = random_layouts.revision(seed, 1 + seed % 4)
+  verdicts = findings(old_layout, new_layout).map(it => it.verdict())
+  for turn in 0..12 {
+    invoice = made_up.invoice(old_layout, Int(seed) + turn)
+    if not validation.problems(new_layout, invoice).is_empty() {
+      expect verdicts.any(it => it is not :safe)
+    }
+
+    if conversion.convert(old_layout, new_layout, invoice).outcome is :stopped(_) {
+      expect verdicts.any(it => it is :stuck | :misread)
+    }
+  }
+}

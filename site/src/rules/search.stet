@@ -1,0 +1,147 @@
+// Sends each probe through both layouts, and keeps the smallest that shows each way of breaking.
+import ./blame { Blame }
+import ./changes { Change }
+import ./conversion { Trouble }
+import ./documents { Element, Place }
+import ./examples { Reasons }
+import ./layouts { Id, Layout }
+import ./occurrences { Occurrence }
+import ./probes
+import ./validation { Problem }
+
+// The ways in which one change can break an invoice. The most telling come first.
+pub table Way     | label: Str {
+  differing       | "Values differ"
+  uneven          | "Some have none"
+  no_place        | "No place for a value"
+  bad_value       | "Value doesn't fit"
+  too_many        | "Too many"
+  several_options | "Several options"
+  missing         | "Something missing"
+  as_sent         | "Needs converting"
+}
+
+pub fn Way.of(trouble: Trouble?) -> Way {
+  match trouble else return :as_sent {
+    :conflict(it) => if it.versions.any(version => version.sent.is_empty()) {
+      :uneven
+    } else {
+      :differing
+    }
+    :no_place(_) => :no_place
+    :unmet(problem, _, _) => match problem.fault {
+      :bad_value(_) | :stray_text(_) | :unknown => :bad_value
+      :too_many(_) => :too_many
+      :several_options(_) => :several_options
+      :missing | :no_option => :missing
+    }
+  }
+}
+
+// An invoice that a change seems to break. `places` are the parts of it that matter.
+pub data Lead { change: Id, document: Element, reasons: Reasons, places: List<Place> }
+
+pub fn leads(old_layout: Layout, new_layout: Layout, all: [Change]) -> List<Lead> {
+  blame = Blame(old_layout, new_layout)
+  var smallest = Map<(Id, Way), Lead>()
+  for document in probes.for_changes(old_layout, new_layout, all).sorted_by(it => it.size()) {
+    rejections = validation.problems(new_layout, document)
+    if rejections.is_empty() { continue }
+
+    sent = occurrences.list(old_layout, document)
+    trial = Trial { old_layout, new_layout, document, sent, rejections }
+    for sign in trial.signs(all, blame) {
+      key = (sign.change, Way.of(sign.reasons.trouble))
+      if not smallest.has(key) { smallest[key] = trial.lead(sign) }
+    }
+  }
+
+  smallest.values().sorted_by(lead => Int(Way.of(lead.reasons.trouble)))
+}
+
+// One invoice that the new layout rejects.
+type Trial {
+  old_layout: read Layout,
+  new_layout: read Layout,
+  document: read Element,
+  sent: [Occurrence],
+  rejections: [Problem],
+}
+
+// What a trial says against one change.
+data Sign { change: Id, reasons: Reasons }
+
+fn Trial.signs(self, all: [Change], blame: Blame) -> List<Sign> {
+  var signs = all.filter_map(change => {
+    Sign {
+      change: change.id(),
+      reasons: Reasons { rejection: try @rejection_of(change), trouble: none },
+    }
+  })
+
+  result = conversion.convert(@old_layout, @new_layout, @document)
+  for group in result.made_groups {
+    if @new_layout.field(group).parent is some(parent) and result.made_groups.has(parent) {
+      continue
+    }
+
+    if blame.for_demand(group) is some(id) { signs.push(@sign(all, id, none)) }
+  }
+
+  :stopped(troubles) = result.outcome else return signs
+  for trouble in troubles {
+    // A trouble that can't be traced still has to be shown.
+    signs.push(@sign(all, blame.for_trouble(trouble, @sent) else all[0].id(), trouble))
+  }
+
+  signs
+}
+
+// Picks the rejection that has most to do with the change.
+fn Trial.sign(self, all: [Change], id: Id, trouble: Trouble?) -> Sign {
+  change = all.first_where(it => it.id() == id) else panic("only a change is blamed")
+  paths = [change.mapping.was, change.mapping.now].filter_map(side => side?.path)
+  rejection = @rejection_of(change)
+    else @rejections.first_where(
+      it => trouble is some(:unmet(problem, _, _)) and it.field == problem.field
+    )
+    else @rejections.first_where(it => paths.any(path => @bears_on(it, path)))
+    else @rejections[0]
+  Sign { change: id, reasons: Reasons { rejection, trouble } }
+}
+
+// If the invoice has the field where it no longer belongs, returns the rejection that this causes.
+fn Trial.rejection_of(self, change: Change) -> Problem? {
+  was = try change.mapping.was
+  if not change.edits.any(it => it is :renamed | :moved | :removed) { return none }
+  if change.mapping.now?.path == was.path or not @sent.any(it => it.field == change.id()) {
+    return none
+  }
+
+  @rejections.first_where(it => @bears_on(it, was.path))
+    else @rejections.first_where(it => it.field == change.id() and it.fault is :missing)
+}
+
+// Whether a problem is at this path or inside it, or is an unknown element that hides it.
+fn Trial.bears_on(self, problem: Problem, path: Str) -> Bool {
+  at = if problem.field is some(id) {
+    @new_layout.path(id)
+  } else {
+    problem.place.map(step => step.name).join("/")
+  }
+
+  "{at}/".starts_with("{path}/") or (problem.fault is :unknown and path.starts_with("{at}/"))
+}
+
+fn Trial.lead(self, sign: Sign) -> Lead {
+  involved = match sign.reasons.trouble {
+    some(:conflict(it)) =>
+      it.versions.map(version => version.sent.first()?.place else version.owner)
+    some(:no_place(value)) => [value.place]
+    some(:unmet(_, _, sources)) => sources.map(it => it.place)
+    none => @sent.filter(it => it.field == sign.change).map(it => it.place)
+  }
+
+  places = if involved.is_empty() { [sign.reasons.rejection.place] } else { involved }
+  Lead { change: sign.change, document: @document, reasons: sign.reasons, places }
+}
