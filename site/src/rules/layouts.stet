@@ -45,6 +45,15 @@ pub fn Layout.from_fields(take fields: List<Field>) -> Layout fails Flaw {
   Layout { fields }
 }
 
+// A layout that's read from a file or from storage is checked in the same way.
+pub Layout is StandIn {
+  fn stand_in(self) -> List<Field> { copy @fields }
+
+  fn from_stand_in(take fields: List<Field>) -> Layout? {
+    Layout.from_fields(fields) catch _ { none }
+  }
+}
+
 fn find_flaw(fields: [Field]) -> Flaw? {
   by_id = Map.of(fields, field => (field.id, field))
   if by_id.size < fields.size { return :repeated_id }

@@ -1,0 +1,67 @@
+// All of an analyst's work: the published versions of a layout, the draft of the next, and some
+// invoices to try them on.
+import json { Json }
+import ./conversion
+import ./examples
+import ./layouts { Field, Id, Layout, root_id }
+import ./xml_writing
+
+// An invoice is kept as it was typed, even if that isn't XML yet.
+pub data Invoice { key id: Int, title: Text, xml: Text }
+
+// `versions` has the oldest first.
+pub data Project { title: Text, versions: List<Layout>, draft: Layout, invoices: List<Invoice> }
+pub Project is Json
+
+pub fn blank() -> Project {
+  root = Field { id: root_id, parent: none, name: "invoice", shape: :group }
+  draft = Layout.from_fields([root]) catch _ { panic("a root alone is a layout") }
+  Project { title: "Untitled layout", versions: [], draft, invoices: [] }
+}
+
+// The layout that customers use now.
+pub fn Project.published(self) -> read Layout? { @versions.last() }
+
+pub fn Project.draft_number(self) -> Int { @versions.size + 1 }
+
+// An identity for a new field.
+pub fn Project.fresh_id(self) -> Id {
+  // A new field is never taken for one that customers have sent, even one that has been removed.
+  claim every layout in @versions {
+    every field in layout.fields { field.id != result }
+  }
+
+  claim every field in @draft.fields { field.id != result }
+
+  var highest = highest_id(@draft)
+  for layout in @versions { highest = max(highest, highest_id(layout)) }
+  highest + 1
+}
+
+fn highest_id(layout: Layout) -> Id {
+  claim every field in layout.fields { field.id <= result }
+
+  layout.fields.map(field => field.id).max() else root_id
+}
+
+// Returns the new invoice's id.
+pub fn Project.add_invoice(edit self, title: Str, xml: Str) -> Int {
+  id = (@invoices.map(invoice => invoice.id).max() else 0) + 1
+  @invoices.push(Invoice { id, title, xml })
+  id
+}
+
+// Makes the draft the current version. The invoices that convert are rewritten for it, and the
+// others stay as they are.
+pub fn Project.publish(edit self) {
+  if @versions.last() is some(published) {
+    for edit invoice in @invoices {
+      document = examples.try_read(invoice.xml) else continue
+      :converted(converted, _) =
+        conversion.convert(published, @draft, document).outcome else continue
+      if converted != document { invoice.xml = xml_writing.write(converted) }
+    }
+  }
+
+  @versions.push(@draft)
+}
