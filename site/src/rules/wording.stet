@@ -1,0 +1,151 @@
+// Sentences about fields and invoices. Names and paths go between backticks, as in Markdown.
+import ./carrying { Conflict, Version }
+import ./changes { Change, Edit }
+import ./conversion { Trouble }
+import ./documents { place_text }
+import ./layouts { Field, Flaw, Layout, max_levels }
+import ./review { Misreading }
+import ./validation { Problem }
+
+// A backtick in a value would be taken for the start of a name.
+fn plain(text: Str) -> Text { text.replace("`", "\u{02cb}") }
+
+fn quoted(value: Str) -> Text {
+  if value.char_count() <= 40 { return "“{plain(value)}”" }
+  "“{plain(value.first_bytes(24))}…” ({value.char_count().with_commas()} characters)"
+}
+
+pub fn how_often(layout: Layout, field: Field) -> Text {
+  need = if layout.is_option(field) {
+    "one option"
+  } else if field.is_required {
+    "required"
+  } else {
+    "optional"
+  }
+
+  if field.repeats { "{need}, repeats" } else { need }
+}
+
+pub fn contents(field: Field) -> Text {
+  match field.shape {
+    :value(format) => plain(format.describe())
+    :group => "a group"
+    :either => "an either-or group"
+  }
+}
+
+pub fn rule(layout: Layout, field: Field) -> Text {
+  "{how_often(layout, field)}; {contents(field)}"
+}
+
+pub fn flaw(found: Flaw) -> Text {
+  match found {
+    :no_root | :repeated_id => "An invoice needs one outermost group, which can't move or go."
+    :bad_name(_) => "Begin with a letter, and use only A to Z, digits, _, - and dots."
+    :name_taken(name) => "That group already has a field named {name}."
+    :outside_a_group(name) => "The group that held {name} is gone. Bring that back first."
+    :inside_itself(name) => "{name} can't go inside itself."
+    :too_deep => "Fields can only be nested {max_levels} deep."
+  }
+}
+
+pub fn change(told: Change, old_layout: Layout, new_layout: Layout) -> Text {
+  was = told.mapping.was?.field else {
+    added = told.mapping.latest().field
+    return "New: {rule(new_layout, added)}.{members(new_layout, old_layout, added, "It has")}"
+  }
+
+  now = told.mapping.now?.field
+    else return "Removed.{members(old_layout, new_layout, was, "It had")}"
+  told.edits.map(it => edit_sentence(it, was, now, old_layout, new_layout)).join(" ")
+}
+
+// Names the fields that came or went along with a group.
+fn members(layout: Layout, other: Layout, group: Field, verb: Str) -> Text {
+  names = layout.children(group.id).filter(it => not other.has(it.id)).map(it => "`{it.name}`")
+  if names.is_empty() { "" } else { " {verb} {names.join(", ")}." }
+}
+
+fn edit_sentence(
+  made: Edit,
+  was: Field,
+  now: Field,
+  old_layout: Layout,
+  new_layout: Layout,
+) -> Text {
+  match made {
+    :added | :removed => ""
+    :renamed => "Renamed from `{was.name}`."
+    :moved => {
+      from = old_layout.path(was.parent else layouts.root_id)
+      "Moved from `{from}` to `{new_layout.path(now.parent else layouts.root_id)}`."
+    }
+    :now_required => "Now required."
+    :now_optional => "Now optional."
+    :now_repeats => "May now repeat."
+    :now_single => "May no longer repeat."
+    :new_format | :regrouped => "Was {contents(was)}, and is now {contents(now)}."
+  }
+}
+
+// `layout` is the one that found the problem.
+pub fn problem(found: Problem, layout: Layout) -> Text {
+  place = "`{place_text(found.place)}`"
+  field = layout.field(found.field else return "{place} isn't in the layout.")
+  match found.fault {
+    :unknown => "{place} isn't in the layout."
+    :missing => "{place} has no `{field.name}`, which is required."
+    :too_many(count) => "{place} has {count} of `{field.name}`, and only one is allowed."
+    :bad_value("") => "{place} is empty, and has to be {contents(field)}."
+    :bad_value(value) => "{place} is {quoted(value)}, and has to be {contents(field)}."
+    :stray_text(value) => "{place} is a group, so it can't hold the text {quoted(value)}."
+    :no_option =>
+      "{place} needs one of {names(layout.children(field.id).map(it => it.name), ", ")}."
+    :several_options(sent) => "{place} has {names(sent, " and ")}, and only one is allowed."
+  }
+}
+
+fn names(all: [Text], separator: Str) -> Text { all.map(name => "`{name}`").join(separator) }
+
+pub fn trouble(found: Trouble, new_layout: Layout) -> Text {
+  match found {
+    :conflict(it) => conflict(it, new_layout)
+    :no_place(value) => "{quoted(value.text)}, at `{place_text(value.place)}`, has no place to go."
+    :unmet(it, _, _) => "Once converted, {problem(it, new_layout)}"
+  }
+}
+
+fn conflict(found: Conflict, new_layout: Layout) -> Text {
+  versions = found.versions.map(version).join("; ")
+  "`{new_layout.path(found.field)}` has room for one, but {versions}."
+}
+
+fn version(found: Version) -> Text {
+  values = found.sent.filter(it => it.is_value()).map(it => quoted(it.text))
+  held = if found.sent.is_empty() {
+    "none"
+  } else if values.is_empty() {
+    "an empty one"
+  } else {
+    values.join(", ")
+  }
+
+  "`{place_text(found.owner[1..])}` has {held}"
+}
+
+pub fn misreading(found: Misreading, old_layout: Layout, new_layout: Layout) -> Text {
+  other = if old_layout.has(found.taken_for) {
+    "the field that was `{old_layout.path(found.taken_for)}`"
+  } else {
+    "a new field of the same name"
+  }
+
+  fate = if new_layout.has(found.meant) {
+    " It belongs at `{new_layout.path(found.meant)}`."
+  } else {
+    ""
+  }
+
+  "What's sent as `{found.path}` is now read as {other}, and no check can tell.{fate}"
+}

@@ -1,0 +1,51 @@
+import ./sketches { document, sketch, with_format }
+
+fn said_of(old_sketch: Str, new_sketch: Str) -> List<Text> {
+  (old_layout, new_layout) = (sketch(old_sketch), sketch(new_sketch))
+  changes.between(old_layout, new_layout).map(it => change(it, old_layout, new_layout))
+}
+
+test "each edit is put in words" {
+  expect said_of(`i { g { a?  b+ } x { y z } }`, `i { g | { } c=a+ b? n* { m } }`) == [
+    "Was a group, and is now an either-or group.",
+    "Renamed from `a`. Moved from `i/g` to `i`. Now required. May now repeat.",
+    "Moved from `i/g` to `i`. Now optional. May no longer repeat.",
+    "New: optional, repeats; a group. It has `m`.",
+    "Removed. It had `y`, `z`.",
+  ]
+}
+
+test "each problem is put in words" {
+  layout = with_format(sketch(`i { a b c p+ | { x y } }`), "c", :number(3, 2))
+  invoice = document("i \{ a a c:1,5 d p:` p \{ x:1 y:2 } }")
+  expect validation.problems(layout, invoice).map(it => problem(it, layout)) == [
+    "`i` has 2 of `a`, and only one is allowed.",
+    "`i` has no `b`, which is required.",
+    "`i/a[1]` is empty, and has to be text of up to 20 characters.",
+    "`i/a[2]` is empty, and has to be text of up to 20 characters.",
+    "`i/c` is “1,5”, and has to be a number of up to 3 digits and 2 decimals.",
+    "`i/d` isn't in the layout.",
+    "`i/p[1]` needs one of `x`, `y`.",
+    "`i/p[1]` is a group, so it can't hold the text “\u{02cb}”.",
+    "`i/p[2]` has `x` and `y`, and only one is allowed.",
+  ]
+}
+
+test "each trouble is put in words" {
+  new_layout = sketch(`i { item+ { } to? n }`)
+  invoice = document(`i { fax:9 item { to:A } item { } }`)
+  result = conversion.convert(sketch(`i { fax item+ { to? } }`), new_layout, invoice)
+  :stopped(troubles) = result.outcome else panic("it can't be converted")
+  expect troubles.map(it => trouble(it, new_layout)) == [
+    "`i/to` has room for one, but `item[1]` has “A”; `item[2]` has none.",
+    "“9”, at `i/fax`, has no place to go.",
+    "Once converted, `i` has no `n`, which is required.",
+  ]
+}
+
+test "a swap of names is put in words" {
+  (old_layout, new_layout) = (sketch(`i { a b }`), sketch(`i { b=a a=b }`))
+  expect misreading(review.misreadings(old_layout, new_layout)[0], old_layout, new_layout)
+    == "What's sent as `i/a` is now read as the field that was `i/b`, and no check can tell."
+      + " It belongs at `i/b`."
+}
