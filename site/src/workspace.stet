@@ -1,0 +1,63 @@
+// The project that's open, and every way to change it.
+import storage
+import extra/undo
+import widgets/toasts
+import ./rules/editing
+import ./rules/layouts { Field, Id, Layout }
+import ./rules/projects { Project }
+import ./rules/review { Finding }
+import ./rules/sample
+import ./rules/wording
+
+var history = undo.History<Project>.new(max_steps: 200)
+
+// Undo would erase what another tab has done, so its history starts over.
+live saved =
+  storage.slot("invoice-layout-project", sample.project(), on.outside_change: @history.clear())
+
+pub live project = @saved.value
+pub live draft = @project.draft
+pub live published: Layout? = @project.published()
+
+pub live findings: List<Finding> = if @published is some(published) {
+  review.findings(published, @draft)
+} else {
+  []
+}
+
+pub live can_undo = @history.can_undo()
+pub live can_redo = @history.can_redo()
+
+var selected_id: Id? = none
+
+// It's none if the draft no longer has the field, as after an Undo.
+pub live selected: Field? = if @selected_id is some(id) { @draft.get(id) } else { none }
+
+pub fn select(id: Id?) { @selected_id = id }
+
+// Makes one step that can be undone.
+fn commit(next: Project) {
+  if next == @project { return }
+  @history.record(@project)
+  @saved.set(next)
+}
+
+pub fn undo_step() {
+  var next = copy @project
+  if @history.undo(edit next) { @saved.set(next) }
+}
+
+pub fn redo_step() {
+  var next = copy @project
+  if @history.redo(edit next) { @saved.set(next) }
+}
+
+fn set_draft(draft: Layout) { commit(Project { ..@project, draft }) }
+
+fn refuse(flaw: layouts.Flaw) { toasts.show(wording.flaw(flaw), kind: :warning) }
+
+pub fn move_field(id: Id, parent: Id, next: Id?) {
+  field = @draft.get(id) else return
+  set_draft(editing.move(@draft, field, parent, next) catch flaw { return refuse(flaw) })
+  @selected_id = id
+}
