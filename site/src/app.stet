@@ -1,6 +1,7 @@
 import icons { Icon }
 import widgets/shortcuts
 import widgets/toasts
+import ./views/findings { FindingsPane }
 import ./views/outline { OutlinePane }
 import ./workspace
 
@@ -38,7 +39,7 @@ view Page() {
         </button>
       </div>
     </header>
-    <main class="drafting"><OutlinePane/></main>
+    <main class="drafting"><OutlinePane/><div></div><FindingsPane/></main>
     <toasts.ToastList/>
   </div>
 }

@@ -19,8 +19,11 @@ pub live project = @saved.value
 pub live draft = @project.draft
 pub live published: Layout? = @project.published()
 
-pub live findings: List<Finding> = if @published is some(published) {
-  review.findings(published, @draft)
+// The step from the published version to the draft.
+pub live revision = @project.revision(@project.draft_number())
+
+pub live findings: List<Finding> = if @revision is some(it) {
+  review.findings(it.old_layout, it.new_layout)
 } else {
   []
 }
@@ -60,4 +63,9 @@ pub fn move_field(id: Id, parent: Id, next: Id?) {
   field = @draft.get(id) else return
   set_draft(editing.move(@draft, field, parent, next) catch flaw { return refuse(flaw) })
   @selected_id = id
+}
+
+pub fn revert_field(id: Id) {
+  original = @published else return
+  set_draft(editing.revert(@draft, original, id) catch flaw { return refuse(flaw) })
 }

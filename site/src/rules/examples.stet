@@ -16,6 +16,37 @@ pub type Example {
   pub readonly reasons: Reasons,
 }
 
+// The ways in which one change can break an invoice. The most telling come first.
+pub table Way     | label: Str {
+  differing       | "Values differ"
+  uneven          | "Some have none"
+  no_place        | "No place for a value"
+  bad_value       | "Value doesn't fit"
+  too_many        | "Too many"
+  several_options | "Several options"
+  missing         | "Something missing"
+  as_sent         | "Needs converting"
+}
+
+pub fn Way.of(trouble: Trouble?) -> Way {
+  match trouble else return :as_sent {
+    :conflict(it) => if it.versions.any(version => version.sent.is_empty()) {
+      :uneven
+    } else {
+      :differing
+    }
+    :no_place(_) => :no_place
+    :unmet(problem, _, _) => match problem.fault {
+      :bad_value(_) | :stray_text(_) | :unknown => :bad_value
+      :too_many(_) => :too_many
+      :several_options(_) => :several_options
+      :missing | :no_option => :missing
+    }
+  }
+}
+
+pub fn Example.way(self) -> Way { Way.of(@reasons.trouble) }
+
 // This is about the very text that's shown, and not about the invoice that it was written from.
 pub spec fn breaks(old_layout: Layout, new_layout: Layout, xml: Str) -> Bool {
   try_read(xml) is some(document)

@@ -24,6 +24,15 @@ pub fn Project.published(self) -> read Layout? { @versions.last() }
 
 pub fn Project.draft_number(self) -> Int { @versions.size + 1 }
 
+// The step from one version to the next. `number` is the newer one's.
+pub data Revision { number: Int, old_layout: Layout, new_layout: Layout }
+
+// Returns the step that led to a version, or that would lead to the draft. The first has none.
+pub fn Project.revision(self, number: Int) -> Revision? {
+  old_layout = try @versions.get(number - 2)
+  Revision { number, old_layout, new_layout: @versions.get(number - 1) else @draft }
+}
+
 // An identity for a new field.
 pub fn Project.fresh_id(self) -> Id {
   // A new field is never taken for one that customers have sent, even one that has been removed.

@@ -41,7 +41,7 @@ pub fn findings(old_layout: Layout, new_layout: Layout) -> List<Finding> {
     })
   }
 
-  found.sorted_by(finding => Int(finding.verdict()))
+  found.sorted_by(it => (Int(it.verdict()), Int(it.examples.first()?.way() else :as_sent)))
 }
 
 fn confirm(old_layout: Layout, new_layout: Layout, leads: [Lead]) -> List<Example> {
@@ -91,4 +91,13 @@ fn is_behind(
   }) else return false
 
   changes.told_under(old_layout, new_layout, displaced.id) == change.id()
+}
+
+pub data Tally { verdict: Verdict, count: Int }
+
+// How many changes have each verdict, for those that any has.
+pub fn tally(all: [Finding]) -> List<Tally> {
+  Verdict.all
+    .map(verdict => Tally { verdict, count: all.count(it => it.verdict() == verdict) })
+    .filter(it => it.count > 0)
 }

@@ -1,12 +1,11 @@
 import ./conversion
 import ./made_up
 import ./random_layouts
-import ./search { Way }
 import ./sketches { sketch, with_format }
 import ./validation
 
 fn Finding.summary(self) -> Text {
-  ways = @examples.map(it => " {Way.of(it.reasons.trouble).name}").join("")
+  ways = @examples.map(it => " {it.way().name}").join("")
   "{@change.mapping.latest().field.name}: {@verdict().name}{ways}"
 }
 
@@ -38,7 +37,7 @@ test "edits that only rearrange can be converted" {
 
 test "edits that ask for more, or allow less, need a person" {
   expect judged(`i { a? b+ c? }`, `i { a b d }`)
-    == ["a: stuck missing", "b: stuck too_many", "d: stuck missing", "c: stuck no_place"]
+    == ["c: stuck no_place", "b: stuck too_many", "a: stuck missing", "d: stuck missing"]
   expect judged(`i { p { x? y? } }`, `i { p | { x y } }`) == ["p: stuck several_options missing"]
   narrower = with_format(sketch(`i { a? }`), "a", :digits(3))
   expect findings(sketch(`i { a? }`), narrower).map(it => it.summary()) == ["a: stuck bad_value"]

@@ -4,8 +4,8 @@ test "the sample's draft has a change of each everyday kind" {
   sample = project()
   found = review.findings(sample.versions[0], sample.draft)
   expect found.map(it => "{it.change.mapping.latest().field.name}: {it.verdict().name}") == [
-    "ncm: stuck",
     "delivery: stuck",
+    "ncm: stuck",
     "email: converts",
     "remarks: converts",
     "cnpj: safe",

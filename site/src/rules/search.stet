@@ -3,40 +3,11 @@ import ./blame { Blame }
 import ./changes { Change }
 import ./conversion { Trouble }
 import ./documents { Element, Place }
-import ./examples { Reasons }
+import ./examples { Reasons, Way }
 import ./layouts { Id, Layout }
 import ./occurrences { Occurrence }
 import ./probes
 import ./validation { Problem }
-
-// The ways in which one change can break an invoice. The most telling come first.
-pub table Way     | label: Str {
-  differing       | "Values differ"
-  uneven          | "Some have none"
-  no_place        | "No place for a value"
-  bad_value       | "Value doesn't fit"
-  too_many        | "Too many"
-  several_options | "Several options"
-  missing         | "Something missing"
-  as_sent         | "Needs converting"
-}
-
-pub fn Way.of(trouble: Trouble?) -> Way {
-  match trouble else return :as_sent {
-    :conflict(it) => if it.versions.any(version => version.sent.is_empty()) {
-      :uneven
-    } else {
-      :differing
-    }
-    :no_place(_) => :no_place
-    :unmet(problem, _, _) => match problem.fault {
-      :bad_value(_) | :stray_text(_) | :unknown => :bad_value
-      :too_many(_) => :too_many
-      :several_options(_) => :several_options
-      :missing | :no_option => :missing
-    }
-  }
-}
 
 // An invoice that a change seems to break. `places` are the parts of it that matter.
 pub data Lead { change: Id, document: Element, reasons: Reasons, places: List<Place> }

@@ -4,7 +4,8 @@ import ./changes { Change, Edit }
 import ./conversion { Trouble }
 import ./documents { place_text }
 import ./layouts { Field, Flaw, Layout, max_levels }
-import ./review { Misreading }
+import ./examples { Example, Way }
+import ./review { Finding, Misreading }
 import ./validation { Problem }
 
 // A backtick in a value would be taken for the start of a name.
@@ -148,4 +149,28 @@ pub fn misreading(found: Misreading, old_layout: Layout, new_layout: Layout) -> 
   }
 
   "What's sent as `{found.path}` is now read as {other}, and no check can tell.{fate}"
+}
+
+pub fn headline(all: [Finding]) -> Text {
+  if all.is_empty() { return "Nothing has changed for customers" }
+  unsafe = all.count(it => it.verdict() is not :safe)
+  if unsafe == 0 { return "No change breaks an existing invoice" }
+  harm = if all.any(it => it.verdict() is :misread) { "break or misread" } else { "break" }
+  "{unsafe} of {all.size.with_noun("change", "changes")} would {harm} existing invoices"
+}
+
+// What the analyst could do about it.
+pub table advice(way: Way) -> Str {
+  :differing or :uneven => "Leave it in the repeating group, or let it repeat in its new place."
+  :no_place             => "Keep a place for it, as an optional field, until customers have stopped sending it."
+  :bad_value            => "Allow the old values too, or give customers time to correct theirs."
+  :too_many             => "Let it go on repeating, or ask customers to split such invoices."
+  :several_options      => "Allow both, or tell customers which one to keep."
+  :missing              => "Make what's missing optional for now, or give customers time to add it."
+  :as_sent              => ""
+}
+
+pub fn converting(example: Example, new_layout: Layout) -> Text {
+  found = example.reasons.trouble else return "This change can be made for the customer."
+  "Stops. {trouble(found, new_layout)}"
 }

@@ -1,0 +1,18 @@
+code { padding: 0 3px; border: 0; font: 0.88em var(--font-code); overflow-wrap: anywhere; }
+
+.verdict {
+  padding: 1px 10px;
+  border-radius: 99px;
+  background: var(--tone-soft);
+  color: var(--tone);
+  font-size: 0.8rem;
+  font-weight: 600;
+  white-space: nowrap;
+}
+
+.example { display: grid; grid-template-columns: minmax(0, 1fr); gap: 10px; }
+.misreading { padding: 8px 12px; border-radius: var(--radius); background: var(--tone-soft); }
+
+.check { display: grid; grid-template-columns: 7.5rem minmax(0, 1fr); padding: 2px 0; font-size: 0.92rem; }
+dt { display: flex; align-self: start; align-items: center; gap: 6px; font-weight: 600; color: var(--tone); }
+dd { margin: 0; }

@@ -1,0 +1,108 @@
+// What the draft's changes would do to the invoices that customers send today.
+import icons { Icon }
+import ../rules/examples
+import ../rules/projects { Revision }
+import ../rules/review { Finding }
+import ../rules/wording
+import ../workspace
+import ./evidence { BreakingExample, Misreadings, VerdictBadge, Words }
+
+pub view FindingsPane() {
+  <section class="findings" aria-label="What would break" tabindex="-1">
+    if workspace.revision is some(revision) {
+      <Summary/>
+      for finding in workspace.findings key finding.change.id() {
+        <Card finding={finding} revision={revision}/>
+      }
+    } else {
+      <h2>"Nothing can break yet"</h2>
+      <p class="muted">
+        "Outline the layout that customers send today, and publish it as version 1. "
+        "Each edit after that is checked here."
+      </p>
+    }
+  </section>
+}
+
+view Summary() {
+  <h2 role="status">{wording.headline(workspace.findings)}</h2>
+  if workspace.findings.is_empty() {
+    <p class="muted">
+      "Move, rename or edit a field in the outline, to see what that would break."
+    </p>
+  } else {
+    <ul class="tally">
+      for it in review.tally(workspace.findings) key it.verdict {
+        <li class={it.verdict.name}><strong>"{it.count}"</strong>" {it.verdict.label}"</li>
+      }
+    </ul>
+  }
+}
+
+view Card(finding: Finding, revision: Revision) {
+  live id = finding.change.id()
+  live path = finding.change.mapping.latest().path
+  live is_selected = workspace.selected?.id == @id
+
+  task come_into_view {
+    run while @is_selected
+
+    Window.scroll_into_view("finding-{@id}")
+  }
+
+  <article
+    id="finding-{@id}"
+    class="finding {finding.verdict().name}"
+    class.selected={@is_selected}
+  >
+    <header>
+      <h3>
+        if finding.change.mapping.now is none {
+          <del>{@path}</del>
+        } else {
+          <button class="link" title="Edit this field" on.click={workspace.select(@id)}>
+            {@path}
+          </button>
+        }
+      </h3>
+      <VerdictBadge verdict={finding.verdict()}/>
+      <button
+        class="ghost small"
+        aria-label="Revert {@path}"
+        on.click={workspace.revert_field(@id)}
+      >
+        <Icon name={icons.rotate_ccw}/>"Revert"
+      </button>
+    </header>
+    <p class="edits">
+      <Words text={wording.change(finding.change, revision.old_layout, revision.new_layout)}/>
+    </p>
+    <Misreadings finding={finding} revision={revision}/>
+    <Examples finding={finding} revision={revision}/>
+  </article>
+}
+
+view Examples(finding: Finding, revision: Revision) {
+  var chosen: examples.Way? = none
+
+  example = (finding.examples.first_where(it => it.way() == @chosen) else finding.examples.first())
+    else return
+
+  if finding.examples.size > 1 {
+    <div class="segmented ways" role="group" aria-label="Example to show">
+      for other in finding.examples key other.way() {
+        <button
+          class="small"
+          aria-pressed={other.way() == example.way()}
+          on.click={@chosen = other.way()}
+        >
+          {other.way().label}
+        </button>
+      }
+    </div>
+  }
+  <BreakingExample example={example} revision={revision}/>
+  <footer>
+    <p class="advice">{wording.advice(example.way())}</p>
+  </footer>
+}
