@@ -10,7 +10,7 @@
   background: var(--background);
 }
 
-h1 { display: flex; align-items: center; gap: 8px; font-size: 1.05rem; color: var(--primary-text); }
+h1 { margin: 0; display: flex; align-items: center; gap: 8px; font-size: 1.05rem; color: var(--primary-text); }
 .tools { display: flex; align-items: center; gap: 4px; margin-inline-start: auto; }
 
 .drafting { display: grid; flex: 1; min-height: 0; grid-template-columns: 24rem 17rem minmax(0, 1fr); }

@@ -2,6 +2,7 @@ import icons { Icon }
 import widgets/shortcuts
 import widgets/toasts
 import ./views/findings { FindingsPane }
+import ./views/inspector { InspectorPane }
 import ./views/outline { OutlinePane }
 import ./workspace
 
@@ -39,7 +40,7 @@ view Page() {
         </button>
       </div>
     </header>
-    <main class="drafting"><OutlinePane/><div></div><FindingsPane/></main>
+    <main class="drafting"><OutlinePane/><InspectorPane/><FindingsPane/></main>
     <toasts.ToastList/>
   </div>
 }

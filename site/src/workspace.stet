@@ -3,7 +3,7 @@ import storage
 import extra/undo
 import widgets/toasts
 import ./rules/editing
-import ./rules/layouts { Field, Id, Layout }
+import ./rules/layouts { Field, Flaw, Id, Layout, Shape, root_id }
 import ./rules/projects { Project }
 import ./rules/review { Finding }
 import ./rules/sample
@@ -57,7 +57,7 @@ pub fn redo_step() {
 
 fn set_draft(draft: Layout) { commit(Project { ..@project, draft }) }
 
-fn refuse(flaw: layouts.Flaw) { toasts.show(wording.flaw(flaw), kind: :warning) }
+fn refuse(flaw: Flaw) { toasts.show(wording.flaw(flaw), kind: :warning) }
 
 pub fn move_field(id: Id, parent: Id, next: Id?) {
   field = @draft.get(id) else return
@@ -68,4 +68,39 @@ pub fn move_field(id: Id, parent: Id, next: Id?) {
 pub fn revert_field(id: Id) {
   original = @published else return
   set_draft(editing.revert(@draft, original, id) catch flaw { return refuse(flaw) })
+}
+
+// Returns what's wrong with the edit, if it's refused.
+pub fn edit_field(id: Id, change: fn(edit Field)) -> Text? {
+  var field = copy try @draft.get(id)
+  change(edit field)
+  set_draft(editing.update(@draft, field) catch flaw { return wording.flaw(flaw) })
+  none
+}
+
+// A new field goes in the selected group, or beside the selected value.
+pub live receiving_group: Field = match @selected {
+  some(field) if field.holds_fields() => field
+  some(field) => @draft.field(field.parent else root_id)
+  none => @draft.root()
+}
+
+// Once there are customers to break, it starts out optional.
+pub fn add_field(name: Str, shape: Shape) {
+  parent = @receiving_group.id
+  field = Field {
+    id: @project.fresh_id(),
+    parent,
+    name: editing.free_name(@draft, parent, name),
+    shape,
+    is_required: @published is none,
+  }
+
+  set_draft(editing.add(@draft, field) catch flaw { return refuse(flaw) })
+  @selected_id = field.id
+}
+
+pub fn remove_field(id: Id) {
+  set_draft(editing.remove(@draft, id) catch flaw { return refuse(flaw) })
+  @selected_id = none
 }

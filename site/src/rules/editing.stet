@@ -31,6 +31,12 @@ fn placed(fields: [Field], field: Field, next: Id?) -> List<Field> {
   others
 }
 
+// The groups that a field could go in, as the outline lists them.
+pub fn destinations(layout: Layout, id: Id) -> List<Field> {
+  inside = Set.of(layout.branch(id).map(field => field.id))
+  layout.branch(layouts.root_id).filter(field => field.holds_fields() and not inside.has(field.id))
+}
+
 pub fn add(layout: Layout, field: Field) -> Layout fails Flaw {
   Layout.from_fields(layout.fields + [field])
 }

@@ -59,8 +59,8 @@ fn draft(published: Layout) -> Layout fails Flaw {
   layout = editing.update(layout, Field { ..layout.field(13), is_required: true })
   layout = editing.update(layout, Field { ..layout.field(22), name: "remarks" })
   layout = editing.update(layout, Field { ..layout.field(4), shape: :value(:text(14)) })
-  layout = editing.add(layout, optional(group(23, 5, "contact")))
-  editing.move(layout, layout.field(10), 23, none)
+  with_contact = editing.add(layout, optional(group(23, 5, "contact")))
+  editing.move(with_contact, layout.field(10), 23, none)
 }
 
 fn group(id: Id, parent: Id, name: Str) -> Field { Field { id, parent, name, shape: :group } }

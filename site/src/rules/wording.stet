@@ -5,7 +5,7 @@ import ./conversion { Trouble }
 import ./documents { place_text }
 import ./layouts { Field, Flaw, Layout, max_levels }
 import ./examples { Example, Way }
-import ./review { Finding, Misreading }
+import ./review { Finding, Misreading, Verdict }
 import ./validation { Problem }
 
 // A backtick in a value would be taken for the start of a name.
@@ -173,4 +173,11 @@ pub table advice(way: Way) -> Str {
 pub fn converting(example: Example, new_layout: Layout) -> Text {
   found = example.reasons.trouble else return "This change can be made for the customer."
   "Stops. {trouble(found, new_layout)}"
+}
+
+pub table meaning(verdict: Verdict) -> Str {
+  :stuck    => "Some invoices fail, and a person has to decide what becomes of them."
+  :misread  => "A name now belongs to another field, so invoices may pass and be misread."
+  :converts => "Some invoices fail as they're sent, but can be rewritten with no value lost."
+  :safe     => "No invoice was found that this would break."
 }

@@ -85,8 +85,8 @@ view Card(finding: Finding, revision: Revision) {
 view Examples(finding: Finding, revision: Revision) {
   var chosen: examples.Way? = none
 
-  example = (finding.examples.first_where(it => it.way() == @chosen) else finding.examples.first())
-    else return
+  example =
+    finding.examples.get(finding.examples.find_where(it => it.way() == @chosen) else 0) else return
 
   if finding.examples.size > 1 {
     <div class="segmented ways" role="group" aria-label="Example to show">

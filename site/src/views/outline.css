@@ -1,8 +1,8 @@
-.outline { display: flex; flex-direction: column; min-height: 0; }
+.outline { display: flex; flex-direction: column; min-height: 0; background: var(--background); }
 header { padding: 12px 16px; }
-h2 { font-size: 1rem; }
+h2 { margin: 0; font-size: 1rem; }
 .tree { flex: 1; min-height: 0; padding: 0 8px; }
-.hint { padding: 10px 16px; border-top: 1px solid var(--border); font-size: 0.8rem; color: var(--muted-foreground); }
+.hint { margin: 0; padding: 10px 16px; border-top: 1px solid var(--border); font-size: 0.8rem; color: var(--muted-foreground); }
 
 .field-row { display: flex; flex: 1; align-items: center; gap: 6px; min-width: 0; }
 .field-row :global(svg) { flex: none; width: 15px; height: 15px; color: var(--muted-foreground); }
@@ -23,3 +23,5 @@ h2 { font-size: 1rem; }
   line-height: 1.6;
   text-overflow: ellipsis;
 }
+
+.menu-note { margin: 0; padding: 4px 10px; font-size: 0.8rem; color: var(--muted-foreground); }

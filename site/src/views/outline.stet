@@ -3,7 +3,8 @@ import icons { Icon }
 import extra/tree_view
 import extra/tree_view/movable
 import extra/viewers/trees
-import ../rules/layouts { Field, Layout, root_id }
+import widgets/menus
+import ../rules/layouts { Field, Layout, Shape, root_id }
 import ../rules/review { Finding }
 import ../workspace
 
@@ -25,6 +26,7 @@ pub view OutlinePane() {
           </button>
         </div>
       }
+      <AddMenu on.add={@shows_published = false}/>
     </header>
     if @shows_published and workspace.published is some(published) {
       <PublishedTree layout={published}/>
@@ -34,6 +36,28 @@ pub view OutlinePane() {
       <p class="hint">"Drag a field to move it, or press Alt, Shift and an arrow."</p>
     }
   </section>
+}
+
+view AddMenu(on.add) {
+  fn add(name: Str, shape: Shape) {
+    on.add()
+    workspace.add_field(name, shape)
+    Window.focus("field-name")
+  }
+
+  <menus.Menu class="end">
+    view label() { <Icon name={icons.plus}/>"Add" }
+    <p class="menu-note">"Inside {workspace.receiving_group.name}"</p>
+    <menus.MenuItem on.click={add("field", :value(:text(60)))}>
+      <Icon name={icons.case_sensitive}/>"Field"
+    </menus.MenuItem>
+    <menus.MenuItem on.click={add("group", :group)}>
+      <Icon name={icons.folder}/>"Group"
+    </menus.MenuItem>
+    <menus.MenuItem on.click={add("choice", :either)}>
+      <Icon name={icons.split}/>"Either-or group"
+    </menus.MenuItem>
+  </menus.Menu>
 }
 
 fn tree_of(layout: Layout) -> trees.Tree {

@@ -1,0 +1,107 @@
+import test_tabs { css, open_tab }
+import ../steps { enter, pick, verdicts }
+
+with test_tabs
+
+test "letting the lifted address repeat makes it convert" {
+  tab = open_tab("/")
+  pick(tab, "delivery")
+  tab.click("May repeat")
+  expect verdicts(tab).has("invoice/delivery: Breaks, converts")
+  tab.type("Inside", "invoice/item")
+  expect verdicts(tab).has("invoice/item/delivery: Safe")
+}
+
+test "a field that's renamed and moved is still one field" {
+  tab = open_tab("/")
+  pick(tab, "price")
+  enter(tab, "Name", " amount ")
+  tab.type("Inside", "invoice/issuer")
+  expect tab.texts(css(".finding.selected .edits"))
+    == ["Renamed from price. Moved from invoice/item to invoice/issuer."]
+  expect tab.count(css(".finding")) == 7
+}
+
+test "a name that's left half typed goes to its own field" {
+  tab = open_tab("/")
+  pick(tab, "price")
+  tab.type("Name", "amount")
+  pick(tab, "product")
+  expect tab.value("Name") == "product"
+  expect verdicts(tab).has("invoice/item/amount: Breaks, converts")
+    and tab.count(css(".finding")) == 7
+}
+
+test "a name that's taken or malformed is refused, and so is a move that would repeat one" {
+  tab = open_tab("/")
+  pick(tab, "price")
+  enter(tab, "Name", "product")
+  expect tab.is_visible("Not renamed to “product”. That group already has a field named product.")
+  enter(tab, "Name", "unit price")
+  expect tab.has_text(css(".inspector [role=alert]"), "Begin with a letter")
+  expect tab.value("Name") == "price"
+
+  tab.click("invoice/issuer/cnpj")
+  tab.type("Inside", "invoice/buyer/tax_id")
+  expect tab.is_visible("That group already has a field named cnpj.")
+  expect tab.value("Inside") == "3" and tab.is_disabled("Undo")
+}
+
+test "a tighter limit is shown with a value that's just over it, and a bad limit is ignored" {
+  tab = open_tab("/")
+  pick(tab, "price")
+  enter(tab, "Whole digits", "0")
+  enter(tab, "Decimals", "many")
+  expect tab.is_disabled("Undo")
+  enter(tab, "Whole digits", "3")
+  expect tab.texts(css(".finding.selected dd"))[1]
+    == "Fails. invoice/item/price is “9999”, and has to be a number of up to 3 digits and 2 decimals."
+  tab.click("Undo")
+  expect tab.value("Whole digits") == "9"
+}
+
+test "codes are edited as a list, which can't be empty" {
+  tab = open_tab("/")
+  pick(tab, "card")
+  enter(tab, "Codes, one on each line", " \n")
+  expect tab.is_visible("Not changed. List at least one code, with no tabs.")
+  enter(tab, "Codes, one on each line", "elo\nmastercard")
+  expect tab.has_text(css(".finding.selected"), "is “visa”, and has to be one of elo, mastercard.")
+  tab.type("Kind", "Text")
+  expect verdicts(tab).has("invoice/payment/card: Safe")
+}
+
+test "a new field goes beside the selected one, and breaks nothing until it's required" {
+  tab = open_tab("/")
+  pick(tab, "price")
+  tab.click("Add")
+  tab.click("Field")
+  expect tab.is_focused("Name")
+  enter(tab, "Name", "cfop")
+  expect verdicts(tab).has("invoice/item/cfop: Safe")
+  tab.click("Required")
+  expect verdicts(tab).has("invoice/item/cfop: Breaks, can't convert")
+  tab.click("Revert invoice/item/cfop")
+  expect tab.is_visible("Pick a field to edit it") and tab.count(css(".finding")) == 6
+}
+
+test "a removed field's name on a new field is a change of meaning" {
+  tab = open_tab("/")
+  pick(tab, "issued_on")
+  tab.click("Remove field")
+  expect verdicts(tab).has("invoice/issued_on: Breaks, can't convert")
+  tab.click("Add")
+  tab.click("Field")
+  enter(tab, "Name", "issued_on")
+  expect tab.texts(css(".misreading")) == [
+    "What's sent as invoice/issued_on is now read as a new field of the same name, and no check can tell.",
+  ]
+}
+
+test "a field is moved by dragging, and by the keys" {
+  tab = open_tab("/")
+  tab.drag(css(".field-row .name", text: "number"), css(".field-row .name", text: "issuer"))
+  expect verdicts(tab).has("invoice/issuer/number: Breaks, converts")
+  tab.press_in(css("[role=tree]"), "alt+shift+left")
+  expect tab.count(css(".finding")) == 6
+}
