@@ -14,4 +14,5 @@
 .misread { --tone: light-dark(#7137b8, #cfadff); }
 .converts { --tone: light-dark(#8a5300, #f3c160); }
 .safe { --tone: light-dark(#12693f, #7bd8a3); }
-.stuck, .misread, .converts, .safe { --tone-soft: color-mix(in srgb, var(--tone) 12%, transparent); }
+.neutral { --tone: var(--muted-foreground); }
+.stuck, .misread, .converts, .safe, .neutral { --tone-soft: color-mix(in srgb, var(--tone) 12%, transparent); }

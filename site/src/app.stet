@@ -1,8 +1,11 @@
 import icons { Icon }
 import widgets/shortcuts
+import widgets/tabs
 import widgets/toasts
+import ./screens { Screen }
 import ./views/findings { FindingsPane }
 import ./views/inspector { InspectorPane }
+import ./views/invoices { InvoicesScreen }
 import ./views/outline { OutlinePane }
 import ./workspace
 
@@ -19,6 +22,15 @@ view Page() {
   <div class="app" on.keydown={if @listener.press(event, commands) is some(it) { run(it) }}>
     <header class="top">
       <h1><Icon name={icons.receipt_text}/>"Layout Change Checker"</h1>
+      <tabs.Tabs
+        id="screens"
+        aria-label="Screens"
+        items={Screen.all}
+        selected={screens.shown}
+        on.select={screens.show(value)}
+      >
+        view label(screen) { {screen.label} }
+      </tabs.Tabs>
       <div class="tools">
         <button
           class="ghost icon"
@@ -40,7 +52,14 @@ view Page() {
         </button>
       </div>
     </header>
-    <main class="drafting"><OutlinePane/><InspectorPane/><FindingsPane/></main>
+    <main>
+      <tabs.Panel id="screens" class="screen {screens.shown.name}-screen">
+        match screens.shown {
+          :draft => { <OutlinePane/><InspectorPane/><FindingsPane/> }
+          :invoices => <InvoicesScreen/>
+        }
+      </tabs.Panel>
+    </main>
     <toasts.ToastList/>
   </div>
 }

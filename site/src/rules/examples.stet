@@ -7,8 +7,8 @@ import ./xml_reading
 import ./xml_writing
 
 // `rejection` is why the new layout refuses the invoice as it was sent. `trouble` is why it can't
-// be converted, if this change stops that too.
-pub data Reasons { rejection: Problem, trouble: Trouble? }
+// be converted, if this change stops that too. `other_troubles` counts those of other changes.
+pub data Reasons { rejection: Problem, trouble: Trouble?, other_troubles: Int = 0 }
 
 pub type Example {
   pub readonly xml: Text,

@@ -5,16 +5,28 @@ import ./layouts { Field, Id, Layout }
 import ./made_up
 
 // What an invoice should have beyond the least that its layout asks for. The fields in `twice` are
-// repeated with other values. If `is_uneven`, those second repeats have only what's required.
+// repeated with other values. If `is_uneven`, those second repeats have only what's required. The
+// `extras` are sent wherever their group is.
 data Wish {
   present: List<Id> = [],
   twice: List<Id> = [],
   is_uneven: Bool = false,
   value: (Id, Text)? = none,
+  extras: List<Id> = [],
 }
 
 pub fn for_changes(old_layout: Layout, new_layout: Layout, all: [Change]) -> List<Element> {
-  wishes = Set.of(all.flat_map(change => wishes_for(old_layout, new_layout, change)))
+  now_required = all.filter(it => it.edits.has(:now_required)).map(it => it.id())
+  var wishes = Set<Wish>()
+  for change in all {
+    // An example is clearest if it runs into no change but its own.
+    extras = now_required.filter(id => id != change.id())
+    for wish in wishes_for(old_layout, new_layout, change) {
+      _ = wishes.add(Wish { ..wish, extras })
+      _ = wishes.add(wish)
+    }
+  }
+
   Set.of(wishes.keys().map(wish => build(old_layout, wish))).keys()
 }
 
@@ -101,7 +113,14 @@ fn element(layout: Layout, field: Field, wish: Wish, turn: Size) -> Element {
   for member in members_to_send(layout, field, wish) {
     children.push(element(layout, member, wish, turn))
     if wish.twice.has(member.id) {
-      children.push(element(layout, member, if wish.is_uneven { Wish {} } else { wish }, turn + 1))
+      children.push(
+        element(
+          layout,
+          member,
+          if wish.is_uneven { Wish { extras: wish.extras } } else { wish },
+          turn + 1,
+        )
+      )
     }
   }
 
@@ -111,7 +130,7 @@ fn element(layout: Layout, field: Field, wish: Wish, turn: Size) -> Element {
 fn members_to_send(layout: Layout, group: Field, wish: Wish) -> List<Field> {
   members = layout.children(group.id)
   if group.shape is :group {
-    return members.filter(it => it.is_required or wish.present.has(it.id))
+    return members.filter(it => it.is_required or wish.present.has(it.id) or wish.extras.has(it.id))
   }
 
   if members.is_empty() { return [] }

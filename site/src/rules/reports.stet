@@ -1,4 +1,5 @@
 // What becomes of one invoice that an analyst has typed or made up.
+import fields
 import scan { ParseError }
 import ./conversion { Outcome }
 import ./documents { Element, place_text }
@@ -34,13 +35,13 @@ pub fn report(old_layout: Layout, new_layout: Layout, xml: Str) -> Report {
 }
 
 // `tone` is the class of the verdict that has the same color.
-pub table Status | label: Str        | tone: Literal {
-  unreadable     | "Not XML"         | "neutral"
-  not_valid      | "Not valid today" | "neutral"
-  stopped        | "Can't convert"   | "stuck"
-  misread        | "Misread"         | "misread"
-  converts       | "Converts"        | "converts"
-  passes         | "Passes"          | "safe"
+pub table Status | label: Str      | tone: Literal | headline: Str {
+  unreadable     | "Not XML"       | "neutral"     | "This can't be read as XML"
+  not_valid      | "Not valid"     | "neutral"     | "This isn't valid to begin with"
+  stopped        | "Can't convert" | "stuck"       | "A person has to decide"
+  misread        | "Misread"       | "misread"     | "It passes, but would be misread"
+  converts       | "Converts"      | "converts"    | "It fails as sent, but converts"
+  passes         | "Passes"        | "safe"        | "It passes as it is"
 }
 
 pub fn Report.status(self) -> Status {
@@ -52,7 +53,7 @@ pub fn Report.status(self) -> Status {
 }
 
 pub table Fate | label: Str {
-  merged       | "Merged with its equals"
+  merged       | "Merged"
   copied       | "Copied"
   moved        | "Moved"
   kept         | "Kept"
@@ -60,6 +61,7 @@ pub table Fate | label: Str {
 
 // One value that was sent, and every place where it now is.
 pub data Journey { value: Text, from: Text, to: List<Text>, fate: Fate }
+pub Journey is fields.Fields
 
 // Has a row for each value that was sent, with those that stayed where they were last.
 pub fn journeys(ledger: Ledger) -> List<Journey> {

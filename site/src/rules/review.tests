@@ -52,6 +52,14 @@ test "an edit is judged by itself, even when another breaks every invoice" {
     == ["c: stuck missing", "h: converts as_sent", "z: converts as_sent", "a: safe"]
 }
 
+test "an example keeps clear of other changes, where it can" {
+  found = findings(sketch(`i { a? b? }`), sketch(`i { a z=b? }`))
+  expect found[1].examples[0].xml.contains("<a>")
+    and found[1].examples[0].reasons.other_troubles == 0
+  expect findings(sketch(`i { b? }`), sketch(`i { a z=b? }`))[1].examples[0].reasons.other_troubles
+    == 1
+}
+
 test "swapped names break nothing, so there's a warning and no example" {
   expect judged(`i { net gross }`, `i { gross=net net=gross }`)
     == ["gross: misread", "net: misread"]

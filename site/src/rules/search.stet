@@ -1,4 +1,5 @@
-// Sends each probe through both layouts, and keeps the smallest that shows each way of breaking.
+// Sends each probe through both layouts, and keeps the best for each way that a change breaks: the
+// one with the fewest troubles from other changes, and of those the smallest.
 import ./blame { Blame }
 import ./changes { Change }
 import ./conversion { Trouble }
@@ -14,7 +15,7 @@ pub data Lead { change: Id, document: Element, reasons: Reasons, places: List<Pl
 
 pub fn leads(old_layout: Layout, new_layout: Layout, all: [Change]) -> List<Lead> {
   blame = Blame(old_layout, new_layout)
-  var smallest = Map<(Id, Way), Lead>()
+  var best_leads = Map<(Id, Way), Lead>()
   for document in probes.for_changes(old_layout, new_layout, all).sorted_by(it => it.size()) {
     rejections = validation.problems(new_layout, document)
     if rejections.is_empty() { continue }
@@ -23,11 +24,16 @@ pub fn leads(old_layout: Layout, new_layout: Layout, all: [Change]) -> List<Lead
     trial = Trial { old_layout, new_layout, document, sent, rejections }
     for sign in trial.signs(all, blame) {
       key = (sign.change, Way.of(sign.reasons.trouble))
-      if not smallest.has(key) { smallest[key] = trial.lead(sign) }
+      if best_leads.get(key) is some(best)
+          and best.reasons.other_troubles <= sign.reasons.other_troubles {
+        continue
+      }
+
+      best_leads[key] = trial.lead(sign)
     }
   }
 
-  smallest.values().sorted_by(lead => Int(Way.of(lead.reasons.trouble)))
+  best_leads.values().sorted_by(lead => Int(Way.of(lead.reasons.trouble)))
 }
 
 // One invoice that the new layout rejects.
@@ -60,9 +66,12 @@ fn Trial.signs(self, all: [Change], blame: Blame) -> List<Sign> {
   }
 
   :stopped(troubles) = result.outcome else return signs
-  for trouble in troubles {
-    // A trouble that can't be traced still has to be shown.
-    signs.push(@sign(all, blame.for_trouble(trouble, @sent) else all[0].id(), trouble))
+
+  // A trouble that can't be traced still has to be shown.
+  culprits = troubles.map(trouble => blame.for_trouble(trouble, @sent) else all[0].id())
+  for at, trouble in troubles { signs.push(@sign(all, culprits[at], trouble)) }
+  for edit sign in signs {
+    sign.reasons.other_troubles = culprits.count(id => id != sign.change)
   }
 
   signs

@@ -171,8 +171,9 @@ pub table advice(way: Way) -> Str {
 }
 
 pub fn converting(example: Example, new_layout: Layout) -> Text {
-  found = example.reasons.trouble else return "This change can be made for the customer."
-  "Stops. {trouble(found, new_layout)}"
+  if example.reasons.trouble is some(found) { return "Stops. {trouble(found, new_layout)}" }
+  if example.reasons.other_troubles == 0 { return "Works, and keeps every value." }
+  "Works for this change, though another one stops this invoice."
 }
 
 pub table meaning(verdict: Verdict) -> Str {

@@ -3,6 +3,7 @@ import icons { Icon }
 import extra/code_view
 import ../rules/examples { Example }
 import ../rules/projects { Revision }
+import ../rules/reports { Status }
 import ../rules/review { Finding, Verdict }
 import ../rules/wording
 
@@ -15,6 +16,10 @@ pub view Words(text: Str) {
 
 pub view VerdictBadge(verdict: Verdict) {
   <span class="verdict {verdict.name}">{verdict.label}</span>
+}
+
+pub view StatusBadge(status: Status) {
+  <span class="verdict {status.tone}">{status.label}</span>
 }
 
 // One step of an invoice's way through the layouts, and how it went.

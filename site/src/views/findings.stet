@@ -1,5 +1,7 @@
 // What the draft's changes would do to the invoices that customers send today.
 import icons { Icon }
+import ../drafting
+import ../invoice_desk
 import ../rules/examples
 import ../rules/projects { Revision }
 import ../rules/review { Finding }
@@ -42,7 +44,7 @@ view Summary() {
 view Card(finding: Finding, revision: Revision) {
   live id = finding.change.id()
   live path = finding.change.mapping.latest().path
-  live is_selected = workspace.selected?.id == @id
+  live is_selected = drafting.selected?.id == @id
 
   task come_into_view {
     run while @is_selected
@@ -60,17 +62,13 @@ view Card(finding: Finding, revision: Revision) {
         if finding.change.mapping.now is none {
           <del>{@path}</del>
         } else {
-          <button class="link" title="Edit this field" on.click={workspace.select(@id)}>
+          <button class="link" title="Edit this field" on.click={drafting.select(@id)}>
             {@path}
           </button>
         }
       </h3>
       <VerdictBadge verdict={finding.verdict()}/>
-      <button
-        class="ghost small"
-        aria-label="Revert {@path}"
-        on.click={workspace.revert_field(@id)}
-      >
+      <button class="ghost small" aria-label="Revert {@path}" on.click={drafting.revert_field(@id)}>
         <Icon name={icons.rotate_ccw}/>"Revert"
       </button>
     </header>
@@ -84,6 +82,7 @@ view Card(finding: Finding, revision: Revision) {
 
 view Examples(finding: Finding, revision: Revision) {
   var chosen: examples.Way? = none
+  live path = finding.change.mapping.latest().path
 
   example =
     finding.examples.get(finding.examples.find_where(it => it.way() == @chosen) else 0) else return
@@ -104,5 +103,12 @@ view Examples(finding: Finding, revision: Revision) {
   <BreakingExample example={example} revision={revision}/>
   <footer>
     <p class="advice">{wording.advice(example.way())}</p>
+    <button
+      class="small"
+      aria-label="Try the example for {@path}"
+      on.click={invoice_desk.try_example(@path, example.xml)}
+    >
+      "Try this invoice"<Icon name={icons.arrow_right}/>
+    </button>
   </footer>
 }

@@ -1,5 +1,6 @@
 // The form for the field that's selected in the draft. An edit takes effect when it's entered.
 import icons { Icon }
+import ../drafting
 import ../rules/editing
 import ../rules/formats { Codes, Format }
 import ../rules/kinds { Kind }
@@ -11,7 +12,7 @@ import ./evidence { VerdictBadge }
 
 pub view InspectorPane() {
   <section class="inspector" aria-label="Selected field">
-    if workspace.selected is some(field) {
+    if drafting.selected is some(field) {
       <FieldForm field={field} key={field.id}/>
     } else {
       <Guide/>
@@ -32,12 +33,12 @@ view Guide() {
 }
 
 // For the edits that no layout can refuse.
-fn change(id: Id, make: fn(edit Field)) { _ = workspace.edit_field(id, make) }
+fn change(id: Id, make: fn(edit Field)) { _ = drafting.edit_field(id, make) }
 
 view FieldForm(field: Field) {
   <header>
     <h2>{workspace.draft.path(field.id)}</h2>
-    <button class="ghost icon" aria-label="Close" on.click={workspace.select(none)}>
+    <button class="ghost icon" aria-label="Close" on.click={drafting.select(none)}>
       <Icon name={icons.x}/>
     </button>
   </header>
@@ -57,7 +58,7 @@ view FieldForm(field: Field) {
   if field.parent is some(parent) { <Placement field={field} parent={parent}/> }
   if field.shape is :value(format) { <ExampleValues field={field} format={format}/> }
   if field.parent is not none {
-    <button class="danger remove" on.click={workspace.remove_field(field.id)}>
+    <button class="danger remove" on.click={drafting.remove_field(field.id)}>
       <Icon name={icons.trash_2}/>
       if field.holds_fields() { "Remove group" } else { "Remove field" }
     </button>
@@ -68,7 +69,7 @@ view NameInput(field: Field) {
   var complaint: Text? = none
 
   fn rename(typed: Str) {
-    flaw = workspace.edit_field(field.id, it => it.name = typed.trim())
+    flaw = drafting.edit_field(field.id, it => it.name = typed.trim())
     @complaint = flaw.map(reason => "Not renamed to “{typed}”. {reason}")
   }
 
@@ -155,7 +156,7 @@ view Placement(field: Field, parent: Id) {
   </div>
   <label>
     "Inside"
-    <select value={parent} on.change={workspace.move_field(field.id, value, none)}>
+    <select value={parent} on.change={drafting.move_field(field.id, value, none)}>
       for group in editing.destinations(workspace.draft, field.id) {
         <option value="{group.id}">{workspace.draft.path(group.id)}</option>
       }

@@ -4,6 +4,7 @@ import extra/tree_view
 import extra/tree_view/movable
 import extra/viewers/trees
 import widgets/menus
+import ../drafting
 import ../rules/layouts { Field, Layout, Shape, root_id }
 import ../rules/review { Finding }
 import ../workspace
@@ -41,13 +42,13 @@ pub view OutlinePane() {
 view AddMenu(on.add) {
   fn add(name: Str, shape: Shape) {
     on.add()
-    workspace.add_field(name, shape)
+    drafting.add_field(name, shape)
     Window.focus("field-name")
   }
 
   <menus.Menu class="end">
     view label() { <Icon name={icons.plus}/>"Add" }
-    <p class="menu-note">"Inside {workspace.receiving_group.name}"</p>
+    <p class="menu-note">"Inside {drafting.receiving_group.name}"</p>
     <menus.MenuItem on.click={add("field", :value(:text(60)))}>
       <Icon name={icons.case_sensitive}/>"Field"
     </menus.MenuItem>
@@ -75,12 +76,12 @@ fn tree_of(layout: Layout) -> trees.Tree {
 
 view DraftTree() {
   live content = tree_of(workspace.draft)
-  live selected = workspace.selected.map(field => "{field.id}")
+  live selected = drafting.selected.map(field => "{field.id}")
   live tree = tree_view.tree(
     @content,
     selected: @selected,
     selects_branches: true,
-    on.select: workspace.select(value.to_int()),
+    on.select: drafting.select(value.to_int()),
   )
 
   <movable.Movable tree={@tree} label="Draft fields" class="tree" on.move={drop(value)}>
@@ -91,7 +92,7 @@ view DraftTree() {
 // A field that's dropped outside the outermost group goes to the end of it.
 fn drop(move: movable.Move) {
   id = move.id.to_int() else return
-  workspace.move_field(id, move.parent?.to_int() else root_id, move.before?.to_int())
+  drafting.move_field(id, move.parent?.to_int() else root_id, move.before?.to_int())
 }
 
 view PublishedTree(layout: Layout) {

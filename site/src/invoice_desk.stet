@@ -1,0 +1,53 @@
+// The invoice that's open, and the edits to the project's invoices.
+import ./rules/made_up
+import ./rules/projects { Invoice }
+import ./rules/xml_writing
+import ./screens
+import ./workspace
+
+var open_id: Int? = none
+
+pub live open: Invoice? = workspace.project.invoices.first_where(it => it.id == @open_id)
+  else workspace.project.invoices.first()
+
+// Until a version is published, invoices are written for the draft.
+pub live todays_layout = workspace.published else workspace.draft
+
+pub fn select(id: Int) { @open_id = id }
+
+pub fn add(title: Str, xml: Str) {
+  var next = copy workspace.project
+  @open_id = next.add_invoice(title, xml)
+  workspace.commit(next)
+}
+
+pub fn make_one_up() {
+  document = made_up.invoice(@todays_layout, Random.below(1 << 32))
+  add("Made-up invoice {workspace.project.invoices.size + 1}", xml_writing.write(document))
+}
+
+// Opens a breaking example, where it can be edited.
+pub fn try_example(path: Str, xml: Str) {
+  if workspace.project.invoices.first_where(it => it.xml == xml) is some(invoice) {
+    @open_id = invoice.id
+  } else {
+    add("Example for {path}", xml)
+  }
+
+  screens.show(:invoices)
+}
+
+pub fn type_in(id: Int, change: fn(edit Invoice)) {
+  var next = copy workspace.project
+  for edit invoice in next.invoices {
+    if invoice.id == id { change(edit invoice) }
+  }
+
+  workspace.commit(next, typing_in: id)
+}
+
+pub fn remove(id: Int) {
+  var next = copy workspace.project
+  next.invoices.retain(invoice => invoice.id != id)
+  workspace.commit(next)
+}

@@ -1,0 +1,10 @@
+// Which of the page's screens is showing.
+
+pub table Screen | label: Str {
+  draft          | "Draft"
+  invoices       | "Invoices"
+}
+
+pub var shown = Screen.draft
+
+pub fn show(screen: Screen) { @shown = screen }

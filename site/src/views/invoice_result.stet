@@ -1,0 +1,114 @@
+// How the open invoice fares under each layout, and what converting makes of it.
+import browser
+import icons { Icon }
+import extra/data_table
+import extra/diff_view
+import ../invoice_desk
+import ../rules/conversion { Outcome }
+import ../rules/documents { Element }
+import ../rules/layouts { Layout }
+import ../rules/ledgers { Ledger }
+import ../rules/reports { Checked, Report }
+import ../rules/validation { Problem }
+import ../rules/wording
+import ../rules/xml_writing
+import ../workspace
+import ./evidence { Check, Words }
+
+pub view InvoiceResult(report: Report) {
+  <section class="result" aria-label="Result">
+    <h2 role="status">{report.status().headline}</h2>
+    match report {
+      :unreadable(error) => <p class="alert danger">"Line {error.line}: {error.message}"</p>
+      :checked(checked) => {
+        <Checks checked={checked}/>
+        if checked.outcome is :converted(converted, ledger) and report.status() is not :passes {
+          <Converted sent={checked.document} converted={converted} ledger={ledger}/>
+        }
+      }
+    }
+  </section>
+}
+
+view Checks(checked: Checked) {
+  live number = workspace.project.draft_number()
+  live problems_today: List<Problem> = if checked.outcome is :not_valid(problems) {
+    problems
+  } else {
+    []
+  }
+
+  <dl class="checks">
+    if workspace.published is not none {
+      <LayoutCheck
+        number={@number - 1}
+        layout={invoice_desk.todays_layout}
+        problems={@problems_today}
+      />
+    }
+    <LayoutCheck number={@number} layout={workspace.draft} problems={checked.rejections}/>
+    if workspace.published is not none { <ConversionCheck outcome={checked.outcome}/> }
+  </dl>
+}
+
+view LayoutCheck(number: Int, layout: Layout, problems: [Problem]) {
+  <Check label="Version {number}" has_passed={problems.is_empty()}>
+    if problems.is_empty() { "Passes." }
+    <Reasons sentences={problems.map(it => wording.problem(it, layout))}/>
+  </Check>
+}
+
+view ConversionCheck(outcome: Outcome) {
+  <Check label="Converting" has_passed={outcome is :converted(_, _)}>
+    match outcome {
+      :not_valid(_) => "Only an invoice that passes today can be converted."
+      :stopped(troubles) => <Reasons
+        sentences={troubles.map(it => wording.trouble(it, workspace.draft))}
+      />
+      :converted(_, ledger) => {
+        "Keeps every value: {ledger.sent.count(it => it.is_value())} sent, none lost."
+      }
+    }
+  </Check>
+}
+
+view Reasons(sentences: [Text]) {
+  for at, sentence in sentences key at { <p class="reason"><Words text={sentence}/></p> }
+}
+
+const columns: List<data_table.Column> = [
+  data_table.column("value", "Value", cell_class: "wrap"),
+  data_table.column("from", "Sent as", cell_class: "wrap"),
+  data_table.column("to", "Now at", cell_class: "wrap", has_data: false),
+  data_table.column("fate", "How"),
+]
+
+view Converted(sent: Element, converted: Element, ledger: Ledger) {
+  live xml = xml_writing.write(converted)
+  live table = data_table.table(reports.journeys(ledger), journey => journey.from, columns)
+
+  <header>
+    <h3>"The converted invoice"</h3>
+    <button class="small" on.click={Files.download(File([@xml], "converted-invoice.xml"))}>
+      <Icon name={icons.download}/>"Download XML"
+    </button>
+  </header>
+  <diff_view.Diff
+    path="As sent → converted"
+    before={xml_writing.write(sent)}
+    after={@xml}
+    layout={:inline}
+  />
+  <h3>"Where each value went"</h3>
+  <data_table.Table table={@table} label="Where each value went" class="ledger">
+    view cell(journey, field) {
+      match field {
+        "value" => "{journey.value}"
+        "from" => <code>{journey.from}</code>
+        "to" => for place in journey.to { <code>{place}</code> }
+        else => "{journey.fate.label}"
+      }
+    }
+  </data_table.Table>
+  <data_table.Footer table={@table}/>
+}

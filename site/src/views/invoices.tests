@@ -1,0 +1,93 @@
+import test_tabs { BrowserTab, css, open_tab }
+import ../steps { pick }
+
+with test_tabs
+
+fn open_invoices() -> BrowserTab {
+  tab = open_tab("/")
+  tab.click("Invoices")
+  tab
+}
+
+fn statuses(tab: BrowserTab) -> List<Text> { tab.texts(css(".shelf .verdict")) }
+
+fn edit_xml(tab: BrowserTab, from: Str, to: Str) {
+  edited = tab.value("Invoice XML").replace(from, to)
+  tab.press_in("Invoice XML", "control+a")
+  tab.paste("Invoice XML", edited)
+}
+
+test "each invoice has its status, which follows the draft" {
+  tab = open_invoices()
+  expect statuses(tab) == ["Can't convert", "Converts", "Passes", "Can't convert"]
+  tab.click("Draft")
+  pick(tab, "delivery")
+  tab.click("May repeat")
+  tab.click("Invoices")
+  expect statuses(tab) == ["Converts", "Converts", "Passes", "Can't convert"]
+}
+
+test "addresses that differ give no converted invoice, until they're made the same" {
+  tab = open_invoices()
+  expect tab.has_text(css(".result"), "item[2] has “Av. Sete de Setembro, 77”, “Curitiba”.")
+  expect not tab.is_visible("Download XML")
+  edit_xml(tab, "Curitiba", "Recife")
+  expect tab.texts(css(".result h2")) == ["A person has to decide"]
+  edit_xml(tab, "Av. Sete de Setembro, 77", "Rua da Aurora, 120")
+  expect tab.texts(css(".result h2")) == ["It fails as sent, but converts"]
+  expect tab.is_visible("Download XML")
+
+  // The two edits were one run of typing.
+  tab.click("Undo")
+  expect tab.value("Invoice XML").contains("Curitiba") and tab.is_disabled("Undo")
+}
+
+test "a converted invoice accounts for each value, and can be downloaded" {
+  tab = open_invoices()
+  tab.click(css(".title", text: "One address, twice"))
+  expect tab.is_visible("Keeps every value: 17 sent, none lost.")
+  cells = tab.texts(css(".ledger tbody td"))
+  expect cells.size == 17 * 4
+  expect cells[8..12] == [
+    "Rua da Aurora, 120", "invoice/item[2]/delivery/street", "invoice/delivery/street", "Merged",
+  ]
+  expect cells[16..20] == ["Frágil", "invoice/notes", "invoice/remarks", "Moved"]
+
+  tab.click("Download XML")
+  xml = tab.downloads()[0].text()
+  expect xml.contains("</item>\n  <delivery>\n    <street>Rua da Aurora, 120</street>")
+  expect xml.contains("<remarks>Frágil</remarks>") and not xml.contains("notes")
+}
+
+test "mistakes in an invoice are explained, and it's kept as it was typed" {
+  tab = open_invoices()
+  edit_xml(tab, "1042", "x")
+  expect tab.texts(css(".result dd"))[0]
+    == "invoice/number is “x”, and has to be a whole number of up to 9 digits."
+  expect statuses(tab)[0] == "Not valid"
+  tab.type("Invoice XML", "<invoice>\n<number>")
+  expect tab.is_visible("Line 2: <number> is never closed.")
+  tab.reload()
+  tab.click("Invoices")
+  expect tab.value("Invoice XML") == "<invoice>\n<number>"
+}
+
+test "invoices can all be deleted, and one that's made up passes today" {
+  tab = open_invoices()
+  for _ in 0..4 { tab.click("Delete invoice") }
+  expect tab.has_text(css(".empty"), "There are no invoices yet.")
+  tab.click("Make up an invoice")
+  expect tab.value("Invoice title") == "Made-up invoice 1"
+  expect tab.texts(css(".result dd"))[0] == "Passes."
+}
+
+test "an example that's tried twice is added once, and does what its card said" {
+  tab = open_tab("/")
+  for _ in 0..2 {
+    tab.click("Draft")
+    tab.click("Try the example for invoice/remarks")
+  }
+
+  expect tab.value("Invoice title") == "Example for invoice/remarks" and statuses(tab).size == 5
+  expect tab.texts(css(".result dd"))[..2] == ["Passes.", "invoice/notes isn't in the layout."]
+}
