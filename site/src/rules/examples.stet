@@ -4,17 +4,13 @@ import ./documents { Element, Place }
 import ./layouts { Layout }
 import ./validation { Problem, is_valid }
 import ./xml_reading
-import ./xml_writing
+import ./xml_writing { Listing }
 
 // `rejection` is why the new layout refuses the invoice as it was sent. `trouble` is why it can't
 // be converted, if this change stops that too. `other_troubles` counts those of other changes.
 pub data Reasons { rejection: Problem, trouble: Trouble?, other_troubles: Int = 0 }
 
-pub type Example {
-  pub readonly xml: Text,
-  pub readonly marked: (Int, Int)?,
-  pub readonly reasons: Reasons,
-}
+pub type Example { pub readonly listing: Listing, pub readonly reasons: Reasons }
 
 // The ways in which one change can break an invoice. The most telling come first.
 pub table Way     | label: Str {
@@ -66,11 +62,11 @@ pub fn Example.of(
   reasons: Reasons,
   places: List<Place>,
 ) -> Example? {
-  claim if result is some(example) { breaks(old_layout, new_layout, example.xml) }
+  claim if result is some(example) { breaks(old_layout, new_layout, example.listing.text) }
 
   listing = xml_writing.write_around(document, places)
   shown = try try_read(listing.text)
   if not validation.problems(old_layout, shown).is_empty() { return none }
   if validation.problems(new_layout, shown).is_empty() { return none }
-  Example { xml: listing.text, marked: listing.marked, reasons }
+  Example { listing, reasons }
 }

@@ -25,7 +25,7 @@ pub fn Finding.verdict(self) -> Verdict {
 
 pub fn findings(old_layout: Layout, new_layout: Layout) -> List<Finding> {
   claim every finding in result {
-    every example in finding.examples { breaks(old_layout, new_layout, example.xml) }
+    every example in finding.examples { breaks(old_layout, new_layout, example.listing.text) }
   }
 
   all = changes.between(old_layout, new_layout)
@@ -45,7 +45,7 @@ pub fn findings(old_layout: Layout, new_layout: Layout) -> List<Finding> {
 }
 
 fn confirm(old_layout: Layout, new_layout: Layout, leads: [Lead]) -> List<Example> {
-  claim every example in result { breaks(old_layout, new_layout, example.xml) }
+  claim every example in result { breaks(old_layout, new_layout, example.listing.text) }
 
   var confirmed = List<Example>()
   for lead in leads {

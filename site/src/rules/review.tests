@@ -19,9 +19,9 @@ test "an address that's lifted out of items breaks where they differ" {
   }
 
   expect finding.summary() == "to: stuck differing uneven"
-  expect finding.examples[0].xml.lines().map(it => it.trim()).join("")
+  expect finding.examples[0].listing.text.lines().map(it => it.trim()).join("")
     == "<i><n>Sample A</n><item><to>Sample A</to></item><item><to>Sample B</to></item></i>"
-  expect finding.examples[0].marked == (4, 7)
+  expect finding.examples[0].listing.marked.keys() == [4, 7]
 }
 
 test "edits that only allow more are safe" {
@@ -54,7 +54,7 @@ test "an edit is judged by itself, even when another breaks every invoice" {
 
 test "an example keeps clear of other changes, where it can" {
   found = findings(sketch(`i { a? b? }`), sketch(`i { a z=b? }`))
-  expect found[1].examples[0].xml.contains("<a>")
+  expect found[1].examples[0].listing.text.contains("<a>")
     and found[1].examples[0].reasons.other_troubles == 0
   expect findings(sketch(`i { b? }`), sketch(`i { a z=b? }`))[1].examples[0].reasons.other_troubles
     == 1

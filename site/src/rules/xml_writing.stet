@@ -1,8 +1,25 @@
 // Writes an invoice as XML.
 import ./documents { Element, Place, Step }
 
-// `marked` has the first and last line of the places that were asked for, counted from 1.
-pub data Listing { text: Text, marked: (Int, Int)? }
+// `marked` has the numbers of the lines that show the places that were asked for, counted from 1.
+pub data Listing { text: Text, marked: Set<Int> }
+
+// A run of lines that are all marked, or all not.
+pub data Passage { key first_line: Int, text: Text, is_marked: Bool }
+
+pub fn Listing.passages(self) -> List<Passage> {
+  var passages = List<Passage>()
+  for index, line in @text.lines() {
+    is_marked = @marked.has(index + 1)
+    if edit passages.last() is some(last) and last.is_marked == is_marked {
+      last.text.add("\n{line}")
+    } else {
+      passages.push(Passage { first_line: index + 1, text: line, is_marked })
+    }
+  }
+
+  passages
+}
 
 // Gives each element its own line.
 pub fn write(document: Element) -> Text {
@@ -19,7 +36,7 @@ pub fn write_around(document: Element, places: List<Place>) -> Listing {
   Listing { text: writer.lines.join("\n"), marked: writer.marked }
 }
 
-type Writer { focus: List<Place>?, lines: List<Text> = [], marked: (Int, Int)? = none }
+type Writer { focus: List<Place>?, lines: List<Text> = [], marked: Set<Int> = Set() }
 
 fn Writer.add(edit self, element: Element, place: [Step]) {
   indent = "  ".repeat(place.size - 1)
@@ -36,7 +53,7 @@ fn Writer.add(edit self, element: Element, place: [Step]) {
   }
 
   if @focus is some(focus) and focus.any(it => it == place) {
-    @marked = (min(@marked?.0 else first_line, first_line), @lines.size)
+    for line in first_line..=@lines.size { _ = @marked.add(line) }
   }
 }
 

@@ -10,7 +10,11 @@ test "only the groups around the places of interest are unfolded" {
   listing = write_around(document, [place])
   expect listing.text.lines()
     == ["<a>", "  <b><c>1</c></b>", "  <b>", "    <c>2</c>", "    <d>3</d>", "  </b>", "</a>"]
-  expect listing.marked == (5, 5)
-  expect write_around(document, [place, second]).marked == (3, 6)
+  expect listing.marked.keys() == [5]
+  expect write_around(document, [second]).passages() == [
+    Passage { first_line: 1, text: "<a>\n  <b><c>1</c></b>", is_marked: false },
+    Passage { first_line: 3, text: "  <b>\n    <c>2</c>\n    <d>3</d>\n  </b>", is_marked: true },
+    Passage { first_line: 7, text: "</a>", is_marked: false },
+  ]
   expect write(document).lines().size == 9
 }

@@ -44,13 +44,18 @@ pub view BreakingExample(example: Example, revision: Revision) {
         <Words text={wording.converting(example, revision.new_layout)}/>
       </Check>
     </dl>
-    <code_view.Lines
-      text={example.xml}
-      language="xml"
-      title="Example invoice"
-      marked={example.marked}
-      wrap
-    />
+    <div class="listing">
+      for passage in example.listing.passages() {
+        <div class.marked={passage.is_marked}>
+          <code_view.Lines
+            text={passage.text}
+            title="Example invoice, from line {passage.first_line}"
+            line_numbers={false}
+            wrap
+          />
+        </div>
+      }
+    </div>
   </div>
 }
 

@@ -106,7 +106,7 @@ view Examples(finding: Finding, revision: Revision) {
     <button
       class="small"
       aria-label="Try the example for {@path}"
-      on.click={invoice_desk.try_example(@path, example.xml)}
+      on.click={invoice_desk.try_example(@path, example.listing.text)}
     >
       "Try this invoice"<Icon name={icons.arrow_right}/>
     </button>

@@ -22,7 +22,10 @@ test "the lifted address has an example for each way that it breaks" {
     "Fails. invoice/item[1]/delivery isn't in the layout.",
     "Stops. invoice/delivery has room for one, but {recife}; item[2] has “Av. Sete de Setembro, 77”, “Curitiba”.",
   ]
-  expect tab.has_text(css("#finding-15"), "<city>Curitiba</city>")
+  expect tab.texts(css("#finding-15 .marked")) == [
+    "<delivery> <street>Rua da Aurora, 120</street> <city>Recife</city> </delivery>",
+    "<delivery> <street>Av. Sete de Setembro, 77</street> <city>Curitiba</city> </delivery>",
+  ]
 
   tab.click("Some have none")
   expect tab.texts(css("#finding-15 dd"))[2]
