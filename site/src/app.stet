@@ -6,6 +6,7 @@ import ./screens { Screen }
 import ./views/findings { FindingsPane }
 import ./views/inspector { InspectorPane }
 import ./views/invoices { InvoicesScreen }
+import ./views/notice { NoticeScreen }
 import ./views/outline { OutlinePane }
 import ./workspace
 
@@ -57,6 +58,7 @@ view Page() {
         match screens.shown {
           :draft => { <OutlinePane/><InspectorPane/><FindingsPane/> }
           :invoices => <InvoicesScreen/>
+          :notice => <NoticeScreen/>
         }
       </tabs.Panel>
     </main>

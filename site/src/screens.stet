@@ -3,6 +3,7 @@
 pub table Screen | label: Str {
   draft          | "Draft"
   invoices       | "Invoices"
+  notice         | "Change notice"
 }
 
 pub var shown = Screen.draft

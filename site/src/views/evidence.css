@@ -10,12 +10,12 @@ code { padding: 0 3px; border: 0; font: 0.88em var(--font-code); overflow-wrap: 
   white-space: nowrap;
 }
 
-.example { display: grid; grid-template-columns: minmax(0, 1fr); gap: 10px; }
+.example { display: grid; grid-template-columns: minmax(0, 1fr); gap: 10px; break-inside: avoid; }
 .checks { margin: 0; }
 
 .listing { padding: 8px 0; overflow: hidden; border: 1px solid var(--border); border-radius: var(--radius); background: var(--card); }
 .listing > div { opacity: 0.75; }
-.listing > .marked { opacity: 1; background: var(--tone-soft); box-shadow: inset 3px 0 var(--tone); }
+.listing > .marked { opacity: 1; background: var(--tone-soft); box-shadow: inset 3px 0 var(--tone); print-color-adjust: exact; }
 .listing > div :global(*) { padding-block: 0; background: none; }
 
 .misreading { margin: 0; padding: 8px 12px; border-radius: var(--radius); background: var(--tone-soft); }

@@ -1,0 +1,113 @@
+// The change notice that a provider sends to its customers.
+import fields
+import ./changes
+import ./examples { Example }
+import ./layouts { Id, Layout }
+import ./mappings { Mapping }
+import ./projects { Revision }
+import ./review { Finding }
+import ./wording
+
+// One field's line in the table of mappings. A path is none in a version that lacks the field.
+pub data Row { id: Id, was: Text?, now: Text?, change: Text, rule: Text }
+pub Row is fields.Fields
+
+pub spec fn path_in(layout: Layout, id: Id) -> Text? {
+  if layout.fields.any(field => field.id == id) { layout.path(id) } else { none }
+}
+
+pub fn rows(old_layout: Layout, new_layout: Layout) -> List<Row> {
+  // Each field has just one row, with both its old path and its new one.
+  claim every field in old_layout.fields + new_layout.fields {
+    any row in result { row.id == field.id }
+  }
+
+  claim every later in 0..result.size {
+    every earlier in 0..later { result[earlier].id != result[later].id }
+  }
+
+  claim every row in result {
+    row.was == path_in(old_layout, row.id) and row.now == path_in(new_layout, row.id)
+  }
+
+  mappings.between(old_layout, new_layout).map(mapping => Row {
+    id: mapping.id,
+    was: mapping.was?.path,
+    now: mapping.now?.path,
+    change: what_happened(old_layout, new_layout, mapping),
+    rule: if mapping.now is some(now) { wording.rule(new_layout, now.field) } else { "" },
+  })
+}
+
+// It's empty for a field that's just as it was.
+fn what_happened(old_layout: Layout, new_layout: Layout, mapping: Mapping) -> Text {
+  edits = changes.edits_of(old_layout, new_layout, mapping)
+  if edits.is_empty() and mapping.was?.path != mapping.now?.path { return "follows its group" }
+  edits.map(it => it.label).join(", ")
+}
+
+pub fn changed_rows(all: [Row]) -> List<Row> { all.filter(row => not row.change.is_empty()) }
+
+pub fn heading(revision: Revision) -> Text {
+  "Change notice: version {revision.number - 1} to version {revision.number}"
+}
+
+pub const mapping_note = "Each row is one field, however it has been moved or renamed."
+
+pub fn markdown(title: Str, revision: Revision, findings: [Finding], table: [Row]) -> Text {
+  var parts: List<Text> = ["# {title}", heading(revision), "**{wording.headline(findings)}.**"]
+  if not table.is_empty() {
+    parts.append(["## Field mappings", mapping_note, markdown_table(revision, table)])
+  }
+
+  for tally in review.tally(findings) {
+    parts.append(["## {tally.verdict.label}", wording.meaning(tally.verdict)])
+    for finding in findings {
+      if finding.verdict() == tally.verdict { parts.append(markdown_finding(finding, revision)) }
+    }
+  }
+
+  parts.join("\n\n") + "\n"
+}
+
+fn markdown_table(revision: Revision, table: [Row]) -> Text {
+  var lines: List<Text> = [
+    "| Version {revision.number - 1} | Version {revision.number} | Change | Rule now |",
+    "|---|---|---|---|",
+  ]
+  for row in table {
+    lines.push(
+      "| {cell(row.was)} | {cell(row.now)} | {row.change} | {row.rule.replace("|", "\\|")} |"
+    )
+  }
+
+  lines.join("\n")
+}
+
+fn cell(path: Text?) -> Text { "`{path else return "—"}`" }
+
+fn markdown_finding(finding: Finding, revision: Revision) -> List<Text> {
+  var parts: List<Text> = [
+    "### `{finding.change.mapping.latest().path}`",
+    wording.change(finding.change, revision.old_layout, revision.new_layout),
+  ]
+  for it in finding.misreadings {
+    parts.push(wording.misreading(it, revision.old_layout, revision.new_layout))
+  }
+
+  parts + finding.examples.map(example => markdown_example(example, revision))
+}
+
+fn markdown_example(example: Example, revision: Revision) -> Text {
+  rejection = wording.problem(example.reasons.rejection, revision.new_layout)
+  lines: List<Text> = [
+    "```xml",
+    example.listing.text,
+    "```",
+    "",
+    "- Version {revision.number - 1}: Passes.",
+    "- Version {revision.number}: Fails. {rejection}",
+    "- Converting: {wording.converting(example, revision.new_layout)}",
+  ]
+  lines.join("\n")
+}

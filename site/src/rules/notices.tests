@@ -1,0 +1,67 @@
+import ./sketches { sketch }
+
+test "the notice maps each changed field, and has its example" {
+  old_layout = sketch(`i { n to? { zip } fax? }`)
+  new_layout = sketch(`i { n ship=to? { zip } }`)
+  table = changed_rows(rows(old_layout, new_layout))
+  found = review.findings(old_layout, new_layout)
+  text = markdown("Acme", Revision { number: 3, old_layout, new_layout }, found, table)
+  expect text == """
+    # Acme
+
+    Change notice: version 2 to version 3
+
+    **2 of 2 changes would break existing invoices.**
+
+    ## Field mappings
+
+    Each row is one field, however it has been moved or renamed.
+
+    | Version 2 | Version 3 | Change | Rule now |
+    |---|---|---|---|
+    | `i/to` | `i/ship` | renamed | optional; a group |
+    | `i/to/zip` | `i/ship/zip` | follows its group | required; text of up to 20 characters |
+    | `i/fax` | — | removed |  |
+
+    ## Breaks, can't convert
+
+    Some invoices fail, and a person has to decide what becomes of them.
+
+    ### `i/fax`
+
+    Removed.
+
+    ```xml
+    <i>
+      <n>Sample A</n>
+      <fax>Sample A</fax>
+    </i>
+    ```
+
+    - Version 2: Passes.
+    - Version 3: Fails. `i/fax` isn't in the layout.
+    - Converting: Stops. “Sample A”, at `i/fax`, has no place to go.
+
+    ## Breaks, converts
+
+    Some invoices fail as they're sent, but can be rewritten with no value lost.
+
+    ### `i/ship`
+
+    Renamed from `to`.
+
+    ```xml
+    <i>
+      <n>Sample A</n>
+      <to>
+        <zip>Sample A</zip>
+      </to>
+    </i>
+    ```
+
+    - Version 2: Passes.
+    - Version 3: Fails. `i/to` isn't in the layout.
+    - Converting: Works, and keeps every value.
+
+    """
+}
