@@ -1,4 +1,5 @@
 import icons { Icon }
+import widgets/dialog
 import widgets/shortcuts
 import widgets/tabs
 import widgets/toasts
@@ -8,6 +9,7 @@ import ./views/inspector { InspectorPane }
 import ./views/invoices { InvoicesScreen }
 import ./views/notice { NoticeScreen }
 import ./views/outline { OutlinePane }
+import ./views/project_tools { ProjectTools }
 import ./workspace
 
 type Shortcut = undo | redo
@@ -51,8 +53,14 @@ view Page() {
         >
           <Icon name={icons.redo_2}/>
         </button>
+        <ProjectTools/>
       </div>
     </header>
+    if workspace.is_unreadable {
+      <p class="alert warning">
+        "The project in this browser couldn't be read, so this is the sample."
+      </p>
+    }
     <main>
       <tabs.Panel id="screens" class="screen {screens.shown.name}-screen">
         match screens.shown {
@@ -62,6 +70,7 @@ view Page() {
         }
       </tabs.Panel>
     </main>
+    <dialog.ConfirmDialog/>
     <toasts.ToastList/>
   </div>
 }

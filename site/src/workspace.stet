@@ -12,6 +12,7 @@ var history = undo.History<Project>.new(max_steps: 200)
 live saved =
   storage.slot("invoice-layout-project", sample.project(), on.outside_change: forget_history())
 
+pub live is_unreadable = @saved.is_unreadable
 pub live project = @saved.value
 pub live draft = @project.draft
 pub live published: Layout? = @project.published()

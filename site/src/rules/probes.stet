@@ -22,7 +22,7 @@ pub fn for_changes(old_layout: Layout, new_layout: Layout, all: [Change]) -> Lis
     // An example is clearest if it runs into no change but its own.
     extras = now_required.filter(id => id != change.id())
     for wish in wishes_for(old_layout, new_layout, change) {
-      _ = wishes.add(Wish { ..wish, extras })
+      _ = wishes.add(Wish { ..wish, extras: copy extras })
       _ = wishes.add(wish)
     }
   }
@@ -117,7 +117,7 @@ fn element(layout: Layout, field: Field, wish: Wish, turn: Size) -> Element {
         element(
           layout,
           member,
-          if wish.is_uneven { Wish { extras: wish.extras } } else { wish },
+          if wish.is_uneven { Wish { extras: copy wish.extras } } else { wish },
           turn + 1,
         )
       )

@@ -19,6 +19,13 @@ pub fn blank() -> Project {
   Project { title: "Untitled layout", versions: [], draft, invoices: [] }
 }
 
+// Reads a saved file. It may have been edited by hand, so its invoices are numbered afresh.
+pub fn read(text: Str) -> Project? {
+  var project = try json.try_decode<Project>(text)
+  for at, edit invoice in project.invoices { invoice.id = at + 1 }
+  project
+}
+
 // The layout that customers use now.
 pub fn Project.published(self) -> read Layout? { @versions.last() }
 
@@ -42,9 +49,8 @@ pub fn Project.fresh_id(self) -> Id {
 
   claim every field in @draft.fields { field.id != result }
 
-  var highest = highest_id(@draft)
-  for layout in @versions { highest = max(highest, highest_id(layout)) }
-  highest + 1
+  highest = highest_id(@draft)
+  max(highest, @versions.map(highest_id).max() else root_id) + 1
 }
 
 fn highest_id(layout: Layout) -> Id {

@@ -22,6 +22,6 @@ test "publishing rewrites only the invoices that need it and convert" {
 
 test "a project reads back, unless one of its layouts has been spoiled" {
   saved = json.encode(renaming())
-  expect json.try_decode<Project>(saved) == renaming()
-  expect json.try_decode<Project>(saved.replace(`"zzz"`, `"a"`)) is none
+  expect read(saved) == renaming()
+  expect read(saved.replace(`"zzz"`, `"a"`)) is none
 }

@@ -78,7 +78,7 @@ fn Trial.signs(self, all: [Change], blame: Blame) -> List<Sign> {
 }
 
 // Picks the rejection that has most to do with the change.
-fn Trial.sign(self, all: [Change], id: Id, trouble: Trouble?) -> Sign {
+fn Trial.sign(self, all: [Change], id: Id, take trouble: Trouble?) -> Sign {
   change = all.first_where(it => it.id() == id) else panic("only a change is blamed")
   paths = [change.mapping.was, change.mapping.now].filter_map(side => side?.path)
   rejection = @rejection_of(change)

@@ -1,0 +1,85 @@
+// What can be done to the project as a whole: publishing its draft, and files.
+import browser
+import icons { Icon }
+import json
+import uploads
+import widgets/dialog
+import widgets/menus
+import widgets/toasts
+import ../drafting
+import ../rules/projects { Project }
+import ../rules/sample
+import ../rules/wording
+import ../screens
+import ../workspace
+
+pub view ProjectTools() {
+  live has_news = if workspace.published is none {
+    workspace.draft.fields.size > 1
+  } else {
+    not workspace.findings.is_empty()
+  }
+
+  <uploads.FileButton
+    class="ghost"
+    accept=".json"
+    multiple={false}
+    on.files={for file in value { open_file(file) }}
+  >
+    "Open"
+  </uploads.FileButton>
+  <button class="ghost" on.click={save_file()}>"Save"</button>
+  <menus.Menu class="ghost">
+    view label() { "New"<Icon name={icons.chevron_down}/> }
+    <menus.MenuItem on.click={await replace_with(projects.blank())}>"Empty layout"</menus.MenuItem>
+    <menus.MenuItem on.click={await replace_with(sample.project())}>"The sample"</menus.MenuItem>
+  </menus.Menu>
+  <button class="primary" disabled={not @has_news} on.click={publish()}>
+    "Publish version {workspace.project.draft_number()}"
+  </button>
+}
+
+action publish() {
+  skip if running
+
+  var next = copy workspace.project
+  number = next.draft_number()
+  detail = if number == 1 {
+    "Your edits from now on will be checked against it."
+  } else {
+    "{wording.headline(workspace.findings)}. The notice is kept, and your made-up invoices are converted where they can be."
+  }
+
+  if not await dialog.confirm("Publish version {number}?", detail, accept: "Publish") { return }
+  if workspace.project != next {
+    return toasts.show("Not published, since another tab has changed the project.", kind: :warning)
+  }
+
+  next.publish()
+  workspace.commit(next)
+  toasts.show("Version {number} is now the one to check against.", kind: :success)
+}
+
+fn save_file() {
+  Files.download(File([json.pretty(json.encode(workspace.project))], "invoice-layout.json"))
+}
+
+action open_file(file: File) {
+  queue if running
+
+  text = await Files.read_text(file) else ""
+  project = projects.read(text)
+    else return toasts.show("That isn't a project that this page saved.", kind: :error)
+
+  await replace_with(project)
+}
+
+fn replace_with(project: Project) {
+  question = "Replace “{workspace.project.title}”?"
+  detail = "Undo brings it back until you leave the page. To keep it for good, save it first."
+  if not await dialog.confirm(question, detail, accept: "Replace") { return }
+
+  workspace.commit(project)
+  drafting.select(none)
+  screens.show(:draft)
+}

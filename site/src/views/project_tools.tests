@@ -1,0 +1,94 @@
+import test_tabs { BrowserTab, css, open_tab }
+import ../steps { enter, pick, verdicts }
+
+with test_tabs
+
+fn add(tab: BrowserTab, kind: Str, name: Str) {
+  tab.click("Add")
+  tab.click(kind)
+  enter(tab, "Name", name)
+}
+
+test "a layout is built from nothing, published and then changed" {
+  set_time_limit(120s)
+  tab = open_tab("/")
+  tab.click("New")
+  tab.click("Empty layout")
+  tab.click("Replace")
+  expect tab.is_visible("Nothing can break yet") and tab.is_disabled("Publish version 1")
+  tab.click("Change notice")
+  expect tab.has_text(css(".empty"), "There's no notice yet.")
+
+  tab.click("Draft")
+  add(tab, "Either-or group", "buyer")
+  add(tab, "Field", "cpf")
+  add(tab, "Field", "cnpj")
+  tab.click("Publish version 1")
+  tab.click("Publish")
+  expect tab.is_visible("Nothing has changed for customers")
+    and tab.is_disabled("Publish version 2")
+
+  pick(tab, "buyer")
+  tab.type("Kind", "Group")
+  expect verdicts(tab) == ["invoice/buyer: Breaks, can't convert"]
+}
+
+test "publishing keeps the notice, and converts the invoices that it can" {
+  tab = open_tab("/")
+  tab.click("Publish version 2")
+  tab.click("Cancel")
+  expect tab.count(css(".finding")) == 6
+  tab.click("Publish version 2")
+  tab.click("Publish")
+  expect tab.count(css(".finding")) == 0
+
+  tab.click("Invoices")
+  expect tab.texts(css(".shelf .verdict")) == ["Not valid", "Passes", "Passes", "Not valid"]
+  tab.click("Change notice")
+  expect tab.texts(css(".lead")) == ["Nothing has changed for customers."]
+  tab.type("Notice for", "Version 2")
+  expect tab.texts(css(".paper h2")) == ["Change notice: version 1 to version 2"]
+  expect tab.count(css(".example")) == 5
+}
+
+test "a saved file opens again, and another file is refused" {
+  tab = open_tab("/")
+  tab.click("Save")
+  tab.add_file("saved.json", "application/json", tab.downloads()[0].text().bytes)
+  tab.add_file("other.json", "application/json", "[]".bytes)
+  tab.click("Revert invoice/remarks")
+
+  tab.type(css("input[type=file]"), "other.json")
+  expect tab.is_visible("That isn't a project that this page saved.")
+  expect tab.count(css(".finding")) == 5
+  tab.type(css("input[type=file]"), "saved.json")
+  tab.click("Replace")
+  expect tab.count(css(".finding")) == 6
+  tab.press("control+z")
+  expect tab.count(css(".finding")) == 5
+}
+
+test "two tabs share the project, and neither undoes or publishes the other's work unseen" {
+  (first, second) = (open_tab("/"), open_tab("/"))
+  first.click("Revert invoice/remarks")
+  first.click("Publish version 2")
+  second.click("Revert invoice/delivery")
+  first.click("Publish")
+  expect first.is_visible("Not published, since another tab has changed the project.")
+  expect first.count(css(".finding")) == 4 and first.is_disabled("Undo")
+}
+
+test "a damaged project is owned up to" {
+  tab = open_tab("/")
+  tab.store(:local, "invoice-layout-project", "\{")
+  tab.reload()
+  expect tab.is_visible("The project in this browser couldn't be read, so this is the sample.")
+}
+
+test "edits still work when they can't be saved" {
+  tab = open_tab("/")
+  tab.set_storage_full(true)
+  tab.click("Revert invoice/remarks")
+  tab.click("Revert invoice/delivery")
+  expect tab.count(css(".finding")) == 4
+}
