@@ -12,8 +12,10 @@ import ../rules/sample
 import ../rules/wording
 import ../screens
 import ../workspace
+import ./from_invoice { FromInvoiceDialog }
 
 pub view ProjectTools() {
+  var asks_for_invoice = false
   live has_news = if workspace.published is none {
     workspace.draft.fields.size > 1
   } else {
@@ -32,11 +34,18 @@ pub view ProjectTools() {
   <menus.Menu class="ghost">
     view label() { "New"<Icon name={icons.chevron_down}/> }
     <menus.MenuItem on.click={await replace_with(projects.blank())}>"Empty layout"</menus.MenuItem>
+    <menus.MenuItem on.click={@asks_for_invoice = true}>"From an invoice…"</menus.MenuItem>
     <menus.MenuItem on.click={await replace_with(sample.project())}>"The sample"</menus.MenuItem>
   </menus.Menu>
   <button class="primary" disabled={not @has_news} on.click={publish()}>
     "Publish version {workspace.project.draft_number()}"
   </button>
+  if @asks_for_invoice {
+    <FromInvoiceDialog
+      on.close={@asks_for_invoice = false}
+      on.outline={if await replace_with(value) { @asks_for_invoice = false }}
+    />
+  }
 }
 
 action publish() {
@@ -74,12 +83,14 @@ action open_file(file: File) {
   await replace_with(project)
 }
 
-fn replace_with(project: Project) {
+// Returns false if the person would rather keep what they have.
+fn replace_with(project: Project) -> ignorable Bool {
   question = "Replace “{workspace.project.title}”?"
   detail = "Undo brings it back until you leave the page. To keep it for good, save it first."
-  if not await dialog.confirm(question, detail, accept: "Replace") { return }
+  if not await dialog.confirm(question, detail, accept: "Replace") { return false }
 
   workspace.commit(project)
   drafting.select(none)
   screens.show(:draft)
+  true
 }

@@ -33,6 +33,26 @@ test "a layout is built from nothing, published and then changed" {
   expect verdicts(tab) == ["invoice/buyer: Breaks, can't convert"]
 }
 
+test "a layout is outlined from a pasted invoice, once its mistakes are mended" {
+  tab = open_tab("/")
+  tab.click("New")
+  tab.click("From an invoice…")
+  tab.type("Invoice to outline", "<nf><a>1</a><a/></nf>")
+  tab.click("Outline it")
+  expect tab.has_text(css("dialog .alert"), "nf/a[2] is empty")
+
+  tab.type("Invoice to outline", "<nf><a>1</a><a>2</a></nf>")
+  tab.click("Outline it")
+  tab.press("escape")
+  expect tab.value("Invoice to outline") == "<nf><a>1</a><a>2</a></nf>"
+  tab.click("Outline it")
+  tab.click("Replace")
+  expect tab.texts(css(".field-row .name")) == ["nf", "a"]
+    and tab.texts(css(".trait")) == ["repeats"]
+  tab.click("Invoices")
+  expect tab.texts(css(".result dd")) == ["Passes."]
+}
+
 test "publishing keeps the notice, and converts the invoices that it can" {
   tab = open_tab("/")
   tab.click("Publish version 2")
