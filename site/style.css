@@ -5,8 +5,7 @@
 :root {
   --font-size: 15px;
   --font-code: ui-monospace, "SF Mono", "Cascadia Mono", "DejaVu Sans Mono", monospace;
-  --desk: light-dark(#f5f2ea, #151412);
-  --bar: #0c3b30;
+  --desk: light-dark(#f5f2ea, #0b0b0a);
 }
 
 /* Each verdict has one color, wherever it's shown. */

@@ -11,3 +11,18 @@ test "the outline shows the draft, and marks what it has changed" {
   expect tab.texts(css(".field-row:has(.mark) .name"))
     == ["cnpj", "email", "ncm", "delivery", "notes"]
 }
+
+test "every screen fits a phone" {
+  tab = open_tab("/")
+  tab.resize(360, 740)
+  tab.click(css(".field-row .name", text: "number"))
+  for screen in ["Draft", "Invoices", "Change notice"] {
+    tab.click(screen)
+    expect not tab.overflows_horizontally(css("html"))
+  }
+}
+
+test "no run of clicks and typing makes the page panic" {
+  set_time_limit(120s)
+  open_tab("/").run_random_steps(80)
+}

@@ -1,4 +1,5 @@
 code { padding: 0 3px; border: 0; font: 0.88em var(--font-code); overflow-wrap: anywhere; }
+.path { display: block; padding: 0; background: none; font-size: 0.8rem; overflow-wrap: normal; }
 
 .verdict {
   padding: 1px 10px;
@@ -23,3 +24,7 @@ code { padding: 0 3px; border: 0; font: 0.88em var(--font-code); overflow-wrap: 
 .check { display: grid; grid-template-columns: 7.5rem minmax(0, 1fr); padding: 2px 0; font-size: 0.92rem; }
 dt { display: flex; align-self: start; align-items: center; gap: 6px; font-weight: 600; color: var(--tone); }
 dd { margin: 0; }
+
+@media (max-width: 699px) {
+  .check { grid-template-columns: minmax(0, 1fr); }
+}

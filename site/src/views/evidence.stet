@@ -14,6 +14,18 @@ pub view Words(text: Str) {
   }
 }
 
+// A long path breaks after a slash.
+pub view FieldPath(path: Text?) {
+  text = path else "—"
+
+  <code class="path">
+    for at, name in text.split('/').list() key at {
+      if at > 0 { "/" <wbr/> }
+      "{name}"
+    }
+  </code>
+}
+
 pub view VerdictBadge(verdict: Verdict) {
   <span class="verdict {verdict.name}">{verdict.label}</span>
 }

@@ -1,4 +1,4 @@
-.findings { display: flex; flex-direction: column; gap: 14px; padding: 20px 24px 32px; overflow-y: auto; outline: none; position: relative; }
+.findings { display: flex; flex-direction: column; gap: 14px; padding: 20px clamp(12px, 2vw, 24px) 32px; overflow-y: auto; outline: none; position: relative; }
 h2, h3, p { margin: 0; }
 h2 { font-size: 1.4rem; letter-spacing: -0.01em; }
 

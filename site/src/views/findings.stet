@@ -9,6 +9,9 @@ import ../rules/wording
 import ../workspace
 import ./evidence { BreakingExample, Misreadings, VerdictBadge, Words }
 
+// This is the width at which app.css puts three panes side by side.
+const side_by_side_width = 1100
+
 pub view FindingsPane() {
   <section class="findings" aria-label="What would break" tabindex="-1">
     if workspace.revision is some(revision) {
@@ -49,6 +52,8 @@ view Card(finding: Finding, revision: Revision) {
   task come_into_view {
     run while @is_selected
 
+    // On a narrow screen the findings are under the form, which has to stay in view.
+    if Window.size().0 < side_by_side_width { return }
     Window.scroll_into_view("finding-{@id}")
   }
 

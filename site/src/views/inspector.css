@@ -21,3 +21,8 @@ input:not([type="checkbox"]), select, textarea { width: 100%; min-width: 0; }
 
 .guide { display: grid; gap: 14px; }
 .guide dd { margin: 4px 0 0; font-size: 0.88rem; color: var(--muted-foreground); }
+
+@media (max-width: 699px) {
+  .inspector { border-inline: 0; border-block: 1px solid var(--border); }
+  .inspector:has(.guide) { display: none; }
+}

@@ -13,7 +13,7 @@ import ../rules/validation { Problem }
 import ../rules/wording
 import ../rules/xml_writing
 import ../workspace
-import ./evidence { Check, Words }
+import ./evidence { Check, FieldPath, Words }
 
 pub view InvoiceResult(report: Report) {
   <section class="result" aria-label="Result">
@@ -100,15 +100,17 @@ view Converted(sent: Element, converted: Element, ledger: Ledger) {
     layout={:inline}
   />
   <h3>"Where each value went"</h3>
-  <data_table.Table table={@table} label="Where each value went" class="ledger">
-    view cell(journey, field) {
-      match field {
-        "value" => "{journey.value}"
-        "from" => <code>{journey.from}</code>
-        "to" => for place in journey.to { <code>{place}</code> }
-        else => "{journey.fate.label}"
+  <div class="ledger">
+    <data_table.Table table={@table} label="Where each value went">
+      view cell(journey, field) {
+        match field {
+          "value" => "{journey.value}"
+          "from" => <FieldPath path={journey.from}/>
+          "to" => for place in journey.to { <FieldPath path={place}/> }
+          else => "{journey.fate.label}"
+        }
       }
-    }
-  </data_table.Table>
-  <data_table.Footer table={@table}/>
+    </data_table.Table>
+    <data_table.Footer table={@table}/>
+  </div>
 }

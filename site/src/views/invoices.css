@@ -21,4 +21,12 @@ li button[aria-current="true"] .title { font-weight: 600; }
 .editor { --code-min-height: 20rem; --code-max-height: calc(100dvh - 9rem); }
 header { display: flex; gap: 8px; }
 header input { flex: 1; min-width: 0; font-weight: 600; }
-.empty { grid-column: 2 / -1; place-self: center; }
+.empty { place-self: center; }
+
+@media (min-width: 1100px) {
+  .empty { grid-column: 2 / -1; }
+}
+
+@media (max-width: 699px) {
+  .editor { --code-min-height: 10rem; --code-max-height: 40dvh; }
+}

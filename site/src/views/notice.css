@@ -41,7 +41,6 @@ header input:hover { border-color: var(--border); }
 section, .entry { display: grid; grid-template-columns: minmax(0, 1fr); gap: 8px; }
 .entry { margin-top: 8px; padding-top: 16px; border-top: 1px solid var(--border); }
 .entry :global(.example) { margin-bottom: 8px; }
-code { padding: 0; background: none; font: 0.82rem var(--font-code); }
 
 @media print {
   .toolbar { display: none; }

@@ -8,7 +8,7 @@ import ../rules/projects { Project, Revision }
 import ../rules/review { Finding }
 import ../rules/wording
 import ../workspace
-import ./evidence { BreakingExample, Misreadings, Words }
+import ./evidence { BreakingExample, Misreadings, FieldPath, Words }
 
 pub view NoticeScreen() {
   // A published version's number, or none for the draft.
@@ -115,30 +115,17 @@ view Mappings(rows: List<Row>, number: Int) {
   <section class="mappings">
     <h3>"Field mappings"</h3>
     <p class="muted">{notices.mapping_note}</p>
-    <data_table.Table table={@table} label="Field mappings">
+    <data_table.Table table={@table} label="Field mappings" cards={false}>
       view cell(row, field) {
         match field {
-          "was" => <Path path={row.was}/>
-          "now" => <Path path={row.now}/>
+          "was" => <FieldPath path={row.was}/>
+          "now" => <FieldPath path={row.now}/>
           "change" => "{row.change}"
           else => "{row.rule}"
         }
       }
     </data_table.Table>
   </section>
-}
-
-// A long path breaks after a slash.
-view Path(path: Text?) {
-  if path is some(text) {
-    <code>
-      for at, name in text.split('/').list() key at {
-        if at > 0 { "/"<wbr/> } {name}
-      }
-    </code>
-  } else {
-    "—"
-  }
 }
 
 view Entry(finding: Finding, revision: Revision) {

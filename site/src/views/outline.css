@@ -25,3 +25,7 @@ h2 { margin: 0; font-size: 1rem; }
 }
 
 .menu-note { margin: 0; padding: 4px 10px; font-size: 0.8rem; color: var(--muted-foreground); }
+
+@media (max-width: 1099px) {
+  .tree { flex: auto; max-height: 55dvh; }
+}

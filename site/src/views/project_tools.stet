@@ -16,6 +16,7 @@ import ./from_invoice { FromInvoiceDialog }
 
 pub view ProjectTools() {
   var asks_for_invoice = false
+  live number = workspace.project.draft_number()
   live has_news = if workspace.published is none {
     workspace.draft.fields.size > 1
   } else {
@@ -37,8 +38,13 @@ pub view ProjectTools() {
     <menus.MenuItem on.click={@asks_for_invoice = true}>"From an invoice…"</menus.MenuItem>
     <menus.MenuItem on.click={await replace_with(sample.project())}>"The sample"</menus.MenuItem>
   </menus.Menu>
-  <button class="primary" disabled={not @has_news} on.click={publish()}>
-    "Publish version {workspace.project.draft_number()}"
+  <button
+    class="primary"
+    aria-label="Publish version {@number}"
+    disabled={not @has_news}
+    on.click={publish()}
+  >
+    <span>"Publish"<span class="wide-only">" version {@number}"</span></span>
   </button>
   if @asks_for_invoice {
     <FromInvoiceDialog
