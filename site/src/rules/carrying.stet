@@ -85,21 +85,31 @@ fn Carrier.owners(self, id: Id, context: Context) -> List<Size> {
   @sources(group.id, context)
 }
 
+// The occurrences of a field that go with the context. They're in the invoice's order, so those in
+// any one repeat are next to each other.
 fn Carrier.sources(self, id: Id, context: Context) -> List<Size> {
-  positions = @positions.get(id) else return []
-  positions.filter(
-    position => context.all(it => go_together(@sent[it].place, @sent[position].place))
-  )
-}
-
-// Two places go together unless they're in different repeats of one group.
-fn go_together(first: [Step], second: [Step]) -> Bool {
-  for level in 0..min(first.size, second.size) {
-    if first[level].name != second[level].name { return true }
-    if first[level].number != second[level].number { return false }
+  all = @positions.get(id) else return []
+  var run: [Size] = all
+  for bound in context {
+    start = run.partition_point(it => repeats_apart(@sent[it].place, @sent[bound].place) < 0)
+    end = run.partition_point(it => repeats_apart(@sent[it].place, @sent[bound].place) <= 0)
+    run = run[start..end]
   }
 
-  true
+  run
+}
+
+// If two places are in different repeats of one group, returns how much later the first one's is.
+// Otherwise they go together, and it's 0.
+fn repeats_apart(first: [Step], second: [Step]) -> Int {
+  for level in 0..min(first.size, second.size) {
+    if first[level].name != second[level].name { return 0 }
+    if first[level].number != second[level].number {
+      return first[level].number - second[level].number
+    }
+  }
+
+  0
 }
 
 // Builds an element for each one that was sent, even where the new layout allows only one. Two

@@ -1,13 +1,14 @@
 // Converts an invoice from one layout to the next, or says what a person has to decide first.
 import ./carrying { Conflict, Origins }
-import ./documents { Element, Step }
+import ./documents { Element, Place }
 import ./layouts { Id, Layout }
-import ./ledgers { Ledger }
+import ./ledgers { Ledger, are_among }
 import ./occurrences { Occurrence }
 import ./validation { Problem, is_valid }
 
 // An `unmet` problem is one that the rebuilt invoice would have under the new layout. `made` lists
-// the groups around it that weren't sent, and `sources` what was sent for the field at fault.
+// the groups around it that weren't sent, from just inside the nearest one that was. `sources` is
+// what was sent for the field at fault.
 pub type Trouble =
   | conflict(Conflict)
   | no_place(Occurrence)
@@ -20,15 +21,6 @@ pub type Outcome =
 
 // `made_groups` are those that the new layout called for, though they weren't sent.
 pub data Conversion { outcome: Outcome, made_groups: List<Id> = [] }
-
-// Whether every value of the first list is in the second, as a value of the same field.
-pub spec fn are_among(values: [Occurrence], others: [Occurrence]) -> Bool {
-  every value in values {
-    if value.is_value() {
-      any other in others { other.field == value.field and other.text == value.text }
-    }
-  }
-}
 
 pub fn convert(old_layout: Layout, new_layout: Layout, document: Element) -> Conversion {
   claim (result.outcome is :not_valid(_)) == not is_valid(old_layout, document)
@@ -47,13 +39,9 @@ pub fn convert(old_layout: Layout, new_layout: Layout, document: Element) -> Con
   sent = occurrences.list(old_layout, document)
   (carried, conflicts) = carrying.carry(old_layout, new_layout, sent)
   converted = carried.elements[0]
-  rebuilt = Rebuilt {
-    sent,
-    kept: occurrences.list(new_layout, converted),
-    origins: carried.origins,
-  }
-
-  made_groups = rebuilt.made_groups(_ => true)
+  kept = occurrences.list(new_layout, converted)
+  rebuilt = Rebuilt(sent, kept, carried.origins)
+  made_groups = rebuilt.made.values()
 
   unmet = validation.problems(new_layout, converted).map(problem => rebuilt.explain(problem))
   troubles = conflicts.map(it => Trouble.conflict(it)) + rebuilt.left_out(conflicts) + unmet
@@ -61,12 +49,32 @@ pub fn convert(old_layout: Layout, new_layout: Layout, document: Element) -> Con
     return Conversion { outcome: :stopped(troubles), made_groups }
   }
 
-  ledger =
-    Ledger.of(sent, rebuilt.kept, rebuilt.origins) else panic("a value was changed on its way")
+  ledger = Ledger.of(sent, kept, carried.origins) else panic("a value was changed on its way")
   Conversion { outcome: :converted(converted, ledger), made_groups }
 }
 
-type Rebuilt { sent: List<Occurrence>, kept: List<Occurrence>, origins: List<Origins> }
+// The invoice as the new layout would have it, indexed for explaining its problems.
+type Rebuilt {
+  sent: [Occurrence],
+  origins: [Origins],
+  made: Map<Place, Id> = Map(),
+  sources: Map<(Id?, Place), List<Size>> = Map(),
+}
+
+fn Rebuilt.new(sent: [Occurrence], kept: [Occurrence], origins: [Origins]) -> Rebuilt {
+  var rebuilt = Rebuilt { sent, origins }
+  for at, element in kept {
+    if origins[at].is_empty() and element.field is some(id) { rebuilt.made[element.place] = id }
+
+    // A problem with a field is placed either at the element or at its parent.
+    for depth in [element.place.size - 1, element.place.size] {
+      rebuilt.sources.get_or_insert((element.field, copy element.place[..depth]), [])
+        .extend(origins[at])
+    }
+  }
+
+  rebuilt
+}
 
 // The values that have no place, apart from those that a conflict already reports.
 fn Rebuilt.left_out(self, conflicts: [Conflict]) -> List<Trouble> {
@@ -74,24 +82,13 @@ fn Rebuilt.left_out(self, conflicts: [Conflict]) -> List<Trouble> {
   ledgers.unaccounted(@sent, @origins).filter(it => not disputed.has(it)).map(it => :no_place(it))
 }
 
-fn Rebuilt.made_groups(self, is_wanted: fn([Step]) -> Bool) -> List<Id> {
-  var groups = List<Id>()
-  for at, element in @kept {
-    if @origins[at].is_empty() and is_wanted(element.place) and element.field is some(id) {
-      groups.push(id)
-    }
-  }
-
-  groups
-}
-
 fn Rebuilt.explain(self, problem: Problem) -> Trouble {
-  var sources = List<Occurrence>()
-  for at, element in @kept {
-    if element.field == problem.field and documents.is_within(element.place, problem.place) {
-      sources.append(@origins[at].map(position => @sent[position]))
-    }
+  var made = List<Id>()
+  for depth in 1..=problem.place.size {
+    if @made.get(problem.place[..depth]) is some(id) { made.push(id) } else { made.clear() }
   }
 
-  :unmet(problem, @made_groups(place => documents.is_within(problem.place, place)), sources)
+  positions =
+    @sources.get((problem.field, copy problem.place)) else return :unmet(problem, made, [])
+  :unmet(problem, made, positions.map(position => @sent[position]))
 }

@@ -117,3 +117,10 @@ fn repeats_around(layout: Layout, id: Id) -> List<Id> {
 fn values_of(all: [Occurrence], id: Id) -> List<Text> {
   all.filter(it => it.field == id and it.is_value()).map(it => it.text)
 }
+
+test "the last of 990 items, which is as many as the national invoice allows, still counts" {
+  same = `item { sku:1 to { street:A } } `.repeat(989)
+  expect outcome(per_item, lifted, "i \{ {same} }") is :converted(_, _)
+  last = `item { sku:2 to { street:B } }`
+  expect outcome(per_item, lifted, "i \{ {same} {last} }").troubles() == ["A or ".repeat(989) + "B"]
+}

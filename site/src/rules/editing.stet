@@ -95,7 +95,7 @@ fn is_cut_off(draft: Layout, published: Layout, field: Field, top: Id) -> Bool {
 }
 
 fn put_back(edit fields: List<Field>, published: Layout, field: Field) {
-  siblings = published.fields.filter(it => it.parent == field.parent)
+  siblings = published.children(field.parent)
   at = siblings.find_where(it => it.id == field.id) else panic("the field was published there")
   next = siblings[at + 1..]
     .map(it => it.id)

@@ -35,14 +35,30 @@ pub type Flaw =
   | too_deep
 
 // Siblings are shown in the list's order, but an invoice may send them in any order.
-pub type Layout { pub readonly fields: List<Field> }
+pub type Layout {
+  pub readonly fields: List<Field>,
+  positions: Map<Id, Size>,
+  members: Map<Id?, List<Field>>,
+}
+  // The two maps are only quicker ways into the list.
+  claim every id, at in @positions { at < @fields.size and @fields[at].id == id }
+  claim every parent, listed in @members { listed == @fields.filter(it => it.parent == parent) }
+  claim every field in @fields { @positions.has(field.id) and @members.has(field.parent) }
 
 // This is the only way to make a layout, so every layout is a tree whose siblings differ in name.
 pub fn Layout.from_fields(take fields: List<Field>) -> Layout fails Flaw {
   claim if succeeds { result.fields == old fields }
 
   if find_flaw(fields) is some(flaw) { fail flaw }
-  Layout { fields }
+  var positions = Map<Id, Size>(), members = Map<Id?, List<Field>>()
+  for at, field in fields {
+    positions[field.id] = at
+    if not members.has(field.parent) {
+      members[field.parent] = fields.filter(it => it.parent == field.parent)
+    }
+  }
+
+  Layout { fields, positions, members }
 }
 
 // A layout that's read from a file or from storage is checked in the same way.
@@ -97,7 +113,7 @@ pub fn Layout.get(self, id: Id) -> read Field? {
   claim (result is none) == every field in @fields { field.id != id }
   claim if result is some(field) { field.id == id and @fields.has(field) }
 
-  @fields.first_where(field => field.id == id)
+  @fields[try @positions.get(id)]
 }
 
 pub fn Layout.has(self, id: Id) -> Bool { @get(id) is not none }
@@ -107,8 +123,11 @@ pub fn Layout.field(self, id: Id) -> read Field { @get(id) else panic("no such f
 
 pub fn Layout.root(self) -> read Field { @field(root_id) }
 
-pub fn Layout.children(self, parent: Id) -> List<Field> {
-  @fields.filter(field => field.parent == parent)
+pub fn Layout.children(self, parent: Id?) -> [Field] {
+  claim result == @fields.filter(field => field.parent == parent)
+
+  listed = @members.get(parent) else return []
+  listed
 }
 
 pub fn Layout.child_named(self, parent: Id?, name: Str) -> read Field? {
@@ -117,7 +136,7 @@ pub fn Layout.child_named(self, parent: Id?, name: Str) -> read Field? {
     @fields.has(field) and field.parent == parent and field.name == name
   }
 
-  @fields.first_where(field => field.parent == parent and field.name == name)
+  @children(parent).first_where(field => field.name == name)
 }
 
 // Returns the field, then its parent, and so on up to the root. It's empty for an unknown id.

@@ -28,6 +28,15 @@ pub type Ledger {
     if @kept[at].is_value() { not @origins[at].is_empty() }
   }
 
+// Whether every value of the first list is in the second, as a value of the same field.
+pub spec fn are_among(values: [Occurrence], others: [Occurrence]) -> Bool {
+  every value in values {
+    if value.is_value() {
+      any other in others { other.field == value.field and other.text == value.text }
+    }
+  }
+}
+
 // Returns none unless the account balances.
 pub fn Ledger.of(
   sent: List<Occurrence>,
@@ -35,6 +44,7 @@ pub fn Ledger.of(
   origins: List<Origins>,
 ) -> Ledger? {
   claim if result is some(ledger) { ledger.sent == sent and ledger.kept == kept }
+  claim if result is not none { are_among(sent, kept) and are_among(kept, sent) }
 
   if origins.size != kept.size or not unaccounted(sent, origins).is_empty() { return none }
   for at, element in kept {
@@ -42,6 +52,13 @@ pub fn Ledger.of(
     for position in origins[at] {
       source = try sent.get(position)
       if source.field != element.field or source.text != element.text { return none }
+    }
+  }
+
+  // A kept value's first origin is the sent value that equals it.
+  prove every at in 0..kept.size {
+    if kept[at].is_value() {
+      sent[origins[at][0]].text == kept[at].text and sent.has(sent[origins[at][0]])
     }
   }
 

@@ -33,12 +33,12 @@ pub fn for_changes(old_layout: Layout, new_layout: Layout, all: [Change]) -> Lis
 fn wishes_for(old_layout: Layout, new_layout: Layout, change: Change) -> List<Wish> {
   id = change.id()
   var wishes: List<Wish> = [Wish {}, Wish { present: [id] }]
-  is_name_reused = change.mapping.was is some(was) and new_layout.at_path(was.path) is not none
-  if change.edits == [:renamed] and not is_name_reused { return wishes }
+  if change.edits == [:renamed] { return wishes }
 
-  inside = ids(old_layout.branch(id) + new_layout.branch(id))
   hosts = hosts_of(old_layout, new_layout, id)
-  for subject in inside + hosts { wishes.append(with_repeats(old_layout, [subject])) }
+  for subject in [id] + samples_of(old_layout, new_layout, id) + hosts {
+    wishes.append(with_repeats(old_layout, [subject]))
+  }
 
   // The field beside each of its new neighbors, and those neighbors without it.
   for host in hosts {
@@ -48,7 +48,12 @@ fn wishes_for(old_layout: Layout, new_layout: Layout, change: Change) -> List<Wi
   }
 
   members = ids(new_layout.children(id)).filter(it => old_layout.has(it))
-  for at in 1..members.size { wishes.push(Wish { present: [members[0], members[at]] }) }
+  if change.edits.has(:regrouped) {
+    for member in members {
+      wishes.push(Wish { present: [member] })
+      wishes.push(Wish { present: [members[0], member] })
+    }
+  }
 
   if change.mapping.was?.field.shape is some(:value(old_format))
       and change.mapping.now?.field.shape is some(:value(new_format))
@@ -60,6 +65,17 @@ fn wishes_for(old_layout: Layout, new_layout: Layout, change: Change) -> List<Wi
 }
 
 fn ids(fields: [Field]) -> List<Id> { fields.map(field => field.id) }
+
+// A few of the fields in a group stand for them all: a value, which could be left with no place, a
+// value that has been removed, and the first that can make two repeats differ.
+fn samples_of(old_layout: Layout, new_layout: Layout, id: Id) -> List<Id> {
+  inside = old_layout.branch(id).filter(it => it.id != id)
+  values = ids(inside.filter(it => not it.holds_fields()))
+  varying = ids(inside.filter(it => it.repeats or not old_layout.demands(it)))
+  first_few(values) + first_few(values.filter(it => not new_layout.has(it))) + first_few(varying)
+}
+
+fn first_few(all: [Id]) -> List<Id> { all[..min(all.size, 3)] }
 
 // The fields whose presence calls for this one in the new layout, or competes with it there.
 fn hosts_of(old_layout: Layout, new_layout: Layout, id: Id) -> List<Id> {
@@ -74,7 +90,7 @@ fn hosts_of(old_layout: Layout, new_layout: Layout, id: Id) -> List<Id> {
 // The options that can be chosen in place of the field, or of a group around it.
 fn rivals_of(layout: Layout, id: Id) -> List<Id> {
   layout.lineage(id).filter(it => layout.is_option(it)).flat_map(option => {
-    ids(layout.fields.filter(it => it.parent == option.parent and it.id != option.id))
+    ids(layout.children(option.parent)).filter(it => it != option.id)
   })
 }
 

@@ -15,7 +15,7 @@ const shapes: List<Shape> = [
 pub fn revision(seed: Int, edit_count: Int) -> (Layout, Layout) {
   var rng = random.new(seed)
   var layout = sketches.sketch(`i { }`)
-  for id in 1..=rng.between(2, 10) {
+  for id in 1..=rng.between(2, 24) {
     layout = editing.add(layout, any_field(edit rng, layout, id)) catch _ { continue }
   }
 

@@ -70,10 +70,21 @@ test "a group whose name has gone to another isn't called safe" {
   expect judged(`i { p | { a { } } }`, `i { p | { a=other { } } }`) == ["a: misread", "a: safe"]
 }
 
+test "each option is tried when a group stops being either-or" {
+  expect judged(`i { p | { a { z b? c? d? e? } f? } }`, `i { p { a { z b? c? d? e? } f? } }`)
+    == ["p: stuck missing"]
+}
+
+test "a group's first option isn't excused by a move of that group" {
+  expect judged(`i { p | { } box? { } }`, `i { box? { p | { a } } }`)
+    == ["a: stuck missing", "p: converts as_sent"]
+}
+
 // Tries the review against invoices that its own search knows nothing of.
 test "a draft is never called better than made-up invoices show it to be" (seed: u32) {
-  (old_layout, new_layout) = random_layouts.revision(seed, 1 + seed % 4)
-  verdicts = findings(old_layout, new_layout).map(it => it.verdict())
+  (old_layout, new_layout) = random_layouts.revision(seed, 1 + seed % 5)
+  found = findings(old_layout, new_layout)
+  verdicts = found.map(it => it.verdict())
   for turn in 0..12 {
     invoice = made_up.invoice(old_layout, Int(seed) + turn)
     if not validation.problems(new_layout, invoice).is_empty() {

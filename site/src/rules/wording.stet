@@ -3,7 +3,7 @@ import ./carrying { Conflict, Version }
 import ./changes { Change, Edit }
 import ./conversion { Trouble }
 import ./documents { place_text }
-import ./layouts { Field, Flaw, Layout, max_levels }
+import ./layouts { Field, Flaw, Id, Layout, max_levels }
 import ./examples { Example, Way }
 import ./review { Finding, Misreading, Verdict }
 import ./validation { Problem }
@@ -117,10 +117,22 @@ pub fn trouble(found: Trouble, new_layout: Layout) -> Text {
   }
 }
 
+// Of a long list of repeats, only the first few that differ are named.
 fn conflict(found: Conflict, new_layout: Layout) -> Text {
-  versions = found.versions.map(version).join("; ")
-  "`{new_layout.path(found.field)}` has room for one, but {versions}."
+  var shown = List<Version>()
+  for it in found.versions {
+    if shown.size == 3 { break }
+    if found.versions.size <= 3 or shown.all(other => contents_of(other) != contents_of(it)) {
+      shown.push(it)
+    }
+  }
+
+  rest = found.versions.size - shown.size
+  more = if rest == 0 { "" } else { "; and so on, for {rest} more" }
+  "`{new_layout.path(found.field)}` has room for one, but {shown.map(version).join("; ")}{more}."
 }
+
+fn contents_of(found: Version) -> List<(Id?, Text)> { found.sent.map(it => (it.field, it.text)) }
 
 fn version(found: Version) -> Text {
   values = found.sent.filter(it => it.is_value()).map(it => quoted(it.text))

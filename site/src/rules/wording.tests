@@ -49,3 +49,12 @@ test "a swap of names is put in words" {
     == "What's sent as `i/a` is now read as the field that was `i/b`, and no check can tell."
       + " It belongs at `i/b`."
 }
+
+test "a long conflict names the repeats that differ" {
+  new_layout = sketch(`i { item+ { } to }`)
+  invoice = document("i \{ {`item { to:A } `.repeat(5)} item \{ to:B } }")
+  result = conversion.convert(sketch(`i { item+ { to } }`), new_layout, invoice)
+  :stopped([found]) = result.outcome else panic("there's one trouble")
+  expect trouble(found, new_layout)
+    == "`i/to` has room for one, but `item[1]` has “A”; `item[6]` has “B”; and so on, for 4 more."
+}

@@ -72,8 +72,16 @@ view ConversionCheck(outcome: Outcome) {
   </Check>
 }
 
+const reasons_at_first = 8
+
 view Reasons(sentences: [Text]) {
-  for at, sentence in sentences key at { <p class="reason"><Words text={sentence}/></p> }
+  var shows_all = false
+  live count = if @shows_all { sentences.size } else { min(sentences.size, reasons_at_first) }
+
+  for at, sentence in sentences[..@count] key at { <p class="reason"><Words text={sentence}/></p> }
+  if @count < sentences.size {
+    <button class="link" on.click={@shows_all = true}>"Show {sentences.size - @count} more"</button>
+  }
 }
 
 const columns: List<data_table.Column> = [

@@ -72,6 +72,14 @@ test "mistakes in an invoice are explained, and it's kept as it was typed" {
   expect tab.value("Invoice XML") == "<invoice>\n<number>"
 }
 
+test "a long list of reasons starts short" {
+  tab = open_invoices()
+  edit_xml(tab, "<number>", "<x/>".repeat(10) + "<number>")
+  expect tab.count(css(".check:first-child .reason")) == 8
+  tab.click("Show 2 more")
+  expect tab.count(css(".check:first-child .reason")) == 10
+}
+
 test "invoices can all be deleted, and one that's made up passes today" {
   tab = open_invoices()
   for _ in 0..4 { tab.click("Delete invoice") }
