@@ -62,3 +62,9 @@ pub fn remove_field(id: Id) {
   set_draft(editing.remove(workspace.draft, id) catch flaw { return refuse(flaw) })
   @selected_id = none
 }
+
+pub fn set_examples(id: Id, values: List<Text>) {
+  var next = copy workspace.project
+  next.set_examples(id, values)
+  workspace.commit(next)
+}

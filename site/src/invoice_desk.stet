@@ -10,9 +10,6 @@ var open_id: Int? = none
 pub live open: Invoice? = workspace.project.invoices.first_where(it => it.id == @open_id)
   else workspace.project.invoices.first()
 
-// Until a version is published, invoices are written for the draft.
-pub live todays_layout = workspace.published else workspace.draft
-
 pub fn select(id: Int) { @open_id = id }
 
 pub fn add(title: Str, xml: Str) {
@@ -22,7 +19,7 @@ pub fn add(title: Str, xml: Str) {
 }
 
 pub fn make_one_up() {
-  document = made_up.invoice(@todays_layout, Random.below(1 << 32))
+  document = made_up.invoice(workspace.todays_layout, Random.below(1 << 32))
   add("Made-up invoice {workspace.project.invoices.size + 1}", xml_writing.write(document))
 }
 

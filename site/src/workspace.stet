@@ -15,6 +15,7 @@ live saved =
 pub live is_unreadable = @saved.is_unreadable
 pub live project = @saved.value
 pub live draft = @project.draft
+pub live todays_layout: Layout = @project.todays_layout()
 pub live published: Layout? = @project.published()
 
 // The step from the published version to the draft.

@@ -3,7 +3,7 @@ import ./conversion { Trouble }
 import ./documents { Element, Place }
 import ./layouts { Layout }
 import ./validation { Problem, is_valid }
-import ./xml_reading
+import ./xml_reading { try_read }
 import ./xml_writing { Listing }
 
 // `rejection` is why the new layout refuses the invoice as it was sent. `trouble` is why it can't
@@ -48,10 +48,6 @@ pub spec fn breaks(old_layout: Layout, new_layout: Layout, xml: Str) -> Bool {
   try_read(xml) is some(document)
     and is_valid(old_layout, document)
     and not is_valid(new_layout, document)
-}
-
-pub fn try_read(xml: Str) -> Element? {
-  xml_reading.read(xml) catch _ { none }
 }
 
 // Returns none unless the invoice really breaks. `places` are the parts to draw attention to.

@@ -2,8 +2,9 @@
 // invoices to try them on.
 import json { Json }
 import ./conversion
-import ./examples
+import ./editing
 import ./layouts { Field, Id, Layout, root_id }
+import ./xml_reading
 import ./xml_writing
 
 // An invoice is kept as it was typed, even if that isn't XML yet.
@@ -59,6 +60,25 @@ fn highest_id(layout: Layout) -> Id {
   layout.fields.map(field => field.id).max() else root_id
 }
 
+// The layout that invoices are made up for. Until a version is published, that's the draft.
+pub fn Project.todays_layout(self) -> read Layout {
+  if @versions.last() is some(published) { return published }
+  @draft
+}
+
+// Example values are no part of what customers send, so the published version gets them too.
+pub fn Project.set_examples(edit self, id: Id, values: List<Text>) {
+  @draft = with_examples(@draft, id, values)
+  if edit @versions.last() is some(published) { published = with_examples(published, id, values) }
+}
+
+fn with_examples(take layout: Layout, id: Id, values: List<Text>) -> Layout {
+  if not layout.has(id) { return layout }
+  editing.update(layout, Field { ..layout.field(id), examples: values }) catch _ {
+    panic("examples can't spoil a layout")
+  }
+}
+
 // Returns the new invoice's id.
 pub fn Project.add_invoice(edit self, title: Str, xml: Str) -> Int {
   id = (@invoices.map(invoice => invoice.id).max() else 0) + 1
@@ -71,7 +91,7 @@ pub fn Project.add_invoice(edit self, title: Str, xml: Str) -> Int {
 pub fn Project.publish(edit self) {
   if @versions.last() is some(published) {
     for edit invoice in @invoices {
-      document = examples.try_read(invoice.xml) else continue
+      document = xml_reading.try_read(invoice.xml) else continue
       :converted(converted, _) =
         conversion.convert(published, @draft, document).outcome else continue
       if converted != document { invoice.xml = xml_writing.write(converted) }

@@ -21,6 +21,10 @@ pub fn read(text: Str) -> Element fails ParseError {
   root
 }
 
+pub fn try_read(text: Str) -> Element? {
+  read(text) catch _ { none }
+}
+
 // The "<" has already been read.
 fn read_element(edit input: Scanner, level: Int) -> Element fails ParseError {
   if level > max_levels {

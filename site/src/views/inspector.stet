@@ -56,7 +56,7 @@ view FieldForm(field: Field) {
   </label>
   if field.shape is :value(format) { <Limits id={field.id} format={format}/> }
   if field.parent is some(parent) { <Placement field={field} parent={parent}/> }
-  if field.shape is :value(format) { <ExampleValues field={field} format={format}/> }
+  if not field.holds_fields() { <ExampleValues field={field}/> }
   if field.parent is not none {
     <button class="danger remove" on.click={drafting.remove_field(field.id)}>
       <Icon name={icons.trash_2}/>
@@ -164,18 +164,20 @@ view Placement(field: Field, parent: Id) {
   </label>
 }
 
-view ExampleValues(field: Field, format: Format) {
-  live misfits = field.examples.filter(example => not format.accepts(example))
+view ExampleValues(field: Field) {
+  // Invoices are made up for today's layout, so that's the format which these have to fit.
+  live shape = workspace.todays_layout.get(field.id)?.shape else field.shape
+  live misfits = field.examples.filter(it => not (@shape is :value(format) and format.accepts(it)))
 
   <label>
     "Values for made-up invoices"
     <textarea
       placeholder="One on each line"
       value={field.examples.join("\n")}
-      on.change={change(field.id, it => it.examples = kinds.entries(value))}
+      on.change={drafting.set_examples(field.id, kinds.entries(value))}
     ></textarea>
   </label>
   if not @misfits.is_empty() {
-    <small class="warning">"Not used, for not fitting the field: {@misfits.join("; ")}"</small>
+    <small class="warning">"Not used, since they don't pass today: {@misfits.join("; ")}"</small>
   }
 }

@@ -71,6 +71,17 @@ test "codes are edited as a list, which can't be empty" {
   expect verdicts(tab).has("invoice/payment/card: Safe")
 }
 
+test "example values show up in the breaking examples, unless they don't fit" {
+  tab = open_tab("/")
+  pick(tab, "city")
+  enter(tab, "Values for made-up invoices", "Natal\nBelém")
+  expect tab.texts(css("#finding-15 .marked")).map(it => it.contains("Belém")) == [false, true]
+  expect tab.count(css(".finding")) == 6
+  pick(tab, "ncm")
+  enter(tab, "Values for made-up invoices", "12")
+  expect tab.is_visible("Not used, since they don't pass today: 12")
+}
+
 test "a new field goes beside the selected one, and breaks nothing until it's required" {
   tab = open_tab("/")
   pick(tab, "price")

@@ -3,7 +3,6 @@ import browser
 import icons { Icon }
 import extra/data_table
 import extra/diff_view
-import ../invoice_desk
 import ../rules/conversion { Outcome }
 import ../rules/documents { Element }
 import ../rules/layouts { Layout }
@@ -42,7 +41,7 @@ view Checks(checked: Checked) {
     if workspace.published is not none {
       <LayoutCheck
         number={@number - 1}
-        layout={invoice_desk.todays_layout}
+        layout={workspace.todays_layout}
         problems={@problems_today}
       />
     }
