@@ -78,16 +78,25 @@ fn edit_sentence(
   match made {
     :added | :removed => ""
     :renamed => "Renamed from `{was.name}`."
-    :moved => {
-      from = old_layout.path(was.parent else layouts.root_id)
-      "Moved from `{from}` to `{new_layout.path(now.parent else layouts.root_id)}`."
-    }
+    :moved => move_sentence(was, now, old_layout, new_layout)
     :now_required => "Now required."
     :now_optional => "Now optional."
     :now_repeats => "May now repeat."
     :now_single => "May no longer repeat."
     :new_format | :regrouped => "Was {contents(was)}, and is now {contents(now)}."
   }
+}
+
+fn move_sentence(was: Field, now: Field, old_layout: Layout, new_layout: Layout) -> Text {
+  from = old_layout.path(was.parent else layouts.root_id)
+  moved = "Moved from `{from}` to `{new_layout.path(now.parent else layouts.root_id)}`."
+  if not now.repeats { return moved }
+
+  // Gathering the values into one list keeps them all, but not what each belonged to.
+  around = new_layout.lineage(now.id).map(it => it.id) + new_layout.branch(now.id).map(it => it.id)
+  left = old_layout.lineage(was.id).first_where(it => it.repeats and not around.has(it.id))
+    else return moved
+  "{moved} It no longer says which `{left.name}` each one belongs to."
 }
 
 // `layout` is the one that found the problem.

@@ -15,6 +15,11 @@ test "each edit is put in words" {
   ]
 }
 
+test "a list that's gathered out of repeats says what it gives up" {
+  expect said_of(`i { item+ { tag* } }`, `i { item+ { } tag* }`)
+    == ["Moved from `i/item` to `i`. It no longer says which `item` each one belongs to."]
+}
+
 test "each problem is put in words" {
   layout = with_format(sketch(`i { a b c p+ | { x y } }`), "c", :number(3, 2))
   invoice = document("i \{ a a c:1,5 d p:` p \{ x:1 y:2 } }")
