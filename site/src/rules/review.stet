@@ -44,15 +44,14 @@ pub fn findings(old_layout: Layout, new_layout: Layout) -> List<Finding> {
   found.sorted_by(it => (Int(it.verdict()), Int(it.examples.first()?.way() else :as_sent)))
 }
 
+// To pass over a lead that doesn't hold up could make a breaking change look safe.
 fn confirm(old_layout: Layout, new_layout: Layout, leads: [Lead]) -> List<Example> {
   claim every example in result { breaks(old_layout, new_layout, example.listing.text) }
 
   var confirmed = List<Example>()
   for lead in leads {
-    if Example.of(old_layout, new_layout, lead.document, lead.reasons, lead.places)
-        is some(example) {
-      confirmed.push(example)
-    }
+    example = Example.of(old_layout, new_layout, lead.document, lead.reasons, lead.places)
+    confirmed.push(example else panic("a lead passes the old layout and fails the new one"))
   }
 
   confirmed
