@@ -14,4 +14,7 @@
 .converts { --tone: light-dark(#8a5300, #f3c160); }
 .safe { --tone: light-dark(#12693f, #7bd8a3); }
 .neutral { --tone: var(--muted-foreground); }
-.stuck, .misread, .converts, .safe, .neutral { --tone-soft: color-mix(in srgb, var(--tone) 12%, transparent); }
+
+.stuck, .misread, .converts, .safe, .neutral {
+  --tone-soft: color-mix(in srgb, var(--tone) 12%, transparent);
+}

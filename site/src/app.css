@@ -60,7 +60,7 @@ main { display: flex; flex: 1; min-height: 0; }
   .app { height: 100dvh; }
   .screen { grid-template-rows: minmax(0, 1fr); }
   .draft-screen { grid-template-columns: minmax(21rem, 25%) 17.5rem minmax(0, 1fr); }
-  .invoices-screen { grid-template-columns: 18rem minmax(0, 4fr) minmax(0, 5fr); }
+  .invoices-screen { grid-template-columns: 17.5rem minmax(0, 3fr) minmax(0, 4fr); }
 }
 
 @media print {

@@ -1,8 +1,25 @@
-.findings { display: flex; flex-direction: column; gap: 14px; padding: 20px clamp(12px, 2vw, 24px) 32px; overflow-y: auto; outline: none; position: relative; }
+.findings {
+  display: flex;
+  flex-direction: column;
+  gap: 14px;
+  padding: 20px clamp(12px, 2vw, 24px) 32px;
+  overflow-y: auto;
+  outline: none;
+  position: relative;
+}
+
 h2, h3, p { margin: 0; }
 h2 { font-size: 1.4rem; letter-spacing: -0.01em; }
 
-.tally { display: flex; flex-wrap: wrap; gap: 4px 20px; margin: -6px 0 2px; padding: 0; list-style: none; }
+.tally {
+  display: flex;
+  flex-wrap: wrap;
+  gap: 4px 20px;
+  margin: -6px 0 2px;
+  padding: 0;
+  list-style: none;
+}
+
 .tally li { font-size: 0.9rem; color: var(--muted-foreground); }
 .tally strong { font-size: 1.1rem; color: var(--tone); }
 
@@ -23,7 +40,15 @@ h2 { font-size: 1.4rem; letter-spacing: -0.01em; }
 header, footer { display: flex; flex-wrap: wrap; align-items: center; gap: 4px 10px; }
 header > button, footer > button { margin-inline-start: auto; }
 h3 { font: 700 0.98rem var(--font-code); overflow-wrap: anywhere; }
-h3 button { font: inherit; color: inherit; text-align: start; text-decoration: none; white-space: normal; }
+
+h3 button {
+  font: inherit;
+  color: inherit;
+  text-align: start;
+  text-decoration: none;
+  white-space: normal;
+}
+
 h3 button:hover { text-decoration: underline; }
 p.edits { margin-top: -4px; }
 .ways { justify-self: start; flex-wrap: wrap; }

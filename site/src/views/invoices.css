@@ -1,6 +1,24 @@
-.shelf, .editor { display: flex; flex-direction: column; gap: 12px; padding: 16px; overflow-y: auto; border-inline-end: 1px solid var(--border); background: var(--background); }
+.shelf, .editor {
+  display: flex;
+  flex-direction: column;
+  gap: 12px;
+  padding: 16px;
+  overflow-y: auto;
+  border-inline-end: 1px solid var(--border);
+  background: var(--background);
+}
+
 .shelf > *, .editor > :global(*) { flex: none; }
-ul { display: grid; grid-template-columns: minmax(0, 1fr); gap: 2px; margin: 0; padding: 0; list-style: none; }
+
+ul {
+  display: grid;
+  grid-template-columns: minmax(0, 1fr);
+  gap: 2px;
+  margin: 0;
+  padding: 0;
+  list-style: none;
+}
+
 li { margin: 0; }
 
 li button {

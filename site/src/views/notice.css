@@ -5,15 +5,13 @@
 .empty { margin: auto; }
 
 .paper {
-  --background: var(--card);
-
   display: grid;
   grid-template-columns: minmax(0, 1fr);
   gap: 36px;
   margin-bottom: 40px;
   padding: clamp(16px, 5vw, 56px);
   border-top: 6px solid var(--primary);
-  background: var(--card);
+  background: var(--background);
   box-shadow: 0 1px 3px rgb(0 0 0 / 12%), 0 12px 32px rgb(0 0 0 / 8%);
 }
 

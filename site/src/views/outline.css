@@ -2,7 +2,14 @@
 header { padding: 12px 16px; }
 h2 { margin: 0; font-size: 1rem; }
 .tree { flex: 1; min-height: 0; padding: 0 8px; }
-.hint { margin: 0; padding: 10px 16px; border-top: 1px solid var(--border); font-size: 0.8rem; color: var(--muted-foreground); }
+
+.hint {
+  margin: 0;
+  padding: 10px 16px;
+  border-top: 1px solid var(--border);
+  font-size: 0.8rem;
+  color: var(--muted-foreground);
+}
 
 .field-row { display: flex; flex: 1; align-items: center; gap: 6px; min-width: 0; }
 .field-row :global(svg) { flex: none; width: 15px; height: 15px; color: var(--muted-foreground); }
