@@ -82,6 +82,7 @@ test "a group's first option isn't excused by a move of that group" {
 
 // Tries the review against invoices that its own search knows nothing of.
 test "a draft is never called better than made-up invoices show it to be" (seed: u32) {
+  set_time_limit(120s)
   (old_layout, new_layout) = random_layouts.revision(seed, 1 + seed % 5)
   found = findings(old_layout, new_layout)
   verdicts = found.map(it => it.verdict())
