@@ -12,6 +12,21 @@ test "the outline shows the draft, and marks what it has changed" {
     == ["cnpj", "email", "ncm", "delivery", "notes"]
 }
 
+test "the outline says which fields are optional, repeating or either-or" {
+  tab = open_tab("/")
+  names = tab.texts(css(".field-row:has(.trait) .name"))
+  traits = tab.texts(css(".trait"))
+  expect List.filled_by(names.size, at => "{names[at]} {traits[at]}") == [
+    "tax_id either-or",
+    "contact optional",
+    "email optional",
+    "item repeats",
+    "delivery optional",
+    "payment either-or",
+    "remarks optional",
+  ]
+}
+
 test "every screen fits a phone" {
   tab = open_tab("/")
   tab.resize(360, 740)

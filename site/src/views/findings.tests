@@ -33,6 +33,13 @@ test "the lifted address has an example for each way that it breaks" {
   expect not tab.has_text(css("#finding-15"), "<city>Curitiba</city>")
 }
 
+test "each check of an example is labeled, and ticked only if it passed" {
+  tab = open_tab("/")
+  expect tab.texts(css("#finding-15 .check.safe dt")) == ["Version 1"]
+  expect tab.texts(css("#finding-15 .check.stuck dt")) == ["Version 2", "Converting"]
+  expect tab.texts(css("#finding-22 .check.safe dt")) == ["Version 1", "Converting"]
+}
+
 test "a change is reverted, and that can be undone and redone" {
   tab = open_tab("/")
   tab.click("Revert invoice/delivery")

@@ -116,3 +116,11 @@ test "a field is moved by dragging, and by the keys" {
   tab.press_in(css("[role=tree]"), "alt+shift+left")
   expect tab.count(css(".finding")) == 6
 }
+
+test "putting siblings in another order breaks nothing" {
+  tab = open_tab("/")
+  pick(tab, "issued_on")
+  tab.press("alt+shift+up")
+  expect tab.texts(css(".field-row .name"))[..3] == ["invoice", "issued_on", "number"]
+  expect tab.count(css(".finding")) == 6
+}

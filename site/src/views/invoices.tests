@@ -31,10 +31,12 @@ test "addresses that differ give no converted invoice, until they're made the sa
   tab = open_invoices()
   expect tab.has_text(css(".result"), "item[2] has “Av. Sete de Setembro, 77”, “Curitiba”.")
   expect not tab.is_visible("Download XML")
+  expect tab.texts(css(".check.stuck dt")) == ["Version 2", "Converting"]
   edit_xml(tab, "Curitiba", "Recife")
   expect tab.texts(css(".result h2")) == ["A person has to decide"]
   edit_xml(tab, "Av. Sete de Setembro, 77", "Rua da Aurora, 120")
   expect tab.texts(css(".result h2")) == ["It fails as sent, but converts"]
+  expect tab.texts(css(".check.safe dt")) == ["Version 1", "Converting"]
   expect tab.is_visible("Download XML")
 
   // The two edits were one run of typing.

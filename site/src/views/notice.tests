@@ -20,6 +20,8 @@ test "the notice maps each changed field, and shows every example" {
     "invoice/item/delivery/city > invoice/delivery/city: follows its group",
     "invoice/notes > invoice/remarks: renamed",
   ]
+  expect tab.texts(css(".mappings th")) == ["Version 1", "Version 2", "Change", "Rule now"]
+  expect tab.texts(css(".mappings tbody td"))[3] == "required; text of up to 14 characters"
   expect tab.texts(css("section.stuck h4")) == ["invoice/delivery", "invoice/item/ncm"]
   expect tab.count(css("section.stuck .example")) == 3 and tab.count(css(".example")) == 5
 }
