@@ -54,7 +54,10 @@ pub fn Format.made_up(self, turn: Size) -> Text {
       if places == 0 { "{whole}" } else { "{whole}.{"0".repeat(places)}" }
     }
     :date => "{2027 + turn / 28 % 7000}-01-{(turn % 28 + 1).zero_pad(2)}"
-    :code(codes) => copy codes[turn % codes.size]
+    :code(codes) => {
+      distinct = Set.of(codes).keys()
+      copy distinct[turn % distinct.size]
+    }
   }
 }
 
@@ -75,8 +78,32 @@ pub fn Format.value_outside(self, other: Format) -> Text? {
 
   // One more value than there are codes is enough to find one that isn't listed.
   turns = if other is :code(codes) { codes.size + 1 } else { 1 }
-  candidates = List.filled_by(turns, turn => @made_up(turn)) + @edge_values(other)
+  usual = if self is :code(_) {
+    List<Text>()
+  } else {
+    List.filled_by(turns, turn => @made_up(turn))
+  }
+
+  candidates = usual + @edge_values(other) + @spellings(turns)
   candidates.first_where(value => @accepts(value) and not other.accepts(value))
+}
+
+// Made-up numbers are round and have no leading zeros, so a list of codes could have them all. This
+// returns `count` different numbers, or else every one that the format accepts.
+fn Format.spellings(self, count: Int) -> List<Text> {
+  :number(whole_digits, places) = self else return []
+  var found = List<Text>()
+  for before in 1..=whole_digits {
+    for after in 0..=places {
+      for number in 0..10.pow(before + after) {
+        if found.size == count { return found }
+        digits = number.zero_pad(before + after)
+        found.push(if after == 0 { digits } else { "{digits[..before]}.{digits[before..]}" })
+      }
+    }
+  }
+
+  found
 }
 
 // Values that go just past one of `other`'s limits, or right up to one of this format's.

@@ -1,3 +1,6 @@
+import random
+import ./random_invoices
+
 test "each format takes its own values, up to its limits" {
   expect Format.text(4).accepts("João") and not Format.text(4).accepts("Joãos")
   expect Format.digits(3).accepts("007")
@@ -19,6 +22,13 @@ test "the value that no longer fits is only just too long" {
   expect Format.text(120).value_outside(:text(60))?.size == 61
   expect Format.number(9, 2).value_outside(:number(3, 2)) == "9999"
   expect Format.code(["UN", "KG", "CX"]).value_outside(:code(["KG", "UN"])) == "CX"
+}
+
+test "a list of all the round numbers still lacks some" {
+  plain = Codes.of(List.filled_by(100, n => "{n}")) else panic("they're codes")
+  expect Format.number(2, 0).value_outside(:code(plain)) == "00"
+  round = Codes.of(List.filled_by(10, n => "{n}.0") + ["9", "9.9"]) else panic("they're codes")
+  expect Format.number(1, 1).value_outside(:code(round)) == "0"
 }
 
 const some_formats: List<Format> = [
@@ -55,6 +65,24 @@ test "a value is found exactly when one format has something that the other lack
     for second in some_formats {
       has_more = some_values.any(value => first.accepts(value) and not second.accepts(value))
       expect (first, second, first.value_outside(second) is not none) == (first, second, has_more)
+    }
+  }
+}
+
+// A list of codes is the hardest to get past when it's made of the other format's own values.
+test "no value gets past a change of format that's found to lose none" (seed: u32) {
+  var rng = random.new(seed)
+  for first in some_formats {
+    values = List.filled_by(20, _ => random_invoices.any_value(edit rng, first))
+    own = List.filled_by(rng.between(1, 120), turn => first.made_up(turn))
+    codes = Codes.of(own + first.edge_values(:date).filter(it => first.accepts(it))) else {
+      panic("a format's values are plain lines")
+    }
+
+    for second in some_formats + [:code(codes)] {
+      if first.value_outside(second) is none {
+        expect (first, values.filter(it => not second.accepts(it))) == (first, [])
+      }
     }
   }
 }

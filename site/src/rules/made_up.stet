@@ -15,7 +15,7 @@ pub fn invoice(layout: Layout, seed: Int) -> Element {
 
 // Takes the analyst's examples in turn, and then goes on with values of the format's own.
 pub fn value(field: Field, format: Format, turn: Size) -> Text {
-  examples = field.examples.filter(example => format.accepts(example))
+  examples = Set.of(field.examples.filter(example => format.accepts(example))).keys()
   if turn < examples.size { return copy examples[turn] }
   made_up = format.made_up(turn)
   if examples.has(made_up) { format.made_up(turn + 1) } else { made_up }

@@ -1,14 +1,28 @@
 // Small layouts and drafts for generated tests. They have few names, so that names often collide.
 import random { Rng }
 import ./editing
+import ./formats { Format }
 import ./layouts { Field, Id, Layout, Shape }
 import ./sketches
 
 const names: List<Text> = ["a", "b", "c", "d"]
 
-const shapes: List<Shape> = [
-  :group, :group, :group, :either, :either,
-  :value(:text(1)), :value(:text(12)), :value(:digits(1)), :value(:code(["A"])),
+const group_shapes: List<Shape> = [:group, :group, :group, :either, :either]
+
+// Many of these share some of their values, or differ by just one limit.
+pub const some_formats: List<Format> = [
+  :text(1), :text(4), :text(10), :text(12), :text(13),
+  :digits(1), :digits(2),
+  :number(1, 0), :number(2, 0), :number(1, 1), :number(1, 2), :number(2, 2),
+  :date, :date,
+  :code(["A"]), :code(["A", "B"]), :code(["B", "B", "A"]), :code(["1", "2", "3"]),
+  :code(["1.0", "2027-01-01"]),
+]
+
+// Among these are the very values that would be made up otherwise, and some that XML has to escape.
+const some_examples: List<Text> = [
+  "A", "B", "C", "1", "2", "3", "01", "02", "1.0", "2.0", "1.00", "2.00", "99.99",
+  "2027-01-01", "2027-01-02", "Sample A", "Sample B", "<", "&lt;", " a ", "]]>", "ã", "a\tb", "",
 ]
 
 // Returns a layout, and a draft that's up to `edit_count` edits away from it.
@@ -27,36 +41,51 @@ pub fn revision(seed: Int, edit_count: Int) -> (Layout, Layout) {
   (layout, draft)
 }
 
-fn pick<T: Copy>(edit rng: Rng, items: [T]) -> T { rng.choice(items) else panic("nothing to pick") }
+pub fn pick<T: Copy>(edit rng: Rng, items: [T]) -> T {
+  rng.choice(items) else panic("nothing to pick")
+}
 
 fn any_group(edit rng: Rng, layout: Layout) -> Id {
   pick(edit rng, layout.fields.filter(it => it.holds_fields())).id
 }
 
+fn any_shape(edit rng: Rng, holds_fields: Bool) -> Shape {
+  if holds_fields { pick(edit rng, group_shapes) } else { :value(pick(edit rng, some_formats)) }
+}
+
+// Most fit the format. As in a file that was edited by hand, one may be there twice.
+pub fn any_examples(edit rng: Rng, shape: Shape) -> List<Text> {
+  :value(format) = shape else return []
+  fitting = some_examples.filter(it => format.accepts(it))
+  List.filled_by(rng.below(4), _ => {
+    if rng.chance(0.8) { pick(edit rng, fitting) } else { pick(edit rng, some_examples) }
+  })
+}
+
 fn any_field(edit rng: Rng, layout: Layout, id: Id) -> Field {
+  holds_fields = rng.chance(0.55)
+  shape = any_shape(edit rng, holds_fields)
   Field {
     id,
     parent: any_group(edit rng, layout),
     name: pick(edit rng, names),
-    shape: pick(edit rng, shapes),
+    shape,
     is_required: rng.chance(0.5),
     repeats: rng.chance(0.35),
+    examples: any_examples(edit rng, shape),
   }
 }
 
 fn edited(edit rng: Rng, layout: Layout, new_id: Id) -> Layout {
   var field = pick(edit rng, layout.fields)
-  match rng.below(9) {
+  match rng.below(10) {
     0 => return editing.add(layout, any_field(edit rng, layout, new_id))
     1 => return editing.remove(layout, field.id)
     2..=4 => return editing.move(layout, field, any_group(edit rng, layout), none)
     5 => field.name = pick(edit rng, names)
     6 => field.is_required = not field.is_required
     7 => field.repeats = not field.repeats
-    else => {
-      holds_fields = field.holds_fields()
-      field.shape = pick(edit rng, shapes.filter(it => (it is not :value(_)) == holds_fields))
-    }
+    else => field.shape = any_shape(edit rng, field.holds_fields())
   }
 
   editing.update(layout, field)
