@@ -5,7 +5,7 @@ import ./conversion { Trouble }
 import ./layouts { Field, Id, Layout }
 import ./mappings
 import ./occurrences { Occurrence }
-import ./validation { Problem }
+import ./validation { Fault }
 
 pub type Blame { old_layout: read Layout, new_layout: read Layout, edits: Map<Id, List<Edit>> }
 
@@ -17,34 +17,60 @@ pub fn Blame.new(old_layout: Layout, new_layout: Layout) -> Blame {
   Blame { old_layout, new_layout, edits }
 }
 
-// Returns the id of the change at fault. `sent` is the invoice that had the trouble.
-pub fn Blame.for_trouble(self, trouble: Trouble, sent: [Occurrence]) -> Id? {
+// Returns the ids of the changes at fault. `sent` is the invoice that had the trouble. Several can
+// each bring about the same one, and if only the first were blamed, the rest would look harmless.
+pub fn Blame.for_trouble(self, trouble: Trouble, sent: [Occurrence]) -> List<Id> {
+  Set.of(@culprits(trouble, sent)).keys()
+}
+
+fn Blame.culprits(self, trouble: Trouble, sent: [Occurrence]) -> List<Id> {
   match trouble {
-    :conflict(conflict) => @moved_near(conflict.field, sent)
-    :no_place(value) => @edited(value.field, [:removed]) else @moved_near(try value.field, sent)
+    :conflict(it) => listed(@edited(it.field, [:moved])) + listed(@moved_near(it.field, sent))
+    :no_place(value) => {
+      id = value.field else return []
+      listed(@edited(id, [:removed]) else @moved_near(id, sent))
+    }
     :unmet(problem, made, _) => {
-      id = try problem.field
-      @for_problem(problem, id, made, sent) else @moved_near(id, sent)
+      id = problem.field else return []
+      culprits = @for_fault(problem.fault, id, made, sent)
+      if culprits.is_empty() { listed(@moved_near(id, sent)) } else { culprits }
     }
   }
 }
 
-fn Blame.for_problem(self, problem: Problem, id: Id, made: [Id], sent: [Occurrence]) -> Id? {
-  match problem.fault {
-    :bad_value(_) | :stray_text(_) | :unknown => @edited(id, [:new_format, :regrouped])
-    :too_many(_) => @edited(id, [:now_single])
-    :several_options(_) => @edited(id, [:regrouped, :added])
+fn listed(found: Id?) -> List<Id> { [found else return []] }
+
+fn Blame.for_fault(self, fault: Fault, id: Id, made: [Id], sent: [Occurrence]) -> List<Id> {
+  match fault {
+    :bad_value(_) | :stray_text(_) | :unknown => listed(@edited(id, [:new_format, :regrouped]))
+    :too_many(_) => listed(@edited(id, [:now_single]))
+    :several_options(_) => {
+      if @edited(id, [:regrouped, :added]) is some(culprit) { return [culprit] }
+      @arrivals(id, sent).filter(it => @old_layout.field(it).parent != id)
+    }
     :missing => {
-      if made.is_empty() { return @for_demand(id) }
-      @edited(id, [:added, :now_required, :moved]) else @for_made_group(made[0], sent)
+      if made.is_empty() { return listed(@for_demand(id)) }
+      [@edited(id, [:added, :now_required, :moved]) else return @for_made_groups(made, sent)]
     }
     :no_option => {
-      if made.first() is some(outermost) { return @for_made_group(outermost, sent) }
-      @edited(id, [:regrouped])
+      if not made.is_empty() { return @for_made_groups(made, sent) + @first_options(id) }
+      cause = @edited(id, [:regrouped])
         else @first_edited(were_sent(@old_layout.children(id), sent), [:removed, :moved])
         else @first_edited(@new_layout.children(id), [:added, :moved])
+      listed(cause) + @first_options(id)
     }
   }
+}
+
+// Returns the ids of the changes by which an either-or group may no longer be sent empty.
+pub fn Blame.for_empty_choice(self, group: Id) -> List<Id> {
+  listed(@edited(group, [:regrouped])) + @first_options(group)
+}
+
+// An either-or group with no options asks for none, so each option that it gets makes it ask.
+fn Blame.first_options(self, group: Id) -> List<Id> {
+  if not @old_layout.has(group) or not @old_layout.children(group).is_empty() { return [] }
+  @new_layout.children(group).filter_map(option => @edited(option.id, [:added, :moved]))
 }
 
 // Returns the id of the change by which the new layout asks for a field that wasn't sent.
@@ -54,8 +80,19 @@ pub fn Blame.for_demand(self, id: Id) -> Id? {
   @edited(id, [:added, :now_required, :moved]) else @edited(field.parent, [:regrouped])
 }
 
-fn Blame.for_made_group(self, id: Id, sent: [Occurrence]) -> Id? {
-  @for_demand(id) else @moved_near(id, sent)
+// The changes that call for the innermost of these groups, none of which was sent.
+fn Blame.for_made_groups(self, made: [Id], sent: [Occurrence]) -> List<Id> {
+  optional = made.last_where(id => not @new_layout.demands(@new_layout.field(id)))
+  culprits = listed(@for_demand(made[0])) + @arrivals(optional else made[0], sent)
+  if culprits.is_empty() { listed(@moved_near(made[0], sent)) } else { culprits }
+}
+
+// The moves that put something in a group, other than in a part of it that was sent anyway.
+fn Blame.arrivals(self, group: Id, sent: [Occurrence]) -> List<Id> {
+  @new_layout.children(group).flat_map(member => {
+    was_sent = sent.any(it => it.field == member.id)
+    if was_sent { listed(@edited(member.id, [:moved])) } else { @arrivals(member.id, sent) }
+  })
 }
 
 // Looks for a move of the field itself, then of something that's now inside it, then of a group

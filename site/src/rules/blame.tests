@@ -1,10 +1,10 @@
 import ./sketches { document, id_of, sketch }
 
-fn blamed(old_sketch: Str, new_sketch: Str, invoice: Str) -> List<Id?> {
+fn blamed(old_sketch: Str, new_sketch: Str, invoice: Str) -> List<Id> {
   (old_layout, new_layout, sent) = (sketch(old_sketch), sketch(new_sketch), document(invoice))
   :stopped(troubles) = conversion.convert(old_layout, new_layout, sent).outcome else return []
   blame = Blame(old_layout, new_layout)
-  troubles.map(trouble => blame.for_trouble(trouble, occurrences.list(old_layout, sent)))
+  troubles.flat_map(trouble => blame.for_trouble(trouble, occurrences.list(old_layout, sent)))
 }
 
 test "a field that moves into a group is blamed for what that group then lacks" {

@@ -84,7 +84,21 @@ fn hosts_of(old_layout: Layout, new_layout: Layout, id: Id) -> List<Id> {
     new_layout.children(group.id).filter(it => old_layout.get(it.id)?.parent != it.parent)
   })
 
-  (ids(groups + moved_in) + rivals_of(new_layout, id)).filter(it => it != id and old_layout.has(it))
+  // To choose one of these is how an invoice leaves out a group that the field has moved into, or
+  // an option that has taken the field's place.
+  passed_over = (groups + successors_of(old_layout, new_layout, id)).flat_map(it => {
+    rivals_of(old_layout, it.id)
+  })
+
+  hosts = ids(groups + moved_in) + rivals_of(new_layout, id) + passed_over
+  Set.of(hosts.filter(it => it != id and old_layout.has(it))).keys()
+}
+
+// The options that have joined the either-or group that the field was in.
+fn successors_of(old_layout: Layout, new_layout: Layout, id: Id) -> List<Field> {
+  was = old_layout.get(id) else return []
+  if not old_layout.is_option(was) { return [] }
+  new_layout.children(was.parent).filter(it => old_layout.get(it.id)?.parent != it.parent)
 }
 
 // The options that can be chosen in place of the field, or of a group around it.

@@ -1,5 +1,6 @@
 import ./conversion
 import ./made_up
+import ./random_invoices
 import ./random_layouts
 import ./sketches { sketch, with_format }
 import ./validation
@@ -80,14 +81,44 @@ test "a group's first option isn't excused by a move of that group" {
     == ["a: stuck missing", "p: converts as_sent"]
 }
 
+test "two changes that would each cause the same trouble are both blamed" {
+  expect judged(`i { zip city to? { street } }`, `i { to? { street zip city } }`)
+    == ["zip: stuck missing", "city: stuck missing"]
+  expect judged(`i { a b p | { x } }`, `i { p | { x a b } }`)
+    == ["a: stuck several_options", "b: stuck several_options"]
+  expect judged(`i { p | { } }`, `i { p | { x y } }`) == ["x: stuck missing", "y: stuck missing"]
+  expect judged(`i { p { } }`, `i { p | { x } }`) == ["p: stuck missing", "x: stuck missing"]
+}
+
+test "an either-or group that was sent empty isn't excused by a field that moves in" {
+  expect judged(`i { n p { x? { } } }`, `i { p | { x { n } } }`)
+    == ["p: converts as_sent", "n: converts as_sent"]
+}
+
+test "a move into an option that has left its group is tried without that option" {
+  expect judged(`i { n? p | { a { x } b } }`, `i { p | { b } a? { x n? } }`)
+    == ["a: stuck missing", "n: stuck missing"]
+}
+
+test "a removed option isn't excused by one that only sometimes takes its place" {
+  expect judged(`i { p | { a b { } } q | { x y } }`, `i { p | { a x } q | { y } }`)
+    == ["x: stuck several_options", "b: stuck missing"]
+}
+
 // Tries the review against invoices that its own search knows nothing of.
 test "a draft is never called better than made-up invoices show it to be" (seed: u32) {
   set_time_limit(120s)
   (old_layout, new_layout) = random_layouts.revision(seed, 1 + seed % 5)
   found = findings(old_layout, new_layout)
   verdicts = found.map(it => it.verdict())
-  for turn in 0..12 {
-    invoice = made_up.invoice(old_layout, Int(seed) + turn)
+  for turn in 0..24 {
+    make = Int(seed) + turn
+    invoice = if turn < 12 {
+      made_up.invoice(old_layout, make)
+    } else {
+      random_invoices.invoice(old_layout, make)
+    }
+
     if not validation.problems(new_layout, invoice).is_empty() {
       expect verdicts.any(it => it is not :safe)
     }

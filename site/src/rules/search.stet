@@ -65,16 +65,36 @@ fn Trial.signs(self, all: [Change], blame: Blame) -> List<Sign> {
     if blame.for_demand(group) is some(id) { signs.push(@sign(all, id, none)) }
   }
 
+  for rejection in @rejections {
+    for id in blame.for_empty_choice(@emptied_choice(rejection) else continue) {
+      signs.push(Sign { change: id, reasons: Reasons { rejection, trouble: none } })
+    }
+  }
+
   :stopped(troubles) = result.outcome else return signs
 
   // A trouble that can't be traced still has to be shown.
-  culprits = troubles.map(trouble => blame.for_trouble(trouble, @sent) else all[0].id())
-  for at, trouble in troubles { signs.push(@sign(all, culprits[at], trouble)) }
+  culprits = troubles.map(trouble => {
+    traced = blame.for_trouble(trouble, @sent)
+    if traced.is_empty() { [all[0].id()] } else { traced }
+  })
+
+  for at, trouble in troubles {
+    for id in culprits[at] { signs.push(@sign(all, id, trouble)) }
+  }
+
   for edit sign in signs {
-    sign.reasons.other_troubles = culprits.count(id => id != sign.change)
+    sign.reasons.other_troubles = culprits.count(ids => not ids.has(sign.change))
   }
 
   signs
+}
+
+// If the rejection is of an either-or group that was sent with nothing in it, returns that group.
+fn Trial.emptied_choice(self, rejection: Problem) -> Id? {
+  if rejection.fault is not :no_option { return none }
+  [only] = @sent.filter(it => documents.is_within(it.place, rejection.place)) else return none
+  if only.field == rejection.field { only.field } else { none }
 }
 
 // Picks the rejection that has most to do with the change.

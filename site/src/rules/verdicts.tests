@@ -1,0 +1,149 @@
+// Holds each change of a generated draft to its own verdict, whatever the changes beside it do.
+// Nothing here uses the search or its way of laying blame: a change is tried by making it alone.
+import ./changes { Change }
+import ./conversion
+import ./documents { Element }
+import ./examples { Way }
+import ./layouts { Field, Id, Layout }
+import ./occurrences
+import ./random_invoices
+import ./random_layouts
+import ./review { Verdict }
+import ./validation
+
+// Gives `base` with just one change taken from `other`, if that still makes a layout.
+fn with_change(base: Layout, other: Layout, id: Id) -> Layout? {
+  dropped = part_of(base, other, id).map(it => it.id)
+  var fields = base.fields.filter(it => not dropped.has(it.id)) + part_of(other, base, id)
+
+  // When a group stops being either-or, making its options optional is a part of that change.
+  for edit field in fields {
+    if field.parent == id and base.get(id)?.shape == :either and other.get(field.id) is some(now) {
+      field.is_required = field.is_required and now.is_required
+    }
+  }
+
+  Layout.from_fields(fields) catch _ { none }
+}
+
+// The field, and if only this layout has it, whatever comes and goes with it.
+fn part_of(layout: Layout, other: Layout, id: Id) -> List<Field> {
+  field = layout.get(id) else return []
+  if other.has(id) { return [field] }
+  inside = layout.children(id).filter(it => not other.has(it.id))
+  [field] + inside.flat_map(it => part_of(layout, other, it.id))
+}
+
+// Enough of a trouble to know it again under another layout, where names may differ.
+data Symptom { way: Way, lineage: List<Id>, repeats: List<Int> = [] }
+
+fn symptoms(old_layout: Layout, new_layout: Layout, invoice: Element) -> List<Symptom> {
+  :stopped(troubles) = conversion.convert(old_layout, new_layout, invoice).outcome else return []
+  troubles.map(trouble => match trouble {
+    :conflict(it) => Symptom { way: :differing, lineage: lineage(new_layout, it.field) }
+    :no_place(it) => Symptom { way: :no_place, lineage: lineage(old_layout, it.field) }
+    :unmet(it, _, _) => Symptom {
+      way: Way.of(trouble),
+      lineage: lineage(new_layout, it.field),
+      repeats: it.place.map(step => step.number),
+    }
+  })
+}
+
+fn lineage(layout: Layout, id: Id?) -> List<Id> {
+  layout.lineage(id else return []).map(it => it.id)
+}
+
+// The layouts that one change gives when it's made alone, and when all but it are.
+data Experiment { old_layout: Layout, new_layout: Layout, alone: Layout, without: Layout? }
+
+// Whether the change alone stops this conversion, with a trouble that the whole draft has too.
+fn Experiment.stops(self, invoice: Element) -> Bool {
+  in_draft = symptoms(@old_layout, @new_layout, invoice)
+  symptoms(@old_layout, @alone, invoice).any(it => in_draft.has(it))
+}
+
+// Whether the change alone has this invoice rejected, for a reason that the whole draft has too.
+// The other changes may hide that reason, so the invoice is also tried once it's converted for
+// them.
+fn Experiment.rejects(self, invoice: Element) -> Bool {
+  own = validation.problems(@alone, invoice)
+  if own.any(it => validation.problems(@new_layout, invoice).has(it)) { return true }
+  without = @without else return false
+  :converted(ready, _) = conversion.convert(@old_layout, without, invoice).outcome else return false
+  if is_misread(without, @new_layout, ready) { return false }
+  validation.problems(@new_layout, ready).any(problem => {
+    own.any(it => it.fault == problem.fault and it.field == problem.field)
+  })
+}
+
+// Where a name has gone to another field, two problems may look alike only by chance.
+fn is_misread(from: Layout, to: Layout, invoice: Element) -> Bool {
+  (meant, taken) = (occurrences.list(from, invoice), occurrences.list(to, invoice))
+  any at in 0..meant.size {
+    taken[at].field is not none and taken[at].field != meant[at].field
+  }
+}
+
+// A field can always be sent, so customers notice when an edit of its own takes it from its path.
+fn displaces(old_layout: Layout, new_layout: Layout, id: Id) -> Bool {
+  was = old_layout.get(id) else return false
+  now = new_layout.get(id) else return true
+  (was.name, was.parent) != (now.name, now.parent) and old_layout.path(id) != new_layout.path(id)
+}
+
+fn only_allows_more(change: Change, old_layout: Layout, new_layout: Layout) -> Bool {
+  if change.edits != [:added] {
+    return change.edits.all(it => it is :now_optional | :now_repeats)
+  }
+
+  field = new_layout.field(change.id())
+  not field.is_required
+    and not new_layout.is_option(field)
+    and new_layout.branch(field.id).all(it => not old_layout.has(it.id))
+}
+
+// Returns each change whose verdict is wrong, with what shows it.
+fn wrong_verdicts(seed: Int) -> List<Text> {
+  (old_layout, new_layout) = random_layouts.revision(seed, 2 + seed % 5)
+  invoices = List
+    .filled_by(12, turn => random_invoices.invoice(old_layout, seed * 12 + turn))
+    .filter(it => not is_misread(old_layout, new_layout, it))
+  var wrong = List<Text>()
+  for finding in review.findings(old_layout, new_layout) {
+    (id, verdict) = (finding.change.id(), finding.verdict())
+    called = "field {id} is called {verdict.name}, but"
+    if verdict is not :safe and only_allows_more(finding.change, old_layout, new_layout) {
+      wrong.push("{called} only allows more")
+    }
+
+    if verdict is :safe and displaces(old_layout, new_layout, id) {
+      wrong.push("{called} has left its path")
+    }
+
+    if verdict is :stuck | :misread { continue }
+    alone = with_change(old_layout, new_layout, id) else continue
+
+    // Once a group around the field has moved too, the change alone is another change.
+    if lineage(alone, id) != lineage(new_layout, id) { continue }
+    without = with_change(new_layout, old_layout, id)
+    experiment = Experiment { old_layout, new_layout, alone, without }
+    if invoices.any(it => experiment.stops(it)) { wrong.push("{called} stops a conversion") }
+    if verdict is :safe and invoices.any(it => experiment.rejects(it)) {
+      wrong.push("{called} has an invoice rejected")
+    }
+  }
+
+  wrong
+}
+
+test "each change has the verdict that it earns by itself" (seed: u32) {
+  set_time_limit(120s)
+  expect wrong_verdicts(seed) == []
+}
+
+// A wrong verdict tends to need a rare pair of changes, so these drafts are tried on every run.
+test "so does each change of a thousand more drafts" {
+  set_time_limit(120s)
+  for seed in 0..1000 { expect (seed, wrong_verdicts(seed)) == (seed, []) }
+}
