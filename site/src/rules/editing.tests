@@ -1,4 +1,6 @@
+import ./changes
 import ./layouts { root_id }
+import ./random_layouts
 import ./sketches { id_of, sketch }
 
 const shop = `i { number item+ { sku to? { street } } note? }`
@@ -46,3 +48,18 @@ test "reverting a field leaves the other edits alone" {
 }
 
 expect reverted(`i { number street }`, "street") fails :outside_a_group("street")
+
+// The claims say what an edit does if it's allowed. These two say that it is.
+test "any field but the root can be removed" (seed: u32) {
+  (layout, _) = random_layouts.revision(seed, 0)
+  for field in layout.fields {
+    expect (remove(layout, field.id) succeeds) == (field.id != root_id)
+  }
+}
+
+test "a draft's only change can be reverted, which gives back the published fields" (seed: u32) {
+  (published, draft) = random_layouts.revision(seed, 1)
+  for change in changes.between(published, draft) {
+    expect revert(draft, published, change.id()).fields.sorted_by(it => it.id) == published.fields
+  }
+}

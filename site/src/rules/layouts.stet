@@ -1,6 +1,8 @@
 // A layout is a tree of fields, kept as a list in which each field names its parent.
 import ./formats { Format }
 
+part proofs/layouts
+
 // A field's identity. It stays the same through every move and rename.
 pub type Id = Int
 
@@ -40,12 +42,71 @@ pub type Layout {
   positions: Map<Id, Size>,
   members: Map<Id?, List<Field>>,
 }
+  claim are_distinct(@fields) and is_tree(@fields)
   // The two maps are only quicker ways into the list.
   claim every id, at in @positions { at < @fields.size and @fields[at].id == id }
   claim every parent, listed in @members { listed == @fields.filter(it => it.parent == parent) }
   claim every field in @fields { @positions.has(field.id) and @members.has(field.parent) }
 
-// This is the only way to make a layout, so every layout is a tree whose siblings differ in name.
+// No two fields have the same identity, and no two siblings the same name.
+pub spec fn are_distinct(fields: [Field]) -> Bool {
+  every later in 0..fields.size {
+    every earlier in 0..later {
+      fields[earlier].id != fields[later].id
+        and (fields[earlier].parent != fields[later].parent
+          or fields[earlier].name != fields[later].name)
+    }
+  }
+}
+
+// There's a root, and every other field is one level down from a group, so none is inside itself.
+pub spec fn is_tree(fields: [Field]) -> Bool {
+  opaque
+
+  (any root in fields { root.id == root_id and root.parent is none })
+    and every field in fields { field.id == root_id or has_group(fields, field) }
+}
+
+spec fn has_group(fields: [Field], field: Field) -> Bool {
+  any group in fields {
+    field.parent == group.id
+      and group.holds_fields()
+      and depth(fields, field.id, max_levels) == depth(fields, group.id, max_levels) + 1
+  }
+}
+
+// Counts the groups around a field, but no more than `most`.
+spec fn depth(fields: [Field], id: Id, most: Int) -> Int {
+  decreases most
+  claim 0 <= result <= max(most, 0)
+
+  if most <= 0 { return 0 }
+  parent = fields.first_where(field => field.id == id)?.parent else return 0
+  1 + depth(fields, parent, most - 1)
+}
+
+// The root is at level 0.
+pub spec fn Layout.level(self, id: Id) -> Int {
+  opaque
+
+  claim 0 <= result <= max_levels
+
+  depth(@fields, id, max_levels)
+}
+
+pub proof fn sits_in_its_group(layout: Layout, field: Field) {
+  require layout.fields.has(field)
+  claim (field.parent is none) == (field.id == root_id)
+  claim if field.parent is some(parent) {
+    layout.get(parent) is some(group)
+      and group.holds_fields()
+      and layout.level(field.id) == layout.level(parent) + 1
+  }
+
+  unfold is_tree(layout.fields)
+}
+
+// This is the only way to make a layout.
 pub fn Layout.from_fields(take fields: List<Field>) -> Layout fails Flaw {
   claim if succeeds { result.fields == old fields }
 
@@ -71,6 +132,8 @@ pub Layout is StandIn {
 }
 
 fn find_flaw(fields: [Field]) -> Flaw? {
+  claim if result is none { are_distinct(fields) and is_tree(fields) }
+
   by_id = Map.of(fields, field => (field.id, field))
   if by_id.size < fields.size { return :repeated_id }
   root = by_id.get(root_id) else return :no_root
@@ -78,18 +141,30 @@ fn find_flaw(fields: [Field]) -> Flaw? {
   if root.repeats or not root.is_required { return :no_root }
 
   var names = Set<(Id?, Text)>()
-  for field in fields {
+  for at, field in fields {
+    invariant every done in fields[..at] { names.has((done.parent, done.name)) }
+    invariant every done in fields[..at] { reaches_root(by_id, done.id, max_levels) }
+    invariant are_distinct(fields[..at])
+
     if not is_name(field.name) { return :bad_name(field.name) }
     if find_flaw_above(field, by_id) is some(flaw) { return flaw }
     if not names.add((field.parent, field.name)) { return :name_taken(field.name) }
   }
 
+  proof rooted_fields_are_a_tree(fields, by_id)
   none
 }
 
 fn find_flaw_above(field: Field, by_id: Map<Id, Field>) -> Flaw? {
+  proved require by_id.get(field.id) == field
+  claim if result is none { reaches_root(by_id, field.id, max_levels) }
+
   var id = field.id, parent_id = field.parent
-  for _ in 0..max_levels {
+  for climbed in 0..max_levels {
+    invariant by_id.get(id) is some(here) and here.parent == parent_id
+    invariant reaches_root(by_id, field.id, max_levels)
+      == reaches_root(by_id, id, max_levels - climbed)
+
     if id == root_id { return none }
     id = parent_id else return :outside_a_group(field.name)
     parent = by_id.get(id) else return :outside_a_group(field.name)
@@ -112,6 +187,7 @@ fn is_name(name: Str) -> Bool {
 pub fn Layout.get(self, id: Id) -> read Field? {
   claim (result is none) == every field in @fields { field.id != id }
   claim if result is some(field) { field.id == id and @fields.has(field) }
+  claim every field in @fields { field.id != id or result == field }
 
   @fields[try @positions.get(id)]
 }
@@ -146,10 +222,38 @@ pub fn Layout.lineage(self, id: Id) -> List<Field> {
   [field] + @lineage(parent)
 }
 
+// Whether the field is `top`, or is inside it at any depth.
+pub spec fn Layout.is_within(self, id: Id, top: Id) -> Bool {
+  decreases @level(id)
+
+  field = @get(id) else return false
+  if id == top { return true }
+  proof sits_in_its_group(self, field)
+  field.parent is some(parent) and @is_within(parent, top)
+}
+
 // Returns the field and all that's inside it, as an outline would list them.
 pub fn Layout.branch(self, id: Id) -> List<Field> {
+  claim every field in result { @fields.has(field) and @is_within(field.id, id) }
+  claim every field in @fields {
+    if @is_within(field.id, id) { result.has(field) }
+  }
+
+  prove every it in @fields { splits_at(self, it.id, id) } by { split_at_members(self, it.id, id) }
   field = @get(id) else return []
-  [field] + @children(id).flat_map(child => @branch(child.id))
+  members = @children(id)
+  inside = members.flat_map(child => @branch(child.id))
+  prove every member in members {
+    every it in @fields {
+      if @is_within(it.id, member.id) { inside.has(it) }
+    }
+  }
+
+  prove every it in @fields {
+    if it.parent == id { members.has(it) }
+  }
+
+  [field] + inside
 }
 
 // The names from the root down, as in "invoice/item/price".
