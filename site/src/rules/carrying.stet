@@ -13,7 +13,9 @@ pub data Carried { elements: List<Element> = [], origins: List<Origins> = [] }
 // What one repeat of a group, such as the second item, has for a field.
 pub data Version { owner: Place, sent: List<Occurrence> }
 
-// The new layout has room for one version of the field, and these aren't all the same.
+pub fn Version.contents(self) -> List<(Id?, Text)> { @sent.map(it => (it.field, it.text)) }
+
+// The new layout has room for one version of the field, and these can't be made into one.
 pub data Conflict { field: Id, versions: List<Version> }
 
 // The positions in the sent invoice that the element being built belongs to, such as one item.
@@ -47,7 +49,7 @@ fn Carrier.carry_field(edit self, field: Field, context: Context) -> Carried {
 
   var built = List<Carried>()
   for owner in owners { built.push(@carry_each(field, context + [owner])) }
-  if merge(built) is some(merged) { return merged }
+  if not @pools_repeats(field, context, owners) and merge(built) is some(merged) { return merged }
 
   var versions = List<Version>()
   for index, owner in owners {
@@ -58,7 +60,26 @@ fn Carrier.carry_field(edit self, field: Field, context: Context) -> Carried {
   @conflicts.push(Conflict { field: field.id, versions })
 
   // This lets the rest of the invoice be checked. With a conflict, no result is ever given out.
-  built.first_where(it => not it.elements.is_empty()) else panic("empty versions agree")
+  built.first_where(it => not it.elements.is_empty()) else built[0]
+}
+
+// Whether several owners each bring their own of something that repeats, such as payments. To merge
+// those would make one out of two. What repeated inside the field all along is just a part of it.
+fn Carrier.pools_repeats(self, field: Field, context: Context, owners: [Size]) -> Bool {
+  held = Set.of(@old_layout.branch(field.id).map(it => it.id))
+  for inner in @new_layout.branch(field.id) {
+    was = @old_layout.get(inner.id) else continue
+    if not (was.repeats or inner.repeats) or (inner.id != field.id and held.has(inner.id)) {
+      continue
+    }
+
+    total = @sources(inner.id, context).size
+    for owner in owners {
+      if 0 < @sources(inner.id, context + [owner]).size < total { return true }
+    }
+  }
+
+  false
 }
 
 // Makes one version out of several, but only if they're all the same. To have nothing is a version

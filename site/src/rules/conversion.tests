@@ -1,4 +1,5 @@
 import ./documents { place_text }
+import ./examples { Way }
 import ./made_up
 import ./random_layouts
 import ./sketches { document, id_of, sketch, with_format }
@@ -62,6 +63,31 @@ test "fields that swap names keep their own values" {
 test "two equal payments are never taken for one" {
   invoice = `i { pay { sum:5 } pay { sum:5 } }`
   expect outcome(`i { pay+ { sum } }`, `i { pay { sum } }`, invoice).troubles() == ["unmet at i"]
+}
+
+test "nor are they when they leave their items too" {
+  (in_items, single) = (`i { item+ { pay* { sum } } }`, `i { item+ { } pay? { sum } }`)
+  both = `i { item { pay { sum:5 } } item { pay { sum:5 } } }`
+  expect outcome(in_items, single, both).troubles() == ["5 or 5"]
+  expect outcome(in_items, single, both) is :stopped(all) and Way.of(all[0]) == :too_many
+  expect outcome(in_items, single, `i { item { pay { sum:5 } } item { } }`).troubles() == ["5 or "]
+  expect outcome(in_items, single, `i { item { pay { sum:5 } } }`)
+    .gives(`i { item { } pay { sum:5 } }`)
+}
+
+test "nor when they move into a group that's lifted out of them, or out of their items" {
+  twice = `i { pay { sum:5 box { } } pay { sum:5 box { } } }`
+  expect outcome(`i { pay+ { sum box { } } }`, `i { box { pay+ { sum } } }`, twice).troubles()
+    == ["5 or 5"]
+  both = `i { item { pay:5 box { } } item { pay:5 box { } } }`
+  expect outcome(`i { item+ { pay* box { } } }`, `i { item+ { } box { pay* } }`, both).troubles()
+    == ["5 or 5"]
+}
+
+test "a lifted address may still have lines that repeat, and take in what all the items share" {
+  invoice = `i { tag:x tag:y item { to { line:A line:A } } item { to { line:A line:A } } }`
+  expect outcome(`i { tag* item+ { to { line+ } } }`, `i { item+ { } to { line+ tag* } }`, invoice)
+    .gives(`i { item { } item { } to { line:A line:A tag:x tag:y } }`)
 }
 
 test "a removed field's value is reported, even if a new field has its name" {

@@ -28,6 +28,8 @@ pub fn Way.of(trouble: Trouble?) -> Way {
   match trouble else return :as_sent {
     :conflict(it) => if it.versions.any(version => version.sent.is_empty()) {
       :uneven
+    } else if it.versions.all(version => version.contents() == it.versions[0].contents()) {
+      :too_many
     } else {
       :differing
     }

@@ -131,7 +131,7 @@ fn conflict(found: Conflict, new_layout: Layout) -> Text {
   var shown = List<Version>()
   for it in found.versions {
     if shown.size == 3 { break }
-    if found.versions.size <= 3 or shown.all(other => contents_of(other) != contents_of(it)) {
+    if found.versions.size <= 3 or shown.all(other => other.contents() != it.contents()) {
       shown.push(it)
     }
   }
@@ -140,8 +140,6 @@ fn conflict(found: Conflict, new_layout: Layout) -> Text {
   more = if rest == 0 { "" } else { "; and so on, for {rest} more" }
   "`{new_layout.path(found.field)}` has room for one, but {shown.map(version).join("; ")}{more}."
 }
-
-fn contents_of(found: Version) -> List<(Id?, Text)> { found.sent.map(it => (it.field, it.text)) }
 
 fn version(found: Version) -> Text {
   values = found.sent.filter(it => it.is_value()).map(it => quoted(it.text))

@@ -1,0 +1,117 @@
+// What a customer would be hurt by, looked for in generated conversions. These read the two
+// invoices as trees, and use none of the places, origins or definitions that the conversion is
+// built on.
+import ./conversion
+import ./documents { Element }
+import ./layouts { Field, Id, Layout }
+import ./random_invoices
+import ./random_layouts
+
+// An invoice, or a part of one, with the field that it is.
+data Part { layout: read Layout, id: Id, element: read Element }
+
+// Returns each element of this field, at any depth.
+fn Part.all(self, wanted: Id) -> List<Element> {
+  if @id == wanted { return [@element] }
+  @element.children.flat_map(child => {
+    member = @layout.child_named(@id, child.name) else panic("the invoice is valid")
+    Part { layout: @layout, id: member.id, element: child }.all(wanted)
+  })
+}
+
+// Returns the values that each repeat of a group has for these fields, if it has any.
+fn Part.records(self, group: Id, fields: [Id]) -> List<Set<(Id, Text)>> {
+  @all(group)
+    .map(repeat => {
+      part = Part { layout: @layout, id: group, element: repeat }
+      Set.of(fields.flat_map(id => part.all(id).map(it => (id, it.text))))
+    })
+    .filter(record => not record.is_empty())
+}
+
+fn repeats_around(layout: Layout, id: Id) -> List<Id> {
+  layout.lineage(id).filter(it => it.id != id and it.repeats).map(it => it.id)
+}
+
+fn is_inside(layout: Layout, id: Id, group: Id) -> Bool {
+  layout.lineage(id).any(it => it.id == group)
+}
+
+// A price stays with its own item, and an item without an address doesn't get one.
+fn mixes_repeats(sent: Part, kept: Part, group: Field) -> Bool {
+  fields = sent.layout.branch(group.id)
+    .filter(it => not it.holds_fields() and is_inside(kept.layout, it.id, group.id))
+    .map(it => it.id)
+  (before, after) = (sent.records(group.id, fields), kept.records(group.id, fields))
+  if repeats_around(sent.layout, group.id) == repeats_around(kept.layout, group.id) {
+    return before != after
+  }
+
+  after.any(record => not before.any(own => record.keys().all(value => own.has(value))))
+}
+
+// Where the whole invoice has room for one address, it's the one that every item had.
+fn speaks_for_others(sent: Part, kept: Part, field: Field) -> Bool {
+  if field.holds_fields() or not kept.layout.has(field.id) { return false }
+  if kept.layout.lineage(field.id).any(it => it.repeats) { return false }
+  group = repeats_around(sent.layout, field.id).first() else return false
+  values = kept.all(field.id).map(it => it.text)
+  sent.all(group).any(repeat => {
+    Part { layout: sent.layout, id: group, element: repeat }.all(field.id).map(it => it.text)
+      != values
+  })
+}
+
+// Two equal payments are two. Only the lines of an address that's merged as a whole may be fewer.
+fn loses_a_repeat(sent: Part, kept: Part, field: Field) -> Bool {
+  if not field.repeats or field.holds_fields() { return false }
+  holders = kept.layout.lineage(field.id).filter(it => {
+    it.id != field.id and is_inside(sent.layout, field.id, it.id)
+  })
+
+  may_be_merged = holders.any(group => {
+    repeats_around(sent.layout, group.id).any(it => not is_inside(kept.layout, group.id, it))
+  })
+
+  not may_be_merged and kept.all(field.id).size < sent.all(field.id).size
+}
+
+fn harms(seed: Int) -> List<Text> {
+  (old_layout, new_layout) = random_layouts.revision(seed, 1 + seed % 6)
+  var found = List<Text>()
+  for turn in 0..8 {
+    invoice = random_invoices.invoice(old_layout, seed * 8 + turn)
+    :converted(converted, _) =
+      conversion.convert(old_layout, new_layout, invoice).outcome else continue
+    sent = Part { layout: old_layout, id: layouts.root_id, element: invoice }
+    kept = Part { layout: new_layout, id: layouts.root_id, element: converted }
+    for field in old_layout.fields {
+      if field.repeats and mixes_repeats(sent, kept, field) { found.push("{field.id} is mixed up") }
+      if speaks_for_others(sent, kept, field) { found.push("{field.id} speaks for others") }
+      if loses_a_repeat(sent, kept, field) { found.push("{field.id} has lost a repeat") }
+    }
+  }
+
+  found
+}
+
+test "no conversion mixes up repeats, lets one speak for another, or loses one" (seed: u32) {
+  expect harms(seed) == []
+}
+
+test "nor does any conversion of a thousand more drafts" {
+  set_time_limit(120s)
+  for seed in 0..1000 { expect (seed, harms(seed)) == (seed, []) }
+}
+
+test "a draft that renames and loosens every field converts every invoice" (seed: u32) {
+  (layout, _) = random_layouts.revision(seed, 0)
+  draft = Layout.from_fields(layout.fields.map(field => {
+    is_root = field.parent is none
+    Field { ..field, name: "{field.name}2", is_required: is_root, repeats: not is_root }
+  }))
+
+  invoice = random_invoices.invoice(layout, seed)
+  expect conversion.convert(layout, draft, invoice).outcome is :converted(converted, _)
+    and converted.size() == invoice.size()
+}
