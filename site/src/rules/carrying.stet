@@ -1,6 +1,6 @@
 // Rebuilds an invoice in the shape of a new layout. This only proposes a result, which
 // conversion.stet then checks.
-import ./documents { Element, Place, Step }
+import ./documents { Element, Place, repeats_apart }
 import ./layouts { Field, Id, Layout }
 import ./occurrences { Occurrence }
 
@@ -118,19 +118,6 @@ fn Carrier.sources(self, id: Id, context: Context) -> List<Size> {
   }
 
   run
-}
-
-// If two places are in different repeats of one group, returns how much later the first one's is.
-// Otherwise they go together, and it's 0.
-fn repeats_apart(first: [Step], second: [Step]) -> Int {
-  for level in 0..min(first.size, second.size) {
-    if first[level].name != second[level].name { return 0 }
-    if first[level].number != second[level].number {
-      return first[level].number - second[level].number
-    }
-  }
-
-  0
 }
 
 // Builds an element for each one that was sent, even where the new layout allows only one. Two

@@ -13,12 +13,28 @@ pub fn Element.root_place(self) -> Place { [Step { name: @name, number: 1, has_n
 // Returns the place of each child, given this element's own.
 pub fn Element.child_places(self, place: [Step]) -> List<Place> {
   claim result.size == @children.size
+  claim every index, child in @children {
+    extends(result[index], place)
+      and result[index][place.size].name == child.name
+      and result[index][place.size].number == @number_of(index)
+  }
 
   var totals = Map<Text, Int>(), seen = Map<Text, Int>()
   for child in @children { totals.get_or_insert(child.name, 0) += 1 }
 
   var places = List<Place>()
-  for child in @children {
+  for index, child in @children {
+    invariant places.size == index
+    invariant every name: Text {
+      (seen.get(name) else 0) == @children[..index].count(it => it.name == name)
+    }
+
+    invariant every done in 0..index {
+      extends(places[done], place)
+        and places[done][place.size].name == @children[done].name
+        and places[done][place.size].number == @number_of(done)
+    }
+
     seen.get_or_insert(child.name, 0) += 1
     step = Step {
       name: child.name,
@@ -30,6 +46,18 @@ pub fn Element.child_places(self, place: [Step]) -> List<Place> {
   }
 
   places
+}
+
+// Whether a place is one step down from another.
+pub spec fn extends(place: [Step], parent: [Step]) -> Bool {
+  place.size == parent.size + 1 and place[..parent.size] == parent
+}
+
+// A child's number among those of its name.
+pub spec fn Element.number_of(self, index: Int) -> Int {
+  require 0 <= index < @children.size
+
+  @children[..index].count(it => it.name == @children[index].name) + 1
 }
 
 pub fn Element.count_named(self, name: Str) -> Int { @children.count(child => child.name == name) }
@@ -47,4 +75,38 @@ pub fn place_text(place: [Step]) -> Text {
 // Whether a place is `outer`, or somewhere inside it.
 pub fn is_within(place: [Step], outer: [Step]) -> Bool {
   place.size >= outer.size and place[..outer.size] == outer
+}
+
+// Whether the two places are in different repeats of one group, and the first's is the earlier.
+pub spec fn is_earlier(first: [Step], second: [Step]) -> Bool {
+  any level in 0..min(first.size, second.size) {
+    agree_above(first, second, level)
+      and first[level].name == second[level].name
+      and first[level].number < second[level].number
+  }
+}
+
+pub spec fn agree_above(first: [Step], second: [Step], level: Int) -> Bool {
+  require level <= first.size, level <= second.size
+
+  every above in 0..level {
+    first[above].name == second[above].name and first[above].number == second[above].number
+  }
+}
+
+// If two places are in different repeats of one group, returns how much later the first one's is.
+// Otherwise they go together, and it's 0.
+pub fn repeats_apart(first: [Step], second: [Step]) -> Int {
+  claim (result < 0) == is_earlier(first, second) and (result > 0) == is_earlier(second, first)
+
+  for level in 0..min(first.size, second.size) {
+    invariant agree_above(first, second, level)
+
+    if first[level].name != second[level].name { return 0 }
+    if first[level].number != second[level].number {
+      return first[level].number - second[level].number
+    }
+  }
+
+  0
 }

@@ -1,6 +1,8 @@
 // Says which field of a layout each element of an invoice is.
-import ./documents { Element, Place }
+import ./documents { Element, Place, Step, is_earlier }
 import ./layouts { Id, Layout }
+
+part proofs/occurrences
 
 // `field` is none for an element that the layout doesn't know.
 pub data Occurrence { field: Id?, text: Text, place: Place }
@@ -12,21 +14,69 @@ pub spec fn texts(element: Element) -> [Text] {
   [element.text] + element.children.flat_map(child => texts(child))
 }
 
+// The field that the names of a place lead to, from the root down.
+pub spec fn field_at(layout: Layout, place: [Step]) -> Id? {
+  step = try place.last()
+  if place.size == 1 { return layout.child_named(none, step.name)?.id }
+  layout.child_named(try field_at(layout, place[..place.size - 1]), step.name)?.id
+}
+
+// Whether the element at a place has this text. The place is followed from `level` down.
+pub spec fn has_text_at(element: Element, place: [Step], level: Int, text: Str) -> Bool {
+  require 0 <= level
+  decreases place.size - level
+
+  if level >= place.size { return element.text == text }
+  any index, child in element.children {
+    child.name == place[level].name
+      and element.number_of(index) == place[level].number
+      and has_text_at(child, place, level + 1, text)
+  }
+}
+
+// Whether each field's occurrences are in the order of their repeats, so no two have one place.
+pub spec fn are_in_order(all: [Occurrence]) -> Bool {
+  every later in 0..all.size {
+    every earlier in 0..later {
+      if all[later].field is not none and all[earlier].field == all[later].field {
+        is_earlier(all[earlier].place, all[later].place)
+      }
+    }
+  }
+}
+
 // Lists every element, in the order that they're written.
 pub fn list(layout: Layout, document: Element) -> List<Occurrence> {
   claim result.map(it => it.text) == texts(document)
+  claim every it in result {
+    it.field == field_at(layout, it.place) and has_text_at(document, it.place, 1, it.text)
+  }
 
-  list_from(layout, layout.child_named(none, document.name)?.id, document, document.root_place())
+  claim are_in_order(result)
+
+  root = layout.child_named(none, document.name)?.id
+  found = list_from(layout, root, document, document.root_place())
+  proof fields_are_in_order(layout, found)
+  found
 }
 
 fn list_from(layout: Layout, field: Id?, element: Element, place: Place) -> List<Occurrence> {
+  proved require not place.is_empty() and field == field_at(layout, place)
   claim result.map(it => it.text) == texts(element)
+  claim every it in result { is_found_in(layout, element, place, it) }
+  claim paths_are_in_order(result)
 
   var found: List<Occurrence> = [Occurrence { field, text: element.text, place }]
   places = element.child_places(place)
   for index, child in element.children {
+    invariant every it in found { is_found_in(layout, element, place, it) }
+    invariant every it in found { is_before_child(element, index, place.size, it.place) }
+    invariant paths_are_in_order(found)
+
     member = if field is none { none } else { layout.child_named(field, child.name)?.id }
-    found.append(list_from(layout, member, child, places[index]))
+    inside = list_from(layout, member, child, places[index])
+    proof child_comes_next(layout, element, place, index, places[index], found, inside)
+    found.append(inside)
   }
 
   found
