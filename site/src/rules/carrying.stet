@@ -2,7 +2,10 @@
 // conversion.stet then checks.
 import ./documents { Element, Place, repeats_apart }
 import ./layouts { Field, Id, Layout }
-import ./occurrences { Occurrence }
+import ./occurrences { Occurrence, are_in_order }
+import ./placement { Task }
+
+part proofs/carrying
 
 // The positions in the sent invoice's occurrences that one new element came from.
 pub type Origins = List<Size>
@@ -28,23 +31,42 @@ type Carrier {
   positions: Map<Id?, List<Size>>,
   conflicts: List<Conflict> = [],
 }
+  claim is_index(@sent, @positions) and are_in_order(@sent)
+
+spec fn Carrier.task(self) -> Task {
+  Task { old_layout: @old_layout, new_layout: @new_layout, sent: @sent }
+}
 
 pub fn carry(
   old_layout: Layout,
   new_layout: Layout,
   sent: [Occurrence],
 ) -> (Carried, List<Conflict>) {
-  var positions = Map<Id?, List<Size>>()
-  for position, occurrence in sent { positions.get_or_insert(occurrence.field, []).push(position) }
+  proved require are_in_order(sent)
 
-  var carrier = Carrier { old_layout, new_layout, sent, positions }
+  var carrier = Carrier { old_layout, new_layout, sent, positions: index(sent) }
   carried = carrier.carry_field(new_layout.root(), [])
   (carried, carrier.conflicts)
 }
 
+fn index(sent: [Occurrence]) -> Map<Id?, List<Size>> {
+  claim is_index(sent, result)
+
+  var positions = Map<Id?, List<Size>>()
+  for position, occurrence in sent {
+    invariant every id: Id? {
+      (positions.get(id) else []) == range_list(0, position).filter(at => sent[at].field == id)
+    }
+
+    positions.get_or_insert(occurrence.field, []).push(position)
+  }
+
+  positions
+}
+
 // A field that has left a repeating group is built once for each repeat, and those have to agree.
 fn Carrier.carry_field(edit self, field: Field, context: Context) -> Carried {
-  owners = if field.repeats { List<Size>() } else { @owners(field.id, context) }
+  owners = @owners(field, context)
   if owners.size <= 1 { return @carry_each(field, context) }
 
   var built = List<Carried>()
@@ -66,17 +88,33 @@ fn Carrier.carry_field(edit self, field: Field, context: Context) -> Carried {
 // Whether several owners each bring their own of something that repeats, such as payments. To merge
 // those would make one out of two. What repeated inside the field all along is just a part of it.
 fn Carrier.pools_repeats(self, field: Field, context: Context, owners: [Size]) -> Bool {
-  held = Set.of(@old_layout.branch(field.id).map(it => it.id))
-  for inner in @new_layout.branch(field.id) {
-    was = @old_layout.get(inner.id) else continue
-    if not (was.repeats or inner.repeats) or (inner.id != field.id and held.has(inner.id)) {
-      continue
-    }
+  proved require owners == @task().owners(field, context)
+  claim result == @task().pools_repeats(field, context)
 
-    total = @sources(inner.id, context).size
-    for owner in owners {
-      if 0 < @sources(inner.id, context + [owner]).size < total { return true }
+  held = Set.of(@old_layout.branch(field.id).map(it => it.id))
+  inside = @new_layout.branch(field.id)
+  for at, inner in inside {
+    invariant every done in inside[..at] { not @task().is_pooled(done, field, context) }
+
+    was = @old_layout.get(inner.id) else continue
+    prove held.has(inner.id) == @old_layout.is_within(inner.id, field.id)
+    is_own_part = inner.id != field.id and held.has(inner.id)
+    if (was.repeats or inner.repeats) and not is_own_part and @is_split(inner.id, context, owners) {
+      return true
     }
+  }
+
+  false
+}
+
+fn Carrier.is_split(self, id: Id, context: Context, owners: [Size]) -> Bool {
+  claim result == @task().is_split(id, context, owners)
+
+  total = @sources(id, context).size
+  for at, owner in owners {
+    invariant not @task().is_split(id, context, owners[..at])
+
+    if 0 < @sources(id, context + [owner]).size < total { return true }
   }
 
   false
@@ -101,19 +139,37 @@ fn merge(versions: [Carried]) -> Carried? {
 }
 
 // The repeats of the nearest group that repeated around the field in the old layout.
-fn Carrier.owners(self, id: Id, context: Context) -> List<Size> {
-  group = @old_layout.lineage(id).first_where(it => it.id != id and it.repeats) else return []
-  @sources(group.id, context)
+fn Carrier.owners(self, field: Field, context: Context) -> List<Size> {
+  claim result == @task().owners(field, context)
+
+  if field.repeats { return [] }
+  @sources(repeating_around(@old_layout, field.id) else return [], context)
+}
+
+fn repeating_around(layout: Layout, id: Id) -> Id? {
+  claim result == placement.repeating_group(layout, id)
+
+  group = try layout.get(try layout.get(id)?.parent)
+  if group.repeats { group.id } else { repeating_around(layout, group.id) }
 }
 
 // The occurrences of a field that go with the context. They're in the invoice's order, so those in
 // any one repeat are next to each other.
 fn Carrier.sources(self, id: Id, context: Context) -> List<Size> {
+  claim result == @task().sources(id, context)
+
+  proof sources_at_first(@task(), @positions, id, context)
   all = @positions.get(id) else return []
   var run: [Size] = all
-  for bound in context {
-    start = run.partition_point(it => repeats_apart(@sent[it].place, @sent[bound].place) < 0)
-    end = run.partition_point(it => repeats_apart(@sent[it].place, @sent[bound].place) <= 0)
+  for at, bound in context {
+    invariant run == @task().sources(id, context[..at])
+
+    place = @sent[bound].place
+    proof sources_are_partitioned(@task(), id, context[..at], place)
+    start = run.partition_point(it => repeats_apart(@sent[it].place, place) < 0)
+    end = run.partition_point(it => repeats_apart(@sent[it].place, place) <= 0)
+    proof sources_narrow(@task(), id, context[..at], bound, start, end)
+    prove context[..at] + [bound] == context[..at + 1]
     run = run[start..end]
   }
 

@@ -94,8 +94,8 @@ pub spec fn agree_above(first: [Step], second: [Step], level: Int) -> Bool {
   }
 }
 
-// If two places are in different repeats of one group, returns how much later the first one's is.
-// Otherwise they go together, and it's 0.
+// If two places are in different repeats of one group, returns -1 if the first one's is the
+// earlier, and 1 if it's the later. Otherwise they go together, and it's 0.
 pub fn repeats_apart(first: [Step], second: [Step]) -> Int {
   claim (result < 0) == is_earlier(first, second) and (result > 0) == is_earlier(second, first)
 
@@ -104,7 +104,7 @@ pub fn repeats_apart(first: [Step], second: [Step]) -> Int {
 
     if first[level].name != second[level].name { return 0 }
     if first[level].number != second[level].number {
-      return first[level].number - second[level].number
+      return if first[level].number < second[level].number { -1 } else { 1 }
     }
   }
 
