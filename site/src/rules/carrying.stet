@@ -1,17 +1,58 @@
-// Rebuilds an invoice in the shape of a new layout. This only proposes a result, which
-// conversion.stet then checks.
+// Rebuilds an invoice in the shape of a new layout, as placement.stet defines it.
 import ./documents { Element, Place, repeats_apart }
 import ./layouts { Field, Id, Layout }
 import ./occurrences { Occurrence, are_in_order }
 import ./placement { Task }
 
+part proofs/sources
 part proofs/carrying
 
 // The positions in the sent invoice's occurrences that one new element came from.
 pub type Origins = List<Size>
 
 // `origins` has an entry for each element, at every depth, in the order that they're written.
-pub data Carried { elements: List<Element> = [], origins: List<Origins> = [] }
+// If there are `conflicts`, the elements only serve to check the rest of the invoice.
+pub type Carried {
+  pub readonly elements: List<Element> = [],
+  pub readonly origins: List<Origins> = [],
+  pub readonly conflicts: List<Conflict> = [],
+}
+  claim @origins.size == @elements.sum(element => size_of(element))
+
+spec fn size_of(element: Element) -> Int { 1 + element.children.sum(child => size_of(child)) }
+
+pub spec fn Carried.covers(self, at: Int) -> Bool {
+  any listed in @origins { listed.has(at) }
+}
+
+fn Carried.has_anything_sent(self) -> Bool { @origins.any(listed => not listed.is_empty()) }
+
+// Whether the origins are right about one sent element. After a conflict they may leave some out.
+pub spec fn Carried.accounts_for(self, at: Int, is_taken: Bool) -> Bool {
+  if @covers(at) {
+    is_taken
+  } else {
+    not is_taken or (not @conflicts.is_empty() and @has_anything_sent())
+  }
+}
+
+// Any list of elements at all, however long.
+pub spec data Candidate { elements: List<Element> }
+
+// Whether this is the one right answer for a field, or else has a conflict and there's none.
+pub spec fn Carried.settles(self, task: Task, field: Field, context: [Int]) -> Bool {
+  opaque
+
+  (task.is_right(field, context, @elements) or not @conflicts.is_empty())
+    and (every other: Candidate {
+      if task.is_right(field, context, other.elements) { @is_exactly(other.elements) }
+    })
+    and every at: Size { @accounts_for(at, task.takes(field, context, at)) }
+}
+
+pub spec fn Carried.is_exactly(self, elements: [Element]) -> Bool {
+  @conflicts.is_empty() and @elements == elements
+}
 
 // What one repeat of a group, such as the second item, has for a field.
 pub data Version { owner: Place, sent: List<Occurrence> }
@@ -29,7 +70,6 @@ type Carrier {
   new_layout: read Layout,
   sent: [Occurrence],
   positions: Map<Id?, List<Size>>,
-  conflicts: List<Conflict> = [],
 }
   claim is_index(@sent, @positions) and are_in_order(@sent)
 
@@ -37,16 +77,14 @@ spec fn Carrier.task(self) -> Task {
   Task { old_layout: @old_layout, new_layout: @new_layout, sent: @sent }
 }
 
-pub fn carry(
-  old_layout: Layout,
-  new_layout: Layout,
-  sent: [Occurrence],
-) -> (Carried, List<Conflict>) {
+pub fn carry(old_layout: Layout, new_layout: Layout, sent: [Occurrence]) -> Carried {
   proved require are_in_order(sent)
+  claim result.settles(Task { old_layout, new_layout, sent }, new_layout.root(), [])
 
-  var carrier = Carrier { old_layout, new_layout, sent, positions: index(sent) }
-  carried = carrier.carry_field(new_layout.root(), [])
-  (carried, carrier.conflicts)
+  Carrier { old_layout, new_layout, sent, positions: index(sent) }.carry_field(
+    new_layout.root(),
+    [],
+  )
 }
 
 fn index(sent: [Occurrence]) -> Map<Id?, List<Size>> {
@@ -65,24 +103,34 @@ fn index(sent: [Occurrence]) -> Map<Id?, List<Size>> {
 }
 
 // A field that has left a repeating group is built once for each repeat, and those have to agree.
-fn Carrier.carry_field(edit self, field: Field, context: Context) -> Carried {
+fn Carrier.carry_field(self, field: Field, context: Context) -> Carried {
+  claim result.settles(@task(), field, context)
+
   owners = @owners(field, context)
-  if owners.size <= 1 { return @carry_each(field, context) }
-
-  var built = List<Carried>()
-  for owner in owners { built.push(@carry_each(field, context + [owner])) }
-  if not @pools_repeats(field, context, owners) and merge(built) is some(merged) { return merged }
-
-  var versions = List<Version>()
-  for index, owner in owners {
-    sent = built[index].origins.flat_map(origins => origins.map(position => @sent[position]))
-    versions.push(Version { owner: @sent[owner].place, sent })
+  if owners.size <= 1 {
+    carried = @carry_each(field, context)
+    proof one_owner(@task(), field, context, carried)
+    return carried
   }
 
-  @conflicts.push(Conflict { field: field.id, versions })
+  built = owners.map(owner => @carry_each(field, context + [owner]))
+  if not @pools_repeats(field, context, owners) and merge(built) is some(merged) {
+    proof owners_agree(@task(), field, context, built, merged)
+    return merged
+  }
 
-  // This lets the rest of the invoice be checked. With a conflict, no result is ever given out.
-  built.first_where(it => not it.elements.is_empty()) else built[0]
+  conflict = Conflict { field: field.id, versions: @versions(owners, built) }
+  shown = built.find_where(it => it.has_anything_sent()) else 0
+  disputed = Carried { ..built[shown], conflicts: built.flat_map(it => it.conflicts) + [conflict] }
+  proof owners_conflict(@task(), field, context, built, shown, disputed)
+  disputed
+}
+
+fn Carrier.versions(self, owners: [Size], built: [Carried]) -> List<Version> {
+  List.filled_by(owners.size, index => Version {
+    owner: @sent[owners[index]].place,
+    sent: built[index].origins.flat_map(origins => origins.map(position => @sent[position])),
+  })
 }
 
 // Whether several owners each bring their own of something that repeats, such as payments. To merge
@@ -129,13 +177,29 @@ fn merge(versions: [Carried]) -> Carried? {
     every version in versions { version.elements == merged.elements }
   }
 
+  claim if result is some(merged) { merged.gathers(versions) }
+
   first = versions[0]
   if versions.any(version => version.elements != first.elements) { return none }
-  origins = List.filled_by(first.origins.size, at => {
-    Set.of(versions.flat_map(version => version.origins[at])).keys()
-  })
+  prove every version in versions { version.origins.size == first.origins.size }
+  origins = List.filled_by(first.origins.size, index => origins_of_all(versions, index))
+  merged = Carried {
+    elements: first.elements,
+    origins,
+    conflicts: versions.flat_map(it => it.conflicts),
+  }
 
-  Carried { elements: first.elements, origins }
+  proof merged_origins_are_gathered(versions, merged)
+  merged
+}
+
+fn origins_of_all(versions: [Carried], index: Size) -> Origins {
+  proved require every version in versions { index < version.origins.size }
+  claim every at: Size {
+    result.has(at) == any version in versions { version.origins[index].has(at) }
+  }
+
+  Set.of(versions.flat_map(version => version.origins[index])).keys()
 }
 
 // The repeats of the nearest group that repeated around the field in the old layout.
@@ -178,38 +242,92 @@ fn Carrier.sources(self, id: Id, context: Context) -> List<Size> {
 
 // Builds an element for each one that was sent, even where the new layout allows only one. Two
 // payments of the same amount are still two payments, and checking the result reports them.
-fn Carrier.carry_each(edit self, field: Field, context: Context) -> Carried {
-  var carried = Carried {}
+fn Carrier.carry_each(self, field: Field, context: Context) -> Carried {
+  claim result.settles_as_sent(@task(), field, context)
+
   sources = @sources(field.id, context)
-  for position in sources {
-    inside = @carry_members(field, context + [position])
-    carried.add(wrap(field, @sent[position].text, [position], inside))
-  }
-
-  // A group that wasn't sent is made if it's required, or if something has moved into it.
-  if sources.is_empty() and field.holds_fields() {
-    inside = @carry_members(field, context)
-    if @new_layout.demands(field) or inside.origins.any(origins => not origins.is_empty()) {
-      carried.add(wrap(field, "", [], inside))
-    }
-  }
-
+  if sources.is_empty() and field.holds_fields() { return @make_group(field, context) }
+  parts = sources.map(at => @carry_element(field, context, at))
+  spec each = parts
+  carried = joined(parts)
+  proof one_for_each_source(@task(), field, context, each, carried)
   carried
 }
 
-fn Carrier.carry_members(edit self, group: Field, context: Context) -> Carried {
-  var carried = Carried {}
-  if not group.holds_fields() { return carried }
-  for member in @new_layout.children(group.id) { carried.add(@carry_field(member, context)) }
+fn Carrier.carry_element(self, field: Field, context: Context, at: Size) -> Carried {
+  claim result.settles_element(@task(), field, context, at)
+
+  inside = @carry_members(field, context + [at])
+  spec members = inside
+  carried = wrap(field, @sent[at].text, [at], inside)
+  proof around_its_members(@task(), field, context, at, members, carried)
+  carried
+}
+
+// A group that wasn't sent is made if it's required, or if something has moved into it.
+fn Carrier.make_group(self, field: Field, context: Context) -> Carried {
+  proved require @task().sources(field.id, context).is_empty() and field.holds_fields()
+  claim result.settles_as_sent(@task(), field, context)
+
+  inside = @carry_members(field, context)
+  spec members = inside
+  is_made = @new_layout.demands(field) or inside.has_anything_sent()
+  carried = if is_made { wrap(field, "", [], inside) } else { Carried {} }
+  proof made_if_called_for(@task(), field, context, members, carried)
+  carried
+}
+
+fn Carrier.carry_members(self, group: Field, context: Context) -> Carried {
+  claim result.settles_members(@task(), group, context)
+
+  members = if group.holds_fields() { @new_layout.children(group.id) } else { [] }
+  parts = members.map(member => @carry_field(member, context))
+  spec each = parts
+  carried = joined(parts)
+  proof one_for_each_member(@task(), group, context, each, carried)
   carried
 }
 
 fn wrap(field: Field, text: Str, origins: Origins, take inside: Carried) -> Carried {
-  element = Element { name: field.name, text, children: take inside.elements }
-  Carried { elements: [element], origins: [origins] + inside.origins }
+  claim result.wraps(field, text, origins, old inside)
+
+  Carried { elements, origins: inner, conflicts } = take inside
+  element = Element { name: field.name, text, children: elements }
+  Carried { elements: [element], origins: [origins] + inner, conflicts }
 }
 
-fn Carried.add(edit self, take more: Carried) {
-  @elements.append(take more.elements)
-  @origins.append(take more.origins)
+fn joined(take parts: List<Carried>) -> Carried {
+  claim result.elements == (old parts).flat_map(it => it.elements) and result.gathers(old parts)
+
+  var elements = List<Element>(), origins = List<Origins>(), conflicts = List<Conflict>()
+  for at, part in take parts {
+    invariant elements == (old parts)[..at].flat_map(it => it.elements)
+    invariant origins == (old parts)[..at].flat_map(it => it.origins)
+    invariant conflicts.is_empty() == every done in (old parts)[..at] { done.conflicts.is_empty() }
+    invariant origins.size == elements.sum(element => size_of(element))
+
+    Carried { elements: more, origins: from, conflicts: found } = take part
+    elements.append(more)
+    origins.append(from)
+    conflicts.append(found)
+  }
+
+  Carried { elements, origins, conflicts }
+}
+
+// What `settles` comes to for a whole invoice.
+pub proof fn settles_the_invoice(task: Task, root: Field, carried: Carried) {
+  require carried.settles(task, root, [])
+  claim if carried.conflicts.is_empty() {
+    task.is_right(root, [], carried.elements)
+      and every at: Size { carried.covers(at) == task.takes(root, [], at) }
+  }
+
+  claim every other: Element {
+    if task.is_right(root, [], [other]) { carried.is_exactly([other]) }
+  } by {
+    is_the_only_answer(task, root, [], carried, Candidate { elements: [other] })
+  }
+
+  unfold carried.settles(task, root, [])
 }

@@ -4,6 +4,7 @@ import ./documents { Element, Place }
 import ./layouts { Id, Layout }
 import ./ledgers { Ledger, are_among }
 import ./occurrences { Occurrence }
+import ./placement { Task }
 import ./validation { Problem, is_valid }
 
 // An `unmet` problem is one that the rebuilt invoice would have under the new layout. `made` lists
@@ -22,9 +23,33 @@ pub type Outcome =
 // `made_groups` are those that the new layout called for, though they weren't sent.
 pub data Conversion { outcome: Outcome, made_groups: List<Id> = [] }
 
+// Whether an invoice is valid under the new layout, and has each value that was sent where it
+// belongs.
+pub spec fn is_conversion(
+  old_layout: Layout,
+  new_layout: Layout,
+  document: Element,
+  converted: Element,
+) -> Bool {
+  task = Task { old_layout, new_layout, sent: occurrences.list(old_layout, document) }
+  is_valid(new_layout, converted)
+    and task.is_right(new_layout.root(), [], [converted])
+    and every at, sent in task.sent { task.takes(new_layout.root(), [], at) or not sent.is_value() }
+}
+
 pub fn convert(old_layout: Layout, new_layout: Layout, document: Element) -> Conversion {
   claim (result.outcome is :not_valid(_)) == not is_valid(old_layout, document)
   claim if result.outcome is :stopped(troubles) { not troubles.is_empty() }
+  claim if result.outcome is :converted(converted, _) {
+    is_conversion(old_layout, new_layout, document, converted)
+  }
+
+  // It only stops if the invoice has no conversion.
+  claim if result.outcome is :stopped(_) {
+    every other: Element { not is_conversion(old_layout, new_layout, document, other) }
+  }
+
+  // Whatever `is_conversion` may allow, no value is lost and none is made up.
   claim if result.outcome is :converted(converted, ledger) {
     is_valid(new_layout, converted)
       and ledger.sent == occurrences.list(old_layout, document)
@@ -37,8 +62,14 @@ pub fn convert(old_layout: Layout, new_layout: Layout, document: Element) -> Con
   if not problems.is_empty() { return Conversion { outcome: :not_valid(problems) } }
 
   sent = occurrences.list(old_layout, document)
-  (carried, conflicts) = carrying.carry(old_layout, new_layout, sent)
-  converted = carried.elements[0]
+  carried = carrying.carry(old_layout, new_layout, sent)
+  conflicts = carried.conflicts
+  [converted] = carried.elements else panic("an invoice has one root")
+  proof carrying.settles_the_invoice(
+    Task { old_layout, new_layout, sent },
+    new_layout.root(),
+    carried,
+  )
   kept = occurrences.list(new_layout, converted)
   rebuilt = Rebuilt(sent, kept, carried.origins)
   made_groups = rebuilt.made.values()
@@ -62,6 +93,8 @@ type Rebuilt {
 }
 
 fn Rebuilt.new(sent: [Occurrence], kept: [Occurrence], origins: [Origins]) -> Rebuilt {
+  claim result.sent == sent and result.origins == origins
+
   var rebuilt = Rebuilt { sent, origins }
   for at, element in kept {
     if origins[at].is_empty() and element.field is some(id) { rebuilt.made[element.place] = id }
@@ -78,6 +111,10 @@ fn Rebuilt.new(sent: [Occurrence], kept: [Occurrence], origins: [Origins]) -> Re
 
 // The values that have no place, apart from those that a conflict already reports.
 fn Rebuilt.left_out(self, conflicts: [Conflict]) -> List<Trouble> {
+  claim if conflicts.is_empty() {
+    result.is_empty() == ledgers.has_every_value(@sent, @origins)
+  }
+
   disputed = Set.of(conflicts.flat_map(it => it.versions.flat_map(version => version.sent)))
   ledgers.unaccounted(@sent, @origins).filter(it => not disputed.has(it)).map(it => :no_place(it))
 }

@@ -65,8 +65,17 @@ pub fn Ledger.of(
   Ledger { sent, kept, origins }
 }
 
+pub spec fn has_every_value(sent: [Occurrence], origins: [Origins]) -> Bool {
+  every position in 0..sent.size {
+    if sent[position].is_value() {
+      any listed in origins { listed.has(position) }
+    }
+  }
+}
+
 // Returns the values that nothing stands for.
 pub fn unaccounted(sent: [Occurrence], origins: [Origins]) -> List<Occurrence> {
+  claim result.is_empty() == has_every_value(sent, origins)
   claim every position in 0..sent.size {
     if sent[position].is_value() {
       result.has(sent[position]) or any listed in origins { listed.has(position) }

@@ -1,10 +1,113 @@
-// Which of the sent elements belong in each part of a converted invoice. None of this is run.
+// What it means to convert an invoice faithfully. None of this is run: carrying.stet is proved to
+// build the one invoice that fits it, and to report a conflict only if none does.
 import ./documents { Element, is_earlier }
-import ./layouts { Field, Id, Layout }
+import ./layouts { Field, Id, Layout, max_levels }
 import ./occurrences { Occurrence }
 
 // `sent` lists the elements of the old invoice, and a position is an index into it.
 pub spec data Task { old_layout: Layout, new_layout: Layout, sent: List<Occurrence> }
+
+// Whether these are the elements that a field should have, in one part of the new invoice. If
+// several repeats have to share them, each has to find there just what it sent, even if that's
+// nothing.
+pub spec fn Task.is_right(self, field: Field, context: [Int], elements: [Element]) -> Bool {
+  opaque
+
+  decreases (max_levels - @new_layout.level(field.id), 3)
+
+  owners = @owners(field, context)
+  if owners.size <= 1 { return @is_as_sent(field, context, elements) }
+  not @pools_repeats(field, context)
+    and every owner in owners { @is_as_sent(field, context + [owner], elements) }
+}
+
+// There's one element for each that was sent, in the same order. A group that wasn't sent is there
+// only if it's required, or if something has moved into it.
+pub spec fn Task.is_as_sent(self, field: Field, context: [Int], elements: [Element]) -> Bool {
+  opaque
+
+  decreases (max_levels - @new_layout.level(field.id), 2)
+
+  sources = @sources(field.id, context)
+  if sources.is_empty() and field.holds_fields() {
+    if not @is_called_for(field, context) { return elements.is_empty() }
+    return elements.size == 1 and @is_element(field, "", context, elements[0])
+  }
+
+  elements.size == sources.size and every index in 0..sources.size {
+    @is_element(field, @sent[sources[index]].text, context + [sources[index]], elements[index])
+  }
+}
+
+pub spec fn Task.is_called_for(self, group: Field, context: [Int]) -> Bool {
+  @new_layout.demands(group) or any at: Size { @members_take(group, context, at) }
+}
+
+pub spec fn Task.is_element(
+  self,
+  field: Field,
+  text: Str,
+  context: [Int],
+  element: Element,
+) -> Bool {
+  decreases (max_levels - @new_layout.level(field.id), 1)
+
+  element.name == field.name
+    and element.text == text
+    and @are_members(field, context, element.children)
+}
+
+// A group holds the right elements for each of its fields, in the outline's order, and no others.
+pub spec fn Task.are_members(self, group: Field, context: [Int], children: [Element]) -> Bool {
+  opaque
+
+  decreases (max_levels - @new_layout.level(group.id), 0)
+
+  members = @members(group)
+  children == members.flat_map(member => named(children, member.name))
+    and every member in members { @is_right(member, context, named(children, member.name)) }
+}
+
+pub spec fn named(elements: [Element], name: Str) -> [Element] {
+  elements.filter(element => element.name == name)
+}
+
+pub spec fn Task.members(self, group: Field) -> [Field] {
+  claim every member in result { @new_layout.level(member.id) > @new_layout.level(group.id) } by {
+    layouts.sits_in_its_group(@new_layout, member)
+  }
+
+  if group.holds_fields() { @new_layout.fields.filter(it => it.parent == group.id) } else { [] }
+}
+
+// Whether the element that was sent at a position has a place in a field, or somewhere inside it.
+pub spec fn Task.takes(self, field: Field, context: [Int], at: Int) -> Bool {
+  opaque
+
+  decreases (max_levels - @new_layout.level(field.id), 2)
+
+  owners = @owners(field, context)
+  if owners.size <= 1 { return @takes_as_sent(field, context, at) }
+  any owner in owners { @takes_as_sent(field, context + [owner], at) }
+}
+
+pub spec fn Task.takes_as_sent(self, field: Field, context: [Int], at: Int) -> Bool {
+  opaque
+
+  decreases (max_levels - @new_layout.level(field.id), 1)
+
+  sources = @sources(field.id, context)
+  if sources.is_empty() { return @members_take(field, context, at) }
+  any source in sources { source == at or @members_take(field, context + [source], at) }
+}
+
+pub spec fn Task.members_take(self, group: Field, context: [Int], at: Int) -> Bool {
+  opaque
+
+  decreases (max_levels - @new_layout.level(group.id), 0)
+
+  any member in @members(group) { @takes(member, context, at) }
+}
 
 // A context is the sent elements that a part of the new invoice stands for, such as the second
 // item. This gives the elements of a field that aren't in another repeat than any of those.

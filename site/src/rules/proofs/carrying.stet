@@ -1,80 +1,513 @@
 part of carrying
 
-spec fn is_index(sent: [Occurrence], positions: Map<Id?, List<Size>>) -> Bool {
+// What each of the builders gives, in the manner of `settles`.
+spec fn Carried.settles_as_sent(self, task: Task, field: Field, context: [Int]) -> Bool {
   opaque
 
-  every id: Id? {
-    (positions.get(id) else []) == range_list(0, sent.size).filter(at => sent[at].field == id)
+  (task.is_as_sent(field, context, @elements) or not @conflicts.is_empty())
+    and (every other: Candidate {
+      if task.is_as_sent(field, context, other.elements) { @is_exactly(other.elements) }
+    })
+    and every at: Size { @accounts_for(at, task.takes_as_sent(field, context, at)) }
+}
+
+spec fn Carried.settles_element(
+  self,
+  task: Task,
+  field: Field,
+  context: [Int],
+  source: Int,
+) -> Bool {
+  opaque
+
+  text = task.sent.get(source)?.text else return false
+  inner = context + [source]
+  @elements.size == 1
+    and (task.is_element(field, text, inner, @elements[0]) or not @conflicts.is_empty())
+    and (every other: Element {
+      if task.is_element(field, text, inner, other) { @is_exactly([other]) }
+    })
+    and every at: Size {
+      @accounts_for(at, at == source or task.members_take(field, inner, at))
+    }
+}
+
+spec fn Carried.settles_members(self, task: Task, group: Field, context: [Int]) -> Bool {
+  opaque
+
+  (task.are_members(group, context, @elements) or not @conflicts.is_empty())
+    and (every other: Candidate {
+      if task.are_members(group, context, other.elements) { @is_exactly(other.elements) }
+    })
+    and every at: Size { @accounts_for(at, task.members_take(group, context, at)) }
+}
+
+// Whether this has the origins of all the parts, and a conflict if any of them has.
+spec fn Carried.gathers(self, parts: [Carried]) -> Bool {
+  @conflicts.is_empty() == (every part in parts { part.conflicts.is_empty() }) and every at: Size {
+    @covers(at) == any part in parts { part.covers(at) }
   }
 }
 
-proof fn sources_at_first(task: Task, positions: Map<Id?, List<Size>>, id: Id, context: [Int]) {
-  require is_index(task.sent, positions)
-  claim task.sources(id, context[..0]) == (positions.get(id) else [])
-  claim positions.has(id) or task.sources(id, context).is_empty()
-
-  unfold is_index(task.sent, positions)
-  unfold task.sources(id, context[..0])
-  unfold task.sources(id, context)
+spec fn Carried.wraps(self, field: Field, text: Str, origins: [Int], inside: Carried) -> Bool {
+  @elements.size == 1
+    and @elements[0].name == field.name
+    and @elements[0].text == text
+    and @elements[0].children == inside.elements
+    and @conflicts == inside.conflicts
+    and every at: Size { @covers(at) == (origins.has(at) or inside.covers(at)) }
 }
 
-// Those in earlier repeats than a place come first, and those in later ones last.
-proof fn sources_are_partitioned(task: Task, id: Id, context: [Int], place: [documents.Step]) {
-  require are_in_order(task.sent)
+proof fn something_is_covered(carried: Carried) {
+  claim carried.has_anything_sent() == any at: Size { carried.covers(at) }
 
-  spec run = task.sources(id, context)
-  claim every later in 0..run.size {
-    every earlier in 0..later {
-      (first, second) = (task.sent[run[earlier]].place, task.sent[run[later]].place)
-      (documents.is_earlier(first, place) or not documents.is_earlier(second, place))
-        and (documents.is_earlier(place, second) or not documents.is_earlier(place, first))
+  prove every listed in carried.origins { listed.is_empty() or carried.covers(listed[0]) }
+}
+
+proof fn merged_origins_are_gathered(versions: [Carried], merged: Carried) {
+  require every version in versions { version.origins.size == merged.origins.size }
+  require every index in 0..merged.origins.size {
+    every at: Size {
+      merged.origins[index].has(at) == any version in versions { version.origins[index].has(at) }
+    }
+  }
+
+  claim every at: Size {
+    merged.covers(at) == any part in versions { part.covers(at) }
+  }
+}
+
+proof fn anything_is_gathered(carried: Carried, parts: [Carried]) {
+  require carried.gathers(parts)
+  claim every part in parts { carried.has_anything_sent() or not part.has_anything_sent() } by {
+    something_is_covered(part)
+    something_is_covered(carried)
+  }
+}
+
+proof fn one_owner(task: Task, field: Field, context: [Int], carried: Carried) {
+  require task.owners(field, context).size <= 1, carried.settles_as_sent(task, field, context)
+  claim carried.settles(task, field, context)
+
+  unfold carried.settles_as_sent(task, field, context)
+  unfold carried.settles(task, field, context)
+}
+
+spec fn are_versions(task: Task, field: Field, context: [Int], built: [Carried]) -> Bool {
+  owners = task.owners(field, context)
+  owners.size > 1 and built.size == owners.size and every index in 0..owners.size {
+    built[index].settles_as_sent(task, field, context + [owners[index]])
+  }
+}
+
+// What's right for all the owners is what was built for each of them.
+proof fn right_for_each_owner(
+  task: Task,
+  field: Field,
+  context: [Int],
+  built: [Carried],
+  other: Candidate,
+) {
+  require are_versions(task, field, context, built), task.is_right(field, context, other.elements)
+  claim not task.pools_repeats(field, context)
+  claim every index in 0..built.size { built[index].is_exactly(other.elements) } by {
+    unfold task.is_right(field, context, other.elements)
+    prove task.is_as_sent(field, context + [task.owners(field, context)[index]], other.elements)
+    unfold built[index].settles_as_sent(task, field, context + [task.owners(field, context)[index]])
+  }
+
+  unfold task.is_right(field, context, other.elements)
+}
+
+proof fn owners_agree(task: Task, field: Field, context: [Int], built: [Carried], merged: Carried) {
+  require are_versions(task, field, context, built), not task.pools_repeats(field, context)
+  require merged.gathers(built), every version in built { version.elements == merged.elements }
+  claim merged.settles(task, field, context)
+
+  spec owners = task.owners(field, context)
+  prove every index in 0..owners.size {
+    (task.is_as_sent(field, context + [owners[index]], merged.elements)
+        or not built[index].conflicts.is_empty())
+      and every at: Size {
+        built[index].accounts_for(at, task.takes_as_sent(field, context + [owners[index]], at))
+      }
+  } by {
+    unfold built[index].settles_as_sent(task, field, context + [owners[index]])
+  }
+
+  prove task.is_right(field, context, merged.elements) or not merged.conflicts.is_empty() by {
+    unfold task.is_right(field, context, merged.elements)
+  }
+
+  anything_is_gathered(merged, built)
+  prove every at: Size { merged.accounts_for(at, task.takes(field, context, at)) } by {
+    unfold task.takes(field, context, at)
+  }
+
+  prove every other: Candidate {
+    if task.is_right(field, context, other.elements) { merged.is_exactly(other.elements) }
+  } by {
+    if task.is_right(field, context, other.elements) {
+      right_for_each_owner(task, field, context, built, other)
+      prove built[0].is_exactly(other.elements)
+    }
+  }
+
+  unfold merged.settles(task, field, context)
+}
+
+proof fn owners_conflict(
+  task: Task,
+  field: Field,
+  context: [Int],
+  built: [Carried],
+  shown: Int,
+  disputed: Carried,
+) {
+  require are_versions(task, field, context, built), not disputed.conflicts.is_empty()
+  require 0 <= shown < built.size, disputed.origins == built[shown].origins
+  require every version in built {
+    disputed.has_anything_sent() or not version.has_anything_sent()
+  }
+
+  require task.pools_repeats(field, context)
+    or any version in built { version.elements != built[0].elements }
+  claim disputed.settles(task, field, context)
+
+  spec owners = task.owners(field, context)
+  prove every index in 0..owners.size {
+    every at: Size {
+      built[index].accounts_for(at, task.takes_as_sent(field, context + [owners[index]], at))
     }
   } by {
-    unfold task.sources(id, context)
-    prove run[earlier] < run[later]
-    earlier_is_an_order(task.sent[run[earlier]].place, task.sent[run[later]].place, place)
-    earlier_is_an_order(place, task.sent[run[earlier]].place, task.sent[run[later]].place)
+    unfold built[index].settles_as_sent(task, field, context + [owners[index]])
   }
+
+  prove every at: Size { disputed.accounts_for(at, task.takes(field, context, at)) } by {
+    unfold task.takes(field, context, at)
+    prove disputed.covers(at) == built[shown].covers(at)
+  }
+
+  prove every other: Candidate { not task.is_right(field, context, other.elements) } by {
+    if task.is_right(field, context, other.elements) {
+      right_for_each_owner(task, field, context, built, other)
+    }
+  }
+
+  unfold disputed.settles(task, field, context)
 }
 
-proof fn earlier_is_an_order(
-  first: [documents.Step],
-  second: [documents.Step],
-  third: [documents.Step],
+proof fn members_are_the_only_answer(
+  task: Task,
+  group: Field,
+  context: [Int],
+  carried: Carried,
+  other: Candidate,
 ) {
-  claim if documents.is_earlier(first, second) and documents.is_earlier(second, third) {
-    documents.is_earlier(first, third)
+  require carried.settles_members(task, group, context)
+  claim if task.are_members(group, context, other.elements) { carried.is_exactly(other.elements) }
+
+  unfold carried.settles_members(task, group, context)
+}
+
+proof fn around_its_members(
+  task: Task,
+  field: Field,
+  context: [Int],
+  source: Int,
+  inside: Carried,
+  carried: Carried,
+) {
+  require 0 <= source < task.sent.size, inside.settles_members(task, field, context + [source])
+  require carried.wraps(field, task.sent[source].text, [source], inside),
+    carried.has_anything_sent()
+  claim carried.settles_element(task, field, context, source)
+
+  prove every other: Element {
+    if task.is_element(field, task.sent[source].text, context + [source], other) {
+      carried.is_exactly([other])
+    }
+  } by {
+    members_are_the_only_answer(task, field, context + [source], inside, Candidate {
+      elements: other.children,
+    })
+  }
+
+  unfold inside.settles_members(task, field, context + [source])
+  unfold carried.settles_element(task, field, context, source)
+}
+
+proof fn made_if_called_for(
+  task: Task,
+  field: Field,
+  context: [Int],
+  inside: Carried,
+  carried: Carried,
+) {
+  spec is_made = task.new_layout.demands(field) or inside.has_anything_sent()
+
+  require task.sources(field.id, context).is_empty(), field.holds_fields()
+  require inside.settles_members(task, field, context)
+  require if is_made {
+    carried.wraps(field, "", [], inside)
+  } else {
+    carried.is_exactly([]) and carried.origins.is_empty()
+  }
+
+  claim carried.settles_as_sent(task, field, context)
+
+  unfold inside.settles_members(task, field, context)
+  something_is_covered(inside)
+  something_is_covered(carried)
+  prove is_made == task.is_called_for(field, context)
+  prove task.is_as_sent(field, context, carried.elements) or not carried.conflicts.is_empty() by {
+    unfold task.is_as_sent(field, context, carried.elements)
+  }
+
+  prove every at: Size {
+    carried.accounts_for(at, task.takes_as_sent(field, context, at))
+  } by {
+    unfold task.takes_as_sent(field, context, at)
+    prove inside.accounts_for(at, task.members_take(field, context, at))
+  }
+
+  prove every other: Candidate {
+    if task.is_as_sent(field, context, other.elements) { carried.is_exactly(other.elements) }
+  } by {
+    unfold task.is_as_sent(field, context, other.elements)
+    if other.elements.first() is some(group) {
+      members_are_the_only_answer(task, field, context, inside, Candidate {
+        elements: group.children,
+      })
+    }
+  }
+
+  unfold carried.settles_as_sent(task, field, context)
+}
+
+proof fn one_for_each_source(
+  task: Task,
+  field: Field,
+  context: [Int],
+  parts: [Carried],
+  carried: Carried,
+) {
+  spec sources = task.sources(field.id, context)
+
+  require not sources.is_empty() or not field.holds_fields(), parts.size == sources.size
+  require every index in 0..parts.size {
+    parts[index].settles_element(task, field, context, sources[index])
+  }
+
+  require carried.elements == parts.flat_map(it => it.elements), carried.gathers(parts)
+
+  claim carried.settles_as_sent(task, field, context)
+
+  prove every index in 0..parts.size { parts[index].elements.size == 1 } by {
+    unfold parts[index].settles_element(task, field, context, sources[index])
+  }
+
+  singles_line_up(parts)
+  prove every index in 0..parts.size {
+    (task.is_element(
+      field,
+      task.sent[sources[index]].text,
+      context + [sources[index]],
+      carried.elements[index],
+    ) or not parts[index].conflicts.is_empty())
+      and every at: Size {
+        parts[index].accounts_for(
+          at,
+          at == sources[index] or task.members_take(field, context + [sources[index]], at),
+        )
+      }
+  } by {
+    unfold parts[index].settles_element(task, field, context, sources[index])
+  }
+
+  prove task.is_as_sent(field, context, carried.elements) or not carried.conflicts.is_empty() by {
+    unfold task.is_as_sent(field, context, carried.elements)
+  }
+
+  anything_is_gathered(carried, parts)
+  prove every at: Size {
+    carried.accounts_for(at, task.takes_as_sent(field, context, at))
+  } by {
+    unfold task.takes_as_sent(field, context, at)
+    unfold task.members_take(field, context, at)
+  }
+
+  prove every other: Candidate {
+    if task.is_as_sent(field, context, other.elements) { carried.is_exactly(other.elements) }
+  } by {
+    if task.is_as_sent(field, context, other.elements) {
+      unfold task.is_as_sent(field, context, other.elements)
+      prove every index in 0..parts.size {
+        parts[index].conflicts.is_empty() and other.elements[index] == carried.elements[index]
+      } by {
+        unfold parts[index].settles_element(task, field, context, sources[index])
+        prove task.is_element(
+          field,
+          task.sent[sources[index]].text,
+          context + [sources[index]],
+          other.elements[index],
+        )
+      }
+    }
+  }
+
+  unfold carried.settles_as_sent(task, field, context)
+}
+
+proof fn singles_line_up(parts: [Carried]) {
+  require every part in parts { part.elements.size == 1 }
+
+  spec all = parts.flat_map(it => it.elements)
+  claim all.size == parts.size
+    and every index in 0..parts.size { all[index] == parts[index].elements[0] }
+
+  if not parts.is_empty() { singles_line_up(parts[..parts.size - 1]) }
+}
+
+proof fn one_for_each_member(
+  task: Task,
+  group: Field,
+  context: [Int],
+  parts: [Carried],
+  carried: Carried,
+) {
+  spec members = task.members(group)
+
+  require parts.size == members.size
+  require every index in 0..parts.size { parts[index].settles(task, members[index], context) }
+  require carried.elements == parts.flat_map(it => it.elements), carried.gathers(parts)
+
+  claim carried.settles_members(task, group, context)
+
+  prove every index in 0..parts.size {
+    (task.is_right(members[index], context, parts[index].elements)
+        or not parts[index].conflicts.is_empty())
+      and every at: Size {
+        parts[index].accounts_for(at, task.takes(members[index], context, at))
+      }
+  } by {
+    unfold parts[index].settles(task, members[index], context)
+  }
+
+  if carried.conflicts.is_empty() {
+    prove every index in 0..parts.size {
+      every element in parts[index].elements { element.name == members[index].name }
+    } by {
+      bears_its_name(task, members[index], context, parts[index].elements)
+    }
+
+    members_differ_in_name(task, group)
+    prove every index in 0..parts.size {
+      placement.named(carried.elements, members[index].name) == parts[index].elements
+    } by {
+      found_by_name(members, parts, index, parts.size)
+    }
+
+    joined_by_name(members, parts, carried.elements)
+    prove task.are_members(group, context, carried.elements) by {
+      unfold task.are_members(group, context, carried.elements)
+    }
+  }
+
+  anything_is_gathered(carried, parts)
+  prove every at: Size {
+    carried.accounts_for(at, task.members_take(group, context, at))
+  } by {
+    unfold task.members_take(group, context, at)
+  }
+
+  prove every other: Candidate {
+    if task.are_members(group, context, other.elements) { carried.is_exactly(other.elements) }
+  } by {
+    if task.are_members(group, context, other.elements) {
+      unfold task.are_members(group, context, other.elements)
+      prove every index in 0..parts.size {
+        parts[index].is_exactly(placement.named(other.elements, members[index].name))
+      } by {
+        is_the_only_answer(task, members[index], context, parts[index], Candidate {
+          elements: placement.named(other.elements, members[index].name),
+        })
+      }
+
+      joined_by_name(members, parts, other.elements)
+    }
+  }
+
+  unfold carried.settles_members(task, group, context)
+}
+
+proof fn is_the_only_answer(
+  task: Task,
+  field: Field,
+  context: [Int],
+  carried: Carried,
+  other: Candidate,
+) {
+  require carried.settles(task, field, context)
+  claim if task.is_right(field, context, other.elements) { carried.is_exactly(other.elements) }
+
+  unfold carried.settles(task, field, context)
+}
+
+proof fn bears_its_name(task: Task, field: Field, context: [Int], elements: [Element]) {
+  require task.is_right(field, context, elements)
+  claim every element in elements { element.name == field.name }
+
+  unfold task.is_right(field, context, elements)
+  spec owners = task.owners(field, context)
+  spec seen_from = if owners.size <= 1 { context } else { context + [owners[0]] }
+  prove task.is_as_sent(field, seen_from, elements)
+  unfold task.is_as_sent(field, seen_from, elements)
+}
+
+spec fn differ_in_name(members: [Field]) -> Bool {
+  every later in 0..members.size {
+    every earlier in 0..later { members[earlier].name != members[later].name }
   }
 }
 
-proof fn sources_narrow(task: Task, id: Id, context: [Int], bound: Int, start: Int, end: Int) {
-  spec run = task.sources(id, context)
+proof fn members_differ_in_name(task: Task, group: Field) {
+  claim differ_in_name(task.members(group))
+}
 
-  require 0 <= start <= run.size, 0 <= end <= run.size
-  require every at in 0..run.size { task.go_together(run[at], bound) == (start <= at < end) }
+// Among the first `count` parts, only one has elements of a member's name.
+proof fn found_by_name(members: [Field], parts: [Carried], index: Int, count: Int) {
+  require differ_in_name(members),
+    parts.size == members.size,
+    0 <= index < parts.size,
+    0 <= count <= parts.size
+  require every at in 0..parts.size {
+    every element in parts[at].elements { element.name == members[at].name }
+  }
 
-  claim if start <= end { task.sources(id, context + [bound]) == run[start..end] }
+  decreases count
+  claim placement.named(parts[..count].flat_map(it => it.elements), members[index].name)
+    == if index < count { parts[index].elements } else { [] }
 
-  unfold task.sources(id, context)
-  unfold task.sources(id, context + [bound])
-  filters_in_turn(task, id, context, bound, range_list(0, task.sent.size))
-  prove task.sources(id, context + [bound]) == run.filter(at => task.go_together(at, bound))
-  if start <= end {
-    prove run == run[..start] + run[start..end] + run[end..]
-    filter_none(run[..start], at => task.go_together(at, bound))
-    filter_all(run[start..end], at => task.go_together(at, bound))
-    filter_none(run[end..], at => task.go_together(at, bound))
+  if count > 0 {
+    found_by_name(members, parts, index, count - 1)
+    spec last = parts[count - 1].elements
+    prove parts[..count].flat_map(it => it.elements)
+      == parts[..count - 1].flat_map(it => it.elements) + last
+    prove placement.named(last, members[index].name) == if index == count - 1 { last } else { [] }
   }
 }
 
-proof fn filters_in_turn(task: Task, id: Id, context: [Int], bound: Int, all: [Int]) {
-  claim all.filter(at => task.is_source(at, id, context + [bound]))
-    == all.filter(at => task.is_source(at, id, context)).filter(at => task.go_together(at, bound))
+proof fn joined_by_name(members: [Field], parts: [Carried], children: [Element]) {
+  require parts.size == members.size
+  require every index in 0..parts.size {
+    placement.named(children, members[index].name) == parts[index].elements
+  }
 
-  if all.last() is some(last) {
-    filters_in_turn(task, id, context, bound, all[..all.size - 1])
-    prove all == all[..all.size - 1] + [last]
-    prove task.is_source(last, id, context + [bound])
-      == (task.is_source(last, id, context) and task.go_together(last, bound))
+  claim members.flat_map(member => placement.named(children, member.name))
+    == parts.flat_map(it => it.elements)
+
+  if not parts.is_empty() {
+    joined_by_name(members[..parts.size - 1], parts[..parts.size - 1], children)
   }
 }
