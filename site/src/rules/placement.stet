@@ -172,3 +172,75 @@ pub spec fn Task.is_split(self, id: Id, context: [Int], owners: [Int]) -> Bool {
     0 < @sources(id, context + [owner]).size < @sources(id, context).size
   }
 }
+
+// The rest are harms that the definition above must never allow.
+
+// An item's price is one that was sent for that item, so two prices can't trade places.
+pub proof fn a_value_stays_in_its_repeat(
+  task: Task,
+  price: Field,
+  context: [Int],
+  elements: [Element],
+) {
+  require task.is_right(price, context, elements), not price.holds_fields()
+  claim every element in elements {
+    any at, sent in task.sent {
+      sent.field == price.id
+        and sent.text == element.text
+        and every item in context { task.go_together(at, item) }
+    }
+  }
+
+  spec owners = task.owners(price, context)
+  spec seen_from = if owners.size <= 1 { context } else { context + [owners[0]] }
+  unfold task.is_right(price, context, elements)
+  prove task.is_as_sent(price, seen_from, elements)
+  unfold task.is_as_sent(price, seen_from, elements)
+  spec sources = task.sources(price.id, seen_from)
+  prove every at in sources { task.is_source(at, price.id, context) } by {
+    unfold task.sources(price.id, seen_from)
+  }
+
+  prove every index in 0..elements.size { elements[index].text == task.sent[sources[index]].text }
+}
+
+// Two payments don't become one, however alike they are, and wherever their field has moved.
+pub proof fn repeats_are_never_merged(
+  task: Task,
+  payment: Field,
+  context: [Int],
+  elements: [Element],
+) {
+  require task.new_layout.fields.has(payment), task.old_layout.get(payment.id)?.repeats == true
+  require task.is_right(payment, context, elements)
+
+  spec owners = task.owners(payment, context)
+  claim if owners.size <= 1
+      or any item in owners { not task.sources(payment.id, context + [item]).is_empty() } {
+    elements.size >= task.sources(payment.id, context).size
+  }
+
+  unfold task.is_right(payment, context, elements)
+  unfold task.pools_repeats(payment, context)
+  prove task.new_layout.is_within(payment.id, payment.id)
+  prove owners.size <= 1 or not task.is_pooled(payment, payment, context)
+}
+
+// Where items come to share a street, an item that sent none doesn't get another's.
+pub proof fn no_repeat_speaks_for_another(
+  task: Task,
+  street: Field,
+  context: [Int],
+  elements: [Element],
+) {
+  require task.is_right(street, context, elements), not street.holds_fields()
+
+  spec owners = task.owners(street, context)
+  claim every item in owners {
+    if owners.size > 1 and task.sources(street.id, context + [item]).is_empty() {
+      elements.is_empty()
+    }
+  }
+
+  unfold task.is_right(street, context, elements)
+}
