@@ -1,10 +1,12 @@
 // All of an analyst's work: the published versions of a layout, the draft of the next, and some
 // invoices to try them on.
 import json { Json }
-import ./conversion
+import ./conversion { is_conversion }
+import ./documents { Element }
 import ./editing
 import ./layouts { Field, Id, Layout, root_id }
-import ./xml_reading
+import ./validation { is_valid }
+import ./xml_reading { try_read }
 import ./xml_writing
 
 // An invoice is kept as it was typed, even if that isn't XML yet.
@@ -68,11 +70,22 @@ pub fn Project.todays_layout(self) -> read Layout {
 
 // Example values are no part of what customers send, so the published version gets them too.
 pub fn Project.set_examples(edit self, id: Id, values: List<Text>) {
+  claim differ_only_in_examples(old @draft, @draft) and @versions.size == old @versions.size
+  claim every at, was in old @versions { differ_only_in_examples(was, @versions[at]) }
+
   @draft = with_examples(@draft, id, values)
   if edit @versions.last() is some(published) { published = with_examples(published, id, values) }
 }
 
+pub spec fn differ_only_in_examples(first: Layout, second: Layout) -> Bool {
+  first.fields.size == second.fields.size and every at, field in first.fields {
+    second.fields[at] == Field { ..field, examples: second.fields[at].examples }
+  }
+}
+
 fn with_examples(take layout: Layout, id: Id, values: List<Text>) -> Layout {
+  claim differ_only_in_examples(old layout, result)
+
   if not layout.has(id) { return layout }
   editing.update(layout, Field { ..layout.field(id), examples: values }) catch _ {
     panic("examples can't spoil a layout")
@@ -89,14 +102,50 @@ pub fn Project.add_invoice(edit self, title: Str, xml: Str) -> Int {
 // Makes the draft the current version. The invoices that convert are rewritten for it, and the
 // others stay as they are.
 pub fn Project.publish(edit self) {
+  // The new version has the draft's very fields, so each keeps its identity in later notices.
+  claim identical(self, Project {
+    ..old self,
+    versions: old @versions + [old @draft],
+    invoices: @invoices,
+  })
+
+  claim @invoices.size == old @invoices.size
+  claim every at, was in old @invoices {
+    now = @invoices[at]
+    now.id == was.id
+      and now.title == was.title
+      and if (old @versions).last() is some(published) {
+        is_carried_over(published, @draft, was.xml, now.xml)
+      } else {
+        now.xml == was.xml
+      }
+  }
+
   if @versions.last() is some(published) {
-    for edit invoice in @invoices {
-      document = xml_reading.try_read(invoice.xml) else continue
-      :converted(converted, _) =
-        conversion.convert(published, @draft, document).outcome else continue
-      if converted != document { invoice.xml = xml_writing.write(converted) }
-    }
+    @invoices = @invoices.map(it => Invoice { ..it, xml: carried_over(published, @draft, it.xml) })
   }
 
   @versions.push(@draft)
+}
+
+// An invoice's text now reads as its conversion, or else it has none, and the text is as it was.
+pub spec fn is_carried_over(published: Layout, draft: Layout, was: Str, now: Str) -> Bool {
+  opaque
+
+  document = try_read(was) else return now == was
+  if not is_valid(published, document) { return now == was }
+  (try_read(now) is some(converted) and is_conversion(published, draft, document, converted))
+    or (now == was
+      and every other: Element { not is_conversion(published, draft, document, other) })
+}
+
+fn carried_over(published: Layout, draft: Layout, xml: Str) -> Text {
+  claim is_carried_over(published, draft, xml, result)
+
+  document = try_read(xml) else return xml
+  :converted(converted, _) = conversion.convert(published, draft, document).outcome else return xml
+  if converted == document { return xml }
+  written = xml_writing.write(converted)
+  if try_read(written) != converted { panic("an invoice reads back as it was written") }
+  written
 }

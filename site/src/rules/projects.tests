@@ -1,3 +1,6 @@
+import ./made_up
+import ./random_invoices
+import ./random_layouts
 import ./sketches { id_of, sketch }
 
 fn renaming() -> Project {
@@ -18,6 +21,28 @@ test "publishing rewrites only the invoices that need it and convert" {
   expect project.published() == project.draft and project.draft_number() == 3
   expect project.invoices.map(it => it.xml)
     == ["<i>\n  <b>1</b>\n</i>", "<i><zzz>2</zzz></i>", "<i> <!-- same --> </i>", "<i"]
+}
+
+test "publishing a first version leaves the invoices alone" {
+  var project = Project { ..renaming(), versions: [] }
+  project.publish()
+  expect project == Project { ..renaming(), versions: [renaming().draft] }
+}
+
+// The claim on `publish` leaves out the call that panics because an invoice doesn't read back.
+test "each invoice that converts can be published, whatever its values hold" (seed: u32) {
+  (published, draft) = random_layouts.revision(seed, 2)
+  sent = [random_invoices.invoice(published, seed), made_up.invoice(published, seed)]
+  var project = Project { title: "T", versions: [published], draft, invoices: [] }
+  for document in sent { _ = project.add_invoice("", xml_writing.write(document)) }
+  project.publish()
+  for at, document in sent {
+    outcome = conversion.convert(published, draft, document).outcome
+    expected = if outcome is :converted(converted, _) { converted } else { document }
+    expect xml_reading.read(project.invoices[at].xml) == expected
+  }
+
+  expect read(json.encode(project)) == project
 }
 
 test "a project reads back, unless one of its layouts has been spoiled" {
