@@ -20,14 +20,45 @@ pub data Change { mapping: Mapping, edits: List<Edit> }
 pub fn Change.id(self) -> Id { @mapping.id }
 
 pub fn between(old_layout: Layout, new_layout: Layout) -> List<Change> {
-  mappings.between(old_layout, new_layout)
-    .filter(mapping => told_under(old_layout, new_layout, mapping.id) == mapping.id)
-    .map(mapping => Change { mapping, edits: edits_of(old_layout, new_layout, mapping) })
-    .filter(change => not change.edits.is_empty())
+  // A field that's in both layouts has a change of its own, and that says if it's moved or renamed.
+  claim every was in old_layout.fields {
+    if new_layout.get(was.id) is some(now) and (was.name != now.name or was.parent != now.parent) {
+      any change in result { change.id() == was.id and tells_of(change.edits, was, now) }
+    }
+  }
+
+  all = mappings.between(old_layout, new_layout)
+  var found = List<Change>()
+  for at, mapping in all {
+    invariant every done in all[..at] {
+      if done.was is some(was)
+          and done.now is some(now)
+          and (was.field.name != now.field.name or was.field.parent != now.field.parent) {
+        any change in found {
+          change.id() == done.id and tells_of(change.edits, was.field, now.field)
+        }
+      }
+    }
+
+    if told_under(old_layout, new_layout, mapping.id) != mapping.id { continue }
+    edits = edits_of(old_layout, new_layout, mapping)
+    if not edits.is_empty() { found.push(Change { mapping, edits }) }
+  }
+
+  found
+}
+
+pub spec fn tells_of(edits: [Edit], was: Field, now: Field) -> Bool {
+  edits.has(:renamed) == (was.name != now.name)
+    and edits.has(:moved) == (was.parent != now.parent)
+    and not edits.has(:added)
+    and not edits.has(:removed)
 }
 
 // A field that came or went along with its group is told as part of that group's change.
 pub fn told_under(old_layout: Layout, new_layout: Layout, id: Id) -> Id {
+  claim if old_layout.has(id) and new_layout.has(id) { result == id }
+
   if not old_layout.has(id) {
     return outermost_absent(new_layout.lineage(id), old_layout) else id
   }
@@ -41,6 +72,10 @@ fn outermost_absent(lineage: [Field], other: Layout) -> Id? {
 }
 
 pub fn edits_of(old_layout: Layout, new_layout: Layout, mapping: Mapping) -> List<Edit> {
+  claim if mapping.was is some(was) and mapping.now is some(now) {
+    tells_of(result, was.field, now.field)
+  }
+
   was = mapping.was?.field else return [:added]
   now = mapping.now?.field else return [:removed]
 

@@ -217,6 +217,8 @@ pub fn Layout.child_named(self, parent: Id?, name: Str) -> read Field? {
 
 // Returns the field, then its parent, and so on up to the root. It's empty for an unknown id.
 pub fn Layout.lineage(self, id: Id) -> List<Field> {
+  claim result.first() == @get(id)
+
   field = @get(id) else return []
   parent = field.parent else return [field]
   [field] + @lineage(parent)

@@ -30,6 +30,8 @@ pub fn rows(old_layout: Layout, new_layout: Layout) -> List<Row> {
     row.was == path_in(old_layout, row.id) and row.now == path_in(new_layout, row.id)
   }
 
+  claim every row in result { row.was == row.now or not row.change.is_empty() }
+
   mappings.between(old_layout, new_layout).map(mapping => Row {
     id: mapping.id,
     was: mapping.was?.path,
@@ -41,12 +43,19 @@ pub fn rows(old_layout: Layout, new_layout: Layout) -> List<Row> {
 
 // It's empty for a field that's just as it was.
 fn what_happened(old_layout: Layout, new_layout: Layout, mapping: Mapping) -> Text {
+  claim mapping.was?.path == mapping.now?.path or not result.is_empty()
+
   edits = changes.edits_of(old_layout, new_layout, mapping)
   if edits.is_empty() and mapping.was?.path != mapping.now?.path { return "follows its group" }
   edits.map(it => it.label).join(", ")
 }
 
-pub fn changed_rows(all: [Row]) -> List<Row> { all.filter(row => not row.change.is_empty()) }
+// With the last claim on `rows`, this keeps the row of each field whose path has changed.
+pub fn changed_rows(all: [Row]) -> List<Row> {
+  claim every row in all { result.has(row) or row.change.is_empty() }
+
+  all.filter(row => not row.change.is_empty())
+}
 
 pub fn heading(revision: Revision) -> Text {
   "Change notice: version {revision.number - 1} to version {revision.number}"

@@ -1,3 +1,4 @@
+import ./random_layouts
 import ./sketches { sketch }
 
 test "the notice maps each changed field, and has its example" {
@@ -64,4 +65,25 @@ test "the notice maps each changed field, and has its example" {
     - Converting: Works, and keeps every value.
 
     """
+}
+
+// Spells each path from the root down, without the layout's own way of doing that.
+fn paths_under(layout: Layout, parent: Id?, prefix: Str) -> List<(Id, Text)> {
+  layout.fields.filter(it => it.parent == parent).flat_map(field => {
+    path: Text = "{prefix}{field.name}"
+    [(field.id, path)] + paths_under(layout, field.id, "{path}/")
+  })
+}
+
+test "the written notice pairs the old and new paths of each field that has both" (seed: u32) {
+  (old_layout, new_layout) = random_layouts.revision(seed, 1 + seed % 5)
+  table = changed_rows(rows(old_layout, new_layout))
+  lines = markdown("T", Revision { number: 2, old_layout, new_layout }, [], table).lines()
+  new_paths = Map.of(paths_under(new_layout, none, ""), it => it)
+  for (id, was) in paths_under(old_layout, none, "") {
+    own = lines.filter(line => line.starts_with("| `{was}` | "))
+    now: Text = if new_paths.get(id) is some(path) { "`{path}`" } else { "—" }
+    expect own.all(line => line.starts_with("| `{was}` | {now} | "))
+    expect own.size == 1 or (own.is_empty() and new_paths.get(id) == was)
+  }
 }

@@ -28,6 +28,11 @@ pub fn findings(old_layout: Layout, new_layout: Layout) -> List<Finding> {
     every example in finding.examples { breaks(old_layout, new_layout, example.listing.text) }
   }
 
+  // No change goes unjudged.
+  claim every change in changes.between(old_layout, new_layout) {
+    any finding in result { finding.change == change }
+  }
+
   all = changes.between(old_layout, new_layout)
   leads = search.leads(old_layout, new_layout, all)
   misread = misreadings(old_layout, new_layout)
