@@ -34,8 +34,17 @@ pub fn between(old_layout: Layout, new_layout: Layout) -> List<Mapping> {
   }
 
   outlines = new_layout.branch(root_id) + old_layout.branch(root_id)
-  ids = Set.of((outlines + old_layout.fields + new_layout.fields).map(field => field.id))
-  ids.keys().map(id => Mapping { id, was: side(old_layout, id), now: side(new_layout, id) })
+  ids = distinct_ids(outlines + old_layout.fields + new_layout.fields)
+  ids.map(id => Mapping { id, was: side(old_layout, id), now: side(new_layout, id) })
+}
+
+fn distinct_ids(fields: [Field]) -> List<Id> {
+  claim every field in fields { result.has(field.id) }
+  claim every later in 0..result.size {
+    every earlier in 0..later { result[earlier] != result[later] }
+  }
+
+  Set.of(fields.map(field => field.id)).keys()
 }
 
 // The field as it is now, or as it last was.
