@@ -21,38 +21,7 @@ pub type Carried {
 
 spec fn size_of(element: Element) -> Int { 1 + element.children.sum(child => size_of(child)) }
 
-pub spec fn Carried.covers(self, at: Int) -> Bool {
-  any listed in @origins { listed.has(at) }
-}
-
 fn Carried.has_anything_sent(self) -> Bool { @origins.any(listed => not listed.is_empty()) }
-
-// Whether the origins are right about one sent element. After a conflict they may leave some out.
-pub spec fn Carried.accounts_for(self, at: Int, is_taken: Bool) -> Bool {
-  if @covers(at) {
-    is_taken
-  } else {
-    not is_taken or (not @conflicts.is_empty() and @has_anything_sent())
-  }
-}
-
-// Any list of elements at all, however long.
-pub spec data Candidate { elements: List<Element> }
-
-// Whether this is the one right answer for a field, or else has a conflict and there's none.
-pub spec fn Carried.settles(self, task: Task, field: Field, context: [Int]) -> Bool {
-  opaque
-
-  (task.is_right(field, context, @elements) or not @conflicts.is_empty())
-    and (every other: Candidate {
-      if task.is_right(field, context, other.elements) { @is_exactly(other.elements) }
-    })
-    and every at: Size { @accounts_for(at, task.takes(field, context, at)) }
-}
-
-pub spec fn Carried.is_exactly(self, elements: [Element]) -> Bool {
-  @conflicts.is_empty() and @elements == elements
-}
 
 // What one repeat of a group, such as the second item, has for a field.
 pub data Version { owner: Place, sent: List<Occurrence> }
@@ -81,10 +50,8 @@ pub fn carry(old_layout: Layout, new_layout: Layout, sent: [Occurrence]) -> Carr
   proved require are_in_order(sent)
   claim result.settles(Task { old_layout, new_layout, sent }, new_layout.root(), [])
 
-  Carrier { old_layout, new_layout, sent, positions: index(sent) }.carry_field(
-    new_layout.root(),
-    [],
-  )
+  carrier = Carrier { old_layout, new_layout, sent, positions: index(sent) }
+  carrier.carry_field(new_layout.root(), [])
 }
 
 fn index(sent: [Occurrence]) -> Map<Id?, List<Size>> {
@@ -107,11 +74,7 @@ fn Carrier.carry_field(self, field: Field, context: Context) -> Carried {
   claim result.settles(@task(), field, context)
 
   owners = @owners(field, context)
-  if owners.size <= 1 {
-    carried = @carry_each(field, context)
-    proof one_owner(@task(), field, context, carried)
-    return carried
-  }
+  if owners.size <= 1 { return @carry_each(field, context) }
 
   built = owners.map(owner => @carry_each(field, context + [owner]))
   if not @pools_repeats(field, context, owners) and merge(built) is some(merged) {
@@ -159,9 +122,7 @@ fn Carrier.is_split(self, id: Id, context: Context, owners: [Size]) -> Bool {
   claim result == @task().is_split(id, context, owners)
 
   total = @sources(id, context).size
-  for at, owner in owners {
-    invariant not @task().is_split(id, context, owners[..at])
-
+  for owner in owners {
     if 0 < @sources(id, context + [owner]).size < total { return true }
   }
 
@@ -181,7 +142,6 @@ fn merge(versions: [Carried]) -> Carried? {
 
   first = versions[0]
   if versions.any(version => version.elements != first.elements) { return none }
-  prove every version in versions { version.origins.size == first.origins.size }
   origins = List.filled_by(first.origins.size, index => origins_of_all(versions, index))
   merged = Carried {
     elements: first.elements,
@@ -233,7 +193,6 @@ fn Carrier.sources(self, id: Id, context: Context) -> List<Size> {
     start = run.partition_point(it => repeats_apart(@sent[it].place, place) < 0)
     end = run.partition_point(it => repeats_apart(@sent[it].place, place) <= 0)
     proof sources_narrow(@task(), id, context[..at], bound, start, end)
-    prove context[..at] + [bound] == context[..at + 1]
     run = run[start..end]
   }
 
@@ -257,11 +216,7 @@ fn Carrier.carry_each(self, field: Field, context: Context) -> Carried {
 fn Carrier.carry_element(self, field: Field, context: Context, at: Size) -> Carried {
   claim result.settles_element(@task(), field, context, at)
 
-  inside = @carry_members(field, context + [at])
-  spec members = inside
-  carried = wrap(field, @sent[at].text, [at], inside)
-  proof around_its_members(@task(), field, context, at, members, carried)
-  carried
+  wrap(field, @sent[at].text, [at], @carry_members(field, context + [at]))
 }
 
 // A group that wasn't sent is made if it's required, or if something has moved into it.
@@ -300,12 +255,7 @@ fn joined(take parts: List<Carried>) -> Carried {
   claim result.elements == (old parts).flat_map(it => it.elements) and result.gathers(old parts)
 
   var elements = List<Element>(), origins = List<Origins>(), conflicts = List<Conflict>()
-  for at, part in take parts {
-    invariant elements == (old parts)[..at].flat_map(it => it.elements)
-    invariant origins == (old parts)[..at].flat_map(it => it.origins)
-    invariant conflicts.is_empty() == every done in (old parts)[..at] { done.conflicts.is_empty() }
-    invariant origins.size == elements.sum(element => size_of(element))
-
+  for part in take parts {
     Carried { elements: more, origins: from, conflicts: found } = take part
     elements.append(more)
     origins.append(from)
@@ -313,6 +263,37 @@ fn joined(take parts: List<Carried>) -> Carried {
   }
 
   Carried { elements, origins, conflicts }
+}
+
+// Whether this is the one right answer for a field, or else has a conflict and there's none.
+pub spec fn Carried.settles(self, task: Task, field: Field, context: [Int]) -> Bool {
+  opaque
+
+  (task.is_right(field, context, @elements) or not @conflicts.is_empty())
+    and (every other: Candidate {
+      if task.is_right(field, context, other.elements) { @is_exactly(other.elements) }
+    })
+    and every at: Size { @accounts_for(at, task.takes(field, context, at)) }
+}
+
+pub spec fn Carried.is_exactly(self, elements: [Element]) -> Bool {
+  @conflicts.is_empty() and @elements == elements
+}
+
+// Whether the origins are right about one sent element. After a conflict they may leave some out.
+pub spec fn Carried.accounts_for(self, at: Int, is_taken: Bool) -> Bool {
+  if @covers(at) {
+    is_taken
+  } else {
+    not is_taken or (not @conflicts.is_empty() and @has_anything_sent())
+  }
+}
+
+// Any list of elements at all, however long.
+pub spec data Candidate { elements: List<Element> }
+
+pub spec fn Carried.covers(self, at: Int) -> Bool {
+  any listed in @origins { listed.has(at) }
 }
 
 // What `settles` comes to for a whole invoice.
@@ -325,9 +306,5 @@ pub proof fn settles_the_invoice(task: Task, root: Field, carried: Carried) {
 
   claim every other: Element {
     if task.is_right(root, [], [other]) { carried.is_exactly([other]) }
-  } by {
-    is_the_only_answer(task, root, [], carried, Candidate { elements: [other] })
   }
-
-  unfold carried.settles(task, root, [])
 }

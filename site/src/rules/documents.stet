@@ -100,8 +100,6 @@ pub fn repeats_apart(first: [Step], second: [Step]) -> Int {
   claim (result < 0) == is_earlier(first, second) and (result > 0) == is_earlier(second, first)
 
   for level in 0..min(first.size, second.size) {
-    invariant agree_above(first, second, level)
-
     if first[level].name != second[level].name { return 0 }
     if first[level].number != second[level].number {
       return if first[level].number < second[level].number { -1 } else { 1 }

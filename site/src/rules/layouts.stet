@@ -102,8 +102,6 @@ pub proof fn sits_in_its_group(layout: Layout, field: Field) {
       and group.holds_fields()
       and layout.level(field.id) == layout.level(parent) + 1
   }
-
-  unfold is_tree(layout.fields)
 }
 
 // This is the only way to make a layout.
@@ -144,7 +142,6 @@ fn find_flaw(fields: [Field]) -> Flaw? {
   for at, field in fields {
     invariant every done in fields[..at] { names.has((done.parent, done.name)) }
     invariant every done in fields[..at] { reaches_root(by_id, done.id, max_levels) }
-    invariant are_distinct(fields[..at])
 
     if not is_name(field.name) { return :bad_name(field.name) }
     if find_flaw_above(field, by_id) is some(flaw) { return flaw }
@@ -249,10 +246,6 @@ pub fn Layout.branch(self, id: Id) -> List<Field> {
     every it in @fields {
       if @is_within(it.id, member.id) { inside.has(it) }
     }
-  }
-
-  prove every it in @fields {
-    if it.parent == id { members.has(it) }
   }
 
   [field] + inside

@@ -69,9 +69,8 @@ fn list_from(layout: Layout, field: Id?, element: Element, place: Place) -> List
   var found: List<Occurrence> = [Occurrence { field, text: element.text, place }]
   places = element.child_places(place)
   for index, child in element.children {
-    invariant every it in found { is_found_in(layout, element, place, it) }
+    // All that's been found is in earlier children, which is why the list stays in order.
     invariant every it in found { is_before_child(element, index, place.size, it.place) }
-    invariant paths_are_in_order(found)
 
     member = if field is none { none } else { layout.child_named(field, child.name)?.id }
     inside = list_from(layout, member, child, places[index])

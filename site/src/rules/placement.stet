@@ -10,6 +10,8 @@ pub spec data Task { old_layout: Layout, new_layout: Layout, sent: List<Occurren
 // Whether these are the elements that a field should have, in one part of the new invoice. If
 // several repeats have to share them, each has to find there just what it sent, even if that's
 // nothing.
+//
+// A context is the sent elements that this part stands for, such as the second item.
 pub spec fn Task.is_right(self, field: Field, context: [Int], elements: [Element]) -> Bool {
   opaque
 
@@ -109,8 +111,7 @@ pub spec fn Task.members_take(self, group: Field, context: [Int], at: Int) -> Bo
   any member in @members(group) { @takes(member, context, at) }
 }
 
-// A context is the sent elements that a part of the new invoice stands for, such as the second
-// item. This gives the elements of a field that aren't in another repeat than any of those.
+// The sent elements of a field, leaving out those that are in other repeats than the context's.
 pub spec fn Task.sources(self, id: Id, context: [Int]) -> [Int] {
   opaque
 
@@ -193,15 +194,11 @@ pub proof fn a_value_stays_in_its_repeat(
 
   spec owners = task.owners(price, context)
   spec seen_from = if owners.size <= 1 { context } else { context + [owners[0]] }
-  unfold task.is_right(price, context, elements)
   prove task.is_as_sent(price, seen_from, elements)
-  unfold task.is_as_sent(price, seen_from, elements)
   spec sources = task.sources(price.id, seen_from)
   prove every at in sources { task.is_source(at, price.id, context) } by {
     unfold task.sources(price.id, seen_from)
   }
-
-  prove every index in 0..elements.size { elements[index].text == task.sent[sources[index]].text }
 }
 
 // Two payments don't become one, however alike they are, and wherever their field has moved.
@@ -220,9 +217,7 @@ pub proof fn repeats_are_never_merged(
     elements.size >= task.sources(payment.id, context).size
   }
 
-  unfold task.is_right(payment, context, elements)
   unfold task.pools_repeats(payment, context)
-  prove task.new_layout.is_within(payment.id, payment.id)
   prove owners.size <= 1 or not task.is_pooled(payment, payment, context)
 }
 
@@ -241,6 +236,4 @@ pub proof fn no_repeat_speaks_for_another(
       elements.is_empty()
     }
   }
-
-  unfold task.is_right(street, context, elements)
 }

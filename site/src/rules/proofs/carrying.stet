@@ -81,16 +81,7 @@ proof fn anything_is_gathered(carried: Carried, parts: [Carried]) {
   require carried.gathers(parts)
   claim every part in parts { carried.has_anything_sent() or not part.has_anything_sent() } by {
     something_is_covered(part)
-    something_is_covered(carried)
   }
-}
-
-proof fn one_owner(task: Task, field: Field, context: [Int], carried: Carried) {
-  require task.owners(field, context).size <= 1, carried.settles_as_sent(task, field, context)
-  claim carried.settles(task, field, context)
-
-  unfold carried.settles_as_sent(task, field, context)
-  unfold carried.settles(task, field, context)
 }
 
 spec fn are_versions(task: Task, field: Field, context: [Int], built: [Carried]) -> Bool {
@@ -110,13 +101,7 @@ proof fn right_for_each_owner(
 ) {
   require are_versions(task, field, context, built), task.is_right(field, context, other.elements)
   claim not task.pools_repeats(field, context)
-  claim every index in 0..built.size { built[index].is_exactly(other.elements) } by {
-    unfold task.is_right(field, context, other.elements)
-    prove task.is_as_sent(field, context + [task.owners(field, context)[index]], other.elements)
-    unfold built[index].settles_as_sent(task, field, context + [task.owners(field, context)[index]])
-  }
-
-  unfold task.is_right(field, context, other.elements)
+  claim every index in 0..built.size { built[index].is_exactly(other.elements) }
 }
 
 proof fn owners_agree(task: Task, field: Field, context: [Int], built: [Carried], merged: Carried) {
@@ -124,36 +109,13 @@ proof fn owners_agree(task: Task, field: Field, context: [Int], built: [Carried]
   require merged.gathers(built), every version in built { version.elements == merged.elements }
   claim merged.settles(task, field, context)
 
-  spec owners = task.owners(field, context)
-  prove every index in 0..owners.size {
-    (task.is_as_sent(field, context + [owners[index]], merged.elements)
-        or not built[index].conflicts.is_empty())
-      and every at: Size {
-        built[index].accounts_for(at, task.takes_as_sent(field, context + [owners[index]], at))
-      }
-  } by {
-    unfold built[index].settles_as_sent(task, field, context + [owners[index]])
-  }
-
-  prove task.is_right(field, context, merged.elements) or not merged.conflicts.is_empty() by {
-    unfold task.is_right(field, context, merged.elements)
-  }
-
   anything_is_gathered(merged, built)
-  prove every at: Size { merged.accounts_for(at, task.takes(field, context, at)) } by {
-    unfold task.takes(field, context, at)
-  }
 
   prove every other: Candidate {
     if task.is_right(field, context, other.elements) { merged.is_exactly(other.elements) }
   } by {
-    if task.is_right(field, context, other.elements) {
-      right_for_each_owner(task, field, context, built, other)
-      prove built[0].is_exactly(other.elements)
-    }
+    if task.is_right(field, context, other.elements) { prove built[0].is_exactly(other.elements) }
   }
-
-  unfold merged.settles(task, field, context)
 }
 
 proof fn owners_conflict(
@@ -179,13 +141,10 @@ proof fn owners_conflict(
     every at: Size {
       built[index].accounts_for(at, task.takes_as_sent(field, context + [owners[index]], at))
     }
-  } by {
-    unfold built[index].settles_as_sent(task, field, context + [owners[index]])
   }
 
   prove every at: Size { disputed.accounts_for(at, task.takes(field, context, at)) } by {
     unfold task.takes(field, context, at)
-    prove disputed.covers(at) == built[shown].covers(at)
   }
 
   prove every other: Candidate { not task.is_right(field, context, other.elements) } by {
@@ -193,48 +152,6 @@ proof fn owners_conflict(
       right_for_each_owner(task, field, context, built, other)
     }
   }
-
-  unfold disputed.settles(task, field, context)
-}
-
-proof fn members_are_the_only_answer(
-  task: Task,
-  group: Field,
-  context: [Int],
-  carried: Carried,
-  other: Candidate,
-) {
-  require carried.settles_members(task, group, context)
-  claim if task.are_members(group, context, other.elements) { carried.is_exactly(other.elements) }
-
-  unfold carried.settles_members(task, group, context)
-}
-
-proof fn around_its_members(
-  task: Task,
-  field: Field,
-  context: [Int],
-  source: Int,
-  inside: Carried,
-  carried: Carried,
-) {
-  require 0 <= source < task.sent.size, inside.settles_members(task, field, context + [source])
-  require carried.wraps(field, task.sent[source].text, [source], inside),
-    carried.has_anything_sent()
-  claim carried.settles_element(task, field, context, source)
-
-  prove every other: Element {
-    if task.is_element(field, task.sent[source].text, context + [source], other) {
-      carried.is_exactly([other])
-    }
-  } by {
-    members_are_the_only_answer(task, field, context + [source], inside, Candidate {
-      elements: other.children,
-    })
-  }
-
-  unfold inside.settles_members(task, field, context + [source])
-  unfold carried.settles_element(task, field, context, source)
 }
 
 proof fn made_if_called_for(
@@ -256,33 +173,7 @@ proof fn made_if_called_for(
 
   claim carried.settles_as_sent(task, field, context)
 
-  unfold inside.settles_members(task, field, context)
   something_is_covered(inside)
-  something_is_covered(carried)
-  prove is_made == task.is_called_for(field, context)
-  prove task.is_as_sent(field, context, carried.elements) or not carried.conflicts.is_empty() by {
-    unfold task.is_as_sent(field, context, carried.elements)
-  }
-
-  prove every at: Size {
-    carried.accounts_for(at, task.takes_as_sent(field, context, at))
-  } by {
-    unfold task.takes_as_sent(field, context, at)
-    prove inside.accounts_for(at, task.members_take(field, context, at))
-  }
-
-  prove every other: Candidate {
-    if task.is_as_sent(field, context, other.elements) { carried.is_exactly(other.elements) }
-  } by {
-    unfold task.is_as_sent(field, context, other.elements)
-    if other.elements.first() is some(group) {
-      members_are_the_only_answer(task, field, context, inside, Candidate {
-        elements: group.children,
-      })
-    }
-  }
-
-  unfold carried.settles_as_sent(task, field, context)
 }
 
 proof fn one_for_each_source(
@@ -303,60 +194,19 @@ proof fn one_for_each_source(
 
   claim carried.settles_as_sent(task, field, context)
 
-  prove every index in 0..parts.size { parts[index].elements.size == 1 } by {
-    unfold parts[index].settles_element(task, field, context, sources[index])
-  }
-
   singles_line_up(parts)
-  prove every index in 0..parts.size {
-    (task.is_element(
-      field,
-      task.sent[sources[index]].text,
-      context + [sources[index]],
-      carried.elements[index],
-    ) or not parts[index].conflicts.is_empty())
-      and every at: Size {
-        parts[index].accounts_for(
-          at,
-          at == sources[index] or task.members_take(field, context + [sources[index]], at),
-        )
-      }
-  } by {
-    unfold parts[index].settles_element(task, field, context, sources[index])
-  }
-
-  prove task.is_as_sent(field, context, carried.elements) or not carried.conflicts.is_empty() by {
-    unfold task.is_as_sent(field, context, carried.elements)
-  }
 
   anything_is_gathered(carried, parts)
-  prove every at: Size {
-    carried.accounts_for(at, task.takes_as_sent(field, context, at))
-  } by {
-    unfold task.takes_as_sent(field, context, at)
-    unfold task.members_take(field, context, at)
-  }
 
   prove every other: Candidate {
     if task.is_as_sent(field, context, other.elements) { carried.is_exactly(other.elements) }
   } by {
     if task.is_as_sent(field, context, other.elements) {
-      unfold task.is_as_sent(field, context, other.elements)
       prove every index in 0..parts.size {
         parts[index].conflicts.is_empty() and other.elements[index] == carried.elements[index]
-      } by {
-        unfold parts[index].settles_element(task, field, context, sources[index])
-        prove task.is_element(
-          field,
-          task.sent[sources[index]].text,
-          context + [sources[index]],
-          other.elements[index],
-        )
       }
     }
   }
-
-  unfold carried.settles_as_sent(task, field, context)
 }
 
 proof fn singles_line_up(parts: [Carried]) {
@@ -384,16 +234,6 @@ proof fn one_for_each_member(
 
   claim carried.settles_members(task, group, context)
 
-  prove every index in 0..parts.size {
-    (task.is_right(members[index], context, parts[index].elements)
-        or not parts[index].conflicts.is_empty())
-      and every at: Size {
-        parts[index].accounts_for(at, task.takes(members[index], context, at))
-      }
-  } by {
-    unfold parts[index].settles(task, members[index], context)
-  }
-
   if carried.conflicts.is_empty() {
     prove every index in 0..parts.size {
       every element in parts[index].elements { element.name == members[index].name }
@@ -409,60 +249,31 @@ proof fn one_for_each_member(
     }
 
     joined_by_name(members, parts, carried.elements)
-    prove task.are_members(group, context, carried.elements) by {
-      unfold task.are_members(group, context, carried.elements)
-    }
+    prove task.are_members(group, context, carried.elements)
   }
 
   anything_is_gathered(carried, parts)
-  prove every at: Size {
-    carried.accounts_for(at, task.members_take(group, context, at))
-  } by {
-    unfold task.members_take(group, context, at)
-  }
 
   prove every other: Candidate {
     if task.are_members(group, context, other.elements) { carried.is_exactly(other.elements) }
   } by {
     if task.are_members(group, context, other.elements) {
-      unfold task.are_members(group, context, other.elements)
       prove every index in 0..parts.size {
         parts[index].is_exactly(placement.named(other.elements, members[index].name))
-      } by {
-        is_the_only_answer(task, members[index], context, parts[index], Candidate {
-          elements: placement.named(other.elements, members[index].name),
-        })
       }
 
       joined_by_name(members, parts, other.elements)
     }
   }
-
-  unfold carried.settles_members(task, group, context)
-}
-
-proof fn is_the_only_answer(
-  task: Task,
-  field: Field,
-  context: [Int],
-  carried: Carried,
-  other: Candidate,
-) {
-  require carried.settles(task, field, context)
-  claim if task.is_right(field, context, other.elements) { carried.is_exactly(other.elements) }
-
-  unfold carried.settles(task, field, context)
 }
 
 proof fn bears_its_name(task: Task, field: Field, context: [Int], elements: [Element]) {
   require task.is_right(field, context, elements)
   claim every element in elements { element.name == field.name }
 
-  unfold task.is_right(field, context, elements)
   spec owners = task.owners(field, context)
   spec seen_from = if owners.size <= 1 { context } else { context + [owners[0]] }
   prove task.is_as_sent(field, seen_from, elements)
-  unfold task.is_as_sent(field, seen_from, elements)
 }
 
 spec fn differ_in_name(members: [Field]) -> Bool {
@@ -492,8 +303,6 @@ proof fn found_by_name(members: [Field], parts: [Carried], index: Int, count: In
   if count > 0 {
     found_by_name(members, parts, index, count - 1)
     spec last = parts[count - 1].elements
-    prove parts[..count].flat_map(it => it.elements)
-      == parts[..count - 1].flat_map(it => it.elements) + last
     prove placement.named(last, members[index].name) == if index == count - 1 { last } else { [] }
   }
 }

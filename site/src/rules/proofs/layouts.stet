@@ -24,8 +24,6 @@ proof fn depth_is_settled(fields: [Field], by_id: Map<Id, Field>, id: Id, levels
   decreases levels
   claim depth(fields, id, most) == depth(fields, id, levels)
 
-  prove fields.first_where(field => field.id == id) == by_id.get(id)
-
   if id != root_id and by_id.get(id)?.parent is some(parent) {
     depth_is_settled(fields, by_id, parent, levels - 1, most - 1)
   }
@@ -37,13 +35,10 @@ proof fn rooted_fields_are_a_tree(fields: [Field], by_id: Map<Id, Field>) {
   claim is_tree(fields)
 
   prove every field in fields { field.id == root_id or has_group(fields, field) } by {
-    prove fields.first_where(it => it.id == field.id) == field
     if field.id != root_id and field.parent is some(parent) {
       depth_is_settled(fields, by_id, parent, max_levels - 1, max_levels)
     }
   }
-
-  unfold is_tree(fields)
 }
 
 // To be within a field is to be that field, or to be within one of its members.
@@ -60,8 +55,6 @@ proof fn split_at_members(layout: Layout, id: Id, top: Id) {
   claim splits_at(layout, id, top)
 
   if layout.get(id) is some(field) {
-    sits_in_its_group(layout, field)
-    prove layout.is_within(field.id, field.id)
     if field.parent is some(parent) { split_at_members(layout, parent, top) }
   }
 }

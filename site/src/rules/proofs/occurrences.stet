@@ -60,13 +60,6 @@ proof fn child_comes_next(
 
   prove every earlier in found {
     every later in inside { in_order(earlier.place, later.place) }
-  } by {
-    if have_same_names(earlier.place, later.place) {
-      prove documents.agree_above(earlier.place, later.place, place.size)
-      prove earlier.place[place.size].number < later.place[place.size].number
-    }
-
-    unfold in_order(earlier.place, later.place)
   }
 }
 

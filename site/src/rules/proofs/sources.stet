@@ -13,7 +13,6 @@ proof fn sources_at_first(task: Task, positions: Map<Id?, List<Size>>, id: Id, c
   claim task.sources(id, context[..0]) == (positions.get(id) else [])
   claim positions.has(id) or task.sources(id, context).is_empty()
 
-  unfold is_index(task.sent, positions)
   unfold task.sources(id, context[..0])
   unfold task.sources(id, context)
 }
@@ -31,9 +30,7 @@ proof fn sources_are_partitioned(task: Task, id: Id, context: [Int], place: [doc
     }
   } by {
     unfold task.sources(id, context)
-    prove run[earlier] < run[later]
     earlier_is_an_order(task.sent[run[earlier]].place, task.sent[run[later]].place, place)
-    earlier_is_an_order(place, task.sent[run[earlier]].place, task.sent[run[later]].place)
   }
 }
 
@@ -58,9 +55,7 @@ proof fn sources_narrow(task: Task, id: Id, context: [Int], bound: Int, start: I
   unfold task.sources(id, context)
   unfold task.sources(id, context + [bound])
   filters_in_turn(task, id, context, bound, range_list(0, task.sent.size))
-  prove task.sources(id, context + [bound]) == run.filter(at => task.go_together(at, bound))
   if start <= end {
-    prove run == run[..start] + run[start..end] + run[end..]
     filter_none(run[..start], at => task.go_together(at, bound))
     filter_all(run[start..end], at => task.go_together(at, bound))
     filter_none(run[end..], at => task.go_together(at, bound))
@@ -73,8 +68,5 @@ proof fn filters_in_turn(task: Task, id: Id, context: [Int], bound: Int, all: [I
 
   if all.last() is some(last) {
     filters_in_turn(task, id, context, bound, all[..all.size - 1])
-    prove all == all[..all.size - 1] + [last]
-    prove task.is_source(last, id, context + [bound])
-      == (task.is_source(last, id, context) and task.go_together(last, bound))
   }
 }
