@@ -1,6 +1,7 @@
-import ./documents { place_text }
+import ./documents { is_within, place_text, repeats_apart }
 import ./examples { Way }
 import ./made_up
+import ./random_invoices
 import ./random_layouts
 import ./sketches { document, id_of, sketch, with_format }
 
@@ -132,6 +133,20 @@ test "a field keeps its values in order, unless what repeats around it has chang
   for field in old_layout.fields {
     if repeats_around(old_layout, field.id) == repeats_around(new_layout, field.id) {
       expect values_of(ledger.kept, field.id) == values_of(ledger.sent, field.id)
+    }
+  }
+}
+
+// The ledger's own check can't tell equal values apart, and the page shows where each one went.
+test "the ledger traces each value to the repeat that it came from" (seed: u32) {
+  (old_layout, new_layout) = random_layouts.revision(seed, 3)
+  invoice = random_invoices.invoice(old_layout, seed)
+  :converted(_, ledger) = convert(old_layout, new_layout, invoice).outcome else return
+  origins = ledger.origins.map(listed => listed.map(at => ledger.sent[at].place))
+  for outer, group in ledger.kept {
+    for inner, element in ledger.kept {
+      if origins[outer].is_empty() or not is_within(element.place, group.place) { continue }
+      expect origins[inner].all(own => origins[outer].any(it => repeats_apart(own, it) == 0))
     }
   }
 }

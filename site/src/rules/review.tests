@@ -4,6 +4,7 @@ import ./random_invoices
 import ./random_layouts
 import ./sketches { sketch, with_format }
 import ./validation
+import ./xml_reading
 
 fn Finding.summary(self) -> Text {
   ways = @examples.map(it => " {it.way().name}").join("")
@@ -125,6 +126,22 @@ test "a draft is never called better than made-up invoices show it to be" (seed:
 
     if conversion.convert(old_layout, new_layout, invoice).outcome is :stopped(_) {
       expect verdicts.any(it => it is :stuck | :misread)
+    }
+  }
+}
+
+test "what's said beneath an example is true of the text that's shown" (seed: u32) {
+  (old_layout, new_layout) = random_layouts.revision(seed, 1 + seed % 5)
+  for finding in findings(old_layout, new_layout) {
+    for example in finding.examples {
+      shown = xml_reading.read(example.listing.text)
+      expect validation.problems(new_layout, shown).has(example.reasons.rejection)
+      outcome = conversion.convert(old_layout, new_layout, shown).outcome
+      if example.reasons.trouble is some(trouble) {
+        expect outcome is :stopped(troubles) and troubles.has(trouble)
+      } else {
+        expect (outcome is :converted(_, _)) == (example.reasons.other_troubles == 0)
+      }
     }
   }
 }
