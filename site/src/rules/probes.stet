@@ -94,11 +94,13 @@ fn hosts_of(old_layout: Layout, new_layout: Layout, id: Id) -> List<Id> {
   Set.of(hosts.filter(it => it != id and old_layout.has(it))).keys()
 }
 
-// The options that have joined the either-or group that the field was in.
+// The options that have joined the either-or group that the field was in, and all that they hold.
 fn successors_of(old_layout: Layout, new_layout: Layout, id: Id) -> List<Field> {
   was = old_layout.get(id) else return []
   if not old_layout.is_option(was) { return [] }
-  new_layout.children(was.parent).filter(it => old_layout.get(it.id)?.parent != it.parent)
+  new_layout.children(was.parent)
+    .filter(it => old_layout.get(it.id)?.parent != it.parent)
+    .flat_map(option => new_layout.branch(option.id))
 }
 
 // The options that can be chosen in place of the field, or of a group around it.

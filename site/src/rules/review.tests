@@ -104,6 +104,8 @@ test "a move into an option that has left its group is tried without that option
 test "a removed option isn't excused by one that only sometimes takes its place" {
   expect judged(`i { p | { a b { } } q | { x y } }`, `i { p | { a x } q | { y } }`)
     == ["x: stuck several_options", "b: stuck missing"]
+  expect judged(`i { p | { a b { } } q | { x y } }`, `i { p | { a box { x } } q | { y } }`)
+    .has("b: stuck missing")
 }
 
 // Tries the review against invoices that its own search knows nothing of.
