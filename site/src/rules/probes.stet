@@ -67,12 +67,14 @@ fn wishes_for(old_layout: Layout, new_layout: Layout, change: Change) -> List<Wi
 fn ids(fields: [Field]) -> List<Id> { fields.map(field => field.id) }
 
 // A few of the fields in a group stand for them all: a value, which could be left with no place, a
-// value that has been removed, and the first that can make two repeats differ.
+// value that has been removed, and the first that can make two repeats differ, before and after.
 fn samples_of(old_layout: Layout, new_layout: Layout, id: Id) -> List<Id> {
   inside = old_layout.branch(id).filter(it => it.id != id)
   values = ids(inside.filter(it => not it.holds_fields()))
   varying = ids(inside.filter(it => it.repeats or not old_layout.demands(it)))
-  first_few(values) + first_few(values.filter(it => not new_layout.has(it))) + first_few(varying)
+  removed = values.filter(it => not new_layout.has(it))
+  staying = varying.filter(it => new_layout.has(it))
+  Set.of(first_few(values) + first_few(removed) + first_few(varying) + first_few(staying)).keys()
 }
 
 fn first_few(all: [Id]) -> List<Id> { all[..min(all.size, 3)] }

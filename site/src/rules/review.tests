@@ -108,6 +108,11 @@ test "a removed option isn't excused by one that only sometimes takes its place"
     .has("b: stuck missing")
 }
 
+test "a lifted group's repeats can still differ when its first few fields are removed" {
+  before = `i { item+ { to | { a | { b c d } e+ { } } } }`
+  expect judged(before, `i { item+ { } to | { e+ { } } }`).any(it => it.starts_with("to: stuck"))
+}
+
 // Tries the review against invoices that its own search knows nothing of.
 test "a draft is never called better than made-up invoices show it to be" (seed: u32) {
   set_time_limit(120s)
