@@ -40,6 +40,15 @@ test "addresses that differ stop the conversion, and so does an item that has no
   expect outcome(per_item, lifted, one).troubles() == [" or B"]
 }
 
+test "an item that has none still counts when the addresses were in repeats inside the items" {
+  (in_lots, single) = (`i { item+ { sku lot* { to } } }`, `i { item+ { sku lot* { } } to? }`)
+  one = `i { item { sku:1 lot { to:A } } item { sku:2 } }`
+  expect outcome(in_lots, single, one).troubles() == ["A or "]
+  both = `i { item { sku:1 lot { to:A } lot { to:A } } item { sku:2 lot { to:A } } }`
+  expect outcome(in_lots, single, both)
+    .gives(`i { item { sku:1 lot lot } item { sku:2 lot } to:A }`)
+}
+
 test "a lifted field that repeats takes every value" {
   two = `i { item { sku:1 to { street:A } } item { sku:2 to { street:B } } }`
   expect outcome(per_item, `i { item+ { sku } to* { street } }`, two)
