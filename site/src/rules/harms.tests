@@ -3,6 +3,7 @@
 // built on.
 import ./conversion
 import ./documents { Element }
+import ./editing
 import ./layouts { Field, Id, Layout }
 import ./random_invoices
 import ./random_layouts
@@ -54,11 +55,12 @@ fn mixes_repeats(sent: Part, kept: Part, group: Field) -> Bool {
 fn speaks_for_others(sent: Part, kept: Part, field: Field) -> Bool {
   if field.holds_fields() or not kept.layout.has(field.id) { return false }
   if kept.layout.lineage(field.id).any(it => it.repeats) { return false }
-  group = repeats_around(sent.layout, field.id).first() else return false
   values = kept.all(field.id).map(it => it.text)
-  sent.all(group).any(repeat => {
-    Part { layout: sent.layout, id: group, element: repeat }.all(field.id).map(it => it.text)
-      != values
+  repeats_around(sent.layout, field.id).any(group => {
+    sent.all(group).any(repeat => {
+      own = Part { layout: sent.layout, id: group, element: repeat }.all(field.id)
+      Set.of(own.map(it => it.text)).keys() != values
+    })
   })
 }
 
@@ -78,6 +80,10 @@ fn loses_a_repeat(sent: Part, kept: Part, field: Field) -> Bool {
 
 fn harms(seed: Int) -> List<Text> {
   (old_layout, new_layout) = random_layouts.revision(seed, 1 + seed % 6)
+  harms_between(old_layout, new_layout, seed)
+}
+
+fn harms_between(old_layout: Layout, new_layout: Layout, seed: Int) -> List<Text> {
   var found = List<Text>()
   for turn in 0..8 {
     invoice = random_invoices.invoice(old_layout, seed * 8 + turn)
@@ -102,6 +108,19 @@ test "no conversion mixes up repeats, lets one speak for another, or loses one" 
 test "nor does any conversion of a thousand more drafts" {
   set_time_limit(120s)
   for seed in 0..1000 { expect (seed, harms(seed)) == (seed, []) }
+}
+
+// A random draft seldom lifts a field out of several repeating groups at once.
+test "nor does lifting any one value to the top of a layout" {
+  set_time_limit(120s)
+  for seed in 0..300 {
+    (layout, _) = random_layouts.revision(seed, 0)
+    for field in layout.fields.filter(it => not it.holds_fields()) {
+      lifted = Field { ..field, name: "lifted", is_required: false, repeats: false }
+      draft = editing.move(layout, lifted, layouts.root_id, none)
+      expect (seed, harms_between(layout, draft, seed)) == (seed, [])
+    }
+  }
 }
 
 test "a draft that renames and loosens every field converts every invoice" (seed: u32) {

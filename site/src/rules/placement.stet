@@ -221,18 +221,22 @@ pub proof fn repeats_are_never_merged(
   prove owners.size <= 1 or not task.is_pooled(payment, payment, context)
 }
 
-// Where items come to share a street, an item that sent none doesn't get another's.
+// Where items come to share a street, an item that sent none doesn't get another's, however deep in
+// the items the street was.
 pub proof fn no_repeat_speaks_for_another(
   task: Task,
   street: Field,
+  item: Field,
   context: [Int],
   elements: [Element],
 ) {
-  require task.is_right(street, context, elements), not street.holds_fields()
+  require task.is_right(street, context, elements), not street.holds_fields(), not street.repeats
+  require task.old_layout.fields.has(item), item.repeats
+  require task.old_layout.is_within(street.id, item.id), street.id != item.id
 
-  spec owners = task.owners(street, context)
-  claim every item in owners {
-    if owners.size > 1 and task.sources(street.id, context + [item]).is_empty() {
+  spec items = task.sources(item.id, context)
+  claim every one in items {
+    if items.size > 1 and task.sources(street.id, context + [one]).is_empty() {
       elements.is_empty()
     }
   }
