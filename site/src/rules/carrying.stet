@@ -162,12 +162,30 @@ fn origins_of_all(versions: [Carried], index: Size) -> Origins {
   Set.of(versions.flat_map(version => version.origins[index])).keys()
 }
 
-// The repeats of the nearest group that repeated around the field in the old layout.
+// The repeats that the field was in, in the old layout, and that have to agree on it.
 fn Carrier.owners(self, field: Field, context: Context) -> List<Size> {
   claim result == @task().owners(field, context)
 
-  if field.repeats { return [] }
-  @sources(repeating_around(@old_layout, field.id) else return [], context)
+  if field.repeats { [] } else { @owners_around(field.id, field.id, context) }
+}
+
+fn Carrier.owners_around(self, id: Id, inner: Id, context: Context) -> List<Size> {
+  claim result == @task().owners_around(id, inner, context)
+
+  group = repeating_around(@old_layout, inner) else return []
+  farther = @owners_around(id, group, context)
+  if @is_uneven(id, context, farther) { farther } else { @sources(group, context) }
+}
+
+fn Carrier.is_uneven(self, id: Id, context: Context, owners: [Size]) -> Bool {
+  claim result == @task().is_uneven(id, context, owners)
+
+  if owners.size <= 1 or @sources(id, context).is_empty() { return false }
+  for owner in owners {
+    if @sources(id, context + [owner]).is_empty() { return true }
+  }
+
+  false
 }
 
 fn repeating_around(layout: Layout, id: Id) -> Id? {

@@ -4,6 +4,8 @@ import ./documents { Element, is_earlier }
 import ./layouts { Field, Id, Layout, max_levels }
 import ./occurrences { Occurrence }
 
+part proofs/placement
+
 // `sent` lists the elements of the old invoice, and a position is an index into it.
 pub spec data Task { old_layout: Layout, new_layout: Layout, sent: List<Occurrence> }
 
@@ -134,6 +136,9 @@ pub spec fn Task.go_together(self, first: Int, second: Int) -> Bool {
 // The nearest group that repeats around a field.
 pub spec fn repeating_group(layout: Layout, id: Id) -> Id? {
   decreases layout.level(id)
+  claim if result is some(group) {
+    any it in layout.fields { it.id == group and layout.level(group) < layout.level(id) }
+  }
 
   field = try layout.get(id)
   proof layouts.sits_in_its_group(layout, field)
@@ -144,9 +149,24 @@ pub spec fn repeating_group(layout: Layout, id: Id) -> Id? {
 
 // The repeats that each had room for their own of a field, and now have to share one.
 pub spec fn Task.owners(self, field: Field, context: [Int]) -> [Int] {
-  if field.repeats { return [] }
-  group = repeating_group(@old_layout, field.id) else return []
-  @sources(group, context)
+  if field.repeats { [] } else { @owners_around(field.id, field.id, context) }
+}
+
+// They're the nearest repeats around `inner`, unless some farther out have none of the field while
+// others do. An item with no lots has no address, though there's no lot there to say so.
+pub spec fn Task.owners_around(self, id: Id, inner: Id, context: [Int]) -> [Int] {
+  decreases @old_layout.level(inner)
+
+  group = repeating_group(@old_layout, inner) else return []
+  farther = @owners_around(id, group, context)
+  if @is_uneven(id, context, farther) { farther } else { @sources(group, context) }
+}
+
+// Whether a field was sent, but not by each of several owners.
+pub spec fn Task.is_uneven(self, id: Id, context: [Int], owners: [Int]) -> Bool {
+  owners.size > 1
+    and not @sources(id, context).is_empty()
+    and any owner in owners { @sources(id, context + [owner]).is_empty() }
 }
 
 // Whether several owners each bring their own of something that repeats, such as payments. What
@@ -240,4 +260,10 @@ pub proof fn no_repeat_speaks_for_another(
       elements.is_empty()
     }
   }
+
+  if task.is_uneven(street.id, context, items) {
+    uneven_repeats_are_asked(task, street.id, street.id, item, context)
+  }
+
+  none_stays_none(task, street.id, context, task.owners(street, context))
 }
