@@ -94,6 +94,16 @@ test "nor when they move into a group that's lifted out of them, or out of their
     == ["5 or 5"]
 }
 
+test "nor when their group is removed or replaced, so that nothing says how many there were" {
+  twice = `i { pay { sum:5 } pay { sum:5 } }`
+  for draft in [`i { sum }`, `i { part+ { sum } }`, `i { pay=other+ { sum } }`] {
+    expect outcome(`i { pay+ { sum } }`, draft, twice).troubles() == ["5 or 5"]
+  }
+
+  expect outcome(`i { pay+ { sum } }`, `i { sum+ }`, twice).gives(`i { sum:5 sum:5 }`)
+  expect outcome(`i { pay+ { sum } }`, `i { sum }`, `i { pay { sum:5 } }`).gives(`i { sum:5 }`)
+}
+
 test "a lifted address may still have lines that repeat, and take in what all the items share" {
   invoice = `i { tag:x tag:y item { to { line:A line:A } } item { to { line:A line:A } } }`
   expect outcome(`i { tag* item+ { to { line+ } } }`, `i { item+ { } to { line+ tag* } }`, invoice)
