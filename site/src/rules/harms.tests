@@ -64,9 +64,12 @@ fn speaks_for_others(sent: Part, kept: Part, field: Field) -> Bool {
   })
 }
 
-// Two equal payments are two. Only the lines of an address that's merged as a whole may be fewer.
+// Two equal payments are two, and so are their sums if the payments' own tags have gone. Only the
+// lines of an address that's merged as a whole may be fewer.
 fn loses_a_repeat(sent: Part, kept: Part, field: Field) -> Bool {
-  if not field.repeats or field.holds_fields() { return false }
+  is_all_that_is_left =
+    repeats_around(sent.layout, field.id).first() is some(group) and not kept.layout.has(group)
+  if field.holds_fields() or not (field.repeats or is_all_that_is_left) { return false }
   holders = kept.layout.lineage(field.id).filter(it => {
     it.id != field.id and is_inside(sent.layout, field.id, it.id)
   })
@@ -118,6 +121,17 @@ test "nor does lifting any one value to the top of a layout" {
     for field in layout.fields.filter(it => not it.holds_fields()) {
       lifted = Field { ..field, name: "lifted", is_required: false, repeats: false }
       draft = editing.move(layout, lifted, layouts.root_id, none)
+      expect (seed, harms_between(layout, draft, seed)) == (seed, [])
+    }
+  }
+}
+
+test "nor does putting a new group in the place of any one" {
+  set_time_limit(120s)
+  for seed in 0..100 {
+    (layout, _) = random_layouts.revision(seed, 0)
+    for group in layout.fields.filter(it => it.holds_fields() and it.parent is not none) {
+      draft = random_layouts.with_group_replaced(layout, group.id)
       expect (seed, harms_between(layout, draft, seed)) == (seed, [])
     }
   }

@@ -221,14 +221,18 @@ pub proof fn a_value_stays_in_its_repeat(
   }
 }
 
-// Two payments don't become one, however alike they are, and wherever their field has moved.
+// Two payments don't become one, however alike they are, and wherever their field has moved. Nor do
+// the sums that are all that's left of them, once their group has been removed.
 pub proof fn repeats_are_never_merged(
   task: Task,
   payment: Field,
   context: [Int],
   elements: [Element],
 ) {
-  require task.new_layout.fields.has(payment), task.old_layout.get(payment.id)?.repeats == true
+  require task.new_layout.fields.has(payment)
+  require task.old_layout.get(payment.id)?.repeats == true
+    or (repeating_group(task.old_layout, payment.id) is some(group)
+      and not task.new_layout.has(group))
   require task.is_right(payment, context, elements)
 
   spec owners = task.owners(payment, context)

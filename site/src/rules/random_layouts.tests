@@ -41,6 +41,15 @@ pub fn revision(seed: Int, edit_count: Int) -> (Layout, Layout) {
   (layout, draft)
 }
 
+// Removes a group, and moves its fields into a new one that's just like it.
+pub fn with_group_replaced(layout: Layout, id: Id) -> Layout {
+  Layout.from_fields(layout.fields.map(field => Field {
+    ..field,
+    id: if field.id == id { id + 1000 } else { field.id },
+    parent: if field.parent == id { id + 1000 } else { field.parent },
+  }))
+}
+
 pub fn pick<T: Copy>(edit rng: Rng, items: [T]) -> T {
   rng.choice(items) else panic("nothing to pick")
 }
