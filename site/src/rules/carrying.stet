@@ -110,9 +110,10 @@ fn Carrier.pools_repeats(self, field: Field, context: Context, owners: [Size]) -
     was = @old_layout.get(inner.id) else continue
     prove held.has(inner.id) == @old_layout.is_within(inner.id, field.id)
     is_own_part = inner.id != field.id and held.has(inner.id)
-    if (was.repeats or inner.repeats) and not is_own_part and @is_split(inner.id, context, owners) {
-      return true
-    }
+    has_lost_its_group =
+      repeating_around(@old_layout, inner.id) is some(group) and not @new_layout.has(group)
+    is_counted = was.repeats or inner.repeats or has_lost_its_group
+    if is_counted and not is_own_part and @is_split(inner.id, context, owners) { return true }
   }
 
   false

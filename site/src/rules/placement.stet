@@ -170,7 +170,8 @@ pub spec fn Task.is_uneven(self, id: Id, context: [Int], owners: [Int]) -> Bool 
 }
 
 // Whether several owners each bring their own of something that repeats, such as payments. What
-// repeated inside the field all along doesn't count.
+// repeated inside the field all along doesn't count. What was in a repeating group that has been
+// removed does, since nothing else is left to say how many there were.
 pub spec fn Task.pools_repeats(self, field: Field, context: [Int]) -> Bool {
   opaque
 
@@ -182,7 +183,9 @@ pub spec fn Task.pools_repeats(self, field: Field, context: [Int]) -> Bool {
 pub spec fn Task.is_pooled(self, inner: Field, field: Field, context: [Int]) -> Bool {
   was = @old_layout.get(inner.id) else return false
   is_own_part = inner.id != field.id and @old_layout.is_within(inner.id, field.id)
-  (was.repeats or inner.repeats)
+  has_lost_its_group =
+    repeating_group(@old_layout, inner.id) is some(group) and not @new_layout.has(group)
+  (was.repeats or inner.repeats or has_lost_its_group)
     and not is_own_part
     and @is_split(inner.id, context, @owners(field, context))
 }
