@@ -129,6 +129,24 @@ test "a required group is made, but never a value" {
   expect outcome(`i { }`, `i { tax { rate } }`, `i { }`).troubles() == ["unmet at i/tax"]
 }
 
+test "a tag that says something by being there is neither dropped nor made up" {
+  (paying, cash) = (`i { pay | { cash { change? } card { brand? } } }`, `i { pay { cash } }`)
+  expect outcome(paying, `i { pay { card { brand? } } }`, cash) is :stopped(_)
+  expect outcome(paying, `i { pay { change? brand? } }`, cash) is :stopped(_)
+  expect outcome(paying, `i { pay { cash { change? } card { brand? } } }`, cash) is :stopped(_)
+  expect outcome(`i { gift? { } }`, `i { }`, `i { gift }`) is :stopped(_)
+  expect outcome(`i { gift? { } }`, `i { gift { } }`, `i { }`) is :stopped(_)
+}
+
+test "but an option can go if what it holds speaks for it, and so can a mere wrapper" {
+  expect outcome(
+    `i { pay | { cash { change? } } }`,
+    `i { change? }`,
+    `i { pay { cash { change:2 } } }`,
+  ).gives(`i { change:2 }`)
+  expect outcome(`i { contact? { email? } }`, `i { email? }`, `i { contact }`).gives(`i { }`)
+}
+
 test "a value that no longer fits isn't cut short" {
   shorter = with_format(sketch(`i { name }`), "name", :text(2))
   expect convert(sketch(`i { name }`), shorter, document(`i { name:Ana }`)).outcome.troubles()
