@@ -81,6 +81,16 @@ fn loses_a_repeat(sent: Part, kept: Part, field: Field) -> Bool {
   not may_be_merged and kept.all(field.id).size < sent.all(field.id).size
 }
 
+// A chosen option, or a tag that can hold nothing, is a fact about the sale. It may not vanish with
+// no trace in the converted invoice, or turn up there with no source.
+fn changes_a_fact(sent: Part, kept: Part, group: Field) -> Bool {
+  if not sent.layout.is_option(group) and sent.layout.branch(group.id).size > 1 { return false }
+  leaves_no_trace = sent.layout.branch(group.id).all(it => kept.all(it.id).is_empty())
+  has_no_source = kept.layout.branch(group.id).all(it => sent.all(it.id).is_empty())
+  (leaves_no_trace and not sent.all(group.id).is_empty())
+    or (has_no_source and not kept.all(group.id).is_empty())
+}
+
 fn harms(seed: Int) -> List<Text> {
   (old_layout, new_layout) = random_layouts.revision(seed, 1 + seed % 6)
   harms_between(old_layout, new_layout, seed)
@@ -98,15 +108,14 @@ fn harms_between(old_layout: Layout, new_layout: Layout, seed: Int) -> List<Text
       if field.repeats and mixes_repeats(sent, kept, field) { found.push("{field.id} is mixed up") }
       if speaks_for_others(sent, kept, field) { found.push("{field.id} speaks for others") }
       if loses_a_repeat(sent, kept, field) { found.push("{field.id} has lost a repeat") }
+      if changes_a_fact(sent, kept, field) { found.push("{field.id} has come or gone") }
     }
   }
 
   found
 }
 
-test "no conversion mixes up repeats, lets one speak for another, or loses one" (seed: u32) {
-  expect harms(seed) == []
-}
+test "no conversion does any of those harms" (seed: u32) { expect harms(seed) == [] }
 
 test "nor does any conversion of a thousand more drafts" {
   set_time_limit(120s)
