@@ -238,14 +238,16 @@ fn Carrier.carry_element(self, field: Field, context: Context, at: Size) -> Carr
   wrap(field, @sent[at].text, [at], @carry_members(field, context + [at]))
 }
 
-// A group that wasn't sent is made if it's required, or if something has moved into it.
+// A group that wasn't sent is made if it's required, or if something has moved into it. To make a
+// flag only because it's required would say something that the customer didn't.
 fn Carrier.make_group(self, field: Field, context: Context) -> Carried {
   proved require @task().sources(field.id, context).is_empty() and field.holds_fields()
   claim result.settles_as_sent(@task(), field, context)
 
   inside = @carry_members(field, context)
   spec members = inside
-  is_made = @new_layout.demands(field) or inside.has_anything_sent()
+  is_made =
+    (@new_layout.demands(field) and not @old_layout.is_flag(field.id)) or inside.has_anything_sent()
   carried = if is_made { wrap(field, "", [], inside) } else { Carried {} }
   proof made_if_called_for(@task(), field, context, members, carried)
   carried

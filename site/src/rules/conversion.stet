@@ -23,8 +23,8 @@ pub type Outcome =
 // `made_groups` are those that the new layout called for, though they weren't sent.
 pub data Conversion { outcome: Outcome, made_groups: List<Id> = [] }
 
-// Whether an invoice is valid under the new layout, and has each value that was sent where it
-// belongs.
+// Whether an invoice is valid under the new layout, and has each value and bare flag that was sent
+// where it belongs.
 pub spec fn is_conversion(
   old_layout: Layout,
   new_layout: Layout,
@@ -34,7 +34,9 @@ pub spec fn is_conversion(
   task = Task { old_layout, new_layout, sent: occurrences.list(old_layout, document) }
   is_valid(new_layout, converted)
     and task.is_right(new_layout.root(), [], [converted])
-    and every at, sent in task.sent { task.takes(new_layout.root(), [], at) or not sent.is_value() }
+    and every at, sent in task.sent {
+      task.takes(new_layout.root(), [], at) or not sent.needs_a_place()
+    }
 }
 
 pub fn convert(old_layout: Layout, new_layout: Layout, document: Element) -> Conversion {
@@ -109,7 +111,7 @@ fn Rebuilt.new(sent: [Occurrence], kept: [Occurrence], origins: [Origins]) -> Re
   rebuilt
 }
 
-// The values that have no place, apart from those that a conflict already reports.
+// The values and flags that have no place, apart from those that a conflict already reports.
 fn Rebuilt.left_out(self, conflicts: [Conflict]) -> List<Trouble> {
   claim if conflicts.is_empty() {
     result.is_empty() == ledgers.has_every_value(@sent, @origins)

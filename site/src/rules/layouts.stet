@@ -268,3 +268,10 @@ pub fn Layout.is_option(self, field: Field) -> Bool {
 
 // Whether the field has to be there whenever its parent is.
 pub fn Layout.demands(self, field: Field) -> Bool { field.is_required and not @is_option(field) }
+
+// Whether a group says something just by being sent. It's an option, as in <cash/>, or it has no
+// fields, as in <gift/>.
+pub fn Layout.is_flag(self, id: Id) -> Bool {
+  field = @get(id) else return false
+  field.holds_fields() and (@is_option(field) or @children(id).is_empty())
+}

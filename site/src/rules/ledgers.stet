@@ -9,9 +9,9 @@ pub type Ledger {
   pub readonly origins: List<Origins>,
 }
   claim @origins.size == @kept.size
-  // No value is dropped.
+  // No value or bare flag is dropped.
   claim every position in 0..@sent.size {
-    if @sent[position].is_value() {
+    if @sent[position].needs_a_place() {
       any origins in @origins { origins.has(position) }
     }
   }
@@ -67,17 +67,17 @@ pub fn Ledger.of(
 
 pub spec fn has_every_value(sent: [Occurrence], origins: [Origins]) -> Bool {
   every position in 0..sent.size {
-    if sent[position].is_value() {
+    if sent[position].needs_a_place() {
       any listed in origins { listed.has(position) }
     }
   }
 }
 
-// Returns the values that nothing stands for.
+// Returns the values and bare flags that nothing stands for.
 pub fn unaccounted(sent: [Occurrence], origins: [Origins]) -> List<Occurrence> {
   claim result.is_empty() == has_every_value(sent, origins)
   claim every position in 0..sent.size {
-    if sent[position].is_value() {
+    if sent[position].needs_a_place() {
       result.has(sent[position]) or any listed in origins { listed.has(position) }
     }
   }
@@ -85,7 +85,7 @@ pub fn unaccounted(sent: [Occurrence], origins: [Origins]) -> List<Occurrence> {
   used = Set.of(origins.flat_map(it => it))
   var left = List<Occurrence>()
   for position, occurrence in sent {
-    if occurrence.is_value() and not used.has(position) { left.push(occurrence) }
+    if occurrence.needs_a_place() and not used.has(position) { left.push(occurrence) }
   }
 
   left

@@ -4,10 +4,13 @@ import ./layouts { Id, Layout }
 
 part proofs/occurrences
 
-// `field` is none for an element that the layout doesn't know.
-pub data Occurrence { field: Id?, text: Text, place: Place }
+// `field` is none for an element that the layout doesn't know. A bare flag has nothing in it that
+// would still show that it was sent.
+pub data Occurrence { field: Id?, text: Text, place: Place, is_bare_flag: Bool }
 
 pub fn Occurrence.is_value(self) -> Bool { not @text.is_empty() }
+
+pub fn Occurrence.needs_a_place(self) -> Bool { @is_value() or @is_bare_flag }
 
 // The text of every element, in the order that they're written.
 pub spec fn texts(element: Element) -> [Text] {
@@ -66,7 +69,8 @@ fn list_from(layout: Layout, field: Id?, element: Element, place: Place) -> List
   claim every it in result { is_found_in(layout, element, place, it) }
   claim paths_are_in_order(result)
 
-  var found: List<Occurrence> = [Occurrence { field, text: element.text, place }]
+  is_bare_flag = field is some(id) and layout.is_flag(id) and is_bare(layout, id, element)
+  var found: List<Occurrence> = [Occurrence { field, text: element.text, place, is_bare_flag }]
   places = element.child_places(place)
   for index, child in element.children {
     // All that's been found is in earlier children, which is why the list stays in order.
@@ -79,4 +83,15 @@ fn list_from(layout: Layout, field: Id?, element: Element, place: Place) -> List
   }
 
   found
+}
+
+// Whether a group holds no value and no flag, at any depth.
+fn is_bare(layout: Layout, group: Id, element: Element) -> Bool {
+  for child in element.children {
+    member = layout.child_named(group, child.name) else return false
+    if not member.holds_fields() or layout.is_flag(member.id) { return false }
+    if not is_bare(layout, member.id, child) { return false }
+  }
+
+  true
 }

@@ -26,7 +26,7 @@ pub spec fn Task.is_right(self, field: Field, context: [Int], elements: [Element
 }
 
 // There's one element for each that was sent, in the same order. A group that wasn't sent is there
-// only if it's required, or if something has moved into it.
+// only if something has moved into it, or if it's required and isn't a flag.
 pub spec fn Task.is_as_sent(self, field: Field, context: [Int], elements: [Element]) -> Bool {
   opaque
 
@@ -44,7 +44,8 @@ pub spec fn Task.is_as_sent(self, field: Field, context: [Int], elements: [Eleme
 }
 
 pub spec fn Task.is_called_for(self, group: Field, context: [Int]) -> Bool {
-  @new_layout.demands(group) or any at: Size { @members_take(group, context, at) }
+  (@new_layout.demands(group) and not @old_layout.is_flag(group.id))
+    or any at: Size { @members_take(group, context, at) }
 }
 
 pub spec fn Task.is_element(

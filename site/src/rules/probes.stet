@@ -70,7 +70,7 @@ fn ids(fields: [Field]) -> List<Id> { fields.map(field => field.id) }
 // value that has been removed, and the first that can make two repeats differ, before and after.
 fn samples_of(old_layout: Layout, new_layout: Layout, id: Id) -> List<Id> {
   inside = old_layout.branch(id).filter(it => it.id != id)
-  values = ids(inside.filter(it => not it.holds_fields()))
+  values = ids(inside.filter(it => not it.holds_fields() or old_layout.is_flag(it.id)))
   varying = ids(inside.filter(it => it.repeats or not old_layout.demands(it)))
   removed = values.filter(it => not new_layout.has(it))
   staying = varying.filter(it => new_layout.has(it))

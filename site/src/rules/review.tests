@@ -102,10 +102,16 @@ test "a move into an option that has left its group is tried without that option
 }
 
 test "a removed option isn't excused by one that only sometimes takes its place" {
-  expect judged(`i { p | { a b { } } q | { x y } }`, `i { p | { a x } q | { y } }`)
-    == ["x: stuck several_options", "b: stuck missing"]
-  expect judged(`i { p | { a b { } } q | { x y } }`, `i { p | { a box { x } } q | { y } }`)
-    .has("b: stuck missing")
+  before = `i { p | { a b { v } } q | { x y } }`
+  expect judged(before, `i { v? p | { a x } q | { y } }`)
+    == ["x: stuck several_options", "b: stuck missing", "v: converts as_sent"]
+  expect judged(before, `i { v? p | { a box { x } } q | { y } }`).has("b: stuck missing")
+}
+
+test "a flag that's removed or now required needs a person" {
+  expect judged(`i { gift? { } }`, `i { }`) == ["gift: stuck no_place"]
+  expect judged(`i { extras? { gift? { } } }`, `i { }`) == ["extras: stuck no_place"]
+  expect judged(`i { gift? { } }`, `i { gift { } }`) == ["gift: stuck missing"]
 }
 
 test "a lifted group's repeats can still differ when its first few fields are removed" {

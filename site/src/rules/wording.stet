@@ -121,6 +121,8 @@ fn names(all: [Text], separator: Str) -> Text { all.map(name => "`{name}`").join
 pub fn trouble(found: Trouble, new_layout: Layout) -> Text {
   match found {
     :conflict(it) => conflict(it, new_layout)
+    :no_place(flag) if flag.is_bare_flag =>
+      "`{place_text(flag.place)}` says something by being there, and has no place to go."
     :no_place(value) => "{quoted(value.text)}, at `{place_text(value.place)}`, has no place to go."
     :unmet(it, _, _) => "Once converted, {problem(it, new_layout)}"
   }

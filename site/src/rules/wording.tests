@@ -38,12 +38,13 @@ test "each problem is put in words" {
 
 test "each trouble is put in words" {
   new_layout = sketch(`i { item+ { } to? n }`)
-  invoice = document(`i { fax:9 item { to:A } item { } }`)
-  result = conversion.convert(sketch(`i { fax item+ { to? } }`), new_layout, invoice)
+  invoice = document(`i { fax:9 gift item { to:A } item { } }`)
+  result = conversion.convert(sketch(`i { fax gift? { } item+ { to? } }`), new_layout, invoice)
   :stopped(troubles) = result.outcome else panic("it can't be converted")
   expect troubles.map(it => trouble(it, new_layout)) == [
     "`i/to` has room for one, but `item[1]` has “A”; `item[2]` has none.",
     "“9”, at `i/fax`, has no place to go.",
+    "`i/gift` says something by being there, and has no place to go.",
     "Once converted, `i` has no `n`, which is required.",
   ]
 }
