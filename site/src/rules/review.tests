@@ -72,6 +72,12 @@ test "a group whose name has gone to another isn't called safe" {
   expect judged(`i { p | { a { } } }`, `i { p | { a=other { } } }`) == ["a: misread", "a: safe"]
 }
 
+test "a change that stops conversions isn't called safe because its invoices are misread" {
+  swapped = `i { to=from { zip=z1? } from=to { zip=z2* } }`
+  expect judged(`i { from { zip=z1* } to { zip=z2* } }`, swapped).has("zip: misread")
+  expect judged(`i { pay+ { sum } }`, `i { pay=other+ { sum } }`).has("sum: misread")
+}
+
 test "each option is tried when a group stops being either-or" {
   expect judged(`i { p | { a { z b? c? d? e? } f? } }`, `i { p { a { z b? c? d? e? } f? } }`)
     == ["p: stuck missing"]
