@@ -106,9 +106,12 @@ fn only_allows_more(change: Change, old_layout: Layout, new_layout: Layout) -> B
 // Returns each change whose verdict is wrong, with what shows it.
 fn wrong_verdicts(seed: Int) -> List<Text> {
   (old_layout, new_layout) = random_layouts.revision(seed, 2 + seed % 5)
-  invoices = List
-    .filled_by(12, turn => random_invoices.invoice(old_layout, seed * 12 + turn))
-    .filter(it => not is_misread(old_layout, new_layout, it))
+  wrong_verdicts_between(old_layout, new_layout, seed)
+}
+
+fn wrong_verdicts_between(old_layout: Layout, new_layout: Layout, seed: Int) -> List<Text> {
+  invoices = List.filled_by(12, turn => random_invoices.invoice(old_layout, seed * 12 + turn))
+  read_rightly = invoices.filter(it => not is_misread(old_layout, new_layout, it))
   var wrong = List<Text>()
   for finding in review.findings(old_layout, new_layout) {
     (id, verdict) = (finding.change.id(), finding.verdict())
@@ -129,7 +132,7 @@ fn wrong_verdicts(seed: Int) -> List<Text> {
     without = with_change(new_layout, old_layout, id)
     experiment = Experiment { old_layout, new_layout, alone, without }
     if invoices.any(it => experiment.stops(it)) { wrong.push("{called} stops a conversion") }
-    if verdict is :safe and invoices.any(it => experiment.rejects(it)) {
+    if verdict is :safe and read_rightly.any(it => experiment.rejects(it)) {
       wrong.push("{called} has an invoice rejected")
     }
   }
@@ -146,4 +149,30 @@ test "each change has the verdict that it earns by itself" (seed: u32) {
 test "so does each change of a thousand more drafts" {
   set_time_limit(120s)
   for seed in 0..1000 { expect (seed, wrong_verdicts(seed)) == (seed, []) }
+}
+
+// Two groups with the same fields swap names, so that whatever is sent for either is misread.
+test "so does a change inside a group whose name has gone to its twin" {
+  set_time_limit(120s)
+  for seed in 0..300 {
+    (layout, draft) = random_layouts.revision(seed, 1)
+    old_layout = twins(("a", layout), ("b", layout))
+    new_layout = twins(("b", draft), ("a", layout))
+    expect (seed, wrong_verdicts_between(old_layout, new_layout, seed)) == (seed, [])
+  }
+}
+
+// Makes each of two layouts a group of one new layout, under the name that's given with it.
+fn twins(first: (Text, Layout), second: (Text, Layout)) -> Layout {
+  root = Field { id: layouts.root_id, parent: none, name: "i", shape: :group }
+  Layout.from_fields([root] + as_group(first.0, first.1, 1000) + as_group(second.0, second.1, 2000))
+}
+
+fn as_group(name: Text, layout: Layout, first_id: Id) -> List<Field> {
+  layout.fields.map(field => Field {
+    ..field,
+    id: first_id + field.id,
+    parent: field.parent.map(id => first_id + id) else layouts.root_id,
+    name: if field.parent is none { name } else { field.name },
+  })
 }
