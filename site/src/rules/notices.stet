@@ -100,10 +100,7 @@ fn markdown_finding(finding: Finding, revision: Revision) -> List<Text> {
     "### `{finding.change.mapping.latest().path}`",
     wording.change(finding.change, revision.old_layout, revision.new_layout),
   ]
-  for it in finding.misreadings {
-    parts.push(wording.misreading(it, revision.old_layout, revision.new_layout))
-  }
-
+  parts.append(wording.warnings(finding, revision.old_layout, revision.new_layout))
   parts + finding.examples.map(example => markdown_example(example, revision))
 }
 

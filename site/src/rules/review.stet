@@ -1,5 +1,6 @@
 // Judges each change of a draft by what it would do to the invoices that customers already send.
 import ./changes { Change }
+import ./conversion { Trouble }
 import ./examples { Example, breaks }
 import ./layouts { Id, Layout }
 import ./search { Lead }
@@ -15,11 +16,17 @@ pub table Verdict | label: Str {
 // What's sent at `path` is now taken for another field. No check would notice.
 pub data Misreading { path: Text, meant: Id, taken_for: Id }
 
-pub data Finding { change: Change, examples: List<Example>, misreadings: List<Misreading> }
+// `hidden_trouble` is why the change stops an invoice that passes the new layout by being misread.
+pub data Finding {
+  change: Change,
+  examples: List<Example>,
+  misreadings: List<Misreading>,
+  hidden_trouble: Trouble?,
+}
 
 pub fn Finding.verdict(self) -> Verdict {
   if @examples.any(it => it.reasons.trouble is not none) { return :stuck }
-  if not @misreadings.is_empty() { return :misread }
+  if not @misreadings.is_empty() or @hidden_trouble is not none { return :misread }
   if @examples.is_empty() { :safe } else { :converts }
 }
 
@@ -34,15 +41,16 @@ pub fn findings(old_layout: Layout, new_layout: Layout) -> List<Finding> {
   }
 
   all = changes.between(old_layout, new_layout)
-  leads = search.leads(old_layout, new_layout, all)
+  results = search.run(old_layout, new_layout, all)
   misread = misreadings(old_layout, new_layout)
 
   var found = List<Finding>()
   for change in all {
     found.push(Finding {
       change,
-      examples: confirm(old_layout, new_layout, leads_to_show(leads, change.id())),
+      examples: confirm(old_layout, new_layout, leads_to_show(results.leads, change.id())),
       misreadings: misread.filter(it => is_behind(change, it, old_layout, new_layout)),
+      hidden_trouble: results.hidden_troubles.get(change.id()),
     })
   }
 

@@ -13,14 +13,28 @@ import ./validation { Problem }
 // An invoice that a change seems to break. `places` are the parts of it that matter.
 pub data Lead { change: Id, document: Element, reasons: Reasons, places: List<Place> }
 
-pub fn leads(old_layout: Layout, new_layout: Layout, all: [Change]) -> List<Lead> {
+// A misread invoice can pass the new layout and still not convert. That makes no breaking example,
+// so `hidden_troubles` keeps one such trouble for each change that has any.
+pub data Results { leads: List<Lead>, hidden_troubles: Map<Id, Trouble> }
+
+pub fn run(old_layout: Layout, new_layout: Layout, all: [Change]) -> Results {
   blame = Blame(old_layout, new_layout)
-  var best_leads = Map<(Id, Way), Lead>()
+  var best_leads = Map<(Id, Way), Lead>(), hidden_troubles = Map<Id, Trouble>()
   for document in probes.for_changes(old_layout, new_layout, all).sorted_by(it => it.size()) {
     rejections = validation.problems(new_layout, document)
-    if rejections.is_empty() { continue }
-
     sent = occurrences.list(old_layout, document)
+    if rejections.is_empty() {
+      :stopped(troubles) =
+        conversion.convert(old_layout, new_layout, document).outcome else continue
+      for trouble in troubles {
+        for id in blame.for_trouble(trouble, sent) {
+          _ = hidden_troubles.get_or_insert(id, trouble)
+        }
+      }
+
+      continue
+    }
+
     trial = Trial { old_layout, new_layout, document, sent, rejections }
     for sign in trial.signs(all, blame) {
       key = (sign.change, Way.of(sign.reasons.trouble))
@@ -33,7 +47,8 @@ pub fn leads(old_layout: Layout, new_layout: Layout, all: [Change]) -> List<Lead
     }
   }
 
-  best_leads.values().sorted_by(lead => Int(Way.of(lead.reasons.trouble)))
+  leads = best_leads.values().sorted_by(lead => Int(Way.of(lead.reasons.trouble)))
+  Results { leads, hidden_troubles }
 }
 
 // One invoice that the new layout rejects.

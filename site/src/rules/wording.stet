@@ -156,7 +156,19 @@ fn version(found: Version) -> Text {
   "`{place_text(found.owner[1..])}` has {held}"
 }
 
-pub fn misreading(found: Misreading, old_layout: Layout, new_layout: Layout) -> Text {
+// What a change does that no breaking example can show.
+pub fn warnings(finding: Finding, old_layout: Layout, new_layout: Layout) -> List<Text> {
+  if finding.misreadings.is_empty()
+      and finding.verdict() is :misread
+      and finding.hidden_trouble is some(found) {
+    lead = "Some invoices pass only because they're misread, and this stops them being converted."
+    return ["{lead} {trouble(found, new_layout)}"]
+  }
+
+  finding.misreadings.map(it => misreading(it, old_layout, new_layout))
+}
+
+fn misreading(found: Misreading, old_layout: Layout, new_layout: Layout) -> Text {
   other = if old_layout.has(found.taken_for) {
     "the field that was `{old_layout.path(found.taken_for)}`"
   } else {

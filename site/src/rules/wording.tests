@@ -56,6 +56,15 @@ test "a swap of names is put in words" {
       + " It belongs at `i/b`."
 }
 
+test "a trouble that no example can show is put in words" {
+  (old_layout, new_layout) = (sketch(`i { pay+ { sum } }`), sketch(`i { pay=other+ { sum } }`))
+  found = review.findings(old_layout, new_layout).filter(it => it.change.edits == [:moved])
+  expect found.flat_map(it => warnings(it, old_layout, new_layout)) == [
+    "Some invoices pass only because they're misread, and this stops them being converted."
+      + " `i/pay/sum` has room for one, but `pay[1]` has “Sample A”; `pay[2]` has “Sample B”.",
+  ]
+}
+
 test "a long conflict names the repeats that differ" {
   new_layout = sketch(`i { item+ { } to }`)
   invoice = document("i \{ {`item { to:A } `.repeat(5)} item \{ to:B } }")

@@ -72,9 +72,7 @@ pub view BreakingExample(example: Example, revision: Revision) {
 }
 
 pub view Misreadings(finding: Finding, revision: Revision) {
-  for it in finding.misreadings key it.path {
-    <p class="misreading misread">
-      <Words text={wording.misreading(it, revision.old_layout, revision.new_layout)}/>
-    </p>
+  for at, warning in wording.warnings(finding, revision.old_layout, revision.new_layout) key at {
+    <p class="misreading misread"><Words text={warning}/></p>
   }
 }
