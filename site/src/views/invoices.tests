@@ -12,9 +12,7 @@ fn open_invoices() -> BrowserTab {
 fn statuses(tab: BrowserTab) -> List<Text> { tab.texts(css(".shelf .verdict")) }
 
 fn edit_xml(tab: BrowserTab, from: Str, to: Str) {
-  edited = tab.value("Invoice XML").replace(from, to)
-  tab.press_in("Invoice XML", "control+a")
-  tab.paste("Invoice XML", edited)
+  paste_over(tab, tab.value("Invoice XML").replace(from, to))
 }
 
 test "each invoice has its status, which follows the draft" {
@@ -42,6 +40,21 @@ test "addresses that differ give no converted invoice, until they're made the sa
   // The two edits were one run of typing.
   tab.click("Undo")
   expect tab.value("Invoice XML").contains("Curitiba") and tab.is_disabled("Undo")
+}
+
+fn paste_over(tab: BrowserTab, xml: Str) {
+  tab.press_in("Invoice XML", "control+a")
+  tab.paste("Invoice XML", xml)
+}
+
+test "an invoice that's pasted over on a later visit can be brought back" {
+  tab = open_invoices()
+  paste_over(tab, "<mine/>")
+  tab.click("Draft")
+  tab.click("Invoices")
+  paste_over(tab, "a slip")
+  tab.click("Undo")
+  expect tab.value("Invoice XML") == "<mine/>"
 }
 
 test "a converted invoice accounts for each value, and can be downloaded" {
