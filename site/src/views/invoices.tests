@@ -57,6 +57,28 @@ test "an invoice that's pasted over on a later visit can be brought back" {
   expect tab.value("Invoice XML") == "<mine/>"
 }
 
+type Detour = to_the_title | to_another_invoice | to_a_button
+
+test "however the editor was left, Undo comes back to what it held then" {
+  set_time_limit(120s)
+  tab = open_invoices()
+  for detour in Detour.all {
+    paste_over(tab, "<{detour.name}/>")
+    match detour {
+      :to_the_title => tab.type("Invoice title", "Two addresses!")
+      :to_another_invoice => {
+        tab.click(css(".title", text: "Counter sale"))
+        tab.click(css(".shelf li:first-child .title"))
+      }
+      :to_a_button => tab.click("Save")
+    }
+
+    paste_over(tab, "a slip")
+    tab.click("Undo")
+    expect tab.value("Invoice XML") == "<{detour.name}/>"
+  }
+}
+
 test "a converted invoice accounts for each value, and can be downloaded" {
   tab = open_invoices()
   tab.click(css(".title", text: "One address, twice"))
