@@ -41,6 +41,9 @@ pub fn commit(next: Project, typing_in: Int? = none) {
   @saved.set(next)
 }
 
+// What's typed after this is a step of its own.
+pub fn start_new_run() { @last_typed_in = none }
+
 fn forget_history() {
   @history.clear()
   @last_typed_in = none

@@ -55,7 +55,7 @@ view OpenInvoice(invoice: Invoice) {
     @typed = @xml
   }
 
-  <section class="editor" aria-label="Open invoice">
+  <section class="editor" aria-label="Open invoice" on.focusin={workspace.start_new_run()}>
     <header>
       <input
         aria-label="Invoice title"
