@@ -73,3 +73,30 @@ test "a long conflict names the repeats that differ" {
   expect trouble(found, new_layout)
     == "`i/to` has room for one, but `item[1]` has “A”; `item[6]` has “B”; and so on, for 4 more."
 }
+
+fn stop_reason(old_layout: Layout, new_layout: Layout, invoice: Str) -> Text {
+  :stopped([found]) = conversion.convert(old_layout, new_layout, document(invoice)).outcome else {
+    panic("there's one trouble")
+  }
+
+  trouble(found, new_layout)
+}
+
+fn lifted_addresses(first: Str, second: Str) -> Text {
+  old_layout = with_format(sketch(`i { item+ { to } }`), "to", :text(5000))
+  new_layout = with_format(sketch(`i { item+ { } to }`), "to", :text(5000))
+  stop_reason(old_layout, new_layout, "i \{ item \{ to:{first} } item \{ to:{second} } }")
+}
+
+test "a conflict shows how long addresses differ, and which field each repeat has" {
+  avenue = "Avenida_Presidente_Juscelino_Kubitschek"
+  expect lifted_addresses("{avenue}_1327", "{avenue}_1909")
+    == "`i/to` has room for one, but `item[1]` has `to` “{avenue}_1327”;"
+      + " `item[2]` has `to` “{avenue}_1909”."
+
+  old_layout = sketch(`i { item+ { pay | { pix card } } }`)
+  new_layout = sketch(`i { item+ { } pay | { pix card } }`)
+  expect stop_reason(old_layout, new_layout, `i { item { pay { pix:5 } } item { pay { card:5 } } }`)
+    == "`i/pay` has room for one, but `item[1]` has `pay`, `pay/pix` “5”;"
+      + " `item[2]` has `pay`, `pay/card` “5”."
+}
