@@ -1,3 +1,6 @@
+import ./editing
+import ./random_invoices
+import ./random_layouts
 import ./sketches { document, sketch, with_format }
 
 fn said_of(old_sketch: Str, new_sketch: Str) -> List<Text> {
@@ -99,4 +102,35 @@ test "a conflict shows how long addresses differ, and which field each repeat ha
   expect stop_reason(old_layout, new_layout, `i { item { pay { pix:5 } } item { pay { card:5 } } }`)
     == "`i/pay` has room for one, but `item[1]` has `pay`, `pay/pix` “5”;"
       + " `item[2]` has `pay`, `pay/card` “5”."
+}
+
+test "long values that differ anywhere are told apart" (before: u8, after: u8) {
+  (start, end) = ("ç".repeat(before), "z".repeat(after))
+  (one, other) = ("{start}1{end}", "{start}2{end}")
+  expect lifted_addresses(one, other) != lifted_addresses(other, one)
+}
+
+// If two versions read the same, it makes no difference which repeat is said to have which.
+test "so are any two versions that differ, whichever group is lifted" {
+  set_time_limit(120s)
+  for seed in 0..200 {
+    (layout, _) = random_layouts.revision(seed, 0)
+    invoice = random_invoices.invoice(layout, seed)
+    for field in layout.fields.filter(it => it.parent is not none) {
+      lifted = Field { ..field, name: "lifted", repeats: false }
+      draft = editing.move(layout, lifted, layouts.root_id, none)
+      :stopped(troubles) = conversion.convert(layout, draft, invoice).outcome else continue
+      for found in troubles {
+        :conflict(it) = found else continue
+        (one, other) = (it.versions[0], it.versions[1])
+        if one.contents() == other.contents() { continue }
+        swapped: List<Version> = [
+          Version { ..one, sent: other.sent },
+          Version { ..other, sent: one.sent },
+        ]
+        expect conflict(Conflict { ..it, versions: [one, other] }, draft)
+          != conflict(Conflict { ..it, versions: swapped }, draft)
+      }
+    }
+  }
 }
