@@ -138,22 +138,36 @@ fn conflict(found: Conflict, new_layout: Layout) -> Text {
     }
   }
 
+  look_alike = shown.any(one => {
+    shown.any(other => one.contents() != other.contents() and in_brief(one) == in_brief(other))
+  })
+
+  told = shown.map(it => {
+    held = if look_alike { in_full(it, found.field, new_layout) } else { in_brief(it) }
+    "`{place_text(it.owner[1..])}` has {held}"
+  })
+
   rest = found.versions.size - shown.size
   more = if rest == 0 { "" } else { "; and so on, for {rest} more" }
-  "`{new_layout.path(found.field)}` has room for one, but {shown.map(version).join("; ")}{more}."
+  "`{new_layout.path(found.field)}` has room for one, but {told.join("; ")}{more}."
 }
 
-fn version(found: Version) -> Text {
+fn in_brief(found: Version) -> Text {
+  if found.sent.is_empty() { return "none" }
   values = found.sent.filter(it => it.is_value()).map(it => quoted(it.text))
-  held = if found.sent.is_empty() {
-    "none"
-  } else if values.is_empty() {
-    "an empty one"
-  } else {
-    values.join(", ")
-  }
+  if values.is_empty() { "an empty one" } else { values.join(", ") }
+}
 
-  "`{place_text(found.owner[1..])}` has {held}"
+// Names each element by its path from the disputed field down, and cuts no value short.
+fn in_full(found: Version, disputed: Id, new_layout: Layout) -> Text {
+  if found.sent.is_empty() { return "none" }
+  above = new_layout.path(disputed).size - new_layout.field(disputed).name.size
+  parts = found.sent.map(it => {
+    path = new_layout.path(it.field else panic("only a known field is carried"))
+    if it.is_value() { "`{path[above..]}` “{plain(it.text)}”" } else { "`{path[above..]}`" }
+  })
+
+  parts.join(", ")
 }
 
 // What a change does that no breaking example can show.
