@@ -1,5 +1,5 @@
 import ./random_layouts
-import ./sketches { sketch }
+import ./sketches { sketch, with_format }
 
 test "the notice maps each changed field, and has its example" {
   old_layout = sketch(`i { n to? { zip } fax? }`)
@@ -86,4 +86,23 @@ test "the written notice pairs the old and new paths of each field that has both
     expect own.all(line => line.starts_with("| `{was}` | {now} | "))
     expect own.size == 1 or (own.is_empty() and new_paths.get(id) == was)
   }
+}
+
+// The notice for a draft that takes a code off its list, and puts another on.
+fn notice_of_codes(title: Str, dropped: Text, added: Text) -> Text {
+  old_layout = with_format(sketch(`i { size }`), "size", :code([dropped, "M"]))
+  new_layout = with_format(sketch(`i { size }`), "size", :code(["M", added]))
+  found = review.findings(old_layout, new_layout)
+  markdown(
+    title,
+    Revision { number: 2, old_layout, new_layout },
+    found,
+    rows(old_layout, new_layout),
+  )
+}
+
+test "a title or a code that looks like markup is written as plain text" {
+  lines = notice_of_codes("Acme <beta>", "<none>", "*L*").lines()
+  expect lines[0] == `# Acme \<beta\>`
+  expect lines.has(`Was one of \<none\>, M, and is now one of M, \*L\*.`)
 }
