@@ -106,3 +106,34 @@ test "a title or a code that looks like markup is written as plain text" {
   expect lines[0] == `# Acme \<beta\>`
   expect lines.has(`Was one of \<none\>, M, and is now one of M, \*L\*.`)
 }
+
+// What a reader sees of the prose. Markup that isn't escaped is taken to show as nothing.
+fn prose(notice: Str) -> Text {
+  var shown = "", is_in_block = false
+  for line in notice.lines() {
+    if line.starts_with("```") { is_in_block = not is_in_block }
+    if is_in_block or line.starts_with("```") { continue }
+    var is_escaped = false, is_code = false
+    for char in line.chars {
+      if char == '`' and not is_escaped {
+        is_code = not is_code
+      } else if is_code or is_escaped or not markup_signs.contains("{char}") {
+        shown.push_char(char)
+      }
+
+      is_escaped = char == '\\' and not is_escaped and not is_code
+    }
+  }
+
+  shown
+}
+
+const markup_signs = `\*_<>[]&~|#$`
+
+test "whatever signs the analyst's words have, a reader sees them in every place" {
+  sign = each(0..markup_signs.size)
+  marked = markup_signs[sign..sign + 1]
+  shown = prose(notice_of_codes("{marked}T{marked}", "{marked}S{marked}", "{marked}L{marked}"))
+  plain = prose(notice_of_codes("!T!", "!S!", "!L!"))
+  expect shown == plain.replace("!", marked)
+}
