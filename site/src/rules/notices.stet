@@ -64,7 +64,11 @@ pub fn heading(revision: Revision) -> Text {
 pub const mapping_note = "Each row is one field, however it has been moved or renamed."
 
 pub fn markdown(title: Str, revision: Revision, findings: [Finding], table: [Row]) -> Text {
-  var parts: List<Text> = ["# {title}", heading(revision), "**{wording.headline(findings)}.**"]
+  var parts: List<Text> = [
+    "# {escaped(title)}",
+    heading(revision),
+    "**{wording.headline(findings)}.**",
+  ]
   if not table.is_empty() {
     parts.append(["## Field mappings", mapping_note, markdown_table(revision, table)])
   }
@@ -85,9 +89,7 @@ fn markdown_table(revision: Revision, table: [Row]) -> Text {
     "|---|---|---|---|",
   ]
   for row in table {
-    lines.push(
-      "| {cell(row.was)} | {cell(row.now)} | {row.change} | {row.rule.replace("|", "\\|")} |"
-    )
+    lines.push("| {cell(row.was)} | {cell(row.now)} | {row.change} | {escaped(row.rule)} |")
   }
 
   lines.join("\n")
@@ -98,9 +100,11 @@ fn cell(path: Text?) -> Text { "`{path else return "—"}`" }
 fn markdown_finding(finding: Finding, revision: Revision) -> List<Text> {
   var parts: List<Text> = [
     "### `{finding.change.mapping.latest().path}`",
-    wording.change(finding.change, revision.old_layout, revision.new_layout),
+    sentence(wording.change(finding.change, revision.old_layout, revision.new_layout)),
   ]
-  parts.append(wording.warnings(finding, revision.old_layout, revision.new_layout))
+  parts.append(
+    wording.warnings(finding, revision.old_layout, revision.new_layout).map(it => sentence(it))
+  )
   parts + finding.examples.map(example => markdown_example(example, revision))
 }
 
@@ -112,8 +116,27 @@ fn markdown_example(example: Example, revision: Revision) -> Text {
     "```",
     "",
     "- Version {revision.number - 1}: Passes.",
-    "- Version {revision.number}: Fails. {rejection}",
-    "- Converting: {wording.converting(example, revision.new_layout)}",
+    "- Version {revision.number}: Fails. {sentence(rejection)}",
+    "- Converting: {sentence(wording.converting(example, revision.new_layout))}",
   ]
   lines.join("\n")
+}
+
+// Keeps the analyst's own words, such as a code, from being taken for markup.
+fn escaped(text: Str) -> Text {
+  var plain = ""
+  for char in text.chars {
+    if "\\`*_<>[]&~|#$".contains("{char}") { plain.add("\\") }
+    plain.push_char(char)
+  }
+
+  plain
+}
+
+// The names between a sentence's backticks are code, where nothing is markup.
+fn sentence(text: Str) -> Text {
+  pieces = text.split('`').list()
+  List
+    .filled_by(pieces.size, at => if at % 2 == 0 { escaped(pieces[at]) } else { copy pieces[at] })
+    .join("`")
 }
