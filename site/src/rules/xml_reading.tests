@@ -28,6 +28,11 @@ test "a mistake is named, with its line" {
   expect complaint("<a>".repeat(5000)) == "1: Tags can only be nested 30 deep."
 }
 
+test "a tag with an accent isn't said to have an attribute" {
+  expect complaint("<nota><preço>1</preço></nota>")
+    == "1: “ç” can't be in a field's name. Use only A to Z, digits, _, - and dots."
+}
+
 test "any text is read or refused" (text: Text) { _ = complaint(each("", "<a>", "<a>&#") + text) }
 
 test "what's written reads back" (values: List<Text>) {
