@@ -33,6 +33,12 @@ test "a tag with an accent isn't said to have an attribute" {
     == "1: “ç” can't be in a field's name. Use only A to Z, digits, _, - and dots."
 }
 
+test "whatever can't be in a name is pointed out, wherever in the name it is" {
+  sign = each("ã", "É", "º", "中", ":", "$", "+")
+  name = each("{sign}b", "a{sign}b", "a{sign}")
+  expect complaint("<{name}>1</{name}>").starts_with("1: “{sign}” can't be in a field's name.")
+}
+
 test "any text is read or refused" (text: Text) { _ = complaint(each("", "<a>", "<a>&#") + text) }
 
 test "what's written reads back" (values: List<Text>) {
