@@ -33,6 +33,12 @@ fn read_element(edit input: Scanner, level: Int) -> Element fails ParseError {
 
   start = input.offset()
   var element = Element { name: input.eat_while(name_rest) }
+  if input.peek() is some(next)
+      and not next.is_space()
+      and next is not '>' | '/' | '<' | '!' | '?' {
+    fail input.error("“{next}” can't be in a field's name. Use only A to Z, digits, _, - and dots.")
+  }
+
   if element.name.is_empty() { fail input.error("A field's name has to follow the <.") }
   if input.eat_token("/>") { return element }
   if not input.eat_token(">") {
