@@ -18,17 +18,13 @@ proof fn nearest_group_is_within(layout: Layout, id: Id, item: Field) {
   decreases layout.level(id)
   claim repeating_group(layout, id) is some(group) and layout.is_within(group, item.id)
 
-  if layout.get(id) is some(field) and field.parent is some(parent) {
-    layouts.sits_in_its_group(layout, field)
-    if parent != item.id { nearest_group_is_within(layout, parent, item) }
+  if layout.get(id) is some(field) and field.parent is some(parent) and parent != item.id {
+    nearest_group_is_within(layout, parent, item)
   }
 }
 
 proof fn none_stays_none(task: Task, id: Id, context: [Int], owners: [Int]) {
   claim every owner in owners {
     task.sources(id, context + [owner]).is_empty() or not task.sources(id, context).is_empty()
-  } by {
-    unfold task.sources(id, context)
-    unfold task.sources(id, context + [owner])
   }
 }
