@@ -1,4 +1,5 @@
 // Converts an invoice from one layout to the next, or says what a person has to decide first.
+import ./amounts
 import ./carrying { Conflict, Origins }
 import ./documents { Element, Place }
 import ./layouts { Id, Layout }
@@ -58,6 +59,11 @@ pub fn convert(old_layout: Layout, new_layout: Layout, document: Element) -> Con
       and ledger.kept == occurrences.list(new_layout, converted)
       and are_among(ledger.sent, ledger.kept)
       and are_among(ledger.kept, ledger.sent)
+  }
+
+  // The money is the same.
+  claim if result.outcome is :converted(_, ledger) {
+    amounts.are_kept_once(old_layout, new_layout, ledger.sent, ledger.kept)
   }
 
   problems = validation.problems(old_layout, document)

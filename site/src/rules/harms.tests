@@ -1,6 +1,7 @@
 // What a customer would be hurt by, looked for in generated conversions. These read the two
 // invoices as trees, and use none of the places, origins or definitions that the conversion is
 // built on.
+import ./amounts
 import ./conversion
 import ./documents { Element }
 import ./editing
@@ -91,6 +92,13 @@ fn changes_a_fact(sent: Part, kept: Part, group: Field) -> Bool {
     or (has_no_source and not kept.all(group.id).is_empty())
 }
 
+// No amount is there more often than it was sent, or less often.
+fn changes_the_money(sent: Part, kept: Part, field: Field) -> Bool {
+  amounts.is_amount(sent.layout, kept.layout, field.id)
+    and sent.all(field.id).map(it => it.text).sorted()
+      != kept.all(field.id).map(it => it.text).sorted()
+}
+
 fn harms(seed: Int) -> List<Text> {
   (old_layout, new_layout) = random_layouts.revision(seed, 1 + seed % 6)
   harms_between(old_layout, new_layout, seed)
@@ -109,6 +117,7 @@ fn harms_between(old_layout: Layout, new_layout: Layout, seed: Int) -> List<Text
       if speaks_for_others(sent, kept, field) { found.push("{field.id} speaks for others") }
       if loses_a_repeat(sent, kept, field) { found.push("{field.id} has lost a repeat") }
       if changes_a_fact(sent, kept, field) { found.push("{field.id} has come or gone") }
+      if changes_the_money(sent, kept, field) { found.push("{field.id} no longer adds up") }
     }
   }
 

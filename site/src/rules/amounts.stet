@@ -1,0 +1,31 @@
+// An amount counts each time that it's sent, unlike an address. So it's never merged or copied.
+import ./layouts { Id, Layout }
+import ./occurrences { Occurrence }
+
+// Whether a field is an amount, in the step from one layout to the next.
+pub fn is_amount(old_layout: Layout, new_layout: Layout, id: Id) -> Bool {
+  field = new_layout.get(id) else return false
+  not field.holds_fields() and (has_decimals(old_layout, id) or has_decimals(new_layout, id))
+}
+
+fn has_decimals(layout: Layout, id: Id) -> Bool {
+  layout.get(id)?.shape is some(:value(:number(_, places))) and places > 0
+}
+
+// Whether the new invoice has each amount just as many times as it was sent.
+pub spec fn are_kept_once(
+  old_layout: Layout,
+  new_layout: Layout,
+  sent: [Occurrence],
+  kept: [Occurrence],
+) -> Bool {
+  every id: Id {
+    every value: Text {
+      if is_amount(old_layout, new_layout, id) { times(kept, id, value) == times(sent, id, value) }
+    }
+  }
+}
+
+pub spec fn times(all: [Occurrence], id: Id, value: Str) -> Int {
+  all.count(it => it.field == id and it.text == value)
+}
