@@ -29,3 +29,41 @@ pub spec fn are_kept_once(
 pub spec fn times(all: [Occurrence], id: Id, value: Str) -> Int {
   all.count(it => it.field == id and it.text == value)
 }
+
+// Returns the amounts that the new invoice has more of than was sent, or less.
+pub fn miscounted(
+  old_layout: Layout,
+  new_layout: Layout,
+  sent: [Occurrence],
+  kept: [Occurrence],
+) -> Set<Id> {
+  claim result.is_empty() == are_kept_once(old_layout, new_layout, sent, kept)
+
+  (before, after) = (tally(old_layout, new_layout, sent), tally(old_layout, new_layout, kept))
+  uneven = (before.keys() + after.keys()).filter(
+    key => (before.get(key) else 0) != (after.get(key) else 0)
+  )
+  prove every key: (Id, Text) {
+    uneven.has(key) or (before.get(key) else 0) == (after.get(key) else 0)
+  }
+
+  Set.of(uneven.map(key => key.0))
+}
+
+fn tally(old_layout: Layout, new_layout: Layout, all: [Occurrence]) -> Map<(Id, Text), Int> {
+  claim every id: Id {
+    every value: Text {
+      (result.get((id, value)) else 0)
+        == if is_amount(old_layout, new_layout, id) { times(all, id, value) } else { 0 }
+    }
+  }
+
+  var counts = Map<(Id, Text), Int>()
+  for it in all {
+    if it.field is some(id) and is_amount(old_layout, new_layout, id) {
+      counts.get_or_insert((id, copy it.text), 0) += 1
+    }
+  }
+
+  counts
+}

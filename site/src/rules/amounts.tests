@@ -1,7 +1,10 @@
 import ./conversion
+import ./documents { Element }
 import ./layouts { Layout }
+import ./review
 import ./sketches { document, sketch, with_format }
 import ./wording
+import ./xml_reading
 
 // A sketch in which the fields that are named for money are numbers with two decimals.
 pub fn priced(text: Str) -> Layout {
@@ -66,4 +69,72 @@ test "a fee isn't merged or copied along with its group" {
   expect reasons(together, apart, "i \{ {to_recife} item \{ sku:A } item \{ sku:B } }") == [
     "`i/item/ship/fee` is an amount, so the one sent at `i/ship/fee` can't be copied to each `item`.",
   ]
+}
+
+test "sums that differ are told as amounts too, and a long list of them is cut short" {
+  lifted = priced(`i { sum pay+ { how } }`)
+  expect reasons(priced(payments), lifted, `i { pay { sum:1 how:pix } pay { sum:2 how:pix } }`) == [
+    "`i/sum` is an amount, so those sent at `i/pay[1]/sum` and `i/pay[2]/sum` can't be merged.",
+    "`i/sum` has room for one, but `pay[1]` has “1”; `pay[2]` has “2”.",
+  ]
+  many = reasons(priced(payments), lifted, "i \{ {`pay { sum:1 how:pix } `.repeat(990)} }")
+  expect many.size == 1 and many[0].ends_with("`i/pay[3]/sum` and 987 more can't be merged.")
+}
+
+test "two sums aren't shared between two items, though there would still be two" {
+  old_layout = priced(`i { pay+ { sum } item+ { } }`)
+  new_layout = priced(`i { pay+ { } item+ { sum } }`)
+  found = reasons(old_layout, new_layout, `i { pay { sum:5 } pay { sum:5 } item item }`)
+  expect not found.is_empty() and found.all(it => it.ends_with("can't be merged."))
+}
+
+test "the one freight may join an address that's merged" {
+  expect gives(
+    priced(`i { freight item+ { ship { city } } }`),
+    priced(`i { ship { city freight } item+ { } }`),
+    `i { freight:3 item { ship { city:A } } item { ship { city:A } } }`,
+    `i { ship { city:A freight:3 } item item }`,
+  )
+}
+
+fn verdicts(old_layout: Layout, new_layout: Layout) -> List<Text> {
+  review.findings(old_layout, new_layout).map(finding => {
+    ways = finding.examples.map(it => " {it.way().name}").join("")
+    "{finding.change.mapping.latest().field.name}: {finding.verdict().name}{ways}"
+  })
+}
+
+fn judged(old_sketch: Str, new_sketch: Str) -> List<Text> {
+  verdicts(priced(old_sketch), priced(new_sketch))
+}
+
+fn first_example(old_layout: Layout, new_layout: Layout) -> Element {
+  xml_reading.read(review.findings(old_layout, new_layout)[0].examples[0].listing.text)
+}
+
+test "a lifted sum can't convert, as two equal payments show" {
+  lifted = `i { sum pay+ { how } }`
+  expect judged(payments, lifted) == ["sum: stuck merged_amount differing"]
+  sent = first_example(priced(payments), priced(lifted)).children
+  expect sent.map(it => it.children[0].text) == ["1.00", "1.00"]
+}
+
+test "freight that moves into the items can't convert, as two items show" {
+  (old_layout, draft) = (priced(`i { freight item+ { sku } }`), `i { item+ { sku freight } }`)
+  for new_layout in [priced(draft), sketch(draft)] {
+    expect verdicts(old_layout, new_layout) == ["freight: stuck copied_amount"]
+    expect first_example(old_layout, new_layout).count_named("item") == 2
+  }
+}
+
+test "an amount is found deep in a group that moves, and just the moves that matter are blamed" {
+  ship = `ship? { a? b? c? d? more? | { e fee } }`
+  expect judged("i \{ {ship} item+ \{ } }", "i \{ item+ \{ {ship} } }")
+    == ["ship: stuck copied_amount"]
+  expect judged(`i { ship { fee box { } } item+ { } }`, `i { item+ { ship { box { fee } } } }`)
+    == ["ship: stuck copied_amount", "fee: converts as_sent"]
+  expect judged(`i { fee box { n? } item+ { } }`, `i { item+ { box { n? fee } } }`)
+    == ["box: stuck copied_amount", "fee: stuck copied_amount"]
+  expect judged(`i { fee all { } item+ { } }`, `i { all { item+ { fee } } }`)
+    == ["fee: stuck copied_amount", "item: converts as_sent"]
 }

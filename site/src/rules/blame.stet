@@ -1,7 +1,7 @@
 // Finds the edit that's behind a trouble. The field where it shows is often not the one that was
 // edited: to move a field into a group can leave that group's own required fields missing.
 import ./changes { Edit }
-import ./conversion { Trouble }
+import ./conversion { Miscount, Trouble }
 import ./layouts { Field, Id, Layout }
 import ./mappings
 import ./occurrences { Occurrence }
@@ -26,6 +26,8 @@ pub fn Blame.for_trouble(self, trouble: Trouble, sent: [Occurrence]) -> List<Id>
 fn Blame.culprits(self, trouble: Trouble, sent: [Occurrence]) -> List<Id> {
   match trouble {
     :conflict(it) => listed(@edited(it.field, [:moved])) + listed(@moved_near(it.field, sent))
+    :merged_amount(it) => listed(@edited(it.holder, [:moved])) + @for_amount(it)
+    :copied_amount(it) => @for_amount(it)
     :no_place(value) => {
       id = value.field else return []
       listed(@edited(id, [:removed]) else @moved_near(id, sent))
@@ -39,6 +41,20 @@ fn Blame.culprits(self, trouble: Trouble, sent: [Occurrence]) -> List<Id> {
 }
 
 fn listed(found: Id?) -> List<Id> { [found else return []] }
+
+// The moves that bring an amount into its holder: its own, and those of the groups between the two.
+// A move from one part of such a group to another makes no difference.
+fn Blame.for_amount(self, miscount: Miscount) -> List<Id> {
+  lineage = @new_layout.lineage(miscount.field).map(it => it.id)
+  top = lineage.find(miscount.holder) else panic("an amount is in its holder")
+  var moves = List<Id>()
+  for at, id in lineage[..top] {
+    has_stayed = @old_layout.lineage(id).any(it => lineage[at + 1..top + 1].has(it.id))
+    if not has_stayed { moves.append(listed(@edited(id, [:moved]))) }
+  }
+
+  moves
+}
 
 fn Blame.for_fault(self, fault: Fault, id: Id, made: [Id], sent: [Occurrence]) -> List<Id> {
   match fault {

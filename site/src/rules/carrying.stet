@@ -1,4 +1,5 @@
 // Rebuilds an invoice in the shape of a new layout, as placement.stet defines it.
+import ./amounts
 import ./documents { Element, Place, repeats_apart }
 import ./layouts { Field, Id, Layout }
 import ./occurrences { Occurrence, are_in_order }
@@ -30,6 +31,10 @@ pub fn Version.contents(self) -> List<(Id?, Text)> { @sent.map(it => (it.field, 
 
 // The new layout has room for one version of the field, and these can't be made into one.
 pub data Conflict { field: Id, versions: List<Version> }
+
+pub fn Conflict.are_alike(self) -> Bool {
+  @versions.all(version => version.contents() == @versions[0].contents())
+}
 
 // The positions in the sent invoice that the element being built belongs to, such as one item.
 type Context = [Size]
@@ -96,8 +101,9 @@ fn Carrier.versions(self, owners: [Size], built: [Carried]) -> List<Version> {
   })
 }
 
-// Whether several owners each bring their own of something that repeats, such as payments. To merge
-// those would make one out of two. What repeated inside the field all along is just a part of it.
+// Whether several owners each bring their own of an amount, or of something that repeats, such as
+// payments. To merge those would make one out of two. What repeated inside the field all along is
+// just a part of it, unless it's an amount.
 fn Carrier.pools_repeats(self, field: Field, context: Context, owners: [Size]) -> Bool {
   proved require owners == @task().owners(field, context)
   claim result == @task().pools_repeats(field, context)
@@ -113,7 +119,10 @@ fn Carrier.pools_repeats(self, field: Field, context: Context, owners: [Size]) -
     has_lost_its_group =
       repeating_around(@old_layout, inner.id) is some(group) and not @new_layout.has(group)
     is_counted = was.repeats or inner.repeats or has_lost_its_group
-    if is_counted and not is_own_part and @is_split(inner.id, context, owners) { return true }
+    is_amount = amounts.is_amount(@old_layout, @new_layout, inner.id)
+    if (is_amount or (is_counted and not is_own_part)) and @is_split(inner.id, context, owners) {
+      return true
+    }
   }
 
   false

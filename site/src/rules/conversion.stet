@@ -8,11 +8,17 @@ import ./occurrences { Occurrence }
 import ./placement { Task }
 import ./validation { Problem, is_valid }
 
+// An amount that wouldn't land exactly once, and where it was sent. `holder` is the field that has
+// room for just one of them, or the group whose repeats would each get a copy.
+pub data Miscount { field: Id, sent: List<Place>, holder: Id }
+
 // An `unmet` problem is one that the rebuilt invoice would have under the new layout. `made` lists
 // the groups around it that weren't sent, from just inside the nearest one that was. `sources` is
 // what was sent for the field at fault.
 pub type Trouble =
   | conflict(Conflict)
+  | merged_amount(Miscount)
+  | copied_amount(Miscount)
   | no_place(Occurrence)
   | unmet(problem: Problem, made: List<Id>, sources: List<Occurrence>)
 
@@ -25,7 +31,7 @@ pub type Outcome =
 pub data Conversion { outcome: Outcome, made_groups: List<Id> = [] }
 
 // Whether an invoice is valid under the new layout, and has each value and bare flag that was sent
-// where it belongs.
+// where it belongs, and each amount just once.
 pub spec fn is_conversion(
   old_layout: Layout,
   new_layout: Layout,
@@ -35,6 +41,12 @@ pub spec fn is_conversion(
   task = Task { old_layout, new_layout, sent: occurrences.list(old_layout, document) }
   is_valid(new_layout, converted)
     and task.is_right(new_layout.root(), [], [converted])
+    and amounts.are_kept_once(
+      old_layout,
+      new_layout,
+      task.sent,
+      occurrences.list(new_layout, converted),
+    )
     and every at, sent in task.sent {
       task.takes(new_layout.root(), [], at) or not sent.needs_a_place()
     }
@@ -83,18 +95,51 @@ pub fn convert(old_layout: Layout, new_layout: Layout, document: Element) -> Con
   made_groups = rebuilt.made.values()
 
   unmet = validation.problems(new_layout, converted).map(problem => rebuilt.explain(problem))
-  troubles = conflicts.map(it => Trouble.conflict(it)) + rebuilt.left_out(conflicts) + unmet
+  miscounted = amounts.miscounted(old_layout, new_layout, sent, kept)
+  troubles = conflicts.flat_map(it => troubles_of(it, old_layout, new_layout))
+    + rebuilt.copies(miscounted, new_layout)
+    + rebuilt.left_out(conflicts)
+    + unmet
   if not troubles.is_empty() {
     return Conversion { outcome: :stopped(troubles), made_groups }
+  }
+
+  if not miscounted.is_empty() {
+    panic("an amount that's merged, copied or lost is a trouble")
   }
 
   ledger = Ledger.of(sent, kept, carried.origins) else panic("a value was changed on its way")
   Conversion { outcome: :converted(converted, ledger), made_groups }
 }
 
+// Amounts are reported even if the versions differ, since it wouldn't help to make them the same.
+fn troubles_of(conflict: Conflict, old_layout: Layout, new_layout: Layout) -> List<Trouble> {
+  claim not result.is_empty()
+
+  merged = new_layout.branch(conflict.field)
+    .filter(it => amounts.is_amount(old_layout, new_layout, it.id))
+    .filter_map(it => Trouble.merged_amount(try merging(conflict, it.id)))
+  if conflict.are_alike() and not merged.is_empty() {
+    merged
+  } else {
+    merged + [Trouble.conflict(conflict)]
+  }
+}
+
+// Returns none if one version has all of the amount that any of them has.
+fn merging(conflict: Conflict, amount: Id) -> Miscount? {
+  each = conflict.versions.map(
+    version => version.sent.filter(it => it.field == amount).map(it => it.place)
+  )
+  sent = Set.of(each.flat_map(it => it)).keys()
+  if each.any(own => Set.of(own).size == sent.size) { return none }
+  Miscount { field: amount, sent, holder: conflict.field }
+}
+
 // The invoice as the new layout would have it, indexed for explaining its problems.
 type Rebuilt {
   sent: [Occurrence],
+  kept: [Occurrence],
   origins: [Origins],
   made: Map<Place, Id> = Map(),
   sources: Map<(Id?, Place), List<Size>> = Map(),
@@ -103,7 +148,7 @@ type Rebuilt {
 fn Rebuilt.new(sent: [Occurrence], kept: [Occurrence], origins: [Origins]) -> Rebuilt {
   claim result.sent == sent and result.origins == origins
 
-  var rebuilt = Rebuilt { sent, origins }
+  var rebuilt = Rebuilt { sent, kept, origins }
   for at, element in kept {
     if origins[at].is_empty() and element.field is some(id) { rebuilt.made[element.place] = id }
 
@@ -115,6 +160,31 @@ fn Rebuilt.new(sent: [Occurrence], kept: [Occurrence], origins: [Origins]) -> Re
   }
 
   rebuilt
+}
+
+// What was sent for these amounts, and would land in more than one place.
+fn Rebuilt.copies(self, miscounted: Set<Id>, new_layout: Layout) -> List<Trouble> {
+  claim if miscounted.is_empty() { result.is_empty() }
+
+  var landings = Map<(Id, Size), List<Place>>()
+  for at, element in @kept {
+    if element.field is some(id) and miscounted.has(id) {
+      for position in @origins[at] {
+        landings.get_or_insert((id, position), []).push(element.place)
+      }
+    }
+  }
+
+  var found = List<Trouble>()
+  for (field, position), places in landings {
+    [first, second, ..] = places else continue
+
+    // The copies part ways at the outermost group in which they have different repeats.
+    holder = new_layout.lineage(field).reversed()[documents.shared_steps(first, second)].id
+    found.push(:copied_amount(Miscount { field, sent: [@sent[position].place], holder }))
+  }
+
+  found
 }
 
 // The values and flags that have no place, apart from those that a conflict already reports.

@@ -77,6 +77,16 @@ pub fn is_within(place: [Step], outer: [Step]) -> Bool {
   place.size >= outer.size and place[..outer.size] == outer
 }
 
+// How many steps two places have in common, from the root down.
+pub fn shared_steps(first: [Step], second: [Step]) -> Size {
+  most = min(first.size, second.size)
+  for level in 0..most {
+    if first[level] != second[level] { return level }
+  }
+
+  most
+}
+
 // Whether the two places are in different repeats of one group, and the first's is the earlier.
 pub spec fn is_earlier(first: [Step], second: [Step]) -> Bool {
   any level in 0..min(first.size, second.size) {

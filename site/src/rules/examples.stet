@@ -14,6 +14,8 @@ pub type Example { pub readonly listing: Listing, pub readonly reasons: Reasons 
 
 // The ways in which one change can break an invoice. The most telling come first.
 pub table Way     | label: Str {
+  merged_amount   | "Amounts merged"
+  copied_amount   | "Amount copied"
   differing       | "Values differ"
   uneven          | "Some have none"
   no_place        | "No place for a value"
@@ -28,11 +30,13 @@ pub fn Way.of(trouble: Trouble?) -> Way {
   match trouble else return :as_sent {
     :conflict(it) => if it.versions.any(version => version.sent.is_empty()) {
       :uneven
-    } else if it.versions.all(version => version.contents() == it.versions[0].contents()) {
+    } else if it.are_alike() {
       :too_many
     } else {
       :differing
     }
+    :merged_amount(_) => :merged_amount
+    :copied_amount(_) => :copied_amount
     :no_place(_) => :no_place
     :unmet(problem, _, _) => match problem.fault {
       :bad_value(_) | :stray_text(_) | :unknown => :bad_value

@@ -1,5 +1,6 @@
 // What it means to convert an invoice faithfully. None of this is run: carrying.stet is proved to
 // build the one invoice that fits it, and to report a conflict only if none does.
+import ./amounts
 import ./documents { Element, is_earlier }
 import ./layouts { Field, Id, Layout, max_levels }
 import ./occurrences { Occurrence }
@@ -172,7 +173,7 @@ pub spec fn Task.is_uneven(self, id: Id, context: [Int], owners: [Int]) -> Bool 
 
 // Whether several owners each bring their own of something that repeats, such as payments. What
 // repeated inside the field all along doesn't count. What was in a repeating group that has been
-// removed does, since nothing else is left to say how many there were.
+// removed does, since nothing else is left to say how many there were. An amount always counts.
 pub spec fn Task.pools_repeats(self, field: Field, context: [Int]) -> Bool {
   opaque
 
@@ -186,8 +187,8 @@ pub spec fn Task.is_pooled(self, inner: Field, field: Field, context: [Int]) -> 
   is_own_part = inner.id != field.id and @old_layout.is_within(inner.id, field.id)
   has_lost_its_group =
     repeating_group(@old_layout, inner.id) is some(group) and not @new_layout.has(group)
-  (was.repeats or inner.repeats or has_lost_its_group)
-    and not is_own_part
+  is_repeat = (was.repeats or inner.repeats or has_lost_its_group) and not is_own_part
+  (is_repeat or amounts.is_amount(@old_layout, @new_layout, inner.id))
     and @is_split(inner.id, context, @owners(field, context))
 }
 
@@ -226,7 +227,8 @@ pub proof fn a_value_stays_in_its_repeat(
 }
 
 // Two payments don't become one, however alike they are, and wherever their field has moved. Nor do
-// the sums that are all that's left of them, once their group has been removed.
+// the sums that are all that's left of them, once their group has been removed, nor any two
+// amounts.
 pub proof fn repeats_are_never_merged(
   task: Task,
   payment: Field,
@@ -237,6 +239,7 @@ pub proof fn repeats_are_never_merged(
   require task.old_layout.get(payment.id)?.repeats == true
     or (repeating_group(task.old_layout, payment.id) is some(group)
       and not task.new_layout.has(group))
+    or amounts.is_amount(task.old_layout, task.new_layout, payment.id)
   require task.is_right(payment, context, elements)
 
   spec owners = task.owners(payment, context)

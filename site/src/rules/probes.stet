@@ -1,15 +1,17 @@
 // Small invoices, valid under the old layout, that are built to run into a change.
+import ./amounts
 import ./changes { Change }
 import ./documents { Element }
 import ./layouts { Field, Id, Layout }
 import ./made_up
 
 // What an invoice should have beyond the least that its layout asks for. The fields in `twice` are
-// repeated with other values. If `is_uneven`, those second repeats have only what's required. The
-// `extras` are sent wherever their group is.
+// repeated, with other values unless `is_alike`. If `is_uneven`, those second repeats have only
+// what's required. The `extras` are sent wherever their group is.
 data Wish {
   present: List<Id> = [],
   twice: List<Id> = [],
+  is_alike: Bool = false,
   is_uneven: Bool = false,
   value: (Id, Text)? = none,
   extras: List<Id> = [],
@@ -34,6 +36,12 @@ fn wishes_for(old_layout: Layout, new_layout: Layout, change: Change) -> List<Wi
   id = change.id()
   var wishes: List<Wish> = [Wish {}, Wish { present: [id] }]
   if change.edits == [:renamed] { return wishes }
+
+  if change.edits.has(:moved) {
+    for amount in amounts_in(old_layout, new_layout, id) {
+      wishes.append(miscounting(old_layout, new_layout, amount))
+    }
+  }
 
   hosts = hosts_of(old_layout, new_layout, id)
   for subject in [id] + samples_of(old_layout, new_layout, id) + hosts {
@@ -65,6 +73,29 @@ fn wishes_for(old_layout: Layout, new_layout: Layout, change: Change) -> List<Wi
 }
 
 fn ids(fields: [Field]) -> List<Id> { fields.map(field => field.id) }
+
+// Amounts that were side by side and still are fare alike, so one of them stands for the rest.
+fn amounts_in(old_layout: Layout, new_layout: Layout, id: Id) -> List<Id> {
+  var by_parents = Map<(Id?, Id?), Id>()
+  for now in new_layout.branch(id) {
+    if old_layout.get(now.id) is some(was) and amounts.is_amount(old_layout, new_layout, now.id) {
+      _ = by_parents.get_or_insert((was.parent, now.parent), now.id)
+    }
+  }
+
+  by_parents.values()
+}
+
+// Two equal repeats of a group that an amount has left could merge it. Two of a group that it has
+// joined could copy it.
+fn miscounting(old_layout: Layout, new_layout: Layout, amount: Id) -> List<Wish> {
+  (before, after) = (ids(old_layout.lineage(amount)), ids(new_layout.lineage(amount)))
+  after.flat_map(host => {
+    ids(old_layout.lineage(host).filter(it => it.repeats))
+      .filter(group => not (before.has(group) and after.has(group)))
+      .map(group => Wish { present: [amount, host], twice: [group], is_alike: before.has(group) })
+  })
+}
 
 // A few of the fields in a group stand for them all: a value, which could be left with no place, a
 // value that has been removed, and the first that can make two repeats differ, before and after.
@@ -152,7 +183,7 @@ fn element(layout: Layout, field: Field, wish: Wish, turn: Size) -> Element {
           layout,
           member,
           if wish.is_uneven { Wish { extras: copy wish.extras } } else { wish },
-          turn + 1,
+          if wish.is_alike { turn } else { turn + 1 },
         )
       )
     }

@@ -152,6 +152,7 @@ fn Trial.lead(self, sign: Sign) -> Lead {
   involved = match sign.reasons.trouble {
     some(:conflict(it)) =>
       it.versions.map(version => version.sent.first()?.place else version.owner)
+    some(:merged_amount(it) | :copied_amount(it)) => it.sent
     some(:no_place(value)) => [value.place]
     some(:unmet(_, _, sources)) => sources.map(it => it.place)
     none => @sent.filter(it => it.field == sign.change).map(it => it.place)

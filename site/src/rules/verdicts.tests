@@ -41,6 +41,10 @@ fn symptoms(old_layout: Layout, new_layout: Layout, invoice: Element) -> List<Sy
   :stopped(troubles) = conversion.convert(old_layout, new_layout, invoice).outcome else return []
   troubles.map(trouble => match trouble {
     :conflict(it) => Symptom { way: :differing, lineage: lineage(new_layout, it.field) }
+    :merged_amount(it) | :copied_amount(it) => Symptom {
+      way: Way.of(trouble),
+      lineage: lineage(new_layout, it.field),
+    }
     :no_place(it) => Symptom { way: :no_place, lineage: lineage(old_layout, it.field) }
     :unmet(it, _, _) => Symptom {
       way: Way.of(trouble),

@@ -2,7 +2,7 @@
 import ./carrying { Conflict, Version }
 import ./changes { Change, Edit }
 import ./conversion { Trouble }
-import ./documents { place_text }
+import ./documents { Place, place_text }
 import ./layouts { Field, Flaw, Id, Layout, max_levels }
 import ./examples { Example, Way }
 import ./review { Finding, Misreading, Verdict }
@@ -121,11 +121,21 @@ fn names(all: [Text], separator: Str) -> Text { all.map(name => "`{name}`").join
 pub fn trouble(found: Trouble, new_layout: Layout) -> Text {
   match found {
     :conflict(it) => conflict(it, new_layout)
+    :merged_amount(it) => "`{new_layout.path(it.field)}` is an amount, so those sent at {places(it.sent)} can't be merged."
+    :copied_amount(it) =>
+      "`{new_layout.path(it.field)}` is an amount, so the one sent at {places(it.sent)}"
+        + " can't be copied to each `{new_layout.field(it.holder).name}`."
     :no_place(flag) if flag.is_bare_flag =>
       "`{place_text(flag.place)}` says something by being there, and has no place to go."
     :no_place(value) => "{quoted(value.text)}, at `{place_text(value.place)}`, has no place to go."
     :unmet(it, _, _) => "Once converted, {problem(it, new_layout)}"
   }
+}
+
+// Of a long list of places, only the first few are named.
+fn places(all: [Place]) -> Text {
+  named = names(all[..min(all.size, 3)].map(it => place_text(it)), " and ")
+  if all.size <= 3 { named } else { "{named} and {all.size - 3} more" }
 }
 
 // Of a long list of repeats, only the first few that differ are named.
@@ -208,6 +218,8 @@ pub fn headline(all: [Finding]) -> Text {
 
 // What the analyst could do about it.
 pub table advice(way: Way) -> Str {
+  :merged_amount        => "Leave it in the repeating group, or let it repeat in its new place."
+  :copied_amount        => "Leave it outside the repeating group, or ask customers to divide it."
   :differing or :uneven => "Leave it in the repeating group, or let it repeat in its new place."
   :no_place             => "Keep a place for it, as an optional field, until customers have stopped sending it."
   :bad_value            => "Allow the old values too, or give customers time to correct theirs."
