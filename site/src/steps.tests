@@ -1,5 +1,24 @@
 // Steps that several page tests take.
-import test_tabs { BrowserTab, css }
+import json
+import test_tabs { BrowserTab, css, open_tab }
+import ./rules/projects { Project }
+import ./rules/sketches { priced }
+
+// Opens the page on a project whose version 1 and draft are sketched.
+pub fn open_sketches(published: Str, draft: Str, invoices: List<Text> = []) -> BrowserTab {
+  var project = Project {
+    title: "T",
+    versions: [priced(published)],
+    draft: priced(draft),
+    invoices: [],
+  }
+
+  for xml in invoices { _ = project.add_invoice("Mine", xml) }
+  tab = open_tab("/")
+  tab.store(:local, "invoice-layout-project", json.encode(project))
+  tab.reload()
+  tab
+}
 
 // Selects a field in the outline, by a name that only it has.
 pub fn pick(tab: BrowserTab, name: Str) { tab.click(css(".field-row .name", text: name)) }

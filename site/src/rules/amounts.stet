@@ -2,10 +2,12 @@
 import ./layouts { Id, Layout }
 import ./occurrences { Occurrence }
 
-// Whether a field is an amount, in the step from one layout to the next.
+// Whether a field is an amount, in the step from one layout to the next. Only the new layout's
+// switch counts, so that a later draft can't alter a step that has been published.
 pub fn is_amount(old_layout: Layout, new_layout: Layout, id: Id) -> Bool {
   field = new_layout.get(id) else return false
-  not field.holds_fields() and (has_decimals(old_layout, id) or has_decimals(new_layout, id))
+  if field.holds_fields() { return false }
+  field.amount_switch else (has_decimals(old_layout, id) or has_decimals(new_layout, id))
 }
 
 fn has_decimals(layout: Layout, id: Id) -> Bool {

@@ -1,20 +1,15 @@
 import ./conversion
 import ./documents { Element }
-import ./layouts { Layout }
+import ./editing
+import ./formats { Format }
+import ./layouts { Field }
+import ./random_invoices
+import ./random_layouts
+import ./reports
 import ./review
-import ./sketches { document, sketch, with_format }
+import ./sketches { document, id_of, priced, sketch, with_format }
 import ./wording
 import ./xml_reading
-
-// A sketch in which the fields that are named for money are numbers with two decimals.
-pub fn priced(text: Str) -> Layout {
-  var layout = sketch(text)
-  for identity in ["sum", "freight", "fee", "rate", "net", "gross"] {
-    layout = with_format(layout, identity, :number(9, 2))
-  }
-
-  layout
-}
 
 fn reasons(old_layout: Layout, new_layout: Layout, invoice: Str) -> List<Text> {
   outcome = conversion.convert(old_layout, new_layout, document(invoice)).outcome
@@ -137,4 +132,59 @@ test "an amount is found deep in a group that moves, and just the moves that mat
     == ["box: stuck copied_amount", "fee: stuck copied_amount"]
   expect judged(`i { fee all { } item+ { } }`, `i { all { item+ { fee } } }`)
     == ["fee: stuck copied_amount", "item: converts as_sent"]
+}
+
+fn switched(layout: Layout, identity: Str, is_on: Bool) -> Layout {
+  editing.update(layout, Field { ..layout.field(id_of(identity)), amount_switch: is_on })
+}
+
+test "a field is an amount as its switch says, or else if either version gives it decimals" {
+  without: List<Format> = [:text(9), :digits(2), :number(9, 0), :date, :code(["1.0"])]
+  plain = with_format(sketch(`i { a }`), "a", without[each(0..without.size)])
+  (decimal, id) = (with_format(plain, "a", :number(1, 1)), id_of("a"))
+  expect is_amount(plain, decimal, id) and is_amount(decimal, plain, id)
+  expect not is_amount(plain, plain, id) and not is_amount(decimal, decimal, layouts.root_id)
+  expect is_amount(switched(plain, "a", false), switched(plain, "a", true), id)
+  expect not is_amount(switched(decimal, "a", true), switched(decimal, "a", false), id)
+}
+
+test "with its switch off, a fee is merged along with its group" {
+  expect gives(
+    priced(shipped_apart),
+    switched(priced(shipped_together), "fee", false),
+    "i \{ item \{ sku:A {to_recife} } item \{ sku:B {to_recife} } }",
+    "i \{ {to_recife} item \{ sku:A } item \{ sku:B } }",
+  )
+}
+
+// With every switch off, the ledger shows what would be merged or copied. Returns the turns at
+// which the switches, once they're all on, stop any other invoice, or stop one for another reason.
+fn wrong_stops(old_layout: Layout, draft: Layout, seed: Int) -> List<Int> {
+  (off, on) =
+    (random_layouts.with_switches(draft, false), random_layouts.with_switches(draft, true))
+  var wrong = List<Int>()
+  for turn in 0..4 {
+    invoice = random_invoices.invoice(old_layout, seed * 4 + turn)
+    plain = conversion.convert(old_layout, off, invoice).outcome
+    :converted(_, ledger) = plain else continue
+    outcome = conversion.convert(old_layout, on, invoice).outcome
+    is_right = if reports.journeys(ledger).any(it => it.fate is :merged | :copied) {
+      outcome is :stopped(troubles)
+        and troubles.all(it => it is :merged_amount(_) | :copied_amount(_))
+    } else {
+      outcome == plain
+    }
+
+    if not is_right { wrong.push(turn) }
+  }
+
+  wrong
+}
+
+test "amounts stop just the conversions that would merge or copy them" {
+  set_time_limit(120s)
+  for seed in 0..1000 {
+    (old_layout, draft) = random_layouts.revision(seed, 1 + seed % 6)
+    expect (seed, wrong_stops(old_layout, draft, seed)) == (seed, [])
+  }
 }

@@ -23,6 +23,8 @@ pub data Field {
   repeats: Bool = false,
   // Made-up invoices use these values. They're no part of what a customer has to send.
   examples: List<Text> = [],
+  // It's none until the analyst sets it. To ask whether a field is an amount, use amounts.stet.
+  amount_switch: Bool? = none,
 }
 
 pub fn Field.holds_fields(self) -> Bool { @shape is not :value(_) }

@@ -1,6 +1,7 @@
 import ./made_up
 import ./random_invoices
 import ./random_layouts
+import ./review
 import ./sketches { id_of, sketch }
 
 fn renaming() -> Project {
@@ -49,4 +50,24 @@ test "a project reads back, unless one of its layouts has been spoiled" {
   saved = json.encode(renaming())
   expect read(saved) == renaming()
   expect read(saved.replace(`"zzz"`, `"a"`)) is none
+}
+
+// The page wrote this before fields had switches. The draft moves `f`, a number, into each `t`.
+const saved_earlier = `{"title":"T","versions":[[`
+  + `{"id":0,"name":"i","shape":"group","is_required":true,"repeats":false,"examples":[]},`
+  + `{"id":102,"parent":0,"name":"f","shape":{"value":{"number":[9,2]}},`
+  + `"is_required":true,"repeats":false,"examples":[]},`
+  + `{"id":116,"parent":0,"name":"t","shape":"group",`
+  + `"is_required":true,"repeats":true,"examples":[]}]],"draft":[`
+  + `{"id":0,"name":"i","shape":"group","is_required":true,"repeats":false,"examples":[]},`
+  + `{"id":116,"parent":0,"name":"t","shape":"group",`
+  + `"is_required":true,"repeats":true,"examples":[]},`
+  + `{"id":102,"parent":116,"name":"f","shape":{"value":{"number":[9,2]}},`
+  + `"is_required":true,"repeats":false,"examples":[]}],`
+  + `"invoices":[{"id":1,"title":"Two","xml":"<i><f>3.00</f><t/><t/></i>"}]}`
+
+test "a project that was saved earlier opens as it was, and its decimals are amounts" {
+  project = read(saved_earlier) else panic("it opens")
+  expect json.encode(project) == saved_earlier
+  expect review.findings(project.versions[0], project.draft).map(it => it.verdict()) == [:stuck]
 }

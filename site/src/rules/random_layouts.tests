@@ -50,6 +50,10 @@ pub fn with_group_replaced(layout: Layout, id: Id) -> Layout {
   }))
 }
 
+pub fn with_switches(layout: Layout, is_on: Bool) -> Layout {
+  Layout.from_fields(layout.fields.map(field => Field { ..field, amount_switch: is_on }))
+}
+
 pub fn pick<T: Copy>(edit rng: Rng, items: [T]) -> T {
   rng.choice(items) else panic("nothing to pick")
 }

@@ -52,6 +52,16 @@ pub fn with_format(layout: Layout, identity: Str, format: Format) -> Layout {
   Layout.from_fields(fields) catch flaw { panic("only a value has a format") }
 }
 
+// A sketch in which the fields that are named for money are numbers with two decimals.
+pub fn priced(text: Str) -> Layout {
+  var layout = sketch(text)
+  for identity in ["sum", "freight", "fee", "rate", "net", "gross"] {
+    layout = with_format(layout, identity, :number(9, 2))
+  }
+
+  layout
+}
+
 // Reads an invoice such as "invoice { note:hello item { price:2 } }".
 pub fn document(text: Str) -> Element {
   var open: List<Element> = [Element { name: "" }]

@@ -155,6 +155,15 @@ test "so does each change of a thousand more drafts" {
   for seed in 0..1000 { expect (seed, wrong_verdicts(seed)) == (seed, []) }
 }
 
+test "so does each change where every value is an amount" {
+  set_time_limit(120s)
+  for seed in 1000..1500 {
+    (layout, draft) = random_layouts.revision(seed, 2 + seed % 5)
+    expect (seed, wrong_verdicts_between(layout, random_layouts.with_switches(draft, true), seed))
+      == (seed, [])
+  }
+}
+
 // Two groups with the same fields swap names, so that whatever is sent for either is misread.
 test "so does a change inside a group whose name has gone to its twin" {
   set_time_limit(120s)

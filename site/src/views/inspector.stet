@@ -1,6 +1,7 @@
 // The form for the field that's selected in the draft. An edit takes effect when it's entered.
 import icons { Icon }
 import ../drafting
+import ../rules/amounts
 import ../rules/editing
 import ../rules/formats { Codes, Format }
 import ../rules/kinds { Kind }
@@ -54,7 +55,10 @@ view FieldForm(field: Field) {
       }
     </select>
   </label>
-  if field.shape is :value(format) { <Limits id={field.id} format={format}/> }
+  if field.shape is :value(format) {
+    <Limits id={field.id} format={format}/>
+    <AmountSwitch id={field.id}/>
+  }
   if field.parent is some(parent) { <Placement field={field} parent={parent}/> }
   if not field.holds_fields() { <ExampleValues field={field}/> }
   if field.parent is not none {
@@ -127,6 +131,18 @@ view CodeList(codes: Codes, on.change: Codes) {
   if @is_refused {
     <small class="danger" role="alert">"Not changed. List at least one code, with no tabs."</small>
   }
+}
+
+view AmountSwitch(id: Id) {
+  <label>
+    <input
+      type="checkbox"
+      checked={amounts.is_amount(workspace.todays_layout, workspace.draft, id)}
+      on.change={change(id, it => it.amount_switch = checked)}
+    />
+    "Is an amount"
+  </label>
+  <small class="muted">"Converting never merges or copies an amount."</small>
 }
 
 view Placement(field: Field, parent: Id) {

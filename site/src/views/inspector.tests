@@ -1,5 +1,5 @@
-import test_tabs { css, open_tab }
-import ../steps { enter, pick, verdicts }
+import test_tabs { BrowserTab, css, open_tab }
+import ../steps { enter, open_sketches, pick, verdicts }
 
 with test_tabs
 
@@ -123,4 +123,55 @@ test "putting siblings in another order breaks nothing" {
   tab.press("alt+shift+up")
   expect tab.texts(css(".field-row .name"))[..3] == ["invoice", "issued_on", "number"]
   expect tab.count(css(".finding")) == 6
+}
+
+test "each value has a switch for being an amount, which follows its decimals until it's set" {
+  tab = open_tab("/")
+  pick(tab, "item")
+  expect not tab.is_visible("Is an amount")
+  pick(tab, "price")
+  tab.type("Kind", "Text")
+  expect tab.is_checked("Is an amount")
+  pick(tab, "number")
+  expect not tab.is_checked("Is an amount")
+  enter(tab, "Decimals", "1")
+  expect tab.is_checked("Is an amount")
+  tab.click("Is an amount")
+  enter(tab, "Decimals", "2")
+  expect not tab.is_checked("Is an amount")
+  for _ in 0..2 { tab.click("Undo") }
+  expect tab.is_checked("Is an amount") and tab.value("Decimals") == "1"
+}
+
+fn flip_both(tab: BrowserTab) {
+  for name in ["rate", "series"] {
+    pick(tab, name)
+    tab.click("Is an amount")
+  }
+}
+
+test "the switches decide the verdicts, and are saved and published with the draft" {
+  set_time_limit(120s)
+  tab = open_sketches(`i { rate series item+ { sku } }`, `i { item+ { sku rate series } }`)
+  expect verdicts(tab) == ["i/item/rate: Breaks, can't convert", "i/item/series: Breaks, converts"]
+  flip_both(tab)
+  traded: List<Text> = ["i/item/series: Breaks, can't convert", "i/item/rate: Breaks, converts"]
+  expect verdicts(tab) == traded
+
+  tab.click("Save")
+  tab.add_file("saved.json", "application/json", tab.downloads()[0].text().bytes)
+  flip_both(tab)
+  tab.type(css("input[type=file]"), "saved.json")
+  tab.click("Replace")
+  expect verdicts(tab) == traded
+
+  tab.click("Publish version 2")
+  tab.click("Publish")
+  flip_both(tab)
+  expect verdicts(tab) == [] and not tab.is_checked("Is an amount")
+  tab.click("Change notice")
+  expect tab.count(css(".mappings")) == 0
+  tab.type("Notice for", "Version 2")
+  expect tab.texts(css("section.stuck h4")) == ["i/item/series"]
+  expect tab.texts(css("section.converts h4")) == ["i/item/rate"]
 }
