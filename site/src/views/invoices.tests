@@ -1,5 +1,5 @@
 import test_tabs { BrowserTab, css, open_tab }
-import ../steps { pick }
+import ../steps { enter, open_sketches, pick }
 
 with test_tabs
 
@@ -135,4 +135,32 @@ test "an example that's tried twice is added once, and does what its card said" 
 
   expect tab.value("Invoice title") == "Example for invoice/remarks" and statuses(tab).size == 5
   expect tab.texts(css(".result dd"))[..2] == ["Passes.", "invoice/notes isn't in the layout."]
+}
+
+fn publish(tab: BrowserTab, number: Int) {
+  tab.click("Publish version {number}")
+  tab.click("Publish")
+  tab.click("Invoices")
+}
+
+const net_and_gross = "<nf><net>90.00</net><gross>100.00</gross></nf>"
+
+fn publish_swapped_names() -> BrowserTab {
+  tab = open_sketches(`nf { net gross }`, `nf { gross=net net=gross }`, [net_and_gross])
+  pick(tab, "net")
+  enter(tab, "Whole digits", "2")
+  publish(tab, 2)
+  tab
+}
+
+test "an invoice that publishing can't convert stays with its version, also after a reload" {
+  tab = publish_swapped_names()
+  for _ in 0..2 {
+    expect statuses(tab) == ["Left at version 1"] and tab.value("Invoice XML") == net_and_gross
+    expect tab.texts(css(".result dt")) == ["Version 1", "Version 2", "Converting"]
+    expect tab.texts(css(".result dd"))[2]
+      == "Once converted, nf/net is “100.00”, and has to be a number of up to 2 digits and 2 decimals."
+    tab.reload()
+    tab.click("Invoices")
+  }
 }
