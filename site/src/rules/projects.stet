@@ -68,6 +68,9 @@ pub fn Project.todays_layout(self) -> read Layout {
   @draft
 }
 
+// The layout whose names an invoice is read by.
+pub fn Project.layout_of(self, _invoice: Invoice) -> read Layout { @todays_layout() }
+
 // Example values are no part of what customers send, so the published version gets them too.
 pub fn Project.set_examples(edit self, id: Id, values: List<Text>) {
   claim differ_only_in_examples(old @draft, @draft) and @versions.size == old @versions.size
@@ -121,11 +124,39 @@ pub fn Project.publish(edit self) {
       }
   }
 
+  // An invoice that was valid isn't read by other names until it has been converted to them.
+  claim every at, was in old @invoices {
+    (before, now) = ((old self).layout_of(was), @invoices[at])
+    if passes(before, was.xml) {
+      (@layout_of(now) == before and now.xml == was.xml)
+        or reads_as_conversion(before, @layout_of(now), was.xml, now.xml)
+    }
+  }
+
   if @versions.last() is some(published) {
     @invoices = @invoices.map(it => Invoice { ..it, xml: carried_over(published, @draft, it.xml) })
   }
 
   @versions.push(@draft)
+}
+
+fn passes(layout: Layout, xml: Str) -> Bool {
+  claim result == (try_read(xml) is some(document) and is_valid(layout, document))
+
+  try_read(xml) is some(document) and validation.problems(layout, document).is_empty()
+}
+
+pub spec fn reads_as_conversion(
+  old_layout: Layout,
+  new_layout: Layout,
+  was: Str,
+  now: Str,
+) -> Bool {
+  opaque
+
+  try_read(was) is some(document)
+    and try_read(now) is some(converted)
+    and is_conversion(old_layout, new_layout, document, converted)
 }
 
 // An invoice's text now reads as its conversion, or else it has none, and the text is as it was.

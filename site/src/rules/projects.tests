@@ -1,4 +1,5 @@
 import ./made_up
+import ./occurrences
 import ./random_invoices
 import ./random_layouts
 import ./review
@@ -44,6 +45,27 @@ test "each invoice that converts can be published, whatever its values hold" (se
   }
 
   expect read(json.encode(project)) == project
+}
+
+// Each value of each invoice, with the field that the project takes it for.
+fn meanings(project: Project) -> List<Set<(Id?, Text)>> {
+  project.invoices.map(invoice => {
+    all = occurrences.list(project.layout_of(invoice), xml_reading.read(invoice.xml))
+    Set.of(all.filter(it => it.is_value()).map(it => (it.field, copy it.text)))
+  })
+}
+
+test "an invoice means what it did, whatever is published after it" (seed: u32) {
+  set_time_limit(120s)
+  var project = Project { ..blank(), draft: random_layouts.revision(seed, 0).0 }
+  for round in 1..=4 {
+    document = random_invoices.invoice(project.todays_layout(), Int(seed) + round)
+    _ = project.add_invoice("", xml_writing.write(document))
+    meant = meanings(project)
+    project.publish()
+    expect meanings(project) == meant
+    project.draft = random_layouts.revision(seed, 2 * round).1
+  }
 }
 
 test "a project reads back, unless one of its layouts has been spoiled" {

@@ -46,7 +46,7 @@ view Entry(invoice: Invoice) {
 view OpenInvoice(invoice: Invoice) {
   var typed = invoice.xml
   live xml = invoice.xml
-  live report = reports.report(workspace.todays_layout, workspace.draft, @xml)
+  live report = reports.report(workspace.project.layout_of(invoice), workspace.draft, @xml)
 
   // Undo, and another tab, change the invoice without going through the editor.
   task follow_the_invoice {
