@@ -23,9 +23,10 @@ pub fn make_one_up() {
   add("Made-up invoice {workspace.project.invoices.size + 1}", xml_writing.write(document))
 }
 
-// Opens a breaking example, where it can be edited.
+// Opens a breaking example, where it can be edited. The same text at an earlier version won't do.
 pub fn try_example(path: Str, xml: Str) {
-  if workspace.project.invoices.first_where(it => it.xml == xml) is some(invoice) {
+  if workspace.project.invoices.first_where(it => it.xml == xml and it.left_at is none)
+      is some(invoice) {
     @open_id = invoice.id
   } else {
     add("Example for {path}", xml)

@@ -9,11 +9,18 @@ import ./validation { is_valid }
 import ./xml_reading { try_read }
 import ./xml_writing
 
-// An invoice is kept as it was typed, even if that isn't XML yet.
-pub data Invoice { key id: Int, title: Text, xml: Text }
+// An invoice is kept as it was typed, even if that isn't XML yet. `left_at` is the number of the
+// version that it has stayed with, or none if it's for today's.
+pub data Invoice { key id: Int, title: Text, xml: Text, left_at: Int? = none }
 
 // `versions` has the oldest first.
 pub data Project { title: Text, versions: List<Layout>, draft: Layout, invoices: List<Invoice> }
+  where invoices.all(invoice => if invoice.left_at is some(number) {
+    1 <= number < versions.size
+  } else {
+    true
+  })
+
 pub Project is Json
 
 pub fn blank() -> Project {
@@ -69,7 +76,20 @@ pub fn Project.todays_layout(self) -> read Layout {
 }
 
 // The layout whose names an invoice is read by.
-pub fn Project.layout_of(self, _invoice: Invoice) -> read Layout { @todays_layout() }
+pub fn Project.layout_of(self, invoice: Invoice) -> read Layout {
+  if invoice.left_at is some(number) { return @versions[number - 1] }
+  @todays_layout()
+}
+
+// The step that an invoice has to take next.
+pub fn Project.step_of(self, invoice: Invoice) -> Revision {
+  number = (invoice.left_at else @versions.size) + 1
+  Revision {
+    number,
+    old_layout: @layout_of(invoice),
+    new_layout: @versions.get(number - 1) else @draft,
+  }
+}
 
 // Example values are no part of what customers send, so the published version gets them too.
 pub fn Project.set_examples(edit self, id: Id, values: List<Text>) {
@@ -102,8 +122,8 @@ pub fn Project.add_invoice(edit self, title: Str, xml: Str) -> Int {
   id
 }
 
-// Makes the draft the current version. The invoices that convert are rewritten for it, and the
-// others stay as they are.
+// Makes the draft the current version. An invoice that passes today is rewritten for it, or else
+// left behind. The others stay as they are.
 pub fn Project.publish(edit self) {
   // The new version has the draft's very fields, so each keeps its identity in later notices.
   claim identical(self, Project {
@@ -114,14 +134,11 @@ pub fn Project.publish(edit self) {
 
   claim @invoices.size == old @invoices.size
   claim every at, was in old @invoices {
-    now = @invoices[at]
-    now.id == was.id
-      and now.title == was.title
-      and if (old @versions).last() is some(published) {
-        is_carried_over(published, @draft, was.xml, now.xml)
-      } else {
-        now.xml == was.xml
-      }
+    if was.left_at is none and (old @versions).last() is some(published) {
+      is_carried_over(published, @draft, old @versions.size, was, @invoices[at])
+    } else {
+      @invoices[at] == was
+    }
   }
 
   // An invoice that was valid isn't read by other names until it has been converted to them.
@@ -134,7 +151,7 @@ pub fn Project.publish(edit self) {
   }
 
   if @versions.last() is some(published) {
-    @invoices = @invoices.map(it => Invoice { ..it, xml: carried_over(published, @draft, it.xml) })
+    @invoices = @invoices.map(it => carried_over(published, @draft, @versions.size, it))
   }
 
   @versions.push(@draft)
@@ -155,26 +172,60 @@ pub spec fn reads_as_conversion(
   opaque
 
   try_read(was) is some(document)
+    and is_valid(old_layout, document)
     and try_read(now) is some(converted)
     and is_conversion(old_layout, new_layout, document, converted)
 }
 
-// An invoice's text now reads as its conversion, or else it has none, and the text is as it was.
-pub spec fn is_carried_over(published: Layout, draft: Layout, was: Str, now: Str) -> Bool {
+pub spec fn has_no_conversion(old_layout: Layout, new_layout: Layout, xml: Str) -> Bool {
   opaque
 
-  document = try_read(was) else return now == was
-  if not is_valid(published, document) { return now == was }
-  (try_read(now) is some(converted) and is_conversion(published, draft, document, converted))
-    or (now == was
-      and every other: Element { not is_conversion(published, draft, document, other) })
+  document = try_read(xml) else return true
+  not is_valid(old_layout, document)
+    or every other: Element { not is_conversion(old_layout, new_layout, document, other) }
 }
 
-fn carried_over(published: Layout, draft: Layout, xml: Str) -> Text {
-  claim is_carried_over(published, draft, xml, result)
+// An invoice that passed version `number` now reads as its conversion. Or else it has none, and is
+// left there as it was typed.
+pub spec fn is_carried_over(
+  published: Layout,
+  draft: Layout,
+  number: Int,
+  was: Invoice,
+  now: Invoice,
+) -> Bool {
+  if not passes(published, was.xml) { return now == was }
+  if now.id != was.id or now.title != was.title { return false }
+  if now.left_at is none {
+    return reads_as_conversion(published, draft, was.xml, now.xml)
+  }
 
-  document = try_read(xml) else return xml
-  :converted(converted, _) = conversion.convert(published, draft, document).outcome else return xml
+  now.left_at == number and now.xml == was.xml and has_no_conversion(published, draft, was.xml)
+}
+
+fn carried_over(published: Layout, draft: Layout, number: Int, invoice: Invoice) -> Invoice {
+  claim if invoice.left_at is none {
+    is_carried_over(published, draft, number, invoice, result)
+  } else {
+    result == invoice
+  }
+
+  if invoice.left_at is not none or not passes(published, invoice.xml) { return invoice }
+  xml = rewritten(published, draft, invoice.xml) else return Invoice { ..invoice, left_at: number }
+  Invoice { ..invoice, xml }
+}
+
+// An invoice that's right as it is keeps its text.
+fn rewritten(old_layout: Layout, new_layout: Layout, xml: Str) -> Text? {
+  claim if result is some(written) {
+    reads_as_conversion(old_layout, new_layout, xml, written)
+  } else {
+    has_no_conversion(old_layout, new_layout, xml)
+  }
+
+  document = try try_read(xml)
+  :converted(converted, _) =
+    conversion.convert(old_layout, new_layout, document).outcome else return none
   if converted == document { return xml }
   written = xml_writing.write(converted)
   if try_read(written) != converted { panic("an invoice reads back as it was written") }

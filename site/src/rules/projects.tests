@@ -23,6 +23,22 @@ test "publishing rewrites only the invoices that need it and convert" {
   expect project.published() == project.draft and project.draft_number() == 3
   expect project.invoices.map(it => it.xml)
     == ["<i>\n  <b>1</b>\n</i>", "<i><zzz>2</zzz></i>", "<i> <!-- same --> </i>", "<i"]
+  expect project.invoices.map(it => it.left_at) == [none, 1, none, none]
+}
+
+test "an invoice that didn't pass before publishing is read by the new version" {
+  var project = renaming()
+  _ = project.add_invoice("", "<i><b>1</b></i>")
+  project.publish()
+  expect project.layout_of(project.invoices[4]) == project.versions[1]
+}
+
+test "a file can't leave an invoice at a version that has no later one" {
+  var project = renaming()
+  project.publish()
+  saved = json.encode(project)
+  expect read(saved) == project
+  expect read(saved.replace(`"left_at":1`, "\"left_at\":{each(-1, 0, 2, 3)}")) is none
 }
 
 test "publishing a first version leaves the invoices alone" {

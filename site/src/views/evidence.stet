@@ -34,6 +34,10 @@ pub view StatusBadge(status: Status) {
   <span class="verdict {status.tone}">{status.label}</span>
 }
 
+pub view LeftBadge(number: Int) {
+  <span class="verdict neutral">"Left at version {number}"</span>
+}
+
 // One step of an invoice's way through the layouts, and how it went.
 pub view Check(label: Str, has_passed: Bool, children: view()) {
   <div class="check" class.safe={has_passed} class.stuck={not has_passed}>

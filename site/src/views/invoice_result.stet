@@ -7,6 +7,7 @@ import ../rules/conversion { Outcome }
 import ../rules/documents { Element }
 import ../rules/layouts { Layout }
 import ../rules/ledgers { Ledger }
+import ../rules/projects { Revision }
 import ../rules/reports { Checked, Report }
 import ../rules/validation { Problem }
 import ../rules/wording
@@ -14,13 +15,13 @@ import ../rules/xml_writing
 import ../workspace
 import ./evidence { Check, FieldPath, Words }
 
-pub view InvoiceResult(report: Report) {
+pub view InvoiceResult(report: Report, step: Revision) {
   <section class="result" aria-label="Result">
     <h2 role="status">{report.status().headline}</h2>
     match report {
       :unreadable(error) => <p class="alert danger">"Line {error.line}: {error.message}"</p>
       :checked(checked) => {
-        <Checks checked={checked}/>
+        <Checks checked={checked} step={step}/>
         if checked.outcome is :converted(converted, ledger) and report.status() is not :passes {
           <Converted sent={checked.document} converted={converted} ledger={ledger}/>
         }
@@ -29,9 +30,8 @@ pub view InvoiceResult(report: Report) {
   </section>
 }
 
-view Checks(checked: Checked) {
-  live number = workspace.project.draft_number()
-  live problems_today: List<Problem> = if checked.outcome is :not_valid(problems) {
+view Checks(checked: Checked, step: Revision) {
+  live problems_before: List<Problem> = if checked.outcome is :not_valid(problems) {
     problems
   } else {
     []
@@ -39,14 +39,10 @@ view Checks(checked: Checked) {
 
   <dl class="checks">
     if workspace.published is not none {
-      <LayoutCheck
-        number={@number - 1}
-        layout={workspace.todays_layout}
-        problems={@problems_today}
-      />
+      <LayoutCheck number={step.number - 1} layout={step.old_layout} problems={@problems_before}/>
     }
-    <LayoutCheck number={@number} layout={workspace.draft} problems={checked.rejections}/>
-    if workspace.published is not none { <ConversionCheck outcome={checked.outcome}/> }
+    <LayoutCheck number={step.number} layout={step.new_layout} problems={checked.rejections}/>
+    if workspace.published is not none { <ConversionCheck outcome={checked.outcome} step={step}/> }
   </dl>
 }
 
@@ -57,12 +53,15 @@ view LayoutCheck(number: Int, layout: Layout, problems: [Problem]) {
   </Check>
 }
 
-view ConversionCheck(outcome: Outcome) {
+view ConversionCheck(outcome: Outcome, step: Revision) {
+  live is_todays = step.number == workspace.project.draft_number()
+
   <Check label="Converting" has_passed={outcome is :converted(_, _)}>
     match outcome {
-      :not_valid(_) => "Only an invoice that passes today can be converted."
+      :not_valid(_) if @is_todays => "Only an invoice that passes today can be converted."
+      :not_valid(_) => "Only an invoice that passes version {step.number - 1} can be converted."
       :stopped(troubles) => <Reasons
-        sentences={troubles.map(it => wording.trouble(it, workspace.draft))}
+        sentences={troubles.map(it => wording.trouble(it, step.new_layout))}
       />
       :converted(_, ledger) => {
         "Keeps every value: {ledger.sent.count(it => it.is_value())} sent, none lost."

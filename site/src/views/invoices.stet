@@ -5,7 +5,7 @@ import ../invoice_desk
 import ../rules/projects { Invoice }
 import ../rules/reports
 import ../workspace
-import ./evidence { StatusBadge }
+import ./evidence { LeftBadge, StatusBadge }
 import ./invoice_result { InvoiceResult }
 
 pub view InvoicesScreen() {
@@ -27,8 +27,6 @@ pub view InvoicesScreen() {
 }
 
 view Entry(invoice: Invoice) {
-  live status = reports.report(workspace.todays_layout, workspace.draft, invoice.xml).status()
-
   <li>
     <button
       class="plain"
@@ -38,15 +36,26 @@ view Entry(invoice: Invoice) {
       <span class="title">
         if invoice.title.is_blank() { "Untitled" } else { {invoice.title} }
       </span>
-      <StatusBadge status={@status}/>
+      if invoice.left_at is some(number) {
+        <LeftBadge number={number}/>
+      } else {
+        <TodaysStatus xml={invoice.xml}/>
+      }
     </button>
   </li>
+}
+
+view TodaysStatus(xml: Text) {
+  live status = reports.report(workspace.todays_layout, workspace.draft, xml).status()
+
+  <StatusBadge status={@status}/>
 }
 
 view OpenInvoice(invoice: Invoice) {
   var typed = invoice.xml
   live xml = invoice.xml
-  live report = reports.report(workspace.project.layout_of(invoice), workspace.draft, @xml)
+  live step = workspace.project.step_of(invoice)
+  live report = reports.report(@step.old_layout, @step.new_layout, @xml)
 
   // Undo, and another tab, change the invoice without going through the editor.
   task follow_the_invoice {
@@ -77,5 +86,5 @@ view OpenInvoice(invoice: Invoice) {
       on.input={invoice_desk.type_in(invoice.id, it => it.xml = value)}
     />
   </section>
-  <InvoiceResult report={@report}/>
+  <InvoiceResult report={@report} step={@step}/>
 }

@@ -164,3 +164,27 @@ test "an invoice that publishing can't convert stays with its version, also afte
     tab.click("Invoices")
   }
 }
+
+test "it stays there however it's edited" {
+  tab = publish_swapped_names()
+  edit_xml(tab, "90.00", "x")
+  expect tab.texts(css(".result dd"))[2]
+    == "Only an invoice that passes version 1 can be converted."
+  paste_over(tab, "<nf")
+  expect statuses(tab) == ["Left at version 1"]
+}
+
+test "an example isn't taken for an invoice of the same text that was left behind" {
+  tab = open_sketches(`i { a? }`, `i { a }`)
+  tab.click("Try the example for i/a")
+  for number in [2, 3] {
+    publish(tab, number)
+    tab.click("Draft")
+    pick(tab, "a")
+    tab.click("Required")
+  }
+
+  tab.click("Try the example for i/a")
+  expect statuses(tab) == ["Left at version 1", "Can't convert"]
+  expect tab.texts(css(".result dt")) == ["Version 3", "Version 4", "Converting"]
+}

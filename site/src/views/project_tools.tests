@@ -63,7 +63,8 @@ test "publishing keeps the notice, and converts the invoices that it can" {
   expect tab.count(css(".finding")) == 0
 
   tab.click("Invoices")
-  expect tab.texts(css(".shelf .verdict")) == ["Not valid", "Passes", "Passes", "Not valid"]
+  expect tab.texts(css(".shelf .verdict"))
+    == ["Left at version 1", "Passes", "Passes", "Left at version 1"]
   tab.click("Change notice")
   expect tab.texts(css(".lead")) == ["Nothing has changed for customers."]
   tab.type("Notice for", "Version 2")
