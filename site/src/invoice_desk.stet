@@ -1,6 +1,6 @@
 // The invoice that's open, and the edits to the project's invoices.
 import ./rules/made_up
-import ./rules/projects { Invoice }
+import ./rules/projects { Invoice, Project }
 import ./rules/xml_writing
 import ./screens
 import ./workspace
@@ -42,6 +42,12 @@ pub fn type_in(id: Int, change: fn(edit Invoice)) {
   }
 
   workspace.commit(next, typing_in: id)
+}
+
+pub fn carry_forward(id: Int) {
+  project = workspace.project
+  invoices = project.invoices.map(it => if it.id == id { project.carried_forward(it) } else { it })
+  workspace.commit(Project { ..project, invoices })
 }
 
 pub fn remove(id: Int) {

@@ -75,6 +75,9 @@ pub fn Project.todays_layout(self) -> read Layout {
   @draft
 }
 
+// The number of the version that an invoice is for.
+pub fn Project.number_of(self, invoice: Invoice) -> Int { invoice.left_at else @versions.size }
+
 // The layout whose names an invoice is read by.
 pub fn Project.layout_of(self, invoice: Invoice) -> read Layout {
   if invoice.left_at is some(number) { return @versions[number - 1] }
@@ -83,7 +86,7 @@ pub fn Project.layout_of(self, invoice: Invoice) -> read Layout {
 
 // The step that an invoice has to take next.
 pub fn Project.step_of(self, invoice: Invoice) -> Revision {
-  number = (invoice.left_at else @versions.size) + 1
+  number = @number_of(invoice) + 1
   Revision {
     number,
     old_layout: @layout_of(invoice),
@@ -213,6 +216,32 @@ fn carried_over(published: Layout, draft: Layout, number: Int, invoice: Invoice)
   if invoice.left_at is not none or not passes(published, invoice.xml) { return invoice }
   xml = rewritten(published, draft, invoice.xml) else return Invoice { ..invoice, left_at: number }
   Invoice { ..invoice, xml }
+}
+
+// Converts an invoice that was left behind, a version at a time, until it reaches today's or stops.
+pub fn Project.carried_forward(self, invoice: Invoice) -> Invoice {
+  claim result.id == invoice.id and result.title == invoice.title
+  claim @converts_through(@number_of(invoice), @number_of(result), invoice.xml, result.xml)
+  claim if result.left_at is some(number) {
+    1 <= number < @versions.size
+      and has_no_conversion(@versions[number - 1], @versions[number], result.xml)
+  }
+
+  number = invoice.left_at else return invoice
+  xml = rewritten(@versions[number - 1], @versions[number], invoice.xml) else return invoice
+  left_at = if number + 1 < @versions.size { some(number + 1) } else { none }
+  @carried_forward(Invoice { ..invoice, xml, left_at })
+}
+
+// Whether one text becomes the other by a conversion for each step between two versions.
+pub spec fn Project.converts_through(self, from: Int, to: Int, was: Str, now: Str) -> Bool {
+  decreases to - from
+
+  if from >= to { return from == to and now == was }
+  1 <= from < @versions.size and any next: Text {
+    reads_as_conversion(@versions[from - 1], @versions[from], was, next)
+      and @converts_through(from + 1, to, next, now)
+  }
 }
 
 // An invoice that's right as it is keeps its text.

@@ -33,6 +33,15 @@ test "an invoice that didn't pass before publishing is read by the new version" 
   expect project.layout_of(project.invoices[4]) == project.versions[1]
 }
 
+test "an invoice that's carried forward is left at the first version that it can't get past" {
+  versions =
+    [`i { a }`, `i { b=a }`, `i { c=a d? }`, `i { c=a d }`, `i { c=a }`].map(it => sketch(it))
+  invoice = Invoice { id: 1, title: "Mine", xml: "<i><a>1</a></i>", left_at: 1 }
+  project = Project { ..blank(), versions, invoices: [invoice] }
+  expect project.carried_forward(invoice)
+    == Invoice { ..invoice, xml: "<i>\n  <c>1</c>\n</i>", left_at: 3 }
+}
+
 test "a file can't leave an invoice at a version that has no later one" {
   var project = renaming()
   project.publish()

@@ -3,11 +3,12 @@ import browser
 import icons { Icon }
 import extra/data_table
 import extra/diff_view
+import ../invoice_desk
 import ../rules/conversion { Outcome }
 import ../rules/documents { Element }
 import ../rules/layouts { Layout }
 import ../rules/ledgers { Ledger }
-import ../rules/projects { Revision }
+import ../rules/projects { Invoice, Revision }
 import ../rules/reports { Checked, Report }
 import ../rules/validation { Problem }
 import ../rules/wording
@@ -15,9 +16,12 @@ import ../rules/xml_writing
 import ../workspace
 import ./evidence { Check, FieldPath, Words }
 
-pub view InvoiceResult(report: Report, step: Revision) {
+pub view InvoiceResult(invoice: Invoice, report: Report, step: Revision) {
   <section class="result" aria-label="Result">
     <h2 role="status">{report.status().headline}</h2>
+    if invoice.left_at is some(number) {
+      <LeftBehind id={invoice.id} number={number} report={report}/>
+    }
     match report {
       :unreadable(error) => <p class="alert danger">"Line {error.line}: {error.message}"</p>
       :checked(checked) => {
@@ -28,6 +32,21 @@ pub view InvoiceResult(report: Report, step: Revision) {
       }
     }
   </section>
+}
+
+view LeftBehind(id: Int, number: Int, report: Report) {
+  <div class="row">
+    if report is :checked(checked) and checked.outcome is :converted(_, _) {
+      <span class="muted">"It's still at version {number}."</span>
+      <button class="small" on.click={invoice_desk.carry_forward(id)}>
+        "Carry forward"<Icon name={icons.arrow_right}/>
+      </button>
+    } else {
+      <span class="muted">
+        "It stays at version {number}, and can be carried forward once it converts."
+      </span>
+    }
+  </div>
 }
 
 view Checks(checked: Checked, step: Revision) {

@@ -86,5 +86,5 @@ view OpenInvoice(invoice: Invoice) {
       on.input={invoice_desk.type_in(invoice.id, it => it.xml = value)}
     />
   </section>
-  <InvoiceResult report={@report} step={@step}/>
+  <InvoiceResult invoice={invoice} report={@report} step={@step}/>
 }

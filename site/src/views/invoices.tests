@@ -188,3 +188,40 @@ test "an example isn't taken for an invoice of the same text that was left behin
   expect statuses(tab) == ["Left at version 1", "Can't convert"]
   expect tab.texts(css(".result dt")) == ["Version 3", "Version 4", "Converting"]
 }
+
+test "once it converts it can be carried forward, in one step of Undo" {
+  tab = publish_swapped_names()
+  expect not tab.is_visible("Carry forward")
+  edit_xml(tab, "100.00", "99.00")
+  expect statuses(tab) == ["Left at version 1"]
+  tab.click("Carry forward")
+  expect statuses(tab) == ["Passes"] and not tab.is_visible("Carry forward")
+  expect tab.value("Invoice XML") == "<nf>\n  <gross>90.00</gross>\n  <net>99.00</net>\n</nf>"
+  tab.click("Undo")
+  expect statuses(tab) == ["Left at version 1"]
+  expect tab.value("Invoice XML") == "<nf><net>90.00</net><gross>99.00</gross></nf>"
+}
+
+test "invoices stay through later versions, and one is carried through them all" {
+  set_time_limit(120s)
+  tab = open_invoices()
+  tab.click(css(".title", text: "No NCM code"))
+  typed = tab.value("Invoice XML")
+  publish(tab, 2)
+  tab.click("Draft")
+  pick(tab, "price")
+  enter(tab, "Name", "unit_price")
+  publish(tab, 3)
+  expect statuses(tab) == ["Left at version 1", "Passes", "Passes", "Left at version 1"]
+  expect tab.value("Invoice XML") == typed
+  expect tab.texts(css(".result dt")) == ["Version 1", "Version 2", "Converting"]
+  expect tab.texts(css(".result dd"))[1] == "invoice/item has no ncm, which is required."
+
+  edit_xml(tab, "<price>", "<ncm>20079910</ncm><price>")
+  tab.click("Carry forward")
+  expect statuses(tab) == ["Left at version 1", "Passes", "Passes", "Passes"]
+  expect tab.texts(css(".check.safe dt"))[0] == "Version 3"
+  expect tab.value("Invoice XML").contains("<unit_price>12.00</unit_price>")
+  tab.click("Undo")
+  expect statuses(tab)[3] == "Left at version 1" and tab.value("Invoice XML").contains("20079910")
+}
