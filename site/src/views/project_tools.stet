@@ -57,22 +57,29 @@ pub view ProjectTools() {
 action publish() {
   skip if running
 
-  var next = copy workspace.project
-  number = next.draft_number()
+  before = copy workspace.project
+  number = before.draft_number()
+  var next = copy before
+  next.publish()
   detail = if number == 1 {
     "Your edits from now on will be checked against it."
   } else {
     "{wording.headline(workspace.findings)}. The notice is kept, and your made-up invoices are converted where they can be."
+      + " Those that are rewritten lose their comments. {left_behind(next, number - 1)}"
   }
 
   if not await dialog.confirm("Publish version {number}?", detail, accept: "Publish") { return }
-  if workspace.project != next {
+  if workspace.project != before {
     return toasts.show("Not published, since another tab has changed the project.", kind: :warning)
   }
 
-  next.publish()
   workspace.commit(next)
   toasts.show("Version {number} is now the one to check against.", kind: :success)
+}
+
+fn left_behind(published: Project, number: Int) -> Text {
+  count = published.invoices.count(it => it.left_at == number)
+  "{count.with_noun("invoice", "invoices")} will be left behind at version {number}."
 }
 
 fn save_file() {

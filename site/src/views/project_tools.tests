@@ -72,6 +72,20 @@ test "publishing keeps the notice, and converts the invoices that it can" {
   expect tab.count(css(".example")) == 5
 }
 
+test "the dialog says how many invoices this publishing leaves behind, and what the rest lose" {
+  tab = open_tab("/")
+  tab.click("Publish version 2")
+  expect tab.has_text(
+    css("dialog"),
+    "Those that are rewritten lose their comments. 2 invoices will be left behind at version 1.",
+  )
+  tab.click("Publish")
+  pick(tab, "remarks")
+  tab.click("Required")
+  tab.click("Publish version 3")
+  expect tab.has_text(css("dialog"), "comments. 1 invoice will be left behind at version 2.")
+}
+
 test "a saved file opens again, and another file is refused" {
   tab = open_tab("/")
   tab.click("Save")
