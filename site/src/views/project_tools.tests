@@ -120,6 +120,21 @@ test "a damaged project is owned up to" {
   expect tab.is_visible("The project in this browser couldn't be read, so this is the sample.")
 }
 
+test "a damaged project can be downloaded, through edits and reloads, until it's dismissed" {
+  tab = open_tab("/")
+  tab.store(:local, "invoice-layout-project", `{"title":"Mine"`)
+  tab.reload()
+  tab.click("Revert invoice/remarks")
+  tab.reload()
+  warning = "The project in this browser couldn't be read, so this is the sample."
+  expect tab.is_visible(warning)
+  tab.click("Download its text")
+  expect tab.downloads().map(it => it.text()) == [`{"title":"Mine"`]
+  tab.click("Dismiss")
+  tab.reload()
+  expect not tab.is_visible(warning) and tab.count(css(".finding")) == 5
+}
+
 test "edits still work when they can't be saved" {
   tab = open_tab("/")
   tab.set_storage_full(true)
