@@ -1,4 +1,6 @@
+import random
 import test_tabs { BrowserTab, css, open_tab }
+import ../rules/random_layouts
 import ../steps { enter, pick, verdicts }
 
 with test_tabs
@@ -133,6 +135,52 @@ test "a damaged project can be downloaded, through edits and reloads, until it's
   tab.click("Dismiss")
   tab.reload()
   expect not tab.is_visible(warning) and tab.count(css(".finding")) == 5
+}
+
+type Event = damage | change | undo | replace | reload | dismiss
+
+const damaged: List<Text> = ["", "[]", " \{\"title\":\"Já\"\r\n", "\u{feff}<b>\u{0}\t🧾"]
+
+fn offered(tab: BrowserTab) -> List<Text> {
+  earlier = tab.downloads().size
+  for at in 1..=tab.count(css(".unreadable")) {
+    tab.click(css(".unreadable:nth-of-type({at}) button", text: "Download its text"))
+  }
+
+  tab.downloads()[earlier..].map(it => it.text()).sorted()
+}
+
+test "whatever two tabs do, both offer just the damaged texts that haven't been dismissed" {
+  set_time_limit(120s)
+  tabs = [open_tab("/"), open_tab("/")]
+  var rng = random.new(1), owed = Set<Text>()
+  for _ in 0..50 {
+    tab = tabs[rng.below(2)]
+    match random_layouts.pick(edit rng, Event.all[..] + [Event.damage]) {
+      :damage => {
+        // An edit comes first, since the page can't help it if one fault overwrites another's text.
+        tab.click("Add")
+        tab.click("Field")
+        text = random_layouts.pick(edit rng, damaged)
+        tab.store(:local, "invoice-layout-project", text)
+        for it in tabs { it.reload() }
+        _ = owed.add(text)
+      }
+      :change => add(tab, "Field", "f{rng.below(1000)}")
+      :undo => tab.press_in("Save", "control+z")
+      :replace => for label in ["New", "Empty layout", "Replace"] { tab.click(label) }
+      :reload => tab.reload()
+      :dismiss => if not owed.is_empty() {
+        for label in ["Download its text", "Dismiss"] {
+          tab.click(css(".unreadable:first-of-type button", text: label))
+        }
+
+        _ = owed.swap_remove(tab.downloads().last()?.text() else panic("it was downloaded"))
+      }
+    }
+
+    for it in tabs { expect offered(it) == owed.keys().sorted() }
+  }
 }
 
 test "edits still work when they can't be saved" {
