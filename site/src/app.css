@@ -1,5 +1,12 @@
 .app { display: flex; flex-direction: column; min-height: 100dvh; background: var(--desk); }
-.app > .alert { margin: 0; border-radius: 0; }
+.unreadable {
+  display: flex;
+  flex-wrap: wrap;
+  align-items: center;
+  gap: 8px 12px;
+  margin: 0;
+  border-radius: 0;
+}
 
 .top {
   display: flex;

@@ -1,8 +1,11 @@
+import browser
 import icons { Icon }
 import widgets/dialog
 import widgets/shortcuts
 import widgets/tabs
 import widgets/toasts
+import ./recovery
+import ./rules/sample
 import ./screens { Screen }
 import ./views/findings { FindingsPane }
 import ./views/inspector { InspectorPane }
@@ -56,11 +59,7 @@ view Page() {
         <ProjectTools/>
       </div>
     </header>
-    if workspace.is_unreadable {
-      <p class="alert warning">
-        "The project in this browser couldn't be read, so this is the sample."
-      </p>
-    }
+    for text in recovery.texts { <UnreadableProject text={text}/> }
     <main>
       <tabs.Panel id="screens" class="screen {screens.shown.name}-screen">
         match screens.shown {
@@ -73,6 +72,28 @@ view Page() {
     <dialog.ConfirmDialog/>
     <toasts.ToastList/>
   </div>
+}
+
+view UnreadableProject(text: Text) {
+  <p class="alert warning unreadable">
+    <span>
+      if workspace.project.title == sample.title {
+        "The project in this browser couldn't be read, so this is the sample."
+      } else {
+        "An earlier project in this browser couldn't be read."
+      }
+    </span>
+    <button class="small" on.click={Files.download(File([text], "unreadable-project.json"))}>
+      <Icon name={icons.download}/>"Download its text"
+    </button>
+    <button
+      class="ghost small"
+      title="This deletes its text from the browser"
+      on.click={recovery.dismiss(text)}
+    >
+      "Dismiss"
+    </button>
+  </p>
 }
 
 fn run(shortcut: Shortcut) {

@@ -1,6 +1,6 @@
 // Steps that several page tests take.
 import json
-import test_tabs { BrowserTab, css, open_tab }
+import test_tabs { BrowserTab, becomes_true, css, open_tab }
 import ./rules/projects { Project }
 import ./rules/sketches { priced }
 
@@ -26,6 +26,14 @@ pub fn pick(tab: BrowserTab, name: Str) { tab.click(css(".field-row .name", text
 pub fn enter(tab: BrowserTab, label: Str, text: Str) {
   tab.type(label, text)
   tab.press("tab")
+}
+
+// Returns the text of the file that a step downloads, which Chromium delivers a moment later.
+pub fn downloaded(tab: BrowserTab, step: fn()) -> Text {
+  earlier = tab.downloads().size
+  step()
+  expect becomes_true(10s, () => tab.downloads().size > earlier)
+  tab.downloads()[earlier].text()
 }
 
 // Each finding's path and verdict.

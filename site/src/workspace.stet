@@ -6,11 +6,12 @@ import ./rules/projects { Project }
 import ./rules/review { Finding }
 import ./rules/sample
 
+pub const storage_key = "invoice-layout-project"
+
 var history = undo.History<Project>.new(max_steps: 200)
 
 // Undo would erase what another tab has done, so its history starts over.
-live saved =
-  storage.slot("invoice-layout-project", sample.project(), on.outside_change: forget_history())
+live saved = storage.slot(storage_key, sample.project(), on.outside_change: forget_history())
 
 pub live is_unreadable = @saved.is_unreadable
 pub live project = @saved.value
@@ -39,6 +40,13 @@ pub fn commit(next: Project, typing_in: Int? = none) {
   if typing_in is none or typing_in != @last_typed_in { @history.record(@project) }
   @last_typed_in = typing_in
   @saved.set(next)
+}
+
+// Saves the open project in place of an unreadable text, of which no copy is kept.
+pub fn save_afresh() {
+  open = copy @project
+  _ = Storage.set(:local, storage_key, none)
+  @saved.set(open)
 }
 
 // What's typed after this is a step of its own.

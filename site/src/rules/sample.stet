@@ -6,18 +6,15 @@ import ./projects { Project }
 import ./xml_reading
 import ./xml_writing
 
+pub const title = "Nota Clara"
+
 pub fn project() -> Project {
   {
     published = first_version()
-    var sample = Project {
-      title: "Nota Clara",
-      versions: [published],
-      draft: draft(published),
-      invoices: [],
-    }
+    var sample = Project { title, versions: [published], draft: draft(published), invoices: [] }
 
-    for (title, xml) in invoices() {
-      _ = sample.add_invoice(title, xml_writing.write(xml_reading.read(xml)))
+    for (name, xml) in invoices() {
+      _ = sample.add_invoice(name, xml_writing.write(xml_reading.read(xml)))
     }
 
     sample

@@ -1,5 +1,5 @@
 import test_tabs { BrowserTab, css, open_tab }
-import ../steps { enter, open_sketches, pick, verdicts }
+import ../steps { downloaded, enter, open_sketches, pick, verdicts }
 
 with test_tabs
 
@@ -158,8 +158,7 @@ test "the switches decide the verdicts, and are saved and published with the dra
   traded: List<Text> = ["i/item/series: Breaks, can't convert", "i/item/rate: Breaks, converts"]
   expect verdicts(tab) == traded
 
-  tab.click("Save")
-  tab.add_file("saved.json", "application/json", tab.downloads()[0].text().bytes)
+  tab.add_file("saved.json", "application/json", downloaded(tab, () => tab.click("Save")).bytes)
   flip_both(tab)
   tab.type(css("input[type=file]"), "saved.json")
   tab.click("Replace")

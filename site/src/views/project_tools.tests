@@ -1,7 +1,7 @@
 import random
 import test_tabs { BrowserTab, css, open_tab }
 import ../rules/random_layouts
-import ../steps { enter, pick, verdicts }
+import ../steps { downloaded, enter, pick, verdicts }
 
 with test_tabs
 
@@ -130,11 +130,31 @@ test "a damaged project can be downloaded, through edits and reloads, until it's
   tab.reload()
   warning = "The project in this browser couldn't be read, so this is the sample."
   expect tab.is_visible(warning)
-  tab.click("Download its text")
-  expect tab.downloads().map(it => it.text()) == [`{"title":"Mine"`]
+  expect offered(tab) == [`{"title":"Mine"`]
   tab.click("Dismiss")
   tab.reload()
   expect not tab.is_visible(warning) and tab.count(css(".finding")) == 5
+}
+
+test "it can be dismissed with no edit first, and that loses no project that's open" {
+  tab = open_tab("/")
+  tab.click("Revert invoice/remarks")
+  tab.store(:local, "invoice-layout-project", "\{")
+  is_reloaded = each(false, true)
+  if is_reloaded { tab.reload() }
+  tab.click("Dismiss")
+  tab.reload()
+  expect tab.count(css(".unreadable")) == 0
+  expect tab.count(css(".finding")) == if is_reloaded { 6 } else { 5 }
+}
+
+test "it can be downloaded when there's no room to set it aside" {
+  tab = open_tab("/")
+  tab.store(:local, "invoice-layout-project", "\{")
+  tab.reload()
+  tab.set_storage_full(true)
+  tab.click("Revert invoice/remarks")
+  expect offered(tab) == ["\{"]
 }
 
 type Event = damage | change | undo | replace | reload | dismiss
@@ -142,16 +162,16 @@ type Event = damage | change | undo | replace | reload | dismiss
 const damaged: List<Text> = ["", "[]", " \{\"title\":\"Já\"\r\n", "\u{feff}<b>\u{0}\t🧾"]
 
 fn offered(tab: BrowserTab) -> List<Text> {
-  earlier = tab.downloads().size
-  for at in 1..=tab.count(css(".unreadable")) {
-    tab.click(css(".unreadable:nth-of-type({at}) button", text: "Download its text"))
-  }
-
-  tab.downloads()[earlier..].map(it => it.text()).sorted()
+  List.filled_by(tab.count(css(".unreadable")), at => {
+    downloaded(
+      tab,
+      () => tab.click(css(".unreadable:nth-of-type({at + 1}) button", text: "Download its text")),
+    )
+  })
 }
 
 test "whatever two tabs do, both offer just the damaged texts that haven't been dismissed" {
-  set_time_limit(120s)
+  set_time_limit(5m)
   tabs = [open_tab("/"), open_tab("/")]
   var rng = random.new(1), owed = Set<Text>()
   for _ in 0..50 {
@@ -171,15 +191,12 @@ test "whatever two tabs do, both offer just the damaged texts that haven't been 
       :replace => for label in ["New", "Empty layout", "Replace"] { tab.click(label) }
       :reload => tab.reload()
       :dismiss => if not owed.is_empty() {
-        for label in ["Download its text", "Dismiss"] {
-          tab.click(css(".unreadable:first-of-type button", text: label))
-        }
-
-        _ = owed.swap_remove(tab.downloads().last()?.text() else panic("it was downloaded"))
+        _ = owed.swap_remove(offered(tab)[0])
+        tab.click(css(".unreadable:first-of-type button", text: "Dismiss"))
       }
     }
 
-    for it in tabs { expect offered(it) == owed.keys().sorted() }
+    for it in tabs { expect offered(it).sorted() == owed.keys().sorted() }
   }
 }
 
