@@ -115,6 +115,17 @@ test "two tabs share the project, and neither undoes or publishes the other's wo
   expect first.count(css(".finding")) == 4 and first.is_disabled("Undo")
 }
 
+test "the Replace dialog says that an edit in another tab ends Undo, as it does" {
+  (first, second) = (open_tab("/"), open_tab("/"))
+  first.click("New")
+  first.click("Empty layout")
+  expect first.has_text(css("dialog"), "until you leave the page, or make an edit in another tab.")
+  first.click("Replace")
+  expect not first.is_disabled("Undo")
+  add(second, "Field", "number")
+  expect first.is_disabled("Undo")
+}
+
 test "a damaged project is owned up to" {
   tab = open_tab("/")
   tab.store(:local, "invoice-layout-project", "\{")
