@@ -99,7 +99,8 @@ action open_file(file: File) {
 // Returns false if the person would rather keep what they have.
 fn replace_with(project: Project) -> ignorable Bool {
   question = "Replace “{workspace.project.title}”?"
-  detail = "Undo brings it back until you leave the page. To keep it for good, save it first."
+  detail = "Undo brings it back until you leave the page, or make an edit in another tab."
+    + " To keep it for good, save it first."
   if not await dialog.confirm(question, detail, accept: "Replace") { return false }
 
   workspace.commit(project)
