@@ -139,6 +139,13 @@ test "a tag that says something by being there is neither dropped nor made up" {
   expect outcome(`i { gift? { } }`, `i { gift { } }`, `i { }`) is :stopped(_)
 }
 
+test "empty groups inside a flag don't speak for it" {
+  paying = `i { n pay? | { cash { details? { note? } } pix } }`
+  expect outcome(paying, `i { n }`, `i { n:1 pay { cash { details } } }`)
+      is :stopped([:no_place(flag)])
+    and place_text(flag.place) == "i/pay/cash"
+}
+
 test "but an option can go if what it holds speaks for it, and so can a mere wrapper" {
   expect outcome(
     `i { pay | { cash { change? } } }`,
