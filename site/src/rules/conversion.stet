@@ -48,7 +48,7 @@ pub spec fn is_conversion(
       occurrences.list(new_layout, converted),
     )
     and every at, sent in task.sent {
-      task.takes(new_layout.root(), [], at) or not sent.needs_a_place()
+      task.takes(new_layout.root(), [], at) or (sent.text.is_empty() and not sent.is_bare_flag)
     }
 }
 

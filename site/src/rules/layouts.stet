@@ -274,6 +274,12 @@ pub fn Layout.demands(self, field: Field) -> Bool { field.is_required and not @i
 // Whether a group says something just by being sent. It's an option, as in <cash/>, or it has no
 // fields, as in <gift/>.
 pub fn Layout.is_flag(self, id: Id) -> Bool {
+  claim result == any it in @fields {
+    is_chosen = any group in @fields { it.parent == group.id and group.shape is :either }
+    is_empty = every other in @fields { other.parent != id }
+    it.id == id and it.shape is not :value(_) and (is_chosen or is_empty)
+  }
+
   field = @get(id) else return false
   field.holds_fields() and (@is_option(field) or @children(id).is_empty())
 }

@@ -37,6 +37,29 @@ pub spec fn has_text_at(element: Element, place: [Step], level: Int, text: Str) 
   }
 }
 
+// Whether all that's in an element, at any depth, is groups that aren't flags.
+pub spec fn says_nothing(layout: Layout, group: Id, element: Element) -> Bool {
+  every child in element.children {
+    layout.child_named(group, child.name) is some(member)
+      and member.shape is not :value(_)
+      and not layout.is_flag(member.id)
+      and says_nothing(layout, member.id, child)
+  }
+}
+
+// For every element, in the order that they're written, whether it's a flag with no value or flag
+// in it.
+pub spec fn bare_flags(layout: Layout, field: Id?, element: Element) -> [Bool] {
+  own = field is some(id) and layout.is_flag(id) and says_nothing(layout, id, element)
+  [own] + element.children.flat_map(child => {
+    bare_flags(
+      layout,
+      if field is none { none } else { layout.child_named(field, child.name)?.id },
+      child,
+    )
+  })
+}
+
 // Whether each field's occurrences are in the order of their repeats, so no two have one place.
 pub spec fn are_in_order(all: [Occurrence]) -> Bool {
   every later in 0..all.size {
@@ -51,6 +74,8 @@ pub spec fn are_in_order(all: [Occurrence]) -> Bool {
 // Lists every element, in the order that they're written.
 pub fn list(layout: Layout, document: Element) -> List<Occurrence> {
   claim result.map(it => it.text) == texts(document)
+  claim result.map(it => it.is_bare_flag)
+    == bare_flags(layout, layout.child_named(none, document.name)?.id, document)
   claim every it in result {
     it.field == field_at(layout, it.place) and has_text_at(document, it.place, 1, it.text)
   }
@@ -66,6 +91,7 @@ pub fn list(layout: Layout, document: Element) -> List<Occurrence> {
 fn list_from(layout: Layout, field: Id?, element: Element, place: Place) -> List<Occurrence> {
   proved require not place.is_empty() and field == field_at(layout, place)
   claim result.map(it => it.text) == texts(element)
+  claim result.map(it => it.is_bare_flag) == bare_flags(layout, field, element)
   claim every it in result { is_found_in(layout, element, place, it) }
   claim paths_are_in_order(result)
 
@@ -87,6 +113,8 @@ fn list_from(layout: Layout, field: Id?, element: Element, place: Place) -> List
 
 // Whether a group holds no value and no flag, at any depth.
 fn is_bare(layout: Layout, group: Id, element: Element) -> Bool {
+  claim result == says_nothing(layout, group, element)
+
   for child in element.children {
     member = layout.child_named(group, child.name) else return false
     if not member.holds_fields() or layout.is_flag(member.id) { return false }
