@@ -112,6 +112,7 @@ test "a lifted sum can't convert, as two equal payments show" {
   expect judged(payments, lifted) == ["sum: stuck merged_amount differing"]
   sent = first_example(priced(payments), priced(lifted)).children
   expect sent.map(it => it.children[0].text) == ["1.00", "1.00"]
+  expect judged(payments, `i { how sum pay+ { } }`).has("sum: stuck merged_amount differing")
 }
 
 test "freight that moves into the items can't convert, as two items show" {

@@ -29,7 +29,8 @@ pub fn for_changes(old_layout: Layout, new_layout: Layout, all: [Change]) -> Lis
     }
   }
 
-  Set.of(wishes.keys().map(wish => build(old_layout, wish))).keys()
+  // Of two probes that are as good, the first is shown, and equal amounts make the clearer example.
+  Set.of(wishes.keys().sorted_by(it => not it.is_alike).map(wish => build(old_layout, wish))).keys()
 }
 
 fn wishes_for(old_layout: Layout, new_layout: Layout, change: Change) -> List<Wish> {
