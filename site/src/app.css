@@ -71,6 +71,6 @@ main { display: flex; flex: 1; min-height: 0; }
 }
 
 @media print {
-  .top { display: none; }
+  .top, .unreadable { display: none; }
   .app, main, .screen { display: block; overflow: visible; background: none; }
 }
