@@ -23,6 +23,8 @@ pub fn make_one_up() {
   add("Made-up invoice {workspace.project.invoices.size + 1}", xml_writing.write(document))
 }
 
+pub fn add_pasted(xml: Str) { add("Pasted invoice {workspace.project.invoices.size + 1}", xml) }
+
 // Opens a breaking example, where it can be edited. The same text at an earlier version won't do.
 pub fn try_example(path: Str, xml: Str) {
   if workspace.project.invoices.first_where(it => it.xml == xml and it.left_at is none)

@@ -7,12 +7,14 @@ import ../rules/reports
 import ../workspace
 import ./evidence { LeftBadge, StatusBadge }
 import ./invoice_result { InvoiceResult }
+import ./paste_invoice { PasteInvoice }
 
 pub view InvoicesScreen() {
   <section class="shelf" aria-label="Invoice list">
     <button on.click={invoice_desk.make_one_up()}>
       <Icon name={icons.dices}/>"Make up an invoice"
     </button>
+    <PasteInvoice/>
     <ul>
       for invoice in workspace.project.invoices { <Entry invoice={invoice}/> }
     </ul>
@@ -20,9 +22,7 @@ pub view InvoicesScreen() {
   if invoice_desk.open is some(invoice) {
     <OpenInvoice invoice={invoice} key={invoice.id}/>
   } else {
-    <p class="empty">
-      "There are no invoices yet. Make one up, and then edit it or paste your own over it."
-    </p>
+    <p class="empty">"There are no invoices yet. Make one up, or paste your own."</p>
   }
 }
 

@@ -126,6 +126,22 @@ test "invoices can all be deleted, and one that's made up passes today" {
   expect tab.texts(css(".result dd"))[0] == "Passes."
 }
 
+test "a pasted invoice is added as it is and opened, in one step of Undo" {
+  tab = open_sketches(`i { a }`, `i { b=a }`, ["<i/>"])
+  tab.click("Invoices")
+  tab.click("Paste an invoice")
+  expect tab.is_disabled("Add invoice")
+  tab.click("Cancel")
+  tab.click("Paste an invoice")
+  tab.paste("Invoice to add", "<i><!-- mine --><a>1</a></i>")
+  tab.click("Add invoice")
+  expect statuses(tab) == ["Not valid", "Converts"] and tab.count(css("dialog[open]")) == 0
+  expect tab.value("Invoice title") == "Pasted invoice 2"
+  expect tab.value("Invoice XML") == "<i><!-- mine --><a>1</a></i>"
+  tab.click("Undo")
+  expect statuses(tab) == ["Not valid"] and tab.is_disabled("Undo")
+}
+
 test "an example that's tried twice is added once, and does what its card said" {
   tab = open_tab("/")
   for _ in 0..2 {
