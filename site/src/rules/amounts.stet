@@ -14,6 +14,14 @@ fn has_decimals(layout: Layout, id: Id) -> Bool {
   layout.get(id)?.shape is some(:value(:number(_, places))) and places > 0
 }
 
+// Whether a value is zero, however many zeros it's written with.
+pub fn is_zero(value: Str) -> Bool {
+  (whole, fraction) = value.cut('.')
+  is_zeros(whole) and is_zeros(fraction else "0")
+}
+
+fn is_zeros(digits: Str) -> Bool { not digits.is_empty() and digits.bytes.all(it => it == '0') }
+
 // Whether the new invoice has each amount just as many times as it was sent.
 pub spec fn are_kept_once(
   old_layout: Layout,

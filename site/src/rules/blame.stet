@@ -130,7 +130,7 @@ fn Blame.first_edited(self, fields: [Field], wanted: [Edit]) -> Id? {
 }
 
 // If the field has had one of these edits, returns the id of the change that tells of it.
-fn Blame.edited(self, field: Id?, wanted: [Edit]) -> Id? {
+pub fn Blame.edited(self, field: Id?, wanted: [Edit]) -> Id? {
   id = try field
   edits = try @edits.get(id)
   if not edits.any(it => wanted.has(it)) { return none }

@@ -1,4 +1,5 @@
 // Short ways to write layouts and invoices in tests.
+import ./decisions { Decision, Pair }
 import ./documents { Element }
 import ./formats { Format }
 import ./layouts { Field, Id, Layout, Shape }
@@ -82,3 +83,26 @@ pub fn document(text: Str) -> Element {
 
   copy open[0].children[0]
 }
+
+pub fn with_codes(text: Str, identity: Str, codes: Str) -> Layout {
+  listed: List<Text> = codes.words().list().map(it => it)
+  with_format(sketch(text), identity, :code(listed))
+}
+
+pub fn fill(identity: Str, value: Str) -> Decision {
+  Decision { field: id_of(identity), choice: :fill(value) }
+}
+
+// Reads a table such as "cash>01 visa>03".
+pub fn translate(identity: Str, pairs: Str) -> Decision {
+  rows = pairs.words().list().map(word => {
+    (from, to) = word.cut('>')
+    Pair { from, to: to else panic("a row has two values") }
+  })
+
+  Decision { field: id_of(identity), choice: :translate(rows) }
+}
+
+pub fn let_go(identity: Str) -> Decision { Decision { field: id_of(identity), choice: :let_go } }
+
+pub fn add_up(identity: Str) -> Decision { Decision { field: id_of(identity), choice: :add_up } }
