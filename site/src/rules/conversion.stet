@@ -3,9 +3,11 @@ import ./amounts
 import ./carrying { Conflict, Origins }
 import ./documents { Element, Place }
 import ./layouts { Id, Layout }
-import ./ledgers { Ledger, are_among }
+import ./ledgers { Ledger, invents_none, loses_none }
 import ./occurrences { Occurrence }
 import ./placement { Task }
+import ./plans { Plan }
+import ./preparing
 import ./validation { Problem, is_valid }
 
 // An amount that wouldn't land exactly once, and where it was sent. `holder` is the field that has
@@ -35,10 +37,12 @@ pub data Conversion { outcome: Outcome, made_groups: List<Id> = [] }
 pub spec fn is_conversion(
   old_layout: Layout,
   new_layout: Layout,
+  plan: Plan,
   document: Element,
   converted: Element,
 ) -> Bool {
-  task = Task { old_layout, new_layout, sent: occurrences.list(old_layout, document) }
+  ready = preparing.prepared(old_layout, plan, occurrences.list(old_layout, document))
+  task = Task { old_layout, new_layout, sent: ready }
   is_valid(new_layout, converted)
     and task.is_right(new_layout.root(), [], [converted])
     and amounts.are_kept_once(
@@ -52,25 +56,32 @@ pub spec fn is_conversion(
     }
 }
 
-pub fn convert(old_layout: Layout, new_layout: Layout, document: Element) -> Conversion {
+pub fn convert(
+  old_layout: Layout,
+  new_layout: Layout,
+  document: Element,
+  plan: Plan = Plan(),
+) -> Conversion {
   claim (result.outcome is :not_valid(_)) == not is_valid(old_layout, document)
   claim if result.outcome is :stopped(troubles) { not troubles.is_empty() }
   claim if result.outcome is :converted(converted, _) {
-    is_conversion(old_layout, new_layout, document, converted)
+    is_conversion(old_layout, new_layout, plan, document, converted)
   }
 
   // It only stops if the invoice has no conversion.
   claim if result.outcome is :stopped(_) {
-    every other: Element { not is_conversion(old_layout, new_layout, document, other) }
+    every other: Element {
+      not is_conversion(old_layout, new_layout, plan, document, other)
+    }
   }
 
-  // Whatever `is_conversion` may allow, no value is lost and none is made up.
+  // Whatever `is_conversion` may allow, no value is lost, altered or made up, except as decided.
   claim if result.outcome is :converted(converted, ledger) {
     is_valid(new_layout, converted)
       and ledger.sent == occurrences.list(old_layout, document)
       and ledger.kept == occurrences.list(new_layout, converted)
-      and are_among(ledger.sent, ledger.kept)
-      and are_among(ledger.kept, ledger.sent)
+      and loses_none(plan, ledger.sent, ledger.kept)
+      and invents_none(plan, ledger.sent, ledger.kept)
   }
 
   // The money is the same.
@@ -82,11 +93,12 @@ pub fn convert(old_layout: Layout, new_layout: Layout, document: Element) -> Con
   if not problems.is_empty() { return Conversion { outcome: :not_valid(problems) } }
 
   sent = occurrences.list(old_layout, document)
-  carried = carrying.carry(old_layout, new_layout, sent)
+  ready = preparing.prepared(old_layout, plan, sent)
+  carried = carrying.carry(old_layout, new_layout, ready)
   conflicts = carried.conflicts
   [converted] = carried.elements else panic("an invoice has one root")
   proof carrying.settles_the_invoice(
-    Task { old_layout, new_layout, sent },
+    Task { old_layout, new_layout, sent: ready },
     new_layout.root(),
     carried,
   )
@@ -95,10 +107,10 @@ pub fn convert(old_layout: Layout, new_layout: Layout, document: Element) -> Con
   made_groups = rebuilt.made.values()
 
   unmet = validation.problems(new_layout, converted).map(problem => rebuilt.explain(problem))
-  miscounted = amounts.miscounted(old_layout, new_layout, sent, kept)
+  miscounted = amounts.miscounted(old_layout, new_layout, ready, kept)
   troubles = conflicts.flat_map(it => troubles_of(it, old_layout, new_layout))
     + rebuilt.copies(miscounted, new_layout)
-    + rebuilt.left_out(conflicts)
+    + left_out(ready, carried.origins, conflicts)
     + unmet
   if not troubles.is_empty() {
     return Conversion { outcome: :stopped(troubles), made_groups }
@@ -108,7 +120,7 @@ pub fn convert(old_layout: Layout, new_layout: Layout, document: Element) -> Con
     panic("an amount that's merged, copied or lost is a trouble")
   }
 
-  ledger = Ledger.of(sent, kept, carried.origins) else panic("a value was changed on its way")
+  ledger = Ledger.of(plan, sent, kept, carried.origins) else panic("a value was changed on its way")
   Conversion { outcome: :converted(converted, ledger), made_groups }
 }
 
@@ -134,6 +146,14 @@ fn merging(conflict: Conflict, amount: Id) -> Miscount? {
   sent = Set.of(each.flat_map(it => it)).keys()
   if each.any(own => Set.of(own).size == sent.size) { return none }
   Miscount { field: amount, sent, holder: conflict.field }
+}
+
+// The values and flags that have no place, apart from those that a conflict already reports.
+fn left_out(ready: [Occurrence], origins: [Origins], conflicts: [Conflict]) -> List<Trouble> {
+  claim if conflicts.is_empty() { result.is_empty() == ledgers.has_every_value(ready, origins) }
+
+  disputed = Set.of(conflicts.flat_map(it => it.versions.flat_map(version => version.sent)))
+  ledgers.unaccounted(ready, origins).filter(it => not disputed.has(it)).map(it => :no_place(it))
 }
 
 // The invoice as the new layout would have it, indexed for explaining its problems.
@@ -185,16 +205,6 @@ fn Rebuilt.copies(self, miscounted: Set<Id>, new_layout: Layout) -> List<Trouble
   }
 
   found
-}
-
-// The values and flags that have no place, apart from those that a conflict already reports.
-fn Rebuilt.left_out(self, conflicts: [Conflict]) -> List<Trouble> {
-  claim if conflicts.is_empty() {
-    result.is_empty() == ledgers.has_every_value(@sent, @origins)
-  }
-
-  disputed = Set.of(conflicts.flat_map(it => it.versions.flat_map(version => version.sent)))
-  ledgers.unaccounted(@sent, @origins).filter(it => not disputed.has(it)).map(it => :no_place(it))
 }
 
 fn Rebuilt.explain(self, problem: Problem) -> Trouble {

@@ -1,26 +1,26 @@
 // The account of a conversion: where each value that was sent has ended up.
 import ./carrying { Origins }
 import ./occurrences { Occurrence }
+import ./plans { Plan }
 
 // `origins` says, for each element that's kept, which of those that were sent it stands for.
 pub type Ledger {
+  pub readonly plan: Plan,
   pub readonly sent: List<Occurrence>,
   pub readonly kept: List<Occurrence>,
   pub readonly origins: List<Origins>,
 }
   claim @origins.size == @kept.size
-  // No value or bare flag is dropped.
+  // No value or bare flag is dropped, unless it's let go.
   claim every position in 0..@sent.size {
-    if @sent[position].needs_a_place() {
+    if @sent[position].needs_a_place() and not @plan.lets_go(@sent[position].field) {
       any origins in @origins { origins.has(position) }
     }
   }
-  // A value stands only for values of its own field that equal it, so none wins over another.
+  // A value stands only for values of its own field that become it, so none wins over another.
   claim every at in 0..@kept.size {
     every position in @origins[at] {
-      position < @sent.size
-        and @sent[position].field == @kept[at].field
-        and @sent[position].text == @kept[at].text
+      position < @sent.size and becomes(@plan, @sent[position], @kept[at])
     }
   }
   // No value is made up.
@@ -28,41 +28,58 @@ pub type Ledger {
     if @kept[at].is_value() { not @origins[at].is_empty() }
   }
 
-// Whether every value of the first list is in the second, as a value of the same field.
-pub spec fn are_among(values: [Occurrence], others: [Occurrence]) -> Bool {
-  every value in values {
+// Whether the two are of one field, and have the same text once it's translated.
+pub fn becomes(plan: Plan, sent: Occurrence, kept: Occurrence) -> Bool {
+  sent.field == kept.field and plan.translated(sent.field, sent.text) == kept.text
+}
+
+// Whether every value that was sent is still there, unless it's let go.
+pub spec fn loses_none(plan: Plan, sent: [Occurrence], kept: [Occurrence]) -> Bool {
+  every value in sent {
+    if value.is_value() and not plan.lets_go(value.field) {
+      any other in kept { becomes(plan, value, other) }
+    }
+  }
+}
+
+// Whether every value that's there was sent.
+pub spec fn invents_none(plan: Plan, sent: [Occurrence], kept: [Occurrence]) -> Bool {
+  every value in kept {
     if value.is_value() {
-      any other in others { other.field == value.field and other.text == value.text }
+      any other in sent { becomes(plan, other, value) }
     }
   }
 }
 
 // Returns none unless the account balances.
 pub fn Ledger.of(
+  plan: Plan,
   sent: List<Occurrence>,
   kept: List<Occurrence>,
   origins: List<Origins>,
 ) -> Ledger? {
-  claim if result is some(ledger) { ledger.sent == sent and ledger.kept == kept }
-  claim if result is not none { are_among(sent, kept) and are_among(kept, sent) }
+  claim if result is some(ledger) {
+    identical(ledger.plan, plan) and ledger.sent == sent and ledger.kept == kept
+  }
+  claim if result is not none { loses_none(plan, sent, kept) and invents_none(plan, sent, kept) }
 
-  if origins.size != kept.size or not unaccounted(sent, origins).is_empty() { return none }
+  if origins.size != kept.size { return none }
+  if not unaccounted(sent, origins).all(it => plan.lets_go(it.field)) { return none }
   for at, element in kept {
     if element.is_value() and origins[at].is_empty() { return none }
     for position in origins[at] {
-      source = try sent.get(position)
-      if source.field != element.field or source.text != element.text { return none }
+      if not becomes(plan, try sent.get(position), element) { return none }
     }
   }
 
-  // A kept value's first origin is the sent value that equals it.
+  // A kept value's first origin is a sent value that becomes it.
   prove every at in 0..kept.size {
-    if kept[at].is_value() {
-      sent[origins[at][0]].text == kept[at].text and sent.has(sent[origins[at][0]])
+    if not origins[at].is_empty() {
+      becomes(plan, sent[origins[at][0]], kept[at]) and sent.has(sent[origins[at][0]])
     }
   }
 
-  Ledger { sent, kept, origins }
+  Ledger { plan, sent, kept, origins }
 }
 
 pub spec fn has_every_value(sent: [Occurrence], origins: [Origins]) -> Bool {

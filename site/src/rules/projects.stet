@@ -5,6 +5,7 @@ import ./conversion { is_conversion }
 import ./documents { Element }
 import ./editing
 import ./layouts { Field, Id, Layout, root_id }
+import ./plans { Plan }
 import ./validation { is_valid }
 import ./xml_reading { try_read }
 import ./xml_writing
@@ -177,15 +178,16 @@ pub spec fn reads_as_conversion(
   try_read(was) is some(document)
     and is_valid(old_layout, document)
     and try_read(now) is some(converted)
-    and is_conversion(old_layout, new_layout, document, converted)
+    and is_conversion(old_layout, new_layout, Plan(), document, converted)
 }
 
 pub spec fn has_no_conversion(old_layout: Layout, new_layout: Layout, xml: Str) -> Bool {
   opaque
 
   document = try_read(xml) else return true
-  not is_valid(old_layout, document)
-    or every other: Element { not is_conversion(old_layout, new_layout, document, other) }
+  not is_valid(old_layout, document) or every other: Element {
+    not is_conversion(old_layout, new_layout, Plan(), document, other)
+  }
 }
 
 // An invoice that passed version `number` now reads as its conversion. Or else it has none, and is

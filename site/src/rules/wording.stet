@@ -5,6 +5,7 @@ import ./conversion { Trouble }
 import ./documents { Place, place_text }
 import ./layouts { Field, Flaw, Id, Layout, max_levels }
 import ./examples { Example, Way }
+import ./occurrences { Occurrence }
 import ./review { Finding, Misreading, Verdict }
 import ./validation { Problem }
 
@@ -14,6 +15,14 @@ fn plain(text: Str) -> Text { text.replace("`", "\u{02cb}") }
 fn quoted(value: Str) -> Text {
   if value.char_count() <= 40 { return "“{plain(value)}”" }
   "“{plain(value.first_bytes(24))}…” ({value.char_count().with_commas()} characters)"
+}
+
+// What follows a value that isn't as it was sent, so that it can be found in the invoice.
+fn basis(value: Occurrence) -> Text {
+  match value.basis {
+    :as_sent => ""
+    :translated(from) => " (sent as {quoted(from)})"
+  }
 }
 
 pub fn how_often(layout: Layout, field: Field) -> Text {
@@ -127,7 +136,8 @@ pub fn trouble(found: Trouble, new_layout: Layout) -> Text {
         + " can't be copied to each `{new_layout.field(it.holder).name}`."
     :no_place(flag) if flag.is_bare_flag =>
       "`{place_text(flag.place)}` says something by being there, and has no place to go."
-    :no_place(value) => "{quoted(value.text)}, at `{place_text(value.place)}`, has no place to go."
+    :no_place(value) =>
+      "{quoted(value.text)}{basis(value)}, at `{place_text(value.place)}`, has no place to go."
     :unmet(it, _, _) => "Once converted, {problem(it, new_layout)}"
   }
 }
@@ -164,7 +174,7 @@ fn conflict(found: Conflict, new_layout: Layout) -> Text {
 
 fn in_brief(found: Version) -> Text {
   if found.sent.is_empty() { return "none" }
-  values = found.sent.filter(it => it.is_value()).map(it => quoted(it.text))
+  values = found.sent.filter(it => it.is_value()).map(it => quoted(it.text) + basis(it))
   if values.is_empty() { "an empty one" } else { values.join(", ") }
 }
 
@@ -174,7 +184,11 @@ fn in_full(found: Version, disputed: Id, new_layout: Layout) -> Text {
   above = new_layout.path(disputed).size - new_layout.field(disputed).name.size
   parts = found.sent.map(it => {
     path = new_layout.path(it.field else panic("only a known field is carried"))
-    if it.is_value() { "`{path[above..]}` “{plain(it.text)}”" } else { "`{path[above..]}`" }
+    if it.is_value() {
+      "`{path[above..]}` “{plain(it.text)}”{basis(it)}"
+    } else {
+      "`{path[above..]}`"
+    }
   })
 
   parts.join(", ")

@@ -1,0 +1,57 @@
+// Drafts that call for decisions, and ways to try invoices on them.
+import ./conversion { Outcome }
+import ./decisions { Decision }
+import ./layouts { Layout }
+import ./plans { Plan }
+import ./sketches { document, let_go, sketch, translate, with_codes, with_format }
+import ./wording
+
+pub data Draft { old_layout: Layout, new_layout: Layout, decisions: List<Decision> }
+
+// `fee` and `sum` are numbers of up to three whole digits and two decimals.
+pub fn draft(old_sketch: Str, new_sketch: Str, decisions: List<Decision>) -> Draft {
+  Draft { old_layout: with_money(sketch(old_sketch)), new_layout: with_money(sketch(new_sketch)), decisions }
+}
+
+fn with_money(layout: Layout) -> Layout {
+  with_format(with_format(layout, "fee", :number(3, 2)), "sum", :number(3, 2))
+}
+
+pub fn Draft.plan(self) -> Plan { Plan.of(@old_layout, @new_layout, @decisions) }
+
+pub fn Draft.outcome(self, invoice: Str) -> Outcome {
+  conversion.convert(@old_layout, @new_layout, document(invoice), @plan()).outcome
+}
+
+pub fn Draft.gives(self, invoice: Str, expected: Str) -> Bool {
+  @outcome(invoice) is :converted(converted, _) and converted == document(expected)
+}
+
+pub fn Draft.reasons(self, invoice: Str) -> List<Text> {
+  :stopped(troubles) = @outcome(invoice) else return []
+  troubles.map(it => wording.trouble(it, @new_layout))
+}
+
+pub fn new_codes() -> Draft {
+  Draft {
+    old_layout: with_money(with_codes(`i { pay+ { sum how } }`, "how", "cash visa elo cheque")),
+    new_layout: with_money(with_codes(`i { how pay+ { sum } }`, "how", "01 03")),
+    decisions: [translate("how", "cash>01 visa>03 elo>03")],
+  }
+}
+
+pub fn shifted_codes() -> Draft {
+  Draft {
+    old_layout: with_codes(`i { kind }`, "kind", "1 2"),
+    new_layout: with_codes(`i { kind }`, "kind", "1 2 3"),
+    decisions: [translate("kind", "1>2 2>3")],
+  }
+}
+
+pub fn no_fax() -> Draft {
+  draft(
+    `i { n contact? { fax email } pay | { pix cheque } }`,
+    `i { n email? pay | { pix } }`,
+    [let_go("contact"), let_go("cheque")],
+  )
+}

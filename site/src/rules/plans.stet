@@ -1,0 +1,53 @@
+// The decisions that a step's conversions follow, which are those that aren't spoiled.
+import ./decisions { Choice, Decision, Remedy, Topic }
+import ./layouts { Id, Layout }
+import ./offers { Adviser }
+
+// `gone` has each field that's let go, by a decision of its own or along with its group.
+pub type Plan { by_topic: Map<Topic, Decision> = Map(), gone: Set<Id> = Set() }
+
+// A plan with no decisions.
+pub fn Plan.new() -> Plan { Plan {} }
+
+pub fn Plan.of(old_layout: Layout, new_layout: Layout, made: [Decision]) -> Plan {
+  if made.is_empty() { return Plan {} }
+  adviser = Adviser(old_layout, new_layout)
+  var by_topic = Map<Topic, Decision>()
+  for decision in made {
+    if adviser.objection(decision) is none { by_topic[decision.topic()] = decision }
+  }
+
+  gone = old_layout.fields.filter(it => is_let_go(old_layout, new_layout, by_topic, it.id))
+  Plan { by_topic, gone: Set.of(gone.map(it => it.id)) }
+}
+
+// What's inside a field that has moved out doesn't go with the group that it has left.
+fn is_let_go(
+  old_layout: Layout,
+  new_layout: Layout,
+  by_topic: Map<Topic, Decision>,
+  id: Id,
+) -> Bool {
+  if new_layout.has(id) { return false }
+  if by_topic.has(Topic { field: id, remedy: :let_go }) { return true }
+  old_layout.get(id)?.parent is some(group) and is_let_go(old_layout, new_layout, by_topic, group)
+}
+
+pub fn Plan.is_empty(self) -> Bool { @by_topic.is_empty() }
+
+fn Plan.choice(self, field: Id?, remedy: Remedy) -> read Choice? {
+  (try @by_topic.get(Topic { field: try field, remedy })).choice
+}
+
+pub fn Plan.lets_go(self, field: Id?) -> Bool { field is some(id) and @gone.has(id) }
+
+pub fn Plan.table(self, field: Id?) -> [decisions.Pair] {
+  some(:translate(pairs)) = @choice(field, :translate) else return []
+  pairs
+}
+
+// A value that isn't listed stays as it is.
+pub fn Plan.translated(self, field: Id?, value: Str) -> Text {
+  pair = @table(field).first_where(it => it.from == value) else return value
+  copy pair.to
+}

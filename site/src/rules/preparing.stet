@@ -1,0 +1,31 @@
+// Applies decisions to what was sent, before it's carried to the new layout. Each element keeps its
+// position in the list, and one that has nothing left to carry is emptied.
+import ./documents { is_within }
+import ./layouts { Layout }
+import ./occurrences { Occurrence }
+import ./plans { Plan }
+
+pub fn prepared(old_layout: Layout, plan: Plan, sent: [Occurrence]) -> List<Occurrence> {
+  List.filled_by(sent.size, at => decided(old_layout, plan, sent, at))
+}
+
+fn decided(old_layout: Layout, plan: Plan, sent: [Occurrence], at: Size) -> Occurrence {
+  it = sent[at]
+  if plan.lets_go(it.field) { return Occurrence { ..it, text: "", is_bare_flag: false } }
+  if is_left_bare(old_layout, plan, sent, at) { return Occurrence { ..it, is_bare_flag: true } }
+  text = plan.translated(it.field, it.text)
+  if text == it.text { it } else { Occurrence { ..it, text, basis: :translated(it.text) } }
+}
+
+// Whether this is a flag, and all that spoke for it has been let go. It then needs a place itself.
+fn is_left_bare(old_layout: Layout, plan: Plan, sent: [Occurrence], at: Size) -> Bool {
+  if not is_flag(old_layout, sent[at]) { return false }
+  later = sent[at + 1..]
+  inside = later[..later.find_where(it => not is_within(it.place, sent[at].place)) else later.size]
+  inside.any(it => plan.lets_go(it.field))
+    and inside.all(it => plan.lets_go(it.field) or not (it.is_value() or is_flag(old_layout, it)))
+}
+
+fn is_flag(layout: Layout, element: Occurrence) -> Bool {
+  element.field is some(id) and layout.is_flag(id)
+}
