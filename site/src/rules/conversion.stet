@@ -2,8 +2,10 @@
 import ./amounts
 import ./carrying { Conflict, Origins }
 import ./documents { Element, Place }
+import ./filling
 import ./layouts { Id, Layout }
 import ./ledgers { Ledger, invents_none, loses_none }
+import ./money
 import ./occurrences { Occurrence }
 import ./placement { Task }
 import ./plans { Plan }
@@ -32,8 +34,8 @@ pub type Outcome =
 // `made_groups` are those that the new layout called for, though they weren't sent.
 pub data Conversion { outcome: Outcome, made_groups: List<Id> = [] }
 
-// Whether an invoice is valid under the new layout, and has each value and bare flag that was sent
-// where it belongs, and each amount just once.
+// Whether an invoice is valid under the new layout, and is what comes of placing all that was sent,
+// as the plan leaves it, and then filling in.
 pub spec fn is_conversion(
   old_layout: Layout,
   new_layout: Layout,
@@ -42,17 +44,24 @@ pub spec fn is_conversion(
   converted: Element,
 ) -> Bool {
   ready = preparing.prepared(old_layout, plan, occurrences.list(old_layout, document))
-  task = Task { old_layout, new_layout, sent: ready }
-  is_valid(new_layout, converted)
-    and task.is_right(new_layout.root(), [], [converted])
+  is_valid(new_layout, converted) and any placed: Element {
+    is_placement(Task { old_layout, new_layout, sent: ready }, placed)
+      and converted == filling.filled(new_layout, plan, placed)
+  }
+}
+
+// Whether an invoice has each value and bare flag where it belongs, and each amount just once.
+pub spec fn is_placement(task: Task, placed: Element) -> Bool {
+  root = task.new_layout.root()
+  task.is_right(root, [], [placed])
     and amounts.are_kept_once(
-      old_layout,
-      new_layout,
+      task.old_layout,
+      task.new_layout,
       task.sent,
-      occurrences.list(new_layout, converted),
+      occurrences.list(task.new_layout, placed),
     )
     and every at, sent in task.sent {
-      task.takes(new_layout.root(), [], at) or (sent.text.is_empty() and not sent.is_bare_flag)
+      task.takes(root, [], at) or (sent.text.is_empty() and not sent.is_bare_flag)
     }
 }
 
@@ -86,7 +95,7 @@ pub fn convert(
 
   // The money is the same.
   claim if result.outcome is :converted(_, ledger) {
-    amounts.are_kept_once(old_layout, new_layout, ledger.sent, ledger.kept)
+    money.is_the_same(old_layout, new_layout, plan, ledger.sent, ledger.kept)
   }
 
   problems = validation.problems(old_layout, document)
@@ -96,18 +105,19 @@ pub fn convert(
   ready = preparing.prepared(old_layout, plan, sent)
   carried = carrying.carry(old_layout, new_layout, ready)
   conflicts = carried.conflicts
-  [converted] = carried.elements else panic("an invoice has one root")
+  [placed] = carried.elements else panic("an invoice has one root")
   proof carrying.settles_the_invoice(
     Task { old_layout, new_layout, sent: ready },
     new_layout.root(),
     carried,
   )
-  kept = occurrences.list(new_layout, converted)
-  rebuilt = Rebuilt(sent, kept, carried.origins)
+  landed = occurrences.list(new_layout, placed)
+  rebuilt = Rebuilt(sent, landed, carried.origins)
   made_groups = rebuilt.made.values()
 
+  converted = filling.filled(new_layout, plan, placed)
   unmet = validation.problems(new_layout, converted).map(problem => rebuilt.explain(problem))
-  miscounted = amounts.miscounted(old_layout, new_layout, ready, kept)
+  miscounted = amounts.miscounted(old_layout, new_layout, ready, landed)
   troubles = conflicts.flat_map(it => troubles_of(it, old_layout, new_layout))
     + rebuilt.copies(miscounted, new_layout)
     + left_out(ready, carried.origins, conflicts)
@@ -120,7 +130,10 @@ pub fn convert(
     panic("an amount that's merged, copied or lost is a trouble")
   }
 
-  ledger = Ledger.of(plan, sent, kept, carried.origins) else panic("a value was changed on its way")
+  kept = if converted == placed { copy landed } else { occurrences.list(new_layout, converted) }
+  ledger = Ledger.of(plan, sent, kept, filling.origins_after(landed, carried.origins, kept))
+    else panic("a value was changed on its way")
+  if not money.balances(old_layout, new_layout, plan, sent, kept) { panic("a total has changed") }
   Conversion { outcome: :converted(converted, ledger), made_groups }
 }
 

@@ -3,7 +3,7 @@ import ./conversion { Outcome }
 import ./decisions { Decision }
 import ./layouts { Layout }
 import ./plans { Plan }
-import ./sketches { document, let_go, sketch, translate, with_codes, with_format }
+import ./sketches { document, fill, let_go, sketch, translate, with_codes, with_format }
 import ./wording
 
 pub data Draft { old_layout: Layout, new_layout: Layout, decisions: List<Decision> }
@@ -30,6 +30,22 @@ pub fn Draft.gives(self, invoice: Str, expected: Str) -> Bool {
 pub fn Draft.reasons(self, invoice: Str) -> List<Text> {
   :stopped(troubles) = @outcome(invoice) else return []
   troubles.map(it => wording.trouble(it, @new_layout))
+}
+
+pub fn new_fields() -> Draft {
+  draft(
+    `i { item+ { sku ncm? } contact? { phone? } }`,
+    `i { version item+ { sku ncm tax { cst } } contact? { phone } }`,
+    [fill("version", "2"), fill("ncm", "00000000"), fill("cst", "000"), fill("phone", "0")],
+  )
+}
+
+pub fn one_city() -> Draft {
+  draft(
+    `i { item+ { sku city? } }`,
+    `i { city fee item+ { sku } }`,
+    [fill("city", "Recife"), fill("fee", "0.00")],
+  )
 }
 
 pub fn new_codes() -> Draft {

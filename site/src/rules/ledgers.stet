@@ -23,10 +23,12 @@ pub type Ledger {
       position < @sent.size and becomes(@plan, @sent[position], @kept[at])
     }
   }
-  // No value is made up.
+  // No value is made up, other than the one that's to be filled in.
   claim every at in 0..@kept.size {
-    if @kept[at].is_value() { not @origins[at].is_empty() }
+    if @kept[at].is_value() and @origins[at].is_empty() { is_fill(@plan, @kept[at]) }
   }
+
+pub fn is_fill(plan: Plan, kept: Occurrence) -> Bool { plan.fill_for(kept.field) == kept.text }
 
 // Whether the two are of one field, and have the same text once it's translated.
 pub fn becomes(plan: Plan, sent: Occurrence, kept: Occurrence) -> Bool {
@@ -42,10 +44,10 @@ pub spec fn loses_none(plan: Plan, sent: [Occurrence], kept: [Occurrence]) -> Bo
   }
 }
 
-// Whether every value that's there was sent.
+// Whether every value that's there was sent, unless it's filled in.
 pub spec fn invents_none(plan: Plan, sent: [Occurrence], kept: [Occurrence]) -> Bool {
   every value in kept {
-    if value.is_value() {
+    if value.is_value() and not is_fill(plan, value) {
       any other in sent { becomes(plan, other, value) }
     }
   }
@@ -66,7 +68,7 @@ pub fn Ledger.of(
   if origins.size != kept.size { return none }
   if not unaccounted(sent, origins).all(it => plan.lets_go(it.field)) { return none }
   for at, element in kept {
-    if element.is_value() and origins[at].is_empty() { return none }
+    if element.is_value() and origins[at].is_empty() and not is_fill(plan, element) { return none }
     for position in origins[at] {
       if not becomes(plan, try sent.get(position), element) { return none }
     }

@@ -41,6 +41,11 @@ fn Plan.choice(self, field: Id?, remedy: Remedy) -> read Choice? {
 
 pub fn Plan.lets_go(self, field: Id?) -> Bool { field is some(id) and @gone.has(id) }
 
+pub fn Plan.fill_for(self, field: Id?) -> Text? {
+  some(:fill(value)) = @choice(field, :fill) else return none
+  copy value
+}
+
 pub fn Plan.table(self, field: Id?) -> [decisions.Pair] {
   some(:translate(pairs)) = @choice(field, :translate) else return []
   pairs
