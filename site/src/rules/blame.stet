@@ -28,6 +28,8 @@ fn Blame.culprits(self, trouble: Trouble, sent: [Occurrence]) -> List<Id> {
     :conflict(it) => listed(@edited(it.field, [:moved])) + listed(@moved_near(it.field, sent))
     :merged_amount(it) => listed(@edited(it.holder, [:moved])) + @for_amount(it)
     :copied_amount(it) => @for_amount(it)
+    // Any sum can outgrow its field.
+    :oversized_sum(_, _, _) => []
     :no_place(value) => {
       id = value.field else return []
       listed(@edited(id, [:removed]) else @moved_near(id, sent))

@@ -1,6 +1,6 @@
 // Converts an invoice from one layout to the next, or says what a person has to decide first.
 import ./amounts
-import ./carrying { Conflict, Origins }
+import ./carrying { Conflict, Origins, Version }
 import ./documents { Element, Place }
 import ./filling
 import ./layouts { Id, Layout }
@@ -23,6 +23,7 @@ pub type Trouble =
   | conflict(Conflict)
   | merged_amount(Miscount)
   | copied_amount(Miscount)
+  | oversized_sum(field: Id, place: Place, sum: Text)
   | no_place(Occurrence)
   | unmet(problem: Problem, made: List<Id>, sources: List<Occurrence>)
 
@@ -43,7 +44,7 @@ pub spec fn is_conversion(
   document: Element,
   converted: Element,
 ) -> Bool {
-  ready = preparing.prepared(old_layout, plan, occurrences.list(old_layout, document))
+  ready = preparing.prepared(old_layout, new_layout, plan, occurrences.list(old_layout, document))
   is_valid(new_layout, converted) and any placed: Element {
     is_placement(Task { old_layout, new_layout, sent: ready }, placed)
       and converted == filling.filled(new_layout, plan, placed)
@@ -102,7 +103,7 @@ pub fn convert(
   if not problems.is_empty() { return Conversion { outcome: :not_valid(problems) } }
 
   sent = occurrences.list(old_layout, document)
-  ready = preparing.prepared(old_layout, plan, sent)
+  ready = preparing.prepared(old_layout, new_layout, plan, sent)
   carried = carrying.carry(old_layout, new_layout, ready)
   conflicts = carried.conflicts
   [placed] = carried.elements else panic("an invoice has one root")
@@ -112,15 +113,18 @@ pub fn convert(
     carried,
   )
   landed = occurrences.list(new_layout, placed)
-  rebuilt = Rebuilt(sent, landed, carried.origins)
+  origins = carried.origins.map(it => preparing.as_sent(ready, it))
+  rebuilt = Rebuilt(sent, landed, origins)
   made_groups = rebuilt.made.values()
 
   converted = filling.filled(new_layout, plan, placed)
-  unmet = validation.problems(new_layout, converted).map(problem => rebuilt.explain(problem))
+  unmet = validation.problems(new_layout, converted).map(problem => rebuilt.explain(problem, plan))
   miscounted = amounts.miscounted(old_layout, new_layout, ready, landed)
-  troubles = conflicts.flat_map(it => troubles_of(it, old_layout, new_layout))
+  troubles = conflicts.flat_map(
+    it => troubles_of(without_shared_sums(it), old_layout, new_layout, plan)
+  )
     + rebuilt.copies(miscounted, new_layout)
-    + left_out(ready, carried.origins, conflicts)
+    + left_out(sent, ready, carried.origins, conflicts)
     + unmet
   if not troubles.is_empty() {
     return Conversion { outcome: :stopped(troubles), made_groups }
@@ -131,18 +135,37 @@ pub fn convert(
   }
 
   kept = if converted == placed { copy landed } else { occurrences.list(new_layout, converted) }
-  ledger = Ledger.of(plan, sent, kept, filling.origins_after(landed, carried.origins, kept))
+  ledger = Ledger.of(plan, sent, kept, filling.origins_after(landed, origins, kept))
     else panic("a value was changed on its way")
   if not money.balances(old_layout, new_layout, plan, sent, kept) { panic("a total has changed") }
   Conversion { outcome: :converted(converted, ledger), made_groups }
 }
 
+// A sum across all the repeats is no one repeat's own, and no part of their conflict.
+fn without_shared_sums(conflict: Conflict) -> Conflict {
+  (first, last) = (conflict.versions[0], conflict.versions[conflict.versions.size - 1])
+  depth = documents.shared_steps(first.owner, last.owner)
+  versions = conflict.versions.map(version => Version {
+    owner: version.owner,
+    sent: version.sent.filter(it => {
+      it.basis is not :added_up(_) or documents.shared_steps(it.place, version.owner) > depth
+    }),
+  })
+
+  Conflict { field: conflict.field, versions }
+}
+
 // Amounts are reported even if the versions differ, since it wouldn't help to make them the same.
-fn troubles_of(conflict: Conflict, old_layout: Layout, new_layout: Layout) -> List<Trouble> {
+fn troubles_of(
+  conflict: Conflict,
+  old_layout: Layout,
+  new_layout: Layout,
+  plan: Plan,
+) -> List<Trouble> {
   claim not result.is_empty()
 
   merged = new_layout.branch(conflict.field)
-    .filter(it => amounts.is_amount(old_layout, new_layout, it.id))
+    .filter(it => amounts.is_amount(old_layout, new_layout, it.id) and not plan.adds_up(it.id))
     .filter_map(it => Trouble.merged_amount(try merging(conflict, it.id)))
   if conflict.are_alike() and not merged.is_empty() {
     merged
@@ -162,11 +185,25 @@ fn merging(conflict: Conflict, amount: Id) -> Miscount? {
 }
 
 // The values and flags that have no place, apart from those that a conflict already reports.
-fn left_out(ready: [Occurrence], origins: [Origins], conflicts: [Conflict]) -> List<Trouble> {
+fn left_out(
+  sent: [Occurrence],
+  ready: [Occurrence],
+  origins: [Origins],
+  conflicts: [Conflict],
+) -> List<Trouble> {
   claim if conflicts.is_empty() { result.is_empty() == ledgers.has_every_value(ready, origins) }
 
   disputed = Set.of(conflicts.flat_map(it => it.versions.flat_map(version => version.sent)))
-  ledgers.unaccounted(ready, origins).filter(it => not disputed.has(it)).map(it => :no_place(it))
+  ledgers.unaccounted(ready, origins)
+    .filter(it => not disputed.has(it))
+    .flat_map(it => with_no_place(sent, it))
+}
+
+fn with_no_place(sent: [Occurrence], value: Occurrence) -> List<Trouble> {
+  claim not result.is_empty()
+
+  :added_up(addends) = value.basis else return [:no_place(value)]
+  addends.map(at => :no_place(sent[at]))
 }
 
 // The invoice as the new layout would have it, indexed for explaining its problems.
@@ -220,7 +257,7 @@ fn Rebuilt.copies(self, miscounted: Set<Id>, new_layout: Layout) -> List<Trouble
   found
 }
 
-fn Rebuilt.explain(self, problem: Problem) -> Trouble {
+fn Rebuilt.explain(self, problem: Problem, plan: Plan) -> Trouble {
   var made = List<Id>()
   for depth in 1..=problem.place.size {
     if @made.get(problem.place[..depth]) is some(id) { made.push(id) } else { made.clear() }
@@ -228,5 +265,12 @@ fn Rebuilt.explain(self, problem: Problem) -> Trouble {
 
   positions =
     @sources.get((problem.field, copy problem.place)) else return :unmet(problem, made, [])
+  if problem.fault is :bad_value(sum)
+      and problem.field is some(id)
+      and plan.adds_up(id)
+      and positions.size > 1 {
+    return :oversized_sum(id, problem.place, sum)
+  }
+
   :unmet(problem, made, positions.map(position => @sent[position]))
 }

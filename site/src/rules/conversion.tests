@@ -18,7 +18,7 @@ fn Outcome.troubles(self) -> List<Text> {
   troubles.map(trouble => match trouble {
     :conflict(conflict) =>
       conflict.versions.map(it => it.sent.map(v => v.text).join("")).join(" or ")
-    :merged_amount(_) | :copied_amount(_) => "an amount"
+    :merged_amount(_) | :copied_amount(_) | :oversized_sum(_, _, _) => "an amount"
     :no_place(value) => "no place for {value.text}"
     :unmet(problem, _, _) => "unmet at {place_text(problem.place)}"
   })

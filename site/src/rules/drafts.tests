@@ -3,7 +3,7 @@ import ./conversion { Outcome }
 import ./decisions { Decision }
 import ./layouts { Layout }
 import ./plans { Plan }
-import ./sketches { document, fill, let_go, sketch, translate, with_codes, with_format }
+import ./sketches { add_up, document, fill, let_go, sketch, translate, with_codes, with_format }
 import ./wording
 
 pub data Draft { old_layout: Layout, new_layout: Layout, decisions: List<Decision> }
@@ -70,4 +70,20 @@ pub fn no_fax() -> Draft {
     `i { n email? pay | { pix } }`,
     [let_go("contact"), let_go("cheque")],
   )
+}
+
+pub fn one_fee() -> Draft {
+  draft(`i { item+ { sku fee? } }`, `i { fee? item+ { sku } }`, [add_up("fee")])
+}
+
+pub fn one_shipment() -> Draft {
+  draft(`i { item+ { sku ship { city fee } } }`, `i { ship { city fee } item+ { sku } }`, [add_up("fee")])
+}
+
+pub fn a_fee_for_each_item() -> Draft {
+  draft(`i { item+ { sku fee+ } }`, `i { item+ { sku fee } }`, [add_up("fee")])
+}
+
+pub fn a_fee_for_each_payment() -> Draft {
+  draft(`i { item+ { sku fee } pay+ { how } }`, `i { item+ { sku } pay+ { how fee } }`, [add_up("fee")])
 }

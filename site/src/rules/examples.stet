@@ -37,6 +37,7 @@ pub fn Way.of(trouble: Trouble?) -> Way {
     }
     :merged_amount(_) => :merged_amount
     :copied_amount(_) => :copied_amount
+    :oversized_sum(_, _, _) => :bad_value
     :no_place(_) => :no_place
     :unmet(problem, _, _) => match problem.fault {
       :bad_value(_) | :stray_text(_) | :unknown => :bad_value

@@ -2,6 +2,7 @@
 import ./carrying { Origins }
 import ./occurrences { Occurrence }
 import ./plans { Plan }
+import ./sums
 
 // `origins` says, for each element that's kept, which of those that were sent it stands for.
 pub type Ledger {
@@ -30,9 +31,9 @@ pub type Ledger {
 
 pub fn is_fill(plan: Plan, kept: Occurrence) -> Bool { plan.fill_for(kept.field) == kept.text }
 
-// Whether the two are of one field, and have the same text once it's translated.
+// Whether the two are of one field, and have the same text once it's translated. An amount that's added up becomes a part of its sum, and money.stet holds those to their total.
 pub fn becomes(plan: Plan, sent: Occurrence, kept: Occurrence) -> Bool {
-  sent.field == kept.field and plan.translated(sent.field, sent.text) == kept.text
+  sent.field == kept.field and (plan.adds_up(sent.field) or plan.translated(sent.field, sent.text) == kept.text)
 }
 
 // Whether every value that was sent is still there, unless it's let go.
@@ -72,6 +73,9 @@ pub fn Ledger.of(
     for position in origins[at] {
       if not becomes(plan, try sent.get(position), element) { return none }
     }
+
+    if plan.adds_up(element.field) and not origins[at].is_empty()
+      and element.text != sums.sum(origins[at].map(position => sent[position].text)) { return none }
   }
 
   // A kept value's first origin is a sent value that becomes it.

@@ -1,10 +1,12 @@
 // The last check of a conversion: whatever was decided, the money is the same.
+import big { Nat }
 import ./amounts { are_kept_once }
-import ./layouts { Layout }
+import ./layouts { Id, Layout }
 import ./occurrences { Occurrence }
 import ./plans { Plan }
+import ./sums
 
-// Whether each amount is there just as often as it was sent, apart from a zero that's filled in.
+// Whether each amount that's added up has the same total, and each other one is there just as often as it was sent, apart from a zero that's filled in.
 pub spec fn is_the_same(
   old_layout: Layout,
   new_layout: Layout,
@@ -12,7 +14,7 @@ pub spec fn is_the_same(
   sent: [Occurrence],
   kept: [Occurrence],
 ) -> Bool {
-  are_kept_once(
+  (every id in plan.summed { total(kept, id) == total(sent, id) }) and are_kept_once(
     old_layout,
     new_layout,
     sent.filter(it => is_counted(plan, it)),
@@ -21,7 +23,11 @@ pub spec fn is_the_same(
 }
 
 pub fn is_counted(plan: Plan, value: Occurrence) -> Bool {
-  not (plan.fill_for(value.field) == value.text and amounts.is_zero(value.text))
+  not plan.adds_up(value.field) and not (plan.fill_for(value.field) == value.text and amounts.is_zero(value.text))
+}
+
+pub fn total(all: [Occurrence], id: Id) -> Nat {
+  sums.total(all.filter(it => it.field == id).map(it => it.text))
 }
 
 pub fn balances(
@@ -32,6 +38,10 @@ pub fn balances(
   kept: [Occurrence],
 ) -> Bool {
   claim result == is_the_same(old_layout, new_layout, plan, sent, kept)
+
+  for id in plan.summed {
+    if total(kept, id) != total(sent, id) { return false }
+  }
 
   before = sent.filter(it => is_counted(plan, it))
   after = kept.filter(it => is_counted(plan, it))

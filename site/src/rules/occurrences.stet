@@ -4,8 +4,11 @@ import ./layouts { Id, Layout }
 
 part proofs/occurrences
 
+// The positions of the amounts that make up a sum, among all that was sent.
+pub type Addends = List<Size> where not it.is_empty()
+
 // What a decision made a value from, as preparing.stet records it.
-pub type Basis = as_sent | translated(from: Text)
+pub type Basis = as_sent | translated(from: Text) | added_up(Addends)
 
 // `field` is none for an element that the layout doesn't know. A bare flag has nothing in it that
 // would still show that it was sent.

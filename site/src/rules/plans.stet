@@ -4,7 +4,7 @@ import ./layouts { Id, Layout }
 import ./offers { Adviser }
 
 // `gone` has each field that's let go, by a decision of its own or along with its group.
-pub type Plan { by_topic: Map<Topic, Decision> = Map(), gone: Set<Id> = Set() }
+pub type Plan { by_topic: Map<Topic, Decision> = Map(), gone: Set<Id> = Set(), pub readonly summed: Set<Id> = Set() }
 
 // A plan with no decisions.
 pub fn Plan.new() -> Plan { Plan {} }
@@ -18,7 +18,8 @@ pub fn Plan.of(old_layout: Layout, new_layout: Layout, made: [Decision]) -> Plan
   }
 
   gone = old_layout.fields.filter(it => is_let_go(old_layout, new_layout, by_topic, it.id))
-  Plan { by_topic, gone: Set.of(gone.map(it => it.id)) }
+  summed = by_topic.keys().filter(it => it.remedy is :add_up).map(it => it.field)
+  Plan { by_topic, gone: Set.of(gone.map(it => it.id)), summed: Set.of(summed) }
 }
 
 // What's inside a field that has moved out doesn't go with the group that it has left.
@@ -40,6 +41,8 @@ fn Plan.choice(self, field: Id?, remedy: Remedy) -> read Choice? {
 }
 
 pub fn Plan.lets_go(self, field: Id?) -> Bool { field is some(id) and @gone.has(id) }
+
+pub fn Plan.adds_up(self, field: Id?) -> Bool { field is some(id) and @summed.has(id) }
 
 pub fn Plan.fill_for(self, field: Id?) -> Text? {
   some(:fill(value)) = @choice(field, :fill) else return none

@@ -153,6 +153,7 @@ fn Trial.lead(self, sign: Sign) -> Lead {
     some(:conflict(it)) =>
       it.versions.map(version => version.sent.first()?.place else version.owner)
     some(:merged_amount(it) | :copied_amount(it)) => it.sent
+    some(:oversized_sum(field, _, _)) => @sent.filter(it => it.field == field).map(it => it.place)
     some(:no_place(value)) => [value.place]
     some(:unmet(_, _, sources)) => sources.map(it => it.place)
     none => @sent.filter(it => it.field == sign.change).map(it => it.place)

@@ -45,6 +45,7 @@ fn symptoms(old_layout: Layout, new_layout: Layout, invoice: Element) -> List<Sy
       way: Way.of(trouble),
       lineage: lineage(new_layout, it.field),
     }
+    :oversized_sum(_, _, _) => panic("nothing is added up")
     :no_place(it) => Symptom { way: :no_place, lineage: lineage(old_layout, it.field) }
     :unmet(it, _, _) => Symptom {
       way: Way.of(trouble),

@@ -20,7 +20,8 @@ fn quoted(value: Str) -> Text {
 // What follows a value that isn't as it was sent, so that it can be found in the invoice.
 fn basis(value: Occurrence) -> Text {
   match value.basis {
-    :as_sent => ""
+    :as_sent | :added_up([_]) => ""
+    :added_up(_) => " (added up)"
     :translated(from) => " (sent as {quoted(from)})"
   }
 }
@@ -134,6 +135,8 @@ pub fn trouble(found: Trouble, new_layout: Layout) -> Text {
     :copied_amount(it) =>
       "`{new_layout.path(it.field)}` is an amount, so the one sent at {places(it.sent)}"
         + " can't be copied to each `{new_layout.field(it.holder).name}`."
+    :oversized_sum(field, place, sum) =>
+      "`{place_text(place)}` adds up to {sum}, and has to be {contents(new_layout.field(field))}."
     :no_place(flag) if flag.is_bare_flag =>
       "`{place_text(flag.place)}` says something by being there, and has no place to go."
     :no_place(value) =>
