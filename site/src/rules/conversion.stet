@@ -35,6 +35,11 @@ pub type Outcome =
 // `made_groups` are those that the new layout called for, though they weren't sent.
 pub data Conversion { outcome: Outcome, made_groups: List<Id> = [] }
 
+pub fn Conversion.troubles(self) -> [Trouble] {
+  :stopped(troubles) = @outcome else return []
+  troubles
+}
+
 // Whether an invoice is valid under the new layout, and is what comes of placing all that was sent,
 // as the plan leaves it, and then filling in.
 pub spec fn is_conversion(

@@ -3,6 +3,7 @@ import ./conversion { Outcome }
 import ./decisions { Decision }
 import ./layouts { Layout }
 import ./plans { Plan }
+import ./review { Finding }
 import ./sketches { add_up, document, fill, let_go, sketch, translate, with_codes, with_format }
 import ./wording
 
@@ -18,6 +19,8 @@ fn with_money(layout: Layout) -> Layout {
 }
 
 pub fn Draft.plan(self) -> Plan { Plan.of(@old_layout, @new_layout, @decisions) }
+
+pub fn Draft.findings(self) -> List<Finding> { review.findings(@old_layout, @new_layout, @decisions) }
 
 pub fn Draft.outcome(self, invoice: Str) -> Outcome {
   conversion.convert(@old_layout, @new_layout, document(invoice), @plan()).outcome

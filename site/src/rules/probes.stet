@@ -202,3 +202,14 @@ fn members_to_send(layout: Layout, group: Field, wish: Wish) -> List<Field> {
   if members.is_empty() { return [] }
   [members[members.find_where(it => wish.present.has(it.id)) else 0]]
 }
+
+// Returns a part of a probe with 0 for each of these numbers.
+pub fn with_zeros(layout: Layout, field: Field, probe: Element, numbers: [Id]) -> Element {
+  if numbers.has(field.id) { return Element { name: field.name, text: "0" } }
+  children = probe.children.map(child => {
+    member = layout.child_named(field.id, child.name) else panic("a probe is valid")
+    with_zeros(layout, member, child, numbers)
+  })
+
+  Element { name: probe.name, text: probe.text, children }
+}

@@ -1,8 +1,11 @@
 // Judges each change of a draft by what it would do to the invoices that customers already send.
 import ./changes { Change }
 import ./conversion { Trouble }
+import ./decisions { Decision, Pair, fits }
 import ./examples { Example, breaks }
 import ./layouts { Id, Layout }
+import ./offers { Adviser, Offer }
+import ./plans { Plan }
 import ./search { Lead }
 
 // The worst comes first.
@@ -17,20 +20,26 @@ pub table Verdict | label: Str {
 pub data Misreading { path: Text, meant: Id, taken_for: Id }
 
 // `hidden_trouble` is why the change stops an invoice that passes the new layout by being misread.
+// It `has_hidden_need` if it would stop one but for the decisions. `shifts` are its translations of
+// values that still fit, which would now be misread.
 pub data Finding {
   change: Change,
   examples: List<Example>,
   misreadings: List<Misreading>,
   hidden_trouble: Trouble?,
+  has_hidden_need: Bool,
+  shifts: List<Pair>,
+  offers: List<Offer>,
 }
 
 pub fn Finding.verdict(self) -> Verdict {
   if @examples.any(it => it.reasons.trouble is not none) { return :stuck }
   if not @misreadings.is_empty() or @hidden_trouble is not none { return :misread }
-  if @examples.is_empty() { :safe } else { :converts }
+  if not @examples.is_empty() { return :converts }
+  if @has_hidden_need or not @shifts.is_empty() { :misread } else { :safe }
 }
 
-pub fn findings(old_layout: Layout, new_layout: Layout) -> List<Finding> {
+pub fn findings(old_layout: Layout, new_layout: Layout, made: [Decision] = []) -> List<Finding> {
   claim every finding in result {
     every example in finding.examples { breaks(old_layout, new_layout, example.listing.text) }
   }
@@ -41,7 +50,9 @@ pub fn findings(old_layout: Layout, new_layout: Layout) -> List<Finding> {
   }
 
   all = changes.between(old_layout, new_layout)
-  results = search.run(old_layout, new_layout, all)
+  plan = Plan.of(old_layout, new_layout, made)
+  results = search.run(old_layout, new_layout, plan, all)
+  offered = Adviser(old_layout, new_layout).offers(made)
   misread = misreadings(old_layout, new_layout)
 
   var found = List<Finding>()
@@ -51,6 +62,10 @@ pub fn findings(old_layout: Layout, new_layout: Layout) -> List<Finding> {
       examples: confirm(old_layout, new_layout, leads_to_show(results.leads, change.id())),
       misreadings: misread.filter(it => is_behind(change, it, old_layout, new_layout)),
       hidden_trouble: results.hidden_troubles.get(change.id()),
+      has_hidden_need: results.hidden_needs.has(change.id()),
+      shifts: plan.table(change.id())
+        .filter(it => it.from != it.to and fits(new_layout, change.id(), it.from)),
+      offers: offered.get(change.id()) else [],
     })
   }
 

@@ -1,8 +1,9 @@
 import ./conversion
+import ./drafts { Draft, draft }
 import ./made_up
 import ./random_invoices
 import ./random_layouts
-import ./sketches { sketch, with_format }
+import ./sketches { add_up, fill, sketch, translate, with_codes, with_format }
 import ./validation
 import ./xml_reading
 
@@ -123,6 +124,53 @@ test "a flag that's removed or now required needs a person" {
 test "a lifted group's repeats can still differ when its first few fields are removed" {
   before = `i { item+ { to | { a | { b c d } e+ { } } } }`
   expect judged(before, `i { item+ { } to | { e+ { } } }`).any(it => it.starts_with("to: stuck"))
+}
+
+fn decided(judging: Draft) -> List<Text> { judging.findings().map(it => it.summary()) }
+
+test "a break that decisions settle converts, and keeps an example" {
+  expect decided(drafts.new_fields())
+    == ["version", "ncm", "tax", "phone"].map(it => "{it}: converts as_sent")
+  expect decided(drafts.one_fee()) == ["fee: converts as_sent"]
+  expect decided(drafts.a_fee_for_each_item()) == ["fee: converts as_sent"]
+  expect decided(draft(`i { p | { a b } }`, `i { p { a b } }`, [fill("a", "1"), fill("b", "1")]))
+    == ["p: converts as_sent"]
+}
+
+test "one that they settle in part has an example that still stops" {
+  expect decided(drafts.one_city()) == ["city: stuck differing uneven", "fee: converts as_sent"]
+  expect decided(drafts.no_fax())
+    == ["cheque: stuck missing", "email: converts as_sent", "contact: converts as_sent"]
+  expect decided(drafts.one_shipment()) == ["ship: stuck differing"]
+  expect decided(drafts.a_fee_for_each_payment()) == ["fee: stuck copied_amount"]
+}
+
+test "a translation of values that still fit changes meaning, unless the change breaks anyway" {
+  shifted = drafts.shifted_codes()
+  expect decided(shifted) == ["kind: misread"]
+  expect decided(Draft { ..shifted, decisions: [] }) == ["kind: safe"]
+  expect decided(Draft { ..shifted, decisions: [translate("kind", "1>1")] }) == ["kind: safe"]
+  expect decided(Draft { ..shifted, new_layout: with_codes(`i { kind }`, "kind", "2 3") })
+    == ["kind: converts as_sent"]
+}
+
+test "a sum that outgrows its field doesn't worsen the verdict, but a single amount does" {
+  adding = drafts.a_fee_for_each_item()
+  large = Layout.from_fields(adding.old_layout.fields.map(it => layouts.Field {
+    ..it,
+    examples: ["999", "998"],
+  }))
+
+  expect decided(Draft { ..adding, old_layout: large }) == ["fee: converts as_sent"]
+  expect decided(Draft {
+    ..adding,
+    new_layout: with_format(adding.new_layout, "fee", :number(2, 2)),
+  }) == ["fee: stuck bad_value"]
+}
+
+test "a change whose invoices are all misread isn't made safe by a decision" {
+  (before, after) = (`i { a { x? } b { x=y? } }`, `i { b=a { x } a=b { x=y? } }`)
+  expect draft(before, after, [fill("x", "1")]).findings().all(it => it.verdict() is not :safe)
 }
 
 // Tries the review against invoices that its own search knows nothing of.

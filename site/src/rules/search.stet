@@ -2,11 +2,12 @@
 // one with the fewest troubles from other changes, and of those the smallest.
 import ./blame { Blame }
 import ./changes { Change }
-import ./conversion { Trouble }
+import ./conversion { Conversion, Trouble }
 import ./documents { Element, Place }
 import ./examples { Reasons, Way }
 import ./layouts { Id, Layout }
 import ./occurrences { Occurrence }
+import ./plans { Plan }
 import ./probes
 import ./validation { Problem }
 
@@ -14,32 +15,35 @@ import ./validation { Problem }
 pub data Lead { change: Id, document: Element, reasons: Reasons, places: List<Place> }
 
 // A misread invoice can pass the new layout and still not convert. That makes no breaking example,
-// so `hidden_troubles` keeps one such trouble for each change that has any.
-pub data Results { leads: List<Lead>, hidden_troubles: Map<Id, Trouble> }
+// so `hidden_troubles` keeps one such trouble for each change that has any. The changes in
+// `hidden_needs` would have one if it weren't for the decisions.
+pub data Results { leads: List<Lead>, hidden_troubles: Map<Id, Trouble>, hidden_needs: Set<Id> }
 
-pub fn run(old_layout: Layout, new_layout: Layout, all: [Change]) -> Results {
+pub fn run(old_layout: Layout, new_layout: Layout, plan: Plan, all: [Change]) -> Results {
   blame = Blame(old_layout, new_layout)
   var best_leads = Map<(Id, Way), Lead>(), hidden_troubles = Map<Id, Trouble>()
-  for document in probes.for_changes(old_layout, new_layout, all).sorted_by(it => it.size()) {
+  var hidden_needs = Set<Id>()
+  for probe in probes.for_changes(old_layout, new_layout, all).sorted_by(it => it.size()) {
+    (document, result) = with_sums_that_fit(old_layout, new_layout, plan, probe)
+    undecided = if plan.is_empty() { none } else { some(conversion.convert(old_layout, new_layout, document)) }
+    troubles_before = undecided?.troubles() else []
     rejections = validation.problems(new_layout, document)
     sent = occurrences.list(old_layout, document)
     if rejections.is_empty() {
-      :stopped(troubles) =
-        conversion.convert(old_layout, new_layout, document).outcome else continue
-      for trouble in troubles {
+      for trouble in result.troubles() {
         for id in blame.for_trouble(trouble, sent) {
           _ = hidden_troubles.get_or_insert(id, trouble)
         }
       }
 
+      for id in troubles_before.flat_map(it => blame.for_trouble(it, sent)) { _ = hidden_needs.add(id) }
       continue
     }
 
-    trial = Trial { old_layout, new_layout, document, sent, rejections }
+    trial = Trial { old_layout, new_layout, document, sent, rejections, result, troubles_before }
     for sign in trial.signs(all, blame) {
       key = (sign.change, Way.of(sign.reasons.trouble))
-      if best_leads.get(key) is some(best)
-          and best.reasons.other_troubles <= sign.reasons.other_troubles {
+      if best_leads.get(key) is some(best) and best.reasons.rank() <= sign.reasons.rank() {
         continue
       }
 
@@ -48,16 +52,27 @@ pub fn run(old_layout: Layout, new_layout: Layout, all: [Change]) -> Results {
   }
 
   leads = best_leads.values().sorted_by(lead => Int(Way.of(lead.reasons.trouble)))
-  Results { leads, hidden_troubles }
+  Results { leads, hidden_troubles, hidden_needs }
 }
 
-// One invoice that the new layout rejects.
+// Any sum can outgrow its field, so that says nothing of a change. Such a probe is sent with zeros.
+fn with_sums_that_fit(old_layout: Layout, new_layout: Layout, plan: Plan, probe: Element) -> (Element, Conversion) {
+  result = conversion.convert(old_layout, new_layout, probe, plan)
+  oversized = result.troubles().filter_map(it => if it is :oversized_sum(id, _, _) { some(id) } else { none })
+  if oversized.is_empty() { return (probe, result) }
+  smaller = probes.with_zeros(old_layout, old_layout.root(), probe, oversized)
+  (smaller, conversion.convert(old_layout, new_layout, smaller, plan))
+}
+
+// One invoice that the new layout rejects. `troubles_before` are those that it had before any decision.
 type Trial {
   old_layout: read Layout,
   new_layout: read Layout,
   document: read Element,
   sent: [Occurrence],
   rejections: [Problem],
+  result: read Conversion,
+  troubles_before: [Trouble],
 }
 
 // What a trial says against one change.
@@ -71,9 +86,8 @@ fn Trial.signs(self, all: [Change], blame: Blame) -> List<Sign> {
     }
   })
 
-  result = conversion.convert(@old_layout, @new_layout, @document)
-  for group in result.made_groups {
-    if @new_layout.field(group).parent is some(parent) and result.made_groups.has(parent) {
+  for group in @result.made_groups {
+    if @new_layout.field(group).parent is some(parent) and @result.made_groups.has(parent) {
       continue
     }
 
@@ -86,14 +100,16 @@ fn Trial.signs(self, all: [Change], blame: Blame) -> List<Sign> {
     }
   }
 
-  :stopped(troubles) = result.outcome else return signs
+  for trouble in @troubles_before {
+    for id in @culprits(all, blame, trouble) {
+      rejection = @sign(all, id, trouble).reasons.rejection
+      reasons = Reasons { rejection, trouble: none, settled: Way.of(trouble) }
+      signs.push(Sign { change: id, reasons })
+    }
+  }
 
-  // A trouble that can't be traced still has to be shown.
-  culprits = troubles.map(trouble => {
-    traced = blame.for_trouble(trouble, @sent)
-    if traced.is_empty() { [all[0].id()] } else { traced }
-  })
-
+  troubles = @result.troubles()
+  culprits = troubles.map(trouble => @culprits(all, blame, trouble))
   for at, trouble in troubles {
     for id in culprits[at] { signs.push(@sign(all, id, trouble)) }
   }
@@ -103,6 +119,12 @@ fn Trial.signs(self, all: [Change], blame: Blame) -> List<Sign> {
   }
 
   signs
+}
+
+// A trouble that can't be traced still has to be shown.
+fn Trial.culprits(self, all: [Change], blame: Blame, trouble: Trouble) -> List<Id> {
+  traced = blame.for_trouble(trouble, @sent)
+  if traced.is_empty() { [all[0].id()] } else { traced }
 }
 
 // If the rejection is of an either-or group that was sent with nothing in it, returns that group.
