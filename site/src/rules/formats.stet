@@ -72,20 +72,41 @@ fn last_digits(number: Int, count: Length) -> Text {
   padded[padded.size - count..]
 }
 
-// Looks for a short value that this format accepts and `other` doesn't.
-pub fn Format.value_outside(self, other: Format) -> Text? {
-  claim if result is some(value) { @accepts(value) and not other.accepts(value) }
+// Looks for a short value that this format accepts and `other` doesn't, other than those in
+// `except`.
+pub fn Format.value_outside(self, other: Format, except: [Text] = []) -> Text? {
+  claim if result is some(value) {
+    @accepts(value) and not other.accepts(value) and not except.has(value)
+  }
 
   // One more value than there are codes is enough to find one that isn't listed.
-  turns = if other is :code(codes) { codes.size + 1 } else { 1 }
+  turns = except.size + if other is :code(codes) { codes.size + 1 } else { 1 }
   usual = if self is :code(_) {
     List<Text>()
   } else {
     List.filled_by(turns, turn => @made_up(turn))
   }
 
-  candidates = usual + @edge_values(other) + @spellings(turns)
-  candidates.first_where(value => @accepts(value) and not other.accepts(value))
+  edges = @edge_values(other)
+  near = edges.filter(it => except.has(it)).flat_map(it => @values_like(it, turns))
+  candidates = usual + edges + near + @spellings(turns)
+  candidates.first_where(
+    value => @accepts(value) and not other.accepts(value) and not except.has(value)
+  )
+}
+
+// Values that are as long as an edge value, and differ from it only toward the end.
+fn Format.values_like(self, edge: Str, count: Size) -> List<Text> {
+  match self {
+    :text(_) => List.filled_by(count, turn => edge[..edge.size - 1] + letter(turn))
+    :number(_, _) => List.filled_by(count, turn => {
+      padded = turn.zero_pad(edge.size)
+      digits = padded[padded.size - edge.size..]
+      point = edge.find('.') else return "{digits}"
+      "{digits[1..point + 1]}.{digits[point + 1..]}"
+    })
+    :digits(_) | :date | :code(_) => []
+  }
 }
 
 // Made-up numbers are round and have no leading zeros, so a list of codes could have them all. This

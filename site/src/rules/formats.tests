@@ -86,3 +86,20 @@ test "no value gets past a change of format that's found to lose none" (seed: u3
     }
   }
 }
+
+test "another value is found for as long as there's one that isn't listed" {
+  set_time_limit(120s)
+  for first in some_formats {
+    for second in some_formats {
+      var listed = List<Text>()
+      while listed.size < 30 {
+        listed.push(first.value_outside(second, except: listed) else break)
+      }
+
+      missed = some_values.filter(
+        it => first.accepts(it) and not second.accepts(it) and not listed.has(it)
+      )
+      if listed.size < 30 { expect (first, second, missed) == (first, second, []) }
+    }
+  }
+}

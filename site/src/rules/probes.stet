@@ -1,9 +1,11 @@
 // Small invoices, valid under the old layout, that are built to run into a change.
 import ./amounts
 import ./changes { Change }
+import ./decisions { fits }
 import ./documents { Element }
 import ./layouts { Field, Id, Layout }
 import ./made_up
+import ./plans { Plan }
 
 // What an invoice should have beyond the least that its layout asks for. The fields in `twice` are
 // repeated, with other values unless `is_alike`. If `is_uneven`, those second repeats have only
@@ -17,37 +19,46 @@ data Wish {
   extras: List<Id> = [],
 }
 
-pub fn for_changes(old_layout: Layout, new_layout: Layout, all: [Change]) -> List<Element> {
+pub fn for_changes(
+  old_layout: Layout,
+  new_layout: Layout,
+  plan: Plan,
+  all: [Change],
+) -> List<Element> {
   now_required = all.filter(it => it.edits.has(:now_required)).map(it => it.id())
   var wishes = Set<Wish>()
   for change in all {
     // An example is clearest if it runs into no change but its own.
     extras = now_required.filter(id => id != change.id())
-    for wish in wishes_for(old_layout, new_layout, change) {
+    for wish in wishes_for(old_layout, new_layout, plan, change) {
       _ = wishes.add(Wish { ..wish, extras: copy extras })
       _ = wishes.add(wish)
     }
   }
 
+  pools = pools_for(old_layout, new_layout, plan)
+
   // Of two probes that are as good, the first is shown, and equal amounts make the clearer example.
-  Set.of(wishes.keys().sorted_by(it => not it.is_alike).map(wish => build(old_layout, wish))).keys()
+  Set.of(wishes.keys().sorted_by(it => not it.is_alike).map(wish => build(old_layout, pools, wish)))
+    .keys()
 }
 
-fn wishes_for(old_layout: Layout, new_layout: Layout, change: Change) -> List<Wish> {
+fn wishes_for(old_layout: Layout, new_layout: Layout, plan: Plan, change: Change) -> List<Wish> {
   id = change.id()
   var wishes: List<Wish> = [Wish {}, Wish { present: [id] }]
   if change.edits == [:renamed] { return wishes }
 
   if change.edits.has(:moved) {
-    for amount in amounts_in(old_layout, new_layout, id) {
+    for amount in amounts_in(old_layout, new_layout, plan, id) {
       wishes.append(miscounting(old_layout, new_layout, amount))
     }
   }
 
   hosts = hosts_of(old_layout, new_layout, id)
-  for subject in [id] + samples_of(old_layout, new_layout, id) + hosts {
-    wishes.append(with_repeats(old_layout, [subject]))
-  }
+  inside = old_layout.branch(id).filter(it => it.id != id)
+  samples = samples_of(old_layout, new_layout, inside)
+    + samples_of(old_layout, new_layout, undecided(old_layout, plan, inside))
+  for subject in [id] + samples + hosts { wishes.append(with_repeats(old_layout, [subject])) }
 
   // The field beside each of its new neighbors, and those neighbors without it.
   for host in hosts {
@@ -65,9 +76,14 @@ fn wishes_for(old_layout: Layout, new_layout: Layout, change: Change) -> List<Wi
   }
 
   if change.mapping.was?.field.shape is some(:value(old_format))
-      and change.mapping.now?.field.shape is some(:value(new_format))
-      and old_format.value_outside(new_format) is some(value) {
-    wishes.push(Wish { present: [id], value: (id, value) })
+      and change.mapping.now?.field.shape is some(:value(new_format)) {
+    listed = plan.table(id).map(it => it.from)
+    for found in [
+      old_format.value_outside(new_format),
+      old_format.value_outside(new_format, except: listed),
+    ] {
+      if found is some(value) { wishes.push(Wish { present: [id], value: (id, value) }) }
+    }
   }
 
   wishes
@@ -75,12 +91,13 @@ fn wishes_for(old_layout: Layout, new_layout: Layout, change: Change) -> List<Wi
 
 fn ids(fields: [Field]) -> List<Id> { fields.map(field => field.id) }
 
-// Amounts that were side by side and still are fare alike, so one of them stands for the rest.
-fn amounts_in(old_layout: Layout, new_layout: Layout, id: Id) -> List<Id> {
-  var by_parents = Map<(Id?, Id?), Id>()
+// Amounts that were side by side and still are fare alike, so one of them stands for the rest,
+// unless only some are added up.
+fn amounts_in(old_layout: Layout, new_layout: Layout, plan: Plan, id: Id) -> List<Id> {
+  var by_parents = Map<(Id?, Id?, Bool), Id>()
   for now in new_layout.branch(id) {
     if old_layout.get(now.id) is some(was) and amounts.is_amount(old_layout, new_layout, now.id) {
-      _ = by_parents.get_or_insert((was.parent, now.parent), now.id)
+      _ = by_parents.get_or_insert((was.parent, now.parent, plan.adds_up(now.id)), now.id)
     }
   }
 
@@ -100,13 +117,21 @@ fn miscounting(old_layout: Layout, new_layout: Layout, amount: Id) -> List<Wish>
 
 // A few of the fields in a group stand for them all: a value, which could be left with no place, a
 // value that has been removed, and the first that can make two repeats differ, before and after.
-fn samples_of(old_layout: Layout, new_layout: Layout, id: Id) -> List<Id> {
-  inside = old_layout.branch(id).filter(it => it.id != id)
+fn samples_of(old_layout: Layout, new_layout: Layout, inside: [Field]) -> List<Id> {
   values = ids(inside.filter(it => not it.holds_fields() or old_layout.is_flag(it.id)))
   varying = ids(inside.filter(it => it.repeats or not old_layout.demands(it)))
   removed = values.filter(it => not new_layout.has(it))
   staying = varying.filter(it => new_layout.has(it))
   Set.of(first_few(values) + first_few(removed) + first_few(varying) + first_few(staying)).keys()
+}
+
+// A field that's let go or added up can't stand for the others, nor can a group of such fields.
+fn undecided(layout: Layout, plan: Plan, fields: [Field]) -> List<Field> {
+  fields.filter(field => layout.branch(field.id).any(it => {
+    (not it.holds_fields() or layout.is_flag(it.id))
+      and not plan.lets_go(it.id)
+      and not plan.adds_up(it.id)
+  }))
 }
 
 fn first_few(all: [Id]) -> List<Id> { all[..min(all.size, 3)] }
@@ -161,15 +186,45 @@ fn with_repeats(layout: Layout, present: List<Id>) -> List<Wish> {
   wishes
 }
 
-fn build(layout: Layout, wish: Wish) -> Element {
-  with_groups = Wish { ..wish, present: wish.present.flat_map(id => ids(layout.lineage(id))) }
-  element(layout, layout.root(), with_groups, 0)
+// The values that each translated field takes in turn.
+type Pools = Map<Id, List<Text>>
+
+// No two in a pool become the same, or repeats that should differ might agree. Those that convert
+// come first.
+fn pools_for(old_layout: Layout, new_layout: Layout, plan: Plan) -> Pools {
+  var pools: Pools = Map()
+  for field in old_layout.fields {
+    listed = plan.table(field.id).map(it => it.from)
+    :value(format) = field.shape else continue
+    if listed.is_empty() { continue }
+
+    // That's enough to get past every old value and new one that's listed.
+    turns = field.examples.size + 2 * listed.size + 2
+    var by_result = Map<Text, Text>()
+    for value in List.filled_by(turns, turn => made_up.value(field, format, turn)) + listed {
+      _ = by_result.get_or_insert(plan.translated(field.id, value), value)
+    }
+
+    pools[field.id] = by_result.values()
+      .sorted_by(it => not fits(new_layout, field.id, plan.translated(field.id, it)))
+  }
+
+  pools
 }
 
-fn element(layout: Layout, field: Field, wish: Wish, turn: Size) -> Element {
+fn build(layout: Layout, pools: Pools, wish: Wish) -> Element {
+  with_groups = Wish { ..wish, present: wish.present.flat_map(id => ids(layout.lineage(id))) }
+  element(layout, pools, layout.root(), with_groups, 0)
+}
+
+fn element(layout: Layout, pools: Pools, field: Field, wish: Wish, turn: Size) -> Element {
   if field.shape is :value(format) {
     if wish.value is some((id, text)) and id == field.id {
       return Element { name: field.name, text }
+    }
+
+    if pools.get(field.id) is some(pool) {
+      return Element { name: field.name, text: pool[turn % pool.size] }
     }
 
     return Element { name: field.name, text: made_up.value(field, format, turn) }
@@ -177,11 +232,12 @@ fn element(layout: Layout, field: Field, wish: Wish, turn: Size) -> Element {
 
   var children = List<Element>()
   for member in members_to_send(layout, field, wish) {
-    children.push(element(layout, member, wish, turn))
+    children.push(element(layout, pools, member, wish, turn))
     if wish.twice.has(member.id) {
       children.push(
         element(
           layout,
+          pools,
           member,
           if wish.is_uneven { Wish { extras: copy wish.extras } } else { wish },
           if wish.is_alike { turn } else { turn + 1 },

@@ -4,7 +4,7 @@ import ./validation
 import ./xml_writing
 
 fn probes_of(old_layout: Layout, new_layout: Layout) -> List<Element> {
-  for_changes(old_layout, new_layout, changes.between(old_layout, new_layout))
+  for_changes(old_layout, new_layout, Plan(), changes.between(old_layout, new_layout))
 }
 
 test "every probe is valid under the old layout" (seed: u32) {

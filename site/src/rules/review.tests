@@ -3,7 +3,7 @@ import ./drafts { Draft, draft }
 import ./made_up
 import ./random_invoices
 import ./random_layouts
-import ./sketches { add_up, fill, sketch, translate, with_codes, with_format }
+import ./sketches { add_up, fill, let_go, sketch, translate, with_codes, with_format }
 import ./validation
 import ./xml_reading
 
@@ -143,6 +143,28 @@ test "one that they settle in part has an example that still stops" {
     == ["cheque: stuck missing", "email: converts as_sent", "contact: converts as_sent"]
   expect decided(drafts.one_shipment()) == ["ship: stuck differing"]
   expect decided(drafts.a_fee_for_each_payment()) == ["fee: stuck copied_amount"]
+}
+
+test "the search looks past the values that are translated" {
+  codes = drafts.new_codes()
+  expect decided(codes) == ["how: stuck differing bad_value"]
+  expect decided(Draft {
+    ..codes,
+    decisions: [translate("how", "cash>01 visa>01 elo>01 cheque>03")],
+  }) == ["how: stuck differing"]
+
+  expect decided(Draft {
+    ..codes,
+    decisions: [translate("how", "cash>01 visa>01 elo>01 cheque>01")],
+  }) == ["how: converts as_sent"]
+}
+
+test "and past the fields that are let go or added up" {
+  expect decided(draft(`i { g { a? b? c? d? } }`, `i { }`, ["a", "b", "c"].map(it => let_go(it))))
+    == ["g: stuck no_place"]
+  expect decided(draft(`i { item+ { g { fee? sum? } } }`, `i { g { fee? sum? } item+ { } }`, [
+    add_up("fee"),
+  ])) == ["g: stuck merged_amount differing"]
 }
 
 test "a translation of values that still fit changes meaning, unless the change breaks anyway" {

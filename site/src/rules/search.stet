@@ -23,7 +23,7 @@ pub fn run(old_layout: Layout, new_layout: Layout, plan: Plan, all: [Change]) ->
   blame = Blame(old_layout, new_layout)
   var best_leads = Map<(Id, Way), Lead>(), hidden_troubles = Map<Id, Trouble>()
   var hidden_needs = Set<Id>()
-  for probe in probes.for_changes(old_layout, new_layout, all).sorted_by(it => it.size()) {
+  for probe in probes.for_changes(old_layout, new_layout, plan, all).sorted_by(it => it.size()) {
     (document, result) = with_sums_that_fit(old_layout, new_layout, plan, probe)
     undecided = if plan.is_empty() { none } else { some(conversion.convert(old_layout, new_layout, document)) }
     troubles_before = undecided?.troubles() else []
