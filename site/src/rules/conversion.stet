@@ -128,7 +128,7 @@ pub fn convert(
   troubles = conflicts.flat_map(
     it => troubles_of(without_shared_sums(it), old_layout, new_layout, plan)
   )
-    + rebuilt.copies(miscounted, new_layout)
+    + rebuilt.copies(miscounted, new_layout, plan)
     + left_out(sent, ready, carried.origins, conflicts)
     + unmet
   if not troubles.is_empty() {
@@ -238,7 +238,7 @@ fn Rebuilt.new(sent: [Occurrence], kept: [Occurrence], origins: [Origins]) -> Re
 }
 
 // What was sent for these amounts, and would land in more than one place.
-fn Rebuilt.copies(self, miscounted: Set<Id>, new_layout: Layout) -> List<Trouble> {
+fn Rebuilt.copies(self, miscounted: Set<Id>, new_layout: Layout, plan: Plan) -> List<Trouble> {
   claim if miscounted.is_empty() { result.is_empty() }
 
   var landings = Map<(Id, Size), List<Place>>()
@@ -256,6 +256,9 @@ fn Rebuilt.copies(self, miscounted: Set<Id>, new_layout: Layout) -> List<Trouble
 
     // The copies part ways at the outermost group in which they have different repeats.
     holder = new_layout.lineage(field).reversed()[documents.shared_steps(first, second)].id
+
+    // A sum is only in two of a lifted group if those are in conflict, which is told by itself.
+    if plan.adds_up(field) and not new_layout.field(holder).repeats { continue }
     found.push(:copied_amount(Miscount { field, sent: [@sent[position].place], holder }))
   }
 

@@ -4,8 +4,11 @@
 import ./amounts
 import ./conversion
 import ./documents { Element }
+import ./drafts { Draft }
 import ./editing
 import ./layouts { Field, Id, Layout }
+import ./plans { Plan }
+import ./random_decisions { decided_draft }
 import ./random_invoices
 import ./random_layouts
 
@@ -40,10 +43,11 @@ fn is_inside(layout: Layout, id: Id, group: Id) -> Bool {
 }
 
 // A price stays with its own item, and an item without an address doesn't get one.
-fn mixes_repeats(sent: Part, kept: Part, group: Field) -> Bool {
+fn mixes_repeats(sent: Part, kept: Part, group: Field, decided: [Id]) -> Bool {
   fields = sent.layout.branch(group.id)
     .filter(it => not it.holds_fields() and is_inside(kept.layout, it.id, group.id))
     .map(it => it.id)
+    .filter(id => not decided.has(id))
   (before, after) = (sent.records(group.id, fields), kept.records(group.id, fields))
   if repeats_around(sent.layout, group.id) == repeats_around(kept.layout, group.id) {
     return before != after
@@ -104,16 +108,33 @@ fn harms(seed: Int) -> List<Text> {
   harms_between(old_layout, new_layout, seed)
 }
 
-fn harms_between(old_layout: Layout, new_layout: Layout, seed: Int) -> List<Text> {
+// The fields that the plan has a decision for are left to `harms_of_decisions`.
+fn harms_between(
+  old_layout: Layout,
+  new_layout: Layout,
+  seed: Int,
+  plan: Plan = Plan(),
+) -> List<Text> {
+  decided = old_layout.fields.map(it => it.id).filter(id => {
+    plan.lets_go(id)
+      or plan.adds_up(id)
+      or plan.fill_for(id) is not none
+      or not plan.table(id).is_empty()
+  })
+
   var found = List<Text>()
   for turn in 0..8 {
     invoice = random_invoices.invoice(old_layout, seed * 8 + turn)
     :converted(converted, _) =
-      conversion.convert(old_layout, new_layout, invoice).outcome else continue
+      conversion.convert(old_layout, new_layout, invoice, plan).outcome else continue
     sent = Part { layout: old_layout, id: layouts.root_id, element: invoice }
     kept = Part { layout: new_layout, id: layouts.root_id, element: converted }
     for field in old_layout.fields {
-      if field.repeats and mixes_repeats(sent, kept, field) { found.push("{field.id} is mixed up") }
+      if decided.has(field.id) { continue }
+      if field.repeats and mixes_repeats(sent, kept, field, decided) {
+        found.push("{field.id} is mixed up")
+      }
+
       if speaks_for_others(sent, kept, field) { found.push("{field.id} speaks for others") }
       if loses_a_repeat(sent, kept, field) { found.push("{field.id} has lost a repeat") }
       if changes_a_fact(sent, kept, field) { found.push("{field.id} has come or gone") }
@@ -153,6 +174,97 @@ test "nor does putting a new group in the place of any one" {
       expect (seed, harms_between(layout, draft, seed)) == (seed, [])
     }
   }
+}
+
+// Generated numbers are small, and have at most two decimals.
+fn Part.cents(self, id: Id) -> Int {
+  @all(id).sum(
+    it => ((it.text.to_float() else panic("it's a number")) * 100.0).round().to_int()
+      else panic("it's small")
+  )
+}
+
+// An amount's total is the same, in the whole invoice and in each repeat that it has stayed in.
+fn changes_a_total(sent: Part, kept: Part, id: Id) -> Bool {
+  if sent.cents(id) != kept.cents(id) { return true }
+  repeats_around(sent.layout, id).any(group => {
+    is_inside(kept.layout, id, group)
+      and repeats_around(sent.layout, group) == repeats_around(kept.layout, group)
+      and cents_in_each(sent, group, id) != cents_in_each(kept, group, id)
+  })
+}
+
+fn cents_in_each(part: Part, group: Id, id: Id) -> List<Int> {
+  part.all(group)
+    .map(it => Part { layout: part.layout, id: group, element: it }.cents(id))
+    .filter(it => it > 0)
+}
+
+// Whether a field has lost or gained a value in a way that no decision gives. This reads the
+// decisions themselves, and not the plan that's made from them.
+fn goes_beyond(deciding: Draft, sent: Part, kept: Part, id: Id) -> Bool {
+  (before, after) = (sent.all(id).map(it => it.text), kept.all(id).map(it => it.text))
+  if not kept.layout.has(id) {
+    return not before.is_empty()
+      and not deciding.decisions.any(
+        it => it.choice is :let_go
+          and is_inside(sent.layout, id, it.field)
+          and not kept.layout.has(it.field)
+      )
+  }
+
+  is_amount = amounts.is_amount(sent.layout, kept.layout, id)
+  (was, now) = (sent.layout.get(id)?.shape, kept.layout.field(id).shape)
+  var expected = copy before, fill: Text? = none
+  for decision in deciding.decisions.filter(it => it.field == id) {
+    match decision.choice {
+      :fill(value) if not is_amount or value.to_float() == 0.0 => fill = value
+      :translate(pairs) if not is_amount and was != now =>
+        expected = before.map(value => pairs.first_where(it => it.from == value)?.to else value)
+      :add_up
+        if is_amount and was is some(:value(:number(_, _))) and now is :value(:number(_, _)) =>
+          return changes_a_total(sent, kept, id)
+      else => {}
+    }
+  }
+
+  if is_amount
+      and expected.filter(it => it != fill).sorted() != after.filter(it => it != fill).sorted() {
+    return true
+  }
+
+  expected.any(it => not after.has(it)) or after.any(it => not expected.has(it) and it != fill)
+}
+
+fn harms_of_decisions(seed: Int) -> List<Text> {
+  deciding = decided_draft(seed)
+  (old_layout, new_layout, plan) = (deciding.old_layout, deciding.new_layout, deciding.plan())
+  var found = harms_between(old_layout, new_layout, seed, plan)
+  for turn in 0..8 {
+    invoice = random_invoices.invoice(old_layout, seed * 8 + turn)
+    :converted(converted, _) = conversion.convert(
+      old_layout, new_layout, invoice, plan,
+    ).outcome else {
+      if conversion.convert(old_layout, new_layout, invoice).outcome is :converted(_, _) {
+        found.push("a decision has stopped an invoice")
+      }
+
+      continue
+    }
+
+    sent = Part { layout: old_layout, id: layouts.root_id, element: invoice }
+    kept = Part { layout: new_layout, id: layouts.root_id, element: converted }
+    for field in (old_layout.fields + new_layout.fields).filter(it => not it.holds_fields()) {
+      if goes_beyond(deciding, sent, kept, field.id) { found.push("{field.id} isn't as decided") }
+    }
+  }
+
+  found
+}
+
+test "decisions do no harm, and nothing but what they say" {
+  set_time_limit(120s)
+  for seed in 0..2000 { expect (seed, harms_of_decisions(seed)) == (seed, []) }
 }
 
 test "a draft that renames and loosens every field converts every invoice" (seed: u32) {

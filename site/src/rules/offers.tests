@@ -1,3 +1,6 @@
+import ./conversion
+import ./random_decisions { decided_draft }
+import ./random_invoices
 import ./sketches { add_up, id_of, priced, sketch, with_codes }
 
 // Each offer, as "card: remedy field".
@@ -57,4 +60,23 @@ test "a decision that's no longer called for is marked on the nearest card" {
       .offers([add_up("fee")])[id_of("ship")]
       .map(it => it.objection)
     == [:does_not_apply]
+}
+
+test "any value that a converted invoice lacks can be filled in" {
+  set_time_limit(120s)
+  for seed in 0..2000 {
+    draft = decided_draft(seed)
+    adviser = Adviser(draft.old_layout, draft.new_layout)
+    for turn in 0..4 {
+      invoice = random_invoices.invoice(draft.old_layout, seed * 4 + turn)
+      for trouble in conversion.convert(draft.old_layout, draft.new_layout, invoice).troubles() {
+        if trouble is :unmet(problem, _, _)
+            and problem.fault is :missing
+            and problem.field is some(field)
+            and not draft.new_layout.field(field).holds_fields() {
+          expect (seed, adviser.callers(Topic { field, remedy: :fill }).is_empty()) == (seed, false)
+        }
+      }
+    }
+  }
 }

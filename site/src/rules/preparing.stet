@@ -1,11 +1,11 @@
 // Applies decisions to what was sent, before it's carried to the new layout. Each element keeps its
 // position in the list, and one that has nothing left to carry is emptied.
+import ./adding { Adding }
 import ./carrying { Origins }
-import ./documents { Place, is_within, repeats_apart }
-import ./layouts { Field, Id, Layout }
+import ./documents { is_within, repeats_apart }
+import ./layouts { Id, Layout }
 import ./occurrences { Occurrence }
 import ./plans { Plan }
-import ./sums
 
 pub fn prepared(
   old_layout: Layout,
@@ -15,21 +15,7 @@ pub fn prepared(
 ) -> List<Occurrence> {
   if plan.is_empty() { return sent }
   var ready = List.filled_by(sent.size, at => decided(old_layout, plan, sent, at))
-  for amount in plan.summed {
-    for scope, addends in gathered(old_layout, new_layout, amount, sent) {
-      for at in addends { ready[at] = Occurrence { ..sent[at], field: none, text: "" } }
-
-      // It's as if the group around them had sent the sum, so each repeat in there agrees on it.
-      ready[addends[0]] = Occurrence {
-        field: amount,
-        text: sums.sum(addends.map(at => sent[at].text)),
-        place: scope,
-        is_bare_flag: false,
-        basis: :added_up(addends),
-      }
-    }
-  }
-
+  for amount in plan.summed { Adding(old_layout, new_layout, plan, amount, sent).apply(edit ready) }
   if not is_in_order(ready) {
     panic("sums are in the order of the repeats that they're for")
   }
@@ -66,51 +52,6 @@ fn is_left_bare(old_layout: Layout, plan: Plan, sent: [Occurrence], at: Size) ->
 
 fn is_flag(layout: Layout, element: Occurrence) -> Bool {
   element.field is some(id) and layout.is_flag(id)
-}
-
-// The positions of the amounts that make each sum, by the place of the group that it's taken in.
-fn gathered(
-  old_layout: Layout,
-  new_layout: Layout,
-  amount: Id,
-  sent: [Occurrence],
-) -> Map<Place, List<Size>> {
-  span = sums.span(old_layout, new_layout, amount)
-  depth = old_layout.lineage(amount).size - span.size
-  var by_scope = Map<Place, List<Size>>()
-  for at, it in sent {
-    if it.field == amount { by_scope.get_or_insert(it.place[..depth], []).push(at) }
-  }
-
-  // A sum brings the groups around it to every repeat, and that mustn't hide a flag that one lacks.
-  var uneven = Set<Place>()
-  for level, group in span {
-    if old_layout.is_flag(group.id) and new_layout.lineage(amount).any(it => it.id == group.id) {
-      for place in repeats_without(group.id, span[level + 1..], sent) {
-        _ = uneven.add(place[..depth])
-      }
-    }
-  }
-
-  by_scope.retain((scope, _) => not uneven.has(scope))
-  by_scope
-}
-
-// The repeats of these groups, which are around a flag, that don't have it.
-fn repeats_without(flag: Id, groups: [Field], sent: [Occurrence]) -> List<Place> {
-  var holders = Set<Place>()
-  for it in sent {
-    if it.field == flag {
-      for depth in 1..it.place.size { _ = holders.add(it.place[..depth]) }
-    }
-  }
-
-  sent
-    .filter(
-      it => groups.any(group => group.repeats and group.id == it.field)
-        and not holders.has(it.place)
-    )
-    .map(it => it.place)
 }
 
 // Carrying relies on this.

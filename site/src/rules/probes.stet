@@ -9,12 +9,13 @@ import ./plans { Plan }
 
 // What an invoice should have beyond the least that its layout asks for. The fields in `twice` are
 // repeated, with other values unless `is_alike`. If `is_uneven`, those second repeats have only
-// what's required. The `extras` are sent wherever their group is.
+// what's required, and the fields in `instead`. The `extras` are sent wherever their group is.
 data Wish {
   present: List<Id> = [],
   twice: List<Id> = [],
   is_alike: Bool = false,
   is_uneven: Bool = false,
+  instead: List<Id> = [],
   value: (Id, Text)? = none,
   extras: List<Id> = [],
 }
@@ -51,6 +52,10 @@ fn wishes_for(old_layout: Layout, new_layout: Layout, plan: Plan, change: Change
   if change.edits.has(:moved) {
     for amount in amounts_in(old_layout, new_layout, plan, id) {
       wishes.append(miscounting(old_layout, new_layout, amount))
+    }
+
+    for amount in ids(new_layout.branch(id)).filter(it => plan.adds_up(it)) {
+      wishes.append(choosing_apart(old_layout, amount))
     }
   }
 
@@ -112,6 +117,14 @@ fn miscounting(old_layout: Layout, new_layout: Layout, amount: Id) -> List<Wish>
     ids(old_layout.lineage(host).filter(it => it.repeats))
       .filter(group => not (before.has(group) and after.has(group)))
       .map(group => Wish { present: [amount, host], twice: [group], is_alike: before.has(group) })
+  })
+}
+
+// Amounts that are added up needn't agree, but two repeats can still choose different options.
+fn choosing_apart(old_layout: Layout, amount: Id) -> List<Wish> {
+  rivals_of(old_layout, amount).flat_map(rival => {
+    ids(old_layout.lineage(amount).filter(it => it.repeats))
+      .map(group => Wish { present: [amount], twice: [group], is_uneven: true, instead: [rival] })
   })
 }
 
@@ -213,7 +226,12 @@ fn pools_for(old_layout: Layout, new_layout: Layout, plan: Plan) -> Pools {
 }
 
 fn build(layout: Layout, pools: Pools, wish: Wish) -> Element {
-  with_groups = Wish { ..wish, present: wish.present.flat_map(id => ids(layout.lineage(id))) }
+  with_groups = Wish {
+    ..wish,
+    present: wish.present.flat_map(id => ids(layout.lineage(id))),
+    instead: wish.instead.flat_map(id => ids(layout.lineage(id))),
+  }
+
   element(layout, pools, layout.root(), with_groups, 0)
 }
 
@@ -239,7 +257,7 @@ fn element(layout: Layout, pools: Pools, field: Field, wish: Wish, turn: Size) -
           layout,
           pools,
           member,
-          if wish.is_uneven { Wish { extras: copy wish.extras } } else { wish },
+          if wish.is_uneven { Wish { present: copy wish.instead, extras: copy wish.extras } } else { wish },
           if wish.is_alike { turn } else { turn + 1 },
         )
       )

@@ -167,6 +167,13 @@ test "and past the fields that are let go or added up" {
   ])) == ["g: stuck merged_amount differing"]
 }
 
+test "options that are added up can't convert if two items choose differently" {
+  both: List<decisions.Decision> = [add_up("fee"), add_up("sum")]
+  expect decided(
+    draft(`i { item+ { g? | { fee sum } } }`, `i { g? | { fee sum } item+ { } }`, both)
+  ) == ["g: stuck several_options"]
+}
+
 test "a translation of values that still fit changes meaning, unless the change breaks anyway" {
   shifted = drafts.shifted_codes()
   expect decided(shifted) == ["kind: misread"]

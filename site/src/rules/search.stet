@@ -40,7 +40,7 @@ pub fn run(old_layout: Layout, new_layout: Layout, plan: Plan, all: [Change]) ->
       continue
     }
 
-    trial = Trial { old_layout, new_layout, document, sent, rejections, result, troubles_before }
+    trial = Trial { old_layout, new_layout, document, sent, rejections, made_groups: undecided?.made_groups else result.made_groups, troubles: result.troubles(), troubles_before }
     for sign in trial.signs(all, blame) {
       key = (sign.change, Way.of(sign.reasons.trouble))
       if best_leads.get(key) is some(best) and best.reasons.rank() <= sign.reasons.rank() {
@@ -71,7 +71,8 @@ type Trial {
   document: read Element,
   sent: [Occurrence],
   rejections: [Problem],
-  result: read Conversion,
+  made_groups: List<Id>,
+  troubles: [Trouble],
   troubles_before: [Trouble],
 }
 
@@ -86,8 +87,8 @@ fn Trial.signs(self, all: [Change], blame: Blame) -> List<Sign> {
     }
   })
 
-  for group in @result.made_groups {
-    if @new_layout.field(group).parent is some(parent) and @result.made_groups.has(parent) {
+  for group in @made_groups {
+    if @new_layout.field(group).parent is some(parent) and @made_groups.has(parent) {
       continue
     }
 
@@ -108,9 +109,8 @@ fn Trial.signs(self, all: [Change], blame: Blame) -> List<Sign> {
     }
   }
 
-  troubles = @result.troubles()
-  culprits = troubles.map(trouble => @culprits(all, blame, trouble))
-  for at, trouble in troubles {
+  culprits = @troubles.map(trouble => @culprits(all, blame, trouble))
+  for at, trouble in @troubles {
     for id in culprits[at] { signs.push(@sign(all, id, trouble)) }
   }
 

@@ -77,6 +77,16 @@ test "an item without the lifted group adds nothing, but gets no other item's va
   expect chosen.outcome("i \{ {flown} {flown} item }") is :stopped([:conflict(_)])
 }
 
+test "a group of sums is lifted out of lots, though one item has two and another has none" {
+  expect draft(`i { item+ { lot* { tax { fee } } } }`, `i { tax? { fee } item+ { } }`, [
+    add_up("fee"),
+  ])
+    .gives(
+      `i { item { lot { tax { fee:1 } } lot { tax { fee:2 } } } item }`,
+      `i { tax { fee:3 } item item }`,
+    )
+}
+
 test "each repeat that stays has a sum of its own" {
   expect a_fee_for_each_item().gives(
     `i { item { sku:A fee:1.00 fee:2.00 } item { sku:B fee:4.00 } }`,

@@ -2,10 +2,13 @@
 // Nothing here uses the search or its way of laying blame: a change is tried by making it alone.
 import ./changes { Change }
 import ./conversion
+import ./decisions { Decision }
 import ./documents { Element }
 import ./examples { Way }
 import ./layouts { Field, Id, Layout }
 import ./occurrences
+import ./plans { Plan }
+import ./random_decisions { decided_draft }
 import ./random_invoices
 import ./random_layouts
 import ./review { Verdict }
@@ -37,15 +40,22 @@ fn part_of(layout: Layout, other: Layout, id: Id) -> List<Field> {
 // Enough of a trouble to know it again under another layout, where names may differ.
 data Symptom { way: Way, lineage: List<Id>, repeats: List<Int> = [] }
 
-fn symptoms(old_layout: Layout, new_layout: Layout, invoice: Element) -> List<Symptom> {
-  :stopped(troubles) = conversion.convert(old_layout, new_layout, invoice).outcome else return []
-  troubles.map(trouble => match trouble {
+fn symptoms(
+  old_layout: Layout,
+  new_layout: Layout,
+  made: [Decision],
+  invoice: Element,
+) -> List<Symptom> {
+  plan = Plan.of(old_layout, new_layout, made)
+  :stopped(troubles) =
+    conversion.convert(old_layout, new_layout, invoice, plan).outcome else return []
+  troubles.filter(it => it is not :oversized_sum(_, _, _)).map(trouble => match trouble {
     :conflict(it) => Symptom { way: :differing, lineage: lineage(new_layout, it.field) }
     :merged_amount(it) | :copied_amount(it) => Symptom {
       way: Way.of(trouble),
       lineage: lineage(new_layout, it.field),
     }
-    :oversized_sum(_, _, _) => panic("nothing is added up")
+    :oversized_sum(_, _, _) => panic("it doesn't worsen a verdict, so it's left out")
     :no_place(it) => Symptom { way: :no_place, lineage: lineage(old_layout, it.field) }
     :unmet(it, _, _) => Symptom {
       way: Way.of(trouble),
@@ -60,12 +70,18 @@ fn lineage(layout: Layout, id: Id?) -> List<Id> {
 }
 
 // The layouts that one change gives when it's made alone, and when all but it are.
-data Experiment { old_layout: Layout, new_layout: Layout, alone: Layout, without: Layout? }
+data Experiment {
+  old_layout: Layout,
+  new_layout: Layout,
+  alone: Layout,
+  without: Layout?,
+  made: List<Decision>,
+}
 
 // Whether the change alone stops this conversion, with a trouble that the whole draft has too.
 fn Experiment.stops(self, invoice: Element) -> Bool {
-  in_draft = symptoms(@old_layout, @new_layout, invoice)
-  symptoms(@old_layout, @alone, invoice).any(it => in_draft.has(it))
+  in_draft = symptoms(@old_layout, @new_layout, @made, invoice)
+  symptoms(@old_layout, @alone, @made, invoice).any(it => in_draft.has(it))
 }
 
 // Whether the change alone has this invoice rejected, for a reason that the whole draft has too.
@@ -114,11 +130,16 @@ fn wrong_verdicts(seed: Int) -> List<Text> {
   wrong_verdicts_between(old_layout, new_layout, seed)
 }
 
-fn wrong_verdicts_between(old_layout: Layout, new_layout: Layout, seed: Int) -> List<Text> {
+fn wrong_verdicts_between(
+  old_layout: Layout,
+  new_layout: Layout,
+  seed: Int,
+  made: [Decision] = [],
+) -> List<Text> {
   invoices = List.filled_by(12, turn => random_invoices.invoice(old_layout, seed * 12 + turn))
   read_rightly = invoices.filter(it => not is_misread(old_layout, new_layout, it))
   var wrong = List<Text>()
-  for finding in review.findings(old_layout, new_layout) {
+  for finding in review.findings(old_layout, new_layout, made) {
     (id, verdict) = (finding.change.id(), finding.verdict())
     called = "field {id} is called {verdict.name}, but"
     if verdict is not :safe and only_allows_more(finding.change, old_layout, new_layout) {
@@ -135,7 +156,7 @@ fn wrong_verdicts_between(old_layout: Layout, new_layout: Layout, seed: Int) -> 
     // Once a group around the field has moved too, the change alone is another change.
     if lineage(alone, id) != lineage(new_layout, id) { continue }
     without = with_change(new_layout, old_layout, id)
-    experiment = Experiment { old_layout, new_layout, alone, without }
+    experiment = Experiment { old_layout, new_layout, alone, without, made }
     if invoices.any(it => experiment.stops(it)) { wrong.push("{called} stops a conversion") }
     if verdict is :safe and read_rightly.any(it => experiment.rejects(it)) {
       wrong.push("{called} has an invoice rejected")
@@ -164,6 +185,36 @@ test "so does each change where every value is an amount" {
       == (seed, [])
   }
 }
+
+// What decisions may not do to the verdicts of a draft.
+fn wrongly_settled(seed: Int) -> List<Text> {
+  draft = decided_draft(seed)
+  var wrong = wrong_verdicts_between(draft.old_layout, draft.new_layout, seed, draft.decisions)
+  after = Map.of(draft.findings(), it => (it.change.id(), it.verdict()))
+  for before in review.findings(draft.old_layout, draft.new_layout) {
+    id = before.change.id()
+    if after[id] is :safe and before.verdict() is not :safe { wrong.push("{id} is now safe") }
+  }
+
+  stops = any turn in 0..12 {
+    invoice = random_invoices.invoice(draft.old_layout, seed * 12 + turn)
+    not symptoms(draft.old_layout, draft.new_layout, draft.decisions, invoice).is_empty()
+  }
+
+  if stops and after.all((_, it) => it is :converts | :safe) {
+    wrong.push("an invoice still stops")
+  }
+
+  wrong
+}
+
+test "so does each change once there are decisions, and none is made safe by them" {
+  set_time_limit(120s)
+  for seed in 0..1500 { expect (seed, wrongly_settled(seed)) == (seed, []) }
+}
+
+// Each of these drafts adds up an amount, and once had a wrong verdict.
+expect wrongly_settled(each(8839, 12354, 12758, 16740, 62967)) == []
 
 // Two groups with the same fields swap names, so that whatever is sent for either is misread.
 test "so does a change inside a group whose name has gone to its twin" {
