@@ -1,8 +1,8 @@
 // The field that's selected, and the edits to the draft.
 import widgets/toasts
+import ./rules/deciding
 import ./rules/editing
 import ./rules/layouts { Field, Flaw, Id, Layout, Shape, root_id }
-import ./rules/projects { Project }
 import ./rules/wording
 import ./workspace
 
@@ -13,7 +13,7 @@ pub live selected: Field? = if @selected_id is some(id) { workspace.draft.get(id
 
 pub fn select(id: Id?) { @selected_id = id }
 
-fn set_draft(draft: Layout) { workspace.commit(Project { ..workspace.project, draft }) }
+fn set_draft(draft: Layout) { workspace.commit(deciding.redraft(workspace.project, draft)) }
 
 fn refuse(flaw: Flaw) { toasts.show(wording.flaw(flaw), kind: :warning) }
 
@@ -24,8 +24,7 @@ pub fn move_field(id: Id, parent: Id, next: Id?) {
 }
 
 pub fn revert_field(id: Id) {
-  original = workspace.published else return
-  set_draft(editing.revert(workspace.draft, original, id) catch flaw { return refuse(flaw) })
+  workspace.commit(deciding.revert(workspace.project, id) catch flaw { return refuse(flaw) })
 }
 
 // Returns what's wrong with the edit, if it's refused.

@@ -23,7 +23,9 @@ pub fn make_one_up() {
   add("Made-up invoice {workspace.project.invoices.size + 1}", xml_writing.write(document))
 }
 
-pub fn add_pasted(xml: Str) { add("Pasted invoice {workspace.project.invoices.size + 1}", xml) }
+pub fn add_pasted(xml: Str) {
+  add("Pasted invoice {workspace.project.invoices.size + 1}", xml)
+}
 
 // Opens a breaking example, where it can be edited. The same text at an earlier version won't do.
 pub fn try_example(path: Str, xml: Str) {

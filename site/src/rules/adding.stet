@@ -1,5 +1,6 @@
-// Puts sums in the place of the amounts that were sent. It's then as if the group that a sum is taken
-// in, its scope, had sent the sum itself. So each repeat in there agrees on it, even one that sent none.
+// Puts sums in the place of the amounts that were sent. It's then as if the group that a sum is
+// taken in, its scope, had sent the sum itself. So each repeat in there agrees on it, even one that
+// sent none.
 import ./documents { Place }
 import ./layouts { Field, Id, Layout }
 import ./occurrences { Occurrence }
@@ -17,7 +18,13 @@ pub type Adding {
   depth: Size,
 }
 
-pub fn Adding.new(old_layout: Layout, new_layout: Layout, plan: Plan, amount: Id, sent: [Occurrence]) -> Adding {
+pub fn Adding.new(
+  old_layout: Layout,
+  new_layout: Layout,
+  plan: Plan,
+  amount: Id,
+  sent: [Occurrence],
+) -> Adding {
   span = sums.span(old_layout, new_layout, amount)
   depth = old_layout.lineage(amount).size - span.size
   Adding { old_layout, new_layout, plan, amount, sent, span, depth }
@@ -29,7 +36,8 @@ pub fn Adding.apply(self, edit ready: [Occurrence]) {
   })
 
   // A sum brings the groups around it to every repeat, and that mustn't hide a flag that one lacks.
-  uneven = Set.of(wrappers.filter(it => @old_layout.is_flag(it.id)).flat_map(it => @scopes_lacking(it.id)))
+  uneven =
+    Set.of(wrappers.filter(it => @old_layout.is_flag(it.id)).flat_map(it => @scopes_lacking(it.id)))
   var by_scope = Map<Place, List<Size>>()
   for at, it in @sent {
     if it.field == @amount and not uneven.has(it.place[..@depth]) {
@@ -38,16 +46,26 @@ pub fn Adding.apply(self, edit ready: [Occurrence]) {
   }
 
   for scope, addends in by_scope {
-    for at in addends { ready[at] = Occurrence { ..@sent[at], field: none, text: "" } }
+    for at in addends {
+      ready[at] = Occurrence { ..@sent[at], field: none, text: "" }
+    }
+
     text = sums.sum(addends.map(at => @sent[at].text))
-    ready[addends[0]] = Occurrence { ..@sent[addends[0]], text, place: scope, basis: :added_up(addends) }
+    ready[addends[0]] = Occurrence {
+      ..@sent[addends[0]],
+      text,
+      place: scope,
+      basis: :added_up(addends),
+    }
   }
 
   // A group that has only sums in it is made for them, however many of it each repeat sent.
   for group in wrappers {
     occupied = @scopes_with_more_in(group.id)
     for at, it in @sent {
-      if it.field == group.id and by_scope.has(it.place[..@depth]) and not occupied.has(it.place[..@depth]) {
+      if it.field == group.id
+          and by_scope.has(it.place[..@depth])
+          and not occupied.has(it.place[..@depth]) {
         ready[at].field = none
       }
     }
@@ -77,7 +95,9 @@ fn Adding.scopes_with_more_in(self, group: Id) -> Set<Place> {
 
   var scopes = Set<Place>()
   for it in @sent {
-    if it.field is some(id) and others.has(id) and it.place.size >= @depth { _ = scopes.add(it.place[..@depth]) }
+    if it.field is some(id) and others.has(id) and it.place.size >= @depth {
+      _ = scopes.add(it.place[..@depth])
+    }
   }
 
   scopes

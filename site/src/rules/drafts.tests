@@ -3,6 +3,7 @@ import ./conversion { Outcome }
 import ./decisions { Decision }
 import ./layouts { Layout }
 import ./plans { Plan }
+import ./projects { Project }
 import ./review { Finding }
 import ./sketches { add_up, document, fill, let_go, sketch, translate, with_codes, with_format }
 import ./wording
@@ -11,7 +12,11 @@ pub data Draft { old_layout: Layout, new_layout: Layout, decisions: List<Decisio
 
 // `fee` and `sum` are numbers of up to three whole digits and two decimals.
 pub fn draft(old_sketch: Str, new_sketch: Str, decisions: List<Decision>) -> Draft {
-  Draft { old_layout: with_money(sketch(old_sketch)), new_layout: with_money(sketch(new_sketch)), decisions }
+  Draft {
+    old_layout: with_money(sketch(old_sketch)),
+    new_layout: with_money(sketch(new_sketch)),
+    decisions,
+  }
 }
 
 fn with_money(layout: Layout) -> Layout {
@@ -20,7 +25,16 @@ fn with_money(layout: Layout) -> Layout {
 
 pub fn Draft.plan(self) -> Plan { Plan.of(@old_layout, @new_layout, @decisions) }
 
-pub fn Draft.findings(self) -> List<Finding> { review.findings(@old_layout, @new_layout, @decisions) }
+pub fn Draft.findings(self) -> List<Finding> {
+  review.findings(@old_layout, @new_layout, @decisions)
+}
+
+pub fn Draft.project(self, invoices: List<Text> = []) -> Project {
+  var project = Project { title: "T", versions: [@old_layout], draft: @new_layout, invoices: [] }
+  if not @decisions.is_empty() { project.decisions[2] = @decisions }
+  for xml in invoices { _ = project.add_invoice("Mine", xml) }
+  project
+}
 
 pub fn Draft.outcome(self, invoice: Str) -> Outcome {
   conversion.convert(@old_layout, @new_layout, document(invoice), @plan()).outcome
@@ -44,11 +58,9 @@ pub fn new_fields() -> Draft {
 }
 
 pub fn one_city() -> Draft {
-  draft(
-    `i { item+ { sku city? } }`,
-    `i { city fee item+ { sku } }`,
-    [fill("city", "Recife"), fill("fee", "0.00")],
-  )
+  draft(`i { item+ { sku city? } }`, `i { city fee item+ { sku } }`, [
+    fill("city", "Recife"), fill("fee", "0.00"),
+  ])
 }
 
 pub fn new_codes() -> Draft {
@@ -68,11 +80,9 @@ pub fn shifted_codes() -> Draft {
 }
 
 pub fn no_fax() -> Draft {
-  draft(
-    `i { n contact? { fax email } pay | { pix cheque } }`,
-    `i { n email? pay | { pix } }`,
-    [let_go("contact"), let_go("cheque")],
-  )
+  draft(`i { n contact? { fax email } pay | { pix cheque } }`, `i { n email? pay | { pix } }`, [
+    let_go("contact"), let_go("cheque"),
+  ])
 }
 
 pub fn one_fee() -> Draft {
@@ -80,7 +90,9 @@ pub fn one_fee() -> Draft {
 }
 
 pub fn one_shipment() -> Draft {
-  draft(`i { item+ { sku ship { city fee } } }`, `i { ship { city fee } item+ { sku } }`, [add_up("fee")])
+  draft(`i { item+ { sku ship { city fee } } }`, `i { ship { city fee } item+ { sku } }`, [
+    add_up("fee"),
+  ])
 }
 
 pub fn a_fee_for_each_item() -> Draft {
@@ -88,5 +100,7 @@ pub fn a_fee_for_each_item() -> Draft {
 }
 
 pub fn a_fee_for_each_payment() -> Draft {
-  draft(`i { item+ { sku fee } pay+ { how } }`, `i { item+ { sku } pay+ { how fee } }`, [add_up("fee")])
+  draft(`i { item+ { sku fee } pay+ { how } }`, `i { item+ { sku } pay+ { how fee } }`, [
+    add_up("fee"),
+  ])
 }

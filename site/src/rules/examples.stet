@@ -9,7 +9,12 @@ import ./xml_writing { Listing }
 // `rejection` is why the new layout refuses the invoice as it was sent. `trouble` is why it can't
 // be converted, if this change stops that too. `other_troubles` counts those of other changes.
 // `settled` is the way in which it would break, were it not for the decisions.
-pub data Reasons { rejection: Problem, trouble: Trouble?, other_troubles: Int = 0, settled: Way = :as_sent }
+pub data Reasons {
+  rejection: Problem,
+  trouble: Trouble?,
+  other_troubles: Int = 0,
+  settled: Way = :as_sent,
+}
 
 // The lowest is the best example. It keeps clear of other changes, and shows a decision at work.
 pub fn Reasons.rank(self) -> (Int, Int) { (@other_troubles, Int(@settled)) }

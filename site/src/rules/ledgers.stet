@@ -31,9 +31,11 @@ pub type Ledger {
 
 pub fn is_fill(plan: Plan, kept: Occurrence) -> Bool { plan.fill_for(kept.field) == kept.text }
 
-// Whether the two are of one field, and have the same text once it's translated. An amount that's added up becomes a part of its sum, and money.stet holds those to their total.
+// Whether the two are of one field, and have the same text once it's translated. An amount that's
+// added up becomes a part of its sum, and money.stet holds those to their total.
 pub fn becomes(plan: Plan, sent: Occurrence, kept: Occurrence) -> Bool {
-  sent.field == kept.field and (plan.adds_up(sent.field) or plan.translated(sent.field, sent.text) == kept.text)
+  sent.field == kept.field
+    and (plan.adds_up(sent.field) or plan.translated(sent.field, sent.text) == kept.text)
 }
 
 // Whether every value that was sent is still there, unless it's let go.
@@ -64,7 +66,10 @@ pub fn Ledger.of(
   claim if result is some(ledger) {
     identical(ledger.plan, plan) and ledger.sent == sent and ledger.kept == kept
   }
-  claim if result is not none { loses_none(plan, sent, kept) and invents_none(plan, sent, kept) }
+
+  claim if result is not none {
+    loses_none(plan, sent, kept) and invents_none(plan, sent, kept)
+  }
 
   if origins.size != kept.size { return none }
   if not unaccounted(sent, origins).all(it => plan.lets_go(it.field)) { return none }
@@ -74,8 +79,11 @@ pub fn Ledger.of(
       if not becomes(plan, try sent.get(position), element) { return none }
     }
 
-    if plan.adds_up(element.field) and not origins[at].is_empty()
-      and element.text != sums.sum(origins[at].map(position => sent[position].text)) { return none }
+    if plan.adds_up(element.field)
+        and not origins[at].is_empty()
+        and element.text != sums.sum(origins[at].map(position => sent[position].text)) {
+      return none
+    }
   }
 
   // A kept value's first origin is a sent value that becomes it.

@@ -6,7 +6,8 @@ import ./occurrences { Occurrence }
 import ./plans { Plan }
 import ./sums
 
-// Whether each amount that's added up has the same total, and each other one is there just as often as it was sent, apart from a zero that's filled in.
+// Whether each amount that's added up has the same total, and each other one is there just as often
+// as it was sent, apart from a zero that's filled in.
 pub spec fn is_the_same(
   old_layout: Layout,
   new_layout: Layout,
@@ -14,16 +15,18 @@ pub spec fn is_the_same(
   sent: [Occurrence],
   kept: [Occurrence],
 ) -> Bool {
-  (every id in plan.summed { total(kept, id) == total(sent, id) }) and are_kept_once(
-    old_layout,
-    new_layout,
-    sent.filter(it => is_counted(plan, it)),
-    kept.filter(it => is_counted(plan, it)),
-  )
+  (every id in plan.summed { total(kept, id) == total(sent, id) })
+    and are_kept_once(
+      old_layout,
+      new_layout,
+      sent.filter(it => is_counted(plan, it)),
+      kept.filter(it => is_counted(plan, it)),
+    )
 }
 
 pub fn is_counted(plan: Plan, value: Occurrence) -> Bool {
-  not plan.adds_up(value.field) and not (plan.fill_for(value.field) == value.text and amounts.is_zero(value.text))
+  not plan.adds_up(value.field)
+    and not (plan.fill_for(value.field) == value.text and amounts.is_zero(value.text))
 }
 
 pub fn total(all: [Occurrence], id: Id) -> Nat {

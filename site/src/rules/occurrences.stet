@@ -12,7 +12,13 @@ pub type Basis = as_sent | translated(from: Text) | added_up(Addends)
 
 // `field` is none for an element that the layout doesn't know. A bare flag has nothing in it that
 // would still show that it was sent.
-pub data Occurrence { field: Id?, text: Text, place: Place, is_bare_flag: Bool, basis: Basis = :as_sent }
+pub data Occurrence {
+  field: Id?,
+  text: Text,
+  place: Place,
+  is_bare_flag: Bool,
+  basis: Basis = :as_sent,
+}
 
 pub fn Occurrence.is_value(self) -> Bool { not @text.is_empty() }
 

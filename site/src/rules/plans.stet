@@ -4,7 +4,11 @@ import ./layouts { Id, Layout }
 import ./offers { Adviser }
 
 // `gone` has each field that's let go, by a decision of its own or along with its group.
-pub type Plan { by_topic: Map<Topic, Decision> = Map(), gone: Set<Id> = Set(), pub readonly summed: Set<Id> = Set() }
+pub type Plan {
+  by_topic: Map<Topic, Decision> = Map(),
+  gone: Set<Id> = Set(),
+  pub readonly summed: Set<Id> = Set(),
+}
 
 // A plan with no decisions.
 pub fn Plan.new() -> Plan { Plan {} }

@@ -15,7 +15,10 @@ pub fn prepared(
 ) -> List<Occurrence> {
   if plan.is_empty() { return sent }
   var ready = List.filled_by(sent.size, at => decided(old_layout, plan, sent, at))
-  for amount in plan.summed { Adding(old_layout, new_layout, plan, amount, sent).apply(edit ready) }
+  for amount in plan.summed {
+    Adding(old_layout, new_layout, plan, amount, sent).apply(edit ready)
+  }
+
   if not is_in_order(ready) {
     panic("sums are in the order of the repeats that they're for")
   }

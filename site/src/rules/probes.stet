@@ -257,7 +257,11 @@ fn element(layout: Layout, pools: Pools, field: Field, wish: Wish, turn: Size) -
           layout,
           pools,
           member,
-          if wish.is_uneven { Wish { present: copy wish.instead, extras: copy wish.extras } } else { wish },
+          if wish.is_uneven {
+            Wish { present: copy wish.instead, extras: copy wish.extras }
+          } else {
+            wish
+          },
           if wish.is_alike { turn } else { turn + 1 },
         )
       )

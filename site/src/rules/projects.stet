@@ -2,6 +2,7 @@
 // invoices to try them on.
 import json { Json }
 import ./conversion { is_conversion }
+import ./decisions { Decision }
 import ./documents { Element }
 import ./editing
 import ./layouts { Field, Id, Layout, root_id }
@@ -14,13 +15,22 @@ import ./xml_writing
 // version that it has stayed with, or none if it's for today's.
 pub data Invoice { key id: Int, title: Text, xml: Text, left_at: Int? = none }
 
-// `versions` has the oldest first.
-pub data Project { title: Text, versions: List<Layout>, draft: Layout, invoices: List<Invoice> }
+// `versions` has the oldest first. `decisions` has those of each step, by the number of the version
+// that it leads to.
+pub data Project {
+  title: Text,
+  versions: List<Layout>,
+  draft: Layout,
+  invoices: List<Invoice>,
+  decisions: Map<Int, Decisions> = Map(),
+}
   where invoices.all(invoice => if invoice.left_at is some(number) {
     1 <= number < versions.size
   } else {
     true
-  })
+  }) and decisions.all((number, _) => 2 <= number <= versions.size + 1)
+
+pub type Decisions = List<Decision> where Set.of(it.map(made => made.topic())).size == it.size
 
 pub Project is Json
 
@@ -43,12 +53,32 @@ pub fn Project.published(self) -> read Layout? { @versions.last() }
 pub fn Project.draft_number(self) -> Int { @versions.size + 1 }
 
 // The step from one version to the next. `number` is the newer one's.
-pub data Revision { number: Int, old_layout: Layout, new_layout: Layout }
+pub data Revision {
+  number: Int,
+  old_layout: Layout,
+  new_layout: Layout,
+  decisions: List<Decision> = [],
+}
+
+pub fn Revision.plan(self) -> Plan { Plan.of(@old_layout, @new_layout, @decisions) }
+
+// The decisions of the step that leads to a version.
+pub fn Project.decisions_for(self, number: Int) -> [Decision] {
+  made = @decisions.get(number) else return []
+  made
+}
+
+pub fn Project.draft_decisions(self) -> [Decision] { @decisions_for(@draft_number()) }
 
 // Returns the step that led to a version, or that would lead to the draft. The first has none.
 pub fn Project.revision(self, number: Int) -> Revision? {
   old_layout = try @versions.get(number - 2)
-  Revision { number, old_layout, new_layout: @versions.get(number - 1) else @draft }
+  Revision {
+    number,
+    old_layout,
+    new_layout: @versions.get(number - 1) else @draft,
+    decisions: @decisions_for(number),
+  }
 }
 
 // An identity for a new field.
@@ -92,6 +122,7 @@ pub fn Project.step_of(self, invoice: Invoice) -> Revision {
     number,
     old_layout: @layout_of(invoice),
     new_layout: @versions.get(number - 1) else @draft,
+    decisions: @decisions_for(number),
   }
 }
 
@@ -136,10 +167,18 @@ pub fn Project.publish(edit self) {
     invoices: @invoices,
   })
 
+  claim @draft_decisions().is_empty()
   claim @invoices.size == old @invoices.size
   claim every at, was in old @invoices {
     if was.left_at is none and (old @versions).last() is some(published) {
-      is_carried_over(published, @draft, old @versions.size, was, @invoices[at])
+      is_carried_over(
+        published,
+        @draft,
+        (old self).draft_decisions(),
+        old @versions.size,
+        was,
+        @invoices[at],
+      )
     } else {
       @invoices[at] == was
     }
@@ -150,12 +189,19 @@ pub fn Project.publish(edit self) {
     (before, now) = ((old self).layout_of(was), @invoices[at])
     if passes(before, was.xml) {
       (@layout_of(now) == before and now.xml == was.xml)
-        or reads_as_conversion(before, @layout_of(now), was.xml, now.xml)
+        or reads_as_conversion(
+          before,
+          @layout_of(now),
+          (old self).draft_decisions(),
+          was.xml,
+          now.xml,
+        )
     }
   }
 
   if @versions.last() is some(published) {
-    @invoices = @invoices.map(it => carried_over(published, @draft, @versions.size, it))
+    @invoices =
+      @invoices.map(it => carried_over(published, @draft, @draft_decisions(), @versions.size, it))
   }
 
   @versions.push(@draft)
@@ -170,6 +216,7 @@ fn passes(layout: Layout, xml: Str) -> Bool {
 pub spec fn reads_as_conversion(
   old_layout: Layout,
   new_layout: Layout,
+  made: [Decision],
   was: Str,
   now: Str,
 ) -> Bool {
@@ -178,15 +225,32 @@ pub spec fn reads_as_conversion(
   try_read(was) is some(document)
     and is_valid(old_layout, document)
     and try_read(now) is some(converted)
-    and is_conversion(old_layout, new_layout, Plan(), document, converted)
+    and is_conversion(
+      old_layout,
+      new_layout,
+      Plan.of(old_layout, new_layout, made),
+      document,
+      converted,
+    )
 }
 
-pub spec fn has_no_conversion(old_layout: Layout, new_layout: Layout, xml: Str) -> Bool {
+pub spec fn has_no_conversion(
+  old_layout: Layout,
+  new_layout: Layout,
+  made: [Decision],
+  xml: Str,
+) -> Bool {
   opaque
 
   document = try_read(xml) else return true
   not is_valid(old_layout, document) or every other: Element {
-    not is_conversion(old_layout, new_layout, Plan(), document, other)
+    not is_conversion(
+      old_layout,
+      new_layout,
+      Plan.of(old_layout, new_layout, made),
+      document,
+      other,
+    )
   }
 }
 
@@ -195,6 +259,7 @@ pub spec fn has_no_conversion(old_layout: Layout, new_layout: Layout, xml: Str) 
 pub spec fn is_carried_over(
   published: Layout,
   draft: Layout,
+  made: [Decision],
   number: Int,
   was: Invoice,
   now: Invoice,
@@ -202,21 +267,30 @@ pub spec fn is_carried_over(
   if not passes(published, was.xml) { return now == was }
   if now.id != was.id or now.title != was.title { return false }
   if now.left_at is none {
-    return reads_as_conversion(published, draft, was.xml, now.xml)
+    return reads_as_conversion(published, draft, made, was.xml, now.xml)
   }
 
-  now.left_at == number and now.xml == was.xml and has_no_conversion(published, draft, was.xml)
+  now.left_at == number
+    and now.xml == was.xml
+    and has_no_conversion(published, draft, made, was.xml)
 }
 
-fn carried_over(published: Layout, draft: Layout, number: Int, invoice: Invoice) -> Invoice {
+fn carried_over(
+  published: Layout,
+  draft: Layout,
+  made: [Decision],
+  number: Int,
+  invoice: Invoice,
+) -> Invoice {
   claim if invoice.left_at is none {
-    is_carried_over(published, draft, number, invoice, result)
+    is_carried_over(published, draft, made, number, invoice, result)
   } else {
     result == invoice
   }
 
   if invoice.left_at is not none or not passes(published, invoice.xml) { return invoice }
-  xml = rewritten(published, draft, invoice.xml) else return Invoice { ..invoice, left_at: number }
+  xml = rewritten(published, draft, made, invoice.xml)
+    else return Invoice { ..invoice, left_at: number }
   Invoice { ..invoice, xml }
 }
 
@@ -226,11 +300,17 @@ pub fn Project.carried_forward(self, invoice: Invoice) -> Invoice {
   claim @converts_through(@number_of(invoice), @number_of(result), invoice.xml, result.xml)
   claim if result.left_at is some(number) {
     1 <= number < @versions.size
-      and has_no_conversion(@versions[number - 1], @versions[number], result.xml)
+      and has_no_conversion(
+        @versions[number - 1],
+        @versions[number],
+        @decisions_for(number + 1),
+        result.xml,
+      )
   }
 
   number = invoice.left_at else return invoice
-  xml = rewritten(@versions[number - 1], @versions[number], invoice.xml) else return invoice
+  xml = rewritten(@versions[number - 1], @versions[number], @decisions_for(number + 1), invoice.xml)
+    else return invoice
   left_at = if number + 1 < @versions.size { some(number + 1) } else { none }
   @carried_forward(Invoice { ..invoice, xml, left_at })
 }
@@ -241,22 +321,23 @@ pub spec fn Project.converts_through(self, from: Int, to: Int, was: Str, now: St
 
   if from >= to { return from == to and now == was }
   1 <= from < @versions.size and any next: Text {
-    reads_as_conversion(@versions[from - 1], @versions[from], was, next)
+    reads_as_conversion(@versions[from - 1], @versions[from], @decisions_for(from + 1), was, next)
       and @converts_through(from + 1, to, next, now)
   }
 }
 
 // An invoice that's right as it is keeps its text.
-fn rewritten(old_layout: Layout, new_layout: Layout, xml: Str) -> Text? {
+fn rewritten(old_layout: Layout, new_layout: Layout, made: [Decision], xml: Str) -> Text? {
   claim if result is some(written) {
-    reads_as_conversion(old_layout, new_layout, xml, written)
+    reads_as_conversion(old_layout, new_layout, made, xml, written)
   } else {
-    has_no_conversion(old_layout, new_layout, xml)
+    has_no_conversion(old_layout, new_layout, made, xml)
   }
 
   document = try try_read(xml)
+  plan = Plan.of(old_layout, new_layout, made)
   :converted(converted, _) =
-    conversion.convert(old_layout, new_layout, document).outcome else return none
+    conversion.convert(old_layout, new_layout, document, plan).outcome else return none
   if converted == document { return xml }
   written = xml_writing.write(converted)
   if try_read(written) != converted { panic("an invoice reads back as it was written") }

@@ -115,6 +115,6 @@ const saved_earlier = `{"title":"T","versions":[[`
 
 test "a project that was saved earlier opens as it was, and its decimals are amounts" {
   project = read(saved_earlier) else panic("it opens")
-  expect json.encode(project) == saved_earlier
+  expect json.encode(project) == saved_earlier[..saved_earlier.size - 1] + `,"decisions":[]}`
   expect review.findings(project.versions[0], project.draft).map(it => it.verdict()) == [:stuck]
 }

@@ -33,7 +33,11 @@ fn layouts_for(edit rng: Rng, seed: Int) -> (Layout, Layout) {
 
 fn with_more_amounts(layout: Layout) -> Layout {
   Layout.from_fields(layout.fields.map(it => {
-    if it.holds_fields() or it.id % 3 == 0 { it } else { Field { ..it, shape: :value(:number(2, 2)) } }
+    if it.holds_fields() or it.id % 3 == 0 {
+      it
+    } else {
+      Field { ..it, shape: :value(:number(2, 2)) }
+    }
   }))
 }
 

@@ -25,7 +25,12 @@ pub fn run(old_layout: Layout, new_layout: Layout, plan: Plan, all: [Change]) ->
   var hidden_needs = Set<Id>()
   for probe in probes.for_changes(old_layout, new_layout, plan, all).sorted_by(it => it.size()) {
     (document, result) = with_sums_that_fit(old_layout, new_layout, plan, probe)
-    undecided = if plan.is_empty() { none } else { some(conversion.convert(old_layout, new_layout, document)) }
+    undecided = if plan.is_empty() {
+      none
+    } else {
+      some(conversion.convert(old_layout, new_layout, document))
+    }
+
     troubles_before = undecided?.troubles() else []
     rejections = validation.problems(new_layout, document)
     sent = occurrences.list(old_layout, document)
@@ -36,11 +41,24 @@ pub fn run(old_layout: Layout, new_layout: Layout, plan: Plan, all: [Change]) ->
         }
       }
 
-      for id in troubles_before.flat_map(it => blame.for_trouble(it, sent)) { _ = hidden_needs.add(id) }
+      for id in troubles_before.flat_map(it => blame.for_trouble(it, sent)) {
+        _ = hidden_needs.add(id)
+      }
+
       continue
     }
 
-    trial = Trial { old_layout, new_layout, document, sent, rejections, made_groups: undecided?.made_groups else result.made_groups, troubles: result.troubles(), troubles_before }
+    trial = Trial {
+      old_layout,
+      new_layout,
+      document,
+      sent,
+      rejections,
+      made_groups: undecided?.made_groups else result.made_groups,
+      troubles: result.troubles(),
+      troubles_before,
+    }
+
     for sign in trial.signs(all, blame) {
       key = (sign.change, Way.of(sign.reasons.trouble))
       if best_leads.get(key) is some(best) and best.reasons.rank() <= sign.reasons.rank() {
@@ -56,15 +74,22 @@ pub fn run(old_layout: Layout, new_layout: Layout, plan: Plan, all: [Change]) ->
 }
 
 // Any sum can outgrow its field, so that says nothing of a change. Such a probe is sent with zeros.
-fn with_sums_that_fit(old_layout: Layout, new_layout: Layout, plan: Plan, probe: Element) -> (Element, Conversion) {
+fn with_sums_that_fit(
+  old_layout: Layout,
+  new_layout: Layout,
+  plan: Plan,
+  probe: Element,
+) -> (Element, Conversion) {
   result = conversion.convert(old_layout, new_layout, probe, plan)
-  oversized = result.troubles().filter_map(it => if it is :oversized_sum(id, _, _) { some(id) } else { none })
+  oversized =
+    result.troubles().filter_map(it => if it is :oversized_sum(id, _, _) { some(id) } else { none })
   if oversized.is_empty() { return (probe, result) }
   smaller = probes.with_zeros(old_layout, old_layout.root(), probe, oversized)
   (smaller, conversion.convert(old_layout, new_layout, smaller, plan))
 }
 
-// One invoice that the new layout rejects. `troubles_before` are those that it had before any decision.
+// One invoice that the new layout rejects. `troubles_before` are those that it had before any
+// decision.
 type Trial {
   old_layout: read Layout,
   new_layout: read Layout,
@@ -88,9 +113,7 @@ fn Trial.signs(self, all: [Change], blame: Blame) -> List<Sign> {
   })
 
   for group in @made_groups {
-    if @new_layout.field(group).parent is some(parent) and @made_groups.has(parent) {
-      continue
-    }
+    if @new_layout.field(group).parent is some(parent) and @made_groups.has(parent) { continue }
 
     if blame.for_demand(group) is some(id) { signs.push(@sign(all, id, none)) }
   }

@@ -1,4 +1,5 @@
-// Adds an invoice that the analyst already has. It's kept as it's pasted, whatever is wrong with it.
+// Adds an invoice that the analyst already has. It's kept as it's pasted, whatever is wrong with
+// it.
 import icons { Icon }
 import extra/code_view
 import widgets/dialog

@@ -1,0 +1,75 @@
+// The edits that bear on a project's decisions. They only ever change those of the draft.
+import ./decisions { Decision, Objection, Topic }
+import ./editing
+import ./layouts { Flaw, Id, Layout }
+import ./offers { Adviser }
+import ./projects { Project }
+
+pub spec fn keeps_what_is_published(before: Project, after: Project) -> Bool {
+  after.versions == before.versions and every number in 0..=before.versions.size {
+    after.decisions.get(number) == before.decisions.get(number)
+  }
+}
+
+// Makes a decision, in place of any earlier one on the same topic.
+pub fn decide(project: Project, decision: Decision) -> Project fails Objection {
+  claim if succeeds { keeps_what_is_published(project, result) }
+
+  if Adviser(project.todays_layout(), project.draft).objection(decision) is some(it) { fail it }
+  var by_topic = Map.of(project.draft_decisions(), it => (it.topic(), it))
+  by_topic[decision.topic()] = decision
+  with_decisions(project, project.draft, by_topic.values())
+}
+
+pub fn withdraw(project: Project, topic: Topic) -> Project {
+  claim keeps_what_is_published(project, result)
+
+  with_decisions(
+    project,
+    project.draft,
+    project.draft_decisions().filter(it => it.topic() != topic),
+  )
+}
+
+// A decision that the edit spoils is kept, unless no card is left to show it on.
+pub fn redraft(project: Project, draft: Layout) -> Project {
+  claim keeps_what_is_published(project, result) and result.draft == draft
+
+  if project.draft_decisions().is_empty() { return Project { ..project, draft } }
+  adviser = Adviser(project.todays_layout(), draft)
+  shown = project.draft_decisions().filter(it => not adviser.cards(it.topic()).is_empty())
+  with_decisions(project, draft, shown)
+}
+
+// Takes back a change and its decisions, apart from any that it shared with one that still needs
+// it.
+pub fn revert(project: Project, id: Id) -> Project fails Flaw {
+  claim if succeeds { keeps_what_is_published(project, result) }
+
+  published = project.published() else return project
+  draft = editing.revert(project.draft, published, id)
+  (before, after) = (Adviser(published, project.draft), Adviser(published, draft))
+  kept = project.draft_decisions().filter(it => {
+    cards = before.cards(it.topic())
+    if cards.has(id) {
+      after.callers(it.topic()).any(other => cards.has(other))
+    } else {
+      not after.cards(it.topic()).is_empty()
+    }
+  })
+
+  with_decisions(project, draft, kept)
+}
+
+fn with_decisions(project: Project, draft: Layout, made: List<Decision>) -> Project {
+  claim keeps_what_is_published(project, result) and result.draft == draft
+
+  var all = copy project.decisions
+  if made.is_empty() {
+    _ = all.swap_remove(project.draft_number())
+  } else {
+    all[project.draft_number()] = made
+  }
+
+  Project { ..project, draft, decisions: all }
+}
