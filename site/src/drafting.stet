@@ -1,6 +1,8 @@
 // The field that's selected, and the edits to the draft.
 import widgets/toasts
+import ./rules/announcing
 import ./rules/deciding
+import ./rules/decisions { Decision, Topic }
 import ./rules/editing
 import ./rules/layouts { Field, Flaw, Id, Layout, Shape, root_id }
 import ./rules/wording
@@ -66,4 +68,18 @@ pub fn set_examples(id: Id, values: List<Text>) {
   var next = copy workspace.project
   next.set_examples(id, values)
   workspace.commit(next)
+}
+
+// Returns why the decision is refused, if it is.
+pub fn decide(decision: Decision) -> Text? {
+  next = deciding.decide(workspace.project, decision) catch why {
+    return announcing.objection(decision.topic(), why, workspace.todays_layout, workspace.draft)
+  }
+
+  workspace.commit(next)
+  none
+}
+
+pub fn withdraw(topic: Topic) {
+  workspace.commit(deciding.withdraw(workspace.project, topic))
 }

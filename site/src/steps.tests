@@ -14,6 +14,10 @@ pub fn open_sketches(published: Str, draft: Str, invoices: List<Text> = []) -> B
   }
 
   for xml in invoices { _ = project.add_invoice("Mine", xml) }
+  open_project(project)
+}
+
+pub fn open_project(project: Project) -> BrowserTab {
   tab = open_tab("/")
   tab.store(:local, "invoice-layout-project", json.encode(project))
   tab.reload()
@@ -26,6 +30,12 @@ pub fn pick(tab: BrowserTab, name: Str) { tab.click(css(".field-row .name", text
 pub fn enter(tab: BrowserTab, label: Str, text: Str) {
   tab.type(label, text)
   tab.press("tab")
+}
+
+pub fn fill_in(tab: BrowserTab, path: Str, value: Str) {
+  tab.click("Fill in {path}")
+  tab.type("Value to fill in", value)
+  tab.click("Save decision")
 }
 
 // Returns the text of the file that a step downloads, which Chromium delivers a moment later.

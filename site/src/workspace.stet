@@ -23,7 +23,7 @@ pub live published: Layout? = @project.published()
 pub live revision = @project.revision(@project.draft_number())
 
 pub live findings: List<Finding> = if @revision is some(it) {
-  review.findings(it.old_layout, it.new_layout)
+  review.findings(it.old_layout, it.new_layout, it.decisions)
 } else {
   []
 }

@@ -65,11 +65,16 @@ pub fn findings(old_layout: Layout, new_layout: Layout, made: [Decision] = []) -
       has_hidden_need: results.hidden_needs.has(change.id()),
       shifts: plan.table(change.id())
         .filter(it => it.from != it.to and fits(new_layout, change.id(), it.from)),
-      offers: offered.get(change.id()) else [],
+      offers: worth_showing(offered.get(change.id()) else [], plan),
     })
   }
 
   found.sorted_by(it => (Int(it.verdict()), Int(it.examples.first()?.way() else :as_sent)))
+}
+
+// A field that's let go with its group needs no decision of its own.
+fn worth_showing(offered: [Offer], plan: Plan) -> List<Offer> {
+  offered.filter(it => it.decision is not none or not plan.lets_go(it.topic.field))
 }
 
 // To pass over a lead that doesn't hold up could make a breaking change look safe.

@@ -1,4 +1,5 @@
 // Sentences about fields and invoices. Names and paths go between backticks, as in Markdown.
+import ./announcing
 import ./carrying { Conflict, Version }
 import ./changes { Change, Edit }
 import ./conversion { Trouble }
@@ -10,9 +11,9 @@ import ./review { Finding, Misreading, Verdict }
 import ./validation { Problem }
 
 // A backtick in a value would be taken for the start of a name.
-fn plain(text: Str) -> Text { text.replace("`", "\u{02cb}") }
+pub fn plain(text: Str) -> Text { text.replace("`", "\u{02cb}") }
 
-fn quoted(value: Str) -> Text {
+pub fn quoted(value: Str) -> Text {
   if value.char_count() <= 40 { return "“{plain(value)}”" }
   "“{plain(value.first_bytes(24))}…” ({value.char_count().with_commas()} characters)"
 }
@@ -126,7 +127,7 @@ pub fn problem(found: Problem, layout: Layout) -> Text {
   }
 }
 
-fn names(all: [Text], separator: Str) -> Text { all.map(name => "`{name}`").join(separator) }
+pub fn names(all: [Text], separator: Str) -> Text { all.map(name => "`{name}`").join(separator) }
 
 pub fn trouble(found: Trouble, new_layout: Layout) -> Text {
   match found {
@@ -206,7 +207,19 @@ pub fn warnings(finding: Finding, old_layout: Layout, new_layout: Layout) -> Lis
     return ["{lead} {trouble(found, new_layout)}"]
   }
 
-  finding.misreadings.map(it => misreading(it, old_layout, new_layout))
+  var all = finding.misreadings.map(it => misreading(it, old_layout, new_layout))
+  if all.is_empty() and finding.examples.is_empty() and finding.has_hidden_need {
+    all.push(
+      "Some invoices pass only because they're misread, and have to be converted as decided."
+    )
+  }
+
+  if not finding.shifts.is_empty() {
+    lead = "Some old values still pass, and are misread unless they're translated"
+    all.push("{lead}: {announcing.rows(finding.shifts)}.")
+  }
+
+  all
 }
 
 fn misreading(found: Misreading, old_layout: Layout, new_layout: Layout) -> Text {

@@ -7,6 +7,7 @@ import ../rules/projects { Revision }
 import ../rules/review { Finding }
 import ../rules/wording
 import ../workspace
+import ./decision_list { DecisionList }
 import ./evidence { BreakingExample, Misreadings, VerdictBadge, Words }
 
 // This is the width at which app.css puts three panes side by side.
@@ -81,6 +82,7 @@ view Card(finding: Finding, revision: Revision) {
       <Words text={wording.change(finding.change, revision.old_layout, revision.new_layout)}/>
     </p>
     <Misreadings finding={finding} revision={revision}/>
+    <DecisionList finding={finding} revision={revision}/>
     <Examples finding={finding} revision={revision}/>
   </article>
 }
