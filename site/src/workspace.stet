@@ -2,6 +2,7 @@
 import storage
 import extra/undo
 import ./rules/layouts { Layout }
+import ./rules/plans { Plan }
 import ./rules/projects { Project }
 import ./rules/review { Finding }
 import ./rules/sample
@@ -21,6 +22,8 @@ pub live published: Layout? = @project.published()
 
 // The step from the published version to the draft.
 pub live revision = @project.revision(@project.draft_number())
+
+pub live plan: Plan = @revision?.plan() else Plan()
 
 pub live findings: List<Finding> = if @revision is some(it) {
   review.findings(it.old_layout, it.new_layout, it.decisions)

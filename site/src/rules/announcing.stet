@@ -1,6 +1,8 @@
 // Sentences about decisions, in the manner of wording.stet.
 import ./decisions { Decision, Objection, Pair, Remedy, Topic }
 import ./layouts { Id, Layout }
+import ./ledgers { Ledger }
+import ./reports { Fate }
 import ./wording { contents, names, plain, quoted }
 
 // A customer has to be able to follow a decision, so its values are never cut short.
@@ -83,4 +85,16 @@ pub table hint(remedy: Remedy) -> Str {
   :translate => "Each old value is matched exactly, and translated once. The others stay as they're sent."
   :let_go    => "What's sent there is left out of the converted invoice."
   :add_up    => "Several amounts become their exact sum."
+}
+
+// Sums up what became of an invoice's values.
+pub fn account(ledger: Ledger) -> Text {
+  counts = reports.decided_counts(ledger)
+  if not counts.is_empty() { return as_decided(counts) }
+  "Keeps every value: {ledger.sent.count(it => it.is_value())} sent, none lost."
+}
+
+pub fn as_decided(counts: [(Fate, Int)]) -> Text {
+  parts = counts.map(((fate, count)) => "{count.with_noun("value", "values")} {fate.label.lower_ascii()}")
+  "Works as decided: {parts.join(", ")}."
 }

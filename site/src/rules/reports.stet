@@ -5,12 +5,13 @@ import ./conversion { Outcome }
 import ./documents { Element, place_text }
 import ./layouts { Layout }
 import ./ledgers { Ledger }
-import ./occurrences
+import ./occurrences { Occurrence }
+import ./plans { Plan }
 import ./validation { Problem }
 import ./xml_reading
 
 // `rejections` are the new layout's, of the invoice as it was sent. It `is_misread` if that layout
-// takes one of its elements for another field.
+// takes one of its elements for another field, or if it has a value that translation alters.
 pub data Checked {
   document: Element,
   rejections: List<Problem>,
@@ -20,16 +21,17 @@ pub data Checked {
 
 pub type Report = unreadable(ParseError) | checked(Checked)
 
-pub fn report(old_layout: Layout, new_layout: Layout, xml: Str) -> Report {
+pub fn report(old_layout: Layout, new_layout: Layout, xml: Str, plan: Plan = Plan()) -> Report {
   document = xml_reading.read(xml) catch error { return :unreadable(error) }
   meant = occurrences.list(old_layout, document)
   taken = occurrences.list(new_layout, document)
   :checked(Checked {
     rejections: validation.problems(new_layout, document),
     is_misread: any at in 0..meant.size {
-      taken[at].field is not none and taken[at].field != meant[at].field
+      (taken[at].field is not none and taken[at].field != meant[at].field)
+        or plan.translated(meant[at].field, meant[at].text) != meant[at].text
     },
-    outcome: conversion.convert(old_layout, new_layout, document).outcome,
+    outcome: conversion.convert(old_layout, new_layout, document, plan).outcome,
     document,
   })
 }
@@ -52,18 +54,24 @@ pub fn Report.status(self) -> Status {
   if checked.is_misread { :misread } else { :passes }
 }
 
-pub table Fate | label: Str {
-  merged       | "Merged"
-  copied       | "Copied"
-  moved        | "Moved"
-  kept         | "Kept"
+// The table lists those of the lowest `rank` first.
+pub table Fate | label: Str   | is_decided: Bool | rank: Int {
+  filled       | "Filled in"  | true             | 0
+  translated   | "Translated" | true             | 0
+  let_go       | "Let go"     | true             | 0
+  added_up     | "Added up"   | true             | 0
+  merged       | "Merged"     | false            | 1
+  copied       | "Copied"     | false            | 1
+  moved        | "Moved"      | false            | 1
+  kept         | "Kept"       | false            | 2
 }
 
-// One value that was sent, and every place where it now is.
-pub data Journey { value: Text, from: Text, to: List<Text>, fate: Fate }
+// One value that was sent, what it became, and every place where it now is. One that's filled in
+// has an empty `value` and `from`, and one that's let go an empty `became` and `to`.
+pub data Journey { value: Text, became: Text, from: Text, to: List<Text>, fate: Fate }
 pub Journey is fields.Fields
 
-// Has a row for each value that was sent, with those that stayed where they were last.
+// Has a row for each value that was sent or filled in, and for each bare flag that was let go.
 pub fn journeys(ledger: Ledger) -> List<Journey> {
   var landings = List.filled(ledger.sent.size, List<Size>())
   for at, origins in ledger.origins {
@@ -72,18 +80,49 @@ pub fn journeys(ledger: Ledger) -> List<Journey> {
 
   var rows = List<Journey>()
   for position, sent in ledger.sent {
-    if not sent.is_value() { continue }
-    from = place_text(sent.place)
-    to = landings[position].map(at => place_text(ledger.kept[at].place))
-    is_merged = landings[position].any(at => ledger.origins[at].size > 1)
-    rows.push(Journey { value: sent.text, fate: fate_of(from, to, is_merged), from, to })
+    if sent.is_value() or (sent.is_bare_flag and landings[position].is_empty()) {
+      rows.push(journey(ledger, sent, landings[position]))
+    }
   }
 
-  rows.sorted_by(row => row.fate is :kept)
+  for at, kept in ledger.kept {
+    if kept.is_value() and ledger.origins[at].is_empty() {
+      to: List<Text> = [place_text(kept.place)]
+      rows.push(Journey { value: "", became: kept.text, from: "", to, fate: :filled })
+    }
+  }
+
+  rows.sorted_by(row => row.fate.rank)
+}
+
+fn journey(ledger: Ledger, sent: Occurrence, landings: [Size]) -> Journey {
+  (value, from) = (sent.text, place_text(sent.place))
+  first = landings.first() else return Journey { value, became: "", from, to: [], fate: :let_go }
+  became = ledger.kept[first].text
+  to = landings.map(at => place_text(ledger.kept[at].place))
+  is_merged = landings.any(at => ledger.origins[at].size > 1)
+  fate: Fate = if is_merged and ledger.plan.adds_up(sent.field) {
+    :added_up
+  } else if became != value {
+    :translated
+  } else {
+    fate_of(from, to, is_merged)
+  }
+
+  Journey { value, became, from, to, fate }
 }
 
 fn fate_of(from: Str, to: [Text], is_merged: Bool) -> Fate {
   if is_merged { return :merged }
   if to.size > 1 { return :copied }
   if to[0] == from { :kept } else { :moved }
+}
+
+// How many values each kind of decision has touched, for those that have touched any.
+pub fn decided_counts(ledger: Ledger) -> List<(Fate, Int)> {
+  if ledger.plan.is_empty() { return [] }
+  rows = journeys(ledger)
+  Fate.all
+    .map(fate => (fate, rows.count(it => it.fate == fate)))
+    .filter(((fate, count)) => fate.is_decided and count > 0)
 }

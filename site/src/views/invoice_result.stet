@@ -4,12 +4,13 @@ import icons { Icon }
 import extra/data_table
 import extra/diff_view
 import ../invoice_desk
+import ../rules/announcing
 import ../rules/conversion { Outcome }
 import ../rules/documents { Element }
 import ../rules/layouts { Layout }
 import ../rules/ledgers { Ledger }
 import ../rules/projects { Invoice, Revision }
-import ../rules/reports { Checked, Report }
+import ../rules/reports { Checked, Journey, Report }
 import ../rules/validation { Problem }
 import ../rules/wording
 import ../rules/xml_writing
@@ -82,9 +83,7 @@ view ConversionCheck(outcome: Outcome, step: Revision) {
       :stopped(troubles) => <Reasons
         sentences={troubles.map(it => wording.trouble(it, step.new_layout))}
       />
-      :converted(_, ledger) => {
-        "Keeps every value: {ledger.sent.count(it => it.is_value())} sent, none lost."
-      }
+      :converted(_, ledger) => "{announcing.account(ledger)}"
     }
   </Check>
 }
@@ -110,7 +109,7 @@ const columns: List<data_table.Column> = [
 
 view Converted(sent: Element, converted: Element, ledger: Ledger) {
   live xml = xml_writing.write(converted)
-  live table = data_table.table(reports.journeys(ledger), journey => journey.from, columns)
+  live table = data_table.table(reports.journeys(ledger), journey => "{journey.from} {journey.to.first() else ""}", columns)
 
   <header>
     <h3>"The converted invoice"</h3>
@@ -129,8 +128,10 @@ view Converted(sent: Element, converted: Element, ledger: Ledger) {
     <data_table.Table table={@table} label="Where each value went">
       view cell(journey, field) {
         match field {
-          "value" => "{journey.value}"
+          "value" => <Value journey={journey}/>
+          "from" if journey.from.is_empty() => <FieldPath path={none}/>
           "from" => <FieldPath path={journey.from}/>
+          "to" if journey.to.is_empty() => <FieldPath path={none}/>
           "to" => for place in journey.to { <FieldPath path={place}/> }
           else => "{journey.fate.label}"
         }
@@ -138,4 +139,19 @@ view Converted(sent: Element, converted: Element, ledger: Ledger) {
     </data_table.Table>
     <data_table.Footer table={@table}/>
   </div>
+}
+
+view Value(journey: Journey) {
+  if journey.fate is :filled {
+    <em class="muted">"nothing"</em>
+  } else if journey.value.is_empty() {
+    <em class="muted">"a flag"</em>
+  } else {
+    "{journey.value}"
+  }
+  if journey.fate is :let_go {
+    " → " <em class="muted">"nothing"</em>
+  } else if journey.fate.is_decided {
+    " → {journey.became}"
+  }
 }

@@ -46,7 +46,8 @@ view Entry(invoice: Invoice) {
 }
 
 view TodaysStatus(xml: Text) {
-  live status = reports.report(workspace.todays_layout, workspace.draft, xml).status()
+  live status =
+    reports.report(workspace.todays_layout, workspace.draft, xml, workspace.plan).status()
 
   <StatusBadge status={@status}/>
 }
@@ -55,7 +56,8 @@ view OpenInvoice(invoice: Invoice) {
   var typed = invoice.xml
   live xml = invoice.xml
   live step = workspace.project.step_of(invoice)
-  live report = reports.report(@step.old_layout, @step.new_layout, @xml)
+  live plan = @step.plan()
+  live report = reports.report(@step.old_layout, @step.new_layout, @xml, @plan)
 
   // Undo, and another tab, change the invoice without going through the editor.
   task follow_the_invoice {

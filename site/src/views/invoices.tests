@@ -1,5 +1,8 @@
 import test_tabs { BrowserTab, css, open_tab }
-import ../steps { enter, open_sketches, pick }
+import ../rules/drafts { Draft }
+import ../rules/sketches
+import ../rules/xml_writing
+import ../steps { enter, open_project, open_sketches, pick }
 
 with test_tabs
 
@@ -240,4 +243,71 @@ test "invoices stay through later versions, and one is carried through them all"
   expect tab.value("Invoice XML").contains("<unit_price>12.00</unit_price>")
   tab.click("Undo")
   expect statuses(tab)[3] == "Left at version 1" and tab.value("Invoice XML").contains("20079910")
+}
+
+fn open_decided(draft: Draft, invoice: Str) -> BrowserTab {
+  tab = open_project(draft.project([xml_writing.write(sketches.document(invoice))]))
+  tab.click("Invoices")
+  tab
+}
+
+fn journeys(tab: BrowserTab) -> List<Text> {
+  tab.texts(css(".ledger tbody td")).chunks(4).map(row => row.join(" | "))
+}
+
+test "each value that's filled in is listed" {
+  tab = open_decided(drafts.new_fields(), `i { item { sku:A ncm:09012100 } item { sku:B } }`)
+  expect tab.texts(css(".result dd"))[2] == "Works as decided: 4 values filled in."
+  expect journeys(tab)[..5] == [
+    "nothing → 2 | — | i/version | Filled in",
+    "nothing → 000 | — | i/item[1]/tax/cst | Filled in",
+    "nothing → 00000000 | — | i/item[2]/ncm | Filled in",
+    "nothing → 000 | — | i/item[2]/tax/cst | Filled in",
+    "A | i/item[1]/sku | i/item[1]/sku | Kept",
+  ]
+}
+
+test "so is each that's translated" {
+  tab = open_decided(drafts.new_codes(), `i { pay { sum:1 how:visa } pay { sum:2 how:elo } }`)
+  expect journeys(tab)[..2] == [
+    "visa → 03 | i/pay[1]/how | i/how | Translated",
+    "elo → 03 | i/pay[2]/how | i/how | Translated",
+  ]
+}
+
+test "so is each that's added up, though not one that's alone" {
+  tab = open_decided(
+    drafts.a_fee_for_each_item(),
+    `i { item { sku:A fee:3.00 fee:0 } item { sku:B fee:4.00 } }`,
+  )
+  expect journeys(tab).filter(it => it.contains("fee")) == [
+    "3.00 → 3.00 | i/item[1]/fee[1] | i/item[1]/fee | Added up",
+    "0 → 3.00 | i/item[1]/fee[2] | i/item[1]/fee | Added up",
+    "4.00 | i/item[2]/fee | i/item[2]/fee | Kept",
+  ]
+}
+
+test "so is each that's let go, and nothing then says that every value is kept" {
+  tab = open_decided(drafts.no_fax(), `i { n:1 contact { fax:555 email:e } pay { pix:p } }`)
+  expect journeys(tab)[..2]
+    == ["555 → nothing | i/contact/fax | — | Let go", "e | i/contact/email | i/email | Moved"]
+  expect tab.texts(css(".result dd"))[2] == "Works as decided: 1 value let go."
+}
+
+test "so is a flag that's let go" {
+  tab = open_decided(
+    drafts.draft(`i { gift? { } }`, `i { }`, [sketches.let_go("gift")]),
+    `i { gift }`,
+  )
+  expect journeys(tab) == ["a flag → nothing | i/gift | — | Let go"]
+}
+
+test "an invoice that passes with a value that's translated is misread, until it's published" {
+  tab = open_decided(drafts.shifted_codes(), `i { kind:1 }`)
+  expect statuses(tab) == ["Misread"] and journeys(tab) == ["1 → 2 | i/kind | i/kind | Translated"]
+  for number in [2, 3] {
+    publish(tab, number)
+    expect statuses(tab) == ["Passes"] and tab.value("Invoice XML").contains("<kind>2</kind>")
+    for label in ["Draft", "Add", "Field"] { tab.click(label) }
+  }
 }
