@@ -95,6 +95,7 @@ pub fn account(ledger: Ledger) -> Text {
 }
 
 pub fn as_decided(counts: [(Fate, Int)]) -> Text {
-  parts = counts.map(((fate, count)) => "{count.with_noun("value", "values")} {fate.label.lower_ascii()}")
+  parts =
+    counts.map(((fate, count)) => "{count.with_noun("value", "values")} {fate.label.lower_ascii()}")
   "Works as decided: {parts.join(", ")}."
 }

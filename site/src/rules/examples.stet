@@ -1,7 +1,9 @@
 // A breaking example: an invoice that passed under the old layout, and fails under the new one.
-import ./conversion { Trouble }
+import ./conversion { Outcome, Trouble }
 import ./documents { Element, Place }
 import ./layouts { Layout }
+import ./plans { Plan }
+import ./reports { Fate }
 import ./validation { Problem, is_valid }
 import ./xml_reading { try_read }
 import ./xml_writing { Listing }
@@ -19,7 +21,15 @@ pub data Reasons {
 // The lowest is the best example. It keeps clear of other changes, and shows a decision at work.
 pub fn Reasons.rank(self) -> (Int, Int) { (@other_troubles, Int(@settled)) }
 
-pub type Example { pub readonly listing: Listing, pub readonly reasons: Reasons }
+// `decided` counts the values that each kind of decision has touched.
+pub data Converted { listing: Listing, decided: List<(Fate, Int)> }
+
+// `converted` is none if this change stops the invoice, or another does.
+pub type Example {
+  pub readonly listing: Listing,
+  pub readonly reasons: Reasons,
+  pub readonly converted: Converted?,
+}
 
 // The ways in which one change can break an invoice. The most telling come first.
 pub table Way     | label: Str {
@@ -70,6 +80,7 @@ pub spec fn breaks(old_layout: Layout, new_layout: Layout, xml: Str) -> Bool {
 pub fn Example.of(
   old_layout: Layout,
   new_layout: Layout,
+  plan: Plan,
   document: Element,
   reasons: Reasons,
   places: List<Place>,
@@ -80,5 +91,23 @@ pub fn Example.of(
   shown = try try_read(listing.text)
   if not validation.problems(old_layout, shown).is_empty() { return none }
   if validation.problems(new_layout, shown).is_empty() { return none }
-  Example { listing, reasons }
+  converted =
+    converted_form(conversion.convert(old_layout, new_layout, shown, plan).outcome, places)
+  Example { listing, reasons, converted }
+}
+
+// Draws attention to what has become of those same places, and to what's filled in.
+fn converted_form(outcome: Outcome, places: [Place]) -> Converted? {
+  :converted(document, ledger) = outcome else return none
+  var focus = List<Place>()
+  for at, kept in ledger.kept {
+    origins = ledger.origins[at]
+    is_filled = kept.is_value() and origins.is_empty()
+    if is_filled or origins.any(it => places.has(ledger.sent[it].place)) { focus.push(kept.place) }
+  }
+
+  Converted {
+    listing: xml_writing.write_around(document, focus),
+    decided: reports.decided_counts(ledger),
+  }
 }

@@ -1,5 +1,6 @@
 // The change notice that a provider sends to its customers.
 import fields
+import ./announcing
 import ./changes
 import ./examples { Example }
 import ./layouts { Id, Layout }
@@ -73,8 +74,9 @@ pub fn markdown(title: Str, revision: Revision, findings: [Finding], table: [Row
     parts.append(["## Field mappings", mapping_note, markdown_table(revision, table)])
   }
 
+  has_decisions = not revision.plan().is_empty()
   for tally in review.tally(findings) {
-    parts.append(["## {tally.verdict.label}", wording.meaning(tally.verdict)])
+    parts.append(["## {tally.verdict.label}", wording.meaning(tally.verdict, has_decisions)])
     for finding in findings {
       if finding.verdict() == tally.verdict { parts.append(markdown_finding(finding, revision)) }
     }
@@ -105,12 +107,17 @@ fn markdown_finding(finding: Finding, revision: Revision) -> List<Text> {
   parts.append(
     wording.warnings(finding, revision.old_layout, revision.new_layout).map(it => sentence(it))
   )
+  for made in finding.in_force() {
+    words = announcing.decision(made, revision.old_layout, revision.new_layout)
+    parts.push("**Decision:** {sentence(words)}")
+  }
+
   parts + finding.examples.map(example => markdown_example(example, revision))
 }
 
 fn markdown_example(example: Example, revision: Revision) -> Text {
   rejection = wording.problem(example.reasons.rejection, revision.new_layout)
-  lines: List<Text> = [
+  var lines: List<Text> = [
     "```xml",
     example.listing.text,
     "```",
@@ -119,6 +126,10 @@ fn markdown_example(example: Example, revision: Revision) -> Text {
     "- Version {revision.number}: Fails. {sentence(rejection)}",
     "- Converting: {sentence(wording.converting(example, revision.new_layout))}",
   ]
+  if example.converted is some(it) {
+    lines.append(["", "Once converted:", "", "```xml", it.listing.text, "```"])
+  }
+
   lines.join("\n")
 }
 

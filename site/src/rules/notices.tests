@@ -1,3 +1,4 @@
+import ./drafts { Draft }
 import ./random_layouts
 import ./sketches { sketch, with_format }
 
@@ -64,7 +65,45 @@ test "the notice maps each changed field, and has its example" {
     - Version 3: Fails. `i/to` isn't in the layout.
     - Converting: Works, and keeps every value.
 
+    Once converted:
+
+    ```xml
+    <i>
+      <n>Sample A</n>
+      <ship>
+        <zip>Sample A</zip>
+      </ship>
+    </i>
+    ```
+
     """
+}
+
+fn notice_of(draft: Draft) -> Text {
+  markdown("T", draft.project().revision(2) else panic("it has a step"), draft.findings(), [])
+}
+
+test "a notice that lets a value go says so, and never that all are kept" {
+  text = notice_of(drafts.no_fax())
+  expect text.contains("**Decision:** `i/contact` is let go") and text.contains("1 value let go.")
+  expect not text.contains(each("every value", "no value lost"))
+}
+
+test "a notice gives the limit of a sum, and an example that's added up" {
+  text = notice_of(drafts.one_fee())
+  expect text.lines().has(
+    "**Decision:** Where several of `i/item/fee` are sent for one `i/fee`, they're added up, with no rounding."
+      + " The sum has to be a number of up to 3 digits and 2 decimals, or converting stops."
+  )
+  expect text.contains("2 values added up.\n\nOnce converted:\n\n```xml\n<i>\n  <fee>2.00</fee>")
+}
+
+test "a decision's value is given in full, and as plain text" {
+  long = "*{"x".repeat(50)}*"
+  new_layout = with_format(sketch(`i { a }`), "a", :text(60))
+  filling = Draft { old_layout: sketch(`i { }`), new_layout, decisions: [sketches.fill("a", long)] }
+  expect notice_of(filling).contains("filled in with “{long.replace("*", `\*`)}”.")
+  expect not notice_of(Draft { ..filling, new_layout: sketch(`i { a }`) }).contains("xxx")
 }
 
 // Spells each path from the root down, without the layout's own way of doing that.

@@ -39,6 +39,11 @@ pub fn Finding.verdict(self) -> Verdict {
   if @has_hidden_need or not @shifts.is_empty() { :misread } else { :safe }
 }
 
+// The decisions on the change's card, apart from those that are spoiled.
+pub fn Finding.in_force(self) -> List<Decision> {
+  @offers.filter(it => it.objection is none).filter_map(it => it.decision)
+}
+
 pub fn findings(old_layout: Layout, new_layout: Layout, made: [Decision] = []) -> List<Finding> {
   claim every finding in result {
     every example in finding.examples { breaks(old_layout, new_layout, example.listing.text) }
@@ -59,7 +64,7 @@ pub fn findings(old_layout: Layout, new_layout: Layout, made: [Decision] = []) -
   for change in all {
     found.push(Finding {
       change,
-      examples: confirm(old_layout, new_layout, leads_to_show(results.leads, change.id())),
+      examples: confirm(old_layout, new_layout, plan, leads_to_show(results.leads, change.id())),
       misreadings: misread.filter(it => is_behind(change, it, old_layout, new_layout)),
       hidden_trouble: results.hidden_troubles.get(change.id()),
       has_hidden_need: results.hidden_needs.has(change.id()),
@@ -78,12 +83,12 @@ fn worth_showing(offered: [Offer], plan: Plan) -> List<Offer> {
 }
 
 // To pass over a lead that doesn't hold up could make a breaking change look safe.
-fn confirm(old_layout: Layout, new_layout: Layout, leads: [Lead]) -> List<Example> {
+fn confirm(old_layout: Layout, new_layout: Layout, plan: Plan, leads: [Lead]) -> List<Example> {
   claim every example in result { breaks(old_layout, new_layout, example.listing.text) }
 
   var confirmed = List<Example>()
   for lead in leads {
-    example = Example.of(old_layout, new_layout, lead.document, lead.reasons, lead.places)
+    example = Example.of(old_layout, new_layout, plan, lead.document, lead.reasons, lead.places)
     confirmed.push(example else panic("a lead passes the old layout and fails the new one"))
   }
 

@@ -126,7 +126,7 @@ fn Trial.signs(self, all: [Change], blame: Blame) -> List<Sign> {
 
   for trouble in @troubles_before {
     for id in @culprits(all, blame, trouble) {
-      rejection = @sign(all, id, trouble).reasons.rejection
+      rejection = @rejection_for(all, id, copy trouble)
       reasons = Reasons { rejection, trouble: none, settled: Way.of(trouble) }
       signs.push(Sign { change: id, reasons })
     }
@@ -157,17 +157,20 @@ fn Trial.emptied_choice(self, rejection: Problem) -> Id? {
   if only.field == rejection.field { only.field } else { none }
 }
 
-// Picks the rejection that has most to do with the change.
 fn Trial.sign(self, all: [Change], id: Id, take trouble: Trouble?) -> Sign {
+  Sign { change: id, reasons: Reasons { rejection: @rejection_for(all, id, trouble), trouble } }
+}
+
+// Picks the rejection that has most to do with the change.
+fn Trial.rejection_for(self, all: [Change], id: Id, trouble: read Trouble?) -> Problem {
   change = all.first_where(it => it.id() == id) else panic("only a change is blamed")
   paths = [change.mapping.was, change.mapping.now].filter_map(side => side?.path)
-  rejection = @rejection_of(change)
+  @rejection_of(change)
     else @rejections.first_where(
       it => trouble is some(:unmet(problem, _, _)) and it.field == problem.field
     )
     else @rejections.first_where(it => paths.any(path => @bears_on(it, path)))
     else @rejections[0]
-  Sign { change: id, reasons: Reasons { rejection, trouble } }
 }
 
 // If the invoice has the field where it no longer belongs, returns the rejection that this causes.

@@ -261,13 +261,17 @@ pub table advice(way: Way) -> Str {
 
 pub fn converting(example: Example, new_layout: Layout) -> Text {
   if example.reasons.trouble is some(found) { return "Stops. {trouble(found, new_layout)}" }
-  if example.reasons.other_troubles == 0 { return "Works, and keeps every value." }
-  "Works for this change, though another one stops this invoice."
+  converted =
+    example.converted else return "Works for this change, though another one stops this invoice."
+  if converted.decided.is_empty() { return "Works, and keeps every value." }
+  announcing.as_decided(converted.decided)
 }
 
-pub table meaning(verdict: Verdict) -> Str {
-  :stuck    => "Some invoices fail, and a person has to decide what becomes of them."
-  :misread  => "A name now belongs to another field, so invoices may pass and be misread."
-  :converts => "Some invoices fail as they're sent, but can be rewritten with no value lost."
-  :safe     => "No invoice was found that this would break."
+pub table meaning(verdict: Verdict, has_decisions: Bool) -> Str {
+  :stuck    | _     => "Some invoices fail, and a person has to decide what becomes of them."
+  :misread  | false => "A name now belongs to another field, so invoices may pass and be misread."
+  :misread  | true  => "A name or a value has a new meaning, so invoices may pass and be misread."
+  :converts | false => "Some invoices fail as they're sent, but can be rewritten with no value lost."
+  :converts | true  => "Some invoices fail as they're sent, but can be rewritten, following any decisions."
+  :safe     | _     => "No invoice was found that this would break."
 }

@@ -6,6 +6,7 @@ import ../rules/projects { Revision }
 import ../rules/reports { Status }
 import ../rules/review { Finding, Verdict }
 import ../rules/wording
+import ../rules/xml_writing { Listing }
 
 // Draws a sentence whose names are between backticks.
 pub view Words(text: Str) {
@@ -60,18 +61,22 @@ pub view BreakingExample(example: Example, revision: Revision) {
         <Words text={wording.converting(example, revision.new_layout)}/>
       </Check>
     </dl>
-    <div class="listing">
-      for passage in example.listing.passages() {
-        <div class.marked={passage.is_marked}>
-          <code_view.Lines
-            text={passage.text}
-            title="Example invoice, from line {passage.first_line}"
-            line_numbers={false}
-            wrap
-          />
-        </div>
-      }
-    </div>
+    <InvoiceListing listing={example.listing} title="Example invoice"/>
+  </div>
+}
+
+pub view InvoiceListing(listing: Listing, title: Str) {
+  <div class="listing">
+    for passage in listing.passages() {
+      <div class.marked={passage.is_marked}>
+        <code_view.Lines
+          text={passage.text}
+          title="{title}, from line {passage.first_line}"
+          line_numbers={false}
+          wrap
+        />
+      </div>
+    }
   </div>
 }
 

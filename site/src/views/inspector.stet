@@ -28,7 +28,10 @@ view Guide() {
   </p>
   <dl class="guide">
     for verdict in Verdict.all {
-      <div><dt><VerdictBadge verdict={verdict}/></dt><dd>{wording.meaning(verdict)}</dd></div>
+      <div>
+        <dt><VerdictBadge verdict={verdict}/></dt>
+        <dd>{wording.meaning(verdict, not workspace.plan.is_empty())}</dd>
+      </div>
     }
   </dl>
 }
@@ -142,7 +145,7 @@ view AmountSwitch(id: Id) {
     />
     "Is an amount"
   </label>
-  <small class="muted">"Converting never merges or copies an amount."</small>
+  <small class="muted">"Converting never merges or copies an amount, but can add it up."</small>
 }
 
 view Placement(field: Field, parent: Id) {

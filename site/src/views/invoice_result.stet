@@ -109,7 +109,11 @@ const columns: List<data_table.Column> = [
 
 view Converted(sent: Element, converted: Element, ledger: Ledger) {
   live xml = xml_writing.write(converted)
-  live table = data_table.table(reports.journeys(ledger), journey => "{journey.from} {journey.to.first() else ""}", columns)
+  live table = data_table.table(
+    reports.journeys(ledger),
+    journey => "{journey.from} {journey.to.first() else ""}",
+    columns,
+  )
 
   <header>
     <h3>"The converted invoice"</h3>

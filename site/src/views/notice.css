@@ -39,6 +39,9 @@ header input:hover { border-color: var(--border); }
 section, .entry { display: grid; grid-template-columns: minmax(0, 1fr); gap: 8px; }
 .entry { margin-top: 8px; padding-top: 16px; border-top: 1px solid var(--border); }
 .entry :global(.example) { margin-bottom: 8px; }
+.decision { overflow-wrap: anywhere; }
+.converted { margin: 0 0 8px; break-inside: avoid; }
+figcaption { margin: 0 0 6px; font-size: 0.92rem; font-weight: 600; }
 
 @media print {
   .toolbar { display: none; }

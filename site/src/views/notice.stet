@@ -3,12 +3,13 @@ import browser
 import icons { Icon }
 import extra/data_table
 import widgets/toasts
+import ../rules/announcing
 import ../rules/notices { Row }
 import ../rules/projects { Project, Revision }
 import ../rules/review { Finding }
 import ../rules/wording
 import ../workspace
-import ./evidence { BreakingExample, Misreadings, FieldPath, Words }
+import ./evidence { BreakingExample, InvoiceListing, Misreadings, FieldPath, Words }
 
 pub view NoticeScreen() {
   // A published version's number, or none for the draft.
@@ -35,7 +36,8 @@ pub view NoticeScreen() {
 
 view Notice(revision: Revision, children: view()) {
   var lists_all = false
-  live findings = review.findings(revision.old_layout, revision.new_layout)
+  live findings = review.findings(revision.old_layout, revision.new_layout, revision.decisions)
+  live has_decisions = not revision.plan().is_empty()
   live all_rows = notices.rows(revision.old_layout, revision.new_layout)
   live rows = if @lists_all { @all_rows } else { notices.changed_rows(@all_rows) }
 
@@ -74,7 +76,7 @@ view Notice(revision: Revision, children: view()) {
     for tally in review.tally(@findings) key tally.verdict {
       <section class={tally.verdict.name}>
         <h3>{tally.verdict.label}</h3>
-        <p class="muted">{wording.meaning(tally.verdict)}</p>
+        <p class="muted">{wording.meaning(tally.verdict, @has_decisions)}</p>
         for finding in @findings.filter(it => it.verdict() == tally.verdict)
             key finding.change.id() {
           <Entry finding={finding} revision={revision}/>
@@ -133,8 +135,20 @@ view Entry(finding: Finding, revision: Revision) {
     <h4>{finding.change.mapping.latest().path}</h4>
     <p><Words text={wording.change(finding.change, revision.old_layout, revision.new_layout)}/></p>
     <Misreadings finding={finding} revision={revision}/>
+    for made in finding.in_force() key made.topic() {
+      <p class="decision">
+        <strong>"Decision: "</strong>
+        <Words text={announcing.decision(made, revision.old_layout, revision.new_layout)}/>
+      </p>
+    }
     for example in finding.examples key example.way() {
       <BreakingExample example={example} revision={revision}/>
+      if example.converted is some(converted) {
+        <figure class="converted">
+          <figcaption>"Once converted:"</figcaption>
+          <InvoiceListing listing={converted.listing} title="Converted invoice"/>
+        </figure>
+      }
     }
   </div>
 }

@@ -1,5 +1,5 @@
 import test_tabs { BrowserTab, css, open_tab }
-import ../steps { enter, pick }
+import ../steps { downloaded, enter, fill_in, pick }
 
 with test_tabs
 
@@ -58,4 +58,55 @@ test "the notice is copied and downloaded under the layout's name" {
   expect file.text().contains("| `invoice/notes` | `invoice/remarks` | renamed |")
   tab.click("Copy")
   expect tab.copied() == file.text()
+}
+
+fn status_without_ncm(tab: BrowserTab) -> Text {
+  tab.click("Invoices")
+  status = copy tab.texts(css(".shelf .verdict"))[3]
+  tab.click("Draft")
+  status
+}
+
+test "a decision is saved, published and announced, and later carries an invoice forward" {
+  set_time_limit(120s)
+  tab = open_tab("/")
+  fill_in(tab, "invoice/item/ncm", "00000000")
+  expect status_without_ncm(tab) == "Converts"
+  pick(tab, "ncm")
+  enter(tab, "Number of digits", "10")
+  expect tab.count(css(".spoiled")) == 1 and status_without_ncm(tab) == "Can't convert"
+  tab.click("Change notice")
+  expect tab.count(css(".decision")) == 0
+  tab.click("Undo")
+
+  tab.add_file("saved.json", "application/json", downloaded(tab, () => tab.click("Save")).bytes)
+  tab.click("Undo")
+  tab.type(css("input[type=file]"), "saved.json")
+  tab.click("Replace")
+  tab.click("Publish version 2")
+  expect tab.has_text(css("dialog"), "1 invoice will be left behind at version 1.")
+  tab.click("Publish")
+
+  tab.click("Change notice")
+  expect tab.count(css(".decision")) == 0
+  tab.type("Notice for", "Version 2")
+  expect tab.texts(css(".decision"))
+    == ["Decision: Wherever invoice/item would have no ncm, it's filled in with “00000000”."]
+  expect tab.count(css(".converted")) == 3
+  expect tab.has_text(css(".entry:has(.decision) .converted"), "<ncm>00000000</ncm>")
+  markdown = downloaded(tab, () => tab.click("Download Markdown"))
+  expect markdown.contains("filled in with “00000000”.")
+    and markdown.contains("<ncm>00000000</ncm>")
+
+  tab.click("Invoices")
+  mended = tab.value("Invoice XML")
+    .replace("Curitiba", "Recife")
+    .replace("Av. Sete de Setembro, 77", "Rua da Aurora, 120")
+    .replace("<ncm>09030090</ncm>", "")
+  tab.press_in("Invoice XML", "control+a")
+  tab.paste("Invoice XML", mended)
+  tab.click("Carry forward")
+  expect tab.texts(css(".check.safe dt"))[0] == "Version 2"
+  expect tab.value("Invoice XML").lines().map(it => it.trim()).filter(it => it.contains("ncm"))
+    == ["<ncm>09012100</ncm>", "<ncm>00000000</ncm>"]
 }
