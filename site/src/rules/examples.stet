@@ -10,16 +10,18 @@ import ./xml_writing { Listing }
 
 // `rejection` is why the new layout refuses the invoice as it was sent. `trouble` is why it can't
 // be converted, if this change stops that too. `other_troubles` counts those of other changes.
-// `settled` is the way in which it would break, were it not for the decisions.
+// `settled` is the way in which it would break, were it not for the decisions, and `other_needs`
+// counts the troubles that other changes would then have.
 pub data Reasons {
   rejection: Problem,
   trouble: Trouble?,
   other_troubles: Int = 0,
   settled: Way = :as_sent,
+  other_needs: Int = 0,
 }
 
 // The lowest is the best example. It keeps clear of other changes, and shows a decision at work.
-pub fn Reasons.rank(self) -> (Int, Int) { (@other_troubles, Int(@settled)) }
+pub fn Reasons.rank(self) -> (Int, Int, Int) { (@other_troubles, Int(@settled), @other_needs) }
 
 // `decided` counts the values that each kind of decision has touched.
 pub data Converted { listing: Listing, decided: List<(Fate, Int)> }

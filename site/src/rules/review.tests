@@ -145,6 +145,12 @@ test "one that they settle in part has an example that still stops" {
   expect decided(drafts.a_fee_for_each_payment()) == ["fee: stuck copied_amount"]
 }
 
+test "an example shows its own change's decision at work, and keeps clear of the others" {
+  found = draft(`i { a? b? g? { c? } }`, `i { a z=b? }`, [fill("a", "1"), let_go("g")]).findings()
+  expect found.map(it => it.examples[0].converted?.decided.map(count => count.0.name).join(" "))
+    == ["filled", "", "let_go"]
+}
+
 test "the search looks past the values that are translated" {
   codes = drafts.new_codes()
   expect decided(codes) == ["how: stuck differing bad_value"]

@@ -124,8 +124,9 @@ fn Trial.signs(self, all: [Change], blame: Blame) -> List<Sign> {
     }
   }
 
-  for trouble in @troubles_before {
-    for id in @culprits(all, blame, trouble) {
+  culprits_before = @troubles_before.map(trouble => @culprits(all, blame, trouble))
+  for at, trouble in @troubles_before {
+    for id in culprits_before[at] {
       rejection = @rejection_for(all, id, copy trouble)
       reasons = Reasons { rejection, trouble: none, settled: Way.of(trouble) }
       signs.push(Sign { change: id, reasons })
@@ -139,6 +140,7 @@ fn Trial.signs(self, all: [Change], blame: Blame) -> List<Sign> {
 
   for edit sign in signs {
     sign.reasons.other_troubles = culprits.count(ids => not ids.has(sign.change))
+    sign.reasons.other_needs = culprits_before.count(ids => not ids.has(sign.change))
   }
 
   signs
