@@ -140,9 +140,9 @@ pub fn convert(
   }
 
   kept = if converted == placed { copy landed } else { occurrences.list(new_layout, converted) }
+  if not money.balances(old_layout, new_layout, plan, sent, kept) { panic("a total has changed") }
   ledger = Ledger.of(plan, sent, kept, filling.origins_after(landed, origins, kept))
     else panic("a value was changed on its way")
-  if not money.balances(old_layout, new_layout, plan, sent, kept) { panic("a total has changed") }
   Conversion { outcome: :converted(converted, ledger), made_groups }
 }
 

@@ -59,12 +59,12 @@ pub spec fn invents_none(plan: Plan, sent: [Occurrence], kept: [Occurrence]) -> 
 // Returns none unless the account balances.
 pub fn Ledger.of(
   plan: Plan,
-  sent: List<Occurrence>,
-  kept: List<Occurrence>,
-  origins: List<Origins>,
+  take sent: List<Occurrence>,
+  take kept: List<Occurrence>,
+  take origins: List<Origins>,
 ) -> Ledger? {
   claim if result is some(ledger) {
-    identical(ledger.plan, plan) and ledger.sent == sent and ledger.kept == kept
+    identical(ledger.plan, plan) and ledger.sent == old sent and ledger.kept == old kept
   }
 
   claim if result is not none {

@@ -19,14 +19,16 @@ pub spec fn is_the_same(
     and are_kept_once(
       old_layout,
       new_layout,
-      sent.filter(it => is_counted(plan, it)),
-      kept.filter(it => is_counted(plan, it)),
+      sent.filter(it => is_counted(old_layout, new_layout, plan, it)),
+      kept.filter(it => is_counted(old_layout, new_layout, plan, it)),
     )
 }
 
-pub fn is_counted(plan: Plan, value: Occurrence) -> Bool {
-  not plan.adds_up(value.field)
-    and not (plan.fill_for(value.field) == value.text and amounts.is_zero(value.text))
+pub fn is_counted(old_layout: Layout, new_layout: Layout, plan: Plan, value: Occurrence) -> Bool {
+  value.field is some(id)
+    and amounts.is_amount(old_layout, new_layout, id)
+    and not plan.adds_up(id)
+    and not (plan.fill_for(id) == value.text and amounts.is_zero(value.text))
 }
 
 pub fn total(all: [Occurrence], id: Id) -> Nat {
@@ -46,7 +48,7 @@ pub fn balances(
     if total(kept, id) != total(sent, id) { return false }
   }
 
-  before = sent.filter(it => is_counted(plan, it))
-  after = kept.filter(it => is_counted(plan, it))
+  before = sent.filter(it => is_counted(old_layout, new_layout, plan, it))
+  after = kept.filter(it => is_counted(old_layout, new_layout, plan, it))
   amounts.miscounted(old_layout, new_layout, before, after).is_empty()
 }

@@ -127,7 +127,7 @@ fn Trial.signs(self, all: [Change], blame: Blame) -> List<Sign> {
   culprits_before = @troubles_before.map(trouble => @culprits(all, blame, trouble))
   for at, trouble in @troubles_before {
     for id in culprits_before[at] {
-      rejection = @rejection_for(all, id, copy trouble)
+      rejection = @rejection_for(all, id, unmet_field(trouble))
       reasons = Reasons { rejection, trouble: none, settled: Way.of(trouble) }
       signs.push(Sign { change: id, reasons })
     }
@@ -160,17 +160,21 @@ fn Trial.emptied_choice(self, rejection: Problem) -> Id? {
 }
 
 fn Trial.sign(self, all: [Change], id: Id, take trouble: Trouble?) -> Sign {
-  Sign { change: id, reasons: Reasons { rejection: @rejection_for(all, id, trouble), trouble } }
+  rejection = @rejection_for(all, id, if trouble is some(it) { unmet_field(it) } else { none })
+  Sign { change: id, reasons: Reasons { rejection, trouble } }
+}
+
+fn unmet_field(trouble: Trouble) -> Id? {
+  :unmet(problem, _, _) = trouble else return none
+  problem.field
 }
 
 // Picks the rejection that has most to do with the change.
-fn Trial.rejection_for(self, all: [Change], id: Id, trouble: read Trouble?) -> Problem {
+fn Trial.rejection_for(self, all: [Change], id: Id, unmet: Id?) -> Problem {
   change = all.first_where(it => it.id() == id) else panic("only a change is blamed")
   paths = [change.mapping.was, change.mapping.now].filter_map(side => side?.path)
   @rejection_of(change)
-    else @rejections.first_where(
-      it => trouble is some(:unmet(problem, _, _)) and it.field == problem.field
-    )
+    else @rejections.first_where(it => unmet is not none and it.field == unmet)
     else @rejections.first_where(it => paths.any(path => @bears_on(it, path)))
     else @rejections[0]
 }
