@@ -60,6 +60,19 @@ pub fn fits(layout: Layout, id: Id, value: Str) -> Bool {
 }
 
 pub fn Decision.objection(self, old_layout: Layout, new_layout: Layout) -> Objection? {
+  // Only a required value is filled in, so never an option, and no money is made up.
+  claim if result is none and @choice is :fill(value) {
+    fits(new_layout, @field, value)
+      and new_layout.get(@field) is some(field)
+      and new_layout.demands(field)
+      and (amounts.is_zero(value) or not is_amount(old_layout, new_layout, @field))
+  }
+
+  claim if result is none and @choice is :translate(pairs) {
+    is_sound_table(old_layout, new_layout, @field, pairs)
+      and not is_amount(old_layout, new_layout, @field)
+  }
+
   if not @topic().is_allowed(old_layout, new_layout) { return :does_not_apply }
   match @choice {
     :fill(value) if not fits(new_layout, @field, value) => :new_misfit(value)
@@ -70,7 +83,18 @@ pub fn Decision.objection(self, old_layout: Layout, new_layout: Layout) -> Objec
   }
 }
 
+pub spec fn is_sound_table(old_layout: Layout, new_layout: Layout, id: Id, pairs: [Pair]) -> Bool {
+  every at, pair in pairs {
+    fits(old_layout, id, pair.from)
+      and fits(new_layout, id, pair.to)
+      and every earlier in 0..at { pairs[earlier].from != pair.from }
+  }
+}
+
 fn table_objection(old_layout: Layout, new_layout: Layout, id: Id, pairs: [Pair]) -> Objection? {
+  claim (result is none)
+    == (not pairs.is_empty() and is_sound_table(old_layout, new_layout, id, pairs))
+
   if pairs.is_empty() { return :empty_table }
   var listed = Set<Text>()
   for pair in pairs {

@@ -47,7 +47,7 @@ pub table Way     | label: Str {
   as_sent         | "Needs converting"
 }
 
-pub fn Way.of(trouble: Trouble?) -> Way {
+pub fn Way.of(trouble: read Trouble?) -> Way {
   match trouble else return :as_sent {
     :conflict(it) => if it.versions.any(version => version.sent.is_empty()) {
       :uneven

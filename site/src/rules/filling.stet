@@ -7,6 +7,8 @@ import ./occurrences { Occurrence }
 import ./plans { Plan }
 
 pub fn filled(layout: Layout, plan: Plan, document: Element) -> Element {
+  claim if plan.is_empty() { result == document }
+
   if plan.is_empty() { document } else { filled_inside(layout, plan, layout.root(), document) }
 }
 

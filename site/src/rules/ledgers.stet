@@ -68,7 +68,7 @@ pub fn Ledger.of(
   }
 
   claim if result is not none {
-    loses_none(plan, sent, kept) and invents_none(plan, sent, kept)
+    loses_none(plan, old sent, old kept) and invents_none(plan, old sent, old kept)
   }
 
   if origins.size != kept.size { return none }

@@ -16,6 +16,8 @@ pub fn Adviser.new(old_layout: Layout, new_layout: Layout) -> Adviser {
 
 // Why a decision would be refused, or has been spoiled.
 pub fn Adviser.objection(self, decision: Decision) -> Objection? {
+  claim if result is none { decision.objection(@old_layout, @new_layout) is none }
+
   if @callers(decision.topic()).is_empty() { return :does_not_apply }
   decision.objection(@old_layout, @new_layout)
 }

@@ -14,6 +14,9 @@ pub type Plan {
 pub fn Plan.new() -> Plan { Plan {} }
 
 pub fn Plan.of(old_layout: Layout, new_layout: Layout, made: [Decision]) -> Plan {
+  claim result.comes_from(old_layout, new_layout, made)
+  claim if made.is_empty() { result.is_empty() }
+
   if made.is_empty() { return Plan {} }
   adviser = Adviser(old_layout, new_layout)
   var by_topic = Map<Topic, Decision>()
@@ -26,6 +29,31 @@ pub fn Plan.of(old_layout: Layout, new_layout: Layout, made: [Decision]) -> Plan
   Plan { by_topic, gone: Set.of(gone.map(it => it.id)), summed: Set.of(summed) }
 }
 
+// Whether all that the plan does is said by one of these decisions, to which there's no objection.
+pub spec fn Plan.comes_from(
+  self,
+  old_layout: Layout,
+  new_layout: Layout,
+  made: [Decision],
+) -> Bool {
+  (every topic, it in @by_topic {
+    made.has(it) and it.topic() == topic and it.objection(old_layout, new_layout) is none
+  })
+    and (every id in @summed { @by_topic.has(Topic { field: id, remedy: :add_up }) })
+    and every id in @gone { goes_with_a_decision(old_layout, new_layout, @by_topic, id) }
+}
+
+spec fn goes_with_a_decision(
+  old_layout: Layout,
+  new_layout: Layout,
+  by_topic: Map<Topic, Decision>,
+  id: Id,
+) -> Bool {
+  not new_layout.has(id) and any topic, _ in by_topic {
+    topic.remedy is :let_go and old_layout.is_within(id, topic.field)
+  }
+}
+
 // What's inside a field that has moved out doesn't go with the group that it has left.
 fn is_let_go(
   old_layout: Layout,
@@ -33,9 +61,12 @@ fn is_let_go(
   by_topic: Map<Topic, Decision>,
   id: Id,
 ) -> Bool {
+  claim if result { goes_with_a_decision(old_layout, new_layout, by_topic, id) }
+
+  was = old_layout.get(id) else return false
   if new_layout.has(id) { return false }
   if by_topic.has(Topic { field: id, remedy: :let_go }) { return true }
-  old_layout.get(id)?.parent is some(group) and is_let_go(old_layout, new_layout, by_topic, group)
+  was.parent is some(group) and is_let_go(old_layout, new_layout, by_topic, group)
 }
 
 pub fn Plan.is_empty(self) -> Bool { @by_topic.is_empty() }

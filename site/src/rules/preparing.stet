@@ -2,9 +2,9 @@
 // position in the list, and one that has nothing left to carry is emptied.
 import ./adding { Adding }
 import ./carrying { Origins }
-import ./documents { is_within, repeats_apart }
+import ./documents { is_earlier, is_within, repeats_apart }
 import ./layouts { Id, Layout }
-import ./occurrences { Occurrence }
+import ./occurrences { Occurrence, are_in_order }
 import ./plans { Plan }
 
 pub fn prepared(
@@ -13,6 +13,10 @@ pub fn prepared(
   plan: Plan,
   sent: [Occurrence],
 ) -> List<Occurrence> {
+  proved require are_in_order(sent)
+  claim are_in_order(result)
+  claim if plan.is_empty() { result == sent }
+
   if plan.is_empty() { return sent }
   var ready = List.filled_by(sent.size, at => decided(old_layout, plan, sent, at))
   for amount in plan.summed {
@@ -59,8 +63,19 @@ fn is_flag(layout: Layout, element: Occurrence) -> Bool {
 
 // Carrying relies on this.
 fn is_in_order(all: [Occurrence]) -> Bool {
+  claim if result { are_in_order(all) }
+
   var latest = Map<Id, Size>()
   for at, it in all {
+    invariant are_in_order(all[..at])
+    invariant every _, last in latest { last < at }
+    invariant every done in 0..at {
+      if all[done].field is some(field) {
+        latest.get(field) is some(last)
+          and (last == done or is_earlier(all[done].place, all[last].place))
+      }
+    }
+
     id = it.field else continue
     if latest.get(id) is some(before) and repeats_apart(all[before].place, it.place) >= 0 {
       return false

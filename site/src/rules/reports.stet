@@ -73,18 +73,70 @@ pub Journey is fields.Fields
 
 // Has a row for each value that was sent or filled in, and for each bare flag that was let go.
 pub fn journeys(ledger: Ledger) -> List<Journey> {
-  var landings = List.filled(ledger.sent.size, List<Size>())
-  for at, origins in ledger.origins {
-    for position in origins { landings[position].push(at) }
-  }
-
-  var rows = List<Journey>()
-  for position, sent in ledger.sent {
-    if sent.is_value() or (sent.is_bare_flag and landings[position].is_empty()) {
-      rows.push(journey(ledger, sent, landings[position]))
+  // Whatever was dropped, altered or invented is listed as a decision's work.
+  claim every position in 0..ledger.sent.size {
+    if ledger.sent[position].is_value() or is_dropped(ledger, position) {
+      any row in result { tells_of(ledger, position, row) }
     }
   }
 
+  claim every at, kept in ledger.kept {
+    if kept.is_value() and ledger.origins[at].is_empty() {
+      any row in result { tells_of_filling(kept, row) }
+    }
+  }
+
+  rows = of_those_sent(ledger) + of_those_filled(ledger)
+  rows.sorted_by(row => row.fate.rank)
+}
+
+pub spec fn is_dropped(ledger: Ledger, position: Int) -> Bool {
+  ledger.sent.get(position) is some(sent)
+    and sent.needs_a_place()
+    and every origins in ledger.origins { not origins.has(position) }
+}
+
+// The row has the value as it was sent, and either what it has become, or that it's let go.
+pub spec fn tells_of(ledger: Ledger, position: Int, row: Journey) -> Bool {
+  opaque
+
+  sent = ledger.sent.get(position) else return false
+  if row.value != sent.text or row.from != place_text(sent.place) { return false }
+  if is_dropped(ledger, position) { return row.fate is :let_go }
+  (row.became == row.value or row.fate is :translated | :added_up)
+    and any at, kept in ledger.kept { ledger.origins[at].has(position) and kept.text == row.became }
+}
+
+pub spec fn tells_of_filling(kept: Occurrence, row: Journey) -> Bool {
+  row.fate is :filled and row.became == kept.text and row.to == [place_text(kept.place)]
+}
+
+fn of_those_sent(ledger: Ledger) -> List<Journey> {
+  claim every position in 0..ledger.sent.size {
+    if ledger.sent[position].is_value() or is_dropped(ledger, position) {
+      any row in result { tells_of(ledger, position, row) }
+    }
+  }
+
+  landings = landings_of(ledger)
+  var rows = List<Journey>()
+  for position, sent in ledger.sent {
+    if sent.is_value() or (sent.is_bare_flag and landings[position].is_empty()) {
+      rows.push(journey(ledger, position, landings[position]))
+    }
+  }
+
+  rows
+}
+
+fn of_those_filled(ledger: Ledger) -> List<Journey> {
+  claim every at, kept in ledger.kept {
+    if kept.is_value() and ledger.origins[at].is_empty() {
+      any row in result { tells_of_filling(kept, row) }
+    }
+  }
+
+  var rows = List<Journey>()
   for at, kept in ledger.kept {
     if kept.is_value() and ledger.origins[at].is_empty() {
       to: List<Text> = [place_text(kept.place)]
@@ -92,10 +144,50 @@ pub fn journeys(ledger: Ledger) -> List<Journey> {
     }
   }
 
-  rows.sorted_by(row => row.fate.rank)
+  rows
 }
 
-fn journey(ledger: Ledger, sent: Occurrence, landings: [Size]) -> Journey {
+spec fn are_landings(ledger: Ledger, position: Int, landings: [Size]) -> Bool {
+  every at: Size {
+    landings.has(at) == (at < ledger.origins.size and ledger.origins[at].has(position))
+  }
+}
+
+// For each element that was sent, the positions of those that stand for it.
+fn landings_of(ledger: Ledger) -> List<List<Size>> {
+  claim result.size == ledger.sent.size
+  claim every position, own in result { are_landings(ledger, position, own) }
+
+  var landings = List.filled(ledger.sent.size, List<Size>())
+  for at, origins in ledger.origins {
+    invariant landings.size == ledger.sent.size
+    invariant every sent, own in landings {
+      every it: Size { own.has(it) == (it < at and ledger.origins[it].has(sent)) }
+    }
+
+    for done, position in origins {
+      invariant landings.size == ledger.sent.size
+      invariant every sent, own in landings {
+        every it: Size {
+          own.has(it)
+            == ((it < at and ledger.origins[it].has(sent))
+              or (it == at and origins[..done].has(sent)))
+        }
+      }
+
+      landings[position].push(at)
+    }
+  }
+
+  landings
+}
+
+fn journey(ledger: Ledger, position: Size, landings: [Size]) -> Journey {
+  proved require position < ledger.sent.size and ledger.sent[position].needs_a_place()
+  proved require are_landings(ledger, position, landings)
+  claim tells_of(ledger, position, result)
+
+  sent = ledger.sent[position]
   (value, from) = (sent.text, place_text(sent.place))
   first = landings.first() else return Journey { value, became: "", from, to: [], fate: :let_go }
   became = ledger.kept[first].text
