@@ -67,8 +67,6 @@ fn is_in_order(all: [Occurrence]) -> Bool {
 
   var latest = Map<Id, Size>()
   for at, it in all {
-    invariant are_in_order(all[..at])
-    invariant every _, last in latest { last < at }
     invariant every done in 0..at {
       if all[done].field is some(field) {
         latest.get(field) is some(last)

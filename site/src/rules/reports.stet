@@ -161,12 +161,8 @@ fn landings_of(ledger: Ledger) -> List<List<Size>> {
   var landings = List.filled(ledger.sent.size, List<Size>())
   for at, origins in ledger.origins {
     invariant landings.size == ledger.sent.size
-    invariant every sent, own in landings {
-      every it: Size { own.has(it) == (it < at and ledger.origins[it].has(sent)) }
-    }
 
     for done, position in origins {
-      invariant landings.size == ledger.sent.size
       invariant every sent, own in landings {
         every it: Size {
           own.has(it)
