@@ -3,10 +3,13 @@
 import ./blame { Blame }
 import ./changes { Change }
 import ./conversion { Conversion, Trouble }
+import ./decisions { Topic }
 import ./documents { Element, Place }
+import ./editing
 import ./examples { Reasons, Way }
 import ./layouts { Id, Layout }
 import ./occurrences { Occurrence }
+import ./offers { Adviser }
 import ./plans { Plan }
 import ./probes
 import ./validation { Problem }
@@ -25,12 +28,7 @@ pub fn run(old_layout: Layout, new_layout: Layout, plan: Plan, all: [Change]) ->
   var hidden_needs = Set<Id>()
   for probe in probes.for_changes(old_layout, new_layout, plan, all).sorted_by(it => it.size()) {
     (document, result) = with_sums_that_fit(old_layout, new_layout, plan, probe)
-    undecided = if plan.is_empty() {
-      none
-    } else {
-      some(conversion.convert(old_layout, new_layout, document))
-    }
-
+    undecided = without_decisions(old_layout, new_layout, plan, document)
     troubles_before = undecided?.troubles() else []
     rejections = validation.problems(new_layout, document)
     sent = occurrences.list(old_layout, document)
@@ -73,6 +71,47 @@ pub fn run(old_layout: Layout, new_layout: Layout, plan: Plan, all: [Change]) ->
   Results { leads, hidden_troubles, hidden_needs }
 }
 
+// Tries an invoice of the analyst's, which passes the old layout and fails the new one. Returns none
+// if this change has no part in that.
+pub fn lead_from(
+  old_layout: Layout,
+  new_layout: Layout,
+  plan: Plan,
+  id: Id,
+  document: Element,
+) -> Lead? {
+  result = conversion.convert(old_layout, new_layout, document, plan)
+  undecided = without_decisions(old_layout, new_layout, plan, document)
+  troubles_before = undecided?.troubles() else []
+  rejections = validation.problems(new_layout, document)
+  sent = occurrences.list(old_layout, document)
+  trial = Trial {
+    old_layout,
+    new_layout,
+    document,
+    sent,
+    rejections,
+    made_groups: Set.of(undecided?.made_groups else result.made_groups).keys(),
+    troubles: result.troubles(),
+    troubles_before,
+  }
+
+  var sign = try trial.best_sign(changes.between(old_layout, new_layout), id)
+  own = trial.mended_by_reverting(id)
+  if not own.has(sign.reasons.rejection) and own.first() is some(it) { sign.reasons.rejection = it }
+  trial.lead(sign)
+}
+
+// It's none if there are no decisions to do without.
+fn without_decisions(
+  old_layout: Layout,
+  new_layout: Layout,
+  plan: Plan,
+  document: Element,
+) -> Conversion? {
+  if plan.is_empty() { none } else { conversion.convert(old_layout, new_layout, document) }
+}
+
 // Any sum can outgrow its field, so that says nothing of a change. Such a probe is sent with zeros.
 fn with_sums_that_fit(
   old_layout: Layout,
@@ -104,7 +143,8 @@ type Trial {
 // What a trial says against one change.
 data Sign { change: Id, reasons: Reasons }
 
-fn Trial.signs(self, all: [Change], blame: Blame) -> List<Sign> {
+// The signs that need no trouble in converting.
+fn Trial.signs_as_sent(self, all: [Change], blame: Blame) -> List<Sign> {
   var signs = all.filter_map(change => {
     Sign {
       change: change.id(),
@@ -124,12 +164,15 @@ fn Trial.signs(self, all: [Change], blame: Blame) -> List<Sign> {
     }
   }
 
+  signs
+}
+
+fn Trial.signs(self, all: [Change], blame: Blame) -> List<Sign> {
+  var signs = @signs_as_sent(all, blame)
   culprits_before = @troubles_before.map(trouble => @culprits(all, blame, trouble))
   for at, trouble in @troubles_before {
     for id in culprits_before[at] {
-      rejection = @rejection_for(all, id, unmet_field(trouble))
-      reasons = Reasons { rejection, trouble: none, settled: Way.of(trouble) }
-      signs.push(Sign { change: id, reasons })
+      signs.push(@settled_sign(all, id, trouble))
     }
   }
 
@@ -144,6 +187,35 @@ fn Trial.signs(self, all: [Change], blame: Blame) -> List<Sign> {
   }
 
   signs
+}
+
+// The most telling sign against one change. A real invoice may have thousands, so the rest aren't
+// worked out.
+fn Trial.best_sign(self, all: [Change], id: Id) -> Sign? {
+  blame = Blame(@old_layout, @new_layout)
+  if @most_telling(@troubles, blame, id) is some(it) { return @sign(all, id, it) }
+  if @most_telling(@troubles_before, blame, id) is some(it) { return @settled_sign(all, id, it) }
+  @signs_as_sent(all, blame).first_where(it => it.change == id)
+}
+
+// No probe has a sum that's too large, but a real invoice may. That's told of the changes that call
+// for the sum.
+fn Trial.most_telling(self, troubles: [Trouble], blame: Blame, id: Id) -> Trouble? {
+  adviser = Adviser(@old_layout, @new_layout)
+  own = troubles.filter(trouble => match trouble {
+    :oversized_sum(field, _, _) => adviser.callers(Topic { field, remedy: :add_up }).has(id)
+    else => blame.for_trouble(trouble, @sent).has(id)
+  })
+
+  own.min_by(it => Int(Way.of(it)))
+}
+
+// The rejections that this change alone causes. Others may only bear on it, as when the group that a
+// field has left is renamed too.
+fn Trial.mended_by_reverting(self, id: Id) -> List<Problem> {
+  without = editing.revert(@new_layout, @old_layout, id) catch _ { return [] }
+  remaining = Set.of(validation.problems(without, @document))
+  @rejections.filter(it => not remaining.has(it))
 }
 
 // A trouble that can't be traced still has to be shown.
@@ -162,6 +234,11 @@ fn Trial.emptied_choice(self, rejection: Problem) -> Id? {
 fn Trial.sign(self, all: [Change], id: Id, take trouble: Trouble?) -> Sign {
   rejection = @rejection_for(all, id, if trouble is some(it) { unmet_field(it) } else { none })
   Sign { change: id, reasons: Reasons { rejection, trouble } }
+}
+
+fn Trial.settled_sign(self, all: [Change], id: Id, trouble: Trouble) -> Sign {
+  rejection = @rejection_for(all, id, unmet_field(trouble))
+  Sign { change: id, reasons: Reasons { rejection, trouble: none, settled: Way.of(trouble) } }
 }
 
 fn unmet_field(trouble: Trouble) -> Id? {

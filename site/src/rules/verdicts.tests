@@ -15,7 +15,7 @@ import ./review { Verdict }
 import ./validation
 
 // Gives `base` with just one change taken from `other`, if that still makes a layout.
-fn with_change(base: Layout, other: Layout, id: Id) -> Layout? {
+pub fn with_change(base: Layout, other: Layout, id: Id) -> Layout? {
   dropped = part_of(base, other, id).map(it => it.id)
   var fields = base.fields.filter(it => not dropped.has(it.id)) + part_of(other, base, id)
 

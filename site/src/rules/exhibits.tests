@@ -1,0 +1,119 @@
+import ./conversion
+import ./documents { Element }
+import ./drafts { Draft, draft }
+import ./random_decisions { decided_draft }
+import ./random_invoices
+import ./sketches { document, fill, id_of }
+import ./validation { Problem }
+import ./verdicts { with_change }
+import ./wording
+import ./xml_writing
+
+fn step_of(drafted: Draft) -> Revision { drafted.project().revision(2) else panic("it has a step") }
+
+fn tried(drafted: Draft, change: Str, invoice: Str) -> Exhibit {
+  of(step_of(drafted), id_of(change), xml_writing.write(document(invoice)))
+}
+
+// The lines for the new version and for converting.
+fn told(drafted: Draft, change: Str, invoice: Str) -> List<Text> {
+  :used(example) = tried(drafted, change, invoice) else return []
+  [
+    wording.problem(example.reasons.rejection, drafted.new_layout),
+    wording.converting(example, drafted.new_layout),
+  ]
+}
+
+fn three_changes() -> Draft {
+  draft(`i { fax? item+ { ncm? } note? }`, `i { item+ { ncm } remark=note? }`, [])
+}
+
+test "one invoice with several problems tells each change of its own" {
+  invoice = `i { fax:9 item { ncm:1 } item note:x }`
+  expect told(three_changes(), "fax", invoice)
+    == ["`i/fax` isn't in the layout.", "Stops. “9”, at `i/fax`, has no place to go."]
+  expect told(three_changes(), "ncm", invoice) == [
+    "`i/item[2]` has no `ncm`, which is required.",
+    "Stops. Once converted, `i/item[2]` has no `ncm`, which is required.",
+  ]
+  expect told(three_changes(), "note", invoice) == [
+    "`i/note` isn't in the layout.",
+    "Works for this change, though another one stops this invoice.",
+  ]
+}
+
+test "a problem that a decision settles is still the one that's told" {
+  filled = Draft { ..three_changes(), decisions: [fill("ncm", "0")] }
+  expect told(filled, "ncm", `i { note:x item }`)
+    == ["`i/item` has no `ncm`, which is required.", "Works as decided: 1 value filled in."]
+}
+
+test "a field that leaves a renamed group isn't given that group's problem" {
+  both = draft(`i { to { zip } }`, `i { ship=to { } zip }`, [])
+  expect told(both, "zip", `i { to { zip:1 } }`)[0] == "`i` has no `zip`, which is required."
+  expect told(both, "to", `i { to { zip:1 } }`)[0] == "`i/to` isn't in the layout."
+}
+
+test "a sum that's too large is told of the change that adds it up, and of no other" {
+  adding = draft(`i { a? item+ { fee } }`, `i { b=a? fee item+ { } }`, [sketches.add_up("fee")])
+  invoice = `i { a:1 item { fee:999.00 } item { fee:1.00 } }`
+  expect told(adding, "fee", invoice)[1].starts_with("Stops. `i/fee` adds up to 1000.00")
+  expect told(adding, "a", invoice)[1]
+    == "Works for this change, though another one stops this invoice."
+}
+
+test "an invoice isn't used unless it passes, then fails, and this change has a part in that" {
+  expect of(step_of(three_changes()), id_of("note"), each("", "<i")) == :unused(:unreadable)
+  expect tried(three_changes(), "note", `i { note:x }`) == :unused(:fails_already)
+  expect tried(three_changes(), "note", `i { item { ncm:1 } }`) == :unused(:still_passes)
+  expect tried(three_changes(), "note", `i { item }`) == :unused(:unrelated)
+  expect tried(three_changes(), "fax", `i { item note:x }`) == :unused(:unrelated)
+}
+
+// Finds a change's own problems without the search, by making it alone and by leaving it out.
+fn own_problems(drafted: Draft, id: Id, invoice: Element) -> List<Problem> {
+  alone = with_change(drafted.old_layout, drafted.new_layout, id) else return []
+  without = with_change(drafted.new_layout, drafted.old_layout, id) else return []
+  validation.problems(drafted.new_layout, invoice).filter(it => {
+    validation.problems(alone, invoice).has(it)
+      and not validation.problems(without, invoice).has(it)
+  })
+}
+
+fn check_invoice(drafted: Draft, id: Id, invoice: Element) {
+  own = own_problems(drafted, id, invoice)
+  :used(example) = of(step_of(drafted), id, xml_writing.write(invoice)) else {
+    expect own == []
+    return
+  }
+
+  rejection = example.reasons.rejection
+  expect try_read(example.listing.text) == invoice
+  expect validation.problems(drafted.new_layout, invoice).has(rejection)
+  if not own.is_empty()
+      and with_change(drafted.new_layout, drafted.old_layout, id) is some(without) {
+    expect not validation.problems(without, invoice).has(rejection)
+  }
+
+  result = conversion.convert(drafted.old_layout, drafted.new_layout, invoice, drafted.plan())
+  converted = if result.outcome is :converted(it, _) { some(it) } else { none }
+  expect try_read(example.converted?.listing.text else "") == converted
+  if example.reasons.trouble is some(it) { expect result.troubles().has(it) }
+}
+
+test "an invoice that a change rejects is its example, with its own problem and its conversion" {
+  set_time_limit(120s)
+  seed = each(0..600)
+  decided = decided_draft(seed)
+  drafted = if seed % 2 == 0 { decided } else { Draft { ..decided, decisions: [] } }
+  for finding in drafted.findings().filter(it => not it.examples.is_empty()) {
+    id = finding.change.id()
+    for example in finding.examples {
+      expect of(step_of(drafted), id, example.listing.text) is :used(_)
+    }
+
+    for turn in 0..4 {
+      check_invoice(drafted, id, random_invoices.invoice(drafted.old_layout, seed * 4 + turn))
+    }
+  }
+}
