@@ -56,6 +56,6 @@ pub fn carry_forward(id: Int) {
 
 pub fn remove(id: Int) {
   var next = copy workspace.project
-  next.invoices.retain(invoice => invoice.id != id)
+  next.remove_invoice(id)
   workspace.commit(next)
 }

@@ -1,4 +1,6 @@
-// The edits that bear on a project's decisions. They only ever change those of the draft.
+// The edits that bear on a project's decisions and chosen examples. They only ever change those of
+// the draft.
+import ./changes
 import ./decisions { Decision, Objection, Topic }
 import ./editing
 import ./layouts { Flaw, Id, Layout }
@@ -6,9 +8,11 @@ import ./offers { Adviser }
 import ./projects { Project }
 
 pub spec fn keeps_what_is_published(before: Project, after: Project) -> Bool {
-  after.versions == before.versions and every number in 0..=before.versions.size {
-    after.decisions.get(number) == before.decisions.get(number)
-  }
+  after.versions == before.versions
+    and after.kept_examples == before.kept_examples
+    and every number in 0..=before.versions.size {
+      after.decisions.get(number) == before.decisions.get(number)
+    }
 }
 
 // Makes a decision, in place of any earlier one on the same topic.
@@ -35,7 +39,7 @@ pub fn withdraw(project: Project, topic: Topic) -> Project {
 pub fn redraft(project: Project, draft: Layout) -> Project {
   claim keeps_what_is_published(project, result) and result.draft == draft
 
-  if project.draft_decisions().is_empty() { return Project { ..project, draft } }
+  if project.draft_decisions().is_empty() { return with_decisions(project, draft, []) }
   adviser = Adviser(project.todays_layout(), draft)
   shown = project.draft_decisions().filter(it => not adviser.cards(it.topic()).is_empty())
   with_decisions(project, draft, shown)
@@ -71,5 +75,14 @@ fn with_decisions(project: Project, draft: Layout, made: List<Decision>) -> Proj
     all[project.draft_number()] = made
   }
 
-  Project { ..project, draft, decisions: all }
+  Project { ..project, draft, decisions: all, choices: choices_left(project, draft) }
+}
+
+// A choice is forgotten along with its change, however that's taken back.
+fn choices_left(project: Project, draft: Layout) -> Map<Id, Int> {
+  var choices = copy project.choices
+  if choices.is_empty() { return choices }
+  all = changes.between(project.todays_layout(), draft)
+  choices.retain((id, _) => all.any(it => it.id() == id))
+  choices
 }

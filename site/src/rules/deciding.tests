@@ -2,6 +2,7 @@ import json
 import ./drafts { draft }
 import ./layouts { Field }
 import ./projects { Invoice }
+import ./random_decisions
 import ./sketches { fill, id_of, sketch, translate, with_codes }
 
 fn decided_in(project: Project) -> List<Id> { project.draft_decisions().map(it => it.field) }
@@ -78,4 +79,22 @@ test "decisions read back, but not for a step that doesn't exist, or twice on on
   (start, extra) = (`"decisions":[[2,[`, `{"field":7,"choice":"let_go"},`)
   expect projects.read(saved.replace(start, start + extra)) is not none
   expect projects.read(saved.replace(start, start + extra + extra)) is none
+}
+
+test "a choice is forgotten with its change, however that goes, and no other is" {
+  var project = draft(`i { a b c }`, `i { x=a y=b to { c } }`, []).project(["<i/>"])
+  for name in ["a", "b", "c"] { project.choose(id_of(name), 1) }
+  expect revert(project, id_of("a")).choices.keys() == ["b", "c"].map(id_of)
+  expect revert(project, id_of("to")).choices.keys() == ["a", "b"].map(id_of)
+  expect redraft(project, sketch(`i { z=a b to { c } }`)).choices.keys() == ["a", "c"].map(id_of)
+}
+
+test "reverting any change forgets its choice" (seed: u32) {
+  var project = random_decisions.decided_draft(seed).project(["<i/>"])
+  all = changes.between(project.versions[0], project.draft).map(it => it.id())
+  for id in all { project.choose(id, 1) }
+  for id in all {
+    reverted = revert(project, id) catch _ { continue }
+    expect reverted.chosen_for(id) is none
+  }
 }

@@ -16,13 +16,16 @@ import ./xml_writing
 pub data Invoice { key id: Int, title: Text, xml: Text, left_at: Int? = none }
 
 // `versions` has the oldest first. `decisions` has those of each step, by the number of the version
-// that it leads to.
+// that it leads to. `choices` has the id of the invoice that's chosen for each change of the draft.
+// `kept_examples` has the texts that were chosen for each published step, by its number.
 pub data Project {
   title: Text,
   versions: List<Layout>,
   draft: Layout,
   invoices: List<Invoice>,
   decisions: Map<Int, Decisions> = Map(),
+  choices: Map<Id, Int> = Map(),
+  kept_examples: Map<Int, Map<Id, Text>> = Map(),
 }
   where invoices.all(invoice => if invoice.left_at is some(number) {
     1 <= number < versions.size
@@ -43,6 +46,12 @@ pub fn blank() -> Project {
 // Reads a saved file. It may have been edited by hand, so its invoices are numbered afresh.
 pub fn read(text: Str) -> Project? {
   var project = try json.try_decode<Project>(text)
+  var choices = Map<Id, Int>()
+  for change, id in project.choices {
+    if project.invoices.find_where(it => it.id == id) is some(at) { choices[change] = at + 1 }
+  }
+
+  project.choices = choices
   for at, edit invoice in project.invoices { invoice.id = at + 1 }
   project
 }
@@ -157,6 +166,62 @@ pub fn Project.add_invoice(edit self, title: Str, xml: Str) -> Int {
   id
 }
 
+// A later invoice may get the same id, so the choices of this one go with it.
+pub fn Project.remove_invoice(edit self, id: Int) {
+  claim every change: Id {
+    @chosen_for(change)
+      == if (old @choices).get(change) == id { none } else { (old self).chosen_for(change) }
+  }
+
+  claim every _, chosen in @choices { chosen != id }
+  claim identical(self, Project { ..old self, invoices: @invoices, choices: @choices })
+
+  @invoices.retain(invoice => invoice.id != id)
+  @choices.retain((_, chosen) => chosen != id)
+}
+
+// Chooses an invoice as the example of one of the draft's changes, or none for the page's own.
+pub fn Project.choose(edit self, change: Id, invoice: Int?) {
+  // Verdicts, mappings and conversions go by the layouts and the decisions, which stay as they are.
+  claim identical(self, Project { ..old self, choices: @choices })
+  claim @choices.get(change) == invoice
+  claim every number: Int {
+    every other: Id {
+      if number != @draft_number() or other != change {
+        @example_for(number, other) == (old self).example_for(number, other)
+      }
+    }
+  }
+
+  if invoice is some(id) { @choices[change] = id } else { _ = @choices.swap_remove(change) }
+}
+
+// The invoice that's chosen for one of the draft's changes.
+pub fn Project.chosen_for(self, change: Id) -> read Invoice? {
+  // One that was left behind isn't read by today's names.
+  claim if result is some(invoice) { invoice.left_at is none }
+
+  id = try @choices.get(change)
+  @invoices.first_where(it => it.id == id and it.left_at is none)
+}
+
+// The text that's chosen for a change, in the step that leads to a version.
+pub fn Project.example_for(self, number: Int, change: Id) -> Text? {
+  if number == @draft_number() { return @chosen_for(change)?.xml }
+  (try @kept_examples.get(number)).get(change)
+}
+
+fn Project.chosen_texts(self) -> Map<Id, Text> {
+  claim every change: Id { result.get(change) == @chosen_for(change)?.xml }
+
+  var texts = Map<Id, Text>()
+  for change, _ in @choices {
+    if @chosen_for(change) is some(invoice) { texts[change] = invoice.xml }
+  }
+
+  texts
+}
+
 // Makes the draft the current version. An invoice that passes today is rewritten for it, or else
 // left behind. The others stay as they are.
 pub fn Project.publish(edit self) {
@@ -165,8 +230,18 @@ pub fn Project.publish(edit self) {
     ..old self,
     versions: old @versions + [old @draft],
     invoices: @invoices,
+    choices: @choices,
+    kept_examples: @kept_examples,
   })
 
+  // Each notice has the examples that it had, though the invoices are rewritten.
+  claim every number in 2..=@versions.size {
+    every change: Id {
+      @example_for(number, change) == (old self).example_for(number, change)
+    }
+  }
+
+  claim @choices.is_empty()
   claim @draft_decisions().is_empty()
   claim @invoices.size == old @invoices.size
   claim every at, was in old @invoices {
@@ -200,11 +275,13 @@ pub fn Project.publish(edit self) {
   }
 
   if @versions.last() is some(published) {
+    @kept_examples[@draft_number()] = @chosen_texts()
     @invoices =
       @invoices.map(it => carried_over(published, @draft, @draft_decisions(), @versions.size, it))
   }
 
   @versions.push(@draft)
+  @choices.clear()
 }
 
 fn passes(layout: Layout, xml: Str) -> Bool {

@@ -99,6 +99,57 @@ test "a project reads back, unless one of its layouts has been spoiled" {
   expect read(saved.replace(`"zzz"`, `"a"`)) is none
 }
 
+// The first invoice is chosen for the renamed field, and the second for the removed one.
+fn with_choices() -> Project {
+  var project = renaming()
+  project.choose(id_of("a"), 1)
+  project.choose(id_of("zzz"), 2)
+  project
+}
+
+fn examples_in(project: Project, number: Int) -> List<Text> {
+  ["a", "zzz"].map(it => project.example_for(number, id_of(it)) else "")
+}
+
+const chosen_xml: List<Text> = ["<i><a>1</a></i>", "<i><zzz>2</zzz></i>"]
+
+test "a deleted invoice's choices are forgotten, and don't pass to the next one with its id" {
+  var project = with_choices()
+  project.choose(id_of("zzz"), 4)
+  project.remove_invoice(4)
+  expect project.add_invoice("", "<i/>") == 4
+  expect examples_in(project, 2) == [chosen_xml[0], ""]
+}
+
+test "a choice stays with its invoice when a file is opened and they're numbered afresh" {
+  var project = with_choices()
+  project.remove_invoice(1)
+  expect examples_in(read(json.encode(project)) else panic("it opens"), 2) == ["", chosen_xml[1]]
+
+  // As if the invoice had been cut from the file by hand.
+  cut = Project { ..project, choices: with_choices().choices }
+  expect examples_in(read(json.encode(cut)) else panic("it opens"), 2) == ["", chosen_xml[1]]
+}
+
+test "publishing keeps each chosen invoice as it was sent, whatever becomes of it later" {
+  var project = with_choices()
+  project.publish()
+  expect project.invoices[0].xml != chosen_xml[0] and examples_in(project, 3) == ["", ""]
+  project.remove_invoice(2)
+  project.choose(id_of("a"), 1)
+  project.publish()
+  expect examples_in(project, 2) == chosen_xml
+  expect examples_in(project, 3) == ["<i>\n  <b>1</b>\n</i>", ""]
+  expect read(json.encode(project))?.kept_examples == project.kept_examples
+}
+
+test "an invoice that's left behind is no example for a later step" {
+  var project = renaming()
+  project.publish()
+  project.choose(id_of("a"), 2)
+  expect project.invoices[1].left_at == 1 and examples_in(project, 3) == ["", ""]
+}
+
 // The page wrote this before fields had switches. The draft moves `f`, a number, into each `t`.
 const saved_earlier = `{"title":"T","versions":[[`
   + `{"id":0,"name":"i","shape":"group","is_required":true,"repeats":false,"examples":[]},`
@@ -115,6 +166,7 @@ const saved_earlier = `{"title":"T","versions":[[`
 
 test "a project that was saved earlier opens as it was, and its decimals are amounts" {
   project = read(saved_earlier) else panic("it opens")
-  expect json.encode(project) == saved_earlier[..saved_earlier.size - 1] + `,"decisions":[]}`
+  expect json.encode(project)
+    == saved_earlier[..saved_earlier.size - 1] + `,"decisions":[],"choices":[],"kept_examples":[]}`
   expect review.findings(project.versions[0], project.draft).map(it => it.verdict()) == [:stuck]
 }
