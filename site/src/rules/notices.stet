@@ -112,7 +112,7 @@ fn markdown_finding(finding: Finding, revision: Revision) -> List<Text> {
     parts.push("**Decision:** {sentence(words)}")
   }
 
-  parts + finding.examples.map(example => markdown_example(example, revision))
+  parts + finding.shown().map(example => markdown_example(example, revision))
 }
 
 fn markdown_example(example: Example, revision: Revision) -> Text {

@@ -106,6 +106,53 @@ test "a decision's value is given in full, and as plain text" {
   expect not notice_of(Draft { ..filling, new_layout: sketch(`i { a }`) }).contains("xxx")
 }
 
+fn notice_with(draft: Draft, xml: Text) -> Text {
+  step = draft.project().revision(2) else panic("it has a step")
+  markdown("T", step, draft.findings().map(it => it.with_choice(step, xml)), [])
+}
+
+test "a chosen invoice is laid out like any other example, without its comments" {
+  xml = "<i><!-- mine --><n>7</n>\n<buyer> <name>A &amp; B</name> </buyer><a>*é*</a></i>"
+  renaming = drafts.draft(`i { n buyer { name } a? }`, `i { n buyer { name } b=a? }`, [])
+  expect notice_with(renaming, xml).cut_text("Renamed from `a`.\n\n").1 == """
+    ```xml
+    <i>
+      <n>7</n>
+      <buyer><name>A &amp; B</name></buyer>
+      <a>*é*</a>
+    </i>
+    ```
+
+    - Version 1: Passes.
+    - Version 2: Fails. `i/a` isn't in the layout.
+    - Converting: Works, and keeps every value.
+
+    Once converted:
+
+    ```xml
+    <i>
+      <n>7</n>
+      <buyer><name>A &amp; B</name></buyer>
+      <b>*é*</b>
+    </i>
+    ```
+
+    """
+}
+
+test "a chosen invoice that isn't a breaking example leaves the notice as it was" {
+  renaming = drafts.draft(`i { a? }`, `i { b=a? }`, [])
+  expect notice_with(renaming, each("<i", "<i/>", "<i><b>1</b></i>")) == notice_of(renaming)
+}
+
+test "a chosen invoice that converts doesn't soften the verdict" {
+  lifting = drafts.draft(`i { item+ { city } }`, `i { city item+ { } }`, [])
+  text = notice_with(lifting, "<i><item><city>Recife</city></item></i>")
+  expect text.contains("## Breaks, can't convert")
+    and text.contains("Works, and keeps every value.")
+  expect not text.contains("Stops.")
+}
+
 // Spells each path from the root down, without the layout's own way of doing that.
 fn paths_under(layout: Layout, parent: Id?, prefix: Str) -> List<(Id, Text)> {
   layout.fields.filter(it => it.parent == parent).flat_map(field => {

@@ -3,10 +3,13 @@ import ./changes { Change }
 import ./conversion { Trouble }
 import ./decisions { Decision, Pair, fits }
 import ./examples { Example, breaks }
+import ./exhibits { Exhibit }
 import ./layouts { Id, Layout }
 import ./offers { Adviser, Offer }
 import ./plans { Plan }
+import ./projects { Revision }
 import ./search { Lead }
+import ./xml_reading { try_read }
 
 // The worst comes first.
 pub table Verdict | label: Str {
@@ -21,7 +24,8 @@ pub data Misreading { path: Text, meant: Id, taken_for: Id }
 
 // `hidden_trouble` is why the change stops an invoice that passes the new layout by being misread.
 // It `has_hidden_need` if it would stop one but for the decisions. `shifts` are its translations of
-// values that still fit, which would now be misread.
+// values that still fit, which would now be misread. `examples` are the page's own, which the
+// verdict goes by, and `exhibit` is what came of an invoice that was chosen to take their place.
 pub data Finding {
   change: Change,
   examples: List<Example>,
@@ -30,6 +34,7 @@ pub data Finding {
   has_hidden_need: Bool,
   shifts: List<Pair>,
   offers: List<Offer>,
+  exhibit: Exhibit? = none,
 }
 
 pub fn Finding.verdict(self) -> Verdict {
@@ -44,10 +49,38 @@ pub fn Finding.in_force(self) -> List<Decision> {
   @offers.filter(it => it.objection is none).filter_map(it => it.decision)
 }
 
+// `xml` is the invoice that's chosen for the change, if any is.
+pub fn Finding.with_choice(self, revision: Revision, xml: Text?) -> Finding {
+  claim identical(result, Finding { ..self, exhibit: result.exhibit })
+  claim result.verdict() == @verdict()
+  claim if xml is none or @examples.is_empty() { result.shown() == @examples }
+
+  // No choice can leave a change with no example, or show an invoice that doesn't break.
+  claim result.shown() == @examples
+    or (result.shown().size == 1 and every example in result.shown() {
+      breaks(revision.old_layout, revision.new_layout, example.listing.text)
+        and xml is some(text)
+        and try_read(example.listing.text) == try_read(text)
+    })
+
+  if xml is some(text) and not @examples.is_empty() {
+    return Finding { ..self, exhibit: exhibits.of(revision, @change.id(), text) }
+  }
+
+  Finding { ..self, exhibit: none }
+}
+
+// The examples for the card and the notice.
+pub fn Finding.shown(self) -> List<Example> {
+  if @exhibit is some(:used(example)) { [example] } else { @examples }
+}
+
 pub fn findings(old_layout: Layout, new_layout: Layout, made: [Decision] = []) -> List<Finding> {
   claim every finding in result {
     every example in finding.examples { breaks(old_layout, new_layout, example.listing.text) }
   }
+
+  claim every finding in result { finding.shown() == finding.examples }
 
   // No change goes unjudged.
   claim every change in changes.between(old_layout, new_layout) {

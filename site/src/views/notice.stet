@@ -36,7 +36,11 @@ pub view NoticeScreen() {
 
 view Notice(revision: Revision, children: view()) {
   var lists_all = false
-  live findings = review.findings(revision.old_layout, revision.new_layout, revision.decisions)
+  live judged = review.findings(revision.old_layout, revision.new_layout, revision.decisions)
+  live findings = @judged.map(it => {
+    it.with_choice(revision, workspace.project.example_for(revision.number, it.change.id()))
+  })
+
   live has_decisions = not revision.plan().is_empty()
   live all_rows = notices.rows(revision.old_layout, revision.new_layout)
   live rows = if @lists_all { @all_rows } else { notices.changed_rows(@all_rows) }
@@ -141,7 +145,7 @@ view Entry(finding: Finding, revision: Revision) {
         <Words text={announcing.decision(made, revision.old_layout, revision.new_layout)}/>
       </p>
     }
-    for example in finding.examples key example.way() {
+    for example in finding.shown() key example.way() {
       <BreakingExample example={example} revision={revision}/>
       if example.converted is some(converted) {
         <figure class="converted">
