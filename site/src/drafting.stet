@@ -83,3 +83,9 @@ pub fn decide(decision: Decision) -> Text? {
 pub fn withdraw(topic: Topic) {
   workspace.commit(deciding.withdraw(workspace.project, topic))
 }
+
+pub fn choose_example(change: Id, invoice: Int?) {
+  var next = copy workspace.project
+  next.choose(change, invoice)
+  workspace.commit(next)
+}

@@ -27,6 +27,11 @@ pub fn add_pasted(xml: Str) {
   add("Pasted invoice {workspace.project.invoices.size + 1}", xml)
 }
 
+pub fn show(id: Int) {
+  @open_id = id
+  screens.show(:invoices)
+}
+
 // Opens a breaking example, where it can be edited. The same text at an earlier version won't do.
 pub fn try_example(path: Str, xml: Str) {
   if workspace.project.invoices.first_where(it => it.xml == xml and it.left_at is none)

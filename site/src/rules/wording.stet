@@ -6,6 +6,7 @@ import ./conversion { Trouble }
 import ./documents { Place, place_text }
 import ./layouts { Field, Flaw, Id, Layout, max_levels }
 import ./examples { Example, Way }
+import ./exhibits { Misfit }
 import ./occurrences { Occurrence }
 import ./review { Finding, Misreading, Verdict }
 import ./validation { Problem }
@@ -265,6 +266,16 @@ pub fn converting(example: Example, new_layout: Layout) -> Text {
     example.converted else return "Works for this change, though another one stops this invoice."
   if converted.decided.is_empty() { return "Works, and keeps every value." }
   announcing.as_decided(converted.decided)
+}
+
+// Why a chosen invoice isn't shown. `number` is the new version's.
+pub fn misfit(why: Misfit, number: Int) -> Text {
+  match why {
+    :unreadable => "It can't be read as XML."
+    :fails_already => "It doesn't pass version {number - 1}."
+    :still_passes => "It passes version {number}, so it shows no break."
+    :unrelated => "No problem that was found in it comes from this change."
+  }
 }
 
 pub table meaning(verdict: Verdict, has_decisions: Bool) -> Str {

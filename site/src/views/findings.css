@@ -51,5 +51,8 @@ h3 button {
 
 h3 button:hover { text-decoration: underline; }
 p.edits { margin-top: -4px; }
+.source { display: flex; flex-direction: row; align-items: center; gap: 10px; margin: 0; font-size: 0.92rem; }
+.source select { width: auto; min-width: 0; margin: 0; text-overflow: ellipsis; }
+.unused { font-size: 0.92rem; overflow-wrap: anywhere; }
 .ways { justify-self: start; flex-wrap: wrap; }
 .advice { flex: 1 1 16rem; font-size: 0.87rem; color: var(--muted-foreground); }

@@ -3,7 +3,7 @@ import icons { Icon }
 import ../drafting
 import ../invoice_desk
 import ../rules/examples
-import ../rules/projects { Revision }
+import ../rules/projects { Invoice, Revision }
 import ../rules/review { Finding }
 import ../rules/wording
 import ../workspace
@@ -90,13 +90,45 @@ view Card(finding: Finding, revision: Revision) {
 view Examples(finding: Finding, revision: Revision) {
   var chosen: examples.Way? = none
   live path = finding.change.mapping.latest().path
+  live invoice: Invoice? = workspace.project.chosen_for(finding.change.id())
+  live with_choice = finding.with_choice(revision, @invoice?.xml)
+  live shown = @with_choice.shown()
 
-  example =
-    finding.examples.get(finding.examples.find_where(it => it.way() == @chosen) else 0) else return
+  fn try_it(xml: Str) {
+    if @invoice is some(own) and @with_choice.exhibit is some(:used(_)) {
+      invoice_desk.show(own.id)
+    } else {
+      invoice_desk.try_example(@path, xml)
+    }
+  }
 
-  if finding.examples.size > 1 {
+  example = @shown.get(@shown.find_where(it => it.way() == @chosen) else 0) else return
+
+  <label class="source">
+    "Example"
+    <select
+      aria-label="Example for {@path}"
+      value={@invoice?.id}
+      on.change={drafting.choose_example(finding.change.id(), value)}
+    >
+      <option value="">"The page's own examples"</option>
+      for other in workspace.project.invoices.filter(it => it.left_at is none) {
+        <option value="{other.id}">{other.label()}</option>
+      }
+    </select>
+  </label>
+  if @invoice is some(own) and @with_choice.exhibit is some(:unused(why)) {
+    <p class="alert warning unused">
+      <span>
+        <strong>"Not used: "</strong>
+        "“{own.label()}”. {wording.misfit(why, revision.number)} "
+        "The page's own examples are shown instead."
+      </span>
+    </p>
+  }
+  if @shown.size > 1 {
     <div class="segmented ways" role="group" aria-label="Example to show">
-      for other in finding.examples key other.way() {
+      for other in @shown key other.way() {
         <button
           class="small"
           aria-pressed={other.way() == example.way()}
@@ -113,7 +145,7 @@ view Examples(finding: Finding, revision: Revision) {
     <button
       class="small"
       aria-label="Try the example for {@path}"
-      on.click={invoice_desk.try_example(@path, example.listing.text)}
+      on.click={try_it(example.listing.text)}
     >
       "Try this invoice"<Icon name={icons.arrow_right}/>
     </button>

@@ -33,9 +33,7 @@ view Entry(invoice: Invoice) {
       aria-current={invoice_desk.open?.id == invoice.id}
       on.click={invoice_desk.select(invoice.id)}
     >
-      <span class="title">
-        if invoice.title.is_blank() { "Untitled" } else { {invoice.title} }
-      </span>
+      <span class="title">{invoice.label()}</span>
       if invoice.left_at is some(number) {
         <LeftBadge number={number}/>
       } else {
