@@ -15,7 +15,9 @@ import ./xml_writing
 // version that it has stayed with, or none if it's for today's.
 pub data Invoice { key id: Int, title: Text, xml: Text, left_at: Int? = none }
 
-pub fn Invoice.label(self) -> Text { if @title.is_blank() { "Untitled" } else { @title } }
+pub fn Invoice.label(self) -> Text {
+  if @title.is_blank() { "Untitled" } else { @title }
+}
 
 // `versions` has the oldest first. `decisions` has those of each step, by the number of the version
 // that it leads to. `choices` has the id of the invoice that's chosen for each change of the draft.

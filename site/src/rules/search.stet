@@ -71,8 +71,8 @@ pub fn run(old_layout: Layout, new_layout: Layout, plan: Plan, all: [Change]) ->
   Results { leads, hidden_troubles, hidden_needs }
 }
 
-// Tries an invoice of the analyst's, which passes the old layout and fails the new one. Returns none
-// if this change has no part in that.
+// Tries an invoice of the analyst's, which passes the old layout and fails the new one. Returns
+// none if this change has no part in that.
 pub fn lead_from(
   old_layout: Layout,
   new_layout: Layout,
@@ -171,9 +171,7 @@ fn Trial.signs(self, all: [Change], blame: Blame) -> List<Sign> {
   var signs = @signs_as_sent(all, blame)
   culprits_before = @troubles_before.map(trouble => @culprits(all, blame, trouble))
   for at, trouble in @troubles_before {
-    for id in culprits_before[at] {
-      signs.push(@settled_sign(all, id, trouble))
-    }
+    for id in culprits_before[at] { signs.push(@settled_sign(all, id, trouble)) }
   }
 
   culprits = @troubles.map(trouble => @culprits(all, blame, trouble))
@@ -210,8 +208,8 @@ fn Trial.most_telling(self, troubles: [Trouble], blame: Blame, id: Id) -> Troubl
   own.min_by(it => Int(Way.of(it)))
 }
 
-// The rejections that this change alone causes. Others may only bear on it, as when the group that a
-// field has left is renamed too.
+// The rejections that this change alone causes. Others may only bear on it, as when the group that
+// a field has left is renamed too.
 fn Trial.mended_by_reverting(self, id: Id) -> List<Problem> {
   without = editing.revert(@new_layout, @old_layout, id) catch _ { return [] }
   remaining = Set.of(validation.problems(without, @document))
