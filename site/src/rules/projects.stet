@@ -203,7 +203,11 @@ pub fn Project.choose(edit self, change: Id, invoice: Int?) {
 // The invoice that's chosen for one of the draft's changes.
 pub fn Project.chosen_for(self, change: Id) -> read Invoice? {
   // One that was left behind isn't read by today's names.
-  claim if result is some(invoice) { invoice.left_at is none }
+  claim if result is some(invoice) {
+    @invoices.has(invoice) and @choices.get(change) == invoice.id and invoice.left_at is none
+  } else {
+    every it in @invoices { @choices.get(change) != it.id or it.left_at is not none }
+  }
 
   id = try @choices.get(change)
   @invoices.first_where(it => it.id == id and it.left_at is none)
@@ -211,6 +215,8 @@ pub fn Project.chosen_for(self, change: Id) -> read Invoice? {
 
 // The text that's chosen for a change, in the step that leads to a version.
 pub fn Project.example_for(self, number: Int, change: Id) -> Text? {
+  claim if number == @draft_number() { result == @chosen_for(change)?.xml }
+
   if number == @draft_number() { return @chosen_for(change)?.xml }
   (try @kept_examples.get(number)).get(change)
 }
