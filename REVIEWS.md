@@ -89,3 +89,94 @@ ones. Nothing panicked. Every bug below was then seen on the page. Two tabs at o
 - **Publishing stores that invoice once for each change, for good.** The project above grew to 3.2
   million characters, and deleting the invoice doesn't remove the copies. When storage is full, the
   page does warn that it couldn't save, beside its message that the version was published.
+
+## 2027-01-09, second review, of commit e0e5224
+
+Looked where the first review didn't. Tried in Chromium, on the built page, with no bug found: two
+tabs (editing, typing, and publishing under the other's open dialog), a tab that's frozen or gone
+back to, dragging, moves by keyboard, refused edits, clicking away from half-typed text, Ctrl+Z in a
+dialog, odd dates, a notice at a phone's width, and printing in dark mode and with long names.
+Tests that weren't committed tried 85,000 generated drafts with wider groups than the project's own
+tests make, most with every fill, sum and letting go that was offered. Nothing panicked, and the
+notice had every decision. In 36 of the first 25,000, a verdict changed when the old layout's fields
+were listed in reverse. Most of those that were read look like bug 2 above, so they aren't listed
+again. Every bug below was seen on the page. No other browser was tried.
+
+### Bugs, worst first
+
+**6. A lifted group is called "Breaks, converts" though its items can differ, once three of its
+fields have moved out.**
+
+- *Input.* Version 1 has a repeating `item` with a `product` and a required group `details`. That
+  has the optional texts `color`, `size`, `batch` and `order_ref`, in that order. In the draft, move
+  `details` to `invoice`, and then move `color`, `size` and `batch` to `item`. Convert:
+
+      <invoice>
+        <item><product>A</product><details><order_ref>P1</order_ref></details></item>
+        <item><product>B</product><details><order_ref>P2</order_ref></details></item></invoice>
+
+- *Right answer.* `details` is "Breaks, can't convert", since P1 and P2 differ. It's the very trouble
+  that SPEC.md says the page spots. The page says so until `batch` moves, and also afterward if
+  version 1 lists `order_ref` before `batch`, though order doesn't matter.
+- *What it did.* All four changes are "Breaks, converts", and the notice tells customers that their
+  invoices "can be rewritten with no value lost". Yet the Invoices screen stops this one, and
+  publishing leaves it behind. If it's chosen as the example, the card says "Stops" under "Breaks,
+  converts". README.md admits to rare wrong verdicts, but this takes only four ordinary moves.
+
+**7. A replaced project is lost for good, while the page promises that Undo brings it back.**
+
+- *Input.* Edit the sample, and don't save it. Choose New, Empty layout, and Replace. Add 100 fields,
+  and name each one. Then press Undo until it's disabled.
+- *Right answer.* The earlier project comes back. The dialog says "Undo brings it back until you
+  leave the page, or make an edit in another tab", and neither happened. If there's another limit,
+  the dialog has to give it.
+- *What it did.* Undo stops after 200 steps, at the empty "Untitled layout". Nothing warned that the
+  earlier project was about to go, and README.md gives no such limit.
+
+**8. When an either-or group becomes a plain one, the notice doesn't say which fields are now
+required.**
+
+- *Input.* In the sample, set the Kind of `payment` to Group, and download the notice. Then untick
+  Required on `boleto_due`, and download it again.
+- *Right answer.* The two differ. The first draft makes every customer send `boleto_due`, which was
+  only an option, and the second doesn't. Any other field that becomes required, such as `ncm`, has
+  a row that says "now required".
+- *What it did.* The two files are identical, and neither has the word `boleto_due`. They say "Was
+  an either-or group, and is now a group", and the one example lacks `card`. A customer who follows
+  the first notice, and adds `card`, still fails.
+
+**9. The notice gives customers a code that the layout rejects, if the code has a backtick.**
+
+- *Input.* In the sample, make `city` a code from a list, with ``Santa Bárbara d`Oeste`` and `Recife`.
+  Copy the first code from the notice into "One address, twice", in place of each Recife.
+- *Right answer.* The notice has the code as it was typed, so the invoice converts.
+- *What it did.* The notice, on the page and in Markdown, has the look-alike U+02CB in place of the
+  backtick. The invoice stops, since its city "is “Santa Bárbara dˋOeste”, and has to be one of
+  Recife, Santa Bárbara dˋOeste."
+
+**10. A value with a line break is refused for a reason that isn't true of it.**
+
+- *Input.* In the sample's "One address, twice", give `notes` two lines: "Frágil." and "Não empilhar."
+- *Right answer.* It isn't valid, and the reason says that a value has to be one line.
+- *What it did.* "`invoice/notes` is “Frágil. Não empilhar.”, and has to be text of up to 500
+  characters." The break can't be seen, and the text has 21 characters. New, From an invoice refuses
+  that invoice in the same words, with 5,000.
+
+### Known gaps that could hurt, for the owner to decide
+
+- **A flag stops being protected once it has an optional field.** Items may send `<gift/>`. Add an
+  optional `message` to `gift`, which is "Safe", and publish. If the next draft makes `gift` required,
+  that's "Breaks, converts", and every item becomes a gift. If it removes `gift`, a bare `<gift/>` is
+  dropped. Both conversions say "Keeps every value". README.md calls such a group "no fact".
+- **Money that's negative, or has a decimal comma, is merged.** Outline a layout from an invoice
+  whose two items each have `<freight>5,00</freight>` and `<discount>-2.00</discount>`. No number can
+  be written that way, so both become texts, which aren't amounts. Publish, and lift them: the invoice
+  has one of each, and "Keeps every value". Only ticking **Is an amount** by hand would guard them.
+- **Letting go of a group grows to cover a field that it had left out.** Move `email` out of
+  `contact`, remove `contact`, and let go of it, "apart from `email`". Now remove `email` too. Its
+  card disappears, those words go from the decision, and the draft is still "Breaks, converts".
+  Nobody decided to let go of emails. Should it ask?
+- **Many moves into one group slow every later edit.** With about 340 other fields, and 60, 100 or
+  150 of an item's fields moved into one new group, an unrelated rename froze the page for 2.6, 8.6
+  and 25 s. A reload took as long, and so did the last one's notice. Fields are moved one at a time,
+  so the waits add up. README.md's "about a second" is for a few moves.
