@@ -139,6 +139,47 @@ test "a tag that says something by being there is neither dropped nor made up" {
   expect outcome(`i { gift? { } }`, `i { gift { } }`, `i { }`) is :stopped(_)
 }
 
+const gifts = `i { message? item+ { gift? { } } }`
+const one_gift = `i { item+ { } gift? { message? } }`
+
+test "items that disagree about a lifted flag stop, even if a field has moved into it" {
+  items = each(`item { gift } item`, `item item { gift }`)
+  expect outcome(gifts, one_gift, "i \{ message:Oi {items} }") is :stopped([:conflict(_)])
+}
+
+test "where they all have it, or none does, they convert" {
+  items = each(`item { gift } item { gift }`, `item item`)
+  expect outcome(gifts, one_gift, "i \{ message:Oi {items} }")
+    .gives(`i { item item gift { message:Oi } }`)
+}
+
+test "it's the same for a flag inside a lifted group" {
+  before = `i { message? item+ { wrapping { gift? { } } } }`
+  after = `i { item+ { } wrapping { gift? { message? } } }`
+  gift = `item { wrapping { gift } }`
+  expect outcome(before, after, "i \{ message:Oi {gift} item \{ wrapping } }")
+    is :stopped([:conflict(_)])
+  expect outcome(before, after, "i \{ message:Oi {gift} {gift} }")
+    .gives(`i { item item wrapping { gift { message:Oi } } }`)
+}
+
+test "and the lines of a lifted group have to agree one by one" {
+  before = `i { message item+ { box { line+ { gift? { } } } } }`
+  after = `i { item+ { } box { line+ { gift? { message } } } }`
+  (first, second) = (`item { box { line { gift } line } }`, `item { box { line line { gift } } }`)
+  expect outcome(before, after, "i \{ message:Oi {first} {second} }") is :stopped([:conflict(_)])
+  expect outcome(before, after, "i \{ message:Oi {first} {first} }") is :converted(_, _)
+}
+
+test "items agree about a flag that all their lots have, however many lots those are" {
+  before = `i { message item+ { box { } lot* { gift? { } } } }`
+  after = `i { item+ { lot* { } } box { gift? { message } } }`
+  two = `item { box lot { gift } lot { gift } }`
+  expect outcome(before, after, "i \{ message:Oi {two} item \{ box lot \{ gift } } }")
+    is :converted(_, _)
+  expect outcome(before, after, "i \{ message:Oi {two} item \{ box } }") is :stopped([:conflict(_)])
+}
+
 test "empty groups inside a flag don't speak for it" {
   paying = `i { n pay? | { cash { details? { note? } } pix } }`
   expect outcome(paying, `i { n }`, `i { n:1 pay { cash { details } } }`)

@@ -193,6 +193,23 @@ test "it stays there however it's edited" {
   expect statuses(tab) == ["Left at version 1"]
 }
 
+test "one whose items disagree about a flag says which has it, and is left behind" {
+  tab = open_sketches(
+    `invoice { message? item+ { product gift? { } } }`,
+    `invoice { item+ { product } gift? { message? } }`,
+    [
+      "<invoice><message>Oi</message><item><product>A</product><gift/></item>"
+        + "<item><product>B</product></item></invoice>",
+    ],
+  )
+  tab.click("Invoices")
+  expect tab.texts(css(".result dd"))[2]
+    == "invoice/gift has room for one, but item[1] has gift; item[2] has no gift."
+  tab.click("Draft")
+  publish(tab, 2)
+  expect statuses(tab) == ["Left at version 1"]
+}
+
 test "an example isn't taken for an invoice of the same text that was left behind" {
   tab = open_sketches(`i { a? }`, `i { a }`)
   tab.click("Try the example for i/a")
