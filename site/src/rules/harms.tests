@@ -69,6 +69,39 @@ fn speaks_for_others(sent: Part, kept: Part, field: Field) -> Bool {
   })
 }
 
+// Where it has room for one of a flag, or of a group around the flag, the items all sent that flag
+// or none did. If the flag is in that group's lines, they sent it in the same lines.
+fn merges_a_flag(sent: Part, kept: Part, flag: Field) -> Bool {
+  if not is_a_fact(sent.layout, flag) { return false }
+  holders = kept.layout.lineage(flag.id).map(it => it.id).filter(id => {
+    is_inside(sent.layout, flag.id, id) and kept.layout.lineage(id).all(it => not it.repeats)
+  })
+
+  holders.any(holder => {
+    line = repeats_around(kept.layout, flag.id).first_where(it => {
+      is_inside(sent.layout, it, holder) and is_inside(sent.layout, flag.id, it)
+    })
+
+    sent.disagree(holder, line else holder, flag.id)
+      or repeats_around(sent.layout, holder).any(item => sent.disagree(item, item, flag.id))
+  })
+}
+
+// Whether the repeats of a group differ in which of their lines have a flag.
+fn Part.disagree(self, group: Id, line: Id, flag: Id) -> Bool {
+  patterns = @all(group).map(repeat => {
+    Part { layout: @layout, id: group, element: repeat }.all(line)
+      .map(it => Part { layout: @layout, id: line, element: it }.all(flag).is_empty())
+  })
+
+  Set.of(patterns).size > 1
+}
+
+// A chosen option, or a tag that can hold nothing, is a fact about the sale.
+fn is_a_fact(layout: Layout, group: Field) -> Bool {
+  group.holds_fields() and (layout.is_option(group) or layout.branch(group.id).size == 1)
+}
+
 // Two equal payments are two, and so are their sums if the payments' own tags have gone. Only the
 // lines of an address that's merged as a whole may be fewer.
 fn loses_a_repeat(sent: Part, kept: Part, field: Field) -> Bool {
@@ -136,6 +169,7 @@ fn harms_between(
       }
 
       if speaks_for_others(sent, kept, field) { found.push("{field.id} speaks for others") }
+      if merges_a_flag(sent, kept, field) { found.push("{field.id} is merged") }
       if loses_a_repeat(sent, kept, field) { found.push("{field.id} has lost a repeat") }
       if changes_a_fact(sent, kept, field) { found.push("{field.id} has come or gone") }
       if changes_the_money(sent, kept, field) { found.push("{field.id} no longer adds up") }
@@ -160,6 +194,29 @@ test "nor does lifting any one value to the top of a layout" {
     for field in layout.fields.filter(it => not it.holds_fields()) {
       lifted = Field { ..field, name: "lifted", is_required: false, repeats: false }
       draft = editing.move(layout, lifted, layouts.root_id, none)
+      expect (seed, harms_between(layout, draft, seed)) == (seed, [])
+    }
+  }
+}
+
+// With no values to differ in, repeats are told apart by their flags alone.
+test "nor does lifting any one group, when a field has moved into every flag" {
+  set_time_limit(120s)
+  for seed in 0..300 {
+    groups = random_layouts.revision(seed, 0).0.fields.filter(it => it.holds_fields())
+    bare = Layout.from_fields(groups)
+    notes = groups.filter(it => is_a_fact(bare, it)).map(it => Field {
+      id: 1000 + it.id,
+      parent: it.id,
+      name: "note{it.id}",
+      shape: :value(:date),
+    })
+
+    layout = Layout.from_fields(groups + notes.map(it => Field { ..it, parent: layouts.root_id }))
+    filled = Layout.from_fields(groups.map(it => Field { ..it, shape: :group }) + notes)
+    for group in filled.fields.filter(it => it.holds_fields() and it.parent is not none) {
+      lifted = Field { ..group, name: "lifted", repeats: false }
+      draft = editing.move(filled, lifted, layouts.root_id, none)
       expect (seed, harms_between(layout, draft, seed)) == (seed, [])
     }
   }

@@ -278,3 +278,20 @@ pub proof fn no_repeat_speaks_for_another(
 
   none_stays_none(task, street.id, context, task.owners(street, context))
 }
+
+// Items that come to share a flag all sent it, or none did, whatever has moved into it.
+pub proof fn a_shared_flag_was_sent_by_all_or_none(
+  task: Task,
+  gift: Field,
+  context: [Int],
+  elements: [Element],
+) {
+  require task.is_right(gift, context, elements)
+  require task.old_layout.is_flag(gift.id), gift.holds_fields()
+
+  spec items = task.owners(gift, context)
+  claim every item in items {
+    task.sources(gift.id, context + [item]).is_empty()
+      == task.sources(gift.id, context + [items[0]]).is_empty()
+  }
+}
