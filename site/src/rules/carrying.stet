@@ -29,8 +29,11 @@ pub data Version { owner: Place, sent: List<Occurrence> }
 
 pub fn Version.contents(self) -> List<(Id?, Text)> { @sent.map(it => (it.field, it.text)) }
 
-// The new layout has room for one version of the field, and these can't be made into one.
-pub data Conflict { field: Id, versions: List<Version> }
+pub fn Version.has(self, id: Id) -> Bool { @sent.any(it => it.field == id) }
+
+// The new layout has room for one version of the field, and these can't be made into one. If they'd
+// look the same in it, `flag` is one that only some of them sent.
+pub data Conflict { field: Id, versions: List<Version>, flag: Id? = none }
 
 pub fn Conflict.are_alike(self) -> Bool {
   @versions.all(version => version.contents() == @versions[0].contents())
@@ -82,12 +85,15 @@ fn Carrier.carry_field(self, field: Field, context: Context) -> Carried {
   if owners.size <= 1 { return @carry_each(field, context) }
 
   built = owners.map(owner => @carry_each(field, context + [owner]))
-  if not @pools_repeats(field, context, owners) and merge(built) is some(merged) {
+  common = if @pools_repeats(field, context, owners) { none } else { merge(built) }
+  if common is some(merged) and @agree_on_flags(field, context, owners) {
     proof owners_agree(@task(), field, context, built, merged)
     return merged
   }
 
-  conflict = Conflict { field: field.id, versions: @versions(owners, built) }
+  versions = @versions(owners, built)
+  flag = if common is none { none } else { @uneven_flag(field, versions) }
+  conflict = Conflict { field: field.id, versions, flag }
   shown = built.find_where(it => it.has_anything_sent()) else 0
   disputed = Carried { ..built[shown], conflicts: built.flat_map(it => it.conflicts) + [conflict] }
   proof owners_conflict(@task(), field, context, built, shown, disputed)
@@ -99,6 +105,59 @@ fn Carrier.versions(self, owners: [Size], built: [Carried]) -> List<Version> {
     owner: @sent[owners[index]].place,
     sent: built[index].origins.flat_map(origins => origins.map(position => @sent[position])),
   })
+}
+
+fn Carrier.uneven_flag(self, field: Field, versions: [Version]) -> Id? {
+  @new_layout.branch(field.id).map(it => it.id).first_where(id => {
+    @old_layout.is_flag(id) and 0 < versions.count(it => it.has(id)) < versions.size
+  })
+}
+
+// The elements can't show this, since a flag is also made for whatever has moved into it.
+fn Carrier.agree_on_flags(self, field: Field, context: Context, owners: [Size]) -> Bool {
+  proved require owners == @task().owners(field, context)
+  claim result == @task().agree_on_flags(field, context)
+
+  for owner in owners {
+    if not @have_same_flags(field, context + [owners[0]], context + [owner]) { return false }
+  }
+
+  true
+}
+
+fn Carrier.have_same_flags(self, field: Field, one: Context, other: Context) -> Bool {
+  claim result == @task().have_same_flags(field, one, other)
+
+  if not field.holds_fields() { return true }
+  (ours, theirs) = (@sources(field.id, one), @sources(field.id, other))
+  if @old_layout.is_flag(field.id) and ours.is_empty() != theirs.is_empty() { return false }
+  lines = if field.repeats { max(ours.size, 1) } else { 1 }
+  members = @new_layout.children(field.id)
+  for line in 0..lines {
+    invariant every done in 0..line {
+      every member in members {
+        @task().have_same_flags(
+          member,
+          placement.narrowed(one, ours, done),
+          placement.narrowed(other, theirs, done),
+        )
+      }
+    }
+
+    (in_one, in_other) = (narrowed(one, ours, line), narrowed(other, theirs, line))
+    for member in members {
+      if not @have_same_flags(member, in_one, in_other) { return false }
+    }
+  }
+
+  true
+}
+
+fn narrowed(context: Context, sources: [Size], index: Size) -> List<Size> {
+  claim result == placement.narrowed(context, sources, index)
+
+  at = sources.get(index) else return context
+  context + [at]
 }
 
 // Whether several owners each bring their own of an amount, or of something that repeats, such as

@@ -157,7 +157,7 @@ fn without_shared_sums(conflict: Conflict) -> Conflict {
     }),
   })
 
-  Conflict { field: conflict.field, versions }
+  Conflict { field: conflict.field, versions, flag: conflict.flag }
 }
 
 // Amounts are reported even if the versions differ, since it wouldn't help to make them the same.

@@ -12,7 +12,8 @@ pub spec data Task { old_layout: Layout, new_layout: Layout, sent: List<Occurren
 
 // Whether these are the elements that a field should have, in one part of the new invoice. If
 // several repeats have to share them, each has to find there just what it sent, even if that's
-// nothing.
+// nothing. A flag that's made for what has moved into it looks like one that was sent, so they also
+// have to have sent the same flags.
 //
 // A context is the sent elements that this part stands for, such as the second item.
 pub spec fn Task.is_right(self, field: Field, context: [Int], elements: [Element]) -> Bool {
@@ -23,7 +24,39 @@ pub spec fn Task.is_right(self, field: Field, context: [Int], elements: [Element
   owners = @owners(field, context)
   if owners.size <= 1 { return @is_as_sent(field, context, elements) }
   not @pools_repeats(field, context)
+    and @agree_on_flags(field, context)
     and every owner in owners { @is_as_sent(field, context + [owner], elements) }
+}
+
+pub spec fn Task.agree_on_flags(self, field: Field, context: [Int]) -> Bool {
+  opaque
+
+  owners = @owners(field, context)
+  every owner in owners {
+    @have_same_flags(field, context + [owners[0]], context + [owner])
+  }
+}
+
+// Whether two contexts sent the same flags in a field, at any depth. The lines of a group that
+// repeats are compared one by one. Where there's room for one, the first stands for them all.
+pub spec fn Task.have_same_flags(self, field: Field, one: [Int], other: [Int]) -> Bool {
+  decreases max_levels - @new_layout.level(field.id)
+
+  if not field.holds_fields() { return true }
+  (ours, theirs) = (@sources(field.id, one), @sources(field.id, other))
+  if @old_layout.is_flag(field.id) and ours.is_empty() != theirs.is_empty() { return false }
+  lines = if field.repeats { max(ours.size, 1) } else { 1 }
+  every line in 0..lines {
+    every member in @members(field) {
+      @have_same_flags(member, narrowed(one, ours, line), narrowed(other, theirs, line))
+    }
+  }
+}
+
+// The context inside one of a field's elements, if that one was sent.
+pub spec fn narrowed(context: [Int], sources: [Int], index: Int) -> [Int] {
+  at = sources.get(index) else return context
+  context + [at]
 }
 
 // There's one element for each that was sent, in the same order. A group that wasn't sent is there

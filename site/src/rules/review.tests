@@ -121,6 +121,15 @@ test "a flag that's removed or now required needs a person" {
   expect judged(`i { gift? { } }`, `i { gift { } }`) == ["gift: stuck missing"]
 }
 
+test "a lifted flag needs a person, even if every invoice has something to move into it" {
+  found =
+    findings(sketch(`i { note item+ { gift? { } } }`), sketch(`i { item+ { } gift? { note } }`))
+  expect found.map(it => it.summary()) == ["gift: stuck uneven", "note: converts as_sent"]
+  expect found[0].examples[0].listing.marked.size == 2
+  expect judged(`i { note item+ { box { gift? { } } } }`, `i { item+ { } box { gift? { note } } }`)
+    == ["box: stuck uneven", "note: converts as_sent"]
+}
+
 test "a lifted group's repeats can still differ when its first few fields are removed" {
   before = `i { item+ { to | { a | { b c d } e+ { } } } }`
   expect judged(before, `i { item+ { } to | { e+ { } } }`).any(it => it.starts_with("to: stuck"))

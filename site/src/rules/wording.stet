@@ -155,6 +155,14 @@ fn places(all: [Place]) -> Text {
 
 // Of a long list of repeats, only the first few that differ are named.
 fn conflict(found: Conflict, new_layout: Layout) -> Text {
+  lead = "`{new_layout.path(found.field)}` has room for one, but"
+  if found.flag is some(flag) {
+    name = new_layout.field(flag).name
+    having = owners_have(found.versions.filter(it => it.has(flag)))
+    lacking = owners_have(found.versions.filter(it => not it.has(flag)))
+    return "{lead} {having} `{name}`; {lacking} no `{name}`."
+  }
+
   var shown = List<Version>()
   for it in found.versions {
     if shown.size == 3 { break }
@@ -174,7 +182,11 @@ fn conflict(found: Conflict, new_layout: Layout) -> Text {
 
   rest = found.versions.size - shown.size
   more = if rest == 0 { "" } else { "; and so on, for {rest} more" }
-  "`{new_layout.path(found.field)}` has room for one, but {told.join("; ")}{more}."
+  "{lead} {told.join("; ")}{more}."
+}
+
+fn owners_have(versions: [Version]) -> Text {
+  "{places(versions.map(it => it.owner[1..]))} {if versions.size == 1 { "has" } else { "have" }}"
 }
 
 fn in_brief(found: Version) -> Text {

@@ -85,6 +85,15 @@ fn stop_reason(old_layout: Layout, new_layout: Layout, invoice: Str) -> Text {
   trouble(found, new_layout)
 }
 
+test "a conflict over a flag says which repeats sent it" {
+  old_layout = sketch(`i { message item+ { box { seal { } gift? { } } } }`)
+  new_layout = sketch(`i { item+ { } box { seal { } gift? { message } } }`)
+  (gift, other) = (`item { box { seal gift } } `, `item { box { seal } } `)
+  expect stop_reason(old_layout, new_layout, "i \{ message:Oi {other.repeat(4)} {gift} {other} }")
+    == "`i/box` has room for one, but `item[5]` has `gift`;"
+      + " `item[1]` and `item[2]` and `item[3]` and 2 more have no `gift`."
+}
+
 fn lifted_addresses(first: Str, second: Str) -> Text {
   old_layout = with_format(sketch(`i { item+ { to } }`), "to", :text(5000))
   new_layout = with_format(sketch(`i { item+ { } to }`), "to", :text(5000))

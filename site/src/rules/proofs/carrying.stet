@@ -100,12 +100,13 @@ proof fn right_for_each_owner(
   other: Candidate,
 ) {
   require are_versions(task, field, context, built), task.is_right(field, context, other.elements)
-  claim not task.pools_repeats(field, context)
+  claim not task.pools_repeats(field, context) and task.agree_on_flags(field, context)
   claim every index in 0..built.size { built[index].is_exactly(other.elements) }
 }
 
 proof fn owners_agree(task: Task, field: Field, context: [Int], built: [Carried], merged: Carried) {
   require are_versions(task, field, context, built), not task.pools_repeats(field, context)
+  require task.agree_on_flags(field, context)
   require merged.gathers(built), every version in built { version.elements == merged.elements }
   claim merged.settles(task, field, context)
 
@@ -133,6 +134,7 @@ proof fn owners_conflict(
   }
 
   require task.pools_repeats(field, context)
+    or not task.agree_on_flags(field, context)
     or any version in built { version.elements != built[0].elements }
   claim disputed.settles(task, field, context)
 
