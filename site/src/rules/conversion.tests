@@ -139,6 +139,14 @@ test "a tag that says something by being there is neither dropped nor made up" {
   expect outcome(`i { gift? { } }`, `i { gift { } }`, `i { }`) is :stopped(_)
 }
 
+test "nor is one made up that's new, or that has only now lost its fields" {
+  expect outcome(`i { }`, `i { consent { } }`, `i { }`).troubles() == ["unmet at i"]
+  expect outcome(`i { }`, `i { terms { consent { } } }`, `i { }`).troubles() == ["unmet at i/terms"]
+  (before, after) = (`i { consent? { note? } }`, `i { consent { } note? }`)
+  expect outcome(before, after, `i { }`).troubles() == ["unmet at i"]
+  expect outcome(before, after, `i { consent }`).gives(`i { consent }`)
+}
+
 const gifts = `i { message? item+ { gift? { } } }`
 const one_gift = `i { item+ { } gift? { message? } }`
 

@@ -121,6 +121,11 @@ test "a flag that's removed or now required needs a person" {
   expect judged(`i { gift? { } }`, `i { gift { } }`) == ["gift: stuck missing"]
 }
 
+test "so does a new one that's required, and no decision is offered for it" {
+  expect judged(`i { }`, `i { consent { } }`) == ["consent: stuck missing"]
+  expect findings(sketch(`i { }`), sketch(`i { consent { } }`))[0].offers == []
+}
+
 test "a lifted flag needs a person, even if every invoice has something to move into it" {
   found =
     findings(sketch(`i { note item+ { gift? { } } }`), sketch(`i { item+ { } gift? { note } }`))

@@ -2,7 +2,7 @@ import test_tabs { BrowserTab, css, open_tab }
 import ../rules/drafts { Draft }
 import ../rules/sketches
 import ../rules/xml_writing
-import ../steps { enter, open_project, open_sketches, pick }
+import ../steps { enter, open_project, open_sketches, pick, verdicts }
 
 with test_tabs
 
@@ -154,6 +154,39 @@ test "an example that's tried twice is added once, and does what its card said" 
 
   expect tab.value("Invoice title") == "Example for invoice/remarks" and statuses(tab).size == 5
   expect tab.texts(css(".result dd"))[..2] == ["Passes.", "invoice/notes isn't in the layout."]
+}
+
+// Returns the verdict on `consent`, and how "Counter sale" fares.
+fn with_consent(tab: BrowserTab) -> List<Text> {
+  judged = verdicts(tab).filter(it => it.starts_with("invoice/consent: "))
+  tab.click("Invoices")
+  tab.click(css(".title", text: "Counter sale"))
+  fared: List<Text> = [statuses(tab)[2], tab.texts(css(".result dd"))[2]]
+  tab.click("Draft")
+  judged + fared
+}
+
+test "a new required flag stops every invoice, but a group with an optional field is made" {
+  set_time_limit(120s)
+  tab = open_tab("/")
+  pick(tab, "number")
+  tab.click("Add")
+  tab.click("Group")
+  enter(tab, "Name", "consent")
+  expect with_consent(tab)[..2] == ["invoice/consent: Safe", "Passes"]
+  tab.click("Required")
+  expect with_consent(tab) == [
+    "invoice/consent: Breaks, can't convert",
+    "Can't convert",
+    "Once converted, invoice has no consent, which is required.",
+  ]
+
+  tab.click("Add")
+  tab.click("Field")
+  enter(tab, "Name", "note")
+  expect with_consent(tab)[..2] == ["invoice/consent: Breaks, converts", "Converts"]
+  tab.click("Invoices")
+  expect steps.downloaded(tab, () => tab.click("Download XML")).contains("<consent/>")
 }
 
 fn publish(tab: BrowserTab, number: Int) {
