@@ -129,6 +129,13 @@ fn changes_a_fact(sent: Part, kept: Part, group: Field) -> Bool {
     or (has_no_source and not kept.all(group.id).is_empty())
 }
 
+// Nor may one that only the new layout has, or that has only now become one.
+fn makes_up_a_fact(sent: Part, kept: Part, group: Field) -> Bool {
+  is_a_fact(kept.layout, group)
+    and not kept.all(group.id).is_empty()
+    and kept.layout.branch(group.id).all(it => sent.all(it.id).is_empty())
+}
+
 // No amount is there more often than it was sent, or less often.
 fn changes_the_money(sent: Part, kept: Part, field: Field) -> Bool {
   amounts.is_amount(sent.layout, kept.layout, field.id)
@@ -173,6 +180,10 @@ fn harms_between(
       if loses_a_repeat(sent, kept, field) { found.push("{field.id} has lost a repeat") }
       if changes_a_fact(sent, kept, field) { found.push("{field.id} has come or gone") }
       if changes_the_money(sent, kept, field) { found.push("{field.id} no longer adds up") }
+    }
+
+    for field in new_layout.fields {
+      if makes_up_a_fact(sent, kept, field) { found.push("{field.id} is made up") }
     }
   }
 

@@ -328,3 +328,17 @@ pub proof fn a_shared_flag_was_sent_by_all_or_none(
       == task.sources(gift.id, context + [items[0]]).is_empty()
   }
 }
+
+// What's a flag in either version is there only if it was sent, or something that's now in it was.
+pub proof fn no_flag_is_made_up(task: Task, consent: Field, context: [Int], elements: [Element]) {
+  require task.is_right(consent, context, elements)
+  require task.old_layout.is_flag(consent.id) or task.new_layout.is_flag(consent.id)
+  claim elements.is_empty() or any at: Int { task.takes(consent, context, at) }
+
+  spec owners = task.owners(consent, context)
+  spec seen_from = if owners.size <= 1 { context } else { context + [owners[0]] }
+  prove task.is_as_sent(consent, seen_from, elements)
+  spec sources = task.sources(consent.id, seen_from)
+  prove sources.is_empty() or task.takes_as_sent(consent, seen_from, sources[0])
+  prove elements.is_empty() or any at: Int { task.takes_as_sent(consent, seen_from, at) }
+}
