@@ -314,8 +314,8 @@ fn Carrier.make_group(self, field: Field, context: Context) -> Carried {
 
   inside = @carry_members(field, context)
   spec members = inside
-  is_made =
-    (@new_layout.demands(field) and not @old_layout.is_flag(field.id)) or inside.has_anything_sent()
+  is_flag = @old_layout.is_flag(field.id) or @new_layout.is_flag(field.id)
+  is_made = (@new_layout.demands(field) and not is_flag) or inside.has_anything_sent()
   carried = if is_made { wrap(field, "", [], inside) } else { Carried {} }
   proof made_if_called_for(@task(), field, context, members, carried)
   carried

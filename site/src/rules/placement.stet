@@ -60,7 +60,7 @@ pub spec fn narrowed(context: [Int], sources: [Int], index: Int) -> [Int] {
 }
 
 // There's one element for each that was sent, in the same order. A group that wasn't sent is there
-// only if something has moved into it, or if it's required and isn't a flag.
+// only if something has moved into it, or if it's required and is a flag in neither version.
 pub spec fn Task.is_as_sent(self, field: Field, context: [Int], elements: [Element]) -> Bool {
   opaque
 
@@ -78,8 +78,8 @@ pub spec fn Task.is_as_sent(self, field: Field, context: [Int], elements: [Eleme
 }
 
 pub spec fn Task.is_called_for(self, group: Field, context: [Int]) -> Bool {
-  (@new_layout.demands(group) and not @old_layout.is_flag(group.id))
-    or any at: Size { @members_take(group, context, at) }
+  is_flag = @old_layout.is_flag(group.id) or @new_layout.is_flag(group.id)
+  (@new_layout.demands(group) and not is_flag) or any at: Size { @members_take(group, context, at) }
 }
 
 pub spec fn Task.is_element(
@@ -333,12 +333,19 @@ pub proof fn a_shared_flag_was_sent_by_all_or_none(
 pub proof fn no_flag_is_made_up(task: Task, consent: Field, context: [Int], elements: [Element]) {
   require task.is_right(consent, context, elements)
   require task.old_layout.is_flag(consent.id) or task.new_layout.is_flag(consent.id)
-  claim elements.is_empty() or any at: Int { task.takes(consent, context, at) }
+  claim elements.is_empty()
+    or not task.sources(consent.id, context).is_empty()
+    or any at: Size { task.takes(consent, context, at) }
 
   spec owners = task.owners(consent, context)
   spec seen_from = if owners.size <= 1 { context } else { context + [owners[0]] }
   prove task.is_as_sent(consent, seen_from, elements)
+  unfold task.is_as_sent(consent, seen_from, elements)
   spec sources = task.sources(consent.id, seen_from)
-  prove sources.is_empty() or task.takes_as_sent(consent, seen_from, sources[0])
-  prove elements.is_empty() or any at: Int { task.takes_as_sent(consent, seen_from, at) }
+  none_stays_none(task, consent.id, context, owners)
+  prove every at: Size {
+    if sources.is_empty() and task.members_take(consent, seen_from, at) {
+      task.takes_as_sent(consent, seen_from, at) and task.takes(consent, context, at)
+    }
+  }
 }

@@ -163,8 +163,8 @@ proof fn made_if_called_for(
   inside: Carried,
   carried: Carried,
 ) {
-  spec is_made = (task.new_layout.demands(field) and not task.old_layout.is_flag(field.id))
-    or inside.has_anything_sent()
+  spec is_flag = task.old_layout.is_flag(field.id) or task.new_layout.is_flag(field.id)
+  spec is_made = (task.new_layout.demands(field) and not is_flag) or inside.has_anything_sent()
 
   require task.sources(field.id, context).is_empty(), field.holds_fields()
   require inside.settles_members(task, field, context)
