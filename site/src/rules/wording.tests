@@ -18,6 +18,13 @@ test "each edit is put in words" {
   ]
 }
 
+test "a group that's no longer either-or names just the options that stay and are required" {
+  regrouped = "Was an either-or group, and is now a group."
+  expect said_of(`i { n p | { a b c } }`, `i { c p { z=a b? n new } }`)[1]
+    == "{regrouped} `z` is now required."
+  expect said_of(`i { p | { a b } }`, `i { p { a? b? } }`) == [regrouped]
+}
+
 test "a list that's gathered out of repeats says what it gives up" {
   expect said_of(`i { item+ { tag* } }`, `i { item+ { } tag* }`)
     == ["Moved from `i/item` to `i`. It no longer says which `item` each one belongs to."]

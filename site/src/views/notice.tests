@@ -1,5 +1,5 @@
 import test_tabs { BrowserTab, css, open_tab }
-import ../steps { downloaded, enter, fill_in, pick }
+import ../steps { downloaded, enter, fill_in, pick, verdicts }
 
 with test_tabs
 
@@ -46,6 +46,48 @@ test "a field that's renamed and moved has one row" {
   tab.click("Change notice")
   expect mapped(tab).filter(row => row.contains("price") or row.contains("amount"))
     == ["invoice/item/price > invoice/amount: renamed, moved"]
+}
+
+// Returns the payment's rows and its entry in the notice, which the card and the Markdown agree
+// with.
+fn told_of_payment(tab: BrowserTab) -> List<Text> {
+  card = tab.texts(css("#finding-18 .edits"))[0]
+  tab.click("Change notice")
+  rows = mapped(tab).filter(row => row.starts_with("invoice/payment/"))
+  text = downloaded(tab, () => tab.click("Download Markdown")).replace("`", "")
+  for row in rows {
+    expect text.contains("| {row.replace(" > ", " | ").replace(": ", " | ")} |")
+  }
+
+  expect text.contains("### invoice/payment\n\n{card}\n")
+  expect tab.texts(css(".entry")).any(it => it.starts_with("invoice/payment {card}"))
+  tab.click("Draft")
+  rows.map(row => row.replace("invoice/payment/", "")) + [card]
+}
+
+test "when an either-or group becomes a plain one, the notice says which options are required" {
+  set_time_limit(120s)
+  regrouped = "Was an either-or group, and is now a group."
+  tab = open_tab("/")
+  pick(tab, "payment")
+  tab.type("Kind", "Group")
+  expect verdicts(tab).size == 7 and verdicts(tab).has("invoice/payment: Breaks, can't convert")
+  expect told_of_payment(tab) == [
+    "pix > pix: now required",
+    "card > card: now required",
+    "boleto_due > boleto_due: now required",
+    "{regrouped} pix, card and boleto_due are now required.",
+  ]
+
+  pick(tab, "boleto_due")
+  tab.click("Required")
+  pick(tab, "card")
+  enter(tab, "Name", "cartao")
+  expect told_of_payment(tab) == [
+    "pix > pix: now required",
+    "card > cartao: renamed, now required",
+    "{regrouped} pix and cartao are now required.",
+  ]
 }
 
 test "the notice is copied and downloaded under the layout's name" {
