@@ -174,6 +174,42 @@ test "the written notice pairs the old and new paths of each field that has both
   }
 }
 
+fn has_to_be_sent(layout: Layout, field: layouts.Field) -> Bool {
+  field.is_required and not layout.fields.any(it => it.id == field.parent and it.shape is :either)
+}
+
+// Returns each field that customers have to start sending and aren't told to, or the reverse.
+fn untold_demands(old_layout: Layout, new_layout: Layout) -> List<Text> {
+  revision = Revision { number: 2, old_layout, new_layout }
+  lines = markdown("T", revision, [], changed_rows(rows(old_layout, new_layout))).lines()
+  cards = Map.of(changes.between(old_layout, new_layout), it => {
+    (it.id(), wording.change(it, old_layout, new_layout))
+  })
+
+  var wrong = List<Text>()
+  for was in old_layout.fields {
+    now = new_layout.get(was.id) else continue
+    is_new_demand = has_to_be_sent(new_layout, now) and not has_to_be_sent(old_layout, was)
+    row = lines.first_where(it => it.starts_with("| `{old_layout.path(was.id)}` | ")) else ""
+    if row.contains("now required") != is_new_demand { wrong.push("the row of {was.id}") }
+
+    groups_card = cards.get(now.parent else continue) else ""
+    is_told = (cards.get(now.id) else "").contains("Now required.")
+      or (groups_card.cut_text("is now a group.").1 else "").contains("`{now.name}`")
+    if is_told != is_new_demand { wrong.push("the card of {was.id}") }
+  }
+
+  wrong
+}
+
+test "a row and a card say that a field is now required, just where it is" {
+  set_time_limit(120s)
+  for seed in 0..1000 {
+    (old_layout, new_layout) = random_layouts.revision(seed, 1 + seed % 8)
+    expect (seed, untold_demands(old_layout, new_layout)) == (seed, [])
+  }
+}
+
 // The notice for a draft that takes a code off its list, and puts another on.
 fn notice_of_codes(title: Str, dropped: Text, added: Text) -> Text {
   old_layout = with_format(sketch(`i { size }`), "size", :code([dropped, "M"]))
