@@ -99,3 +99,10 @@ pub fn edits_of(old_layout: Layout, new_layout: Layout, mapping: Mapping) -> Lis
 
   edits
 }
+
+// Whether a field was an option, and is required in that same group now that it's a plain one.
+pub fn is_required_with_its_group(old_layout: Layout, new_layout: Layout, id: Id) -> Bool {
+  was = old_layout.get(id) else return false
+  now = new_layout.get(id) else return false
+  was.parent == now.parent and old_layout.is_option(was) and new_layout.demands(now)
+}

@@ -96,7 +96,17 @@ fn edit_sentence(
     :now_repeats => "May now repeat."
     :now_single => "May no longer repeat."
     :new_format | :regrouped => "Was {contents(was)}, and is now {contents(now)}."
+      + required_options(now, old_layout, new_layout)
   }
+}
+
+fn required_options(group: Field, old_layout: Layout, new_layout: Layout) -> Text {
+  all = new_layout.children(group.id)
+    .filter(it => changes.is_required_with_its_group(old_layout, new_layout, it.id))
+    .map(it => it.name)
+  last = all.last() else return ""
+  if all.size == 1 { return " `{last}` is now required." }
+  " {names(all[..all.size - 1], ", ")} and `{last}` are now required."
 }
 
 fn move_sentence(was: Field, now: Field, old_layout: Layout, new_layout: Layout) -> Text {
