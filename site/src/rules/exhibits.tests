@@ -62,6 +62,47 @@ test "a sum that's too large is told of the change that adds it up, and of no ot
     == "Works for this change, though another one stops this invoice."
 }
 
+// The line for converting, which is the same whichever of two items comes first.
+fn converting_both(drafted: Draft, change: Str, one: Str, other: Str) -> Text {
+  lines = told(drafted, change, "i \{ item \{ {one} } item \{ {other} } }")
+  expect lines.last() == told(drafted, change, "i \{ item \{ {other} } item \{ {one} } }").last()
+  lines.last() else "Not used"
+}
+
+test "where lifted values conflict, a problem in any item counts" {
+  zip_required = draft(`i { item+ { to { city zip? } } }`, `i { item+ { } to { city zip } }`, [])
+  (whole, lacking) = (`to { city:A zip:1 }`, `to { city:B }`)
+  expect converting_both(zip_required, "zip", whole, lacking)
+    == "Stops. Once converted, `i/to` has no `zip`, which is required."
+  expect converting_both(zip_required, "zip", whole, `to { city:B zip:2 }`) == "Not used"
+  expect converting_both(
+    Draft { ..zip_required, decisions: [fill("zip", "0")] },
+    "zip",
+    whole,
+    lacking,
+  ) == "Works for this change, though another one stops this invoice."
+}
+
+test "so does an amount that only one item would copy, or a group that only one would need" {
+  copying =
+    draft(`i { item+ { to { fee line+ { } } } }`, `i { item+ { } to { line+ { fee } } }`, [])
+  expect converting_both(copying, "fee", `to { fee:5 line }`, `to { fee:5 line line }`)
+    .starts_with("Stops. `i/to/line/fee` is an amount")
+  making =
+    draft(`i { item+ { to { a more? { b? } } } }`, `i { item+ { } to { a more { b? } } }`, [])
+  expect converting_both(making, "more", `to { a:1 more }`, `to { a:2 }`)
+    == "Works for this change, though another one stops this invoice."
+}
+
+test "and a problem in a conflict that's inside another, at its own place" {
+  before = `i { item+ { box { line+ { lot+ { to { city zip? } } } } } }`
+  nested = draft(before, `i { item+ { } box { line+ { lot+ { } to { city zip } } } }`, [])
+  whole = `lot { to { city:A zip:1 } }`
+  lacking = "box \{ line \{ {whole} } line \{ {whole} lot \{ to \{ city:B } } } }"
+  expect converting_both(nested, "zip", "box \{ line \{ {whole} } }", lacking)
+    == "Stops. Once converted, `i/box/line[2]/to` has no `zip`, which is required."
+}
+
 test "an invoice isn't used unless it passes, then fails, and this change has a part in that" {
   expect of(step_of(three_changes()), id_of("note"), each("", "<i")) == :unused(:unreadable)
   expect tried(three_changes(), "note", `i { note:x }`) == :unused(:fails_already)

@@ -250,6 +250,29 @@ test "a slip in a chosen invoice takes it out of use, until it's mended" {
   }
 }
 
+test "a street that's too long stops the chosen invoice, whichever item has it" {
+  set_time_limit(120s)
+  (short, long) = ("Rua da Aurora, 120", "Av. Sete de Setembro, 77")
+  rule = "and has to be text of up to 20 characters."
+  tab = open_tab("/")
+  pick(tab, "street")
+  enter(tab, "Most characters", "20")
+  choose(tab, "delivery/street", "Two addresses")
+  expect tab.count(css(".unused")) == 0
+  expect tab.texts(css("#finding-16 dd"))[2]
+    == "Stops. Once converted, invoice/delivery/street is “{long}”, {rule}"
+
+  enter(tab, "Name", "logradouro")
+  stops = "Stops. Once converted, invoice/delivery/logradouro is “{long}”, {rule}"
+  expect tab.texts(css("#finding-16 dd"))[2] == stops
+  expect markdown(tab).replace("`", "").contains("- Converting: {stops}")
+  for (from, to) in [(short, "SHORT"), (long, short), ("SHORT", long)] {
+    edit_invoice(tab, "Two addresses", from, to)
+  }
+
+  expect tab.count(css(".unused")) == 0 and tab.texts(css("#finding-16 dd"))[2] == stops
+}
+
 test "a change keeps its choice, unseen, while it has no example" {
   tab = open_tab("/")
   choose(tab, "item/ncm", "No NCM code")
