@@ -1,8 +1,10 @@
+import ./changes
 import ./conversion
 import ./documents { Element }
 import ./drafts { Draft, draft }
 import ./random_decisions { decided_draft }
 import ./random_invoices
+import ./random_layouts
 import ./sketches { document, fill, id_of }
 import ./validation { Problem }
 import ./verdicts { with_change }
@@ -156,5 +158,45 @@ test "an invoice that a change rejects is its example, with its own problem and 
     for turn in 0..4 {
       check_invoice(drafted, id, random_invoices.invoice(drafted.old_layout, seed * 4 + turn))
     }
+  }
+}
+
+// Each group's last element comes first. Repeats that were equal still are.
+fn rotated(element: Element) -> Element {
+  var children = element.children.map(it => rotated(it))
+  if children.pop() is some(last) { children.insert(0, last) }
+  Element { name: element.name, text: element.text, children }
+}
+
+fn reversed(element: Element) -> Element {
+  children = element.children.reversed().map(it => reversed(it))
+  Element { name: element.name, text: element.text, children }
+}
+
+// Whether the change stops the invoice. It's none if the invoice isn't used.
+fn is_stopped_by(drafted: Draft, id: Id, invoice: Element) -> Bool? {
+  :used(example) = of(step_of(drafted), id, xml_writing.write(invoice)) else return none
+  example.reasons.trouble is not none
+}
+
+// Returns the changes that tell another story of an invoice once its items are in another order.
+pub fn swayed_by_order(drafted: Draft, seed: Int) -> List<Id> {
+  invoices = List.filled_by(3, turn => random_invoices.invoice(drafted.old_layout, seed * 3 + turn))
+  changes.between(drafted.old_layout, drafted.new_layout).map(it => it.id()).filter(id => {
+    invoices.any(invoice => {
+      as_sent = is_stopped_by(drafted, id, invoice)
+      as_sent != is_stopped_by(drafted, id, reversed(invoice))
+        or as_sent != is_stopped_by(drafted, id, rotated(invoice))
+    })
+  })
+}
+
+test "whether an invoice is used, and its change stops it, don't depend on the order of its items" {
+  set_time_limit(120s)
+  for seed in 0..400 {
+    (old_layout, new_layout) = random_layouts.lifting_revision(seed)
+    expect (seed, swayed_by_order(Draft { old_layout, new_layout, decisions: [] }, seed))
+      == (seed, [])
+    expect (seed, swayed_by_order(decided_draft(seed), seed)) == (seed, [])
   }
 }

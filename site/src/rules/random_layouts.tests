@@ -41,6 +41,29 @@ pub fn revision(seed: Int, edit_count: Int) -> (Layout, Layout) {
   (layout, draft)
 }
 
+// Returns a layout with a wide group in its items, and a draft that lifts the group and then edits
+// what it held, many times over.
+pub fn lifting_revision(seed: Int) -> (Layout, Layout) {
+  var rng = random.new(seed)
+  var layout = sketches.sketch(`i { item+ { wide { } } }`)
+  wide = sketches.id_of("wide")
+  for id in 1..=rng.between(2, 14) {
+    var field = any_field(edit rng, layout, id)
+    if rng.chance(0.6) { field = Field { ..field, parent: wide, name: "f{id}", repeats: false } }
+    layout = editing.add(layout, field) catch _ { continue }
+  }
+
+  inside = layout.branch(wide).map(it => it.id)
+  lifted = Field { ..layout.field(wide), repeats: rng.chance(0.2) }
+  var draft = editing.move(layout, lifted, layouts.root_id, none)
+  for step in 0..rng.between(1, 12) {
+    field = draft.get(pick(edit rng, inside)) else continue
+    draft = with_edit(edit rng, draft, field, 100 + step) catch _ { continue }
+  }
+
+  (layout, draft)
+}
+
 // Removes a group, and moves its fields into a new one that's just like it.
 pub fn with_group_replaced(layout: Layout, id: Id) -> Layout {
   Layout.from_fields(layout.fields.map(field => Field {
@@ -90,7 +113,10 @@ fn any_field(edit rng: Rng, layout: Layout, id: Id) -> Field {
 }
 
 fn edited(edit rng: Rng, layout: Layout, new_id: Id) -> Layout {
-  var field = pick(edit rng, layout.fields)
+  with_edit(edit rng, layout, pick(edit rng, layout.fields), new_id)
+}
+
+fn with_edit(edit rng: Rng, layout: Layout, take field: Field, new_id: Id) -> Layout {
   match rng.below(10) {
     0 => return editing.add(layout, any_field(edit rng, layout, new_id))
     1 => return editing.remove(layout, field.id)
