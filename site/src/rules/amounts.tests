@@ -80,7 +80,12 @@ test "two sums aren't shared between two items, though there would still be two"
   old_layout = priced(`i { pay+ { sum } item+ { } }`)
   new_layout = priced(`i { pay+ { } item+ { sum } }`)
   found = reasons(old_layout, new_layout, `i { pay { sum:5 } pay { sum:5 } item item }`)
-  expect not found.is_empty() and found.all(it => it.ends_with("can't be merged."))
+  amount = "`i/item/sum` is an amount, so"
+  expect Set.of(found).keys() == [
+    "{amount} those sent at `i/pay[1]/sum` and `i/pay[2]/sum` can't be merged.",
+    "{amount} the one sent at `i/pay[1]/sum` can't be copied to each `item`.",
+    "{amount} the one sent at `i/pay[2]/sum` can't be copied to each `item`.",
+  ]
 }
 
 test "the one freight may join an address that's merged" {

@@ -12,17 +12,32 @@ part proofs/carrying
 pub type Origins = List<Size>
 
 // `origins` has an entry for each element, at every depth, in the order that they're written.
-// If there are `conflicts`, the elements only serve to check the rest of the invoice.
+// If there are `conflicts`, the elements only serve to check the rest of the invoice. They have one
+// version of each disputed field, and the others are `rivals`.
 pub type Carried {
   pub readonly elements: List<Element> = [],
   pub readonly origins: List<Origins> = [],
   pub readonly conflicts: List<Conflict> = [],
+  pub readonly rivals: List<Rival> = [],
 }
   claim @origins.size == @elements.sum(element => size_of(element))
+
+// `at` is where the version that it would replace begins, counted as `origins` is.
+pub data Rival { at: Int, version: Carried }
+
+fn shifted(take rivals: List<Rival>, count: Size) -> List<Rival> {
+  for edit rival in rivals { rival.at += count }
+  rivals
+}
 
 spec fn size_of(element: Element) -> Int { 1 + element.children.sum(child => size_of(child)) }
 
 fn Carried.has_anything_sent(self) -> Bool { @origins.any(listed => not listed.is_empty()) }
+
+// The positions of all that was sent for these elements, and for their rivals.
+fn Carried.positions(self) -> List<Size> {
+  @origins.flat_map(it => it) + @rivals.flat_map(it => it.version.positions())
+}
 
 // What one repeat of a group, such as the second item, has for a field.
 pub data Version { owner: Place, sent: List<Occurrence> }
@@ -85,7 +100,8 @@ fn Carrier.carry_field(self, field: Field, context: Context) -> Carried {
   if owners.size <= 1 { return @carry_each(field, context) }
 
   built = owners.map(owner => @carry_each(field, context + [owner]))
-  common = if @pools_repeats(field, context, owners) { none } else { merge(built) }
+  are_apart = @pools_repeats(field, context, owners) or have_own_rivals(built)
+  common = if are_apart { none } else { merge(built) }
   if common is some(merged) and @agree_on_flags(field, context, owners) {
     proof owners_agree(@task(), field, context, built, merged)
     return merged
@@ -95,15 +111,27 @@ fn Carrier.carry_field(self, field: Field, context: Context) -> Carried {
   flag = if common is none { none } else { @uneven_flag(field, versions) }
   conflict = Conflict { field: field.id, versions, flag }
   shown = built.find_where(it => it.has_anything_sent()) else 0
-  disputed = Carried { ..built[shown], conflicts: built.flat_map(it => it.conflicts) + [conflict] }
+  others = built[shown + 1..].filter(it => it.has_anything_sent())
+  disputed = Carried {
+    ..built[shown],
+    conflicts: built.flat_map(it => it.conflicts) + [conflict],
+    rivals: built[shown].rivals + others.map(version => Rival { at: 0, version }),
+  }
+
   proof owners_conflict(@task(), field, context, built, shown, disputed)
   disputed
+}
+
+// Versions with disputes of their own are never the same. Their elements could be, but only because
+// of which repeat comes first in each.
+fn have_own_rivals(built: [Carried]) -> Bool {
+  built.any(it => not it.conflicts.is_empty()) and built.any(it => it.rivals != built[0].rivals)
 }
 
 fn Carrier.versions(self, owners: [Size], built: [Carried]) -> List<Version> {
   List.filled_by(owners.size, index => Version {
     owner: @sent[owners[index]].place,
-    sent: built[index].origins.flat_map(origins => origins.map(position => @sent[position])),
+    sent: built[index].positions().map(position => @sent[position]),
   })
 }
 
@@ -216,6 +244,7 @@ fn merge(versions: [Carried]) -> Carried? {
     elements: first.elements,
     origins,
     conflicts: versions.flat_map(it => it.conflicts),
+    rivals: first.rivals,
   }
 
   proof merged_origins_are_gathered(versions, merged)
@@ -335,23 +364,25 @@ fn Carrier.carry_members(self, group: Field, context: Context) -> Carried {
 fn wrap(field: Field, text: Str, origins: Origins, take inside: Carried) -> Carried {
   claim result.wraps(field, text, origins, old inside)
 
-  Carried { elements, origins: inner, conflicts } = take inside
+  Carried { elements, origins: inner, conflicts, rivals } = take inside
   element = Element { name: field.name, text, children: elements }
-  Carried { elements: [element], origins: [origins] + inner, conflicts }
+  Carried { elements: [element], origins: [origins] + inner, conflicts, rivals: shifted(rivals, 1) }
 }
 
 fn joined(take parts: List<Carried>) -> Carried {
   claim result.elements == (old parts).flat_map(it => it.elements) and result.gathers(old parts)
 
   var elements = List<Element>(), origins = List<Origins>(), conflicts = List<Conflict>()
+  var rivals = List<Rival>()
   for part in take parts {
-    Carried { elements: more, origins: from, conflicts: found } = take part
+    Carried { elements: more, origins: from, conflicts: found, rivals: others } = take part
+    rivals.append(shifted(others, origins.size))
     elements.append(more)
     origins.append(from)
     conflicts.append(found)
   }
 
-  Carried { elements, origins, conflicts }
+  Carried { elements, origins, conflicts, rivals }
 }
 
 // Whether this is the one right answer for a field, or else has a conflict and there's none.

@@ -1,6 +1,6 @@
 // Converts an invoice from one layout to the next, or says what a person has to decide first.
 import ./amounts
-import ./carrying { Conflict, Origins, Version }
+import ./carrying { Conflict, Origins, Rival, Version }
 import ./documents { Element, Place }
 import ./filling
 import ./layouts { Id, Layout }
@@ -120,19 +120,33 @@ pub fn convert(
   landed = occurrences.list(new_layout, placed)
   origins = carried.origins.map(it => preparing.as_sent(ready, it))
   rebuilt = Rebuilt(sent, landed, origins)
-  made_groups = rebuilt.made.values()
+  others = rebuilt.check_rivals(carried.rivals, new_layout, plan, ready)
+  made_groups = rebuilt.made.values() + others.made_groups
 
   converted = filling.filled(new_layout, plan, placed)
   unmet = validation.problems(new_layout, converted).map(problem => rebuilt.explain(problem, plan))
   miscounted = amounts.miscounted(old_layout, new_layout, ready, landed)
+  copied = if conflicts.is_empty() {
+    copies(sent, landed, origins, miscounted, new_layout, plan)
+  } else {
+    // What a conflict leaves out could make up for a copy, so the counts say nothing.
+    all = new_layout.fields
+      .map(it => it.id)
+      .filter(id => amounts.is_amount(old_layout, new_layout, id))
+    copies(sent, landed + others.kept, origins + others.origins, Set.of(all), new_layout, plan)
+  }
+
   troubles = conflicts.flat_map(
     it => troubles_of(without_shared_sums(it), old_layout, new_layout, plan)
   )
-    + rebuilt.copies(miscounted, new_layout, plan)
+    + copied
     + left_out(sent, ready, carried.origins, conflicts)
     + unmet
   if not troubles.is_empty() {
-    return Conversion { outcome: :stopped(troubles), made_groups }
+    return Conversion {
+      outcome: :stopped(troubles + not_yet_told(others.unmet, unmet)),
+      made_groups,
+    }
   }
 
   if not miscounted.is_empty() {
@@ -237,29 +251,104 @@ fn Rebuilt.new(sent: [Occurrence], kept: [Occurrence], origins: [Origins]) -> Re
   rebuilt
 }
 
-// What was sent for these amounts, and would land in more than one place.
-fn Rebuilt.copies(self, miscounted: Set<Id>, new_layout: Layout, plan: Plan) -> List<Trouble> {
-  claim if miscounted.is_empty() { result.is_empty() }
+// What the other versions of the disputed fields come to.
+data Others {
+  kept: List<Occurrence> = [],
+  origins: List<Origins> = [],
+  made_groups: List<Id> = [],
+  unmet: List<Trouble> = [],
+}
 
-  var landings = Map<(Id, Size), List<Place>>()
-  for at, element in @kept {
-    if element.field is some(id) and miscounted.has(id) {
-      for position in @origins[at] {
-        landings.get_or_insert((id, position), []).push(element.place)
+fn Others.append(edit self, take more: Others) {
+  Others { kept, origins, made_groups, unmet } = take more
+  @kept.append(kept)
+  @origins.append(origins)
+  @made_groups.append(made_groups)
+  @unmet.append(unmet)
+}
+
+// Checks each rival as if it had come first, and so were the version that's in the invoice.
+fn Rebuilt.check_rivals(
+  self,
+  rivals: [Rival],
+  layout: Layout,
+  plan: Plan,
+  ready: [Occurrence],
+) -> Others {
+  var others = Others {}
+  for rival in rivals {
+    (shown, version) = (@kept[rival.at], rival.version)
+    field = layout.field(shown.field else panic("only a known field is carried"))
+    around = shown.place[..shown.place.size - 1]
+    var kept = List<Occurrence>(), problems = List<Problem>()
+    for at, place in Element { name: "", children: version.elements }.child_places(around) {
+      kept.append(occurrences.list_at(layout, version.elements[at], place))
+      filled = filling.filled_inside(layout, plan, field, version.elements[at])
+      problems.append(validation.problems_in(layout, field, filled, place))
+    }
+
+    origins = version.origins.map(it => preparing.as_sent(ready, it))
+    var rebuilt = Rebuilt(@sent, kept, origins)
+    made_groups = rebuilt.made.values()
+    for depth in 1..=around.size {
+      if @made.get(around[..depth]) is some(id) { rebuilt.made[around[..depth]] = id }
+    }
+
+    unmet = problems.map(problem => rebuilt.explain(problem, plan))
+    inner = rebuilt.check_rivals(version.rivals, layout, plan, ready)
+    others.append(Others { kept, origins, made_groups, unmet })
+    others.append(inner)
+  }
+
+  others
+}
+
+// A problem that many repeats have is told once.
+fn not_yet_told(found: [Trouble], told: [Trouble]) -> List<Trouble> {
+  if found.is_empty() { return [] }
+  var seen = Set.of(told.map(it => without_sources(it))), fresh = List<Trouble>()
+  for trouble in found {
+    if seen.add(without_sources(trouble)) { fresh.push(trouble) }
+  }
+
+  fresh
+}
+
+fn without_sources(trouble: Trouble) -> Trouble {
+  :unmet(problem, made, _) = trouble else return trouble
+  :unmet(problem, made, [])
+}
+
+// What was sent for these amounts, and would land in more than one place.
+fn copies(
+  sent: [Occurrence],
+  kept: [Occurrence],
+  origins: [Origins],
+  suspects: Set<Id>,
+  new_layout: Layout,
+  plan: Plan,
+) -> List<Trouble> {
+  claim if suspects.is_empty() { result.is_empty() }
+
+  var landings = Map<(Id, Size), Set<Place>>()
+  for at, element in kept {
+    if element.field is some(id) and suspects.has(id) {
+      for position in origins[at] {
+        _ = landings.get_or_insert((id, position), Set()).add(element.place)
       }
     }
   }
 
   var found = List<Trouble>()
   for (field, position), places in landings {
-    [first, second, ..] = places else continue
+    [first, second, ..] = places.keys() else continue
 
     // The copies part ways at the outermost group in which they have different repeats.
     holder = new_layout.lineage(field).reversed()[documents.shared_steps(first, second)].id
 
     // A sum is only in two of a lifted group if those are in conflict, which is told by itself.
     if plan.adds_up(field) and not new_layout.field(holder).repeats { continue }
-    found.push(:copied_amount(Miscount { field, sent: [@sent[position].place], holder }))
+    found.push(:copied_amount(Miscount { field, sent: [sent[position].place], holder }))
   }
 
   found

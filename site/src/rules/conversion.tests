@@ -41,6 +41,13 @@ test "addresses that differ stop the conversion, and so does an item that has no
   expect outcome(per_item, lifted, one).troubles() == [" or B"]
 }
 
+test "each item's address is checked, and a problem that several have is told once" {
+  invoice = `i { item { to { street:A zip:1 } } item { to { street:B } } item { to { street:C } } }`
+  expect outcome(`i { item+ { to { street zip? } } }`, `i { item+ { } to { street zip } }`, invoice)
+      .troubles()
+    == ["A1 or B or C", "unmet at i/to"]
+}
+
 test "an item that has none still counts when the addresses were in repeats inside the items" {
   (in_lots, single) = (`i { item+ { sku lot* { to } } }`, `i { item+ { sku lot* { } } to? }`)
   one = `i { item { sku:1 lot { to:A } } item { sku:2 } }`

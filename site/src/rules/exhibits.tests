@@ -64,11 +64,13 @@ test "a sum that's too large is told of the change that adds it up, and of no ot
     == "Works for this change, though another one stops this invoice."
 }
 
-// The line for converting, which is the same whichever of two items comes first.
+// The line for converting. If the two items trade places, only their numbers do in that line.
 fn converting_both(drafted: Draft, change: Str, one: Str, other: Str) -> Text {
-  lines = told(drafted, change, "i \{ item \{ {one} } item \{ {other} } }")
-  expect lines.last() == told(drafted, change, "i \{ item \{ {other} } item \{ {one} } }").last()
-  lines.last() else "Not used"
+  (first, second) = ("item \{ {one} }", "item \{ {other} }")
+  line = told(drafted, change, "i \{ {first} {second} }").last() else "Not used"
+  traded = told(drafted, change, "i \{ {second} {first} }").last() else "Not used"
+  expect traded == line.replace("item[2]", "item[1]")
+  line
 }
 
 test "where lifted values conflict, a problem in any item counts" {
@@ -161,10 +163,13 @@ test "an invoice that a change rejects is its example, with its own problem and 
   }
 }
 
-// Each group's last element comes first. Repeats that were equal still are.
+// The last of each field's repeats comes first. Groups that had the same lines still do.
 fn rotated(element: Element) -> Element {
-  var children = element.children.map(it => rotated(it))
-  if children.pop() is some(last) { children.insert(0, last) }
+  children = Set.of(element.children.map(it => it.name)).keys().flat_map(name => {
+    repeats = element.children.filter(it => it.name == name).map(it => rotated(it))
+    repeats[repeats.size - 1..] + repeats[..repeats.size - 1]
+  })
+
   Element { name: element.name, text: element.text, children }
 }
 

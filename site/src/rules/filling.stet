@@ -12,7 +12,7 @@ pub fn filled(layout: Layout, plan: Plan, document: Element) -> Element {
   if plan.is_empty() { document } else { filled_inside(layout, plan, layout.root(), document) }
 }
 
-fn filled_inside(layout: Layout, plan: Plan, field: Field, element: Element) -> Element {
+pub fn filled_inside(layout: Layout, plan: Plan, field: Field, element: Element) -> Element {
   children =
     layout.children(field.id).flat_map(member => filled_member(layout, plan, member, element))
   Element { name: element.name, text: element.text, children }

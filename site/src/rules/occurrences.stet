@@ -100,6 +100,21 @@ pub fn list(layout: Layout, document: Element) -> List<Occurrence> {
   found
 }
 
+// Lists one part of an invoice, which is at `place`.
+pub fn list_at(layout: Layout, element: Element, place: Place) -> List<Occurrence> {
+  require not place.is_empty()
+
+  list_from(layout, find_field(layout, place), element, place)
+}
+
+fn find_field(layout: Layout, place: [Step]) -> Id? {
+  claim result == field_at(layout, place)
+
+  step = try place.last()
+  if place.size == 1 { return layout.child_named(none, step.name)?.id }
+  layout.child_named(try find_field(layout, place[..place.size - 1]), step.name)?.id
+}
+
 fn list_from(layout: Layout, field: Id?, element: Element, place: Place) -> List<Occurrence> {
   proved require not place.is_empty() and field == field_at(layout, place)
   claim result.map(it => it.text) == texts(element)

@@ -49,7 +49,10 @@ pub fn lifting_revision(seed: Int) -> (Layout, Layout) {
   wide = sketches.id_of("wide")
   for id in 1..=rng.between(2, 14) {
     var field = any_field(edit rng, layout, id)
-    if rng.chance(0.6) { field = Field { ..field, parent: wide, name: "f{id}", repeats: false } }
+    if rng.chance(0.6) {
+      field = Field { ..field, parent: wide, name: "f{id}", repeats: false }
+    }
+
     layout = editing.add(layout, field) catch _ { continue }
   }
 

@@ -54,7 +54,7 @@ pub fn problems(layout: Layout, document: Element) -> List<Problem> {
 
 fn unknown_at(place: Place) -> Problem { Problem { fault: :unknown, field: none, place } }
 
-fn problems_in(layout: Layout, field: Field, element: Element, place: Place) -> List<Problem> {
+pub fn problems_in(layout: Layout, field: Field, element: Element, place: Place) -> List<Problem> {
   claim result.is_empty() == conforms(layout, field, element)
 
   if field.shape is :value(format) {

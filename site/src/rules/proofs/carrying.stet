@@ -135,7 +135,10 @@ proof fn owners_conflict(
 
   require task.pools_repeats(field, context)
     or not task.agree_on_flags(field, context)
-    or any version in built { version.elements != built[0].elements }
+    or any version in built {
+      version.elements != built[0].elements or not version.conflicts.is_empty()
+    }
+
   claim disputed.settles(task, field, context)
 
   spec owners = task.owners(field, context)
