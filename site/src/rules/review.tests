@@ -140,6 +140,34 @@ test "a lifted group's repeats can still differ when its first few fields are re
   expect judged(before, `i { item+ { } to | { e+ { } } }`).any(it => it.starts_with("to: stuck"))
 }
 
+test "and when any number of them have moved out, wherever the one that stays is listed" {
+  count = each(3, 10)
+  gone = List.filled_by(count, it => "f{it}?").join(" ")
+  details = each("{gone} order_ref?", "order_ref? {gone}")
+  found = findings(
+    sketch("i \{ item+ \{ product details \{ {details} } } }"),
+    sketch("i \{ item+ \{ product {gone} } details \{ order_ref? } }"),
+  )
+
+  expect found[0].summary().starts_with("details: stuck")
+  expect found[0].examples.any(it => it.listing.text.contains("<order_ref>Sample B"))
+  expect found[1..].map(it => it.verdict()) == List.filled(count, Verdict.converts)
+}
+
+test "a field that joins a gathered group has no place if only another item sent that group" {
+  expect judged(`i { item+ { sku lot? box* { kg? } } }`, `i { item+ { sku } box* { kg? lot* } }`)
+    == ["lot: stuck no_place", "box: converts as_sent"]
+}
+
+test "a limit on one of two fields that swap names breaks an invoice in which both are over it" {
+  old_layout = sketches.priced(`i { net gross }`)
+  new_layout = with_format(sketches.priced(`i { gross=net net=gross }`), "gross", :number(2, 2))
+  found = findings(old_layout, new_layout)
+  expect found.map(it => it.summary()) == ["net: stuck bad_value", "gross: misread"]
+  expect found[0].misreadings.size == 1
+  expect found[0].examples[0].reasons.rejection.field == sketches.id_of("gross")
+}
+
 fn decided(judging: Draft) -> List<Text> { judging.findings().map(it => it.summary()) }
 
 test "a break that decisions settle converts, and keeps an example" {

@@ -109,6 +109,22 @@ test "a removed field's name on a new field is a change of meaning" {
   ]
 }
 
+test "a limit on a swapped name can't convert, and still warns of the misreading" {
+  tab = open_sketches(`nf { net gross }`, `nf { gross=net net=gross }`)
+  pick(tab, "net")
+  enter(tab, "Whole digits", "2")
+  expect verdicts(tab) == ["nf/net: Breaks, can't convert", "nf/gross: Changes meaning"]
+  rule = "and has to be a number of up to 2 digits and 2 decimals."
+  expect tab.texts(css(".finding.stuck dd")) == [
+    "Passes.",
+    "Fails. nf/net is “999”, {rule}",
+    "Stops. Once converted, nf/net is “999”, {rule}",
+  ]
+  expect tab.has_text(css(".finding.stuck .misreading"), "What's sent as nf/gross is now read as")
+  tab.click("Change notice")
+  expect tab.count(css("section.stuck .misreading")) == 1
+}
+
 test "a field is moved by dragging, and by the keys" {
   tab = open_tab("/")
   tab.drag(css(".field-row .name", text: "number"), css(".field-row .name", text: "issuer"))
