@@ -41,12 +41,11 @@ pub fn revision(seed: Int, edit_count: Int) -> (Layout, Layout) {
   (layout, draft)
 }
 
-// Returns a layout with a wide group in its items, and a draft that lifts the group and then edits
-// what it held, many times over.
-pub fn lifting_revision(seed: Int) -> (Layout, Layout) {
-  var rng = random.new(seed)
+const wide = sketches.id_of("wide")
+
+// Its items have a group with many fields.
+fn wide_layout(edit rng: Rng) -> Layout {
   var layout = sketches.sketch(`i { item+ { wide { } } }`)
-  wide = sketches.id_of("wide")
   for id in 1..=rng.between(2, 14) {
     var field = any_field(edit rng, layout, id)
     if rng.chance(0.6) {
@@ -56,11 +55,70 @@ pub fn lifting_revision(seed: Int) -> (Layout, Layout) {
     layout = editing.add(layout, field) catch _ { continue }
   }
 
+  layout
+}
+
+// The draft lifts a wide group out of the items, and then edits what it held, many times over.
+pub fn lifting_revision(seed: Int) -> (Layout, Layout) {
+  var rng = random.new(seed)
+  layout = wide_layout(edit rng)
   inside = layout.branch(wide).map(it => it.id)
   lifted = Field { ..layout.field(wide), repeats: rng.chance(0.2) }
   var draft = editing.move(layout, lifted, layouts.root_id, none)
   for step in 0..rng.between(1, 12) {
     field = draft.get(pick(edit rng, inside)) else continue
+    draft = with_edit(edit rng, draft, field, 100 + step) catch _ { continue }
+  }
+
+  (layout, draft)
+}
+
+// The draft lifts a wide group, and leaves most of what it held in the items.
+pub fn emptying_revision(seed: Int) -> (Layout, Layout) {
+  var rng = random.new(seed)
+  layout = wide_layout(edit rng)
+  lifted = Field { ..layout.field(wide), repeats: rng.chance(0.2) }
+  var draft = editing.move(layout, lifted, layouts.root_id, none)
+  for field in layout.branch(wide)[1..] {
+    if not rng.chance(if field.parent == wide { 0.8 } else { 0.1 }) { continue }
+    draft = editing.move(draft, field, sketches.id_of("item"), none) catch _ { continue }
+  }
+
+  (layout, draft)
+}
+
+// The draft only moves fields, and lets them be absent or repeat, so that few invoices stop.
+pub fn loosening_revision(seed: Int) -> (Layout, Layout) {
+  (layout, _) = revision(seed, 0)
+  var rng = random.new(seed + 1), draft = copy layout
+  for _ in 0..rng.between(2, 4) {
+    was = pick(edit rng, draft.fields)
+    field = Field { ..was, name: "f{was.id}", is_required: false, repeats: rng.chance(0.8) }
+    draft = editing.move(draft, field, any_group(edit rng, draft), none) catch _ { continue }
+  }
+
+  (layout, draft)
+}
+
+// The draft swaps the names of a field and its twin, so that invoices pass by being misread, and
+// then has a few edits.
+pub fn swapping_revision(seed: Int) -> (Layout, Layout) {
+  (single, _) = revision(seed, 0)
+  var rng = random.new(seed + 1)
+  first = pick(edit rng, single.fields[1..])
+  twin = single.branch(first.id).map(it => {
+    if it.id == first.id { return Field { ..it, id: 1000 + it.id, name: "twin" } }
+    Field { ..it, id: 1000 + it.id, parent: it.parent.map(id => 1000 + id) }
+  })
+
+  layout = Layout.from_fields(single.fields + twin)
+  var draft = Layout.from_fields(layout.fields.map(it => {
+    if it.id == first.id { return Field { ..it, name: "twin" } }
+    if it.id == twin[0].id { Field { ..it, name: first.name } } else { it }
+  }))
+
+  for step in 0..rng.between(1, 3) {
+    field = draft.get(pick(edit rng, if step == 0 { twin } else { layout.fields }).id) else continue
     draft = with_edit(edit rng, draft, field, 100 + step) catch _ { continue }
   }
 

@@ -186,6 +186,40 @@ test "so does each change where every value is an amount" {
   }
 }
 
+// Returns an invoice that fails and can't convert, if the draft has no change that says so.
+pub fn unannounced_stop(
+  old_layout: Layout,
+  new_layout: Layout,
+  seed: Int,
+  made: [Decision] = [],
+) -> Element? {
+  if review.findings(old_layout, new_layout, made).any(it => it.verdict() is :stuck) { return none }
+  List
+    .filled_by(24, turn => random_invoices.invoice(old_layout, seed * 24 + turn))
+    .first_where(it => {
+      not validation.problems(new_layout, it).is_empty()
+        and not symptoms(old_layout, new_layout, made, it).is_empty()
+    })
+}
+
+type Family = emptying | loosening | swapping
+
+test "if an invoice fails and can't convert, some change says so" {
+  set_time_limit(120s)
+  family = each(Family.emptying, :loosening, :swapping)
+
+  // A field that loses its place in a gathered group is rare, and the last four seeds have one.
+  for seed in List.filled_by(1500, it => it) + [3305, 8412, 9971, 16017] {
+    (old_layout, new_layout) = match family {
+      :emptying => random_layouts.emptying_revision(seed)
+      :loosening => random_layouts.loosening_revision(seed)
+      :swapping => random_layouts.swapping_revision(seed)
+    }
+
+    expect (seed, unannounced_stop(old_layout, new_layout, seed)) == (seed, none)
+  }
+}
+
 // What decisions may not do to the verdicts of a draft.
 fn wrongly_settled(seed: Int) -> List<Text> {
   draft = decided_draft(seed)
