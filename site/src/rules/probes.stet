@@ -61,9 +61,14 @@ fn wishes_for(old_layout: Layout, new_layout: Layout, plan: Plan, change: Change
 
   hosts = hosts_of(old_layout, new_layout, id)
   inside = old_layout.branch(id).filter(it => it.id != id)
+  unsettled = undecided(old_layout, plan, inside)
   samples = samples_of(old_layout, new_layout, inside)
-    + samples_of(old_layout, new_layout, undecided(old_layout, plan, inside))
+    + samples_of(old_layout, new_layout, unsettled)
+    + still_held(old_layout, new_layout, id, unsettled)
   for subject in [id] + samples + hosts { wishes.append(with_repeats(old_layout, [subject])) }
+  for subject in [id] + samples {
+    wishes.append(stranding(old_layout, new_layout, id, subject))
+  }
 
   // The field beside each of its new neighbors, and those neighbors without it.
   for host in hosts {
@@ -128,15 +133,41 @@ fn choosing_apart(old_layout: Layout, amount: Id) -> List<Wish> {
   })
 }
 
+// A field that has joined a group has no place if only another repeat sent that group. `subject` is
+// the field, or something in it.
+fn stranding(old_layout: Layout, new_layout: Layout, id: Id, subject: Id) -> List<Wish> {
+  before = ids(old_layout.lineage(id))
+  ids(new_layout.lineage(id)).filter(host => not before.has(host)).flat_map(host => {
+    ids(old_layout.lineage(host).filter(it => it.repeats and before.has(it.id)))
+      .map(group => Wish { present: [subject], twice: [group], is_uneven: true, instead: [host] })
+  })
+}
+
 // A few of the fields in a group stand for them all: a value, which could be left with no place, a
 // value that has been removed, and the first that can make two repeats differ, before and after.
 fn samples_of(old_layout: Layout, new_layout: Layout, inside: [Field]) -> List<Id> {
   values = ids(inside.filter(it => not it.holds_fields() or old_layout.is_flag(it.id)))
-  varying = ids(inside.filter(it => it.repeats or not old_layout.demands(it)))
+  varying = ids(inside.filter(it => varies(old_layout, it)))
   removed = values.filter(it => not new_layout.has(it))
   staying = varying.filter(it => new_layout.has(it))
   Set.of(first_few(values) + first_few(removed) + first_few(varying) + first_few(staying)).keys()
 }
+
+// What has moved out of a group can't stand for what it still holds. Of those fields, the values
+// and flags that one repeat may send and another not are the surest to make two differ.
+fn still_held(old_layout: Layout, new_layout: Layout, group: Id, inside: [Field]) -> List<Id> {
+  in_group = Set.of(ids(new_layout.branch(group)))
+  held = inside.filter(it => in_group.has(it.id))
+  around = ids(old_layout.lineage(group))
+  uncertain = held.filter(field => {
+    (not field.holds_fields() or old_layout.is_flag(field.id))
+      and old_layout.lineage(field.id).any(it => not around.has(it.id) and varies(old_layout, it))
+  })
+
+  samples_of(old_layout, new_layout, held) + first_few(ids(uncertain))
+}
+
+fn varies(layout: Layout, field: Field) -> Bool { field.repeats or not layout.demands(field) }
 
 // A field that's let go or added up can't stand for the others, nor can a group of such fields.
 fn undecided(layout: Layout, plan: Plan, fields: [Field]) -> List<Field> {

@@ -150,7 +150,7 @@ test "and when any number of them have moved out, wherever the one that stays is
   )
 
   expect found[0].summary().starts_with("details: stuck")
-  expect found[0].examples.any(it => it.listing.text.contains("<order_ref>Sample B"))
+  expect found[0].examples.all(it => it.listing.text.contains("<order_ref>"))
   expect found[1..].map(it => it.verdict()) == List.filled(count, Verdict.converts)
 }
 
