@@ -75,7 +75,8 @@ test "a group whose name has gone to another isn't called safe" {
 
 test "a change that stops conversions isn't called safe because its invoices are misread" {
   swapped = `i { to=from { zip=z1? } from=to { zip=z2* } }`
-  expect judged(`i { from { zip=z1* } to { zip=z2* } }`, swapped).has("zip: misread")
+  expect judged(`i { from { zip=z1* } to { zip=z2* } }`, swapped)
+    == ["zip: stuck too_many", "to: misread", "from: misread"]
   expect judged(`i { pay+ { sum } }`, `i { pay=other+ { sum } }`).has("sum: misread")
 }
 

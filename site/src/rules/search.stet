@@ -7,6 +7,7 @@ import ./decisions { Topic }
 import ./documents { Element, Place }
 import ./editing
 import ./examples { Reasons, Way }
+import ./grafts { Donor }
 import ./layouts { Id, Layout }
 import ./occurrences { Occurrence }
 import ./offers { Adviser }
@@ -23,52 +24,94 @@ pub data Lead { change: Id, document: Element, reasons: Reasons, places: List<Pl
 pub data Results { leads: List<Lead>, hidden_troubles: Map<Id, Trouble>, hidden_needs: Set<Id> }
 
 pub fn run(old_layout: Layout, new_layout: Layout, plan: Plan, all: [Change]) -> Results {
-  blame = Blame(old_layout, new_layout)
-  var best_leads = Map<(Id, Way), Lead>(), hidden_troubles = Map<Id, Trouble>()
-  var hidden_needs = Set<Id>()
+  var search = Search { old_layout, new_layout, plan, all, blame: Blame(old_layout, new_layout) }
   for probe in probes.for_changes(old_layout, new_layout, plan, all).sorted_by(it => it.size()) {
-    (document, result) = with_sums_that_fit(old_layout, new_layout, plan, probe)
-    undecided = without_decisions(old_layout, new_layout, plan, document)
-    troubles_before = undecided?.troubles() else []
-    rejections = validation.problems(new_layout, document)
-    sent = occurrences.list(old_layout, document)
-    if rejections.is_empty() {
-      for trouble in result.troubles() {
-        for id in blame.for_trouble(trouble, sent) {
-          _ = hidden_troubles.get_or_insert(id, trouble)
-        }
-      }
+    search.send(probe)
+  }
 
-      for id in troubles_before.flat_map(it => blame.for_trouble(it, sent)) {
-        _ = hidden_needs.add(id)
-      }
+  hidden = copy search.misread
+  if hidden.any((key, _) => not search.has_stop(key.0)) {
+    donors = grafts.donors(old_layout, new_layout)
+    for (id, _), probe in hidden { search.expose(id, probe, donors) }
+  }
 
+  Results {
+    leads: search.best_leads.values().sorted_by(lead => Int(Way.of(lead.reasons.trouble))),
+    hidden_troubles: search.hidden_troubles,
+    hidden_needs: search.hidden_needs,
+  }
+}
+
+// `misread` has the smallest probe for each way in which a change stops one that passes.
+type Search {
+  old_layout: read Layout,
+  new_layout: read Layout,
+  plan: read Plan,
+  all: [Change],
+  blame: Blame,
+  best_leads: Map<(Id, Way), Lead> = Map(),
+  misread: Map<(Id, Way), Element> = Map(),
+  hidden_troubles: Map<Id, Trouble> = Map(),
+  hidden_needs: Set<Id> = Set(),
+}
+
+// A probe that's built to show how one change `stops` it is no example of anything else.
+fn Search.send(edit self, probe: Element, stops: Id? = none) {
+  (document, result) = with_sums_that_fit(@old_layout, @new_layout, @plan, probe)
+  undecided = without_decisions(@old_layout, @new_layout, @plan, document)
+  troubles_before = undecided?.troubles() else []
+  rejections = validation.problems(@new_layout, document)
+  sent = occurrences.list(@old_layout, document)
+  if rejections.is_empty() {
+    for trouble in result.troubles() {
+      for id in @blame.for_trouble(trouble, sent) {
+        _ = @hidden_troubles.get_or_insert(id, trouble)
+        _ = @misread.get_or_insert((id, Way.of(trouble)), document)
+      }
+    }
+
+    for id in troubles_before.flat_map(it => @blame.for_trouble(it, sent)) {
+      _ = @hidden_needs.add(id)
+    }
+
+    return
+  }
+
+  trial = Trial {
+    old_layout: @old_layout,
+    new_layout: @new_layout,
+    document,
+    sent,
+    rejections,
+    made_groups: undecided?.made_groups else result.made_groups,
+    troubles: result.troubles(),
+    troubles_before,
+  }
+
+  for sign in trial.signs(@all, @blame) {
+    if stops is some(id) and (sign.change != id or sign.reasons.trouble is none) { continue }
+    key = (sign.change, Way.of(sign.reasons.trouble))
+    if @best_leads.get(key) is some(best) and best.reasons.rank() <= sign.reasons.rank() {
       continue
     }
 
-    trial = Trial {
-      old_layout,
-      new_layout,
-      document,
-      sent,
-      rejections,
-      made_groups: undecided?.made_groups else result.made_groups,
-      troubles: result.troubles(),
-      troubles_before,
-    }
-
-    for sign in trial.signs(all, blame) {
-      key = (sign.change, Way.of(sign.reasons.trouble))
-      if best_leads.get(key) is some(best) and best.reasons.rank() <= sign.reasons.rank() {
-        continue
-      }
-
-      best_leads[key] = trial.lead(sign)
-    }
+    @best_leads[key] = trial.lead(sign)
   }
+}
 
-  leads = best_leads.values().sorted_by(lead => Int(Way.of(lead.reasons.trouble)))
-  Results { leads, hidden_troubles, hidden_needs }
+fn Search.has_stop(self, id: Id) -> Bool {
+  Way.all.any(way => way is not :as_sent and @best_leads.has((id, way)))
+}
+
+// Looks for a way to have a misread probe rejected while this change still stops it. The nearer the
+// rejection is to the changed field, the clearer the example.
+fn Search.expose(edit self, id: Id, probe: Element, donors: [Donor]) {
+  layout = if @new_layout.has(id) { @new_layout } else { @old_layout }
+  path = layout.lineage(id).reversed().map(field => field.name)
+  for donor in donors.sorted_by(it => -it.names_shared_with(path)) {
+    if @has_stop(id) { return }
+    @send(donor.graft(@old_layout, probe), stops: id)
+  }
 }
 
 // Tries an invoice of the analyst's, which passes the old layout and fails the new one. Returns
