@@ -98,6 +98,14 @@ test "so does an amount that only one item would copy, or a group that only one 
     == "Works for this change, though another one stops this invoice."
 }
 
+test "an amount that's copied at two levels is told of both, whichever repeat is the fuller" {
+  before = `i { fee item+ { tag? { } lot+ { } } }`
+  twice_over = draft(before, `i { item+ { lot+ { tag? { fee } } } }`, [])
+  items = each(`item { lot } item { lot lot }`, `item { lot lot } item { lot }`)
+  expect told(twice_over, "tag", "i \{ fee:5 {items} }").last()
+    == "Stops. `i/item/lot/tag/fee` is an amount, so the one sent at `i/fee` can't be copied to each `lot`."
+}
+
 test "and a problem in a conflict that's inside another, at its own place" {
   before = `i { item+ { box { line+ { lot+ { to { city zip? } } } } } }`
   nested = draft(before, `i { item+ { } box { line+ { lot+ { } to { city zip } } } }`, [])
