@@ -341,14 +341,18 @@ fn copies(
 
   var found = List<Trouble>()
   for (field, position), places in landings {
-    [first, second, ..] = places.keys() else continue
+    // Two copies part ways at the outermost group in which they have different repeats.
+    all = places.keys()
+    levels =
+      Set.of(List.filled_by(all.size - 1, at => documents.shared_steps(all[at], all[at + 1])))
+    for level in levels {
+      holder = new_layout.lineage(field).reversed()[level]
 
-    // The copies part ways at the outermost group in which they have different repeats.
-    holder = new_layout.lineage(field).reversed()[documents.shared_steps(first, second)].id
-
-    // A sum is only in two of a lifted group if those are in conflict, which is told by itself.
-    if plan.adds_up(field) and not new_layout.field(holder).repeats { continue }
-    found.push(:copied_amount(Miscount { field, sent: [sent[position].place], holder }))
+      // A sum is only in two of a lifted group if those are in conflict, which is told by itself.
+      if plan.adds_up(field) and not holder.repeats { continue }
+      miscount = Miscount { field, sent: [sent[position].place], holder: holder.id }
+      found.push(:copied_amount(miscount))
+    }
   }
 
   found
