@@ -1,5 +1,9 @@
 # Reviews
 
+Bugs 1, 3, 4, 6 and 8 have been mended since, and so has the gap in which a draft was all "Breaks,
+converts" and still stopped an invoice. Bugs 2, 5, 7, 9 and 10 are open. The owner has kept four gaps
+as they are, and README.md gives them under Limits.
+
 ## 2027-01-09, of commit 7349dd1
 
 Tried in Chromium, on the built page: choosing examples, decisions, publishing, Undo, Save and Open

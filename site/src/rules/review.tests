@@ -134,6 +134,10 @@ test "a lifted flag needs a person, even if every invoice has something to move 
   expect found[0].examples[0].listing.marked.size == 2
   expect judged(`i { note item+ { box { gift? { } } } }`, `i { item+ { } box { gift? { note } } }`)
     == ["box: stuck uneven", "note: converts as_sent"]
+  expect judged(
+    `i { note item+ { lot* { gift? { } } } }`,
+    `i { item+ { lot* { } } gift? { note } }`,
+  ) == ["gift: stuck uneven", "note: converts as_sent"]
 }
 
 test "a lifted group's repeats can still differ when its first few fields are removed" {
