@@ -160,8 +160,6 @@ fn landings_of(ledger: Ledger) -> List<List<Size>> {
 
   var landings = List.filled(ledger.sent.size, List<Size>())
   for at, origins in ledger.origins {
-    invariant landings.size == ledger.sent.size
-
     for done, position in origins {
       invariant every sent, own in landings {
         every it: Size {

@@ -114,8 +114,6 @@ proof fn owners_agree(task: Task, field: Field, context: [Int], built: [Carried]
 
   prove every other: Candidate {
     if task.is_right(field, context, other.elements) { merged.is_exactly(other.elements) }
-  } by {
-    if task.is_right(field, context, other.elements) { prove built[0].is_exactly(other.elements) }
   }
 }
 
@@ -247,7 +245,6 @@ proof fn one_for_each_member(
       bears_its_name(task, members[index], context, parts[index].elements)
     }
 
-    members_differ_in_name(task, group)
     prove every index in 0..parts.size {
       placement.named(carried.elements, members[index].name) == parts[index].elements
     } by {
@@ -264,10 +261,6 @@ proof fn one_for_each_member(
     if task.are_members(group, context, other.elements) { carried.is_exactly(other.elements) }
   } by {
     if task.are_members(group, context, other.elements) {
-      prove every index in 0..parts.size {
-        parts[index].is_exactly(placement.named(other.elements, members[index].name))
-      }
-
       joined_by_name(members, parts, other.elements)
     }
   }
@@ -286,10 +279,6 @@ spec fn differ_in_name(members: [Field]) -> Bool {
   every later in 0..members.size {
     every earlier in 0..later { members[earlier].name != members[later].name }
   }
-}
-
-proof fn members_differ_in_name(task: Task, group: Field) {
-  claim differ_in_name(task.members(group))
 }
 
 // Among the first `count` parts, only one has elements of a member's name.

@@ -12,9 +12,6 @@ proof fn sources_at_first(task: Task, positions: Map<Id?, List<Size>>, id: Id, c
   require is_index(task.sent, positions)
   claim task.sources(id, context[..0]) == (positions.get(id) else [])
   claim positions.has(id) or task.sources(id, context).is_empty()
-
-  unfold task.sources(id, context[..0])
-  unfold task.sources(id, context)
 }
 
 // Those in earlier repeats than a place come first, and those in later ones last.
@@ -55,6 +52,8 @@ proof fn sources_narrow(task: Task, id: Id, context: [Int], bound: Int, start: I
   unfold task.sources(id, context)
   unfold task.sources(id, context + [bound])
   filters_in_turn(task, id, context, bound, range_list(0, task.sent.size))
+
+  // The filter keeps the middle of the run, and nothing on either side of it.
   if start <= end {
     filter_none(run[..start], at => task.go_together(at, bound))
     filter_all(run[start..end], at => task.go_together(at, bound))
