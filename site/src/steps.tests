@@ -1,6 +1,6 @@
 // Steps that several page tests take.
 import json
-import test_tabs { BrowserTab, becomes_true, css, open_tab }
+import test_tabs { BrowserTab, TestFile, becomes_true, css, open_tab }
 import ./rules/projects { Project }
 import ./rules/sketches { priced }
 
@@ -38,12 +38,42 @@ pub fn fill_in(tab: BrowserTab, path: Str, value: Str) {
   tab.click("Save decision")
 }
 
-// Returns the text of the file that a step downloads, which Chromium delivers a moment later.
-pub fn downloaded(tab: BrowserTab, step: fn()) -> Text {
+pub fn open_invoice(tab: BrowserTab, title: Str) {
+  tab.click("Invoices")
+  tab.click(css(".shelf .title", text: title))
+}
+
+// Replaces the whole text of the invoice that's open.
+pub fn paste_over(tab: BrowserTab, xml: Str) {
+  tab.press_in("Invoice XML", "control+a")
+  tab.paste("Invoice XML", xml)
+}
+
+// Replaces each `from` in the invoice that's open.
+pub fn edit_xml(tab: BrowserTab, from: Str, to: Str) {
+  paste_over(tab, tab.value("Invoice XML").replace(from, to))
+}
+
+// Returns the one file that `click` downloads, which Chromium delivers a moment later.
+pub fn downloaded(tab: BrowserTab, click: fn()) -> TestFile {
   earlier = tab.downloads().size
-  step()
+  click()
   expect becomes_true(10s, () => tab.downloads().size > earlier)
-  tab.downloads()[earlier].text()
+  [file] = tab.downloads()[earlier..] else panic("one file was downloaded")
+  file
+}
+
+// Saves the project, for `open_saved` to open.
+pub fn save(tab: BrowserTab) {
+  file = downloaded(tab, () => tab.click("Save"))
+  tab.add_file("saved.json", "application/json", file.body)
+}
+
+pub fn open_file(tab: BrowserTab, name: Str) { tab.type(css("input[type=file]"), name) }
+
+pub fn open_saved(tab: BrowserTab) {
+  open_file(tab, "saved.json")
+  tab.click("Replace")
 }
 
 // Each finding's path and verdict.

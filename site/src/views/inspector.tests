@@ -1,5 +1,5 @@
 import test_tabs { BrowserTab, css, open_tab }
-import ../steps { downloaded, enter, open_sketches, pick, verdicts }
+import ../steps { enter, open_saved, open_sketches, pick, save, verdicts }
 
 with test_tabs
 
@@ -174,10 +174,9 @@ test "the switches decide the verdicts, and are saved and published with the dra
   traded: List<Text> = ["i/item/series: Breaks, can't convert", "i/item/rate: Breaks, converts"]
   expect verdicts(tab) == traded
 
-  tab.add_file("saved.json", "application/json", downloaded(tab, () => tab.click("Save")).bytes)
+  save(tab)
   flip_both(tab)
-  tab.type(css("input[type=file]"), "saved.json")
-  tab.click("Replace")
+  open_saved(tab)
   expect verdicts(tab) == traded
 
   tab.click("Publish version 2")

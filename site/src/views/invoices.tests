@@ -2,7 +2,9 @@ import test_tabs { BrowserTab, css, open_tab }
 import ../rules/drafts { Draft }
 import ../rules/sketches
 import ../rules/xml_writing
-import ../steps { enter, open_project, open_sketches, pick, verdicts }
+import ../steps {
+  downloaded, edit_xml, enter, open_project, open_sketches, paste_over, pick, verdicts,
+}
 
 with test_tabs
 
@@ -13,10 +15,6 @@ fn open_invoices() -> BrowserTab {
 }
 
 fn statuses(tab: BrowserTab) -> List<Text> { tab.texts(css(".shelf .verdict")) }
-
-fn edit_xml(tab: BrowserTab, from: Str, to: Str) {
-  paste_over(tab, tab.value("Invoice XML").replace(from, to))
-}
 
 test "each invoice has its status, which follows the draft" {
   tab = open_invoices()
@@ -43,11 +41,6 @@ test "addresses that differ give no converted invoice, until they're made the sa
   // The two edits were one run of typing.
   tab.click("Undo")
   expect tab.value("Invoice XML").contains("Curitiba") and tab.is_disabled("Undo")
-}
-
-fn paste_over(tab: BrowserTab, xml: Str) {
-  tab.press_in("Invoice XML", "control+a")
-  tab.paste("Invoice XML", xml)
 }
 
 test "an invoice that's pasted over on a later visit can be brought back" {
@@ -93,8 +86,7 @@ test "a converted invoice accounts for each value, and can be downloaded" {
   ]
   expect cells[16..20] == ["Frágil", "invoice/notes", "invoice/remarks", "Moved"]
 
-  tab.click("Download XML")
-  xml = tab.downloads()[0].text()
+  xml = downloaded(tab, () => tab.click("Download XML")).text()
   expect xml.contains("</item>\n  <delivery>\n    <street>Rua da Aurora, 120</street>")
   expect xml.contains("<remarks>Frágil</remarks>") and not xml.contains("notes")
 }
@@ -186,7 +178,7 @@ test "a new required flag stops every invoice, but a group with an optional fiel
   enter(tab, "Name", "note")
   expect with_consent(tab)[..2] == ["invoice/consent: Breaks, converts", "Converts"]
   tab.click("Invoices")
-  expect steps.downloaded(tab, () => tab.click("Download XML")).contains("<consent/>")
+  expect downloaded(tab, () => tab.click("Download XML")).text().contains("<consent/>")
 }
 
 fn publish(tab: BrowserTab, number: Int) {

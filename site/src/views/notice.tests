@@ -1,5 +1,5 @@
 import test_tabs { BrowserTab, css, open_tab }
-import ../steps { downloaded, enter, fill_in, pick, verdicts }
+import ../steps { downloaded, enter, fill_in, open_saved, paste_over, pick, save, verdicts }
 
 with test_tabs
 
@@ -54,7 +54,7 @@ fn told_of_payment(tab: BrowserTab) -> List<Text> {
   card = tab.texts(css("#finding-18 .edits"))[0]
   tab.click("Change notice")
   rows = mapped(tab).filter(row => row.starts_with("invoice/payment/"))
-  text = downloaded(tab, () => tab.click("Download Markdown")).replace("`", "")
+  text = downloaded(tab, () => tab.click("Download Markdown")).text().replace("`", "")
   for row in rows {
     expect text.contains("| {row.replace(" > ", " | ").replace(": ", " | ")} |")
   }
@@ -94,8 +94,7 @@ test "the notice is copied and downloaded under the layout's name" {
   tab = open_tab("/")
   tab.click("Change notice")
   enter(tab, "Layout name", "Fatura Já")
-  tab.click("Download Markdown")
-  [file] = tab.downloads() else panic("one file was downloaded")
+  file = downloaded(tab, () => tab.click("Download Markdown"))
   expect file.name == "change-notice-2.md" and file.text().starts_with("# Fatura Já\n")
   expect file.text().contains("| `invoice/notes` | `invoice/remarks` | renamed |")
   tab.click("Copy")
@@ -121,10 +120,9 @@ test "a decision is saved, published and announced, and later carries an invoice
   expect tab.count(css(".decision")) == 0
   tab.click("Undo")
 
-  tab.add_file("saved.json", "application/json", downloaded(tab, () => tab.click("Save")).bytes)
+  save(tab)
   tab.click("Undo")
-  tab.type(css("input[type=file]"), "saved.json")
-  tab.click("Replace")
+  open_saved(tab)
   tab.click("Publish version 2")
   expect tab.has_text(css("dialog"), "1 invoice will be left behind at version 1.")
   tab.click("Publish")
@@ -136,7 +134,7 @@ test "a decision is saved, published and announced, and later carries an invoice
     == ["Decision: Wherever invoice/item would have no ncm, it's filled in with “00000000”."]
   expect tab.count(css(".converted")) == 3
   expect tab.has_text(css(".entry:has(.decision) .converted"), "<ncm>00000000</ncm>")
-  markdown = downloaded(tab, () => tab.click("Download Markdown"))
+  markdown = downloaded(tab, () => tab.click("Download Markdown")).text()
   expect markdown.contains("filled in with “00000000”.")
     and markdown.contains("<ncm>00000000</ncm>")
 
@@ -145,8 +143,7 @@ test "a decision is saved, published and announced, and later carries an invoice
     .replace("Curitiba", "Recife")
     .replace("Av. Sete de Setembro, 77", "Rua da Aurora, 120")
     .replace("<ncm>09030090</ncm>", "")
-  tab.press_in("Invoice XML", "control+a")
-  tab.paste("Invoice XML", mended)
+  paste_over(tab, mended)
   tab.click("Carry forward")
   expect tab.texts(css(".check.safe dt"))[0] == "Version 2"
   expect tab.value("Invoice XML").lines().map(it => it.trim()).filter(it => it.contains("ncm"))

@@ -1,6 +1,8 @@
 // Choosing one of the analyst's invoices as a change's example. Each test starts from the sample.
 import test_tabs { BrowserTab, css, open_tab }
-import ../steps { downloaded, enter, fill_in, pick, verdicts }
+import ../steps {
+  downloaded, edit_xml, enter, fill_in, open_invoice, open_saved, pick, save, verdicts,
+}
 
 with test_tabs
 
@@ -29,7 +31,7 @@ fn chosen_on(tab: BrowserTab, card: Str) -> Text {
 // Goes to the notice.
 fn markdown(tab: BrowserTab) -> Text {
   tab.click("Change notice")
-  downloaded(tab, () => tab.click("Download Markdown"))
+  downloaded(tab, () => tab.click("Download Markdown")).text()
 }
 
 // What the Markdown has under one change's heading.
@@ -45,15 +47,8 @@ fn entry(tab: BrowserTab, path: Str) -> Text {
 
 fn edit_invoice(tab: BrowserTab, title: Str, from: Str, to: Str) {
   open_invoice(tab, title)
-  edited = tab.value("Invoice XML").replace(from, to)
-  tab.press_in("Invoice XML", "control+a")
-  tab.paste("Invoice XML", edited)
+  edit_xml(tab, from, to)
   tab.click("Draft")
-}
-
-fn open_invoice(tab: BrowserTab, title: Str) {
-  tab.click("Invoices")
-  tab.click(css(".shelf .title", text: title))
 }
 
 fn delete_invoice(tab: BrowserTab, title: Str) {
@@ -176,10 +171,9 @@ test "a choice is saved and opened, though an earlier invoice was deleted" {
   set_time_limit(120s)
   tab = with_remarks_chosen()
   delete_invoice(tab, "Two addresses")
-  tab.add_file("saved.json", "application/json", downloaded(tab, () => tab.click("Save")).bytes)
+  save(tab)
   choose(tab, "remarks", pages_own)
-  tab.type(css("input[type=file]"), "saved.json")
-  tab.click("Replace")
+  open_saved(tab)
   expect listed(tab, remarks) == sent_1043 and chosen_on(tab, remarks) == "One address, twice"
 }
 

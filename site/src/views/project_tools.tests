@@ -1,7 +1,7 @@
 import random
 import test_tabs { BrowserTab, css, open_tab }
 import ../rules/random_layouts
-import ../steps { downloaded, enter, pick, verdicts }
+import ../steps { downloaded, enter, open_file, open_saved, pick, save, verdicts }
 
 with test_tabs
 
@@ -90,16 +90,14 @@ test "the dialog says how many invoices this publishing leaves behind, and what 
 
 test "a saved file opens again, and another file is refused" {
   tab = open_tab("/")
-  tab.click("Save")
-  tab.add_file("saved.json", "application/json", tab.downloads()[0].text().bytes)
+  save(tab)
   tab.add_file("other.json", "application/json", "[]".bytes)
   tab.click("Revert invoice/remarks")
 
-  tab.type(css("input[type=file]"), "other.json")
+  open_file(tab, "other.json")
   expect tab.is_visible("That isn't a project that this page saved.")
   expect tab.count(css(".finding")) == 5
-  tab.type(css("input[type=file]"), "saved.json")
-  tab.click("Replace")
+  open_saved(tab)
   expect tab.count(css(".finding")) == 6
   tab.press("control+z")
   expect tab.count(css(".finding")) == 5
@@ -177,7 +175,7 @@ fn offered(tab: BrowserTab) -> List<Text> {
     downloaded(
       tab,
       () => tab.click(css(".unreadable:nth-of-type({at + 1}) button", text: "Download its text")),
-    )
+    ).text()
   })
 }
 
