@@ -1,6 +1,6 @@
 import test_tabs { BrowserTab, css, open_tab }
 import ../rules/drafts { Draft }
-import ../steps { enter, fill_in, open_project, pick, verdicts }
+import ../steps { enter, fill_in, open_project, open_sketches, pick, verdicts }
 
 with test_tabs
 
@@ -123,4 +123,32 @@ test "a form that's open in one tab goes by what another has done meanwhile" {
   enter(second, "Number of digits", "10")
   first.click("Save decision")
   expect complaints(first).size == 1 and made(second) == []
+}
+
+// What the Invoices screen says of converting the first invoice.
+fn converting(tab: BrowserTab) -> Text {
+  tab.click("Invoices")
+  line = copy tab.texts(css(".result dd"))[2]
+  tab.click("Draft")
+  line
+}
+
+test "letting go of a group covers a field that had moved out, once that's removed too" {
+  set_time_limit(120s)
+  layout = `invoice { n contact? { email? phone? } }`
+  xml = "<invoice><n>1</n><contact><email>e</email><phone>2</phone></contact></invoice>"
+  tab = open_sketches(layout, layout, [xml])
+  pick(tab, "email")
+  tab.type("Inside", "invoice")
+  pick(tab, "contact")
+  tab.click("Remove group")
+  tab.click("Let go of invoice/contact")
+  let_go = "invoice/contact is let go: what's sent there is left out of the converted invoice"
+  expect made(tab) == ["{let_go}, apart from email."]
+  expect converting(tab) == "Works as decided: 1 value let go."
+
+  pick(tab, "email")
+  tab.click("Remove field")
+  expect verdicts(tab) == ["invoice/contact: Breaks, converts"] and made(tab) == ["{let_go}."]
+  expect converting(tab) == "Works as decided: 2 values let go."
 }

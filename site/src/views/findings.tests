@@ -1,4 +1,5 @@
 import test_tabs { css, open_tab }
+import ../steps { enter, pick }
 
 with test_tabs
 
@@ -49,4 +50,17 @@ test "a change is reverted, and that can be undone and redone" {
   tab.click("Redo")
   tab.reload()
   expect tab.texts(css(".findings h2")) == ["3 of 5 changes would break existing invoices"]
+}
+
+test "a removed field can't be reverted while another has its name" {
+  tab = open_tab("/")
+  pick(tab, "issued_on")
+  tab.click("Remove field")
+  tab.click("Add")
+  tab.click("Field")
+  enter(tab, "Name", "issued_on")
+  cards = tab.texts(css(".finding"))
+  tab.click(css(".finding:has(del) button", text: "Revert"))
+  expect tab.is_visible("That group already has a field named issued_on.")
+  expect tab.texts(css(".finding")) == cards and cards.size == 8
 }

@@ -1,6 +1,9 @@
 import test_tabs { BrowserTab, css, open_tab }
+import ../rules/documents { Element }
 import ../rules/drafts { Draft }
+import ../rules/formats { Format }
 import ../rules/sketches
+import ../rules/xml_reading
 import ../rules/xml_writing
 import ../steps {
   downloaded, edit_xml, enter, open_project, open_sketches, paste_over, pick, verdicts,
@@ -15,6 +18,9 @@ fn open_invoices() -> BrowserTab {
 }
 
 fn statuses(tab: BrowserTab) -> List<Text> { tab.texts(css(".shelf .verdict")) }
+
+// What the result says of converting the invoice that's open.
+fn converting(tab: BrowserTab) -> Text { copy tab.texts(css(".result dd"))[2] }
 
 test "each invoice has its status, which follows the draft" {
   tab = open_invoices()
@@ -153,7 +159,7 @@ fn with_consent(tab: BrowserTab) -> List<Text> {
   judged = verdicts(tab).filter(it => it.starts_with("invoice/consent: "))
   tab.click("Invoices")
   tab.click(css(".title", text: "Counter sale"))
-  fared: List<Text> = [statuses(tab)[2], tab.texts(css(".result dd"))[2]]
+  fared: List<Text> = [statuses(tab)[2], converting(tab)]
   tab.click("Draft")
   judged + fared
 }
@@ -202,7 +208,7 @@ test "an invoice that publishing can't convert stays with its version, also afte
   for _ in 0..2 {
     expect statuses(tab) == ["Left at version 1"] and tab.value("Invoice XML") == net_and_gross
     expect tab.texts(css(".result dt")) == ["Version 1", "Version 2", "Converting"]
-    expect tab.texts(css(".result dd"))[2]
+    expect converting(tab)
       == "Once converted, nf/net is “100.00”, and has to be a number of up to 2 digits and 2 decimals."
     tab.reload()
     tab.click("Invoices")
@@ -212,8 +218,7 @@ test "an invoice that publishing can't convert stays with its version, also afte
 test "it stays there however it's edited" {
   tab = publish_swapped_names()
   edit_xml(tab, "90.00", "x")
-  expect tab.texts(css(".result dd"))[2]
-    == "Only an invoice that passes version 1 can be converted."
+  expect converting(tab) == "Only an invoice that passes version 1 can be converted."
   paste_over(tab, "<nf")
   expect statuses(tab) == ["Left at version 1"]
 }
@@ -228,7 +233,7 @@ test "one whose items disagree about a flag says which has it, and is left behin
     ],
   )
   tab.click("Invoices")
-  expect tab.texts(css(".result dd"))[2]
+  expect converting(tab)
     == "invoice/gift has room for one, but item[1] has gift; item[2] has no gift."
   tab.click("Draft")
   publish(tab, 2)
@@ -299,7 +304,7 @@ fn journeys(tab: BrowserTab) -> List<Text> {
 
 test "each value that's filled in is listed" {
   tab = open_decided(drafts.new_fields(), `i { item { sku:A ncm:09012100 } item { sku:B } }`)
-  expect tab.texts(css(".result dd"))[2] == "Works as decided: 4 values filled in."
+  expect converting(tab) == "Works as decided: 4 values filled in."
   expect journeys(tab)[..5] == [
     "nothing → 2 | — | i/version | Filled in",
     "nothing → 000 | — | i/item[1]/tax/cst | Filled in",
@@ -333,7 +338,7 @@ test "so is each that's let go, and nothing then says that every value is kept" 
   tab = open_decided(drafts.no_fax(), `i { n:1 contact { fax:555 email:e } pay { pix:p } }`)
   expect journeys(tab)[..2]
     == ["555 → nothing | i/contact/fax | — | Let go", "e | i/contact/email | i/email | Moved"]
-  expect tab.texts(css(".result dd"))[2] == "Works as decided: 1 value let go."
+  expect converting(tab) == "Works as decided: 1 value let go."
 }
 
 test "so is a flag that's let go" {
@@ -352,4 +357,92 @@ test "an invoice that passes with a value that's translated is misread, until it
     expect statuses(tab) == ["Passes"] and tab.value("Invoice XML").contains("<kind>2</kind>")
     for label in ["Draft", "Add", "Field"] { tab.click(label) }
   }
+}
+
+fn with_lifted_states(addresses: [Text]) -> BrowserTab {
+  draft = Draft {
+    old_layout: sketches.sketch(`invoice { item+ { sku to { city uf } } }`),
+    new_layout: sketches.with_codes(`invoice { item+ { sku } to { city uf } }`, "uf", "PE PR"),
+    decisions: [sketches.translate("uf", "Pernambuco>PE")],
+  }
+
+  items = addresses.map(it => "item \{ sku:A to \{ {it} } }")
+  open_decided(draft, "invoice \{ {items.join(" ")} }")
+}
+
+test "a conflict is told first, and then each item's own problem, once for all that share it" {
+  natal = "city:Natal uf:RN"
+  tab = with_lifted_states(["city:Recife uf:Pernambuco", natal, natal, "city:Belém uf:PA"])
+  expect tab.texts(css(".result .check:last-child .reason")) == [
+    "invoice/to has room for one, but item[1] has “Recife”, “PE” (sent as “Pernambuco”);"
+      + " item[2] has “Natal”, “RN”; item[4] has “Belém”, “PA”; and so on, for 1 more.",
+    "Once converted, invoice/to/uf is “RN”, and has to be one of PE, PR.",
+    "Once converted, invoice/to/uf is “PA”, and has to be one of PE, PR.",
+  ]
+}
+
+test "addresses that are the same once they're translated are merged" {
+  tab = with_lifted_states(["city:Recife uf:Pernambuco", "city:Recife uf:PE"])
+  expect converting(tab) == "Works as decided: 1 value translated."
+  expect converted_invoice(tab)
+    == sketches.document(`invoice { item { sku:A } item { sku:A } to { city:Recife uf:PE } }`)
+}
+
+fn converted_invoice(tab: BrowserTab) -> Element {
+  xml_reading.read(downloaded(tab, () => tab.click("Download XML")).text())
+}
+
+// Lifts a field out of the items, and gives each of two items one of these values for it.
+fn with_lifted(name: Str, format: Format, first: Str, second: Str) -> BrowserTab {
+  layout = sketches.with_format(sketches.sketch("invoice \{ item+ \{ sku {name} } }"), name, format)
+  tab = open_decided(
+    Draft { old_layout: layout, new_layout: layout, decisions: [] },
+    "invoice \{ item \{ sku:A {name}:{first} } item \{ sku:B {name}:{second} } }",
+  )
+
+  tab.click("Draft")
+  pick(tab, name)
+  tab.type("Inside", "invoice")
+  tab
+}
+
+test "a lifted number that's no amount is merged, but only if it's written the same way" {
+  tab = with_lifted("rate", :number(2, 2), "18.00", "18.00")
+  tab.click("Is an amount")
+  tab.click("Invoices")
+  expect converted_invoice(tab)
+    == sketches.document(`invoice { item { sku:A } item { sku:B } rate:18.00 }`)
+  edit_xml(tab, "A</sku>\n    <rate>18.00", "A</sku>\n    <rate>18.0")
+  expect converting(tab)
+    == "invoice/rate has room for one, but item[1] has “18.0”; item[2] has “18.00”."
+}
+
+test "lifted money that's text is merged, until it's said to be an amount" {
+  tab = with_lifted("freight", :text(20), "5,00", "5,00")
+  tab.click("Invoices")
+  expect converted_invoice(tab)
+    == sketches.document(`invoice { item { sku:A } item { sku:B } freight:5,00 }`)
+  expect journeys(tab).filter(it => it.contains("freight")) == [
+    "5,00 | invoice/item[1]/freight | invoice/freight | Merged",
+    "5,00 | invoice/item[2]/freight | invoice/freight | Merged",
+  ]
+
+  tab.click("Draft")
+  tab.click("Is an amount")
+  expect verdicts(tab) == ["invoice/freight: Breaks, can't convert"]
+  expect tab.count(css(".decisions")) == 0
+  tab.click("Invoices")
+  expect converting(tab)
+    == "invoice/freight is an amount, so those sent at invoice/item[1]/freight"
+      + " and invoice/item[2]/freight can't be merged."
+}
+
+test "a blank title is shown as Untitled, in the list and among each card's examples" {
+  tab = open_invoices()
+  tab.type("Invoice title", " ")
+  others: List<Text> = ["One address, twice", "Counter sale", "No NCM code"]
+  expect tab.texts(css(".shelf .title")) == ["Untitled"] + others
+  tab.click("Draft")
+  expect tab.texts(css(".finding option")).chunks(5).map(it => it.join("; "))
+    == List.filled(4, "The page's own examples; Untitled; {others.join("; ")}")
 }

@@ -7,6 +7,15 @@ fn mapped(tab: BrowserTab) -> List<Text> {
   tab.texts(css(".mappings tbody td")).chunks(4).map(row => "{row[0]} > {row[1]}: {row[2]}")
 }
 
+// An invoice's status in the list. It then goes back to the draft.
+fn status_of(tab: BrowserTab, title: Str) -> Text {
+  tab.click("Invoices")
+  at = tab.texts(css(".shelf .title")).find(title) else panic("there's such an invoice")
+  status = copy tab.texts(css(".shelf .verdict"))[at]
+  tab.click("Draft")
+  status
+}
+
 test "the notice maps each changed field, and shows every example" {
   tab = open_tab("/")
   tab.click("Change notice")
@@ -46,6 +55,21 @@ test "a field that's renamed and moved has one row" {
   tab.click("Change notice")
   expect mapped(tab).filter(row => row.contains("price") or row.contains("amount"))
     == ["invoice/item/price > invoice/amount: renamed, moved"]
+}
+
+test "renaming the root is one more change, which the other fields follow" {
+  set_time_limit(120s)
+  tab = open_tab("/")
+  others = verdicts(tab).map(it => it.replace("invoice/", "nota/"))
+  expect status_of(tab, "Counter sale") == "Passes"
+  pick(tab, "invoice")
+  enter(tab, "Name", "nota")
+  expect verdicts(tab).sorted() == (others + ["nota: Breaks, converts"]).sorted()
+    and others.size == 6
+  expect status_of(tab, "Counter sale") == "Converts"
+  tab.click("Change notice")
+  expect mapped(tab)[..2]
+    == ["invoice > nota: renamed", "invoice/number > nota/number: follows its group"]
 }
 
 // Returns the payment's rows and its entry in the notice, which the card and the Markdown agree
@@ -101,21 +125,21 @@ test "the notice is copied and downloaded under the layout's name" {
   expect tab.copied() == file.text()
 }
 
-fn status_without_ncm(tab: BrowserTab) -> Text {
-  tab.click("Invoices")
-  status = copy tab.texts(css(".shelf .verdict"))[3]
-  tab.click("Draft")
-  status
+test "a name of only spaces leaves the layout's name as it was" {
+  tab = open_tab("/")
+  tab.click("Change notice")
+  enter(tab, "Layout name", "   ")
+  expect tab.value("Layout name") == "Nota Clara" and tab.is_disabled("Undo")
 }
 
 test "a decision is saved, published and announced, and later carries an invoice forward" {
   set_time_limit(120s)
   tab = open_tab("/")
   fill_in(tab, "invoice/item/ncm", "00000000")
-  expect status_without_ncm(tab) == "Converts"
+  expect status_of(tab, "No NCM code") == "Converts"
   pick(tab, "ncm")
   enter(tab, "Number of digits", "10")
-  expect tab.count(css(".spoiled")) == 1 and status_without_ncm(tab) == "Can't convert"
+  expect tab.count(css(".spoiled")) == 1 and status_of(tab, "No NCM code") == "Can't convert"
   tab.click("Change notice")
   expect tab.count(css(".decision")) == 0
   tab.click("Undo")
