@@ -1,53 +1,47 @@
 import ./conversion
 import ./documents { Element }
+import ./drafts { Draft, draft }
 import ./editing
 import ./formats { Format }
 import ./layouts { Field }
 import ./random_invoices
 import ./random_layouts
 import ./reports
-import ./review
-import ./sketches { document, id_of, priced, sketch, with_format }
-import ./wording
+import ./sketches { id_of, sketch, with_format }
 import ./xml_reading
-
-fn reasons(old_layout: Layout, new_layout: Layout, invoice: Str) -> List<Text> {
-  outcome = conversion.convert(old_layout, new_layout, document(invoice)).outcome
-  :stopped(troubles) = outcome else return []
-  troubles.map(it => wording.trouble(it, new_layout))
-}
-
-fn gives(old_layout: Layout, new_layout: Layout, invoice: Str, expected: Str) -> Bool {
-  conversion.convert(old_layout, new_layout, document(invoice)).outcome is :converted(converted, _)
-    and converted == document(expected)
-}
 
 const payments = `i { pay+ { sum how } }`
 const two_payments = `i { pay { sum:50.00 how:pix } pay { sum:50.00 how:card } }`
 
 test "two equal sums aren't lifted out of their payments as one" {
-  expect reasons(priced(payments), priced(`i { sum pay+ { how } }`), two_payments)
+  expect draft(payments, `i { sum pay+ { how } }`).reasons(two_payments)
     == ["`i/sum` is an amount, so those sent at `i/pay[1]/sum` and `i/pay[2]/sum` can't be merged."]
 }
 
 test "a sum is lifted out of a single payment, or gathered in a field that repeats" {
   (one, lifted) = (`i { pay { sum:50.00 how:pix } }`, `i { sum:50.00 pay { how:pix } }`)
-  expect gives(priced(payments), priced(`i { sum pay+ { how } }`), one, lifted)
+  expect draft(payments, `i { sum pay+ { how } }`).gives(one, lifted)
   gathered = `i { sum:50.00 sum:50.00 pay { how:pix } pay { how:card } }`
-  expect gives(priced(payments), priced(`i { sum+ pay+ { how } }`), two_payments, gathered)
+  expect draft(payments, `i { sum+ pay+ { how } }`).gives(two_payments, gathered)
+}
+
+// In one draft the freight stays a number, and in the other it becomes text.
+fn freight_into_items() -> List<Draft> {
+  moved = `i { item+ { sku freight } }`
+  as_number = draft(`i { freight item+ { sku } }`, moved)
+  [as_number, Draft { ..as_number, new_layout: sketch(moved) }]
 }
 
 test "freight goes to a single item, and isn't copied to two, even at 0.00 or as text" {
-  (value, draft) = (each("30.00", "0.00"), `i { item+ { sku freight } }`)
-  old_layout = priced(`i { freight item+ { sku } }`)
-  for new_layout in [priced(draft), sketch(draft)] {
+  value = each("30.00", "0.00")
+  for moving in freight_into_items() {
     two = "i \{ freight:{value} item \{ sku:A } item \{ sku:B } }"
-    expect reasons(old_layout, new_layout, two) == [
+    expect moving.reasons(two) == [
       "`i/item/freight` is an amount, so the one sent at `i/freight` can't be copied to each `item`.",
     ]
 
     one = "i \{ freight:{value} item \{ sku:A } }"
-    expect gives(old_layout, new_layout, one, "i \{ item \{ sku:A freight:{value} } }")
+    expect moving.gives(one, "i \{ item \{ sku:A freight:{value} } }")
   }
 }
 
@@ -56,30 +50,31 @@ const shipped_together = `i { ship { city fee } item+ { sku } }`
 const to_recife = `ship { city:Recife fee:10.00 }`
 
 test "a fee isn't merged or copied along with its group" {
-  (apart, together) = (priced(shipped_apart), priced(shipped_together))
-  expect reasons(apart, together, "i \{ item \{ sku:A {to_recife} } item \{ sku:B {to_recife} } }")
+  expect draft(shipped_apart, shipped_together)
+      .reasons("i \{ item \{ sku:A {to_recife} } item \{ sku:B {to_recife} } }")
     == [
       "`i/ship/fee` is an amount, so those sent at `i/item[1]/ship/fee` and `i/item[2]/ship/fee` can't be merged.",
     ]
-  expect reasons(together, apart, "i \{ {to_recife} item \{ sku:A } item \{ sku:B } }") == [
-    "`i/item/ship/fee` is an amount, so the one sent at `i/ship/fee` can't be copied to each `item`.",
-  ]
+  expect draft(shipped_together, shipped_apart)
+      .reasons("i \{ {to_recife} item \{ sku:A } item \{ sku:B } }")
+    == [
+      "`i/item/ship/fee` is an amount, so the one sent at `i/ship/fee` can't be copied to each `item`.",
+    ]
 }
 
 test "sums that differ are told as amounts too, and a long list of them is cut short" {
-  lifted = priced(`i { sum pay+ { how } }`)
-  expect reasons(priced(payments), lifted, `i { pay { sum:1 how:pix } pay { sum:2 how:pix } }`) == [
+  lifting = draft(payments, `i { sum pay+ { how } }`)
+  expect lifting.reasons(`i { pay { sum:1 how:pix } pay { sum:2 how:pix } }`) == [
     "`i/sum` is an amount, so those sent at `i/pay[1]/sum` and `i/pay[2]/sum` can't be merged.",
     "`i/sum` has room for one, but `pay[1]` has “1”; `pay[2]` has “2”.",
   ]
-  many = reasons(priced(payments), lifted, "i \{ {`pay { sum:1 how:pix } `.repeat(990)} }")
+  many = lifting.reasons("i \{ {`pay { sum:1 how:pix } `.repeat(990)} }")
   expect many.size == 1 and many[0].ends_with("`i/pay[3]/sum` and 987 more can't be merged.")
 }
 
 test "two sums aren't shared between two items, though there would still be two" {
-  old_layout = priced(`i { pay+ { sum } item+ { } }`)
-  new_layout = priced(`i { pay+ { } item+ { sum } }`)
-  found = reasons(old_layout, new_layout, `i { pay { sum:5 } pay { sum:5 } item item }`)
+  moving = draft(`i { pay+ { sum } item+ { } }`, `i { pay+ { } item+ { sum } }`)
+  found = moving.reasons(`i { pay { sum:5 } pay { sum:5 } item item }`)
   amount = "`i/item/sum` is an amount, so"
   expect Set.of(found).keys() == [
     "{amount} those sent at `i/pay[1]/sum` and `i/pay[2]/sum` can't be merged.",
@@ -89,54 +84,44 @@ test "two sums aren't shared between two items, though there would still be two"
 }
 
 test "the one freight may join an address that's merged" {
-  expect gives(
-    priced(`i { freight item+ { ship { city } } }`),
-    priced(`i { ship { city freight } item+ { } }`),
-    `i { freight:3 item { ship { city:A } } item { ship { city:A } } }`,
-    `i { ship { city:A freight:3 } item item }`,
-  )
+  expect draft(`i { freight item+ { ship { city } } }`, `i { ship { city freight } item+ { } }`)
+    .gives(
+      `i { freight:3 item { ship { city:A } } item { ship { city:A } } }`,
+      `i { ship { city:A freight:3 } item item }`,
+    )
 }
 
-fn verdicts(old_layout: Layout, new_layout: Layout) -> List<Text> {
-  review.findings(old_layout, new_layout).map(finding => {
-    ways = finding.examples.map(it => " {it.way().name}").join("")
-    "{finding.change.mapping.latest().field.name}: {finding.verdict().name}{ways}"
-  })
-}
-
-fn judged(old_sketch: Str, new_sketch: Str) -> List<Text> {
-  verdicts(priced(old_sketch), priced(new_sketch))
-}
-
-fn first_example(old_layout: Layout, new_layout: Layout) -> Element {
-  xml_reading.read(review.findings(old_layout, new_layout)[0].examples[0].listing.text)
+fn first_example(drafted: Draft) -> Element {
+  xml_reading.read(drafted.findings()[0].examples[0].listing.text)
 }
 
 test "a lifted sum can't convert, as two equal payments show" {
   lifted = `i { sum pay+ { how } }`
-  expect judged(payments, lifted) == ["sum: stuck merged_amount differing"]
-  sent = first_example(priced(payments), priced(lifted)).children
+  expect draft(payments, lifted).judged() == ["sum: stuck merged_amount differing"]
+  sent = first_example(draft(payments, lifted)).children
   expect sent.map(it => it.children[0].text) == ["1.00", "1.00"]
-  expect judged(payments, `i { how sum pay+ { } }`).has("sum: stuck merged_amount differing")
+  expect draft(payments, `i { how sum pay+ { } }`)
+    .judged()
+    .has("sum: stuck merged_amount differing")
 }
 
 test "freight that moves into the items can't convert, as two items show" {
-  (old_layout, draft) = (priced(`i { freight item+ { sku } }`), `i { item+ { sku freight } }`)
-  for new_layout in [priced(draft), sketch(draft)] {
-    expect verdicts(old_layout, new_layout) == ["freight: stuck copied_amount"]
-    expect first_example(old_layout, new_layout).count_named("item") == 2
+  for moving in freight_into_items() {
+    expect moving.judged() == ["freight: stuck copied_amount"]
+    expect first_example(moving).count_named("item") == 2
   }
 }
 
 test "an amount is found deep in a group that moves, and just the moves that matter are blamed" {
   ship = `ship? { a? b? c? d? more? | { e fee } }`
-  expect judged("i \{ {ship} item+ \{ } }", "i \{ item+ \{ {ship} } }")
+  expect draft("i \{ {ship} item+ \{ } }", "i \{ item+ \{ {ship} } }").judged()
     == ["ship: stuck copied_amount"]
-  expect judged(`i { ship { fee box { } } item+ { } }`, `i { item+ { ship { box { fee } } } }`)
+  expect draft(`i { ship { fee box { } } item+ { } }`, `i { item+ { ship { box { fee } } } }`)
+      .judged()
     == ["ship: stuck copied_amount", "fee: converts as_sent"]
-  expect judged(`i { fee box { n? } item+ { } }`, `i { item+ { box { n? fee } } }`)
+  expect draft(`i { fee box { n? } item+ { } }`, `i { item+ { box { n? fee } } }`).judged()
     == ["box: stuck copied_amount", "fee: stuck copied_amount"]
-  expect judged(`i { fee all { } item+ { } }`, `i { all { item+ { fee } } }`)
+  expect draft(`i { fee all { } item+ { } }`, `i { all { item+ { fee } } }`).judged()
     == ["fee: stuck copied_amount", "item: converts as_sent"]
 }
 
@@ -155,9 +140,8 @@ test "a field is an amount as its switch says, or else if either version gives i
 }
 
 test "with its switch off, a fee is merged along with its group" {
-  expect gives(
-    priced(shipped_apart),
-    switched(priced(shipped_together), "fee", false),
+  lifting = draft(shipped_apart, shipped_together)
+  expect Draft { ..lifting, new_layout: switched(lifting.new_layout, "fee", false) }.gives(
     "i \{ item \{ sku:A {to_recife} } item \{ sku:B {to_recife} } }",
     "i \{ {to_recife} item \{ sku:A } item \{ sku:B } }",
   )
@@ -165,9 +149,11 @@ test "with its switch off, a fee is merged along with its group" {
 
 // With every switch off, the ledger shows what would be merged or copied. Returns the turns at
 // which the switches, once they're all on, stop any other invoice, or stop one for another reason.
-fn wrong_stops(old_layout: Layout, draft: Layout, seed: Int) -> List<Int> {
-  (off, on) =
-    (random_layouts.with_switches(draft, false), random_layouts.with_switches(draft, true))
+fn wrong_stops(old_layout: Layout, new_layout: Layout, seed: Int) -> List<Int> {
+  (off, on) = (
+    random_layouts.with_switches(new_layout, false),
+    random_layouts.with_switches(new_layout, true),
+  )
   var wrong = List<Int>()
   for turn in 0..4 {
     invoice = random_invoices.invoice(old_layout, seed * 4 + turn)
@@ -190,7 +176,7 @@ fn wrong_stops(old_layout: Layout, draft: Layout, seed: Int) -> List<Int> {
 test "amounts stop just the conversions that would merge or copy them" {
   set_time_limit(120s)
   for seed in 0..1000 {
-    (old_layout, draft) = random_layouts.revision(seed, 1 + seed % 6)
-    expect (seed, wrong_stops(old_layout, draft, seed)) == (seed, [])
+    (old_layout, new_layout) = random_layouts.revision(seed, 1 + seed % 6)
+    expect (seed, wrong_stops(old_layout, new_layout, seed)) == (seed, [])
   }
 }

@@ -10,7 +10,7 @@ fn decided_in(project: Project) -> List<Id> { project.draft_decisions().map(it =
 test "a decision is edited or withdrawn, and a field may have several" {
   both = drafts.Draft {
     old_layout: sketch(`i { a? }`),
-    new_layout: with_codes(`i { a }`, "a", "1 2"),
+    new_layout: with_codes(sketch(`i { a }`), "a", "1 2"),
     decisions: [fill("a", "1"), translate("a", "x>1")],
   }
 
@@ -62,7 +62,7 @@ test "an invoice is carried forward by each step's own decisions" {
   var project = drafts.shifted_codes().project()
   for (codes, table) in [("2 3 4", "1>4 2>3"), ("2 3 4 5", "3>5")] {
     project.publish()
-    project = redraft(project, with_codes(`i { kind }`, "kind", codes))
+    project = redraft(project, with_codes(sketch(`i { kind }`), "kind", codes))
     project = decide(project, translate("kind", table))
   }
 
@@ -82,7 +82,7 @@ test "decisions read back, but not for a step that doesn't exist, or twice on on
 }
 
 test "a choice is forgotten with its change, however that goes, and no other is" {
-  var project = draft(`i { a b c }`, `i { x=a y=b to { c } }`, []).project(["<i/>"])
+  var project = draft(`i { a b c }`, `i { x=a y=b to { c } }`).project(["<i/>"])
   for name in ["a", "b", "c"] { project.choose(id_of(name), 1) }
   expect revert(project, id_of("a")).choices.keys() == ["b", "c"].map(id_of)
   expect revert(project, id_of("to")).choices.keys() == ["a", "b"].map(id_of)

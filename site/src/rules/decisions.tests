@@ -14,8 +14,8 @@ test "an amount can only be filled with zero, and any value has to fit" {
 }
 
 test "a table has each old value once, and each value fits its own version" {
-  old_layout = with_codes(`i { how }`, "how", "cash visa elo cheque")
-  new_layout = with_codes(`i { how }`, "how", "01 03")
+  old_layout = with_codes(sketch(`i { how }`), "how", "cash visa elo cheque")
+  new_layout = with_codes(sketch(`i { how }`), "how", "01 03")
   tables = ["cash>01 visa>03 elo>03", "cash>01 cheque>99", "01>01", "elo>03 cash>01 elo>03", ""]
   expect tables.map(it => translate("how", it).objection(old_layout, new_layout))
     == [none, :new_misfit("99"), :old_misfit("01"), :listed_twice("elo"), :empty_table]

@@ -1,26 +1,23 @@
-// Drafts that call for decisions, and ways to try invoices on them.
+// Drafts for the tests to share, and ways to judge them and to try invoices on them.
 import ./conversion { Outcome }
 import ./decisions { Decision }
 import ./layouts { Layout }
 import ./plans { Plan }
-import ./projects { Project }
+import ./projects { Project, Revision }
 import ./review { Finding }
-import ./sketches { add_up, document, fill, let_go, sketch, translate, with_codes, with_format }
+import ./sketches { add_up, document, fill, let_go, priced, sketch, translate, with_codes }
 import ./wording
 
-pub data Draft { old_layout: Layout, new_layout: Layout, decisions: List<Decision> }
+pub data Draft { old_layout: Layout, new_layout: Layout, decisions: List<Decision> = [] }
 
-// `fee` and `sum` are numbers of up to three whole digits and two decimals.
-pub fn draft(old_sketch: Str, new_sketch: Str, decisions: List<Decision>) -> Draft {
-  Draft {
-    old_layout: with_money(sketch(old_sketch)),
-    new_layout: with_money(sketch(new_sketch)),
-    decisions,
-  }
+// The fields that are named for money, such as `fee` and `sum`, are amounts.
+pub fn draft(old_sketch: Str, new_sketch: Str, decisions: List<Decision> = []) -> Draft {
+  Draft { old_layout: priced(old_sketch), new_layout: priced(new_sketch), decisions }
 }
 
-fn with_money(layout: Layout) -> Layout {
-  with_format(with_format(layout, "fee", :number(3, 2)), "sum", :number(3, 2))
+// Every value is text, so nothing here is stopped for being an amount.
+pub fn unpriced(old_sketch: Str, new_sketch: Str) -> Draft {
+  Draft { old_layout: sketch(old_sketch), new_layout: sketch(new_sketch) }
 }
 
 pub fn Draft.plan(self) -> Plan { Plan.of(@old_layout, @new_layout, @decisions) }
@@ -29,12 +26,22 @@ pub fn Draft.findings(self) -> List<Finding> {
   review.findings(@old_layout, @new_layout, @decisions)
 }
 
+// Each change's field and verdict, and the way that each of its examples breaks.
+pub fn Draft.judged(self) -> List<Text> {
+  @findings().map(finding => {
+    ways = finding.examples.map(it => " {it.way().name}").join("")
+    "{finding.change.mapping.latest().field.name}: {finding.verdict().name}{ways}"
+  })
+}
+
 pub fn Draft.project(self, invoices: List<Text> = []) -> Project {
   var project = Project { title: "T", versions: [@old_layout], draft: @new_layout, invoices: [] }
   if not @decisions.is_empty() { project.decisions[2] = @decisions }
   for xml in invoices { _ = project.add_invoice("Mine", xml) }
   project
 }
+
+pub fn Draft.revision(self) -> Revision { @project().revision(2) else panic("it has a version 1") }
 
 pub fn Draft.outcome(self, invoice: Str) -> Outcome {
   conversion.convert(@old_layout, @new_layout, document(invoice), @plan()).outcome
@@ -65,16 +72,16 @@ pub fn one_city() -> Draft {
 
 pub fn new_codes() -> Draft {
   Draft {
-    old_layout: with_money(with_codes(`i { pay+ { sum how } }`, "how", "cash visa elo cheque")),
-    new_layout: with_money(with_codes(`i { how pay+ { sum } }`, "how", "01 03")),
+    old_layout: with_codes(priced(`i { pay+ { sum how } }`), "how", "cash visa elo cheque"),
+    new_layout: with_codes(priced(`i { how pay+ { sum } }`), "how", "01 03"),
     decisions: [translate("how", "cash>01 visa>03 elo>03")],
   }
 }
 
 pub fn shifted_codes() -> Draft {
   Draft {
-    old_layout: with_codes(`i { kind }`, "kind", "1 2"),
-    new_layout: with_codes(`i { kind }`, "kind", "1 2 3"),
+    old_layout: with_codes(sketch(`i { kind }`), "kind", "1 2"),
+    new_layout: with_codes(sketch(`i { kind }`), "kind", "1 2 3"),
     decisions: [translate("kind", "1>2 2>3")],
   }
 }

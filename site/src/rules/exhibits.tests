@@ -11,10 +11,8 @@ import ./verdicts { with_change }
 import ./wording
 import ./xml_writing
 
-fn step_of(drafted: Draft) -> Revision { drafted.project().revision(2) else panic("it has a step") }
-
 fn tried(drafted: Draft, change: Str, invoice: Str) -> Exhibit {
-  of(step_of(drafted), id_of(change), xml_writing.write(document(invoice)))
+  of(drafted.revision(), id_of(change), xml_writing.write(document(invoice)))
 }
 
 // The lines for the new version and for converting.
@@ -27,7 +25,7 @@ fn told(drafted: Draft, change: Str, invoice: Str) -> List<Text> {
 }
 
 fn three_changes() -> Draft {
-  draft(`i { fax? item+ { ncm? } note? }`, `i { item+ { ncm } remark=note? }`, [])
+  draft(`i { fax? item+ { ncm? } note? }`, `i { item+ { ncm } remark=note? }`)
 }
 
 test "one invoice with several problems tells each change of its own" {
@@ -51,7 +49,7 @@ test "a problem that a decision settles is still the one that's told" {
 }
 
 test "a field that leaves a renamed group isn't given that group's problem" {
-  both = draft(`i { to { zip } }`, `i { ship=to { } zip }`, [])
+  both = draft(`i { to { zip } }`, `i { ship=to { } zip }`)
   expect told(both, "zip", `i { to { zip:1 } }`)[0] == "`i` has no `zip`, which is required."
   expect told(both, "to", `i { to { zip:1 } }`)[0] == "`i/to` isn't in the layout."
 }
@@ -74,7 +72,7 @@ fn converting_both(drafted: Draft, change: Str, one: Str, other: Str) -> Text {
 }
 
 test "where lifted values conflict, a problem in any item counts" {
-  zip_required = draft(`i { item+ { to { city zip? } } }`, `i { item+ { } to { city zip } }`, [])
+  zip_required = draft(`i { item+ { to { city zip? } } }`, `i { item+ { } to { city zip } }`)
   (whole, lacking) = (`to { city:A zip:1 }`, `to { city:B }`)
   expect converting_both(zip_required, "zip", whole, lacking)
     == "Stops. Once converted, `i/to` has no `zip`, which is required."
@@ -88,19 +86,17 @@ test "where lifted values conflict, a problem in any item counts" {
 }
 
 test "so does an amount that only one item would copy, or a group that only one would need" {
-  copying =
-    draft(`i { item+ { to { fee line+ { } } } }`, `i { item+ { } to { line+ { fee } } }`, [])
+  copying = draft(`i { item+ { to { fee line+ { } } } }`, `i { item+ { } to { line+ { fee } } }`)
   expect converting_both(copying, "fee", `to { fee:5 line }`, `to { fee:5 line line }`)
     .starts_with("Stops. `i/to/line/fee` is an amount")
-  making =
-    draft(`i { item+ { to { a more? { b? } } } }`, `i { item+ { } to { a more { b? } } }`, [])
+  making = draft(`i { item+ { to { a more? { b? } } } }`, `i { item+ { } to { a more { b? } } }`)
   expect converting_both(making, "more", `to { a:1 more }`, `to { a:2 }`)
     == "Works for this change, though another one stops this invoice."
 }
 
 test "an amount that's copied at two levels is told of both, whichever repeat is the fuller" {
   before = `i { fee item+ { tag? { } lot+ { } } }`
-  twice_over = draft(before, `i { item+ { lot+ { tag? { fee } } } }`, [])
+  twice_over = draft(before, `i { item+ { lot+ { tag? { fee } } } }`)
   items = each(`item { lot } item { lot lot }`, `item { lot lot } item { lot }`)
   expect told(twice_over, "tag", "i \{ fee:5 {items} }").last()
     == "Stops. `i/item/lot/tag/fee` is an amount, so the one sent at `i/fee` can't be copied to each `lot`."
@@ -108,7 +104,7 @@ test "an amount that's copied at two levels is told of both, whichever repeat is
 
 test "and a problem in a conflict that's inside another, at its own place" {
   before = `i { item+ { box { line+ { lot+ { to { city zip? } } } } } }`
-  nested = draft(before, `i { item+ { } box { line+ { lot+ { } to { city zip } } } }`, [])
+  nested = draft(before, `i { item+ { } box { line+ { lot+ { } to { city zip } } } }`)
   whole = `lot { to { city:A zip:1 } }`
   lacking = "box \{ line \{ {whole} } line \{ {whole} lot \{ to \{ city:B } } } }"
   expect converting_both(nested, "zip", "box \{ line \{ {whole} } }", lacking)
@@ -116,7 +112,7 @@ test "and a problem in a conflict that's inside another, at its own place" {
 }
 
 test "an invoice isn't used unless it passes, then fails, and this change has a part in that" {
-  expect of(step_of(three_changes()), id_of("note"), each("", "<i")) == :unused(:unreadable)
+  expect of(three_changes().revision(), id_of("note"), each("", "<i")) == :unused(:unreadable)
   expect tried(three_changes(), "note", `i { note:x }`) == :unused(:fails_already)
   expect tried(three_changes(), "note", `i { item { ncm:1 } }`) == :unused(:still_passes)
   expect tried(three_changes(), "note", `i { item }`) == :unused(:unrelated)
@@ -135,7 +131,7 @@ fn own_problems(drafted: Draft, id: Id, invoice: Element) -> List<Problem> {
 
 fn check_invoice(drafted: Draft, id: Id, invoice: Element) {
   own = own_problems(drafted, id, invoice)
-  :used(example) = of(step_of(drafted), id, xml_writing.write(invoice)) else {
+  :used(example) = of(drafted.revision(), id, xml_writing.write(invoice)) else {
     expect own == []
     return
   }
@@ -162,7 +158,7 @@ test "an invoice that a change rejects is its example, with its own problem and 
   for finding in drafted.findings().filter(it => not it.examples.is_empty()) {
     id = finding.change.id()
     for example in finding.examples {
-      expect of(step_of(drafted), id, example.listing.text) is :used(_)
+      expect of(drafted.revision(), id, example.listing.text) is :used(_)
     }
 
     for turn in 0..4 {
@@ -188,7 +184,7 @@ fn reversed(element: Element) -> Element {
 
 // Whether the change stops the invoice. It's none if the invoice isn't used.
 fn is_stopped_by(drafted: Draft, id: Id, invoice: Element) -> Bool? {
-  :used(example) = of(step_of(drafted), id, xml_writing.write(invoice)) else return none
+  :used(example) = of(drafted.revision(), id, xml_writing.write(invoice)) else return none
   example.reasons.trouble is not none
 }
 
@@ -208,8 +204,7 @@ test "whether an invoice is used, and its change stops it, don't depend on the o
   set_time_limit(120s)
   for seed in 0..400 {
     (old_layout, new_layout) = random_layouts.lifting_revision(seed)
-    expect (seed, swayed_by_order(Draft { old_layout, new_layout, decisions: [] }, seed))
-      == (seed, [])
+    expect (seed, swayed_by_order(Draft { old_layout, new_layout }, seed)) == (seed, [])
     expect (seed, swayed_by_order(decided_draft(seed), seed)) == (seed, [])
   }
 }

@@ -1,5 +1,5 @@
 import ./drafts { Draft, draft, new_fields, one_city }
-import ./sketches { fill, translate, with_codes }
+import ./sketches { fill, sketch, translate, with_codes }
 
 test "a value is filled in each repeat and made group that lacks it, and no optional group is made" {
   expect new_fields().gives(
@@ -43,8 +43,8 @@ test "it picks no option, and makes no flag" {
 
 test "a filled value isn't translated" {
   both = Draft {
-    old_layout: with_codes(`i { g+ { kind? } }`, "kind", "1 2"),
-    new_layout: with_codes(`i { g+ { kind } }`, "kind", "1 2 3"),
+    old_layout: with_codes(sketch(`i { g+ { kind? } }`), "kind", "1 2"),
+    new_layout: with_codes(sketch(`i { g+ { kind } }`), "kind", "1 2 3"),
     decisions: [fill("kind", "1"), translate("kind", "1>3")],
   }
 

@@ -119,21 +119,20 @@ fn loses_a_repeat(sent: Part, kept: Part, field: Field) -> Bool {
   not may_be_merged and kept.all(field.id).size < sent.all(field.id).size
 }
 
-// A chosen option, or a tag that can hold nothing, is a fact about the sale. It may not vanish with
-// no trace in the converted invoice, or turn up there with no source.
-fn changes_a_fact(sent: Part, kept: Part, group: Field) -> Bool {
-  if not sent.layout.is_option(group) and sent.layout.branch(group.id).size > 1 { return false }
-  leaves_no_trace = sent.layout.branch(group.id).all(it => kept.all(it.id).is_empty())
-  has_no_source = kept.layout.branch(group.id).all(it => sent.all(it.id).is_empty())
-  (leaves_no_trace and not sent.all(group.id).is_empty())
-    or (has_no_source and not kept.all(group.id).is_empty())
+// Whether one invoice has a field, and the other has no trace of it or of anything in it.
+fn Part.has_alone(self, id: Id, other: Part) -> Bool {
+  not @all(id).is_empty() and @layout.branch(id).all(it => other.all(it.id).is_empty())
 }
 
-// Nor may one that only the new layout has, or that has only now become one.
+// A value or a fact may not vanish from the converted invoice, or turn up there with no source.
+fn comes_or_goes(sent: Part, kept: Part, field: Field) -> Bool {
+  (not field.holds_fields() or is_a_fact(sent.layout, field))
+    and (sent.has_alone(field.id, kept) or kept.has_alone(field.id, sent))
+}
+
+// Nor may a fact turn up that only the new layout has, or that has only now become one.
 fn makes_up_a_fact(sent: Part, kept: Part, group: Field) -> Bool {
-  is_a_fact(kept.layout, group)
-    and not kept.all(group.id).is_empty()
-    and kept.layout.branch(group.id).all(it => sent.all(it.id).is_empty())
+  is_a_fact(kept.layout, group) and kept.has_alone(group.id, sent)
 }
 
 // No amount is there more often than it was sent, or less often.
@@ -178,7 +177,7 @@ fn harms_between(
       if speaks_for_others(sent, kept, field) { found.push("{field.id} speaks for others") }
       if merges_a_flag(sent, kept, field) { found.push("{field.id} is merged") }
       if loses_a_repeat(sent, kept, field) { found.push("{field.id} has lost a repeat") }
-      if changes_a_fact(sent, kept, field) { found.push("{field.id} has come or gone") }
+      if comes_or_goes(sent, kept, field) { found.push("{field.id} has come or gone") }
       if changes_the_money(sent, kept, field) { found.push("{field.id} no longer adds up") }
     }
 

@@ -79,9 +79,7 @@ test "the notice maps each changed field, and has its example" {
     """
 }
 
-fn notice_of(draft: Draft) -> Text {
-  markdown("T", draft.project().revision(2) else panic("it has a step"), draft.findings(), [])
-}
+fn notice_of(draft: Draft) -> Text { markdown("T", draft.revision(), draft.findings(), []) }
 
 test "a notice that lets a value go says so, and never that all are kept" {
   text = notice_of(drafts.no_fax())
@@ -107,13 +105,13 @@ test "a decision's value is given in full, and as plain text" {
 }
 
 fn notice_with(draft: Draft, xml: Text) -> Text {
-  step = draft.project().revision(2) else panic("it has a step")
-  markdown("T", step, draft.findings().map(it => it.with_choice(step, xml)), [])
+  revision = draft.revision()
+  markdown("T", revision, draft.findings().map(it => it.with_choice(revision, xml)), [])
 }
 
 test "a chosen invoice is laid out like any other example, without its comments" {
   xml = "<i><!-- mine --><n>7</n>\n<buyer> <name>A &amp; B</name> </buyer><a>*é*</a></i>"
-  renaming = drafts.draft(`i { n buyer { name } a? }`, `i { n buyer { name } b=a? }`, [])
+  renaming = drafts.draft(`i { n buyer { name } a? }`, `i { n buyer { name } b=a? }`)
   expect notice_with(renaming, xml).cut_text("Renamed from `a`.\n\n").1 == """
     ```xml
     <i>
@@ -141,12 +139,12 @@ test "a chosen invoice is laid out like any other example, without its comments"
 }
 
 test "a chosen invoice that isn't a breaking example leaves the notice as it was" {
-  renaming = drafts.draft(`i { a? }`, `i { b=a? }`, [])
+  renaming = drafts.draft(`i { a? }`, `i { b=a? }`)
   expect notice_with(renaming, each("<i", "<i/>", "<i><b>1</b></i>")) == notice_of(renaming)
 }
 
 test "a chosen invoice that converts doesn't soften the verdict" {
-  lifting = drafts.draft(`i { item+ { city } }`, `i { city item+ { } }`, [])
+  lifting = drafts.draft(`i { item+ { city } }`, `i { city item+ { } }`)
   text = notice_with(lifting, "<i><item><city>Recife</city></item></i>")
   expect text.contains("## Breaks, can't convert")
     and text.contains("Works, and keeps every value.")

@@ -51,7 +51,8 @@ test "an amount can be added up on the card of the change that brings several to
     == ["ship: add_up fee"]
 }
 
-expect offered_between(sketch(`i { a b }`), with_codes(`i { a b }`, "a", "1")) == ["a: translate a"]
+expect offered_between(sketch(`i { a b }`), with_codes(sketch(`i { a b }`), "a", "1"))
+  == ["a: translate a"]
 
 test "a decision that's no longer called for is marked on the nearest card" {
   (old_layout, new_layout) =

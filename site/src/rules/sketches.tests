@@ -53,11 +53,12 @@ pub fn with_format(layout: Layout, identity: Str, format: Format) -> Layout {
   Layout.from_fields(fields) catch flaw { panic("only a value has a format") }
 }
 
-// A sketch in which the fields that are named for money are numbers with two decimals.
+// A sketch in which the fields that are named for money are numbers with two decimals. They have
+// only three whole digits, so that a sum soon outgrows them.
 pub fn priced(text: Str) -> Layout {
   var layout = sketch(text)
   for identity in ["sum", "freight", "fee", "rate", "net", "gross"] {
-    layout = with_format(layout, identity, :number(9, 2))
+    layout = with_format(layout, identity, :number(3, 2))
   }
 
   layout
@@ -84,9 +85,9 @@ pub fn document(text: Str) -> Element {
   copy open[0].children[0]
 }
 
-pub fn with_codes(text: Str, identity: Str, codes: Str) -> Layout {
+pub fn with_codes(layout: Layout, identity: Str, codes: Str) -> Layout {
   listed: List<Text> = codes.words().list().map(it => it)
-  with_format(sketch(text), identity, :code(listed))
+  with_format(layout, identity, :code(listed))
 }
 
 pub fn fill(identity: Str, value: Str) -> Decision {

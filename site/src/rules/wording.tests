@@ -1,3 +1,4 @@
+import ./drafts { Draft, unpriced }
 import ./editing
 import ./random_invoices
 import ./random_layouts
@@ -47,11 +48,8 @@ test "each problem is put in words" {
 }
 
 test "each trouble is put in words" {
-  new_layout = sketch(`i { item+ { } to? n }`)
-  invoice = document(`i { fax:9 gift item { to:A } item { } }`)
-  result = conversion.convert(sketch(`i { fax gift? { } item+ { to? } }`), new_layout, invoice)
-  :stopped(troubles) = result.outcome else panic("it can't be converted")
-  expect troubles.map(it => trouble(it, new_layout)) == [
+  drafted = unpriced(`i { fax gift? { } item+ { to? } }`, `i { item+ { } to? n }`)
+  expect drafted.reasons(`i { fax:9 gift item { to:A } item { } }`) == [
     "`i/to` has room for one, but `item[1]` has “A”; `item[2]` has none.",
     "“9”, at `i/fax`, has no place to go.",
     "`i/gift` says something by being there, and has no place to go.",
@@ -75,28 +73,25 @@ test "a trouble that no example can show is put in words" {
   ]
 }
 
-test "a long conflict names the repeats that differ" {
-  new_layout = sketch(`i { item+ { } to }`)
-  invoice = document("i \{ {`item { to:A } `.repeat(5)} item \{ to:B } }")
-  result = conversion.convert(sketch(`i { item+ { to } }`), new_layout, invoice)
-  :stopped([found]) = result.outcome else panic("there's one trouble")
-  expect trouble(found, new_layout)
-    == "`i/to` has room for one, but `item[1]` has “A”; `item[6]` has “B”; and so on, for 4 more."
+fn only_reason(drafted: Draft, invoice: Str) -> Text {
+  [only] = drafted.reasons(invoice) else panic("there's one trouble")
+  only
 }
 
-fn stop_reason(old_layout: Layout, new_layout: Layout, invoice: Str) -> Text {
-  :stopped([found]) = conversion.convert(old_layout, new_layout, document(invoice)).outcome else {
-    panic("there's one trouble")
-  }
-
-  trouble(found, new_layout)
+test "a long conflict names the repeats that differ" {
+  lifting = unpriced(`i { item+ { to } }`, `i { item+ { } to }`)
+  expect only_reason(lifting, "i \{ {`item { to:A } `.repeat(5)} item \{ to:B } }")
+    == "`i/to` has room for one, but `item[1]` has “A”; `item[6]` has “B”; and so on, for 4 more."
 }
 
 test "a conflict over a flag says which repeats sent it" {
   old_layout = sketch(`i { message item+ { box { seal { } gift? { } } } }`)
   new_layout = sketch(`i { item+ { } box { seal { } gift? { message } } }`)
   (gift, other) = (`item { box { seal gift } } `, `item { box { seal } } `)
-  expect stop_reason(old_layout, new_layout, "i \{ message:Oi {other.repeat(4)} {gift} {other} }")
+  expect only_reason(
+    Draft { old_layout, new_layout },
+    "i \{ message:Oi {other.repeat(4)} {gift} {other} }",
+  )
     == "`i/box` has room for one, but `item[5]` has `gift`;"
       + " `item[1]` and `item[2]` and `item[3]` and 2 more have no `gift`."
 }
@@ -104,7 +99,7 @@ test "a conflict over a flag says which repeats sent it" {
 fn lifted_addresses(first: Str, second: Str) -> Text {
   old_layout = with_format(sketch(`i { item+ { to } }`), "to", :text(5000))
   new_layout = with_format(sketch(`i { item+ { } to }`), "to", :text(5000))
-  stop_reason(old_layout, new_layout, "i \{ item \{ to:{first} } item \{ to:{second} } }")
+  only_reason(Draft { old_layout, new_layout }, "i \{ item \{ to:{first} } item \{ to:{second} } }")
 }
 
 test "a conflict shows how long addresses differ, and which field each repeat has" {
@@ -115,7 +110,10 @@ test "a conflict shows how long addresses differ, and which field each repeat ha
 
   old_layout = sketch(`i { item+ { pay | { pix card } } }`)
   new_layout = sketch(`i { item+ { } pay | { pix card } }`)
-  expect stop_reason(old_layout, new_layout, `i { item { pay { pix:5 } } item { pay { card:5 } } }`)
+  expect only_reason(
+    Draft { old_layout, new_layout },
+    `i { item { pay { pix:5 } } item { pay { card:5 } } }`,
+  )
     == "`i/pay` has room for one, but `item[1]` has `pay`, `pay/pix` “5”;"
       + " `item[2]` has `pay`, `pay/card` “5”."
 }

@@ -362,7 +362,11 @@ test "an invoice that passes with a value that's translated is misread, until it
 fn with_lifted_states(addresses: [Text]) -> BrowserTab {
   draft = Draft {
     old_layout: sketches.sketch(`invoice { item+ { sku to { city uf } } }`),
-    new_layout: sketches.with_codes(`invoice { item+ { sku } to { city uf } }`, "uf", "PE PR"),
+    new_layout: sketches.with_codes(
+      sketches.sketch(`invoice { item+ { sku } to { city uf } }`),
+      "uf",
+      "PE PR",
+    ),
     decisions: [sketches.translate("uf", "Pernambuco>PE")],
   }
 
@@ -396,7 +400,7 @@ fn converted_invoice(tab: BrowserTab) -> Element {
 fn with_lifted(name: Str, format: Format, first: Str, second: Str) -> BrowserTab {
   layout = sketches.with_format(sketches.sketch("invoice \{ item+ \{ sku {name} } }"), name, format)
   tab = open_decided(
-    Draft { old_layout: layout, new_layout: layout, decisions: [] },
+    Draft { old_layout: layout, new_layout: layout },
     "invoice \{ item \{ sku:A {name}:{first} } item \{ sku:B {name}:{second} } }",
   )
 
