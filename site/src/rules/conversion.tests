@@ -81,7 +81,7 @@ test "two equal payments are never taken for one" {
   expect troubles(unpriced(`i { pay+ { sum } }`, `i { pay { sum } }`), invoice) == ["unmet at i"]
 }
 
-test "nor are they when they leave their items too" {
+test "two equal payments aren't taken for one when they leave their items and stop repeating" {
   (in_items, single) = (`i { item+ { pay* { sum } } }`, `i { item+ { } pay? { sum } }`)
   both = `i { item { pay { sum:5 } } item { pay { sum:5 } } }`
   expect troubles(unpriced(in_items, single), both) == ["5 or 5"]
@@ -91,7 +91,7 @@ test "nor are they when they leave their items too" {
     .gives(`i { item { pay { sum:5 } } }`, `i { item { } pay { sum:5 } }`)
 }
 
-test "nor when they move into a group that's lifted out of them, or out of their items" {
+test "two equal payments aren't taken for one when they move into a group that's lifted" {
   twice = `i { pay { sum:5 box { } } pay { sum:5 box { } } }`
   expect troubles(unpriced(`i { pay+ { sum box { } } }`, `i { box { pay+ { sum } } }`), twice)
     == ["5 or 5"]
@@ -100,7 +100,7 @@ test "nor when they move into a group that's lifted out of them, or out of their
     == ["5 or 5"]
 }
 
-test "nor when their group is removed or replaced, so that nothing says how many there were" {
+test "two equal payments aren't taken for one when their group is removed or replaced" {
   twice = `i { pay { sum:5 } pay { sum:5 } }`
   for draft in [`i { sum }`, `i { part+ { sum } }`, `i { pay=other+ { sum } }`] {
     expect troubles(unpriced(`i { pay+ { sum } }`, draft), twice) == ["5 or 5"]
@@ -146,7 +146,7 @@ test "a tag that says something by being there is neither dropped nor made up" {
   expect unpriced(`i { gift? { } }`, `i { gift { } }`).outcome(`i { }`) is :stopped(_)
 }
 
-test "nor is one made up that's new, or that has only now lost its fields" {
+test "no flag is made up that's new, or that has only now lost its fields" {
   expect troubles(unpriced(`i { }`, `i { consent { } }`), `i { }`) == ["unmet at i"]
   expect troubles(unpriced(`i { }`, `i { terms { consent { } } }`), `i { }`) == ["unmet at i/terms"]
   (before, after) = (`i { consent? { note? } }`, `i { consent { } note? }`)
@@ -162,13 +162,13 @@ test "items that disagree about a lifted flag stop, even if a field has moved in
   expect unpriced(gifts, one_gift).outcome("i \{ message:Oi {items} }") is :stopped([:conflict(_)])
 }
 
-test "where they all have it, or none does, they convert" {
+test "items convert if they all have a lifted flag, or none does" {
   items = each(`item { gift } item { gift }`, `item item`)
   expect unpriced(gifts, one_gift)
     .gives("i \{ message:Oi {items} }", `i { item item gift { message:Oi } }`)
 }
 
-test "it's the same for a flag inside a lifted group" {
+test "items have to agree about a flag inside a lifted group" {
   before = `i { message? item+ { wrapping { gift? { } } } }`
   after = `i { item+ { } wrapping { gift? { message? } } }`
   gift = `item { wrapping { gift } }`
@@ -178,7 +178,7 @@ test "it's the same for a flag inside a lifted group" {
     .gives("i \{ message:Oi {gift} {gift} }", `i { item item wrapping { gift { message:Oi } } }`)
 }
 
-test "and the lines of a lifted group have to agree one by one" {
+test "the lines of a lifted group have to agree about a flag one by one" {
   before = `i { message item+ { box { line+ { gift? { } } } } }`
   after = `i { item+ { } box { line+ { gift? { message } } } }`
   (first, second) = (`item { box { line { gift } line } }`, `item { box { line line { gift } } }`)
@@ -204,7 +204,7 @@ test "empty groups inside a flag don't speak for it" {
     and place_text(flag.place) == "i/pay/cash"
 }
 
-test "but an option can go if what it holds speaks for it, and so can a mere wrapper" {
+test "an option can be removed if what it holds speaks for it, and so can a mere wrapper" {
   expect unpriced(`i { pay | { cash { change? } } }`, `i { change? }`)
     .gives(`i { pay { cash { change:2 } } }`, `i { change:2 }`)
   expect unpriced(`i { contact? { email? } }`, `i { email? }`).gives(`i { contact }`, `i { }`)

@@ -85,7 +85,7 @@ test "where lifted values conflict, a problem in any item counts" {
   ) == "Works for this change, though another one stops this invoice."
 }
 
-test "so does an amount that only one item would copy, or a group that only one would need" {
+test "in a conflict, it counts if only one item would copy an amount, or would need a group" {
   copying = draft(`i { item+ { to { fee line+ { } } } }`, `i { item+ { } to { line+ { fee } } }`)
   expect converting_both(copying, "fee", `to { fee:5 line }`, `to { fee:5 line line }`)
     .starts_with("Stops. `i/to/line/fee` is an amount")
@@ -102,7 +102,7 @@ test "an amount that's copied at two levels is told of both, whichever repeat is
     == "Stops. `i/item/lot/tag/fee` is an amount, so the one sent at `i/fee` can't be copied to each `lot`."
 }
 
-test "and a problem in a conflict that's inside another, at its own place" {
+test "a problem in a conflict that's inside another is told at its own place" {
   before = `i { item+ { box { line+ { lot+ { to { city zip? } } } } } }`
   nested = draft(before, `i { item+ { } box { line+ { lot+ { } to { city zip } } } }`)
   whole = `lot { to { city:A zip:1 } }`

@@ -17,7 +17,7 @@ fn two_items(first: Str, second: Str) -> Text {
   "i \{ item \{ sku:A {first} } item \{ sku:B {second} } }"
 }
 
-test "it replaces no lifted value, and settles no conflict" {
+test "filling in replaces no lifted value, and settles no conflict" {
   items = `item { sku:A } item { sku:B }`
   expect one_city().gives(two_items("", ""), "i \{ city:Recife fee:0.00 {items} }")
   expect one_city()
@@ -28,13 +28,13 @@ test "it replaces no lifted value, and settles no conflict" {
     == ["`i/city` has room for one, but `item[1]` has “Recife”; `item[2]` has “Natal”."]
 }
 
-test "nor does it make two lifted groups alike" {
+test "filling in doesn't make two lifted groups alike" {
   lifted =
     draft(`i { item+ { sku to { zip? } } }`, `i { to { zip } item+ { sku } }`, [fill("zip", "0")])
   expect lifted.outcome(two_items(`to { zip:0 }`, "to")) is :stopped([:conflict(_)])
 }
 
-test "it picks no option, and makes no flag" {
+test "filling in picks no option, and makes no flag" {
   expect draft(`i { }`, `i { p | { x y { z } } }`, [fill("x", "1"), fill("z", "1")]).reasons("i")
     == ["Once converted, `i/p` needs one of `x`, `y`."]
   expect draft(`i { gift? { } }`, `i { gift { note } }`, [fill("note", "1")]).reasons("i")

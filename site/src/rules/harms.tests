@@ -189,15 +189,17 @@ fn harms_between(
   found
 }
 
-test "no conversion does any of those harms" (seed: u32) { expect harms(seed) == [] }
+test "no conversion mixes up repeats, or loses or makes up a value, a fact or money" (seed: u32) {
+  expect harms(seed) == []
+}
 
-test "nor does any conversion of a thousand more drafts" {
+test "no conversion does harm in a thousand fixed drafts" {
   set_time_limit(120s)
   for seed in 0..1000 { expect (seed, harms(seed)) == (seed, []) }
 }
 
 // A random draft seldom lifts a field out of several repeating groups at once.
-test "nor does lifting any one value to the top of a layout" {
+test "lifting any one value to the top of a layout does no harm" {
   set_time_limit(120s)
   for seed in 0..300 {
     (layout, _) = random_layouts.revision(seed, 0)
@@ -210,7 +212,7 @@ test "nor does lifting any one value to the top of a layout" {
 }
 
 // With no values to differ in, repeats are told apart by their flags alone.
-test "nor does lifting any one group, when a field has moved into every flag" {
+test "lifting any one group does no harm, when a field has moved into every flag" {
   set_time_limit(120s)
   for seed in 0..300 {
     groups = random_layouts.revision(seed, 0).0.fields.filter(it => it.holds_fields())
@@ -232,7 +234,7 @@ test "nor does lifting any one group, when a field has moved into every flag" {
   }
 }
 
-test "nor does putting a new group in the place of any one" {
+test "putting a new group in the place of any one does no harm" {
   set_time_limit(120s)
   for seed in 0..100 {
     (layout, _) = random_layouts.revision(seed, 0)

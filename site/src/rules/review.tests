@@ -118,7 +118,7 @@ test "a flag that's removed or now required needs a person" {
   expect unpriced(`i { gift? { } }`, `i { gift { } }`).judged() == ["gift: stuck missing"]
 }
 
-test "so does a new one that's required, and no decision is offered for it" {
+test "a new required flag needs a person, and no decision is offered for it" {
   expect unpriced(`i { }`, `i { consent { } }`).judged() == ["consent: stuck missing"]
   expect findings(sketch(`i { }`), sketch(`i { consent { } }`))[0].offers == []
 }
@@ -144,7 +144,7 @@ test "a lifted group's repeats can still differ when its first few fields are re
     .any(it => it.starts_with("to: stuck"))
 }
 
-test "and when any number of them have moved out, wherever the one that stays is listed" {
+test "a lifted group's repeats can still differ when all but any one of its fields have moved out" {
   count = each(3, 10)
   gone = List.filled_by(count, it => "f{it}?").join(" ")
   details = each("{gone} order_ref?", "order_ref? {gone}")
@@ -187,7 +187,7 @@ test "a break that decisions settle converts, and keeps an example" {
     == ["p: converts as_sent"]
 }
 
-test "one that they settle in part has an example that still stops" {
+test "a break that decisions settle in part has an example that still stops" {
   expect drafts.one_city().judged() == ["city: stuck differing uneven", "fee: converts as_sent"]
   expect drafts.no_fax().judged()
     == ["cheque: stuck missing", "email: converts as_sent", "contact: converts as_sent"]
@@ -215,7 +215,7 @@ test "the search looks past the values that are translated" {
   }.judged() == ["how: converts as_sent"]
 }
 
-test "and past the fields that are let go or added up" {
+test "the search looks past the fields that are let go or added up" {
   expect draft(`i { g { a? b? c? d? } }`, `i { }`, ["a", "b", "c"].map(it => let_go(it))).judged()
     == ["g: stuck no_place"]
   expect draft(`i { item+ { g { fee? sum? } } }`, `i { g { fee? sum? } item+ { } }`, [

@@ -172,18 +172,74 @@ test "each change has the verdict that it earns by itself" (seed: u32) {
 }
 
 // A wrong verdict tends to need a rare pair of changes, so these drafts are tried on every run.
-test "so does each change of a thousand more drafts" {
+test "each change of a thousand fixed drafts has the verdict that it earns" {
   set_time_limit(120s)
   for seed in 0..1000 { expect (seed, wrong_verdicts(seed)) == (seed, []) }
 }
 
-test "so does each change where every value is an amount" {
+test "each change has the verdict that it earns, where every value is an amount" {
   set_time_limit(120s)
   for seed in 1000..1500 {
     (layout, draft) = random_layouts.revision(seed, 2 + seed % 5)
     expect (seed, wrong_verdicts_between(layout, random_layouts.with_switches(draft, true), seed))
       == (seed, [])
   }
+}
+
+// What decisions may not do to the verdicts of a draft.
+fn wrongly_settled(seed: Int) -> List<Text> {
+  draft = decided_draft(seed)
+  var wrong = wrong_verdicts_between(draft.old_layout, draft.new_layout, seed, draft.decisions)
+  after = Map.of(draft.findings(), it => (it.change.id(), it.verdict()))
+  for before in review.findings(draft.old_layout, draft.new_layout) {
+    id = before.change.id()
+    if after[id] is :safe and before.verdict() is not :safe { wrong.push("{id} is now safe") }
+  }
+
+  stops = any turn in 0..12 {
+    invoice = random_invoices.invoice(draft.old_layout, seed * 12 + turn)
+    not symptoms(draft.old_layout, draft.new_layout, draft.decisions, invoice).is_empty()
+  }
+
+  if stops and after.all((_, it) => it is :converts | :safe) {
+    wrong.push("an invoice still stops")
+  }
+
+  wrong
+}
+
+test "each change has the verdict that it earns under decisions, and none is made safe by them" {
+  set_time_limit(120s)
+  for seed in 0..1500 { expect (seed, wrongly_settled(seed)) == (seed, []) }
+}
+
+// Each of these drafts adds up an amount, and once had a wrong verdict.
+expect wrongly_settled(each(8839, 12354, 12758, 16740, 62967)) == []
+
+// Two groups with the same fields swap names, so that whatever is sent for either is misread.
+test "a change has the verdict that it earns, inside a group whose name has gone to its twin" {
+  set_time_limit(120s)
+  for seed in 0..300 {
+    (layout, draft) = random_layouts.revision(seed, 1)
+    old_layout = twins(("a", layout), ("b", layout))
+    new_layout = twins(("b", draft), ("a", layout))
+    expect (seed, wrong_verdicts_between(old_layout, new_layout, seed)) == (seed, [])
+  }
+}
+
+// Makes each of two layouts a group of one new layout, under the name that's given with it.
+fn twins(first: (Text, Layout), second: (Text, Layout)) -> Layout {
+  root = Field { id: layouts.root_id, parent: none, name: "i", shape: :group }
+  Layout.from_fields([root] + as_group(first.0, first.1, 1000) + as_group(second.0, second.1, 2000))
+}
+
+fn as_group(name: Text, layout: Layout, first_id: Id) -> List<Field> {
+  layout.fields.map(field => Field {
+    ..field,
+    id: first_id + field.id,
+    parent: field.parent.map(id => first_id + id) else layouts.root_id,
+    name: if field.parent is none { name } else { field.name },
+  })
 }
 
 // Returns an invoice that fails and can't convert, if the draft has no change that says so.
@@ -218,60 +274,4 @@ test "if an invoice fails and can't convert, some change says so" {
 
     expect (seed, unannounced_stop(old_layout, new_layout, seed)) == (seed, none)
   }
-}
-
-// What decisions may not do to the verdicts of a draft.
-fn wrongly_settled(seed: Int) -> List<Text> {
-  draft = decided_draft(seed)
-  var wrong = wrong_verdicts_between(draft.old_layout, draft.new_layout, seed, draft.decisions)
-  after = Map.of(draft.findings(), it => (it.change.id(), it.verdict()))
-  for before in review.findings(draft.old_layout, draft.new_layout) {
-    id = before.change.id()
-    if after[id] is :safe and before.verdict() is not :safe { wrong.push("{id} is now safe") }
-  }
-
-  stops = any turn in 0..12 {
-    invoice = random_invoices.invoice(draft.old_layout, seed * 12 + turn)
-    not symptoms(draft.old_layout, draft.new_layout, draft.decisions, invoice).is_empty()
-  }
-
-  if stops and after.all((_, it) => it is :converts | :safe) {
-    wrong.push("an invoice still stops")
-  }
-
-  wrong
-}
-
-test "so does each change once there are decisions, and none is made safe by them" {
-  set_time_limit(120s)
-  for seed in 0..1500 { expect (seed, wrongly_settled(seed)) == (seed, []) }
-}
-
-// Each of these drafts adds up an amount, and once had a wrong verdict.
-expect wrongly_settled(each(8839, 12354, 12758, 16740, 62967)) == []
-
-// Two groups with the same fields swap names, so that whatever is sent for either is misread.
-test "so does a change inside a group whose name has gone to its twin" {
-  set_time_limit(120s)
-  for seed in 0..300 {
-    (layout, draft) = random_layouts.revision(seed, 1)
-    old_layout = twins(("a", layout), ("b", layout))
-    new_layout = twins(("b", draft), ("a", layout))
-    expect (seed, wrong_verdicts_between(old_layout, new_layout, seed)) == (seed, [])
-  }
-}
-
-// Makes each of two layouts a group of one new layout, under the name that's given with it.
-fn twins(first: (Text, Layout), second: (Text, Layout)) -> Layout {
-  root = Field { id: layouts.root_id, parent: none, name: "i", shape: :group }
-  Layout.from_fields([root] + as_group(first.0, first.1, 1000) + as_group(second.0, second.1, 2000))
-}
-
-fn as_group(name: Text, layout: Layout, first_id: Id) -> List<Field> {
-  layout.fields.map(field => Field {
-    ..field,
-    id: first_id + field.id,
-    parent: field.parent.map(id => first_id + id) else layouts.root_id,
-    name: if field.parent is none { name } else { field.name },
-  })
 }

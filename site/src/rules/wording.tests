@@ -124,8 +124,8 @@ test "long values that differ anywhere are told apart" (before: u8, after: u8) {
   expect lifted_addresses(one, other) != lifted_addresses(other, one)
 }
 
-// If two versions read the same, it makes no difference which repeat is said to have which.
-test "so are any two versions that differ, whichever group is lifted" {
+// If two repeats read the same, it makes no difference which repeat is said to have which.
+test "any two repeats that differ are told apart, whichever group is lifted" {
   set_time_limit(120s)
   for seed in 0..200 {
     (layout, _) = random_layouts.revision(seed, 0)

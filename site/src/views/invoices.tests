@@ -215,7 +215,7 @@ test "an invoice that publishing can't convert stays with its version, also afte
   }
 }
 
-test "it stays there however it's edited" {
+test "an invoice that's left behind stays at its version however it's edited" {
   tab = publish_swapped_names()
   edit_xml(tab, "90.00", "x")
   expect converting(tab) == "Only an invoice that passes version 1 can be converted."
@@ -223,7 +223,7 @@ test "it stays there however it's edited" {
   expect statuses(tab) == ["Left at version 1"]
 }
 
-test "one whose items disagree about a flag says which has it, and is left behind" {
+test "an invoice whose items disagree about a flag says which has it, and is left behind" {
   tab = open_sketches(
     `invoice { message? item+ { product gift? { } } }`,
     `invoice { item+ { product } gift? { message? } }`,
@@ -255,7 +255,7 @@ test "an example isn't taken for an invoice of the same text that was left behin
   expect tab.texts(css(".result dt")) == ["Version 3", "Version 4", "Converting"]
 }
 
-test "once it converts it can be carried forward, in one step of Undo" {
+test "an invoice that was left can be carried forward once it converts, in one step of Undo" {
   tab = publish_swapped_names()
   expect not tab.is_visible("Carry forward")
   edit_xml(tab, "100.00", "99.00")
@@ -314,7 +314,7 @@ test "each value that's filled in is listed" {
   ]
 }
 
-test "so is each that's translated" {
+test "each value that's translated is listed" {
   tab = open_decided(drafts.new_codes(), `i { pay { sum:1 how:visa } pay { sum:2 how:elo } }`)
   expect journeys(tab)[..2] == [
     "visa → 03 | i/pay[1]/how | i/how | Translated",
@@ -322,7 +322,7 @@ test "so is each that's translated" {
   ]
 }
 
-test "so is each that's added up, though not one that's alone" {
+test "each amount that's added up is listed as such, though not one that's alone" {
   tab = open_decided(
     drafts.a_fee_for_each_item(),
     `i { item { sku:A fee:3.00 fee:0 } item { sku:B fee:4.00 } }`,
@@ -334,14 +334,14 @@ test "so is each that's added up, though not one that's alone" {
   ]
 }
 
-test "so is each that's let go, and nothing then says that every value is kept" {
+test "each value that's let go is listed, and nothing then says that every value is kept" {
   tab = open_decided(drafts.no_fax(), `i { n:1 contact { fax:555 email:e } pay { pix:p } }`)
   expect journeys(tab)[..2]
     == ["555 → nothing | i/contact/fax | — | Let go", "e | i/contact/email | i/email | Moved"]
   expect converting(tab) == "Works as decided: 1 value let go."
 }
 
-test "so is a flag that's let go" {
+test "a flag that's let go is listed" {
   tab = open_decided(
     drafts.draft(`i { gift? { } }`, `i { }`, [sketches.let_go("gift")]),
     `i { gift }`,

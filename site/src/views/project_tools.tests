@@ -74,7 +74,7 @@ test "publishing keeps the notice, and converts the invoices that it can" {
   expect tab.count(css(".example")) == 5
 }
 
-test "the dialog says how many invoices this publishing leaves behind, and what the rest lose" {
+test "the Publish dialog says how many invoices it leaves behind, and what the rest lose" {
   tab = open_tab("/")
   tab.click("Publish version 2")
   expect tab.has_text(
@@ -145,7 +145,7 @@ test "a damaged project can be downloaded, through edits and reloads, until it's
   expect not tab.is_visible(warning) and tab.count(css(".finding")) == 5
 }
 
-test "it can be dismissed with no edit first, and that loses no project that's open" {
+test "a damaged project can be dismissed with no edit first, and the open one is kept" {
   tab = open_tab("/")
   tab.click("Revert invoice/remarks")
   tab.store(:local, "invoice-layout-project", "\{")
@@ -157,7 +157,7 @@ test "it can be dismissed with no edit first, and that loses no project that's o
   expect tab.count(css(".finding")) == if is_reloaded { 6 } else { 5 }
 }
 
-test "it can be downloaded when there's no room to set it aside" {
+test "a damaged project can be downloaded when there's no room to set it aside" {
   tab = open_tab("/")
   tab.store(:local, "invoice-layout-project", "\{")
   tab.reload()
