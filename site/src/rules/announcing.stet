@@ -16,7 +16,7 @@ pub fn path(id: Id, old_layout: Layout, new_layout: Layout) -> Text {
 // For a decision that isn't spoiled.
 pub fn decision(made: Decision, old_layout: Layout, new_layout: Layout) -> Text {
   (was, now) = (old_layout.path(made.field), new_layout.path(made.field))
-  match made.choice {
+  match made.instruction {
     :fill(value) => {
       field = new_layout.field(made.field)
       group = new_layout.path(field.parent else panic("a value is in a group"))
@@ -51,7 +51,7 @@ fn names_kept(group: Id, old_layout: Layout, new_layout: Layout) -> List<Text> {
 }
 
 pub fn spoiled(made: Decision, why: Objection, old_layout: Layout, new_layout: Layout) -> Text {
-  detail = match made.choice {
+  detail = match made.instruction {
     :fill(value) => " with {in_full(value)}"
     :translate(pairs) => " so that {rows(pairs)}"
     :let_go | :add_up => ""

@@ -81,7 +81,7 @@ fn Blame.for_fault(self, fault: Fault, id: Id, made: [Id], sent: [Occurrence]) -
 }
 
 // Returns the ids of the changes by which an either-or group may no longer be sent empty.
-pub fn Blame.for_empty_choice(self, group: Id) -> List<Id> {
+pub fn Blame.for_empty_either_or(self, group: Id) -> List<Id> {
   listed(@edited(group, [:regrouped])) + @first_options(group)
 }
 

@@ -5,7 +5,7 @@ import ./decisions { Decision, Objection, Topic }
 import ./editing
 import ./layouts { Flaw, Id, Layout }
 import ./offers { Adviser }
-import ./projects { Project }
+import ./projects { Decisions, Project }
 
 pub spec fn keeps_what_is_published(before: Project, after: Project) -> Bool {
   after.versions == before.versions
@@ -22,27 +22,23 @@ pub fn decide(project: Project, decision: Decision) -> Project fails Objection {
   if Adviser(project.todays_layout(), project.draft).objection(decision) is some(it) { fail it }
   var by_topic = Map.of(project.draft_decisions(), it => (it.topic(), it))
   by_topic[decision.topic()] = decision
-  with_decisions(project, project.draft, by_topic.values())
+  with_draft(project, project.draft, by_topic.values())
 }
 
 pub fn withdraw(project: Project, topic: Topic) -> Project {
   claim keeps_what_is_published(project, result)
 
-  with_decisions(
-    project,
-    project.draft,
-    project.draft_decisions().filter(it => it.topic() != topic),
-  )
+  with_draft(project, project.draft, project.draft_decisions().filter(it => it.topic() != topic))
 }
 
 // A decision that the edit spoils is kept, unless no card is left to show it on.
 pub fn redraft(project: Project, draft: Layout) -> Project {
   claim keeps_what_is_published(project, result) and result.draft == draft
 
-  if project.draft_decisions().is_empty() { return with_decisions(project, draft, []) }
+  if project.draft_decisions().is_empty() { return with_draft(project, draft, []) }
   adviser = Adviser(project.todays_layout(), draft)
   shown = project.draft_decisions().filter(it => not adviser.cards(it.topic()).is_empty())
-  with_decisions(project, draft, shown)
+  with_draft(project, draft, shown)
 }
 
 // Takes back a change and its decisions, apart from any that it shared with one that still needs
@@ -62,12 +58,24 @@ pub fn revert(project: Project, id: Id) -> Project fails Flaw {
     }
   })
 
-  with_decisions(project, draft, kept)
+  with_draft(project, draft, kept)
 }
 
-fn with_decisions(project: Project, draft: Layout, made: List<Decision>) -> Project {
+// Every edit ends here. It sets all that belongs to the draft: its layout, its decisions, and the
+// examples that are still chosen.
+fn with_draft(project: Project, draft: Layout, made: List<Decision>) -> Project {
   claim keeps_what_is_published(project, result) and result.draft == draft
 
+  Project {
+    ..project,
+    draft,
+    decisions: decisions_with(project, made),
+    choices: choices_left(project, draft),
+  }
+}
+
+// The decisions of every revision, with these as the draft's.
+fn decisions_with(project: Project, made: List<Decision>) -> Map<Int, Decisions> {
   var all = copy project.decisions
   if made.is_empty() {
     _ = all.swap_remove(project.draft_number())
@@ -75,7 +83,7 @@ fn with_decisions(project: Project, draft: Layout, made: List<Decision>) -> Proj
     all[project.draft_number()] = made
   }
 
-  Project { ..project, draft, decisions: all, choices: choices_left(project, draft) }
+  all
 }
 
 // A choice is forgotten along with its change, however that's taken back.

@@ -98,3 +98,13 @@ test "reverting any change forgets its choice" (seed: u32) {
     expect reverted.chosen_for(id) is none
   }
 }
+
+test "each kind of decision is saved in the form that earlier projects have" {
+  made = [fill("a", "1"), translate("b", "x>y"), sketches.let_go("c"), sketches.add_up("d")]
+  saved = json.encode(draft(`i { }`, `i { }`, made).project())
+  expect saved.contains(
+    `"decisions":[[2,[{"field":97,"choice":{"fill":"1"}},`
+      + `{"field":98,"choice":{"translate":[{"from":"x","to":"y"}]}},`
+      + `{"field":99,"choice":"let_go"},{"field":100,"choice":"add_up"}]]]`
+  )
+}

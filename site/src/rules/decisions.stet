@@ -1,13 +1,18 @@
 // What an analyst can decide about a field, so that invoices convert, and why that may be refused.
+import json { Json }
 import ./amounts { is_amount }
 import ./layouts { Id, Layout }
 
 // One row of a table of translations.
 pub data Pair { from: Text, to: Text }
 
-pub type Choice = fill(Text) | translate(List<Pair>) | let_go | add_up
+// What a decision says to do with its field.
+pub type Instruction = fill(Text) | translate(List<Pair>) | let_go | add_up
 
-pub data Decision { field: Id, choice: Choice }
+pub data Decision { field: Id, instruction: Instruction }
+
+// Projects are saved with the name that it first had.
+pub Decision is Json { instruction as "choice" }
 
 pub table Remedy | label: Str {
   fill           | "Fill in"
@@ -20,7 +25,7 @@ pub table Remedy | label: Str {
 pub data Topic { field: Id, remedy: Remedy }
 
 pub fn Decision.topic(self) -> Topic {
-  remedy: Remedy = match @choice {
+  remedy: Remedy = match @instruction {
     :fill(_) => :fill
     :translate(_) => :translate
     :let_go => :let_go
@@ -61,20 +66,20 @@ pub fn fits(layout: Layout, id: Id, value: Str) -> Bool {
 
 pub fn Decision.objection(self, old_layout: Layout, new_layout: Layout) -> Objection? {
   // Only a required value is filled in, so never an option, and no money is made up.
-  claim if result is none and @choice is :fill(value) {
+  claim if result is none and @instruction is :fill(value) {
     fits(new_layout, @field, value)
       and new_layout.get(@field) is some(field)
       and new_layout.demands(field)
       and (amounts.is_zero(value) or not is_amount(old_layout, new_layout, @field))
   }
 
-  claim if result is none and @choice is :translate(pairs) {
+  claim if result is none and @instruction is :translate(pairs) {
     is_sound_table(old_layout, new_layout, @field, pairs)
       and not is_amount(old_layout, new_layout, @field)
   }
 
   if not @topic().is_allowed(old_layout, new_layout) { return :does_not_apply }
-  match @choice {
+  match @instruction {
     :fill(value) if not fits(new_layout, @field, value) => :new_misfit(value)
     :fill(value) if is_amount(old_layout, new_layout, @field) and not amounts.is_zero(value) =>
       :not_zero(value)

@@ -276,7 +276,7 @@ fn goes_beyond(deciding: Draft, sent: Part, kept: Part, id: Id) -> Bool {
   if not kept.layout.has(id) {
     return not before.is_empty()
       and not deciding.decisions.any(
-        it => it.choice is :let_go
+        it => it.instruction is :let_go
           and is_inside(sent.layout, id, it.field)
           and not kept.layout.has(it.field)
       )
@@ -286,7 +286,7 @@ fn goes_beyond(deciding: Draft, sent: Part, kept: Part, id: Id) -> Bool {
   (was, now) = (sent.layout.get(id)?.shape, kept.layout.field(id).shape)
   var expected = copy before, fill: Text? = none
   for decision in deciding.decisions.filter(it => it.field == id) {
-    match decision.choice {
+    match decision.instruction {
       :fill(value) if not is_amount or value.to_float() == 0.0 => fill = value
       :translate(pairs) if not is_amount and was != now =>
         expected = before.map(value => pairs.first_where(it => it.from == value)?.to else value)

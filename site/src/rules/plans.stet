@@ -1,5 +1,5 @@
 // The decisions that a step's conversions follow, which are those that aren't spoiled.
-import ./decisions { Choice, Decision, Remedy, Topic }
+import ./decisions { Decision, Instruction, Remedy, Topic }
 import ./layouts { Id, Layout }
 import ./offers { Adviser }
 
@@ -71,8 +71,8 @@ fn is_let_go(
 
 pub fn Plan.is_empty(self) -> Bool { @by_topic.is_empty() }
 
-fn Plan.choice(self, field: Id?, remedy: Remedy) -> read Choice? {
-  (try @by_topic.get(Topic { field: try field, remedy })).choice
+fn Plan.instruction(self, field: Id?, remedy: Remedy) -> read Instruction? {
+  (try @by_topic.get(Topic { field: try field, remedy })).instruction
 }
 
 pub fn Plan.lets_go(self, field: Id?) -> Bool { field is some(id) and @gone.has(id) }
@@ -80,12 +80,12 @@ pub fn Plan.lets_go(self, field: Id?) -> Bool { field is some(id) and @gone.has(
 pub fn Plan.adds_up(self, field: Id?) -> Bool { field is some(id) and @summed.has(id) }
 
 pub fn Plan.fill_for(self, field: Id?) -> Text? {
-  some(:fill(value)) = @choice(field, :fill) else return none
+  some(:fill(value)) = @instruction(field, :fill) else return none
   copy value
 }
 
 pub fn Plan.table(self, field: Id?) -> [decisions.Pair] {
-  some(:translate(pairs)) = @choice(field, :translate) else return []
+  some(:translate(pairs)) = @instruction(field, :translate) else return []
   pairs
 }
 

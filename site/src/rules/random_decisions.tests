@@ -1,7 +1,7 @@
 // Generated drafts with decisions. Those owe nothing to what's offered, so some are spoiled.
 import random { Rng }
 import ./amounts
-import ./decisions { Choice, Decision, Pair }
+import ./decisions { Decision, Instruction, Pair }
 import ./drafts { Draft }
 import ./editing
 import ./layouts { Field, Id, Layout }
@@ -14,8 +14,8 @@ pub fn decided_draft(seed: Int) -> Draft {
   eagerness = pick(edit rng, [0.5, 0.8, 1.0])
   var made = List<Decision>()
   for field in Set.of((old_layout.fields + new_layout.fields).map(it => it.id)) {
-    for choice in choices(edit rng, old_layout, new_layout, field) {
-      if rng.chance(eagerness) { made.push(Decision { field, choice }) }
+    for instruction in instructions(edit rng, old_layout, new_layout, field) {
+      if rng.chance(eagerness) { made.push(Decision { field, instruction }) }
     }
   }
 
@@ -41,8 +41,13 @@ fn with_more_amounts(layout: Layout) -> Layout {
   }))
 }
 
-fn choices(edit rng: Rng, old_layout: Layout, new_layout: Layout, id: Id) -> List<Choice> {
-  var all: List<Choice> = [:let_go, :add_up]
+fn instructions(
+  edit rng: Rng,
+  old_layout: Layout,
+  new_layout: Layout,
+  id: Id,
+) -> List<Instruction> {
+  var all: List<Instruction> = [:let_go, :add_up]
   some(:value(format)) = new_layout.get(id)?.shape else return all
   is_zero = amounts.is_amount(old_layout, new_layout, id) and rng.chance(0.8)
   all.push(:fill(if is_zero { "0" } else { any_value(edit rng, format) }))

@@ -202,7 +202,7 @@ fn Trial.signs_as_sent(self, all: [Change], blame: Blame) -> List<Sign> {
   }
 
   for rejection in @rejections {
-    for id in blame.for_empty_choice(@emptied_choice(rejection) else continue) {
+    for id in blame.for_empty_either_or(@either_or_sent_empty(rejection) else continue) {
       signs.push(Sign { change: id, reasons: Reasons { rejection, trouble: none } })
     }
   }
@@ -266,7 +266,7 @@ fn Trial.culprits(self, all: [Change], blame: Blame, trouble: Trouble) -> List<I
 }
 
 // If the rejection is of an either-or group that was sent with nothing in it, returns that group.
-fn Trial.emptied_choice(self, rejection: Problem) -> Id? {
+fn Trial.either_or_sent_empty(self, rejection: Problem) -> Id? {
   if rejection.fault is not :no_option { return none }
   [only] = @sent.filter(it => documents.is_within(it.place, rejection.place)) else return none
   if only.field == rejection.field { only.field } else { none }

@@ -91,7 +91,7 @@ pub fn with_codes(layout: Layout, identity: Str, codes: Str) -> Layout {
 }
 
 pub fn fill(identity: Str, value: Str) -> Decision {
-  Decision { field: id_of(identity), choice: :fill(value) }
+  Decision { field: id_of(identity), instruction: :fill(value) }
 }
 
 // Reads a table such as "cash>01 visa>03".
@@ -101,9 +101,13 @@ pub fn translate(identity: Str, pairs: Str) -> Decision {
     Pair { from, to: to else panic("a row has two values") }
   })
 
-  Decision { field: id_of(identity), choice: :translate(rows) }
+  Decision { field: id_of(identity), instruction: :translate(rows) }
 }
 
-pub fn let_go(identity: Str) -> Decision { Decision { field: id_of(identity), choice: :let_go } }
+pub fn let_go(identity: Str) -> Decision {
+  Decision { field: id_of(identity), instruction: :let_go }
+}
 
-pub fn add_up(identity: Str) -> Decision { Decision { field: id_of(identity), choice: :add_up } }
+pub fn add_up(identity: Str) -> Decision {
+  Decision { field: id_of(identity), instruction: :add_up }
+}

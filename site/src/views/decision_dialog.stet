@@ -3,15 +3,15 @@ import icons { Icon }
 import widgets/dialog
 import ../drafting
 import ../rules/announcing
-import ../rules/decisions { Choice, Decision, Pair }
+import ../rules/decisions { Decision, Instruction, Pair }
 import ../rules/offers { Offer }
 import ../rules/projects { Revision }
 import ../rules/wording
 
 pub view FillDialog(title: Str, offer: Offer, revision: Revision, on.close) {
-  var typed: Text = if offer.decision?.choice is some(:fill(value)) { value } else { "" }
+  var typed: Text = if offer.decision?.instruction is some(:fill(value)) { value } else { "" }
 
-  <Form title={title} offer={offer} choice={:fill(@typed)} on.close={on.close()}>
+  <Form title={title} offer={offer} instruction={:fill(@typed)} on.close={on.close()}>
     <label>
       "Value to fill in"
       <input autofocus spellcheck="false" autocomplete="off" value={edit @typed}/>
@@ -25,7 +25,7 @@ pub view FillDialog(title: Str, offer: Offer, revision: Revision, on.close) {
 const blank_row = Pair { from: "", to: "" }
 
 pub view TranslateDialog(title: Str, offer: Offer, revision: Revision, on.close) {
-  var rows: List<Pair> = if offer.decision?.choice is some(:translate(pairs)) {
+  var rows: List<Pair> = if offer.decision?.instruction is some(:translate(pairs)) {
     pairs
   } else {
     [blank_row]
@@ -39,7 +39,7 @@ pub view TranslateDialog(title: Str, offer: Offer, revision: Revision, on.close)
   <Form
     title={title}
     offer={offer}
-    choice={:translate(@rows.filter(it => it != blank_row))}
+    instruction={:translate(@rows.filter(it => it != blank_row))}
     on.close={on.close()}
   >
     <div class="pairs">
@@ -80,11 +80,11 @@ pub view TranslateDialog(title: Str, offer: Offer, revision: Revision, on.close)
   </Form>
 }
 
-view Form(title: Str, offer: Offer, choice: Choice, children: view(), on.close) {
+view Form(title: Str, offer: Offer, instruction: Instruction, children: view(), on.close) {
   var complaint: Text? = none
 
   fn save() {
-    @complaint = drafting.decide(Decision { field: offer.topic.field, choice })
+    @complaint = drafting.decide(Decision { field: offer.topic.field, instruction })
     if @complaint is none { on.close() }
   }
 

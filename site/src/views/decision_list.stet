@@ -2,7 +2,7 @@
 import icons { Icon }
 import ../drafting
 import ../rules/announcing
-import ../rules/decisions { Choice, Decision }
+import ../rules/decisions { Decision, Instruction }
 import ../rules/offers { Offer }
 import ../rules/projects { Revision }
 import ../rules/review { Finding }
@@ -28,15 +28,15 @@ view Item(offer: Offer, group: Str, revision: Revision) {
   live title = "{offer.topic.remedy.label} {@path}"
 
   // These have no value, so one that's on offer can't be refused.
-  fn choose(choice: Choice) {
-    _ = drafting.decide(Decision { field: offer.topic.field, choice })
+  fn decide(instruction: Instruction) {
+    _ = drafting.decide(Decision { field: offer.topic.field, instruction })
   }
 
   fn begin() {
     match offer.topic.remedy {
       :fill | :translate => @is_editing = true
-      :let_go => choose(:let_go)
-      :add_up => choose(:add_up)
+      :let_go => decide(:let_go)
+      :add_up => decide(:add_up)
     }
   }
 
@@ -50,7 +50,7 @@ view Item(offer: Offer, group: Str, revision: Revision) {
           <Words text={announcing.decision(made, revision.old_layout, revision.new_layout)}/>
         }
       </p>
-      if made.choice is :fill(_) | :translate(_) and offer.objection != :does_not_apply {
+      if made.instruction is :fill(_) | :translate(_) and offer.objection != :does_not_apply {
         <button class="ghost small" aria-label="Edit: {@title}" on.click={begin()}>"Edit"</button>
       }
       <button
