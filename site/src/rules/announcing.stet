@@ -1,12 +1,10 @@
-// Sentences about decisions, in the manner of wording.stet.
+// Sentences about decisions, in the manner of wording.stet. A customer has to be able to follow a
+// decision, so its values are never cut short.
 import ./decisions { Decision, Objection, Pair, Remedy, Topic }
 import ./layouts { Id, Layout }
 import ./ledgers { Ledger }
 import ./reports { Fate }
-import ./wording { contents, names, plain, quoted }
-
-// A customer has to be able to follow a decision, so its values are never cut short.
-fn in_full(value: Str) -> Text { "“{plain(value)}”" }
+import ./wording { contents, names, quoted, quoted_whole }
 
 // Where a field is now, or where it last was.
 pub fn path(id: Id, old_layout: Layout, new_layout: Layout) -> Text {
@@ -20,7 +18,7 @@ pub fn decision(made: Decision, old_layout: Layout, new_layout: Layout) -> Text 
     :fill(value) => {
       field = new_layout.field(made.field)
       group = new_layout.path(field.parent else panic("a value is in a group"))
-      "Wherever `{group}` would have no `{field.name}`, it's filled in with {in_full(value)}."
+      "Wherever `{group}` would have no `{field.name}`, it's filled in with {quoted_whole(value)}."
     }
     :translate(pairs) => "`{was}` is translated: {rows(pairs)}. Any other value stays as it's sent."
     :let_go => "`{was}` is let go: what's sent there is left out of the converted invoice"
@@ -32,7 +30,7 @@ pub fn decision(made: Decision, old_layout: Layout, new_layout: Layout) -> Text 
 }
 
 pub fn rows(pairs: [Pair]) -> Text {
-  pairs.map(it => "{in_full(it.from)} becomes {in_full(it.to)}").join(", ")
+  pairs.map(it => "{quoted_whole(it.from)} becomes {quoted_whole(it.to)}").join(", ")
 }
 
 fn moved_out(group: Id, old_layout: Layout, new_layout: Layout) -> Text {
@@ -52,7 +50,7 @@ fn names_kept(group: Id, old_layout: Layout, new_layout: Layout) -> List<Text> {
 
 pub fn spoiled(made: Decision, why: Objection, old_layout: Layout, new_layout: Layout) -> Text {
   detail = match made.instruction {
-    :fill(value) => " with {in_full(value)}"
+    :fill(value) => " with {quoted_whole(value)}"
     :translate(pairs) => " so that {rows(pairs)}"
     :let_go | :add_up => ""
   }

@@ -13,7 +13,7 @@ pub type Origins = List<Size>
 
 // `origins` has an entry for each element, at every depth, in the order that they're written.
 // If there are `conflicts`, the elements only serve to check the rest of the invoice. They have one
-// version of each disputed field, and the others are `rivals`.
+// repeat's contribution to each disputed field, and those of the other repeats are `rivals`.
 pub type Carried {
   pub readonly elements: List<Element> = [],
   pub readonly origins: List<Origins> = [],
@@ -22,8 +22,8 @@ pub type Carried {
 }
   claim @origins.size == @elements.sum(element => size_of(element))
 
-// `at` is where the version that it would replace begins, counted as `origins` is.
-pub data Rival { at: Int, version: Carried }
+// `at` is where the elements that it would replace begin, counted as `origins` is.
+pub data Rival { at: Int, carried: Carried }
 
 fn shifted(take rivals: List<Rival>, count: Size) -> List<Rival> {
   for edit rival in rivals { rival.at += count }
@@ -36,22 +36,22 @@ fn Carried.has_anything_sent(self) -> Bool { @origins.any(listed => not listed.i
 
 // The positions of all that was sent for these elements, and for their rivals.
 fn Carried.positions(self) -> List<Size> {
-  @origins.flat_map(it => it) + @rivals.flat_map(it => it.version.positions())
+  @origins.flat_map(it => it) + @rivals.flat_map(it => it.carried.positions())
 }
 
 // What one repeat of a group, such as the second item, has for a field.
-pub data Version { owner: Place, sent: List<Occurrence> }
+pub data Contribution { owner: Place, sent: List<Occurrence> }
 
-pub fn Version.contents(self) -> List<(Id?, Text)> { @sent.map(it => (it.field, it.text)) }
+pub fn Contribution.contents(self) -> List<(Id?, Text)> { @sent.map(it => (it.field, it.text)) }
 
-pub fn Version.has(self, id: Id) -> Bool { @sent.any(it => it.field == id) }
+pub fn Contribution.has(self, id: Id) -> Bool { @sent.any(it => it.field == id) }
 
-// The new layout has room for one version of the field, and these can't be made into one. If they'd
-// look the same in it, `flag` is one that only some of them sent.
-pub data Conflict { field: Id, versions: List<Version>, flag: Id? = none }
+// The new layout has room for one of the field, and these can't be made into one. If they'd look
+// the same in it, `flag` is one that only some of them sent.
+pub data Conflict { field: Id, contributions: List<Contribution>, flag: Id? = none }
 
 pub fn Conflict.are_alike(self) -> Bool {
-  @versions.all(version => version.contents() == @versions[0].contents())
+  @contributions.all(it => it.contents() == @contributions[0].contents())
 }
 
 // The positions in the sent invoice that the element being built belongs to, such as one item.
@@ -107,37 +107,37 @@ fn Carrier.carry_field(self, field: Field, context: Context) -> Carried {
     return merged
   }
 
-  versions = @versions(owners, built)
-  flag = if common is none { none } else { @uneven_flag(field, versions) }
-  conflict = Conflict { field: field.id, versions, flag }
+  contributions = @contributions(owners, built)
+  flag = if common is none { none } else { @uneven_flag(field, contributions) }
+  conflict = Conflict { field: field.id, contributions, flag }
   shown = built.find_where(it => it.has_anything_sent()) else 0
   others = built[shown + 1..].filter(it => it.has_anything_sent())
   disputed = Carried {
     ..built[shown],
     conflicts: built.flat_map(it => it.conflicts) + [conflict],
-    rivals: built[shown].rivals + others.map(version => Rival { at: 0, version }),
+    rivals: built[shown].rivals + others.map(carried => Rival { at: 0, carried }),
   }
 
   proof owners_conflict(@task(), field, context, built, shown, disputed)
   disputed
 }
 
-// Versions with disputes of their own are never the same. Their elements could be, but only because
-// of which repeat comes first in each.
+// Contributions with disputes of their own are never the same. Their elements could be, but only
+// because of which repeat comes first in each.
 fn have_own_rivals(built: [Carried]) -> Bool {
   built.any(it => not it.conflicts.is_empty()) and built.any(it => it.rivals != built[0].rivals)
 }
 
-fn Carrier.versions(self, owners: [Size], built: [Carried]) -> List<Version> {
-  List.filled_by(owners.size, index => Version {
+fn Carrier.contributions(self, owners: [Size], built: [Carried]) -> List<Contribution> {
+  List.filled_by(owners.size, index => Contribution {
     owner: @sent[owners[index]].place,
     sent: built[index].positions().map(position => @sent[position]),
   })
 }
 
-fn Carrier.uneven_flag(self, field: Field, versions: [Version]) -> Id? {
+fn Carrier.uneven_flag(self, field: Field, contributions: [Contribution]) -> Id? {
   @new_layout.branch(field.id).map(it => it.id).first_where(id => {
-    @old_layout.is_flag(id) and 0 < versions.count(it => it.has(id)) < versions.size
+    @old_layout.is_flag(id) and 0 < contributions.count(it => it.has(id)) < contributions.size
   })
 }
 
@@ -226,38 +226,38 @@ fn Carrier.is_split(self, id: Id, context: Context, owners: [Size]) -> Bool {
   false
 }
 
-// Makes one version out of several, but only if they're all the same. To have nothing is a version
-// too: an item with no address doesn't get another item's.
-fn merge(versions: [Carried]) -> Carried? {
-  require not versions.is_empty()
-  claim (result is none) == any version in versions { version.elements != versions[0].elements }
+// Makes one out of what was built for each repeat, but only if those are all the same. To have
+// nothing counts too: an item with no address doesn't get another item's.
+fn merge(built: [Carried]) -> Carried? {
+  require not built.is_empty()
+  claim (result is none) == any own in built { own.elements != built[0].elements }
   claim if result is some(merged) {
-    every version in versions { version.elements == merged.elements }
+    every own in built { own.elements == merged.elements }
   }
 
-  claim if result is some(merged) { merged.gathers(versions) }
+  claim if result is some(merged) { merged.gathers(built) }
 
-  first = versions[0]
-  if versions.any(version => version.elements != first.elements) { return none }
-  origins = List.filled_by(first.origins.size, index => origins_of_all(versions, index))
+  first = built[0]
+  if built.any(own => own.elements != first.elements) { return none }
+  origins = List.filled_by(first.origins.size, index => origins_of_all(built, index))
   merged = Carried {
     elements: first.elements,
     origins,
-    conflicts: versions.flat_map(it => it.conflicts),
+    conflicts: built.flat_map(it => it.conflicts),
     rivals: first.rivals,
   }
 
-  proof merged_origins_are_gathered(versions, merged)
+  proof merged_origins_are_gathered(built, merged)
   merged
 }
 
-fn origins_of_all(versions: [Carried], index: Size) -> Origins {
-  proved require every version in versions { index < version.origins.size }
+fn origins_of_all(built: [Carried], index: Size) -> Origins {
+  proved require every own in built { index < own.origins.size }
   claim every at: Size {
-    result.has(at) == any version in versions { version.origins[index].has(at) }
+    result.has(at) == any own in built { own.origins[index].has(at) }
   }
 
-  Set.of(versions.flat_map(version => version.origins[index])).keys()
+  Set.of(built.flat_map(own => own.origins[index])).keys()
 }
 
 // The repeats that the field was in, in the old layout, and that have to agree on it.

@@ -1,6 +1,6 @@
 // Converts an invoice from one layout to the next, or says what a person has to decide first.
 import ./amounts
-import ./carrying { Conflict, Origins, Rival, Version }
+import ./carrying { Conflict, Contribution, Origins, Rival }
 import ./documents { Element, Place }
 import ./filling
 import ./layouts { Id, Layout }
@@ -162,19 +162,20 @@ pub fn convert(
 
 // A sum across all the repeats is no one repeat's own, and no part of their conflict.
 fn without_shared_sums(conflict: Conflict) -> Conflict {
-  (first, last) = (conflict.versions[0], conflict.versions[conflict.versions.size - 1])
+  (first, last) =
+    (conflict.contributions[0], conflict.contributions[conflict.contributions.size - 1])
   depth = documents.shared_steps(first.owner, last.owner)
-  versions = conflict.versions.map(version => Version {
-    owner: version.owner,
-    sent: version.sent.filter(it => {
-      it.basis is not :added_up(_) or documents.shared_steps(it.place, version.owner) > depth
+  contributions = conflict.contributions.map(contribution => Contribution {
+    owner: contribution.owner,
+    sent: contribution.sent.filter(it => {
+      it.basis is not :added_up(_) or documents.shared_steps(it.place, contribution.owner) > depth
     }),
   })
 
-  Conflict { field: conflict.field, versions, flag: conflict.flag }
+  Conflict { field: conflict.field, contributions, flag: conflict.flag }
 }
 
-// Amounts are reported even if the versions differ, since it wouldn't help to make them the same.
+// Amounts are reported even if the repeats differ, since it wouldn't help to make them the same.
 fn troubles_of(
   conflict: Conflict,
   old_layout: Layout,
@@ -193,10 +194,10 @@ fn troubles_of(
   }
 }
 
-// Returns none if one version has all of the amount that any of them has.
+// Returns none if one repeat has all of the amount that any of them has.
 fn merging(conflict: Conflict, amount: Id) -> Miscount? {
-  each = conflict.versions.map(
-    version => version.sent.filter(it => it.field == amount).map(it => it.place)
+  each = conflict.contributions.map(
+    contribution => contribution.sent.filter(it => it.field == amount).map(it => it.place)
   )
   sent = Set.of(each.flat_map(it => it)).keys()
   if each.any(own => Set.of(own).size == sent.size) { return none }
@@ -212,7 +213,8 @@ fn left_out(
 ) -> List<Trouble> {
   claim if conflicts.is_empty() { result.is_empty() == ledgers.has_every_value(ready, origins) }
 
-  disputed = Set.of(conflicts.flat_map(it => it.versions.flat_map(version => version.sent)))
+  disputed =
+    Set.of(conflicts.flat_map(it => it.contributions.flat_map(contribution => contribution.sent)))
   ledgers.unaccounted(ready, origins)
     .filter(it => not disputed.has(it))
     .flat_map(it => with_no_place(sent, it))
@@ -251,7 +253,7 @@ fn Rebuilt.new(sent: [Occurrence], kept: [Occurrence], origins: [Origins]) -> Re
   rebuilt
 }
 
-// What the other versions of the disputed fields come to.
+// What the other contributions of the disputed fields come to.
 data Others {
   kept: List<Occurrence> = [],
   origins: List<Origins> = [],
@@ -277,7 +279,7 @@ fn Rebuilt.check_rivals(
 ) -> Others {
   var others = Others {}
   for rival in rivals {
-    (shown, version) = (@kept[rival.at], rival.version)
+    (shown, version) = (@kept[rival.at], rival.carried)
     field = layout.field(shown.field else panic("only a known field is carried"))
     around = shown.place[..shown.place.size - 1]
     var kept = List<Occurrence>(), problems = List<Problem>()

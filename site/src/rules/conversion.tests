@@ -11,7 +11,7 @@ fn troubles(drafted: Draft, invoice: Str) -> List<Text> {
   :stopped(all) = drafted.outcome(invoice) else return []
   all.map(trouble => match trouble {
     :conflict(conflict) =>
-      conflict.versions.map(it => it.sent.map(v => v.text).join("")).join(" or ")
+      conflict.contributions.map(it => it.sent.map(v => v.text).join("")).join(" or ")
     :merged_amount(_) | :copied_amount(_) | :oversized_sum(_, _, _) => "an amount"
     :no_place(value) => "no place for {value.text}"
     :unmet(problem, _, _) => "unmet at {place_text(problem.place)}"

@@ -49,7 +49,8 @@ pub table Way     | label: Str {
 
 pub fn Way.of(trouble: read Trouble?) -> Way {
   match trouble else return :as_sent {
-    :conflict(it) => if it.flag is not none or it.versions.any(version => version.sent.is_empty()) {
+    :conflict(it) => if it.flag is not none
+        or it.contributions.any(own => own.sent.is_empty()) {
       :uneven
     } else if it.are_alike() {
       :too_many

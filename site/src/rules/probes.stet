@@ -72,7 +72,7 @@ fn wishes_for(old_layout: Layout, new_layout: Layout, plan: Plan, change: Change
 
   // The field beside each of its new neighbors, and those neighbors without it.
   for host in hosts {
-    for subject in [id] + rivals_of(old_layout, id) {
+    for subject in [id] + alternatives_to(old_layout, id) {
       wishes.append(with_repeats(old_layout, [subject, host]))
     }
   }
@@ -127,9 +127,9 @@ fn miscounting(old_layout: Layout, new_layout: Layout, amount: Id) -> List<Wish>
 
 // Amounts that are added up needn't agree, but two repeats can still choose different options.
 fn choosing_apart(old_layout: Layout, amount: Id) -> List<Wish> {
-  rivals_of(old_layout, amount).flat_map(rival => {
+  alternatives_to(old_layout, amount).flat_map(other => {
     ids(old_layout.lineage(amount).filter(it => it.repeats))
-      .map(group => Wish { present: [amount], twice: [group], is_uneven: true, instead: [rival] })
+      .map(group => Wish { present: [amount], twice: [group], is_uneven: true, instead: [other] })
   })
 }
 
@@ -190,10 +190,10 @@ fn hosts_of(old_layout: Layout, new_layout: Layout, id: Id) -> List<Id> {
   // To choose one of these is how an invoice leaves out a group that the field has moved into, or
   // an option that has taken the field's place.
   passed_over = (groups + successors_of(old_layout, new_layout, id)).flat_map(it => {
-    rivals_of(old_layout, it.id)
+    alternatives_to(old_layout, it.id)
   })
 
-  hosts = ids(groups + moved_in) + rivals_of(new_layout, id) + passed_over
+  hosts = ids(groups + moved_in) + alternatives_to(new_layout, id) + passed_over
   Set.of(hosts.filter(it => it != id and old_layout.has(it))).keys()
 }
 
@@ -207,7 +207,7 @@ fn successors_of(old_layout: Layout, new_layout: Layout, id: Id) -> List<Field> 
 }
 
 // The options that can be chosen in place of the field, or of a group around it.
-fn rivals_of(layout: Layout, id: Id) -> List<Id> {
+fn alternatives_to(layout: Layout, id: Id) -> List<Id> {
   layout.lineage(id).filter(it => layout.is_option(it)).flat_map(option => {
     ids(layout.children(option.parent)).filter(it => it != option.id)
   })

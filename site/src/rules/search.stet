@@ -322,9 +322,9 @@ fn Trial.bears_on(self, problem: Problem, path: Str) -> Bool {
 
 fn Trial.lead(self, sign: Sign) -> Lead {
   involved = match sign.reasons.trouble {
-    some(:conflict(it)) => it.versions.map(version => {
-      version.sent.first_where(own => it.flag is none or own.field == it.flag)?.place
-        else version.owner
+    some(:conflict(it)) => it.contributions.map(contribution => {
+      contribution.sent.first_where(own => it.flag is none or own.field == it.flag)?.place
+        else contribution.owner
     })
     some(:merged_amount(it) | :copied_amount(it)) => it.sent
     some(:oversized_sum(field, _, _)) => @sent.filter(it => it.field == field).map(it => it.place)

@@ -1,6 +1,6 @@
 // Sentences about fields and invoices. Names and paths go between backticks, as in Markdown.
 import ./announcing
-import ./carrying { Conflict, Version }
+import ./carrying { Conflict, Contribution }
 import ./changes { Change, Edit }
 import ./conversion { Trouble }
 import ./documents { Place, place_text }
@@ -14,8 +14,11 @@ import ./validation { Problem }
 // A backtick in a value would be taken for the start of a name.
 pub fn plain(text: Str) -> Text { text.replace("`", "\u{02cb}") }
 
+pub fn quoted_whole(value: Str) -> Text { "“{plain(value)}”" }
+
+// A long value is cut short.
 pub fn quoted(value: Str) -> Text {
-  if value.char_count() <= 40 { return "“{plain(value)}”" }
+  if value.char_count() <= 40 { return quoted_whole(value) }
   "“{plain(value.first_bytes(24))}…” ({value.char_count().with_commas()} characters)"
 }
 
@@ -168,15 +171,15 @@ fn conflict(found: Conflict, new_layout: Layout) -> Text {
   lead = "`{new_layout.path(found.field)}` has room for one, but"
   if found.flag is some(flag) {
     name = new_layout.field(flag).name
-    having = owners_have(found.versions.filter(it => it.has(flag)))
-    lacking = owners_have(found.versions.filter(it => not it.has(flag)))
+    having = owners_have(found.contributions.filter(it => it.has(flag)))
+    lacking = owners_have(found.contributions.filter(it => not it.has(flag)))
     return "{lead} {having} `{name}`; {lacking} no `{name}`."
   }
 
-  var shown = List<Version>()
-  for it in found.versions {
+  var shown = List<Contribution>()
+  for it in found.contributions {
     if shown.size == 3 { break }
-    if found.versions.size <= 3 or shown.all(other => other.contents() != it.contents()) {
+    if found.contributions.size <= 3 or shown.all(other => other.contents() != it.contents()) {
       shown.push(it)
     }
   }
@@ -186,33 +189,34 @@ fn conflict(found: Conflict, new_layout: Layout) -> Text {
   })
 
   told = shown.map(it => {
-    held = if look_alike { in_full(it, found.field, new_layout) } else { in_brief(it) }
+    held = if look_alike { in_detail(it, found.field, new_layout) } else { in_brief(it) }
     "`{place_text(it.owner[1..])}` has {held}"
   })
 
-  rest = found.versions.size - shown.size
+  rest = found.contributions.size - shown.size
   more = if rest == 0 { "" } else { "; and so on, for {rest} more" }
   "{lead} {told.join("; ")}{more}."
 }
 
-fn owners_have(versions: [Version]) -> Text {
-  "{places(versions.map(it => it.owner[1..]))} {if versions.size == 1 { "has" } else { "have" }}"
+fn owners_have(contributions: [Contribution]) -> Text {
+  verb = if contributions.size == 1 { "has" } else { "have" }
+  "{places(contributions.map(it => it.owner[1..]))} {verb}"
 }
 
-fn in_brief(found: Version) -> Text {
+fn in_brief(found: Contribution) -> Text {
   if found.sent.is_empty() { return "none" }
   values = found.sent.filter(it => it.is_value()).map(it => quoted(it.text) + basis(it))
   if values.is_empty() { "an empty one" } else { values.join(", ") }
 }
 
 // Names each element by its path from the disputed field down, and cuts no value short.
-fn in_full(found: Version, disputed: Id, new_layout: Layout) -> Text {
+fn in_detail(found: Contribution, disputed: Id, new_layout: Layout) -> Text {
   if found.sent.is_empty() { return "none" }
   above = new_layout.path(disputed).size - new_layout.field(disputed).name.size
   parts = found.sent.map(it => {
     path = new_layout.path(it.field else panic("only a known field is carried"))
     if it.is_value() {
-      "`{path[above..]}` “{plain(it.text)}”{basis(it)}"
+      "`{path[above..]}` {quoted_whole(it.text)}{basis(it)}"
     } else {
       "`{path[above..]}`"
     }

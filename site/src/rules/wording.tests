@@ -136,14 +136,14 @@ test "any two repeats that differ are told apart, whichever group is lifted" {
       :stopped(troubles) = conversion.convert(layout, draft, invoice).outcome else continue
       for found in troubles {
         :conflict(it) = found else continue
-        (one, other) = (it.versions[0], it.versions[1])
+        (one, other) = (it.contributions[0], it.contributions[1])
         if one.contents() == other.contents() { continue }
-        swapped: List<Version> = [
-          Version { ..one, sent: other.sent },
-          Version { ..other, sent: one.sent },
+        swapped: List<Contribution> = [
+          Contribution { ..one, sent: other.sent },
+          Contribution { ..other, sent: one.sent },
         ]
-        expect conflict(Conflict { ..it, versions: [one, other] }, draft)
-          != conflict(Conflict { ..it, versions: swapped }, draft)
+        expect conflict(Conflict { ..it, contributions: [one, other] }, draft)
+          != conflict(Conflict { ..it, contributions: swapped }, draft)
       }
     }
   }

@@ -64,16 +64,16 @@ proof fn something_is_covered(carried: Carried) {
   prove every listed in carried.origins { listed.is_empty() or carried.covers(listed[0]) }
 }
 
-proof fn merged_origins_are_gathered(versions: [Carried], merged: Carried) {
-  require every version in versions { version.origins.size == merged.origins.size }
+proof fn merged_origins_are_gathered(built: [Carried], merged: Carried) {
+  require every own in built { own.origins.size == merged.origins.size }
   require every index in 0..merged.origins.size {
     every at: Size {
-      merged.origins[index].has(at) == any version in versions { version.origins[index].has(at) }
+      merged.origins[index].has(at) == any own in built { own.origins[index].has(at) }
     }
   }
 
   claim every at: Size {
-    merged.covers(at) == any part in versions { part.covers(at) }
+    merged.covers(at) == any part in built { part.covers(at) }
   }
 }
 
@@ -84,7 +84,7 @@ proof fn anything_is_gathered(carried: Carried, parts: [Carried]) {
   }
 }
 
-spec fn are_versions(task: Task, field: Field, context: [Int], built: [Carried]) -> Bool {
+spec fn are_built_for_owners(task: Task, field: Field, context: [Int], built: [Carried]) -> Bool {
   owners = task.owners(field, context)
   owners.size > 1 and built.size == owners.size and every index in 0..owners.size {
     built[index].settles_as_sent(task, field, context + [owners[index]])
@@ -99,15 +99,16 @@ proof fn right_for_each_owner(
   built: [Carried],
   other: Candidate,
 ) {
-  require are_versions(task, field, context, built), task.is_right(field, context, other.elements)
+  require are_built_for_owners(task, field, context, built),
+    task.is_right(field, context, other.elements)
   claim not task.pools_repeats(field, context) and task.agree_on_flags(field, context)
   claim every index in 0..built.size { built[index].is_exactly(other.elements) }
 }
 
 proof fn owners_agree(task: Task, field: Field, context: [Int], built: [Carried], merged: Carried) {
-  require are_versions(task, field, context, built), not task.pools_repeats(field, context)
+  require are_built_for_owners(task, field, context, built), not task.pools_repeats(field, context)
   require task.agree_on_flags(field, context)
-  require merged.gathers(built), every version in built { version.elements == merged.elements }
+  require merged.gathers(built), every own in built { own.elements == merged.elements }
   claim merged.settles(task, field, context)
 
   anything_is_gathered(merged, built)
@@ -125,16 +126,14 @@ proof fn owners_conflict(
   shown: Int,
   disputed: Carried,
 ) {
-  require are_versions(task, field, context, built), not disputed.conflicts.is_empty()
+  require are_built_for_owners(task, field, context, built), not disputed.conflicts.is_empty()
   require 0 <= shown < built.size, disputed.origins == built[shown].origins
-  require every version in built {
-    disputed.has_anything_sent() or not version.has_anything_sent()
-  }
+  require every own in built { disputed.has_anything_sent() or not own.has_anything_sent() }
 
   require task.pools_repeats(field, context)
     or not task.agree_on_flags(field, context)
-    or any version in built {
-      version.elements != built[0].elements or not version.conflicts.is_empty()
+    or any own in built {
+      own.elements != built[0].elements or not own.conflicts.is_empty()
     }
 
   claim disputed.settles(task, field, context)
