@@ -11,7 +11,7 @@ pub type Blame { old_layout: read Layout, new_layout: read Layout, edits: Map<Id
 
 pub fn Blame.new(old_layout: Layout, new_layout: Layout) -> Blame {
   edits = Map.of(mappings.between(old_layout, new_layout), mapping => {
-    (mapping.id, changes.edits_of(old_layout, new_layout, mapping))
+    (mapping.id, changes.own_edits(old_layout, new_layout, mapping))
   })
 
   Blame { old_layout, new_layout, edits }

@@ -41,7 +41,7 @@ pub fn between(old_layout: Layout, new_layout: Layout) -> List<Change> {
     }
 
     if told_under(old_layout, new_layout, mapping.id) != mapping.id { continue }
-    edits = edits_of(old_layout, new_layout, mapping)
+    edits = own_edits(old_layout, new_layout, mapping)
     if not edits.is_empty() { found.push(Change { mapping, edits }) }
   }
 
@@ -71,6 +71,21 @@ fn outermost_absent(lineage: [Field], other: Layout) -> Id? {
   lineage[..count].last()?.id
 }
 
+// The edits that make up a field's own change. When a group stops being either-or, it's that
+// group's change which makes its options required, unless one was marked optional until now.
+pub fn own_edits(old_layout: Layout, new_layout: Layout, mapping: Mapping) -> List<Edit> {
+  claim if mapping.was is some(was) and mapping.now is some(now) {
+    tells_of(result, was.field, now.field)
+  }
+
+  edits = edits_of(old_layout, new_layout, mapping)
+  is_due_to_its_group = edits.has(:now_required)
+    and mapping.was?.field.is_required == true
+    and is_required_with_its_group(old_layout, new_layout, mapping.id)
+  if is_due_to_its_group { edits.filter(it => it is not :now_required) } else { edits }
+}
+
+// All that has happened to a field, whichever change did it.
 pub fn edits_of(old_layout: Layout, new_layout: Layout, mapping: Mapping) -> List<Edit> {
   claim if mapping.was is some(was) and mapping.now is some(now) {
     tells_of(result, was.field, now.field)
@@ -85,8 +100,7 @@ pub fn edits_of(old_layout: Layout, new_layout: Layout, mapping: Mapping) -> Lis
   if old_layout.demands(was) {
     if not now.is_required and not new_layout.is_option(now) { edits.push(:now_optional) }
   } else if new_layout.demands(now) {
-    // When a group stops being either-or, that's an edit of the group and not of its fields.
-    if was.parent != now.parent or not was.is_required { edits.push(:now_required) }
+    edits.push(:now_required)
   }
 
   if was.repeats != now.repeats {

@@ -33,3 +33,8 @@ test "the rules of a field are compared, and its order isn't" {
   ]
   expect told(sketch(`i { a b }`), sketch(`i { b a }`)) == []
 }
+
+test "options that become required are their group's change, unless they were marked optional" {
+  expect told(sketch(`i { p | { a b? } }`), sketch(`i { p { a b } }`))
+    == ["i/p > i/p: new kind of group", "i/p/b > i/p/b: now required"]
+}

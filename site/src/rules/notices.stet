@@ -1,7 +1,7 @@
 // The change notice that a provider sends to its customers.
 import fields
 import ./announcing
-import ./changes { Edit }
+import ./changes
 import ./examples { Example }
 import ./layouts { Id, Layout }
 import ./mappings { Mapping }
@@ -46,11 +46,7 @@ pub fn rows(old_layout: Layout, new_layout: Layout) -> List<Row> {
 fn what_happened(old_layout: Layout, new_layout: Layout, mapping: Mapping) -> Text {
   claim mapping.was?.path == mapping.now?.path or not result.is_empty()
 
-  var edits = changes.edits_of(old_layout, new_layout, mapping)
-  if changes.is_required_with_its_group(old_layout, new_layout, mapping.id) {
-    edits = Edit.all.filter(it => it is :now_required or edits.has(it))
-  }
-
+  edits = changes.edits_of(old_layout, new_layout, mapping)
   if edits.is_empty() and mapping.was?.path != mapping.now?.path { return "follows its group" }
   edits.map(it => it.label).join(", ")
 }
