@@ -20,7 +20,7 @@ pub live draft = @project.draft
 pub live todays_layout: Layout = @project.todays_layout()
 pub live published: Layout? = @project.published()
 
-// The step from the published version to the draft.
+// What leads from the published version to the draft.
 pub live revision = @project.revision(@project.draft_number())
 
 pub live plan: Plan = @revision?.plan() else Plan()

@@ -2,8 +2,8 @@
 import ./layouts { Id, Layout }
 import ./occurrences { Occurrence }
 
-// Whether a field is an amount, in the step from one layout to the next. Only the new layout's
-// switch counts, so that a later draft can't alter a step that has been published.
+// Whether a field is an amount, in going from one layout to the next. Only the new layout's switch
+// counts, so that a later draft can't alter a revision that has been published.
 pub fn is_amount(old_layout: Layout, new_layout: Layout, id: Id) -> Bool {
   field = new_layout.get(id) else return false
   if field.holds_fields() { return false }

@@ -40,7 +40,7 @@ test "a new field's decision goes with it, so that another field can't come to h
   expect decided_in(redraft(project, sketch(`i { }`))) == []
 }
 
-test "a value is translated when it's published, and not by the step after that" {
+test "a value is translated when it's published, and not by the revision after that" {
   var project = drafts.shifted_codes().project(["<i><kind>1</kind></i>"])
   project.publish()
   expect project.draft_decisions() == []
@@ -58,7 +58,7 @@ test "a value is translated when it's published, and not by the step after that"
   expect project.decisions_for(2) == drafts.shifted_codes().decisions
 }
 
-test "an invoice is carried forward by each step's own decisions" {
+test "an invoice is carried forward by each revision's own decisions" {
   var project = drafts.shifted_codes().project()
   for (codes, table) in [("2 3 4", "1>4 2>3"), ("2 3 4 5", "3>5")] {
     project.publish()
@@ -70,7 +70,7 @@ test "an invoice is carried forward by each step's own decisions" {
   expect project.carried_forward(left).xml == "<i>\n  <kind>3</kind>\n</i>"
 }
 
-test "decisions read back, but not for a step that doesn't exist, or twice on one topic" {
+test "decisions read back, but not for a revision that doesn't exist, or twice on one topic" {
   all = [drafts.new_fields(), drafts.new_codes(), drafts.no_fax(), drafts.one_fee()]
   project = all[each(0..4)].project()
   saved = json.encode(project)

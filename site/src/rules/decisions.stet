@@ -21,7 +21,7 @@ pub table Remedy | label: Str {
   add_up         | "Add up"
 }
 
-// What a decision is about. A step has no more than one for each topic.
+// What a decision is about. A revision has no more than one for each topic.
 pub data Topic { field: Id, remedy: Remedy }
 
 pub fn Decision.topic(self) -> Topic {

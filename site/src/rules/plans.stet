@@ -1,4 +1,4 @@
-// The decisions that a step's conversions follow, which are those that aren't spoiled.
+// The decisions that a revision's conversions follow, which are those that aren't spoiled.
 import ./decisions { Decision, Instruction, Remedy, Topic }
 import ./layouts { Id, Layout }
 import ./offers { Adviser }

@@ -19,9 +19,9 @@ pub fn Invoice.label(self) -> Text {
   if @title.is_blank() { "Untitled" } else { @title }
 }
 
-// `versions` has the oldest first. `decisions` has those of each step, by the number of the version
-// that it leads to. `choices` has the id of the invoice that's chosen for each change of the draft.
-// `kept_examples` has the texts that were chosen for each published step, by its number.
+// `versions` has the oldest first. `decisions` has those of each revision, by its number.
+// `choices` has the id of the invoice that's chosen as the example of each change of the draft.
+// `kept_examples` has the texts that were chosen for each published revision, by its number.
 pub data Project {
   title: Text,
   versions: List<Layout>,
@@ -65,7 +65,7 @@ pub fn Project.published(self) -> read Layout? { @versions.last() }
 
 pub fn Project.draft_number(self) -> Int { @versions.size + 1 }
 
-// The step from one version to the next. `number` is the newer one's.
+// What leads from one version to the next. `number` is the newer one's.
 pub data Revision {
   number: Int,
   old_layout: Layout,
@@ -75,7 +75,7 @@ pub data Revision {
 
 pub fn Revision.plan(self) -> Plan { Plan.of(@old_layout, @new_layout, @decisions) }
 
-// The decisions of the step that leads to a version.
+// The decisions of the revision that leads to a version.
 pub fn Project.decisions_for(self, number: Int) -> [Decision] {
   made = @decisions.get(number) else return []
   made
@@ -83,12 +83,22 @@ pub fn Project.decisions_for(self, number: Int) -> [Decision] {
 
 pub fn Project.draft_decisions(self) -> [Decision] { @decisions_for(@draft_number()) }
 
-// Returns the step that led to a version, or that would lead to the draft. The first has none.
+// The revision that led to a version, or that would lead to the draft. The first version has none.
 pub fn Project.revision(self, number: Int) -> Revision? {
-  old_layout = try @versions.get(number - 2)
+  if 2 <= number <= @draft_number() { @revision_to(number) } else { none }
+}
+
+// Until a version is published, invoices are made up for the draft, so that's on both sides.
+fn Project.revision_to(self, number: Int) -> Revision {
+  // The claims about publishing and carrying forward rely on this.
+  claim result.number == number and result.decisions == @decisions_for(number)
+  claim if 2 <= number <= @draft_number() { result.old_layout == @versions[number - 2] }
+  claim if 1 <= number <= @versions.size { result.new_layout == @versions[number - 1] }
+  claim if number == @draft_number() { result.new_layout == @draft }
+
   Revision {
     number,
-    old_layout,
+    old_layout: @versions.get(number - 2) else @draft,
     new_layout: @versions.get(number - 1) else @draft,
     decisions: @decisions_for(number),
   }
@@ -128,15 +138,9 @@ pub fn Project.layout_of(self, invoice: Invoice) -> read Layout {
   @todays_layout()
 }
 
-// The step that an invoice has to take next.
-pub fn Project.step_of(self, invoice: Invoice) -> Revision {
-  number = @number_of(invoice) + 1
-  Revision {
-    number,
-    old_layout: @layout_of(invoice),
-    new_layout: @versions.get(number - 1) else @draft,
-    decisions: @decisions_for(number),
-  }
+// The revision that an invoice has to be converted by next.
+pub fn Project.next_revision(self, invoice: Invoice) -> Revision {
+  @revision_to(@number_of(invoice) + 1)
 }
 
 // Example values are no part of what customers send, so the published version gets them too.
@@ -213,7 +217,7 @@ pub fn Project.chosen_for(self, change: Id) -> read Invoice? {
   @invoices.first_where(it => it.id == id and it.left_at is none)
 }
 
-// The text that's chosen for a change, in the step that leads to a version.
+// The text that's chosen for a change, in the revision that leads to a version.
 pub fn Project.example_for(self, number: Int, change: Id) -> Text? {
   claim if number == @draft_number() { result == @chosen_for(change)?.xml }
 
@@ -255,15 +259,8 @@ pub fn Project.publish(edit self) {
   claim @draft_decisions().is_empty()
   claim @invoices.size == old @invoices.size
   claim every at, was in old @invoices {
-    if was.left_at is none and (old @versions).last() is some(published) {
-      is_carried_over(
-        published,
-        @draft,
-        (old self).draft_decisions(),
-        old @versions.size,
-        was,
-        @invoices[at],
-      )
+    if was.left_at is none and not (old @versions).is_empty() {
+      is_carried_over((old self).revision_to(old @draft_number()), was, @invoices[at])
     } else {
       @invoices[at] == was
     }
@@ -275,19 +272,20 @@ pub fn Project.publish(edit self) {
     if passes(before, was.xml) {
       (@layout_of(now) == before and now.xml == was.xml)
         or reads_as_conversion(
-          before,
-          @layout_of(now),
-          (old self).draft_decisions(),
+          Revision {
+            ..(old self).revision_to(old @draft_number()),
+            old_layout: before,
+            new_layout: @layout_of(now),
+          },
           was.xml,
           now.xml,
         )
     }
   }
 
-  if @versions.last() is some(published) {
-    @kept_examples[@draft_number()] = @chosen_texts()
-    @invoices =
-      @invoices.map(it => carried_over(published, @draft, @draft_decisions(), @versions.size, it))
+  if @revision(@draft_number()) is some(revision) {
+    @kept_examples[revision.number] = @chosen_texts()
+    @invoices = @invoices.map(it => carried_over(revision, it))
   }
 
   @versions.push(@draft)
@@ -300,131 +298,88 @@ fn passes(layout: Layout, xml: Str) -> Bool {
   try_read(xml) is some(document) and validation.problems(layout, document).is_empty()
 }
 
-pub spec fn reads_as_conversion(
-  old_layout: Layout,
-  new_layout: Layout,
-  made: [Decision],
-  was: Str,
-  now: Str,
-) -> Bool {
+spec fn Revision.converts(self, document: Element, converted: Element) -> Bool {
+  plan = Plan.of(@old_layout, @new_layout, @decisions)
+  is_conversion(@old_layout, @new_layout, plan, document, converted)
+}
+
+pub spec fn reads_as_conversion(revision: Revision, was: Str, now: Str) -> Bool {
   opaque
 
   try_read(was) is some(document)
-    and is_valid(old_layout, document)
+    and is_valid(revision.old_layout, document)
     and try_read(now) is some(converted)
-    and is_conversion(
-      old_layout,
-      new_layout,
-      Plan.of(old_layout, new_layout, made),
-      document,
-      converted,
-    )
+    and revision.converts(document, converted)
 }
 
-pub spec fn has_no_conversion(
-  old_layout: Layout,
-  new_layout: Layout,
-  made: [Decision],
-  xml: Str,
-) -> Bool {
+pub spec fn has_no_conversion(revision: Revision, xml: Str) -> Bool {
   opaque
 
   document = try_read(xml) else return true
-  not is_valid(old_layout, document) or every other: Element {
-    not is_conversion(
-      old_layout,
-      new_layout,
-      Plan.of(old_layout, new_layout, made),
-      document,
-      other,
-    )
-  }
+  not is_valid(revision.old_layout, document)
+    or every other: Element { not revision.converts(document, other) }
 }
 
-// An invoice that passed version `number` now reads as its conversion. Or else it has none, and is
-// left there as it was typed.
-pub spec fn is_carried_over(
-  published: Layout,
-  draft: Layout,
-  made: [Decision],
-  number: Int,
-  was: Invoice,
-  now: Invoice,
-) -> Bool {
-  if not passes(published, was.xml) { return now == was }
+// An invoice that passed the older version now reads as its conversion. Or else it has none, and is
+// left at that version as it was typed.
+pub spec fn is_carried_over(revision: Revision, was: Invoice, now: Invoice) -> Bool {
+  if not passes(revision.old_layout, was.xml) { return now == was }
   if now.id != was.id or now.title != was.title { return false }
-  if now.left_at is none {
-    return reads_as_conversion(published, draft, made, was.xml, now.xml)
-  }
-
-  now.left_at == number
-    and now.xml == was.xml
-    and has_no_conversion(published, draft, made, was.xml)
+  if now.left_at is none { return reads_as_conversion(revision, was.xml, now.xml) }
+  now.left_at == revision.number - 1 and now.xml == was.xml and has_no_conversion(revision, was.xml)
 }
 
-fn carried_over(
-  published: Layout,
-  draft: Layout,
-  made: [Decision],
-  number: Int,
-  invoice: Invoice,
-) -> Invoice {
+fn carried_over(revision: Revision, invoice: Invoice) -> Invoice {
   claim if invoice.left_at is none {
-    is_carried_over(published, draft, made, number, invoice, result)
+    is_carried_over(revision, invoice, result)
   } else {
     result == invoice
   }
 
-  if invoice.left_at is not none or not passes(published, invoice.xml) { return invoice }
-  xml = rewritten(published, draft, made, invoice.xml)
-    else return Invoice { ..invoice, left_at: number }
+  if invoice.left_at is not none or not passes(revision.old_layout, invoice.xml) { return invoice }
+  xml = rewritten(revision, invoice.xml)
+    else return Invoice { ..invoice, left_at: revision.number - 1 }
   Invoice { ..invoice, xml }
 }
 
 // Converts an invoice that was left behind, a version at a time, until it reaches today's or stops.
 pub fn Project.carried_forward(self, invoice: Invoice) -> Invoice {
+  require invoice.left_at is none or 1 <= @number_of(invoice) < @versions.size
   claim result.id == invoice.id and result.title == invoice.title
   claim @converts_through(@number_of(invoice), @number_of(result), invoice.xml, result.xml)
   claim if result.left_at is some(number) {
-    1 <= number < @versions.size
-      and has_no_conversion(
-        @versions[number - 1],
-        @versions[number],
-        @decisions_for(number + 1),
-        result.xml,
-      )
+    1 <= number < @versions.size and has_no_conversion(@revision_to(number + 1), result.xml)
   }
 
   number = invoice.left_at else return invoice
-  xml = rewritten(@versions[number - 1], @versions[number], @decisions_for(number + 1), invoice.xml)
-    else return invoice
+  xml = rewritten(@next_revision(invoice), invoice.xml) else return invoice
   left_at = if number + 1 < @versions.size { some(number + 1) } else { none }
   @carried_forward(Invoice { ..invoice, xml, left_at })
 }
 
-// Whether one text becomes the other by a conversion for each step between two versions.
+// Whether one text becomes the other by a conversion for each revision between two versions.
 pub spec fn Project.converts_through(self, from: Int, to: Int, was: Str, now: Str) -> Bool {
   decreases to - from
 
   if from >= to { return from == to and now == was }
   1 <= from < @versions.size and any next: Text {
-    reads_as_conversion(@versions[from - 1], @versions[from], @decisions_for(from + 1), was, next)
+    reads_as_conversion(@revision_to(from + 1), was, next)
       and @converts_through(from + 1, to, next, now)
   }
 }
 
 // An invoice that's right as it is keeps its text.
-fn rewritten(old_layout: Layout, new_layout: Layout, made: [Decision], xml: Str) -> Text? {
+fn rewritten(revision: Revision, xml: Str) -> Text? {
   claim if result is some(written) {
-    reads_as_conversion(old_layout, new_layout, made, xml, written)
+    reads_as_conversion(revision, xml, written)
   } else {
-    has_no_conversion(old_layout, new_layout, made, xml)
+    has_no_conversion(revision, xml)
   }
 
   document = try try_read(xml)
-  plan = Plan.of(old_layout, new_layout, made)
-  :converted(converted, _) =
-    conversion.convert(old_layout, new_layout, document, plan).outcome else return none
+  outcome =
+    conversion.convert(revision.old_layout, revision.new_layout, document, revision.plan()).outcome
+  :converted(converted, _) = outcome else return none
   if converted == document { return xml }
   written = xml_writing.write(converted)
   if try_read(written) != converted { panic("an invoice reads back as it was written") }

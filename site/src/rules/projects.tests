@@ -143,7 +143,7 @@ test "publishing keeps each chosen invoice as it was sent, whatever becomes of i
   expect read(json.encode(project))?.kept_examples == project.kept_examples
 }
 
-test "an invoice that's left behind is no example for a later step" {
+test "an invoice that's left behind is no example for a later revision" {
   var project = renaming()
   project.publish()
   project.choose(id_of("a"), 2)

@@ -17,7 +17,7 @@ import ../rules/xml_writing
 import ../workspace
 import ./evidence { Check, FieldPath, Words }
 
-pub view InvoiceResult(invoice: Invoice, report: Report, step: Revision) {
+pub view InvoiceResult(invoice: Invoice, report: Report, revision: Revision) {
   <section class="result" aria-label="Result">
     <h2 role="status">{report.status().headline}</h2>
     if invoice.left_at is some(number) {
@@ -26,7 +26,7 @@ pub view InvoiceResult(invoice: Invoice, report: Report, step: Revision) {
     match report {
       :unreadable(error) => <p class="alert danger">"Line {error.line}: {error.message}"</p>
       :checked(checked) => {
-        <Checks checked={checked} step={step}/>
+        <Checks checked={checked} revision={revision}/>
         if checked.outcome is :converted(converted, ledger) and report.status() is not :passes {
           <Converted sent={checked.document} converted={converted} ledger={ledger}/>
         }
@@ -50,7 +50,7 @@ view LeftBehind(id: Int, number: Int, report: Report) {
   </div>
 }
 
-view Checks(checked: Checked, step: Revision) {
+view Checks(checked: Checked, revision: Revision) {
   live problems_before: List<Problem> = if checked.outcome is :not_valid(problems) {
     problems
   } else {
@@ -59,10 +59,10 @@ view Checks(checked: Checked, step: Revision) {
 
   <dl class="checks">
     if workspace.published is not none {
-      <LayoutCheck number={step.number - 1} layout={step.old_layout} problems={@problems_before}/>
+      <LayoutCheck number={revision.number - 1} layout={revision.old_layout} problems={@problems_before}/>
     }
-    <LayoutCheck number={step.number} layout={step.new_layout} problems={checked.rejections}/>
-    if workspace.published is not none { <ConversionCheck outcome={checked.outcome} step={step}/> }
+    <LayoutCheck number={revision.number} layout={revision.new_layout} problems={checked.rejections}/>
+    if workspace.published is not none { <ConversionCheck outcome={checked.outcome} revision={revision}/> }
   </dl>
 }
 
@@ -73,15 +73,15 @@ view LayoutCheck(number: Int, layout: Layout, problems: [Problem]) {
   </Check>
 }
 
-view ConversionCheck(outcome: Outcome, step: Revision) {
-  live is_todays = step.number == workspace.project.draft_number()
+view ConversionCheck(outcome: Outcome, revision: Revision) {
+  live is_todays = revision.number == workspace.project.draft_number()
 
   <Check label="Converting" has_passed={outcome is :converted(_, _)}>
     match outcome {
       :not_valid(_) if @is_todays => "Only an invoice that passes today can be converted."
-      :not_valid(_) => "Only an invoice that passes version {step.number - 1} can be converted."
+      :not_valid(_) => "Only an invoice that passes version {revision.number - 1} can be converted."
       :stopped(troubles) => <Reasons
-        sentences={troubles.map(it => wording.trouble(it, step.new_layout))}
+        sentences={troubles.map(it => wording.trouble(it, revision.new_layout))}
       />
       :converted(_, ledger) => "{announcing.account(ledger)}"
     }

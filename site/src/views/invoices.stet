@@ -53,9 +53,9 @@ view TodaysStatus(xml: Text) {
 view OpenInvoice(invoice: Invoice) {
   var typed = invoice.xml
   live xml = invoice.xml
-  live step = workspace.project.step_of(invoice)
-  live plan = @step.plan()
-  live report = reports.report(@step.old_layout, @step.new_layout, @xml, @plan)
+  live revision = workspace.project.next_revision(invoice)
+  live plan = @revision.plan()
+  live report = reports.report(@revision.old_layout, @revision.new_layout, @xml, @plan)
 
   // Undo, and another tab, change the invoice without going through the editor.
   task follow_the_invoice {
@@ -86,5 +86,5 @@ view OpenInvoice(invoice: Invoice) {
       on.input={invoice_desk.type_in(invoice.id, it => it.xml = value)}
     />
   </section>
-  <InvoiceResult invoice={invoice} report={@report} step={@step}/>
+  <InvoiceResult invoice={invoice} report={@report} revision={@revision}/>
 }
