@@ -1,10 +1,10 @@
 // Finds the edit that's behind a trouble. The field where it shows is often not the one that was
 // edited: to move a field into a group can leave that group's own required fields missing.
 import ./changes { Edit }
-import ./conversion { Miscount, Trouble }
 import ./layouts { Field, Id, Layout }
 import ./mappings
 import ./occurrences { Occurrence }
+import ./troubles { Miscount, Trouble }
 import ./validation { Fault }
 
 pub type Blame { old_layout: read Layout, new_layout: read Layout, edits: Map<Id, List<Edit>> }

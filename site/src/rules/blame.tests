@@ -1,4 +1,5 @@
 import ./sketches { document, id_of, sketch }
+import ./conversion
 
 fn blamed(old_sketch: Str, new_sketch: Str, invoice: Str) -> List<Id> {
   (old_layout, new_layout, sent) = (sketch(old_sketch), sketch(new_sketch), document(invoice))

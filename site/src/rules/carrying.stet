@@ -421,6 +421,7 @@ pub proof fn settles_the_invoice(task: Task, root: Field, carried: Carried) {
   require carried.settles(task, root, [])
   claim if carried.conflicts.is_empty() {
     task.is_right(root, [], carried.elements)
+      and (every element in carried.elements { element.name == root.name })
       and every at: Size { carried.covers(at) == task.takes(root, [], at) }
   }
 

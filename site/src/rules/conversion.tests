@@ -2,6 +2,7 @@ import ./documents { is_within, place_text, repeats_apart }
 import ./drafts { Draft, unpriced }
 import ./examples { Way }
 import ./made_up
+import ./occurrences { Occurrence }
 import ./random_invoices
 import ./random_layouts
 import ./sketches { sketch, with_format }

@@ -1,9 +1,10 @@
 // A breaking example: an invoice that passed under the old layout, and fails under the new one.
-import ./conversion { Outcome, Trouble }
+import ./conversion { Outcome }
 import ./documents { Element, Place }
 import ./layouts { Layout }
 import ./plans { Plan }
 import ./reports { Fate }
+import ./troubles { Trouble }
 import ./validation { Problem, is_valid }
 import ./xml_reading { try_read }
 import ./xml_writing { Listing }
@@ -49,8 +50,7 @@ pub table Way     | label: Str {
 
 pub fn Way.of(trouble: read Trouble?) -> Way {
   match trouble else return :as_sent {
-    :conflict(it) => if it.flag is not none
-        or it.contributions.any(own => own.sent.is_empty()) {
+    :conflict(it) => if it.flag is not none or it.contributions.any(own => own.sent.is_empty()) {
       :uneven
     } else if it.are_alike() {
       :too_many

@@ -6,13 +6,16 @@ import ./layouts { Field, Layout }
 import ./occurrences { Occurrence }
 import ./plans { Plan }
 
-pub fn filled(layout: Layout, plan: Plan, document: Element) -> Element {
-  claim if plan.is_empty() { result == document }
+pub fn filled(layout: Layout, plan: Plan, field: Field, element: Element) -> Element {
+  claim if plan.is_empty() { result == element }
+  claim result.name == element.name
 
-  if plan.is_empty() { document } else { filled_inside(layout, plan, layout.root(), document) }
+  if plan.is_empty() { element } else { filled_inside(layout, plan, field, element) }
 }
 
-pub fn filled_inside(layout: Layout, plan: Plan, field: Field, element: Element) -> Element {
+fn filled_inside(layout: Layout, plan: Plan, field: Field, element: Element) -> Element {
+  claim result.name == element.name
+
   children =
     layout.children(field.id).flat_map(member => filled_member(layout, plan, member, element))
   Element { name: element.name, text: element.text, children }

@@ -103,6 +103,7 @@ pub fn list(layout: Layout, document: Element) -> List<Occurrence> {
 // Lists one part of an invoice, which is at `place`.
 pub fn list_at(layout: Layout, element: Element, place: Place) -> List<Occurrence> {
   require not place.is_empty()
+  claim if place == element.root_place() { result == list(layout, element) }
 
   list_from(layout, find_field(layout, place), element, place)
 }

@@ -1,6 +1,5 @@
 // Judges each change of a draft by what it would do to the invoices that customers already send.
 import ./changes { Change }
-import ./conversion { Trouble }
 import ./decisions { Decision, Pair, fits }
 import ./examples { Example, breaks }
 import ./exhibits { Exhibit }
@@ -9,6 +8,7 @@ import ./offers { Adviser, Offer }
 import ./plans { Plan }
 import ./projects { Revision }
 import ./search { Lead }
+import ./troubles { Trouble }
 import ./xml_reading { try_read }
 
 // The worst comes first.

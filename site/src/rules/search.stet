@@ -2,7 +2,7 @@
 // one with the fewest troubles from other changes, and of those the smallest.
 import ./blame { Blame }
 import ./changes { Change }
-import ./conversion { Conversion, Trouble }
+import ./conversion { Conversion }
 import ./decisions { Topic }
 import ./documents { Element, Place }
 import ./editing
@@ -13,6 +13,7 @@ import ./occurrences { Occurrence }
 import ./offers { Adviser }
 import ./plans { Plan }
 import ./probes
+import ./troubles { Trouble }
 import ./validation { Problem }
 
 // An invoice that a change seems to break. `places` are the parts of it that matter.
@@ -134,7 +135,7 @@ pub fn lead_from(
     document,
     sent,
     rejections,
-    made_groups: Set.of(undecided?.made_groups else result.made_groups).keys(),
+    made_groups: undecided?.made_groups else result.made_groups,
     troubles: result.troubles(),
     troubles_before,
   }
@@ -178,7 +179,7 @@ type Trial {
   document: read Element,
   sent: [Occurrence],
   rejections: [Problem],
-  made_groups: List<Id>,
+  made_groups: Set<Id>,
   troubles: [Trouble],
   troubles_before: [Trouble],
 }

@@ -2,13 +2,13 @@
 import ./announcing
 import ./carrying { Conflict, Contribution }
 import ./changes { Change, Edit }
-import ./conversion { Trouble }
 import ./documents { Place, place_text }
 import ./layouts { Field, Flaw, Id, Layout, max_levels }
 import ./examples { Example, Way }
 import ./exhibits { Misfit }
 import ./occurrences { Occurrence }
 import ./review { Finding, Misreading, Verdict }
+import ./troubles { Trouble }
 import ./validation { Problem }
 
 // A backtick in a value would be taken for the start of a name.

@@ -3,6 +3,7 @@ import ./editing
 import ./random_invoices
 import ./random_layouts
 import ./sketches { document, sketch, with_format }
+import ./conversion
 
 fn said_of(old_sketch: Str, new_sketch: Str) -> List<Text> {
   (old_layout, new_layout) = (sketch(old_sketch), sketch(new_sketch))

@@ -59,10 +59,20 @@ view Checks(checked: Checked, revision: Revision) {
 
   <dl class="checks">
     if workspace.published is not none {
-      <LayoutCheck number={revision.number - 1} layout={revision.old_layout} problems={@problems_before}/>
+      <LayoutCheck
+        number={revision.number - 1}
+        layout={revision.old_layout}
+        problems={@problems_before}
+      />
     }
-    <LayoutCheck number={revision.number} layout={revision.new_layout} problems={checked.rejections}/>
-    if workspace.published is not none { <ConversionCheck outcome={checked.outcome} revision={revision}/> }
+    <LayoutCheck
+      number={revision.number}
+      layout={revision.new_layout}
+      problems={checked.rejections}
+    />
+    if workspace.published is not none {
+      <ConversionCheck outcome={checked.outcome} revision={revision}/>
+    }
   </dl>
 }
 
