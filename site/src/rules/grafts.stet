@@ -1,5 +1,4 @@
-// A probe that can't be converted may still pass the new layout, by being misread. That's no
-// breaking example, but it becomes one if a part that's rejected is grafted onto it.
+// Gets an invoice that passes the new layout rejected, by grafting onto it a part of one that is.
 import ./changes
 import ./documents { Element }
 import ./layouts { Field, Id, Layout }

@@ -8,7 +8,7 @@ import ./sums
 // A decision that could be made, or one that has been. One that has an `objection` is spoiled.
 pub data Offer { topic: Topic, decision: Decision? = none, objection: Objection? = none }
 
-pub type Adviser { old_layout: read Layout, new_layout: read Layout, blame: Blame }
+pub type Adviser { old_layout: read Layout, new_layout: read Layout, pub readonly blame: Blame }
 
 pub fn Adviser.new(old_layout: Layout, new_layout: Layout) -> Adviser {
   Adviser { old_layout, new_layout, blame: Blame(old_layout, new_layout) }

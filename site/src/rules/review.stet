@@ -4,10 +4,12 @@ import ./decisions { Decision, Pair, fits }
 import ./examples { Example, breaks }
 import ./exhibits { Exhibit }
 import ./layouts { Id, Layout }
+import ./leads { Lead }
 import ./offers { Adviser, Offer }
 import ./plans { Plan }
 import ./projects { Revision }
-import ./search { Lead }
+import ./search
+import ./trials { Bench }
 import ./troubles { Trouble }
 import ./xml_reading { try_read }
 
@@ -89,7 +91,7 @@ pub fn findings(old_layout: Layout, new_layout: Layout, made: [Decision] = []) -
 
   all = changes.between(old_layout, new_layout)
   plan = Plan.of(old_layout, new_layout, made)
-  results = search.run(old_layout, new_layout, plan, all)
+  results = search.run(Bench(old_layout, new_layout, plan, all))
   offered = Adviser(old_layout, new_layout).offers(made)
   misread = misreadings(old_layout, new_layout)
 
@@ -97,10 +99,10 @@ pub fn findings(old_layout: Layout, new_layout: Layout, made: [Decision] = []) -
   for change in all {
     found.push(Finding {
       change,
-      examples: confirm(old_layout, new_layout, plan, leads_to_show(results.leads, change.id())),
+      examples: confirm(old_layout, new_layout, plan, results.leads.to_show(change.id())),
       misreadings: misread.filter(it => is_behind(change, it, old_layout, new_layout)),
-      hidden_trouble: results.hidden_troubles.get(change.id()),
-      has_hidden_need: results.hidden_needs.has(change.id()),
+      hidden_trouble: results.hidden.troubles.get(change.id()),
+      has_hidden_need: results.hidden.needs.has(change.id()),
       shifts: plan.table(change.id())
         .filter(it => it.from != it.to and fits(new_layout, change.id(), it.from)),
       offers: worth_showing(offered.get(change.id()) else [], plan),
@@ -126,17 +128,6 @@ fn confirm(old_layout: Layout, new_layout: Layout, plan: Plan, leads: [Lead]) ->
   }
 
   confirmed
-}
-
-// Each invoice is shown once. One that converts is left out if there's one that doesn't.
-fn leads_to_show(leads: [Lead], id: Id) -> List<Lead> {
-  var shown = List<Lead>()
-  for lead in leads {
-    if lead.change != id or shown.any(it => it.document == lead.document) { continue }
-    if shown.is_empty() or lead.reasons.trouble is not none { shown.push(lead) }
-  }
-
-  shown
 }
 
 pub fn misreadings(old_layout: Layout, new_layout: Layout) -> List<Misreading> {
