@@ -29,6 +29,8 @@ pub data Field {
 
 pub fn Field.holds_fields(self) -> Bool { @shape is not :value(_) }
 
+pub fn ids(fields: [Field]) -> List<Id> { fields.map(field => field.id) }
+
 pub type Flaw =
   | no_root
   | repeated_id

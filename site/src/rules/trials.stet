@@ -9,9 +9,9 @@ import ./layouts { Id, Layout }
 import ./occurrences { Occurrence }
 import ./offers { Adviser }
 import ./plans { Plan }
-import ./probes
 import ./troubles { Trouble }
 import ./validation { Problem }
+import ./wishes
 
 // The draft that invoices are tried on.
 pub type Bench {
@@ -48,7 +48,7 @@ pub fn Bench.try_probe(self, take probe: Element) -> Trial {
   oversized = decided.troubles()
     .filter_map(it => if it is :oversized_sum(id, _, _) { some(id) } else { none })
   if oversized.is_empty() { return @trial(probe, decided) }
-  @try_invoice(probes.with_zeros(@old_layout, @old_layout.root(), probe, oversized))
+  @try_invoice(wishes.with_zeros(@old_layout, @old_layout.root(), probe, oversized))
 }
 
 fn Bench.convert(self, document: Element, plan: Plan) -> Conversion {
