@@ -43,6 +43,9 @@ pub fn open_invoice(tab: BrowserTab, title: Str) {
   tab.click(css(".shelf .title", text: title))
 }
 
+// What the result says of converting the invoice that's open.
+pub fn converting(tab: BrowserTab) -> Text { copy tab.texts(css(".result dd"))[2] }
+
 // Replaces the whole text of the invoice that's open.
 pub fn paste_over(tab: BrowserTab, xml: Str) {
   tab.press_in("Invoice XML", "control+a")

@@ -1,6 +1,5 @@
 // What carried elements come to under the new layout, once they're listed, filled in and checked.
-// A whole invoice goes through these steps, and so does each rival of a field that's disputed in
-// it.
+// That's done to a whole invoice, and in the same way to each rival of a disputed field.
 import ./carrying { Carried, Origins, Rival }
 import ./documents { Element, Place, Step }
 import ./filling

@@ -1,6 +1,6 @@
 import test_tabs { BrowserTab, css, open_tab }
 import ../rules/drafts { Draft }
-import ../steps { enter, fill_in, open_project, open_sketches, pick, verdicts }
+import ../steps { converting, enter, fill_in, open_project, open_sketches, pick, verdicts }
 
 with test_tabs
 
@@ -125,14 +125,6 @@ test "a form that's open in one tab goes by what another has done meanwhile" {
   expect complaints(first).size == 1 and made(second) == []
 }
 
-// What the Invoices screen says of converting the first invoice.
-fn converting(tab: BrowserTab) -> Text {
-  tab.click("Invoices")
-  line = copy tab.texts(css(".result dd"))[2]
-  tab.click("Draft")
-  line
-}
-
 test "letting go of a group covers a field that had moved out, once that's removed too" {
   set_time_limit(120s)
   layout = `invoice { n contact? { email? phone? } }`
@@ -145,10 +137,13 @@ test "letting go of a group covers a field that had moved out, once that's remov
   tab.click("Let go of invoice/contact")
   let_go = "invoice/contact is let go: what's sent there is left out of the converted invoice"
   expect made(tab) == ["{let_go}, apart from email."]
+  tab.click("Invoices")
   expect converting(tab) == "Works as decided: 1 value let go."
 
+  tab.click("Draft")
   pick(tab, "email")
   tab.click("Remove field")
   expect verdicts(tab) == ["invoice/contact: Breaks, converts"] and made(tab) == ["{let_go}."]
+  tab.click("Invoices")
   expect converting(tab) == "Works as decided: 2 values let go."
 }

@@ -6,7 +6,7 @@ import ../rules/sketches
 import ../rules/xml_reading
 import ../rules/xml_writing
 import ../steps {
-  downloaded, edit_xml, enter, open_project, open_sketches, paste_over, pick, verdicts,
+  converting, downloaded, edit_xml, enter, open_project, open_sketches, paste_over, pick, verdicts,
 }
 
 with test_tabs
@@ -18,9 +18,6 @@ fn open_invoices() -> BrowserTab {
 }
 
 fn statuses(tab: BrowserTab) -> List<Text> { tab.texts(css(".shelf .verdict")) }
-
-// What the result says of converting the invoice that's open.
-fn converting(tab: BrowserTab) -> Text { copy tab.texts(css(".result dd"))[2] }
 
 test "each invoice has its status, which follows the draft" {
   tab = open_invoices()
